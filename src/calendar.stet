@@ -1,0 +1,83 @@
+// Counts legal periods, such as "20 working days", on a jurisdiction's calendar.
+import json { Json }
+import time { Date }
+
+// The upper limit is the number of days from the first Date to the last.
+pub type Count = Int where 1 <= it <= 3_652_424
+
+pub table Unit | singular: Str {
+  working_days | "working day"
+  days         | "day"
+  weeks        | "week"
+  months       | "month"
+  years        | "year"
+}
+
+// A length of time, which is written as in "20 working days" or "1 month".
+pub data Period { count: Count, unit: Unit }
+
+pub Period is Shown, FromText {
+  misfit = `must be like "20 working days", "30 days", "4 weeks", "2 months" or "6 years"`
+
+  fn text(self) -> Text {
+    "{@count} {@unit.singular}{if @count == 1 { "" } else { "s" }}"
+  }
+
+  fn read(text: Str) -> Period? {
+    (digits, rest) = text.cut(' ')
+    name = (try rest).trim_suffix("s")
+    count = try Count.of(try digits.parse_digits(10))
+    Period { count, unit: try Unit.all.first_where(unit => unit.singular == name) }
+  }
+}
+
+pub type Weekday = monday | tuesday | wednesday | thursday | friday | saturday | sunday
+
+pub type Weekend = List<Weekday>
+  where Weekday.all.any(day => not it.has(day)), "must leave a working day"
+
+pub data Calendar {
+  weekend: Weekend = [:saturday, :sunday],
+  holidays: Set<Date> = Set(),
+  rolls_forward: Bool = false,  // A period that ends on a closed day runs to the next working day.
+}
+
+pub Calendar is Json
+
+// A period would end after 9999-12-31, which is the last Date.
+pub data PastCalendar {}
+
+pub fn Calendar.is_working(self, day: Date) -> Bool {
+  not @weekend.has(Weekday.all[day.weekday() - 1]) and not @holidays.has(day)
+}
+
+// Returns the last day of a period. The day `start` itself isn't counted.
+pub fn Calendar.last_day(self, start: Date, period: Period) -> Date { @roll(@add(start, period)) }
+
+// Returns the day on which a period runs out, even if that's a closed day.
+pub fn Calendar.add(self, start: Date, period: Period) -> Date {
+  end = match period.unit {
+    :working_days => return @add_working_days(start, period.count)
+    :days => start.plus_days(period.count)
+    :weeks => start.plus_days(period.count * 7)
+    :months => start.plus_months(period.count)
+    :years => start.plus_months(period.count * 12)
+  }
+
+  end else fail PastCalendar {}
+}
+
+// Moves the end of a period off a closed day, if the jurisdiction does that.
+pub fn Calendar.roll(self, end: Date) -> Date {
+  if @rolls_forward and not @is_working(end) { @add_working_days(end, 1) } else { end }
+}
+
+fn Calendar.add_working_days(self, start: Date, count: Size) -> Date {
+  var day = start, left = count
+  while left > 0 {
+    day = day.plus_days(1) else fail PastCalendar {}
+    if @is_working(day) { left -= 1 }
+  }
+
+  day
+}

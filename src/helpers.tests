@@ -1,0 +1,5 @@
+import time { Date }
+import ./calendar { Period }
+
+pub fn date(text: Str) -> Date { Date.parse(text) else panic("not a date") }
+pub fn period(text: Str) -> Period { Period.read(text) else panic("not a period") }
