@@ -1,0 +1,101 @@
+// What was requested, and what has happened since, as the volunteers record it.
+import format
+import json { Json }
+import time { Date }
+import ./rulebook { Name, Rulebook }
+
+pub data Request {
+  id: Name,
+  title: Text = "",
+  agency: Name,
+  sent: Date,  // The agency's time is counted from this day.
+  items: Items,
+  events: List<Event> = [],
+}
+
+pub type Items = List<Item> where not it.is_empty(), "must list an item"
+pub data Item { id: Name, description: Text = "" }
+
+// A letter, or something that the requester did. It has to name the items that it's about. If it
+// could mean all of them by default, an answer to one would be taken for an answer to the rest.
+pub data Event {
+  date: Date,
+  items: ItemIds,
+  act: format.Flat<Act>,
+  note: Text = "",  // for the volunteers' own use
+}
+
+pub type ItemIds = Set<Text> where not it.is_empty(), "must name an item"
+
+pub type Act =
+  | delivered(Delivery)  // Some records came, ahead of a decision.
+  | decided(Decision)
+  | withdrawn
+
+pub data Delivery { records: Name }
+pub data Decision { outcome: Outcome, records: Name? }
+pub type Outcome = released | partly_released | refused | not_held | closed
+
+pub Act is Json { tag = :member("event") }
+pub Request is Json
+
+data HistoryFile is Json { requests: List<Request> }
+
+// Reads a history file. An unknown field is refused, since it may be a misspelled one.
+pub fn read(source: [u8]) -> List<Request> { json.decode_strict<HistoryFile>(source).requests }
+
+// A mistake in the record of a request.
+pub data Mistake { request: Text, kind: MistakeKind }
+
+pub type MistakeKind =
+  | repeated_request
+  | repeated_item(Text)
+  | unknown_item(Text)
+  | unknown_agency(Text)
+  | before_request(Date)
+
+pub Mistake is Shown {
+  fn text(self) -> Text {
+    problem = match @kind {
+      :repeated_request => "another request has the same id"
+      :repeated_item(id) => "two items have the id \"{id}\""
+      :unknown_item(id) => "an event names the item \"{id}\", which wasn't requested"
+      :unknown_agency(name) => "no jurisdiction lists the agency \"{name}\""
+      :before_request(date) => "an event is dated {date}, before the request was sent"
+    }
+
+    "request \"{@request}\": {problem}"
+  }
+}
+
+// Fails with the first mistake in the requests, if they have one.
+pub fn check(requests: [Request], book: Rulebook) {
+  var ids = Set<Text>()
+  for request in requests {
+    if ids.has(request.id) {
+      fail Mistake { request: request.id, kind: :repeated_request }
+    }
+
+    ids.add(request.id)
+    if request.mistake(book) is some(kind) { fail Mistake { request: request.id, kind } }
+  }
+}
+
+fn Request.mistake(self, book: Rulebook) -> MistakeKind? {
+  if not book.has(@agency) { return :unknown_agency(@agency) }
+
+  var ids = Set<Text>()
+  for item in @items {
+    if ids.has(item.id) { return :repeated_item(item.id) }
+    ids.add(item.id)
+  }
+
+  for event in @events {
+    if event.date < @sent { return :before_request(event.date) }
+    for id in event.items {
+      if not ids.has(id) { return :unknown_item(id) }
+    }
+  }
+
+  none
+}

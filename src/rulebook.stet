@@ -1,0 +1,52 @@
+// Each jurisdiction's deadlines, and the agencies that they bind.
+import json { Json }
+import ./calendar { Calendar, Period }
+
+pub type Name = Text where not it.is_blank(), "can't be blank"
+
+// How long an agency or an appeal body has to decide.
+pub data Terms { within: Period, silence_is_refusal: Bool = true }
+
+pub data Jurisdiction {
+  name: Name,
+  agencies: List<Name>,
+  calendar: Calendar = Calendar {},
+  answer: Terms,
+}
+
+pub Jurisdiction is Json
+
+data RulesFile is Json { jurisdictions: List<Jurisdiction> }
+
+pub type Rulebook { jurisdictions: List<Jurisdiction>, index_by_agency: Map<Text, Size> }
+
+pub data RepeatedAgency { name: Text }
+
+pub RepeatedAgency is Shown {
+  fn text(self) -> Text { "the agency \"{@name}\" is listed twice" }
+}
+
+pub fn Rulebook.new(take jurisdictions: List<Jurisdiction>) -> Rulebook {
+  var index_by_agency = Map<Text, Size>()
+  for index, jurisdiction in jurisdictions {
+    for name in jurisdiction.agencies {
+      if index_by_agency.has(name) { fail RepeatedAgency { name } }
+      index_by_agency[name] = index
+    }
+  }
+
+  Rulebook { jurisdictions, index_by_agency }
+}
+
+// Reads a rules file. An unknown field is refused, since a misspelled rule would move a deadline.
+pub fn read(source: [u8]) -> Rulebook {
+  Rulebook.new(json.decode_strict<RulesFile>(source).jurisdictions)
+}
+
+pub fn Rulebook.has(self, agency: Str) -> Bool { @index_by_agency.has(agency) }
+
+// Returns the rules that bind an agency.
+pub fn Rulebook.of(self, agency: Str) -> read Jurisdiction {
+  index = @index_by_agency.get(agency) else panic("a request's agencies are checked first")
+  @jurisdictions[index]
+}

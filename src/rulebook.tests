@@ -1,0 +1,29 @@
+import ./helpers { period }
+
+const two_jurisdictions = `
+  {"jurisdictions": [
+    {"name": "City", "agencies": ["Police", "Parks"], "answer": {"within": "10 days"}},
+    {"name": "State", "agencies": ["Roads"], "answer": {"within": "20 working days"},
+     "calendar": {"weekend": ["sunday"], "holidays": ["2026-12-25"], "rolls_forward": true}}
+  ]}
+  `
+
+test "each agency is bound by the jurisdiction that lists it" {
+  book = read(two_jurisdictions)
+  expect book.of("Parks").answer.within == period("10 days")
+  expect book.of("Roads").name == "State"
+  expect book.of("Roads").calendar.weekend == [:sunday]
+  expect not book.has("Water")
+}
+
+test "an agency can't be under two sets of rules" {
+  expect read(two_jurisdictions.replace("Roads", "Parks")) fails RepeatedAgency { name: "Parks" }
+}
+
+test "a misspelled rule or period is refused" {
+  expect read(two_jurisdictions.replace("rolls_forward", "roll")) fails json.Error { .. }
+  expect read(two_jurisdictions.replace("10 days", "10 dais")) fails json.Error {
+    path: "jurisdictions[0].answer.within",
+    ..,
+  }
+}
