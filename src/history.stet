@@ -39,6 +39,15 @@ pub type Outcome = released | partly_released | refused | not_held | closed
 pub Act is Json { tag = :member("event") }
 pub Request is Json
 
+// Returns the name that a history file gives this kind of event.
+pub fn Act.kind(self) -> Str {
+  match self {
+    :delivered(_) => "delivered"
+    :decided(_) => "decided"
+    :withdrawn => "withdrawn"
+  }
+}
+
 data HistoryFile is Json { requests: List<Request> }
 
 // Reads a history file. An unknown field is refused, since it may be a misspelled one.

@@ -1,0 +1,7 @@
+// Why an event didn't have its usual effect on an item. Such an event isn't an error, since
+// agencies do send letters that don't fit, and one of those mustn't hide every other deadline.
+
+pub table Remark   | message: Str {
+  not_yet          | "not counted, since it's after the day of this report"
+  after_withdrawal | "ignored, since the item had been withdrawn"
+}

@@ -1,0 +1,104 @@
+// The library's entry point: works out where each requested item stands on a given day.
+import json { Json }
+import time { Date }
+import ./deadline { ClockState, Deadline }
+import ./history { Event, Item, Request }
+import ./remark { Remark }
+import ./rulebook { Rulebook }
+import ./track { Arrival, Track }
+
+pub data Standing { on: Date, requests: List<RequestStanding> }
+pub data RequestStanding { id: Text, title: Text, sent: Date, items: List<ItemStanding> }
+
+pub data ItemStanding {
+  id: Text,
+  description: Text,
+  status: Status,
+  agency: Text,   // the agency that has the item now
+  answer: Wait?,  // the clock on that agency, until it has decided
+  arrivals: List<Arrival>,
+  remarks: List<EventRemark>,
+}
+
+pub data Wait { due: Date, state: ClockState }
+pub data EventRemark { date: Date, event: Text, remark: Remark }
+
+pub table Status     | label: Str {
+  not_yet_sent       | "not yet sent"
+  awaiting_answer    | "awaiting an answer"
+  overdue            | "overdue"
+  refused_by_silence | "refused by silence"
+  released           | "released"
+  partly_released    | "partly released"
+  refused            | "refused"
+  not_held           | "not held"
+  closed             | "closed by the agency"
+  withdrawn          | "withdrawn"
+}
+
+pub Standing is Json
+
+// Returns where every item stands at the end of the day `on`, in the order of the requests and
+// their items. Fails with a history.Mistake, or with calendar.PastCalendar.
+pub fn assess(book: Rulebook, requests: [Request], on: Date) -> Standing {
+  history.check(requests, book)
+  Standing { on, requests: requests.map(request => assess_request(book, request, on)) }
+}
+
+fn assess_request(book: Rulebook, request: Request, on: Date) -> RequestStanding {
+  items = request.items.map(item => {
+    own_events = request.events.filter(event => event.items.has(item.id))
+    follow(book, request.agency, request.sent, item, own_events, on)
+  })
+
+  RequestStanding { id: request.id, title: request.title, sent: request.sent, items }
+}
+
+// Replays one item's events by date. Those of one day keep the order in which they were listed.
+fn follow(
+  book: Rulebook,
+  agency: Str,
+  sent: Date,
+  item: Item,
+  events: [Event],
+  on: Date,
+) -> ItemStanding {
+  var track = Track.new(book, agency, sent), remarks = List<EventRemark>()
+  for event in events.sorted_by(event => event.date) {
+    act = event.act.value
+    outcome: Remark? = if event.date > on { :not_yet } else { track.apply(event.date, act) }
+    if outcome is some(remark) {
+      remarks.push(EventRemark { date: event.date, event: act.kind(), remark })
+    }
+  }
+
+  ItemStanding {
+    id: item.id,
+    description: item.description,
+    status: if on < sent { :not_yet_sent } else { status_of(track, on) },
+    agency: track.agency,
+    answer: if track.stage is :open(deadline) { wait_for(deadline, on) } else { none },
+    arrivals: track.arrivals,
+    remarks,
+  }
+}
+
+fn wait_for(deadline: Deadline, on: Date) -> Wait {
+  Wait { due: deadline.due, state: deadline.state(on) }
+}
+
+fn status_of(track: Track, on: Date) -> Status {
+  match track.stage {
+    :open(deadline) => match deadline.state(on) {
+      :running => :awaiting_answer
+      :overdue => :overdue
+      :refused_by_silence => :refused_by_silence
+    }
+    :decided(:released) => :released
+    :decided(:partly_released) => :partly_released
+    :decided(:refused) => :refused
+    :decided(:not_held) => :not_held
+    :decided(:closed) => :closed
+    :withdrawn => :withdrawn
+  }
+}

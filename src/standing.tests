@@ -1,0 +1,54 @@
+import ./helpers { date }
+import ./stories { decided, event, item_on, items_on }
+
+test "silence counts as refusal from the day after the deadline" {
+  expect item_on("03-01", []).status == :not_yet_sent
+  expect item_on("03-02", []).status == :awaiting_answer
+  expect item_on("03-12", []).answer == Wait { due: date("2026-03-12"), state: :running }
+  expect item_on("03-12", []).status == :awaiting_answer
+  expect item_on("03-13", []).status == :refused_by_silence
+}
+
+test "where silence isn't a refusal, a late item is only overdue" {
+  expect item_on("03-09", [], "Roads").status == :awaiting_answer
+  expect item_on("03-10", [], "Roads").status == :overdue
+}
+
+test "an answer to one item leaves the clock running on the other" {
+  outcome = each(history.Outcome.all)
+  items = items_on("03-13", [decided("03-05", outcome.name)])
+  expect items.map(item => item.status.name) == [outcome.name, "refused_by_silence"]
+  expect items[0].answer is none
+  expect items[1] == items_on("03-13", [])[1]
+}
+
+test "a first batch of records is listed, and doesn't stop the clock" {
+  batch = event("03-05", "delivered", `"records": "40 pages"`)
+  expect item_on("03-13", [batch]).status == :refused_by_silence
+  expect item_on("03-20", [batch, decided("03-20", "released")]).arrivals == [
+    Arrival { date: date("2026-03-05"), records: "40 pages" },
+    Arrival { date: date("2026-03-20"), records: "all of the records" },
+  ]
+}
+
+test "events count by date, and then in the order that they're listed" {
+  expect item_on("04-01", [decided("03-09", "released"), decided("03-05", "refused")]).status
+    == :released
+  expect item_on("04-01", [decided("03-05", "released"), decided("03-05", "refused")]).status
+    == :refused
+}
+
+test "an event after the day of the report is pointed out, and not counted" {
+  item = item_on("03-13", [decided("03-14", "released")])
+  expect item.status == :refused_by_silence
+  expect item.arrivals.is_empty()
+  expect item.remarks
+    == [EventRemark { date: date("2026-03-14"), event: "decided", remark: :not_yet }]
+}
+
+test "a withdrawn item stays withdrawn, though what comes is still listed" {
+  item = item_on("04-01", [event("03-04", "withdrawn"), decided("03-05", "partly_released")])
+  expect item.status == :withdrawn
+  expect item.arrivals.size == 1
+  expect item.remarks.map(each => each.remark) == [:after_withdrawal]
+}

@@ -1,0 +1,57 @@
+// Lets a test tell the story of one request in a few lines. Police and Parks are in the City, Roads
+// is in the State, and nothing falls on a holiday unless a test says so.
+import ./helpers { date }
+import ./history
+import ./rulebook
+import ./standing { ItemStanding }
+
+pub const rules = `
+  {"jurisdictions": [
+    {
+      "name": "City",
+      "agencies": ["Police", "Parks"],
+      "answer": {"within": "10 days"}
+    },
+    {
+      "name": "State",
+      "agencies": ["Roads"],
+      "calendar": {"rolls_forward": true},
+      "answer": {"within": "5 working days", "silence_is_refusal": false}
+    }
+  ]}
+  `
+
+// Returns an event in 2026, as in `event("03-04", "decided", `"outcome": "refused"`)`.
+pub fn event(day: Str, kind: Str, fields: Str = "", items: Str = `"a"`) -> Text {
+  rest = if fields.is_empty() { "" } else { ", {fields}" }
+  "\{\"date\": \"2026-{day}\", \"items\": [{items}], \"event\": \"{kind}\"{rest}}"
+}
+
+pub fn decided(day: Str, outcome: Str) -> Text {
+  event(day, "decided", "\"outcome\": \"{outcome}\"")
+}
+
+// Returns the standing of the items a and b, which were requested on Monday, 2026-03-02.
+pub fn items_on(
+  day: Str,
+  events: [Text],
+  agency: Str = "Police",
+  rules_json: Str = rules,
+) -> List<ItemStanding> {
+  source = `
+    {"requests": [{"id": "R", "agency": "AGENCY", "sent": "2026-03-02",
+      "items": [{"id": "a"}, {"id": "b"}], "events": [EVENTS]}]}
+    `
+  requests = history.read(source.replace("AGENCY", agency).replace("EVENTS", events.join(", ")))
+  standing.assess(rulebook.read(rules_json), requests, date("2026-{day}")).requests[0].items
+}
+
+// Returns the standing of the item a.
+pub fn item_on(
+  day: Str,
+  events: [Text],
+  agency: Str = "Police",
+  rules_json: Str = rules,
+) -> ItemStanding {
+  items_on(day, events, agency, rules_json)[0]
+}

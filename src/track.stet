@@ -1,0 +1,47 @@
+// Follows one item through its events. A Track knows nothing of the request's other items.
+import time { Date }
+import ./deadline { Deadline }
+import ./history { Act, Decision, Outcome }
+import ./remark { Remark }
+import ./rulebook { Rulebook }
+
+pub type Track {
+  pub readonly agency: Text,  // the agency that has the item
+  pub readonly stage: Stage,
+  pub readonly arrivals: List<Arrival> = [],
+}
+
+// How far the agency has got with the item.
+pub type Stage = open(Deadline) | decided(Outcome) | withdrawn
+
+pub data Arrival { date: Date, records: Text }
+
+pub fn Track.new(book: Rulebook, agency: Str, sent: Date) -> Track {
+  rules = book.of(agency)
+  Track { agency, stage: :open(Deadline.new(rules.calendar, rules.answer, sent)) }
+}
+
+// Applies what happened on a day. Returns a remark if it didn't have its usual effect.
+pub fn Track.apply(edit self, day: Date, act: Act) -> Remark? {
+  // Records that came are in hand, whatever becomes of the letter that came with them.
+  if records_in(act) is some(records) { @arrivals.push(Arrival { date: day, records }) }
+  if @stage is :withdrawn and act is not :delivered(_) { return :after_withdrawal }
+
+  match act {
+    :delivered(_) => {}
+    :decided(decision) => @stage = :decided(decision.outcome)
+    :withdrawn => @stage = :withdrawn
+  }
+
+  none
+}
+
+fn records_in(act: Act) -> Text? {
+  match act {
+    :delivered(delivery) => delivery.records
+    :decided(Decision { records: some(records), .. }) => records
+    :decided(Decision { outcome: :released, .. }) => "all of the records"
+    :decided(Decision { outcome: :partly_released, .. }) => "part of the records"
+    else => none
+  }
+}
