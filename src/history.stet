@@ -62,6 +62,7 @@ pub type MistakeKind =
   | unknown_item(Text)
   | unknown_agency(Text)
   | before_request(Date)
+  | past_calendar
 
 pub Mistake is Shown {
   fn text(self) -> Text {
@@ -71,6 +72,7 @@ pub Mistake is Shown {
       :unknown_item(id) => "an event names the item \"{id}\", which wasn't requested"
       :unknown_agency(name) => "no jurisdiction lists the agency \"{name}\""
       :before_request(date) => "an event is dated {date}, before the request was sent"
+      :past_calendar => "a deadline falls after the year 9999"
     }
 
     "request \"{@request}\": {problem}"

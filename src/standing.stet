@@ -1,8 +1,9 @@
 // The library's entry point: works out where each requested item stands on a given day.
 import json { Json }
 import time { Date }
+import ./calendar { PastCalendar }
 import ./deadline { ClockState, Deadline }
-import ./history { Event, Item, Request }
+import ./history { Event, Item, Mistake, Request }
 import ./remark { Remark }
 import ./rulebook { Rulebook }
 import ./track { Arrival, Track }
@@ -39,10 +40,14 @@ pub table Status     | label: Str {
 pub Standing is Json
 
 // Returns where every item stands at the end of the day `on`, in the order of the requests and
-// their items. Fails with a history.Mistake, or with calendar.PastCalendar.
+// their items. Fails with a Mistake.
 pub fn assess(book: Rulebook, requests: [Request], on: Date) -> Standing {
   history.check(requests, book)
-  Standing { on, requests: requests.map(request => assess_request(book, request, on)) }
+  standings = requests.map(request => assess_request(book, request, on) catch PastCalendar(_) {
+    fail Mistake { request: request.id, kind: :past_calendar }
+  })
+
+  Standing { on, requests: standings }
 }
 
 fn assess_request(book: Rulebook, request: Request, on: Date) -> RequestStanding {
