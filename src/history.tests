@@ -3,7 +3,7 @@ import ./rulebook
 
 const rules = `
   {"jurisdictions": [
-    {"name": "City", "agencies": ["Police"], "answer": {"within": "10 days"}}
+    {"name": "City", "agencies": ["Police"], "answer": {"within": "10 days"}, "appeals": []}
   ]}
   `
 

@@ -7,11 +7,34 @@ pub type Name = Text where not it.is_blank(), "can't be blank"
 // How long an agency or an appeal body has to decide.
 pub data Terms { within: Period, silence_is_refusal: Bool = true }
 
+// How long the requester has to appeal. It has no default, since "no limit" is a dangerous guess.
+pub type Window = within(Period) | no_limit
+
+pub Window is Shown, FromText {
+  misfit = `must be "no limit", or like "20 working days", "30 days", "4 weeks" or "2 months"`
+
+  fn text(self) -> Text {
+    if self is :within(period) { "{period}" } else { "no limit" }
+  }
+
+  fn read(text: Str) -> Window? {
+    if text == "no limit" { :no_limit } else { :within(try Period.read(text)) }
+  }
+}
+
+// A level of appeal, such as an internal review, an ombudsman or a court.
+pub data Level {
+  body: Name,
+  file_within: Window,
+  file_after_silence: Window?,  // if that differs from file_within
+}
+
 pub data Jurisdiction {
   name: Name,
   agencies: List<Name>,
   calendar: Calendar = Calendar {},
   answer: Terms,
+  appeals: List<Level>,  // from the lowest level to the highest
 }
 
 pub Jurisdiction is Json

@@ -2,9 +2,11 @@ import ./helpers { period }
 
 const two_jurisdictions = `
   {"jurisdictions": [
-    {"name": "City", "agencies": ["Police", "Parks"], "answer": {"within": "10 days"}},
+    {"name": "City", "agencies": ["Police", "Parks"], "answer": {"within": "10 days"},
+     "appeals": [{"body": "Clerk", "file_within": "30 days", "file_after_silence": "no limit"}]},
     {"name": "State", "agencies": ["Roads"], "answer": {"within": "20 working days"},
-     "calendar": {"weekend": ["sunday"], "holidays": ["2026-12-25"], "rolls_forward": true}}
+     "calendar": {"weekend": ["sunday"], "holidays": ["2026-12-25"], "rolls_forward": true},
+     "appeals": []}
   ]}
   `
 
@@ -26,4 +28,11 @@ test "a misspelled rule or period is refused" {
     path: "jurisdictions[0].answer.within",
     ..,
   }
+}
+
+test "a level of appeal has to say how long there is to file" {
+  level = read(two_jurisdictions).of("Police").appeals[0]
+  expect level.file_within == :within(period("30 days"))
+  expect level.file_after_silence == :no_limit
+  expect read(two_jurisdictions.replace(`"file_within": "30 days", `, "")) fails json.Error { .. }
 }

@@ -1,6 +1,7 @@
 // The library's entry point: works out where each requested item stands on a given day.
 import json { Json }
 import time { Date }
+import ./appeal { Right }
 import ./calendar { PastCalendar }
 import ./deadline { ClockState, Deadline }
 import ./history { Event, Item, Mistake, Request }
@@ -18,6 +19,8 @@ pub data ItemStanding {
   agency: Text,   // the agency that has the item now
   answer: Wait?,  // the clock on that agency, until it has decided
   arrivals: List<Arrival>,
+  rights: List<Right>,  // what can be appealed now
+  lapsed_rights: List<Right>,
   remarks: List<EventRemark>,
 }
 
@@ -77,6 +80,7 @@ fn follow(
     }
   }
 
+  rights = track.grievances(on).filter_map(grievance => grievance.right(book))
   ItemStanding {
     id: item.id,
     description: item.description,
@@ -84,6 +88,8 @@ fn follow(
     agency: track.agency,
     answer: if track.stage is :open(deadline) { wait_for(deadline, on) } else { none },
     arrivals: track.arrivals,
+    rights: rights.filter(right => not right.has_lapsed(on)),
+    lapsed_rights: rights.filter(right => right.has_lapsed(on)),
     remarks,
   }
 }

@@ -1,5 +1,6 @@
 // Lets a test tell the story of one request in a few lines. Police and Parks are in the City, Roads
 // is in the State, and nothing falls on a holiday unless a test says so.
+import ./appeal { Right }
 import ./helpers { date }
 import ./history
 import ./rulebook
@@ -10,13 +11,18 @@ pub const rules = `
     {
       "name": "City",
       "agencies": ["Police", "Parks"],
-      "answer": {"within": "10 days"}
+      "answer": {"within": "10 days"},
+      "appeals": [
+        {"body": "Clerk", "file_within": "30 days"},
+        {"body": "Ombudsman", "file_within": "2 months", "file_after_silence": "no limit"}
+      ]
     },
     {
       "name": "State",
       "agencies": ["Roads"],
       "calendar": {"rolls_forward": true},
-      "answer": {"within": "5 working days", "silence_is_refusal": false}
+      "answer": {"within": "5 working days", "silence_is_refusal": false},
+      "appeals": [{"body": "Court", "file_within": "20 days"}]
     }
   ]}
   `
@@ -54,4 +60,12 @@ pub fn item_on(
   rules_json: Str = rules,
 ) -> ItemStanding {
   items_on(day, events, agency, rules_json)[0]
+}
+
+// Describes each right, as in "Clerk: silence of Police, by 2026-04-11".
+pub fn described(rights: [Right]) -> List<Text> {
+  rights.map(right => {
+    limit = if right.last_day is some(day) { "by {day}" } else { "at any time" }
+    "{right.body}: {right.about} of {right.agency}, {limit}"
+  })
 }

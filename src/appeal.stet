@@ -1,0 +1,51 @@
+// What can be appealed, to whom, and until when.
+import time { Date }
+import ./rulebook { Rulebook }
+
+// What the agency did that an appeal is about. That stays the same from one level to the next.
+pub type Subject = silence | decision
+
+// A complaint about an agency, at one of its jurisdiction's levels of appeal. The first is level 0.
+pub data Challenge { agency: Text, about: Subject, level: Size = 0 }
+
+// What opened a right of appeal.
+pub type Ground = silence | decision
+
+// Something that hasn't been appealed yet. For silence, `date` is the deadline that was missed.
+pub data Grievance { challenge: Challenge, ground: Ground, date: Date }
+
+pub data Right {
+  body: Text,  // who hears the appeal
+  agency: Text,
+  about: Subject,
+  ground: Ground,
+  date: Date,
+  last_day: Date?,  // none if there's no time limit
+}
+
+// Returns the right that a grievance gives, or none if the jurisdiction has no such level.
+pub fn Grievance.right(self, book: Rulebook) -> Right? {
+  rules = book.of(@challenge.agency)
+  level = try rules.appeals.get(@challenge.level)
+  window = if @ground == :silence {
+    level.file_after_silence else level.file_within
+  } else {
+    level.file_within
+  }
+
+  last_day: Date? = match window {
+    :within(period) => rules.calendar.last_day(@date, period)
+    :no_limit => none
+  }
+
+  Right {
+    body: level.body,
+    agency: @challenge.agency,
+    about: @challenge.about,
+    ground: @ground,
+    date: @date,
+    last_day,
+  }
+}
+
+pub fn Right.has_lapsed(self, day: Date) -> Bool { @last_day is some(last) and day > last }

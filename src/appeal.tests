@@ -1,0 +1,48 @@
+import ./stories { decided, described, event, item_on }
+
+test "silence can be appealed from the day after the deadline, through the last day to file" {
+  right: List<Text> = ["Clerk: silence of Police, by 2026-04-11"]
+  expect item_on("03-12", []).rights.is_empty()
+  expect described(item_on(each("03-13", "04-11"), []).rights) == right
+
+  too_late = item_on("04-12", [])
+  expect too_late.status == :refused_by_silence
+  expect too_late.rights.is_empty()
+  expect described(too_late.lapsed_rights) == right
+}
+
+test "silence that isn't a refusal can't be appealed" {
+  expect item_on("03-20", [], "Roads").rights.is_empty()
+}
+
+test "silence may have its own time limit" {
+  rules = stories.rules.replace(`"Clerk",`, `"Clerk", "file_after_silence": "no limit",`)
+  expect described(item_on("12-31", [], "Police", rules).rights)
+    == ["Clerk: silence of Police, at any time"]
+  expect described(item_on("03-20", [decided("03-20", "refused")], "Police", rules).rights)
+    == ["Clerk: decision of Police, by 2026-04-19"]
+}
+
+test "any decision short of a full release can be appealed, from its own date" {
+  decision = decided("03-05", each("partly_released", "refused", "not_held", "closed"))
+  expect described(item_on("03-05", [decision]).rights)
+    == ["Clerk: decision of Police, by 2026-04-04"]
+}
+
+test "the last day to file is on the jurisdiction's calendar" {
+  // Twenty days after March 2 is a Sunday.
+  expect described(item_on("03-05", [decided("03-02", "refused")], "Roads").rights)
+    == ["Court: decision of Roads, by 2026-03-23"]
+}
+
+test "a second refusal doesn't hide the time limit on the first" {
+  item = item_on("03-20", [decided("03-05", "refused"), decided("03-20", "partly_released")])
+  expect described(item.rights)
+    == ["Clerk: decision of Police, by 2026-04-04", "Clerk: decision of Police, by 2026-04-19"]
+}
+
+test "a full release or a withdrawal leaves nothing to appeal" {
+  ending = each(decided("03-20", "released"), event("03-20", "withdrawn"))
+  item = item_on("03-20", [decided("03-05", "refused"), ending])
+  expect item.rights.is_empty() and item.lapsed_rights.is_empty()
+}
