@@ -28,9 +28,13 @@ pub data Event {
 pub type ItemIds = Set<Text> where not it.is_empty(), "must name an item"
 
 pub type Act =
+  | extended(Extension)
   | delivered(Delivery)  // Some records came, ahead of a decision.
   | decided(Decision)
   | withdrawn
+
+// With no date, an extension takes all the time that the jurisdiction allows.
+pub data Extension { until: Date? }
 
 pub data Delivery { records: Name }
 pub data Decision { outcome: Outcome, records: Name? }
@@ -42,6 +46,7 @@ pub Request is Json
 // Returns the name that a history file gives this kind of event.
 pub fn Act.kind(self) -> Str {
   match self {
+    :extended(_) => "extended"
     :delivered(_) => "delivered"
     :decided(_) => "decided"
     :withdrawn => "withdrawn"

@@ -4,4 +4,8 @@
 pub table Remark   | message: Str {
   not_yet          | "not counted, since it's after the day of this report"
   after_withdrawal | "ignored, since the item had been withdrawn"
+  no_clock         | "ignored, since no clock was running"
+  late_extension   | "ignored, since the deadline had already passed"
+  no_more_time     | "ignored, since it adds no time that the rules allow"
+  extension_cut    | "cut back to the most time that the rules allow"
 }

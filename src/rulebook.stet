@@ -5,7 +5,11 @@ import ./calendar { Calendar, Period }
 pub type Name = Text where not it.is_blank(), "can't be blank"
 
 // How long an agency or an appeal body has to decide.
-pub data Terms { within: Period, silence_is_refusal: Bool = true }
+pub data Terms {
+  within: Period,
+  extend_by: Period?,  // the most that extensions can add in all, if any are allowed
+  silence_is_refusal: Bool = true,
+}
 
 // How long the requester has to appeal. It has no default, since "no limit" is a dangerous guess.
 pub type Window = within(Period) | no_limit

@@ -3,6 +3,7 @@
 import ./appeal { Right }
 import ./helpers { date }
 import ./history
+import ./remark { Remark }
 import ./rulebook
 import ./standing { ItemStanding }
 
@@ -11,7 +12,7 @@ pub const rules = `
     {
       "name": "City",
       "agencies": ["Police", "Parks"],
-      "answer": {"within": "10 days"},
+      "answer": {"within": "10 days", "extend_by": "5 days"},
       "appeals": [
         {"body": "Clerk", "file_within": "30 days"},
         {"body": "Ombudsman", "file_within": "2 months", "file_after_silence": "no limit"}
@@ -35,6 +36,10 @@ pub fn event(day: Str, kind: Str, fields: Str = "", items: Str = `"a"`) -> Text 
 
 pub fn decided(day: Str, outcome: Str) -> Text {
   event(day, "decided", "\"outcome\": \"{outcome}\"")
+}
+
+pub fn extended(day: Str, until: Str) -> Text {
+  event(day, "extended", "\"until\": \"2026-{until}\"")
 }
 
 // Returns the standing of the items a and b, which were requested on Monday, 2026-03-02.
@@ -69,3 +74,11 @@ pub fn described(rights: [Right]) -> List<Text> {
     "{right.body}: {right.about} of {right.agency}, {limit}"
   })
 }
+
+// Returns the month and day on which the agency's answer is due.
+pub fn due(item: ItemStanding) -> Text {
+  wait = item.answer else return "no clock"
+  "{wait.due}".trim_prefix("2026-")
+}
+
+pub fn remarks(item: ItemStanding) -> List<Remark> { item.remarks.map(each => each.remark) }

@@ -42,18 +42,27 @@ fn Track.agency_silence(self, day: Date) -> Grievance? {
 }
 
 // Applies what happened on a day. Returns a remark if it didn't have its usual effect.
-pub fn Track.apply(edit self, day: Date, act: Act) -> Remark? {
+pub fn Track.apply(edit self, book: Rulebook, day: Date, act: Act) -> Remark? {
   // Records that came are in hand, whatever becomes of the letter that came with them.
   if records_in(act) is some(records) { @arrivals.push(Arrival { date: day, records }) }
   if @stage is :withdrawn and act is not :delivered(_) { return :after_withdrawal }
 
   match act {
+    :extended(extension) => return @extend(book, day, extension.until)
     :delivered(_) => {}
     :decided(decision) => @decide(day, decision.outcome)
     :withdrawn => @withdraw()
   }
 
   none
+}
+
+fn Track.extend(edit self, book: Rulebook, day: Date, until: Date?) -> Remark? {
+  if edit @stage is :open(deadline) {
+    return deadline.extend(book.of(@agency).calendar, day, until)
+  }
+
+  :no_clock
 }
 
 fn Track.decide(edit self, day: Date, outcome: Outcome) {

@@ -1,0 +1,43 @@
+import ./stories { decided, described, due, event, extended, item_on, items_on, remarks }
+
+test "an extension moves the deadline, even if it comes on the last day" {
+  item = item_on("03-14", [extended(each("03-02", "03-12"), "03-14")])
+  expect due(item) == "03-14" and item.status == :awaiting_answer
+  expect item.rights.is_empty() and item.remarks.is_empty()
+}
+
+test "an extension of one item doesn't extend another" {
+  expect items_on("03-14", [extended("03-05", "03-14")]).map(due) == ["03-14", "03-12"]
+}
+
+test "an extension after the deadline leaves the right of appeal" {
+  item = item_on("03-14", [extended("03-13", "03-17")])
+  expect due(item) == "03-12" and item.status == :refused_by_silence
+  expect described(item.rights) == ["Clerk: silence of Police, by 2026-04-11"]
+  expect remarks(item) == [:late_extension]
+}
+
+test "a second extension is late once the first has run out" {
+  first = extended("03-05", "03-14")
+  expect due(item_on("03-16", [first, extended("03-14", "03-16")])) == "03-16"
+  expect due(item_on("03-16", [first, extended("03-15", "03-16")])) == "03-14"
+}
+
+test "extensions stop at the jurisdiction's limit" {
+  expect due(item_on("03-10", [event("03-05", "extended")])) == "03-17"
+
+  item = item_on("03-10", [extended("03-05", "06-01"), extended("03-06", "07-01")])
+  expect due(item) == "03-17"
+  expect remarks(item) == [:extension_cut, :no_more_time]
+}
+
+test "an extension can't shorten the time, or add any where none is allowed" {
+  item = item_on("03-10", [extended("03-05", "03-08")])
+  expect due(item) == "03-12" and remarks(item) == [:no_more_time]
+  expect remarks(item_on("03-10", [extended("03-05", "03-11")], "Roads")) == [:no_more_time]
+}
+
+test "an extension doesn't reopen a decision" {
+  item = item_on("03-10", [decided("03-04", "refused"), extended("03-05", "03-15")])
+  expect item.status == :refused and remarks(item) == [:no_clock]
+}
