@@ -3,13 +3,13 @@ import time { Date }
 import ./rulebook { Rulebook }
 
 // What the agency did that an appeal is about. That stays the same from one level to the next.
-pub type Subject = silence | decision
+pub type Subject = silence | fee | decision
 
 // A complaint about an agency, at one of its jurisdiction's levels of appeal. The first is level 0.
 pub data Challenge { agency: Text, about: Subject, level: Size = 0 }
 
 // What opened a right of appeal.
-pub type Ground = silence | decision
+pub type Ground = silence | fee | decision
 
 // Something that hasn't been appealed yet. For silence, `date` is the deadline that was missed.
 pub data Grievance { challenge: Challenge, ground: Ground, date: Date }

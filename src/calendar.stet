@@ -72,6 +72,16 @@ pub fn Calendar.roll(self, end: Date) -> Date {
   if @rolls_forward and not @is_working(end) { @add_working_days(end, 1) } else { end }
 }
 
+// Moves the end of a period back by the days after `from` and through `to`, during which its clock
+// was stopped. A period of working days only gets the working days back.
+pub fn Calendar.postpone(self, end: Date, unit: Unit, from: Date, to: Date) -> Date {
+  if unit == :working_days {
+    @add_working_days(end, from.through(to).count(day => day != from and @is_working(day)))
+  } else {
+    end.plus_days(time.days_between(from, to)) else fail PastCalendar {}
+  }
+}
+
 fn Calendar.add_working_days(self, start: Date, count: Size) -> Date {
   var day = start, left = count
   while left > 0 {

@@ -7,20 +7,24 @@ import ./rulebook { Terms }
 pub type Deadline {
   pub readonly due: Date,  // the last day on which a decision is on time
   pub readonly terms: Terms,
-  latest: Date,  // how far extensions can go, before any roll off a closed day
+  pub readonly stopped_since: Date? = none,  // `due` isn't moved until the clock runs again.
+  // These two aren't rolled off closed days, or a pause would count the roll as time that's owed.
+  end: Date,
+  latest: Date,  // how far extensions can go
 }
 
-pub type ClockState = running | overdue | refused_by_silence
+pub type ClockState = running | stopped | overdue | refused_by_silence
 
 pub fn Deadline.new(calendar: Calendar, terms: Terms, start: Date) -> Deadline {
   end = calendar.add(start, terms.within)
   latest = if terms.extend_by is some(period) { calendar.add(end, period) } else { end }
-  Deadline { due: calendar.roll(end), terms, latest }
+  Deadline { due: calendar.roll(end), terms, end, latest }
 }
 
-pub fn Deadline.is_missed(self, day: Date) -> Bool { day > @due }
+pub fn Deadline.is_missed(self, day: Date) -> Bool { @stopped_since is none and day > @due }
 
 pub fn Deadline.state(self, day: Date) -> ClockState {
+  if @stopped_since is not none { return :stopped }
   if not @is_missed(day) { return :running }
   if @terms.silence_is_refusal { :refused_by_silence } else { :overdue }
 }
@@ -29,10 +33,39 @@ pub fn Deadline.state(self, day: Date) -> ClockState {
 pub fn Deadline.extend(edit self, calendar: Calendar, day: Date, until: Date?) -> Remark? {
   if @is_missed(day) { return :late_extension }
 
+  // The new date already allows for a pause so far, so only the rest of it may be added later.
+  if @stopped_since is not none {
+    @resume(calendar, day)
+    _ = @stop(day)
+  }
+
   wanted = until else @latest
-  due = calendar.roll(min(wanted, @latest))
+  end = min(wanted, @latest)
+  due = calendar.roll(end)
   if due <= @due { return :no_more_time }
 
+  @end = end
   @due = due
   if wanted > due { :extension_cut } else { none }
+}
+
+// Stops the clock, and returns true, unless the deadline has already been missed.
+pub fn Deadline.stop(edit self, day: Date) -> Bool {
+  if @is_missed(day) { return false }
+  @stopped_since = @stopped_since else day
+  true
+}
+
+// Runs a stopped clock again with the time that it had left. It's never due before that day.
+pub fn Deadline.resume(edit self, calendar: Calendar, day: Date) {
+  since = @stopped_since else return
+  @end = max(day, calendar.postpone(@end, @terms.within.unit, since, day))
+  @latest = max(day, calendar.postpone(@latest, @terms.within.unit, since, day))
+  @due = calendar.roll(@end)
+  @stopped_since = none
+}
+
+// Runs a stopped clock again from the beginning.
+pub fn Deadline.restart(edit self, calendar: Calendar, day: Date) {
+  if @stopped_since is not none { self = Deadline.new(calendar, @terms, day) }
 }

@@ -29,6 +29,11 @@ pub type ItemIds = Set<Text> where not it.is_empty(), "must name an item"
 
 pub type Act =
   | extended(Extension)
+  | clarification_asked(Question)
+  | clarified
+  | fee_demanded(Fee)
+  | fee_paid
+  | fee_waived
   | delivered(Delivery)  // Some records came, ahead of a decision.
   | decided(Decision)
   | withdrawn
@@ -36,6 +41,8 @@ pub type Act =
 // With no date, an extension takes all the time that the jurisdiction allows.
 pub data Extension { until: Date? }
 
+pub data Question { question: Text = "" }
+pub data Fee { amount: Name }  // as the letter gives it, such as "$45.00"
 pub data Delivery { records: Name }
 pub data Decision { outcome: Outcome, records: Name? }
 pub type Outcome = released | partly_released | refused | not_held | closed
@@ -47,6 +54,11 @@ pub Request is Json
 pub fn Act.kind(self) -> Str {
   match self {
     :extended(_) => "extended"
+    :clarification_asked(_) => "clarification_asked"
+    :clarified => "clarified"
+    :fee_demanded(_) => "fee_demanded"
+    :fee_paid => "fee_paid"
+    :fee_waived => "fee_waived"
     :delivered(_) => "delivered"
     :decided(_) => "decided"
     :withdrawn => "withdrawn"

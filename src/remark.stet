@@ -8,4 +8,6 @@ pub table Remark   | message: Str {
   late_extension   | "ignored, since the deadline had already passed"
   no_more_time     | "ignored, since it adds no time that the rules allow"
   extension_cut    | "cut back to the most time that the rules allow"
+  late_demand      | "didn't stop the clock, since the deadline had already passed"
+  not_demanded     | "ignored, since the agency wasn't waiting for that"
 }

@@ -33,11 +33,22 @@ pub data Level {
   file_after_silence: Window?,  // if that differs from file_within
 }
 
+// What a question or a fee demand does to the agency's clock. One that pauses or restarts it stops
+// it until the requester has replied.
+pub type Effect = runs_on | pauses | restarts
+
+pub data DemandRule {
+  clock: Effect = :runs_on,
+  reply_within: Period?,  // how long the requester has to reply or to pay
+}
+
 pub data Jurisdiction {
   name: Name,
   agencies: List<Name>,
   calendar: Calendar = Calendar {},
   answer: Terms,
+  clarification: DemandRule = DemandRule { reply_within: none },
+  fee: DemandRule = DemandRule { reply_within: none },
   appeals: List<Level>,  // from the lowest level to the highest
 }
 

@@ -7,7 +7,7 @@ import ./deadline { ClockState, Deadline }
 import ./history { Event, Item, Mistake, Request }
 import ./remark { Remark }
 import ./rulebook { Rulebook }
-import ./track { Arrival, Track }
+import ./track { Arrival, Demand, Track }
 
 pub data Standing { on: Date, requests: List<RequestStanding> }
 pub data RequestStanding { id: Text, title: Text, sent: Date, items: List<ItemStanding> }
@@ -16,20 +16,24 @@ pub data ItemStanding {
   id: Text,
   description: Text,
   status: Status,
-  agency: Text,   // the agency that has the item now
-  answer: Wait?,  // the clock on that agency, until it has decided
+  agency: Text,           // the agency that has the item now
+  answer: Wait?,          // the clock on that agency, until it has decided
+  demands: List<Demand>,  // what that agency is waiting for
   arrivals: List<Arrival>,
   rights: List<Right>,  // what can be appealed now
   lapsed_rights: List<Right>,
   remarks: List<EventRemark>,
 }
 
-pub data Wait { due: Date, state: ClockState }
+// A stopped clock has no due date.
+pub data Wait { due: Date?, state: ClockState }
 pub data EventRemark { date: Date, event: Text, remark: Remark }
 
 pub table Status     | label: Str {
   not_yet_sent       | "not yet sent"
   awaiting_answer    | "awaiting an answer"
+  clarification_due  | "awaiting your clarification"
+  fee_due            | "awaiting your fee"
   overdue            | "overdue"
   refused_by_silence | "refused by silence"
   released           | "released"
@@ -87,6 +91,7 @@ fn follow(
     status: if on < sent { :not_yet_sent } else { status_of(track, on) },
     agency: track.agency,
     answer: if track.stage is :open(deadline) { wait_for(deadline, on) } else { none },
+    demands: track.demands,
     arrivals: track.arrivals,
     rights: rights.filter(right => not right.has_lapsed(on)),
     lapsed_rights: rights.filter(right => right.has_lapsed(on)),
@@ -95,13 +100,16 @@ fn follow(
 }
 
 fn wait_for(deadline: Deadline, on: Date) -> Wait {
-  Wait { due: deadline.due, state: deadline.state(on) }
+  state = deadline.state(on)
+  Wait { due: if state == :stopped { none } else { deadline.due }, state }
 }
 
 fn status_of(track: Track, on: Date) -> Status {
   match track.stage {
     :open(deadline) => match deadline.state(on) {
-      :running => :awaiting_answer
+      :running | :stopped if track.demands.any(demand => demand.kind == :fee) => :fee_due
+      :running | :stopped if not track.demands.is_empty() => :clarification_due
+      :running | :stopped => :awaiting_answer
       :overdue => :overdue
       :refused_by_silence => :refused_by_silence
     }

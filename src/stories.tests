@@ -13,6 +13,8 @@ pub const rules = `
       "name": "City",
       "agencies": ["Police", "Parks"],
       "answer": {"within": "10 days", "extend_by": "5 days"},
+      "clarification": {"clock": "restarts"},
+      "fee": {"clock": "pauses", "reply_within": "2 weeks"},
       "appeals": [
         {"body": "Clerk", "file_within": "30 days"},
         {"body": "Ombudsman", "file_within": "2 months", "file_after_silence": "no limit"}
@@ -23,6 +25,7 @@ pub const rules = `
       "agencies": ["Roads"],
       "calendar": {"rolls_forward": true},
       "answer": {"within": "5 working days", "silence_is_refusal": false},
+      "clarification": {"clock": "pauses"},
       "appeals": [{"body": "Court", "file_within": "20 days"}]
     }
   ]}
@@ -41,6 +44,9 @@ pub fn decided(day: Str, outcome: Str) -> Text {
 pub fn extended(day: Str, until: Str) -> Text {
   event(day, "extended", "\"until\": \"2026-{until}\"")
 }
+
+pub fn fee(day: Str) -> Text { event(day, "fee_demanded", `"amount": "$45"`) }
+pub fn question(day: Str) -> Text { event(day, "clarification_asked") }
 
 // Returns the standing of the items a and b, which were requested on Monday, 2026-03-02.
 pub fn items_on(
@@ -78,7 +84,8 @@ pub fn described(rights: [Right]) -> List<Text> {
 // Returns the month and day on which the agency's answer is due.
 pub fn due(item: ItemStanding) -> Text {
   wait = item.answer else return "no clock"
-  "{wait.due}".trim_prefix("2026-")
+  day = wait.due else return "stopped"
+  "{day}".trim_prefix("2026-")
 }
 
 pub fn remarks(item: ItemStanding) -> List<Remark> { item.remarks.map(each => each.remark) }

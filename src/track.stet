@@ -4,11 +4,12 @@ import ./appeal { Challenge, Grievance }
 import ./deadline { Deadline }
 import ./history { Act, Decision, Outcome }
 import ./remark { Remark }
-import ./rulebook { Rulebook }
+import ./rulebook { Effect, Rulebook }
 
 pub type Track {
   pub readonly agency: Text,  // the agency that has the item
   pub readonly stage: Stage,
+  pub readonly demands: List<Demand> = [],  // at most one of each kind
   pub readonly arrivals: List<Arrival> = [],
   // These outlast the clocks. Silence on a clock that's still here is added by `grievances`.
   kept: List<Grievance> = [],
@@ -16,6 +17,17 @@ pub type Track {
 
 // How far the agency has got with the item.
 pub type Stage = open(Deadline) | decided(Outcome) | withdrawn
+
+// Something that the agency is waiting for the requester to do.
+pub data Demand {
+  kind: DemandKind,
+  date: Date,
+  detail: Text,  // the question or the amount
+  reply_by: Date?,
+  effect: Effect,  // what this one did to the clock, which is nothing if it came too late
+}
+
+pub type DemandKind = clarification | fee
 
 pub data Arrival { date: Date, records: Text }
 
@@ -49,6 +61,11 @@ pub fn Track.apply(edit self, book: Rulebook, day: Date, act: Act) -> Remark? {
 
   match act {
     :extended(extension) => return @extend(book, day, extension.until)
+    :clarification_asked(asked) => return @ask(book, day, asked.question)
+    :clarified => return @settle(book, day, :clarification)
+    :fee_demanded(fee) => return @charge(book, day, fee.amount)
+    :fee_paid => return @settle(book, day, :fee)
+    :fee_waived => return @waive(book, day)
     :delivered(_) => {}
     :decided(decision) => @decide(day, decision.outcome)
     :withdrawn => @withdraw()
@@ -65,10 +82,62 @@ fn Track.extend(edit self, book: Rulebook, day: Date, until: Date?) -> Remark? {
   :no_clock
 }
 
+fn Track.ask(edit self, book: Rulebook, day: Date, question: Str) -> Remark? {
+  if @stage is not :open(_) { return :no_clock }
+  @demand(book, day, :clarification, question)
+}
+
+// A fee can be demanded even after a decision, and paying it doesn't give up the right to appeal
+// it.
+fn Track.charge(edit self, book: Rulebook, day: Date, amount: Str) -> Remark? {
+  challenge = Challenge { agency: @agency, about: :fee }
+  @kept.push(Grievance { challenge, ground: :fee, date: day })
+  @demand(book, day, :fee, amount)
+}
+
+fn Track.waive(edit self, book: Rulebook, day: Date) -> Remark? {
+  agency = copy @agency
+  @kept.retain(kept => kept.challenge.about != :fee or kept.challenge.agency != agency)
+  @settle(book, day, :fee)
+}
+
+// Records a demand in place of any earlier one of its kind, and stops the clock if it may.
+fn Track.demand(edit self, book: Rulebook, day: Date, kind: DemandKind, detail: Str) -> Remark? {
+  rules = book.of(@agency)
+  rule = if kind == :fee { rules.fee } else { rules.clarification }
+  var effect: Effect = :runs_on, remark: Remark? = none
+  if rule.clock != :runs_on and edit @stage is :open(deadline) {
+    if deadline.stop(day) { effect = rule.clock } else { remark = :late_demand }
+  }
+
+  reply_by = rule.reply_within.map(period => rules.calendar.last_day(day, period))
+  @demands.retain(demand => demand.kind != kind)
+  @demands.push(Demand { kind, date: day, detail, reply_by, effect })
+  remark
+}
+
+// Ends a demand. The clock runs again only if no other demand is stopping it.
+fn Track.settle(edit self, book: Rulebook, day: Date, kind: DemandKind) -> Remark? {
+  index = @demands.find_where(demand => demand.kind == kind) else return :not_demanded
+  settled = @demands.remove(index)
+  if edit @stage is :open(deadline) {
+    match settled.effect {
+      :runs_on => {}
+      :pauses => deadline.resume(book.of(@agency).calendar, day)
+      :restarts => deadline.restart(book.of(@agency).calendar, day)
+    }
+
+    if @demands.any(demand => demand.effect != :runs_on) { _ = deadline.stop(day) }
+  }
+
+  none
+}
+
 fn Track.decide(edit self, day: Date, outcome: Outcome) {
   @stage = :decided(outcome)
+  @demands.clear()
   if outcome == :released {
-    @kept.clear()
+    @kept.retain(kept => kept.challenge.about == :fee)
   } else {
     challenge = Challenge { agency: @agency, about: :decision }
     @kept.push(Grievance { challenge, ground: :decision, date: day })
@@ -77,6 +146,7 @@ fn Track.decide(edit self, day: Date, outcome: Outcome) {
 
 fn Track.withdraw(edit self) {
   @stage = :withdrawn
+  @demands.clear()
   @kept.clear()
 }
 

@@ -1,0 +1,86 @@
+import ./helpers { date }
+import ./stories {
+  decided, described, due, event, extended, fee, item_on, items_on, question, remarks,
+}
+
+test "a fee stops the clock on its own item until it's paid" {
+  items = items_on("03-20", [fee("03-05")])
+  expect items.map(item => item.status) == [:fee_due, :refused_by_silence]
+  expect items.map(due) == ["stopped", "03-12"]
+  expect items[0].demands.map(demand => demand.reply_by) == [date("2026-03-19")]
+
+  paid = item_on("03-20", [fee("03-05"), event("03-15", each("fee_paid", "fee_waived"))])
+  expect due(paid) == "03-22" and paid.status == :awaiting_answer and paid.demands.is_empty()
+}
+
+test "a pause in working days gives back only working days" {
+  expect due(item_on("03-10", [question("03-06"), event("03-10", "clarified")], "Roads")) == "03-11"
+}
+
+test "a pause doesn't count a roll off the weekend as time owed" {
+  rules = stories.rules.replace("5 working days", "5 days")
+  expect due(item_on("03-06", [], "Roads", rules)) == "03-09"
+  expect due(item_on("03-06", [question("03-03"), event("03-06", "clarified")], "Roads", rules))
+    == "03-10"
+  expect due(item_on("03-12", [question("03-09"), event("03-12", "clarified")], "Roads", rules))
+    == "03-12"
+}
+
+test "a clarification restarts the clock where the rules say so" {
+  expect item_on("03-20", [question("03-05")]).status == :clarification_due
+  expect due(item_on("03-20", [question("03-05"), event("03-15", "clarified")])) == "03-25"
+}
+
+test "where a fee doesn't stop the clock, the item goes overdue while it's owed" {
+  expect item_on("03-09", [fee("03-05")], "Roads").status == :fee_due
+  item = item_on("03-10", [fee("03-05")], "Roads")
+  expect item.status == :overdue and item.demands.size == 1
+}
+
+test "with a question and a fee, the clock waits for both" {
+  both: List<Text> = [fee("03-04"), question("03-05")]
+  expect due(item_on("04-30", both + [event("03-10", each("fee_paid", "clarified"))])) == "stopped"
+  expect due(item_on("03-20", both + [event("03-10", "clarified"), event("03-15", "fee_paid")]))
+    == "03-25"
+}
+
+test "a revised fee replaces the first, and the pause runs from the first" {
+  expect item_on("03-09", [fee("03-04"), fee("03-08")]).demands.size == 1
+  expect due(item_on("03-10", [fee("03-04"), fee("03-08"), event("03-10", "fee_paid")])) == "03-18"
+}
+
+test "a pause isn't counted twice by an extension that comes during it" {
+  expect due(item_on("03-10", [
+    fee("03-04"),
+    extended("03-08", "03-20"),
+    event("03-10", "fee_paid"),
+  ])) == "03-22"
+}
+
+test "a question after the deadline leaves the right of appeal, even once it's answered" {
+  item = item_on(each("03-13", "03-15"), [question("03-13"), event("03-13", "clarified")])
+  expect item.status == :refused_by_silence and remarks(item) == [:late_demand]
+  expect described(item.rights) == ["Clerk: silence of Police, by 2026-04-11"]
+}
+
+test "a fee can be appealed after it's paid, but not after it's waived" {
+  paid = item_on("03-20", [fee("03-05"), event("03-06", "fee_paid"), decided("03-10", "released")])
+  expect described(paid.rights) == ["Clerk: fee of Police, by 2026-04-04"]
+  expect item_on("03-07", [fee("03-05"), event("03-06", "fee_waived")]).rights.is_empty()
+}
+
+test "a reply that nobody asked for doesn't move the clock" {
+  item = item_on("03-13", [event("03-10", each("clarified", "fee_paid", "fee_waived"))])
+  expect due(item) == "03-12" and remarks(item) == [:not_demanded]
+}
+
+test "a decision ends earlier demands, and only a fee can follow it" {
+  item = item_on("03-20", [
+    question("03-03"),
+    decided("03-05", "released"),
+    question("03-06"),
+    fee("03-07"),
+  ])
+  expect item.status == :released and remarks(item) == [:no_clock]
+  expect item.demands.map(demand => demand.kind) == [:fee]
+}
