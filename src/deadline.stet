@@ -1,5 +1,6 @@
 // The clock on one decision that an agency or an appeal body owes.
 import time { Date }
+import ./appeal { Challenge, Grievance }
 import ./calendar { Calendar }
 import ./remark { Remark }
 import ./rulebook { Terms }
@@ -8,6 +9,7 @@ pub type Deadline {
   pub readonly due: Date,  // the last day on which a decision is on time
   pub readonly terms: Terms,
   pub readonly stopped_since: Date? = none,  // `due` isn't moved until the clock runs again.
+  is_silence_taken: Bool = false,            // Missing a deadline gives just one right of appeal.
   // These two aren't rolled off closed days, or a pause would count the roll as time that's owed.
   end: Date,
   latest: Date,  // how far extensions can go
@@ -27,6 +29,19 @@ pub fn Deadline.state(self, day: Date) -> ClockState {
   if @stopped_since is not none { return :stopped }
   if not @is_missed(day) { return :running }
   if @terms.silence_is_refusal { :refused_by_silence } else { :overdue }
+}
+
+// Returns the grievance that silence gives by `day`, unless it has been taken.
+pub fn Deadline.silence(self, challenge: Challenge, day: Date) -> Grievance? {
+  if @is_silence_taken or @state(day) != :refused_by_silence { return none }
+  Grievance { challenge, ground: :silence, date: @due }
+}
+
+// Hands over that grievance, so that it can outlast the clock or be appealed.
+pub fn Deadline.take_silence(edit self, challenge: Challenge, day: Date) -> Grievance? {
+  grievance = try @silence(challenge, day)
+  @is_silence_taken = true
+  grievance
 }
 
 // Applies an extension that was announced on `day`, as far as the rules allow it.

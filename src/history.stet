@@ -22,6 +22,7 @@ pub data Event {
   date: Date,
   items: ItemIds,
   act: format.Flat<Act>,
+  agency: Name?,    // the agency concerned, which is by default the one that has the item
   note: Text = "",  // for the volunteers' own use
 }
 
@@ -34,6 +35,7 @@ pub type Act =
   | fee_demanded(Fee)
   | fee_paid
   | fee_waived
+  | transferred(Transfer)
   | delivered(Delivery)  // Some records came, ahead of a decision.
   | decided(Decision)
   | withdrawn
@@ -43,6 +45,7 @@ pub data Extension { until: Date? }
 
 pub data Question { question: Text = "" }
 pub data Fee { amount: Name }  // as the letter gives it, such as "$45.00"
+pub data Transfer { to: Name }
 pub data Delivery { records: Name }
 pub data Decision { outcome: Outcome, records: Name? }
 pub type Outcome = released | partly_released | refused | not_held | closed
@@ -59,6 +62,7 @@ pub fn Act.kind(self) -> Str {
     :fee_demanded(_) => "fee_demanded"
     :fee_paid => "fee_paid"
     :fee_waived => "fee_waived"
+    :transferred(_) => "transferred"
     :delivered(_) => "delivered"
     :decided(_) => "decided"
     :withdrawn => "withdrawn"
@@ -120,6 +124,11 @@ fn Request.mistake(self, book: Rulebook) -> MistakeKind? {
 
   for event in @events {
     if event.date < @sent { return :before_request(event.date) }
+    if event.agency is some(name) and not book.has(name) { return :unknown_agency(name) }
+    if event.act.value is :transferred(Transfer { to }) and not book.has(to) {
+      return :unknown_agency(to)
+    }
+
     for id in event.items {
       if not ids.has(id) { return :unknown_item(id) }
     }

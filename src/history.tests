@@ -49,3 +49,8 @@ test "ids, agencies and dates have to fit together" {
   expect mistake_after("2026-03-04", "2026-03-01") == :before_request(date("2026-03-01"))
   expect mistake_after("2026-03-04", "2026-03-02") is none
 }
+
+test "an event can only name an agency that the rules list" {
+  expect mistake_after(`"note"`, `"agency"`) == :unknown_agency("by phone")
+  expect mistake_after(`"withdrawn"`, `"transferred", "to": "Parks"`) == :unknown_agency("Parks")
+}

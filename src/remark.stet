@@ -10,4 +10,6 @@ pub table Remark   | message: Str {
   extension_cut    | "cut back to the most time that the rules allow"
   late_demand      | "didn't stop the clock, since the deadline had already passed"
   not_demanded     | "ignored, since the agency wasn't waiting for that"
+  other_agency     | "ignored, since another agency had the item"
+  already_there    | "ignored, since that agency already had the item"
 }

@@ -49,7 +49,8 @@ pub data Jurisdiction {
   answer: Terms,
   clarification: DemandRule = DemandRule { reply_within: none },
   fee: DemandRule = DemandRule { reply_within: none },
-  appeals: List<Level>,  // from the lowest level to the highest
+  transfer_restarts_clock: Bool = false,  // between two of its own agencies
+  appeals: List<Level>,                   // from the lowest level to the highest
 }
 
 pub Jurisdiction is Json
@@ -87,4 +88,8 @@ pub fn Rulebook.has(self, agency: Str) -> Bool { @index_by_agency.has(agency) }
 pub fn Rulebook.of(self, agency: Str) -> read Jurisdiction {
   index = @index_by_agency.get(agency) else panic("a request's agencies are checked first")
   @jurisdictions[index]
+}
+
+pub fn Rulebook.share_jurisdiction(self, agency: Str, other: Str) -> Bool {
+  @index_by_agency.get(agency) == @index_by_agency.get(other)
 }

@@ -77,10 +77,9 @@ fn follow(
 ) -> ItemStanding {
   var track = Track.new(book, agency, sent), remarks = List<EventRemark>()
   for event in events.sorted_by(event => event.date) {
-    act = event.act.value
-    outcome: Remark? = if event.date > on { :not_yet } else { track.apply(book, event.date, act) }
+    outcome: Remark? = if event.date > on { :not_yet } else { track.apply(book, event) }
     if outcome is some(remark) {
-      remarks.push(EventRemark { date: event.date, event: act.kind(), remark })
+      remarks.push(EventRemark { date: event.date, event: event.act.value.kind(), remark })
     }
   }
 

@@ -48,6 +48,8 @@ pub fn extended(day: Str, until: Str) -> Text {
 pub fn fee(day: Str) -> Text { event(day, "fee_demanded", `"amount": "$45"`) }
 pub fn question(day: Str) -> Text { event(day, "clarification_asked") }
 
+pub fn transferred(day: Str, to: Str) -> Text { event(day, "transferred", "\"to\": \"{to}\"") }
+
 // Returns the standing of the items a and b, which were requested on Monday, 2026-03-02.
 pub fn items_on(
   day: Str,

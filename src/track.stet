@@ -2,7 +2,7 @@
 import time { Date }
 import ./appeal { Challenge, Grievance }
 import ./deadline { Deadline }
-import ./history { Act, Decision, Outcome }
+import ./history { Act, Decision, Event, Outcome }
 import ./remark { Remark }
 import ./rulebook { Effect, Rulebook }
 
@@ -39,25 +39,33 @@ pub fn Track.new(book: Rulebook, agency: Str, sent: Date) -> Track {
 // Returns all that could be appealed on a day, including what it's now too late to appeal.
 pub fn Track.grievances(self, day: Date) -> List<Grievance> {
   var all = copy @kept
-  if @agency_silence(day) is some(silence) { all.push(silence) }
+  if @stage is :open(deadline) and deadline.silence(about_silence(@agency), day) is some(silence) {
+    all.push(silence)
+  }
+
   all
 }
 
-fn Track.agency_silence(self, day: Date) -> Grievance? {
-  :open(deadline) = @stage else return none
-  if deadline.state(day) != :refused_by_silence { return none }
-  Grievance {
-    challenge: Challenge { agency: @agency, about: :silence },
-    ground: :silence,
-    date: deadline.due,
+fn about_silence(agency: Str) -> Challenge { Challenge { agency, about: :silence } }
+
+// Moves any grievance about the agency's silence off its clock, which is about to change hands.
+fn Track.keep_silence(edit self, day: Date) {
+  if edit @stage is :open(deadline)
+      and deadline.take_silence(about_silence(@agency), day) is some(silence) {
+    @kept.push(silence)
   }
 }
 
-// Applies what happened on a day. Returns a remark if it didn't have its usual effect.
-pub fn Track.apply(edit self, book: Rulebook, day: Date, act: Act) -> Remark? {
+// Applies an event. Returns a remark if it didn't have its usual effect.
+pub fn Track.apply(edit self, book: Rulebook, event: Event) -> Remark? {
+  day = event.date
+  act = event.act.value
+
   // Records that came are in hand, whatever becomes of the letter that came with them.
   if records_in(act) is some(records) { @arrivals.push(Arrival { date: day, records }) }
-  if @stage is :withdrawn and act is not :delivered(_) { return :after_withdrawal }
+  if act is :delivered(_) { return none }
+  if @stage is :withdrawn { return :after_withdrawal }
+  if event.agency is some(agency) and agency != @agency { return :other_agency }
 
   match act {
     :extended(extension) => return @extend(book, day, extension.until)
@@ -66,6 +74,7 @@ pub fn Track.apply(edit self, book: Rulebook, day: Date, act: Act) -> Remark? {
     :fee_demanded(fee) => return @charge(book, day, fee.amount)
     :fee_paid => return @settle(book, day, :fee)
     :fee_waived => return @waive(book, day)
+    :transferred(transfer) => return @transfer(book, day, transfer.to)
     :delivered(_) => {}
     :decided(decision) => @decide(day, decision.outcome)
     :withdrawn => @withdraw()
@@ -133,11 +142,30 @@ fn Track.settle(edit self, book: Rulebook, day: Date, kind: DemandKind) -> Remar
   none
 }
 
+fn Track.transfer(edit self, book: Rulebook, day: Date, to: Str) -> Remark? {
+  if to == @agency { return :already_there }
+
+  @keep_silence(day)
+  rules = book.of(to)
+  keeps_clock = book.share_jurisdiction(@agency, to) and not rules.transfer_restarts_clock
+  if keeps_clock and edit @stage is :open(deadline) {
+    deadline.resume(rules.calendar, day)
+  } else {
+    @stage = :open(Deadline.new(rules.calendar, rules.answer, day))
+  }
+
+  @agency = to
+  @demands.clear()
+  none
+}
+
 fn Track.decide(edit self, day: Date, outcome: Outcome) {
   @stage = :decided(outcome)
   @demands.clear()
+  @kept.retain(kept => kept.challenge.about != :silence)
   if outcome == :released {
-    @kept.retain(kept => kept.challenge.about == :fee)
+    agency = copy @agency
+    @kept.retain(kept => kept.challenge.about != :decision or kept.challenge.agency != agency)
   } else {
     challenge = Challenge { agency: @agency, about: :decision }
     @kept.push(Grievance { challenge, ground: :decision, date: day })

@@ -1,6 +1,6 @@
 import ./helpers { date }
 import ./stories {
-  decided, described, due, event, extended, fee, item_on, items_on, question, remarks,
+  decided, described, due, event, extended, fee, item_on, items_on, question, remarks, transferred,
 }
 
 test "a fee stops the clock on its own item until it's paid" {
@@ -83,4 +83,45 @@ test "a decision ends earlier demands, and only a fee can follow it" {
   ])
   expect item.status == :released and remarks(item) == [:no_clock]
   expect item.demands.map(demand => demand.kind) == [:fee]
+}
+
+test "a transfer moves only its own item, and starts the other jurisdiction's clock" {
+  items = items_on("03-13", [transferred("03-09", "Roads")])
+  expect items.map(item => item.agency) == ["Roads", "Police"]
+  expect items.map(due) == ["03-16", "03-12"]
+}
+
+test "within a jurisdiction, a transfer restarts the clock only if the rules say so" {
+  item = item_on("03-13", [transferred("03-09", "Parks")])
+  expect described(item.rights) == ["Clerk: silence of Parks, by 2026-04-11"]
+
+  rules = stories.rules.replace(`"City",`, `"City", "transfer_restarts_clock": true,`)
+  expect due(item_on("03-13", [transferred("03-09", "Parks")], "Police", rules)) == "03-19"
+
+  to_itself = item_on("03-13", [transferred("03-09", "Police")], "Police", rules)
+  expect due(to_itself) == "03-12" and remarks(to_itself) == [:already_there]
+}
+
+test "a late transfer leaves the right to appeal the first agency's silence" {
+  item = item_on("03-16", [transferred("03-13", each("Parks", "Roads"))])
+  expect described(item.rights) == ["Clerk: silence of Police, by 2026-04-11"]
+}
+
+test "a transfer ends the first agency's demands" {
+  item = item_on("03-10", [fee("03-04"), transferred("03-06", "Parks")])
+  expect due(item) == "03-14" and item.demands.is_empty()
+}
+
+test "a referral after a decision starts a new clock, and the decision can still be appealed" {
+  story: List<Text> = [decided("03-05", "partly_released"), transferred("03-06", "Parks")]
+  expect due(item_on("03-10", story)) == "03-16"
+  expect described(item_on("03-10", story + [decided("03-09", "released")]).rights)
+    == ["Clerk: decision of Police, by 2026-04-04"]
+}
+
+test "an agency can't answer for an item that it has passed on" {
+  letter = event("03-06", "decided", `"outcome": "released", "agency": "Police"`, `"a", "b"`)
+  items = items_on("03-10", [transferred("03-05", "Roads"), letter])
+  expect items.map(item => item.status) == [:awaiting_answer, :released]
+  expect remarks(items[0]) == [:other_agency] and items[0].arrivals.size == 1
 }
