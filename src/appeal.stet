@@ -8,6 +8,8 @@ pub type Subject = silence | fee | decision
 // A complaint about an agency, at one of its jurisdiction's levels of appeal. The first is level 0.
 pub data Challenge { agency: Text, about: Subject, level: Size = 0 }
 
+pub fn Challenge.next_level(self) -> Challenge { Challenge { ..self, level: @level + 1 } }
+
 // What opened a right of appeal.
 pub type Ground = silence | fee | decision
 

@@ -2,6 +2,7 @@
 import format
 import json { Json }
 import time { Date }
+import ./appeal { Subject }
 import ./rulebook { Name, Rulebook }
 
 pub data Request {
@@ -38,6 +39,9 @@ pub type Act =
   | transferred(Transfer)
   | delivered(Delivery)  // Some records came, ahead of a decision.
   | decided(Decision)
+  | appealed(AppealName)
+  | appeal_extended(AppealExtension)
+  | appeal_withdrawn(AppealName)
   | withdrawn
 
 // With no date, an extension takes all the time that the jurisdiction allows.
@@ -49,6 +53,10 @@ pub data Transfer { to: Name }
 pub data Delivery { records: Name }
 pub data Decision { outcome: Outcome, records: Name? }
 pub type Outcome = released | partly_released | refused | not_held | closed
+
+// `about` is only needed if that body could hear more than one appeal on the item.
+pub data AppealName { body: Name, about: Subject? }
+pub data AppealExtension { body: Name, about: Subject?, until: Date? }
 
 pub Act is Json { tag = :member("event") }
 pub Request is Json
@@ -65,8 +73,16 @@ pub fn Act.kind(self) -> Str {
     :transferred(_) => "transferred"
     :delivered(_) => "delivered"
     :decided(_) => "decided"
+    :appealed(_) => "appealed"
+    :appeal_extended(_) => "appeal_extended"
+    :appeal_withdrawn(_) => "appeal_withdrawn"
     :withdrawn => "withdrawn"
   }
+}
+
+// An appeal stays with the agency that it's against, even after the item has moved on.
+pub fn Act.is_on_appeal(self) -> Bool {
+  self is :appealed(_) | :appeal_extended(_) | :appeal_withdrawn(_)
 }
 
 data HistoryFile is Json { requests: List<Request> }

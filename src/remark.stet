@@ -12,4 +12,8 @@ pub table Remark   | message: Str {
   not_demanded     | "ignored, since the agency wasn't waiting for that"
   other_agency     | "ignored, since another agency had the item"
   already_there    | "ignored, since that agency already had the item"
+  no_right         | "ignored, since there was nothing to appeal to that body"
+  late_appeal      | "followed, though the time to file had run out"
+  no_appeal        | "ignored, since no such appeal was pending"
+  ambiguous        | "ignored, since it could mean several appeals: give its \"about\" or \"agency\""
 }

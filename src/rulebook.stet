@@ -31,6 +31,7 @@ pub data Level {
   body: Name,
   file_within: Window,
   file_after_silence: Window?,  // if that differs from file_within
+  answer: Terms?,               // how long the body has to rule, if it has a limit
 }
 
 // What a question or a fee demand does to the agency's clock. One that pauses or restarts it stops

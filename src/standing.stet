@@ -1,7 +1,7 @@
 // The library's entry point: works out where each requested item stands on a given day.
 import json { Json }
 import time { Date }
-import ./appeal { Right }
+import ./appeal { Right, Subject }
 import ./calendar { PastCalendar }
 import ./deadline { ClockState, Deadline }
 import ./history { Event, Item, Mistake, Request }
@@ -20,6 +20,7 @@ pub data ItemStanding {
   answer: Wait?,          // the clock on that agency, until it has decided
   demands: List<Demand>,  // what that agency is waiting for
   arrivals: List<Arrival>,
+  appeals: List<PendingAppeal>,
   rights: List<Right>,  // what can be appealed now
   lapsed_rights: List<Right>,
   remarks: List<EventRemark>,
@@ -27,21 +28,25 @@ pub data ItemStanding {
 
 // A stopped clock has no due date.
 pub data Wait { due: Date?, state: ClockState }
+pub data PendingAppeal { body: Text, agency: Text, about: Subject, filed: Date, answer: Wait? }
 pub data EventRemark { date: Date, event: Text, remark: Remark }
 
-pub table Status     | label: Str {
-  not_yet_sent       | "not yet sent"
-  awaiting_answer    | "awaiting an answer"
-  clarification_due  | "awaiting your clarification"
-  fee_due            | "awaiting your fee"
-  overdue            | "overdue"
-  refused_by_silence | "refused by silence"
-  released           | "released"
-  partly_released    | "partly released"
-  refused            | "refused"
-  not_held           | "not held"
-  closed             | "closed by the agency"
-  withdrawn          | "withdrawn"
+pub table Status            | label: Str {
+  not_yet_sent              | "not yet sent"
+  awaiting_answer           | "awaiting an answer"
+  clarification_due         | "awaiting your clarification"
+  fee_due                   | "awaiting your fee"
+  overdue                   | "overdue"
+  refused_by_silence        | "refused by silence"
+  released                  | "released"
+  partly_released           | "partly released"
+  refused                   | "refused"
+  not_held                  | "not held"
+  closed                    | "closed by the agency"
+  on_appeal                 | "on appeal"
+  appeal_overdue            | "on appeal, and the ruling is overdue"
+  appeal_refused_by_silence | "appeal refused by silence"
+  withdrawn                 | "withdrawn"
 }
 
 pub Standing is Json
@@ -92,6 +97,13 @@ fn follow(
     answer: if track.stage is :open(deadline) { wait_for(deadline, on) } else { none },
     demands: track.demands,
     arrivals: track.arrivals,
+    appeals: track.appeals.map(appeal => PendingAppeal {
+      body: appeal.body,
+      agency: appeal.challenge.agency,
+      about: appeal.challenge.about,
+      filed: appeal.filed,
+      answer: appeal.deadline.map(deadline => wait_for(deadline, on)),
+    }),
     rights: rights.filter(right => not right.has_lapsed(on)),
     lapsed_rights: rights.filter(right => right.has_lapsed(on)),
     remarks,
@@ -104,6 +116,11 @@ fn wait_for(deadline: Deadline, on: Date) -> Wait {
 }
 
 fn status_of(track: Track, on: Date) -> Status {
+  states = track.appeals.filter_map(appeal => appeal.deadline?.state(on))
+  if states.has(:refused_by_silence) { return :appeal_refused_by_silence }
+  if states.has(:overdue) { return :appeal_overdue }
+  if not track.appeals.is_empty() { return :on_appeal }
+
   match track.stage {
     :open(deadline) => match deadline.state(on) {
       :running | :stopped if track.demands.any(demand => demand.kind == :fee) => :fee_due

@@ -16,8 +16,9 @@ pub const rules = `
       "clarification": {"clock": "restarts"},
       "fee": {"clock": "pauses", "reply_within": "2 weeks"},
       "appeals": [
-        {"body": "Clerk", "file_within": "30 days"},
-        {"body": "Ombudsman", "file_within": "2 months", "file_after_silence": "no limit"}
+        {"body": "Clerk", "file_within": "30 days", "answer": {"within": "10 days", "extend_by": "10 days"}},
+        {"body": "Ombudsman", "file_within": "2 months", "file_after_silence": "no limit",
+         "answer": {"within": "1 month", "silence_is_refusal": false}}
       ]
     },
     {
@@ -49,6 +50,8 @@ pub fn fee(day: Str) -> Text { event(day, "fee_demanded", `"amount": "$45"`) }
 pub fn question(day: Str) -> Text { event(day, "clarification_asked") }
 
 pub fn transferred(day: Str, to: Str) -> Text { event(day, "transferred", "\"to\": \"{to}\"") }
+
+pub fn appealed(day: Str, body: Str) -> Text { event(day, "appealed", "\"body\": \"{body}\"") }
 
 // Returns the standing of the items a and b, which were requested on Monday, 2026-03-02.
 pub fn items_on(

@@ -1,6 +1,8 @@
 // Follows one item through its events. A Track knows nothing of the request's other items.
+part track_appeals
+
 import time { Date }
-import ./appeal { Challenge, Grievance }
+import ./appeal { Challenge, Grievance, Subject }
 import ./deadline { Deadline }
 import ./history { Act, Decision, Event, Outcome }
 import ./remark { Remark }
@@ -10,6 +12,7 @@ pub type Track {
   pub readonly agency: Text,  // the agency that has the item
   pub readonly stage: Stage,
   pub readonly demands: List<Demand> = [],  // at most one of each kind
+  pub readonly appeals: List<Appeal> = [],
   pub readonly arrivals: List<Arrival> = [],
   // These outlast the clocks. Silence on a clock that's still here is added by `grievances`.
   kept: List<Grievance> = [],
@@ -43,12 +46,12 @@ pub fn Track.grievances(self, day: Date) -> List<Grievance> {
     all.push(silence)
   }
 
-  all
+  all + @appeals.filter_map(appeal => appeal.silence(day))
 }
 
 fn about_silence(agency: Str) -> Challenge { Challenge { agency, about: :silence } }
 
-// Moves any grievance about the agency's silence off its clock, which is about to change hands.
+// Moves any grievance about the agency's silence off its clock, before the clock changes.
 fn Track.keep_silence(edit self, day: Date) {
   if edit @stage is :open(deadline)
       and deadline.take_silence(about_silence(@agency), day) is some(silence) {
@@ -65,7 +68,9 @@ pub fn Track.apply(edit self, book: Rulebook, event: Event) -> Remark? {
   if records_in(act) is some(records) { @arrivals.push(Arrival { date: day, records }) }
   if act is :delivered(_) { return none }
   if @stage is :withdrawn { return :after_withdrawal }
-  if event.agency is some(agency) and agency != @agency { return :other_agency }
+  if event.agency is some(agency) and agency != @agency and not act.is_on_appeal() {
+    return :other_agency
+  }
 
   match act {
     :extended(extension) => return @extend(book, day, extension.until)
@@ -77,6 +82,16 @@ pub fn Track.apply(edit self, book: Rulebook, event: Event) -> Remark? {
     :transferred(transfer) => return @transfer(book, day, transfer.to)
     :delivered(_) => {}
     :decided(decision) => @decide(day, decision.outcome)
+    :appealed(name) => return @file(book, day, which_of(event, name.body, name.about))
+    :appeal_extended(extension) => {
+      return @extend_appeal(
+        book,
+        day,
+        which_of(event, extension.body, extension.about),
+        extension.until,
+      )
+    }
+    :appeal_withdrawn(name) => return @drop_appeal(which_of(event, name.body, name.about))
     :withdrawn => @withdraw()
   }
 
@@ -105,8 +120,7 @@ fn Track.charge(edit self, book: Rulebook, day: Date, amount: Str) -> Remark? {
 }
 
 fn Track.waive(edit self, book: Rulebook, day: Date) -> Remark? {
-  agency = copy @agency
-  @kept.retain(kept => kept.challenge.about != :fee or kept.challenge.agency != agency)
+  @end_challenges(:fee)
   @settle(book, day, :fee)
 }
 
@@ -162,20 +176,32 @@ fn Track.transfer(edit self, book: Rulebook, day: Date, to: Str) -> Remark? {
 fn Track.decide(edit self, day: Date, outcome: Outcome) {
   @stage = :decided(outcome)
   @demands.clear()
-  @kept.retain(kept => kept.challenge.about != :silence)
+  @end_challenges(:silence)
   if outcome == :released {
-    agency = copy @agency
-    @kept.retain(kept => kept.challenge.about != :decision or kept.challenge.agency != agency)
+    @end_challenges(:decision)
   } else {
     challenge = Challenge { agency: @agency, about: :decision }
     @kept.push(Grievance { challenge, ground: :decision, date: day })
   }
 }
 
+// Ends the rights and appeals on a subject that the agency has just made moot. An answer ends any
+// agency's silence, but another agency's fee or decision still stands.
+fn Track.end_challenges(edit self, about: Subject) {
+  agency = copy @agency
+  @kept.retain(kept => not is_moot(kept.challenge, about, agency))
+  @appeals.retain(appeal => not is_moot(appeal.challenge, about, agency))
+}
+
+fn is_moot(challenge: Challenge, about: Subject, agency: Str) -> Bool {
+  challenge.about == about and (about == :silence or challenge.agency == agency)
+}
+
 fn Track.withdraw(edit self) {
   @stage = :withdrawn
   @demands.clear()
   @kept.clear()
+  @appeals.clear()
 }
 
 fn records_in(act: Act) -> Text? {

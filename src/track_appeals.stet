@@ -1,0 +1,96 @@
+// Takes an item up through the levels of appeal.
+part of track
+
+// An appeal that's waiting for a ruling.
+pub data Appeal {
+  challenge: Challenge,
+  body: Text,
+  filed: Date,
+  deadline: Deadline?,  // none if the body has no time limit
+}
+
+// Returns the grievance that the body's silence gives by `day`.
+fn Appeal.silence(self, day: Date) -> Grievance? {
+  (try @deadline).silence(@challenge.next_level(), day)
+}
+
+// How an event picks out a right or an appeal. What it leaves out may be anything.
+data Which { body: Text, about: Subject?, agency: Text? }
+
+fn which_of(event: Event, body: Str, about: Subject?) -> Which {
+  Which { body, about, agency: event.agency }
+}
+
+fn Which.fits(self, challenge: Challenge, body: Str) -> Bool {
+  body == @body
+    and (@about is none or @about == challenge.about)
+    and (@agency is none or @agency == challenge.agency)
+}
+
+// If several rights fit, none is used, since a wrong guess would hide one that's about to lapse.
+fn Track.file(edit self, book: Rulebook, day: Date, which: Which) -> Remark? {
+  var challenges = List<Challenge>(), is_late = true
+  for grievance in @grievances(day) {
+    if grievance.right(book) is some(right) and which.fits(grievance.challenge, right.body) {
+      challenges.push_unique(grievance.challenge)
+      if not right.has_lapsed(day) { is_late = false }
+    }
+  }
+
+  [challenge] = challenges else return if challenges.is_empty() { :no_right } else { :ambiguous }
+
+  // This uses up the right. An appeal that's taken higher for silence leaves the lower body.
+  @keep_silence(day)
+  @kept.retain(kept => kept.challenge != challenge)
+  @appeals.retain(appeal => appeal.silence(day)?.challenge != challenge)
+
+  rules = book.of(challenge.agency)
+  deadline =
+    rules.appeals[challenge.level].answer.map(terms => Deadline.new(rules.calendar, terms, day))
+  @appeals.push(Appeal { challenge, body: which.body, filed: day, deadline })
+  if is_late { :late_appeal } else { none }
+}
+
+type Found = at(Size) | unclear(Remark)
+
+// Finds the pending appeal that an event means. Of two that are alike, it's the older.
+fn Track.find_appeal(self, which: Which) -> Found {
+  index = @appeals.find_where(appeal => which.fits(appeal.challenge, appeal.body))
+    else return :unclear(:no_appeal)
+  challenge = @appeals[index].challenge
+  if @appeals.any(
+    other => which.fits(other.challenge, other.body) and other.challenge != challenge
+  ) {
+    return :unclear(:ambiguous)
+  }
+
+  :at(index)
+}
+
+fn Track.extend_appeal(
+  edit self,
+  book: Rulebook,
+  day: Date,
+  which: Which,
+  until: Date?,
+) -> Remark? {
+  index = match @find_appeal(which) {
+    :at(index) => index
+    :unclear(remark) => return remark
+  }
+
+  edit appeal = @appeals[index]
+  calendar = book.of(appeal.challenge.agency).calendar
+  if edit appeal.deadline is some(deadline) { return deadline.extend(calendar, day, until) }
+  :no_clock
+}
+
+fn Track.drop_appeal(edit self, which: Which) -> Remark? {
+  index = match @find_appeal(which) {
+    :at(index) => index
+    :unclear(remark) => return remark
+  }
+
+  _ = @appeals.remove(index)
+  none
+}

@@ -1,0 +1,84 @@
+import ./stories {
+  appealed, decided, described, due, event, fee, item_on, items_on, remarks, transferred,
+}
+
+// Adds events to a refusal that was appealed to the Clerk, whose ruling is due on March 20.
+fn after_appeal(events: [Text]) -> List<Text> {
+  var story: List<Text> = [decided("03-05", "refused"), appealed("03-10", "Clerk")]
+  story.extend(events)
+  story
+}
+
+test "an appeal uses the right on its own item alone" {
+  items = items_on("03-15", [appealed("03-13", "Clerk")])
+  expect items.map(item => item.status) == [:on_appeal, :refused_by_silence]
+  expect items.map(item => item.rights.size) == [0, 1]
+}
+
+test "an appeal body's silence can be taken to the next level" {
+  expect item_on("03-20", after_appeal([])).status == :on_appeal
+
+  silent = item_on("03-21", after_appeal([]))
+  expect silent.status == :appeal_refused_by_silence
+  expect described(silent.rights) == ["Ombudsman: decision of Police, at any time"]
+
+  higher = item_on("04-23", after_appeal([appealed("03-22", "Ombudsman")]))
+  expect higher.status == :appeal_overdue and higher.rights.is_empty()
+  expect higher.appeals.map(appeal => appeal.body) == ["Ombudsman"]
+}
+
+test "an appeal body's extension only counts if it's in time" {
+  expect item_on("03-30", after_appeal([
+    event("03-20", "appeal_extended", `"body": "Clerk"`),
+  ])).status == :on_appeal
+
+  late = item_on("03-22", after_appeal([event("03-21", "appeal_extended", `"body": "Clerk"`)]))
+  expect described(late.rights) == ["Ombudsman: decision of Police, at any time"]
+  expect remarks(late) == [:late_extension]
+}
+
+test "an appeal that's early or skips a level isn't followed" {
+  item = item_on("03-13", [each(appealed("03-12", "Clerk"), appealed("03-13", "Ombudsman"))])
+  expect item.status == :refused_by_silence and item.rights.size == 1
+  expect remarks(item) == [:no_right]
+}
+
+test "a late appeal is followed, with a remark" {
+  expect item_on("04-12", [appealed("04-11", "Clerk")]).remarks.is_empty()
+  item = item_on("04-12", [appealed("04-12", "Clerk")])
+  expect item.status == :on_appeal and remarks(item) == [:late_appeal]
+}
+
+test "an appeal has to say which of two rights it uses" {
+  unclear = item_on("03-15", [fee("03-13"), appealed("03-14", "Clerk")])
+  expect remarks(unclear) == [:late_demand, :ambiguous] and unclear.rights.size == 2
+
+  clear =
+    item_on("03-15", [fee("03-13"), event("03-14", "appealed", `"body": "Clerk", "about": "fee"`)])
+  expect described(clear.rights) == ["Clerk: silence of Police, by 2026-04-11"]
+}
+
+test "an appeal against the first agency leaves the second one's clock running" {
+  item = item_on("03-16", [
+    transferred("03-13", "Roads"),
+    event("03-14", "appealed", `"body": "Clerk", "agency": "Police"`),
+  ])
+  expect item.status == :on_appeal and due(item) == "03-20"
+}
+
+test "a late decision ends an appeal against silence, and can itself be appealed" {
+  item = item_on("03-16", [appealed("03-13", "Clerk"), decided("03-15", "refused")])
+  expect item.status == :refused
+  expect described(item.rights) == ["Clerk: decision of Police, by 2026-04-14"]
+}
+
+test "an appeal against a refusal lasts until a full release, or until it's withdrawn" {
+  expect item_on("03-15", after_appeal([decided("03-12", "partly_released")])).status == :on_appeal
+  expect item_on("03-15", after_appeal([decided("03-12", "released")])).status == :released
+  expect item_on("03-15", after_appeal([
+    event("03-12", "appeal_withdrawn", `"body": "Clerk"`),
+  ])).status == :refused
+  expect remarks(item_on("03-15", after_appeal([
+    event("03-12", "appeal_withdrawn", `"body": "Court"`),
+  ]))) == [:no_appeal]
+}
