@@ -11,7 +11,7 @@ pub data Challenge { agency: Text, about: Subject, level: Size = 0 }
 pub fn Challenge.next_level(self) -> Challenge { Challenge { ..self, level: @level + 1 } }
 
 // What opened a right of appeal.
-pub type Ground = silence | fee | decision
+pub type Ground = silence | fee | decision | ruling
 
 // Something that hasn't been appealed yet. For silence, `date` is the deadline that was missed.
 pub data Grievance { challenge: Challenge, ground: Ground, date: Date }

@@ -23,6 +23,11 @@ pub fn Deadline.new(calendar: Calendar, terms: Terms, start: Date) -> Deadline {
   Deadline { due: calendar.roll(end), terms, end, latest }
 }
 
+// Returns a deadline that an appeal body has ordered, which the agency can't extend.
+pub fn Deadline.ordered(terms: Terms, due: Date) -> Deadline {
+  Deadline { due, terms, end: due, latest: due }
+}
+
 pub fn Deadline.is_missed(self, day: Date) -> Bool { @stopped_since is none and day > @due }
 
 pub fn Deadline.state(self, day: Date) -> ClockState {

@@ -42,6 +42,7 @@ pub type Act =
   | appealed(AppealName)
   | appeal_extended(AppealExtension)
   | appeal_withdrawn(AppealName)
+  | ruled(Ruled)
   | withdrawn
 
 // With no date, an extension takes all the time that the jurisdiction allows.
@@ -57,6 +58,10 @@ pub type Outcome = released | partly_released | refused | not_held | closed
 // `about` is only needed if that body could hear more than one appeal on the item.
 pub data AppealName { body: Name, about: Subject? }
 pub data AppealExtension { body: Name, about: Subject?, until: Date? }
+
+// `until` is the day by which the body orders the agency to answer, if it names one.
+pub data Ruled { body: Name, about: Subject?, outcome: RulingOutcome, until: Date? }
+pub type RulingOutcome = allowed | partly_allowed | dismissed
 
 pub Act is Json { tag = :member("event") }
 pub Request is Json
@@ -76,13 +81,14 @@ pub fn Act.kind(self) -> Str {
     :appealed(_) => "appealed"
     :appeal_extended(_) => "appeal_extended"
     :appeal_withdrawn(_) => "appeal_withdrawn"
+    :ruled(_) => "ruled"
     :withdrawn => "withdrawn"
   }
 }
 
 // An appeal stays with the agency that it's against, even after the item has moved on.
 pub fn Act.is_on_appeal(self) -> Bool {
-  self is :appealed(_) | :appeal_extended(_) | :appeal_withdrawn(_)
+  self is :appealed(_) | :appeal_extended(_) | :appeal_withdrawn(_) | :ruled(_)
 }
 
 data HistoryFile is Json { requests: List<Request> }
@@ -99,6 +105,7 @@ pub type MistakeKind =
   | unknown_item(Text)
   | unknown_agency(Text)
   | before_request(Date)
+  | order_before_ruling(Date)
   | past_calendar
 
 pub Mistake is Shown {
@@ -109,6 +116,7 @@ pub Mistake is Shown {
       :unknown_item(id) => "an event names the item \"{id}\", which wasn't requested"
       :unknown_agency(name) => "no jurisdiction lists the agency \"{name}\""
       :before_request(date) => "an event is dated {date}, before the request was sent"
+      :order_before_ruling(date) => "the ruling of {date} orders an answer by an earlier day"
       :past_calendar => "a deadline falls after the year 9999"
     }
 
@@ -143,6 +151,10 @@ fn Request.mistake(self, book: Rulebook) -> MistakeKind? {
     if event.agency is some(name) and not book.has(name) { return :unknown_agency(name) }
     if event.act.value is :transferred(Transfer { to }) and not book.has(to) {
       return :unknown_agency(to)
+    }
+
+    if event.act.value is :ruled(Ruled { until: some(until), .. }) and until < event.date {
+      return :order_before_ruling(event.date)
     }
 
     for id in event.items {

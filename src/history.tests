@@ -54,3 +54,8 @@ test "an event can only name an agency that the rules list" {
   expect mistake_after(`"note"`, `"agency"`) == :unknown_agency("by phone")
   expect mistake_after(`"withdrawn"`, `"transferred", "to": "Parks"`) == :unknown_agency("Parks")
 }
+
+test "a ruling can't order an answer in the past" {
+  ruling = `"ruled", "body": "Clerk", "outcome": "allowed", "until": "2026-03-04"`
+  expect mistake_after(`"withdrawn"`, ruling) == :order_before_ruling(date("2026-03-05"))
+}

@@ -7,7 +7,7 @@ import ./deadline { ClockState, Deadline }
 import ./history { Event, Item, Mistake, Request }
 import ./remark { Remark }
 import ./rulebook { Rulebook }
-import ./track { Arrival, Demand, Track }
+import ./track { Arrival, Demand, Ruling, Track }
 
 pub data Standing { on: Date, requests: List<RequestStanding> }
 pub data RequestStanding { id: Text, title: Text, sent: Date, items: List<ItemStanding> }
@@ -21,6 +21,7 @@ pub data ItemStanding {
   demands: List<Demand>,  // what that agency is waiting for
   arrivals: List<Arrival>,
   appeals: List<PendingAppeal>,
+  rulings: List<Ruling>,
   rights: List<Right>,  // what can be appealed now
   lapsed_rights: List<Right>,
   remarks: List<EventRemark>,
@@ -104,6 +105,7 @@ fn follow(
       filed: appeal.filed,
       answer: appeal.deadline.map(deadline => wait_for(deadline, on)),
     }),
+    rulings: track.rulings,
     rights: rights.filter(right => not right.has_lapsed(on)),
     lapsed_rights: rights.filter(right => right.has_lapsed(on)),
     remarks,

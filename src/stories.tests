@@ -53,6 +53,10 @@ pub fn transferred(day: Str, to: Str) -> Text { event(day, "transferred", "\"to\
 
 pub fn appealed(day: Str, body: Str) -> Text { event(day, "appealed", "\"body\": \"{body}\"") }
 
+pub fn ruled(day: Str, body: Str, outcome: Str) -> Text {
+  event(day, "ruled", "\"body\": \"{body}\", \"outcome\": \"{outcome}\"")
+}
+
 // Returns the standing of the items a and b, which were requested on Monday, 2026-03-02.
 pub fn items_on(
   day: Str,

@@ -4,7 +4,7 @@ part track_appeals
 import time { Date }
 import ./appeal { Challenge, Grievance, Subject }
 import ./deadline { Deadline }
-import ./history { Act, Decision, Event, Outcome }
+import ./history { Act, Decision, Event, Outcome, Ruled, RulingOutcome }
 import ./remark { Remark }
 import ./rulebook { Effect, Rulebook }
 
@@ -13,6 +13,7 @@ pub type Track {
   pub readonly stage: Stage,
   pub readonly demands: List<Demand> = [],  // at most one of each kind
   pub readonly appeals: List<Appeal> = [],
+  pub readonly rulings: List<Ruling> = [],
   pub readonly arrivals: List<Arrival> = [],
   // These outlast the clocks. Silence on a clock that's still here is added by `grievances`.
   kept: List<Grievance> = [],
@@ -92,6 +93,7 @@ pub fn Track.apply(edit self, book: Rulebook, event: Event) -> Remark? {
       )
     }
     :appeal_withdrawn(name) => return @drop_appeal(which_of(event, name.body, name.about))
+    :ruled(ruled) => return @rule(book, day, which_of(event, ruled.body, ruled.about), ruled)
     :withdrawn => @withdraw()
   }
 

@@ -9,6 +9,8 @@ pub data Appeal {
   deadline: Deadline?,  // none if the body has no time limit
 }
 
+pub data Ruling { date: Date, body: Text, agency: Text, about: Subject, outcome: RulingOutcome }
+
 // Returns the grievance that the body's silence gives by `day`.
 fn Appeal.silence(self, day: Date) -> Grievance? {
   (try @deadline).silence(@challenge.next_level(), day)
@@ -92,5 +94,55 @@ fn Track.drop_appeal(edit self, which: Which) -> Remark? {
   }
 
   _ = @appeals.remove(index)
+  none
+}
+
+fn Track.rule(edit self, book: Rulebook, day: Date, which: Which, ruled: Ruled) -> Remark? {
+  index = match @find_appeal(which) {
+    :at(index) => index
+    :unclear(remark) => return remark
+  }
+
+  challenge = @appeals.remove(index).challenge
+  @rulings.push(Ruling {
+    date: day,
+    body: ruled.body,
+    agency: challenge.agency,
+    about: challenge.about,
+    outcome: ruled.outcome,
+  })
+
+  if ruled.outcome != :allowed {
+    @kept.push(Grievance { challenge: challenge.next_level(), ground: :ruling, date: day })
+  }
+
+  if ruled.outcome == :dismissed { return none }
+  if challenge.about != :fee { return @send_back(book, day, challenge.agency, ruled.until) }
+
+  // A fee that's only reduced is still owed. One that's struck out may have been paid already.
+  if ruled.outcome == :allowed and challenge.agency == @agency { _ = @settle(book, day, :fee) }
+  none
+}
+
+// Returns the item to an agency for a new answer. Winning an appeal doesn't make records arrive.
+fn Track.send_back(edit self, book: Rulebook, day: Date, agency: Str, until: Date?) -> Remark? {
+  if agency != @agency {
+    if @stage is :open(_) { return :moved_on }
+    @agency = agency
+    @demands.clear()
+  }
+
+  @keep_silence(day)
+  for edit demand in @demands { demand.effect = :runs_on }
+
+  rules = book.of(agency)
+  @stage = :open(
+    if until is some(due) {
+      Deadline.ordered(rules.answer, due)
+    } else {
+      Deadline.new(rules.calendar, rules.answer, day)
+    }
+  )
+
   none
 }

@@ -1,5 +1,5 @@
 import ./stories {
-  appealed, decided, described, due, event, fee, item_on, items_on, remarks, transferred,
+  appealed, decided, described, due, event, fee, item_on, items_on, remarks, ruled, transferred,
 }
 
 // Adds events to a refusal that was appealed to the Clerk, whose ruling is due on March 20.
@@ -81,4 +81,60 @@ test "an appeal against a refusal lasts until a full release, or until it's with
   expect remarks(item_on("03-15", after_appeal([
     event("03-12", "appeal_withdrawn", `"body": "Court"`),
   ]))) == [:no_appeal]
+}
+
+test "a dismissal can be appealed until the levels run out" {
+  dismissal = ruled("03-15", "Clerk", "dismissed")
+  item = item_on("03-16", after_appeal([dismissal]))
+  expect item.status == :refused
+  expect described(item.rights) == ["Ombudsman: decision of Police, by 2026-05-15"]
+
+  ended = item_on("04-02", after_appeal([
+    dismissal,
+    appealed("03-20", "Ombudsman"),
+    ruled("04-01", "Ombudsman", "dismissed"),
+  ]))
+  expect ended.status == :refused and ended.rights.is_empty() and ended.rulings.size == 2
+}
+
+test "a late ruling replaces the right against the body's silence" {
+  item = item_on("03-26", after_appeal([ruled("03-25", "Clerk", "dismissed")]))
+  expect described(item.rights) == ["Ombudsman: decision of Police, by 2026-05-25"]
+}
+
+test "a won appeal puts the agency back on the clock" {
+  story = after_appeal([ruled("03-15", "Clerk", "allowed")])
+  expect item_on("03-25", story).status == :awaiting_answer
+  expect described(item_on("03-26", story).rights) == ["Clerk: silence of Police, by 2026-04-24"]
+}
+
+test "a partly won appeal does both" {
+  item = item_on("03-16", after_appeal([ruled("03-15", "Clerk", "partly_allowed")]))
+  expect due(item) == "03-25"
+  expect described(item.rights) == ["Ombudsman: decision of Police, by 2026-05-15"]
+}
+
+test "the agency can't extend a date that was ordered" {
+  order = event("03-15", "ruled", `"body": "Clerk", "outcome": "allowed", "until": "2026-03-18"`)
+  item = item_on("03-17", after_appeal([order, event("03-16", "extended")]))
+  expect due(item) == "03-18" and remarks(item) == [:no_more_time]
+}
+
+test "a fee that's struck out lets the clock run, and one that's reduced doesn't" {
+  story: List<Text> = [fee("03-04"), appealed("03-05", "Clerk")]
+  expect due(item_on("03-10", story + [ruled("03-10", "Clerk", "allowed")])) == "03-18"
+  expect item_on("03-10", story + [ruled("03-10", "Clerk", "partly_allowed")]).status == :fee_due
+}
+
+test "a won appeal brings an item back from another agency only once that one has decided" {
+  win = ruled("03-15", "Clerk", "allowed")
+  busy = item_on("03-16", after_appeal([transferred("03-11", "Roads"), win]))
+  expect busy.agency == "Roads" and due(busy) == "03-18" and remarks(busy) == [:moved_on]
+
+  done = item_on("03-16", after_appeal([
+    transferred("03-11", "Roads"),
+    decided("03-12", "not_held"),
+    win,
+  ]))
+  expect done.agency == "Police" and due(done) == "03-25"
 }
