@@ -13,12 +13,15 @@ import ./standing
 
 // Shows where each item of each public records request stands, and what can be appealed.
 data Options {
-  rules: cli.File,    // each jurisdiction's deadlines, in JSON
+  rules: cli.File,  // each jurisdiction's deadlines, in JSON
   history: cli.File,  // the requests and what has happened to them, in JSON
-  on: Date?,          // report as of this day, and not today
+  on: Date?,  // report as of this day, and not today
+  within: Size = standing.default_warning_days,  // warn of rights that lapse within this many days
 }
 
-Options is cli.Cli { rules as "RULES", history as "HISTORY", on as "--on DATE" }
+Options is cli.Cli {
+  rules as "RULES", history as "HISTORY", on as "--on DATE", within as "--within DAYS"
+}
 
 data BadInput { message: Text }
 
@@ -41,7 +44,7 @@ fn run(options: Options) -> Text {
   on = options.on else today()
 
   book = rulebook.read(rules_source) catch e { fail BadInput { message: "{options.rules}: {e}" } }
-  result = standing.assess(book, history.read(history_source), on) catch e {
+  result = standing.assess(book, history.read(history_source), on, options.within) catch e {
     fail BadInput { message: "{options.history}: {e}" }
   }
 

@@ -28,6 +28,13 @@ test "the standing is printed as JSON" with scenarios {
   })
 }
 
+test "--within sets how early a right is warned of" with scenarios {
+  with_tool(() => {
+    expect run_command("rules history --on 2026-03-13 --within 29").stdout.contains("days_left")
+    expect not run_command("rules history --on 2026-03-13 --within 28").stdout.contains("days_left")
+  })
+}
+
 test "bad input is refused with the file and the reason" with scenarios {
   with_tool(() => {
     expect run_command("rules x") == refusal(`"x": no such file or folder`)

@@ -9,7 +9,16 @@ import ./remark { Remark }
 import ./rulebook { Rulebook }
 import ./track { Arrival, Demand, Ruling, Track }
 
-pub data Standing { on: Date, requests: List<RequestStanding> }
+pub const default_warning_days = 14
+
+pub data Standing {
+  on: Date,
+  warning_days: Size,
+  lapsing: List<Warning>,  // the rights that lapse within that many days, soonest first
+  requests: List<RequestStanding>,
+}
+
+pub data Warning { request: Text, item: Text, days_left: Int, right: Right }
 pub data RequestStanding { id: Text, title: Text, sent: Date, items: List<ItemStanding> }
 
 pub data ItemStanding {
@@ -54,13 +63,34 @@ pub Standing is Json
 
 // Returns where every item stands at the end of the day `on`, in the order of the requests and
 // their items. Fails with a Mistake.
-pub fn assess(book: Rulebook, requests: [Request], on: Date) -> Standing {
+pub fn assess(
+  book: Rulebook,
+  requests: [Request],
+  on: Date,
+  warning_days: Size = default_warning_days,
+) -> Standing {
   history.check(requests, book)
   standings = requests.map(request => assess_request(book, request, on) catch PastCalendar(_) {
     fail Mistake { request: request.id, kind: :past_calendar }
   })
 
-  Standing { on, requests: standings }
+  Standing { on, warning_days, lapsing: lapsing(standings, on, warning_days), requests: standings }
+}
+
+fn lapsing(requests: [RequestStanding], on: Date, warning_days: Size) -> List<Warning> {
+  var warnings = List<Warning>()
+  for request in requests {
+    for item in request.items {
+      for right in item.rights {
+        days_left = time.days_between(on, right.last_day else continue)
+        if days_left <= warning_days {
+          warnings.push(Warning { request: request.id, item: item.id, days_left, right })
+        }
+      }
+    }
+  }
+
+  warnings.sorted_by(warning => warning.days_left)
 }
 
 fn assess_request(book: Rulebook, request: Request, on: Date) -> RequestStanding {

@@ -1,5 +1,5 @@
 import ./helpers { date }
-import ./stories { decided, event, item_on, items_on }
+import ./stories { decided, event, item_on, items_on, standing_on }
 
 test "silence counts as refusal from the day after the deadline" {
   expect item_on("03-01", []).status == :not_yet_sent
@@ -51,4 +51,17 @@ test "a withdrawn item stays withdrawn, though what comes is still listed" {
   expect item.status == :withdrawn
   expect item.arrivals.size == 1
   expect item.remarks.map(each => each.remark) == [:after_withdrawal]
+}
+
+fn warnings_on(day: Str) -> List<Text> {
+  // The refusal of b can be appealed until April 4, and the silence on a until April 11.
+  refusal = event("03-05", "decided", `"outcome": "refused"`, `"b"`)
+  standing_on(day, [refusal]).lapsing.map(warning => "{warning.item} {warning.days_left}")
+}
+
+test "a right is warned of from 14 days before its last day, soonest first" {
+  expect warnings_on("03-20").is_empty()
+  expect warnings_on("03-21") == ["b 14"]
+  expect warnings_on("04-04") == ["b 0", "a 7"]
+  expect warnings_on("04-05") == ["a 6"]
 }

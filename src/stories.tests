@@ -5,7 +5,7 @@ import ./helpers { date }
 import ./history
 import ./remark { Remark }
 import ./rulebook
-import ./standing { ItemStanding }
+import ./standing { ItemStanding, Standing }
 
 pub const rules = `
   {"jurisdictions": [
@@ -57,19 +57,28 @@ pub fn ruled(day: Str, body: Str, outcome: Str) -> Text {
   event(day, "ruled", "\"body\": \"{body}\", \"outcome\": \"{outcome}\"")
 }
 
-// Returns the standing of the items a and b, which were requested on Monday, 2026-03-02.
+// Returns the standing of a request for the items a and b, which was sent on Monday, 2026-03-02.
+pub fn standing_on(
+  day: Str,
+  events: [Text],
+  agency: Str = "Police",
+  rules_json: Str = rules,
+) -> Standing {
+  source = `
+    {"requests": [{"id": "R", "agency": "AGENCY", "sent": "2026-03-02",
+      "items": [{"id": "a"}, {"id": "b"}], "events": [EVENTS]}]}
+    `
+  requests = history.read(source.replace("AGENCY", agency).replace("EVENTS", events.join(", ")))
+  standing.assess(rulebook.read(rules_json), requests, date("2026-{day}"))
+}
+
 pub fn items_on(
   day: Str,
   events: [Text],
   agency: Str = "Police",
   rules_json: Str = rules,
 ) -> List<ItemStanding> {
-  source = `
-    {"requests": [{"id": "R", "agency": "AGENCY", "sent": "2026-03-02",
-      "items": [{"id": "a"}, {"id": "b"}], "events": [EVENTS]}]}
-    `
-  requests = history.read(source.replace("AGENCY", agency).replace("EVENTS", events.join(", ")))
-  standing.assess(rulebook.read(rules_json), requests, date("2026-{day}")).requests[0].items
+  standing_on(day, events, agency, rules_json).requests[0].items
 }
 
 // Returns the standing of the item a.
