@@ -10,8 +10,8 @@ pub data Challenge { agency: Text, about: Subject, level: Size = 0 }
 
 pub fn Challenge.next_level(self) -> Challenge { Challenge { ..self, level: @level + 1 } }
 
-// What opened a right of appeal.
-pub type Ground = silence | fee | decision | ruling
+// What opened a right of appeal. `silence` is the agency's, and `no_ruling` is an appeal body's.
+pub type Ground = silence | fee | decision | ruling | no_ruling
 
 // Something that hasn't been appealed yet. For silence, `date` is the deadline that was missed.
 pub data Grievance { challenge: Challenge, ground: Ground, date: Date }
@@ -29,7 +29,7 @@ pub data Right {
 pub fn Grievance.right(self, book: Rulebook) -> Right? {
   rules = book.of(@challenge.agency)
   level = try rules.appeals.get(@challenge.level)
-  window = if @ground == :silence {
+  window = if @ground is :silence | :no_ruling {
     level.file_after_silence else level.file_within
   } else {
     level.file_within

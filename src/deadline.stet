@@ -39,7 +39,11 @@ pub fn Deadline.state(self, day: Date) -> ClockState {
 // Returns the grievance that silence gives by `day`, unless it has been taken.
 pub fn Deadline.silence(self, challenge: Challenge, day: Date) -> Grievance? {
   if @is_silence_taken or @state(day) != :refused_by_silence { return none }
-  Grievance { challenge, ground: :silence, date: @due }
+  Grievance {
+    challenge,
+    ground: if challenge.level == 0 { :silence } else { :no_ruling },
+    date: @due,
+  }
 }
 
 // Hands over that grievance, so that it can outlast the clock or be appealed.

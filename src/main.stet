@@ -8,6 +8,7 @@ import system
 import time { Date }
 import zone
 import ./history
+import ./report
 import ./rulebook
 import ./standing
 
@@ -17,10 +18,15 @@ data Options {
   history: cli.File,  // the requests and what has happened to them, in JSON
   on: Date?,  // report as of this day, and not today
   within: Size = standing.default_warning_days,  // warn of rights that lapse within this many days
+  as_json: Bool,  // print JSON, for other programs
 }
 
 Options is cli.Cli {
-  rules as "RULES", history as "HISTORY", on as "--on DATE", within as "--within DAYS"
+  rules as "RULES",
+  history as "HISTORY",
+  on as "--on DATE",
+  within as "--within DAYS",
+  as_json as "--json"
 }
 
 data BadInput { message: Text }
@@ -48,7 +54,7 @@ fn run(options: Options) -> Text {
     fail BadInput { message: "{options.history}: {e}" }
   }
 
-  json.pretty(json.encode(result)) + "\n"
+  if options.as_json { json.pretty(json.encode(result)) + "\n" } else { report.write(result) }
 }
 
 fn main() -> u8 {

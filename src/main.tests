@@ -6,6 +6,10 @@ const requests = `
   {"requests": [{"id": "R", "agency": "Police", "sent": "2026-03-02", "items": [{"id": "a"}]}]}
   `
 
+const sample_rules: [u8] = embed "../sample/rules.json"
+const sample_history: [u8] = embed "../sample/history.json"
+const sample_report: [u8] = embed "../sample/report.txt"
+
 fn with_tool(scene: fn()) {
   scenarios.run(
     main,
@@ -19,9 +23,18 @@ fn refusal(message: Str) -> CommandResult {
   CommandResult { exit_code: 2, stderr: "records-standing: {message}\n" }
 }
 
+test "the sample gives its report" with scenarios {
+  with_tool(() => {
+    write_file("rules", sample_rules)
+    write_file("history", sample_history)
+    expect run_command("rules history --on 2026-04-08")
+      == CommandResult { stdout: sample_report.utf8_lossy() }
+  })
+}
+
 test "the standing is printed as JSON" with scenarios {
   with_tool(() => {
-    printed = json.parse(run_command("rules history --on 2026-03-13").stdout)
+    printed = json.parse(run_command("rules history --json --on 2026-03-13").stdout)
     item = printed.at("requests").item(0).at("items").item(0)
     expect item.at("status").text() == "refused_by_silence"
     expect item.at("answer").at("due").text() == "2026-03-12"
@@ -30,8 +43,10 @@ test "the standing is printed as JSON" with scenarios {
 
 test "--within sets how early a right is warned of" with scenarios {
   with_tool(() => {
-    expect run_command("rules history --on 2026-03-13 --within 29").stdout.contains("days_left")
-    expect not run_command("rules history --on 2026-03-13 --within 28").stdout.contains("days_left")
+    expect run_command("rules history --json --on 2026-03-13 --within 29").stdout
+      .contains("days_left")
+    expect not run_command("rules history --json --on 2026-03-13 --within 28").stdout
+      .contains("days_left")
   })
 }
 

@@ -1,0 +1,151 @@
+// Writes a standing for people to read, with what's urgent at the top.
+import printf
+import ./appeal { Right, Subject }
+import ./standing { ItemStanding, RequestStanding, Standing, Wait, Warning }
+import ./track { Demand }
+
+pub fn write(standing: Standing) -> Text {
+  var lines: List<Text> = ["Standing on {standing.on}"]
+  add_section(
+    edit lines,
+    "Rights of appeal that lapse within {standing.warning_days.with_noun("day", "days")}",
+    standing.lapsing.map(warning_line),
+  )
+
+  add_section(edit lines, "Silence that counts as refusal", about_items(standing, silence_lines))
+
+  remarks = about_items(standing, remark_lines)
+  if not remarks.is_empty() { add_section(edit lines, "Events to check", remarks) }
+
+  for request in standing.requests {
+    add_section(
+      edit lines,
+      "{titled(request.id, request.title)}, sent {request.sent}",
+      request.items.flat_map(item_lines),
+    )
+  }
+
+  // Much of this text is copied from other people's letters.
+  lines.map(line => printf.replace_control_chars(line) + "\n").join("")
+}
+
+fn add_section(edit lines: List<Text>, heading: Str, body: [Text]) {
+  lines.push("")
+  lines.push(heading)
+  if body.is_empty() { lines.push("  None.") }
+  for line in body { lines.push("  {line}") }
+}
+
+// Gathers lines from all of the items, each led by the ids of its request and its item.
+fn about_items(standing: Standing, lines_of: fn(ItemStanding) -> List<Text>) -> List<Text> {
+  var lines = List<Text>()
+  for request in standing.requests {
+    for item in request.items {
+      for line in lines_of(item) { lines.push("{request.id}/{item.id}: {line}") }
+    }
+  }
+
+  lines
+}
+
+fn warning_line(warning: Warning) -> Text {
+  left = if warning.days_left == 0 {
+    "LAST DAY"
+  } else {
+    "{warning.days_left.with_noun("day", "days")} left"
+  }
+
+  "{warning.request}/{warning.item}: {left}. {open_right(warning.right)}"
+}
+
+fn silence_lines(item: ItemStanding) -> List<Text> {
+  var lines = List<Text>()
+  if item.answer is some(Wait { state: :refused_by_silence, due: some(due) }) {
+    lines.push("{item.agency} had to answer by {due}.")
+  }
+
+  for appeal in item.appeals {
+    if appeal.answer is some(Wait { state: :refused_by_silence, due: some(due) }) {
+      lines.push("{appeal.body} had to rule by {due}.")
+    }
+  }
+
+  lines
+}
+
+fn remark_lines(item: ItemStanding) -> List<Text> {
+  item.remarks.map(each => "\"{each.event}\" of {each.date}: {each.remark.message}.")
+}
+
+fn item_lines(item: ItemStanding) -> List<Text> {
+  var details = List<Text>()
+  details.push(
+    if item.answer is some(wait) {
+      "With {item.agency}. {clock("An answer", wait)}"
+    } else {
+      "With {item.agency}."
+    }
+  )
+  for demand in item.demands { details.push(demand_line(demand)) }
+  for arrival in item.arrivals { details.push("Arrived {arrival.date}: {arrival.records}") }
+  for ruling in item.rulings {
+    outcome = ruling.outcome.name.replace("_", " ")
+    details.push(
+      "{ruling.body} {outcome} the appeal over {subject(ruling.about, ruling.agency)} on {ruling.date}."
+    )
+  }
+
+  for appeal in item.appeals {
+    filed =
+      "Appealed to {appeal.body} on {appeal.filed} over {subject(appeal.about, appeal.agency)}."
+    details.push(
+      if appeal.answer is some(wait) { "{filed} {clock("A ruling", wait)}" } else { filed }
+    )
+  }
+
+  for right in item.rights { details.push(open_right(right)) }
+  for right in item.lapsed_rights {
+    details.push("Lapsed: an appeal to {right.body} {limit(right)} against {ground(right)}.")
+  }
+
+  ["{titled(item.id, item.description)} [{item.status.label}]"] + details.map(line => "    {line}")
+}
+
+fn titled(id: Str, title: Str) -> Text {
+  if title.is_empty() { id } else { "{id}: {title}" }
+}
+
+fn clock(what: Str, wait: Wait) -> Text {
+  due = wait.due else return "The clock is stopped."
+  "{what} {if wait.state == :running { "is" } else { "was" }} due by {due}."
+}
+
+fn demand_line(demand: Demand) -> Text {
+  task = match demand.kind {
+    :clarification => "Reply to the question"
+    :fee => "Pay the fee"
+  }
+
+  by = if demand.reply_by is some(day) { " by {day}" } else { "" }
+  "{task} of {demand.date}{by}{if demand.detail.is_empty() { "." } else { ": {demand.detail}" }}"
+}
+
+fn open_right(right: Right) -> Text {
+  "Appeal to {right.body} {limit(right)} against {ground(right)}."
+}
+
+fn limit(right: Right) -> Text {
+  if right.last_day is some(day) { "by {day}" } else { "at any time" }
+}
+
+fn subject(about: Subject, agency: Str) -> Text { "the {about} of {agency}" }
+
+fn ground(right: Right) -> Text {
+  about = subject(right.about, right.agency)
+  match right.ground {
+    :silence => "{about} since {right.date}"
+    :fee | :decision => "{about} on {right.date}"
+    :ruling => "the ruling of {right.date} on {about}"
+    :no_ruling => "the lack of a ruling since {right.date} on {about}"
+  }
+}
