@@ -65,12 +65,11 @@ pub fn Deadline.extend(edit self, calendar: Calendar, day: Date, until: Date?) -
 
   wanted = until else @latest
   end = min(wanted, @latest)
-  due = calendar.roll(end)
-  if due <= @due { return :no_more_time }
+  if end <= @end { return :no_more_time }
 
+  @due = calendar.roll(end)
   @end = end
-  @due = due
-  if wanted > due { :extension_cut } else { none }
+  if wanted > @due { :extension_cut } else { none }
 }
 
 // Stops the clock, and returns true, unless the deadline has already been missed.

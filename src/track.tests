@@ -125,3 +125,9 @@ test "an agency can't answer for an item that it has passed on" {
   expect items.map(item => item.status) == [:awaiting_answer, :released]
   expect remarks(items[0]) == [:other_agency] and items[0].arrivals.size == 1
 }
+
+test "an extension that ends on the same weekend still counts after a pause" {
+  rules = stories.rules.replace(`"5 working days"`, `"5 days", "extend_by": "1 day"`)
+  story: List<Text> = [event("03-03", "extended"), question("03-03"), event("03-06", "clarified")]
+  expect due(item_on("03-06", story, "Roads", rules)) == "03-11"
+}
