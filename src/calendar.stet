@@ -83,11 +83,29 @@ pub fn Calendar.postpone(self, end: Date, unit: Unit, from: Date, to: Date) -> D
 }
 
 fn Calendar.add_working_days(self, start: Date, count: Size) -> Date {
+  // The result is the first day by which that many working days have passed.
+  claim if succeeds {
+    start <= result
+      and @working_days(start.day_number(), result.day_number()) == count
+      and if count == 0 { result == start } else { @is_working(result) }
+  }
+
   var day = start, left = count
   while left > 0 {
+    invariant start <= day and @working_days(start.day_number(), day.day_number()) == count - left
+    invariant left > 0 or if count == 0 { day == start } else { @is_working(day) }
+
     day = day.plus_days(1) else fail PastCalendar {}
     if @is_working(day) { left -= 1 }
   }
 
   day
+}
+
+// Counts the working days after one day and through another.
+spec fn Calendar.working_days(self, after: time.DayNumber, through: time.DayNumber) -> Int {
+  decreases max(through - after, 0)
+
+  if through <= after { return 0 }
+  @working_days(after, through - 1) + if @is_working(Date.from_day_number(through)) { 1 } else { 0 }
 }

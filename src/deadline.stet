@@ -55,6 +55,11 @@ pub fn Deadline.take_silence(edit self, challenge: Challenge, day: Date) -> Grie
 
 // Applies an extension that was announced on `day`, as far as the rules allow it.
 pub fn Deadline.extend(edit self, calendar: Calendar, day: Date, until: Date?) -> Remark? {
+  // This covers an appeal body's extension as well as an agency's.
+  claim if (old @stopped_since) is none and day > old @due {
+    succeeds and result == :late_extension and identical(self, old self)
+  }
+
   if @is_missed(day) { return :late_extension }
 
   // The new date already allows for a pause so far, so only the rest of it may be added later.

@@ -69,12 +69,33 @@ pub fn assess(
   on: Date,
   warning_days: Size = default_warning_days,
 ) -> Standing {
+  // Every item of every request is there, in its own place.
+  claim if succeeds { result.requests.size == requests.size }
+  claim if succeeds {
+    every index, request in requests { lists_items(result.requests[index], request) }
+  }
+
+  // Each is worked out by itself, so that `items_are_independent` applies to it.
+  claim if succeeds {
+    every index, request in requests {
+      every place, item in request.items {
+        result.requests[index].items[place] == assess_item(book, request, item, on)
+      }
+    }
+  }
+
   history.check(requests, book)
   standings = requests.map(request => assess_request(book, request, on) catch PastCalendar(_) {
     fail Mistake { request: request.id, kind: :past_calendar }
   })
 
   Standing { on, warning_days, lapsing: lapsing(standings, on, warning_days), requests: standings }
+}
+
+spec fn lists_items(standing: RequestStanding, request: Request) -> Bool {
+  standing.id == request.id
+    and standing.items.size == request.items.size
+    and every index, item in request.items { standing.items[index].id == item.id }
 }
 
 fn lapsing(requests: [RequestStanding], on: Date, warning_days: Size) -> List<Warning> {
@@ -94,12 +115,47 @@ fn lapsing(requests: [RequestStanding], on: Date, warning_days: Size) -> List<Wa
 }
 
 fn assess_request(book: Rulebook, request: Request, on: Date) -> RequestStanding {
-  items = request.items.map(item => {
-    own_events = request.events.filter(event => event.items.has(item.id))
-    follow(book, request.agency, request.sent, item, own_events, on)
-  })
+  claim if succeeds { lists_items(result, request) }
+  claim if succeeds {
+    every index, item in request.items {
+      result.items[index] == assess_item(book, request, item, on)
+    }
+  }
 
+  items = request.items.map(item => assess_item(book, request, item, on))
   RequestStanding { id: request.id, title: request.title, sent: request.sent, items }
+}
+
+fn assess_item(book: Rulebook, request: Request, item: Item, on: Date) -> ItemStanding {
+  claim if succeeds { result.id == item.id }
+
+  own_events = request.events.filter(event => event.items.has(item.id))
+  follow(book, request.agency, request.sent, item, own_events, on)
+}
+
+// An event that doesn't name an item changes nothing about it, wherever it's put in the history.
+pub proof fn items_are_independent(
+  book: Rulebook,
+  before: Request,
+  after: Request,
+  at: Size,
+  event: Event,
+  item: Item,
+  on: Date,
+) {
+  require after.agency == before.agency and after.sent == before.sent
+  require at <= before.events.size
+  require identical(after.events, before.events[..at] + [event] + before.events[at..])
+  require not event.items.has(item.id)
+
+  claim if assess_item(book, before, item, on) returns was {
+    if assess_item(book, after, item, on) returns now { now == was }
+  }
+
+  prove identical(
+    after.events.filter(each => each.items.has(item.id)),
+    before.events.filter(each => each.items.has(item.id)),
+  )
 }
 
 // Replays one item's events by date. Those of one day keep the order in which they were listed.
@@ -119,7 +175,7 @@ fn follow(
     }
   }
 
-  rights = track.grievances(on).filter_map(grievance => grievance.right(book))
+  (rights, lapsed_rights) = rights_on(book, track, on)
   ItemStanding {
     id: item.id,
     description: item.description,
@@ -136,10 +192,35 @@ fn follow(
       answer: appeal.deadline.map(deadline => wait_for(deadline, on)),
     }),
     rulings: track.rulings,
-    rights: rights.filter(right => not right.has_lapsed(on)),
-    lapsed_rights: rights.filter(right => right.has_lapsed(on)),
+    rights,
+    lapsed_rights,
     remarks,
   }
+}
+
+// Returns the rights that are open, and those that have lapsed.
+fn rights_on(book: Rulebook, track: Track, on: Date) -> (List<Right>, List<Right>) {
+  // A right is shown as open through its last day, and never after it.
+  claim if succeeds {
+    every grievance in track.grievances(on) {
+      if grievance.right(book) is some(right) {
+        if right.last_day is some(last) and last < on {
+          result.1.has(right)
+        } else {
+          result.0.has(right)
+        }
+      }
+    }
+  }
+
+  claim if succeeds {
+    every right in result.0 {
+      if right.last_day is some(last) { on <= last }
+    }
+  }
+
+  rights = track.grievances(on).filter_map(grievance => grievance.right(book))
+  (rights.filter(right => not right.has_lapsed(on)), rights.filter(right => right.has_lapsed(on)))
 }
 
 fn wait_for(deadline: Deadline, on: Date) -> Wait {

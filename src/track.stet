@@ -42,12 +42,33 @@ pub fn Track.new(book: Rulebook, agency: Str, sent: Date) -> Track {
 
 // Returns all that could be appealed on a day, including what it's now too late to appeal.
 pub fn Track.grievances(self, day: Date) -> List<Grievance> {
+  claim every grievance: Grievance { result.has(grievance) == @has_grievance(grievance, day) }
+
   var all = copy @kept
   if @stage is :open(deadline) and deadline.silence(about_silence(@agency), day) is some(silence) {
     all.push(silence)
   }
 
   all + @appeals.filter_map(appeal => appeal.silence(day))
+}
+
+pub spec fn Track.has_grievance(self, grievance: Grievance, day: Date) -> Bool {
+  @kept.has(grievance)
+    or (@stage is :open(deadline) and deadline.silence(about_silence(@agency), day) == grievance)
+    or any appeal in @appeals { appeal.silence(day) == grievance }
+}
+
+// All that could be appealed on `day` in `before` can still be, on the same terms, in `after`.
+spec fn keeps_grievances(before: Track, after: Track, day: Date) -> Bool {
+  every grievance: Grievance {
+    if before.has_grievance(grievance, day) { after.has_grievance(grievance, day) }
+  }
+}
+
+// Only a time limit ends a right of appeal when nothing happens.
+pub proof fn grievances_last(track: Track, grievance: Grievance, day: Date, later: Date) {
+  require day <= later
+  claim if track.has_grievance(grievance, day) { track.has_grievance(grievance, later) }
 }
 
 fn about_silence(agency: Str) -> Challenge { Challenge { agency, about: :silence } }
@@ -62,6 +83,33 @@ fn Track.keep_silence(edit self, day: Date) {
 
 // Applies an event. Returns a remark if it didn't have its usual effect.
 pub fn Track.apply(edit self, book: Rulebook, event: Event) -> Remark? {
+  // An extension after the deadline changes nothing at all.
+  claim if event.act.value is :extended(_)
+      and (old @stage) is :open(deadline)
+      and deadline.stopped_since is none
+      and event.date > deadline.due {
+    succeeds and result is not none and identical(self, old self)
+  }
+
+  // Nothing short of an answer, a waiver or the requester's own choice ends a right of appeal.
+  claim if succeeds
+      and event.act.value is :extended(_)
+        | :appeal_extended(_)
+        | :clarification_asked(_)
+        | :clarified
+        | :fee_demanded(_)
+        | :fee_paid
+        | :transferred(_)
+        | :delivered(_) {
+    keeps_grievances(old self, self, event.date)
+  }
+
+  // What has arrived stays on the list, and each delivery joins it.
+  claim every arrival in old @arrivals { @arrivals.has(arrival) }
+  claim if event.act.value is :delivered(delivery) {
+    @arrivals.has(Arrival { date: event.date, records: delivery.records })
+  }
+
   day = event.date
   act = event.act.value
 

@@ -7,7 +7,7 @@ pub data Appeal {
   body: Text,
   filed: Date,
   deadline: Deadline?,  // none if the body has no time limit
-}
+} where challenge.level < 1 << 56  // It's an index into a list, so there is room for one more.
 
 pub data Ruling { date: Date, body: Text, agency: Text, about: Subject, outcome: RulingOutcome }
 
