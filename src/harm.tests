@@ -1,0 +1,163 @@
+// Tries generated histories, with every kind of event, for the harms that NOTES.md rules out.
+import format
+import time { Date }
+import ./appeal { Subject }
+import ./helpers { date }
+import ./history {
+  Act, AppealExtension, AppealName, Decision, Delivery, Event, Extension, Fee, Item, Outcome,
+  Question, Request, Ruled, RulingOutcome, Transfer,
+}
+import ./rulebook { Rulebook }
+import ./standing { ItemStanding, Standing }
+import ./stories
+
+type Gap = Int where 0 <= it <= 15
+type Agency = police | parks | roads
+type Body = clerk | ombudsman | court
+
+type Step =
+  | extend(Gap?)
+  | ask
+  | clarify
+  | charge
+  | pay
+  | waive
+  | transfer(Agency)
+  | deliver
+  | decide(Outcome)
+  | appeal  // uses the first open right, so that histories reach the higher levels
+  | appeal_to(Body, Subject?)
+  | extend_appeal(Body)
+  | drop_appeal(Body)
+  | rule(RulingOutcome, Gap?)  // rules on the first pending appeal
+  | withdraw
+
+fn capitalized(name: Str) -> Text { name[..1].upper_ascii() + name[1..] }
+fn after(day: Date, gap: Int) -> Date { day.plus_days(gap) else panic("it's near 2026") }
+
+fn act_for(step: Step, day: Date, item: ItemStanding) -> Act {
+  match step {
+    :extend(gap) => :extended(Extension { until: gap.map(days => after(day, days)) })
+    :ask => :clarification_asked(Question {})
+    :clarify => :clarified
+    :charge => :fee_demanded(Fee { amount: "$1" })
+    :pay => :fee_paid
+    :waive => :fee_waived
+    :transfer(agency) => :transferred(Transfer { to: capitalized(agency.name) })
+    :deliver => :delivered(Delivery { records: "a page" })
+    :decide(outcome) => :decided(Decision { outcome, records: none })
+    :appeal => :appealed(AppealName {
+      body: item.rights.first()?.body else "Clerk",
+      about: item.rights.first()?.about,
+    })
+    :appeal_to(body, about) => :appealed(AppealName { body: capitalized(body.name), about })
+    :extend_appeal(body) =>
+      :appeal_extended(AppealExtension { body: capitalized(body.name), about: none, until: none })
+    :drop_appeal(body) =>
+      :appeal_withdrawn(AppealName { body: capitalized(body.name), about: none })
+    :rule(outcome, gap) => :ruled(Ruled {
+      body: item.appeals.first()?.body else "Clerk",
+      about: item.appeals.first()?.about,
+      outcome,
+      until: gap.map(days => after(day, days)),
+    })
+    :withdraw => :withdrawn
+  }
+}
+
+// A request for the items a and b, whose events are all about a.
+data Story { book: Rulebook, request: Request, today: Date }
+
+fn Story.new() -> Story {
+  sent = date("2026-03-02")
+  request = Request { id: "R", agency: "Police", sent, items: [Item { id: "a" }, Item { id: "b" }] }
+  Story { book: rulebook.read(stories.rules), request, today: sent }
+}
+
+fn Story.standing(self) -> Standing { standing.assess(@book, [@request], @today) }
+fn Story.item(self) -> ItemStanding { @standing().requests[0].items[0] }
+
+fn Story.record(edit self, take act: Act) {
+  @request.events.push(Event {
+    date: @today,
+    items: Set.of(["a"]),
+    act: format.Flat(act),
+    agency: none,
+  })
+}
+
+fn Story.take_step(edit self, gap: Gap, step: Step) {
+  @today = after(@today, gap)
+  @record(act_for(step, @today, @item()))
+}
+
+test "late extensions, wherever they come, change nothing but the remarks" (
+  steps: List<(Gap, Step)>,
+) {
+  var plain = Story.new(), extended = Story.new()
+  for (gap, step) in steps {
+    plain.take_step(gap, step)
+    extended.take_step(gap, step)
+    item = plain.item()
+    if item.answer?.state is some(:overdue | :refused_by_silence) {
+      extended.record(:extended(Extension { until: after(plain.today, 5) }))
+    }
+
+    if item.appeals is [appeal] and appeal.answer?.state is some(:overdue | :refused_by_silence) {
+      extended.record(:appeal_extended(AppealExtension {
+        body: appeal.body,
+        about: none,
+        until: none,
+      }))
+    }
+
+    expect ItemStanding { ..extended.item(), remarks: item.remarks } == item
+  }
+}
+
+test "whatever happens to one item, the other stands as if nothing had" (steps: List<(Gap, Step)>) {
+  var story = Story.new(), quiet = Story.new()
+  for (gap, step) in steps { story.take_step(gap, step) }
+  quiet.today = story.today
+  expect story.standing().requests[0].items[1] == quiet.standing().requests[0].items[1]
+}
+
+test "stalling never takes away a right, or changes its last day" (steps: List<(Gap, Step)>) {
+  var story = Story.new()
+  for (gap, step) in steps {
+    before = story.item()
+    story.take_step(gap, step)
+    now = story.item()
+    if step is :extend(_)
+        | :extend_appeal(_)
+        | :ask
+        | :clarify
+        | :charge
+        | :pay
+        | :transfer(_)
+        | :deliver {
+      expect before.rights.all(right => now.rights.has(right) or now.lapsed_rights.has(right))
+    }
+
+    expect now.arrivals.first_items(before.arrivals.size) == before.arrivals
+  }
+}
+
+test "no clock is stuck, and every right that's about to lapse is warned of" (
+  steps: List<(Gap, Step)>,
+) {
+  var story = Story.new()
+  for (gap, step) in steps {
+    story.take_step(gap, step)
+    item = story.item()
+    if item.answer?.state == :stopped {
+      expect item.demands.any(demand => demand.effect != :runs_on)
+    }
+
+    warned =
+      story.standing().lapsing.filter(warning => warning.item == "a").map(warning => warning.right)
+    urgent =
+      item.rights.filter(right => right.last_day is some(last) and last <= after(story.today, 14))
+    expect warned.size == urgent.size and urgent.all(right => warned.has(right))
+  }
+}
