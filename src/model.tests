@@ -119,7 +119,7 @@ fn Model.take_step(edit self, step: Step) -> Act {
       @is_refused = true
       @question = :runs_on
       @fee = :runs_on
-      @rights.retain(right => not right.0.starts_with("silence"))
+      @rights.retain(right => right.0 != "silence of {@agency}")
       @rights.push(("decision of {@agency}", @today))
       :decided(Decision { outcome: :refused, records: none })
     }

@@ -170,7 +170,8 @@ fn Track.charge(edit self, book: Rulebook, day: Date, amount: Str) -> Remark? {
 }
 
 fn Track.waive(edit self, book: Rulebook, day: Date) -> Remark? {
-  @end_challenges(:fee)
+  agency = copy @agency
+  @end_challenges(challenge => challenge.about == :fee and challenge.agency == agency)
   @settle(book, day, :fee)
 }
 
@@ -226,25 +227,25 @@ fn Track.transfer(edit self, book: Rulebook, day: Date, to: Str) -> Remark? {
 fn Track.decide(edit self, day: Date, outcome: Outcome) {
   @stage = :decided(outcome)
   @demands.clear()
-  @end_challenges(:silence)
-  if outcome == :released {
-    @end_challenges(:decision)
-  } else {
-    challenge = Challenge { agency: @agency, about: :decision }
+
+  // Only a full release makes up for another agency's silence, and nothing does for its decision.
+  agency = copy @agency
+  @end_challenges(challenge => match challenge.about {
+    :silence => challenge.agency == agency or outcome == :released
+    :decision => challenge.agency == agency and outcome == :released
+    :fee => false
+  })
+
+  if outcome != :released {
+    challenge = Challenge { agency, about: :decision }
     @kept.push(Grievance { challenge, ground: :decision, date: day })
   }
 }
 
-// Ends the rights and appeals on a subject that the agency has just made moot. An answer ends any
-// agency's silence, but another agency's fee or decision still stands.
-fn Track.end_challenges(edit self, about: Subject) {
-  agency = copy @agency
-  @kept.retain(kept => not is_moot(kept.challenge, about, agency))
-  @appeals.retain(appeal => not is_moot(appeal.challenge, about, agency))
-}
-
-fn is_moot(challenge: Challenge, about: Subject, agency: Str) -> Bool {
-  challenge.about == about and (about == :silence or challenge.agency == agency)
+// Ends the rights and appeals that an answer or a waiver has made moot.
+fn Track.end_challenges(edit self, is_moot: fn(Challenge) -> Bool) {
+  @kept.retain(kept => not is_moot(kept.challenge))
+  @appeals.retain(appeal => not is_moot(appeal.challenge))
 }
 
 fn Track.withdraw(edit self) {

@@ -131,3 +131,10 @@ test "an extension that ends on the same weekend still counts after a pause" {
   story: List<Text> = [event("03-03", "extended"), question("03-03"), event("03-06", "clarified")]
   expect due(item_on("03-06", story, "Roads", rules)) == "03-11"
 }
+
+test "the first agency's silence can be appealed until the second releases everything" {
+  late = transferred("03-13", "Roads")
+  expect described(item_on("03-17", [late, decided("03-17", "not_held")]).rights)
+    == ["Clerk: silence of Police, by 2026-04-11", "Court: decision of Roads, by 2026-04-06"]
+  expect item_on("03-17", [late, decided("03-17", "released")]).rights.is_empty()
+}
