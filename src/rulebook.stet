@@ -34,6 +34,10 @@ pub data Level {
   answer: Terms?,               // how long the body has to rule, if it has a limit
 }
 
+// An event picks out a level by its body's name.
+pub type Levels = List<Level>
+  where it.all(level => it.count(other => other.body == level.body) == 1), "can't name a body twice"
+
 // What a question or a fee demand does to the agency's clock. One that pauses or restarts it stops
 // it until the requester has replied.
 pub type Effect = runs_on | pauses | restarts
@@ -51,7 +55,7 @@ pub data Jurisdiction {
   clarification: DemandRule = DemandRule { reply_within: none },
   fee: DemandRule = DemandRule { reply_within: none },
   transfer_restarts_clock: Bool = false,  // between two of its own agencies
-  appeals: List<Level>,                   // from the lowest level to the highest
+  appeals: Levels,                        // from the lowest level to the highest
 }
 
 pub Jurisdiction is Json

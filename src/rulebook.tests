@@ -36,3 +36,11 @@ test "a level of appeal has to say how long there is to file" {
   expect level.file_after_silence == :no_limit
   expect read(two_jurisdictions.replace(`"file_within": "30 days", `, "")) fails json.Error { .. }
 }
+
+test "two levels can't have the same name" {
+  level = `{"body": "Court", "file_within": "no limit"}`
+  expect read(two_jurisdictions.replace("[]", "[{level}, {level}]")) fails json.Error {
+    path: "jurisdictions[1].appeals",
+    ..,
+  }
+}
