@@ -1,0 +1,50 @@
+#!/usr/bin/env python3
+# Runs far more than a group of volunteers would record through the built program, $PROGRAM: many
+# requests, a request with many items, and an item with a very long history.
+import collections
+import datetime
+import json
+import os
+import subprocess
+
+rules = {"jurisdictions": [{
+    "name": "City",
+    "agencies": ["Police"],
+    "answer": {"within": "10 working days"},
+    "fee": {"clock": "pauses"},
+    "appeals": [{"body": "Clerk", "file_within": "30 days"}],
+}]}
+
+
+def request(name, item_count, events, sent="2026-03-02"):
+    items = [{"id": str(n)} for n in range(item_count)]
+    return {"id": name, "agency": "Police", "sent": sent, "items": items, "events": events}
+
+
+def release_even_items(item_count):
+    return [{"date": "2026-03-05", "items": [str(n)], "event": "decided", "outcome": "released"}
+            for n in range(0, item_count, 2)]
+
+
+# Each day's fee is paid the next day, when another is demanded, so the clock never runs.
+fees = []
+for n in range(9000):
+    day = str(datetime.date(2000, 1, 3) + datetime.timedelta(n))
+    fees.append({"date": day, "items": ["0"], "event": "fee_paid"})
+    fees.append({"date": day, "items": ["0"], "event": "fee_demanded", "amount": "$1"})
+
+requests = [request(f"R{n}", 10, release_even_items(10)) for n in range(5000)]
+requests.append(request("wide", 4000, release_even_items(4000)))
+requests.append(request("long", 1, fees, sent="2000-01-03"))
+
+for name, contents in [("rules.json", rules), ("history.json", {"requests": requests})]:
+    with open(name, "w") as file:
+        json.dump(contents, file)
+
+command = [os.environ["PROGRAM"], "rules.json", "history.json", "--on", "2026-04-10"]
+standing = json.loads(subprocess.check_output(command + ["--json"]))
+statuses = collections.Counter(
+    item["status"] for each in standing["requests"] for item in each["items"])
+assert statuses == {"released": 27000, "refused_by_silence": 27000, "fee_due": 1}, statuses
+assert len(standing["lapsing"]) == 27000
+assert subprocess.check_output(command).count(b": 5 days left.") == 27000
