@@ -6,6 +6,10 @@
   does less harm than one that's shown too late.
 - **Does the rule on late extensions cover other late letters?** It's taken to. A question, a fee
   demand or a transfer that comes after the deadline leaves the right of appeal as it was.
+- **Can a full release be appealed?** It's taken to leave nothing to appeal. Record one that looks
+  incomplete as `partly_released`.
+- **Can one batch of records be appealed before the decision?** Not here. If a jurisdiction starts
+  the time to appeal at each batch, make the batch an item of its own.
 
 ## What must always hold
 1. Every item that I asked for is in the report once, with one status.
@@ -14,3 +18,36 @@
 4. Nor does a question, a fee demand, a transfer or a first batch of records.
 5. I'm never told that I have longer to appeal than the jurisdiction gives me.
 6. Records that have arrived stay on the list, whatever happens later.
+
+## Other rules
+Clocks
+- A period doesn't count its first day, and its last day is still in time. A month from the 31st
+  ends on the last day of a shorter month.
+- An extension past the jurisdiction's limit is cut back to it. None can shorten the time.
+- A stopped clock can't be missed. It waits for both a question and a fee, and then runs with the
+  time that it had left, or from the start.
+- A second question or fee demand replaces the first. A decision or a transfer ends both.
+- Missing your own day to reply or pay changes nothing. Record `closed` if the agency closes it.
+- A transfer after a decision starts a new clock.
+
+Rights
+- Each fee demand, and each decision but a full release, can be appealed from its own date.
+- Paying a fee keeps the right to appeal it, and a waiver ends it.
+- An agency's decision ends the rights and appeals over its own silence. A full release also ends
+  those over its earlier decisions, and over any agency's silence.
+- An appeal follows the rules of the agency that it's against, even after a transfer.
+- An appeal that's filed late is followed, with a remark. One with no right behind it is ignored.
+- An appeal that's taken higher because of silence is no longer pending at the lower level.
+- Withdrawing an appeal doesn't bring back the right that it used.
+- A ruling that isn't a full win can be taken to the next level, if there is one.
+- A full or partial win gives the agency its usual time again, or the ordered day, which it can't
+  extend. If another agency is still working on the item, that one's clock stands.
+- A full win over a fee cancels it, and after a partial win it's still owed.
+
+Status
+- A pending appeal decides the status. Otherwise a missed deadline comes first, then a fee, and then
+  a question. Every clock, demand and right is listed whatever the status is.
+- A withdrawn item stays withdrawn, and has no rights.
+- An event after the report's day isn't counted, and gets a remark.
+- An unknown field, item or agency, a repeated id, an event before its request, an order for an
+  answer before its ruling, or a deadline after the year 9999 makes the whole file be refused.
