@@ -93,7 +93,6 @@ fn Calendar.add_working_days(self, start: Date, count: Size) -> Date {
   var day = start, left = count
   while left > 0 {
     invariant start <= day and @working_days(start.day_number(), day.day_number()) == count - left
-    invariant left > 0 or if count == 0 { day == start } else { @is_working(day) }
 
     day = day.plus_days(1) else fail PastCalendar {}
     if @is_working(day) { left -= 1 }

@@ -151,11 +151,6 @@ pub proof fn items_are_independent(
   claim if assess_item(book, before, item, on) returns was {
     if assess_item(book, after, item, on) returns now { now == was }
   }
-
-  prove identical(
-    after.events.filter(each => each.items.has(item.id)),
-    before.events.filter(each => each.items.has(item.id)),
-  )
 }
 
 // Replays one item's events by date. Those of one day keep the order in which they were listed.
