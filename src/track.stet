@@ -105,9 +105,9 @@ pub fn Track.apply(edit self, book: Rulebook, event: Event) -> Remark? {
   }
 
   // What has arrived stays on the list, and each delivery joins it.
-  claim every arrival in old @arrivals { @arrivals.has(arrival) }
+  claim @arrivals.first_items((old @arrivals).size) == old @arrivals
   claim if event.act.value is :delivered(delivery) {
-    @arrivals.has(Arrival { date: event.date, records: delivery.records })
+    @arrivals == old @arrivals + [Arrival { date: event.date, records: delivery.records }]
   }
 
   day = event.date
