@@ -89,7 +89,7 @@ pub fn read(source: [u8]) -> Rulebook {
 
 pub fn Rulebook.has(self, agency: Str) -> Bool { @index_by_agency.has(agency) }
 
-// Returns the rules that bind an agency.
+// Returns the rules that bind an agency, which has to be one that the rulebook `has`.
 pub fn Rulebook.of(self, agency: Str) -> read Jurisdiction {
   index = @index_by_agency.get(agency) else panic("a request's agencies are checked first")
   @jurisdictions[index]
