@@ -36,6 +36,8 @@ Rights
 - An agency's decision ends the rights and appeals over its own silence. A full release also ends
   those over its earlier decisions, and over any agency's silence.
 - An appeal follows the rules of the agency that it's against, even after a transfer.
+- An appeal uses up every right against the same agency, over the same subject and at the same
+  level, such as those against two of its refusals, and no other.
 - An appeal that's filed late is followed, with a remark. One with no right behind it is ignored.
 - An appeal that's taken higher because of silence is no longer pending at the lower level.
 - Withdrawing an appeal doesn't bring back the right that it used.

@@ -1,4 +1,4 @@
-import ./stories { decided, described, event, item_on }
+import ./stories { appealed, decided, described, event, fee, item_on, ruled }
 
 test "silence can be appealed from the day after the deadline, through the last day to file" {
   right: List<Text> = ["Clerk: silence of Police, by 2026-04-11"]
@@ -45,4 +45,13 @@ test "a full release or a withdrawal leaves nothing to appeal" {
   ending = each(decided("03-20", "released"), event("03-20", "withdrawn"))
   item = item_on("03-20", [decided("03-05", "refused"), ending])
   expect item.rights.is_empty() and item.lapsed_rights.is_empty()
+}
+
+test "the time limit for silence isn't given to a fee, or to a ruling on silence" {
+  rules = stories.rules.replace(`"Clerk",`, `"Clerk", "file_after_silence": "no limit",`)
+  expect described(item_on("03-05", [fee("03-05")], "Police", rules).rights)
+    == ["Clerk: fee of Police, by 2026-04-04"]
+  expect described(
+    item_on("03-20", [appealed("03-13", "Clerk"), ruled("03-15", "Clerk", "dismissed")]).rights
+  ) == ["Ombudsman: silence of Police, by 2026-05-15"]
 }

@@ -1,6 +1,7 @@
 import ./helpers { date }
 import ./stories {
-  decided, described, due, event, extended, fee, item_on, items_on, question, remarks, transferred,
+  appealed, decided, described, due, event, extended, fee, item_on, items_on, question, remarks,
+  transferred,
 }
 
 test "a fee stops the clock on its own item until it's paid" {
@@ -137,4 +138,13 @@ test "the first agency's silence can be appealed until the second releases every
   expect described(item_on("03-17", [late, decided("03-17", "not_held")]).rights)
     == ["Clerk: silence of Police, by 2026-04-11", "Court: decision of Roads, by 2026-04-06"]
   expect item_on("03-17", [late, decided("03-17", "released")]).rights.is_empty()
+}
+
+test "one agency's waiver leaves the right and the appeal over another's fee" {
+  second: List<Text> = [transferred("03-05", "Parks"), fee("03-06"), event("03-07", "fee_waived")]
+  expect described(item_on("03-07", second + [fee("03-03")]).rights)
+    == ["Clerk: fee of Police, by 2026-04-02"]
+  expect item_on("03-07", second + [fee("03-03"), appealed("03-04", "Clerk")]).appeals
+      .map(appeal => appeal.agency)
+    == ["Police"]
 }

@@ -1,3 +1,4 @@
+import ./helpers { date }
 import ./stories {
   appealed, decided, described, due, event, fee, item_on, items_on, remarks, ruled, transferred,
 }
@@ -137,4 +138,74 @@ test "a won appeal brings an item back from another agency only once that one ha
     win,
   ]))
   expect done.agency == "Police" and due(done) == "03-25"
+}
+
+test "an appeal against one agency leaves the same right against another" {
+  item = item_on("03-10", [
+    decided("03-04", "refused"),
+    transferred("03-05", "Parks"),
+    decided("03-06", "refused"),
+    event("03-10", "appealed", `"body": "Clerk", "agency": "Parks"`),
+  ])
+  expect described(item.rights) == ["Clerk: decision of Police, by 2026-04-03"]
+}
+
+test "an appeal at one level leaves the same right at another" {
+  story = after_appeal([ruled("03-15", "Clerk", "partly_allowed"), decided("03-16", "refused")])
+  expect described(item_on("03-17", story + [appealed("03-17", "Clerk")]).rights)
+    == ["Ombudsman: decision of Police, by 2026-05-15"]
+  expect described(item_on("03-17", story + [appealed("03-17", "Ombudsman")]).rights)
+    == ["Clerk: decision of Police, by 2026-04-15"]
+}
+
+test "one appeal covers both of an agency's refusals" {
+  item = item_on("03-10", after_appeal([decided("03-06", "partly_released")]))
+  expect item.rights.is_empty() and item.appeals.size == 1
+}
+
+test "taking one appeal higher leaves another that the body is silent on" {
+  item = item_on("03-25", after_appeal([
+    fee("03-11"),
+    appealed("03-12", "Clerk"),
+    event("03-25", "appealed", `"body": "Ombudsman", "about": "fee"`),
+  ]))
+  expect item.appeals.map(appeal => "{appeal.body}: {appeal.about}")
+    == ["Clerk: decision", "Ombudsman: fee"]
+  expect described(item.rights) == ["Ombudsman: decision of Police, at any time"]
+}
+
+test "a won appeal leaves the right against a deadline that was missed meanwhile" {
+  // The item comes back to Police on March 12, whose answer is then due on March 22.
+  item = item_on("03-25", after_appeal([
+    transferred("03-11", "Roads"),
+    transferred("03-12", "Police"),
+    ruled("03-25", "Clerk", "allowed"),
+  ]))
+  expect due(item) == "04-04"
+  expect described(item.rights) == ["Clerk: silence of Police, by 2026-04-21"]
+}
+
+test "after a transfer, an appeal stays on the calendar of the agency that it's against" {
+  // March 21 and 28 are Saturdays, and only the State would roll them forward.
+  story: List<Text> = [
+    decided("03-05", "refused"),
+    transferred("03-06", "Roads"),
+    appealed("03-11", "Clerk"),
+  ]
+  expect item_on("03-22", story).appeals[0].answer?.due == date("2026-03-21")
+
+  extension = event("03-20", "appeal_extended", `"body": "Clerk", "until": "2026-03-28"`)
+  expect item_on("03-22", story + [extension]).appeals[0].answer?.due == date("2026-03-28")
+}
+
+test "a win over one agency's fee leaves another's owed" {
+  item = item_on("03-10", [
+    fee("03-03"),
+    appealed("03-04", "Clerk"),
+    transferred("03-05", "Parks"),
+    fee("03-06"),
+    ruled("03-10", "Clerk", "allowed"),
+  ])
+  expect item.status == :fee_due and due(item) == "stopped"
+  expect described(item.rights) == ["Clerk: fee of Parks, by 2026-04-05"]
 }
