@@ -32,7 +32,8 @@ Clocks
 
 Rights
 - Each fee demand, and each decision but a full release, can be appealed from its own date.
-- Paying a fee keeps the right to appeal it, and a waiver ends it.
+- Paying a fee keeps the right to appeal it. A waiver ends the rights and appeals over that agency's
+  fees, even once they're paid.
 - An agency's decision ends the rights and appeals over its own silence. A full release also ends
   those over its earlier decisions, and over any agency's silence.
 - An appeal follows the rules of the agency that it's against, even after a transfer.
@@ -50,6 +51,7 @@ Status
 - A pending appeal decides the status. Otherwise a missed deadline comes first, then a fee, and then
   a question. Every clock, demand and right is listed whatever the status is.
 - A withdrawn item stays withdrawn, and has no rights.
+- An event that's said to be ignored changes nothing, though records that came with it are listed.
 - An event after the report's day isn't counted, and gets a remark.
 - An unknown field, item or agency, a repeated id, an event before its request, an order for an
   answer before its ruling, or a deadline after the year 9999 makes the whole file be refused.

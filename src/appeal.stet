@@ -10,6 +10,8 @@ pub data Challenge { agency: Text, about: Subject, level: Size = 0 }
 
 pub fn Challenge.next_level(self) -> Challenge { Challenge { ..self, level: @level + 1 } }
 
+pub fn Challenge.is_over_fee(self, agency: Str) -> Bool { @about == :fee and @agency == agency }
+
 // What opened a right of appeal. `silence` is the agency's, and `no_ruling` is an appeal body's.
 pub type Ground = silence | fee | decision | ruling | no_ruling
 

@@ -161,3 +161,19 @@ test "no clock is stuck, and every right that's about to lapse is warned of" (
     expect warned.size == urgent.size and urgent.all(right => warned.has(right))
   }
 }
+
+test "an event that's said to be ignored changes nothing but what has arrived" (
+  steps: List<(Gap, Step)>,
+) {
+  var story = Story.new()
+  for (gap, step) in steps {
+    story.today = after(story.today, gap)
+    before = story.item()
+    story.take_step(0, step)
+    now = story.item()
+    if now.remarks.get(before.remarks.size) is some(said)
+        and said.remark.message.starts_with("ignored") {
+      expect ItemStanding { ..now, arrivals: before.arrivals, remarks: before.remarks } == before
+    }
+  }
+}

@@ -169,10 +169,14 @@ fn Track.charge(edit self, book: Rulebook, day: Date, amount: Str) -> Remark? {
   @demand(book, day, :fee, amount)
 }
 
+// A waiver counts even if the fee is no longer owed, as long as there's something left to contest.
 fn Track.waive(edit self, book: Rulebook, day: Date) -> Remark? {
   agency = copy @agency
-  @end_challenges(challenge => challenge.about == :fee and challenge.agency == agency)
-  @settle(book, day, :fee)
+  was_contestable = @kept.any(kept => kept.challenge.is_over_fee(agency))
+    or @appeals.any(appeal => appeal.challenge.is_over_fee(agency))
+  @end_challenges(challenge => challenge.is_over_fee(agency))
+  remark = @settle(book, day, :fee)
+  if was_contestable { none } else { remark }
 }
 
 // Records a demand in place of any earlier one of its kind, and stops the clock if it may.

@@ -70,6 +70,13 @@ test "a fee can be appealed after it's paid, but not after it's waived" {
   expect item_on("03-07", [fee("03-05"), event("03-06", "fee_waived")]).rights.is_empty()
 }
 
+test "a waiver of a fee that's no longer owed ends the right, and isn't called ignored" {
+  settled = each(event("03-06", "fee_paid"), decided("03-06", "released"))
+  story: List<Text> = [fee("03-05"), settled, event("03-08", "fee_waived")]
+  item = item_on("03-08", each(story, story + [appealed("03-07", "Clerk")]))
+  expect item.rights.is_empty() and item.appeals.is_empty() and item.remarks.is_empty()
+}
+
 test "a reply that nobody asked for doesn't move the clock" {
   item = item_on("03-13", [event("03-10", each("clarified", "fee_paid", "fee_waived"))])
   expect due(item) == "03-12" and remarks(item) == [:not_demanded]
