@@ -48,14 +48,47 @@ pub Calendar is Json
 pub data PastCalendar {}
 
 pub fn Calendar.is_working(self, day: Date) -> Bool {
+  claim result == not (@holidays.has(day) or @weekend.any(off => Int(off) + 1 == day.weekday()))
+
   not @weekend.has(Weekday.all[day.weekday() - 1]) and not @holidays.has(day)
 }
 
 // Returns the last day of a period. The day `start` itself isn't counted.
-pub fn Calendar.last_day(self, start: Date, period: Period) -> Date { @roll(@add(start, period)) }
+pub fn Calendar.last_day(self, start: Date, period: Period) -> Date {
+  claim if succeeds { @is_last_day(start, period, result) }
+
+  @roll(@add(start, period))
+}
+
+// What the last day of a period is, said without the code that works it out.
+pub spec fn Calendar.is_last_day(self, start: Date, period: Period, last: Date) -> Bool {
+  any end: Date { @runs_out(start, period, end) and @rolls_to(end, last) }
+}
+
+spec fn Calendar.runs_out(self, start: Date, period: Period, end: Date) -> Bool {
+  days = end.day_number() - start.day_number()
+  months = (end.year - start.year) * 12 + end.month - start.month
+  is_same_day = end.day == min(start.day, time.month_length(end.year, end.month))
+  match period.unit {
+    :working_days =>
+      @is_working(end) and @working_days(start.day_number(), end.day_number()) == period.count
+    :days => days == period.count
+    :weeks => days == 7 * period.count
+    :months => months == period.count and is_same_day
+    :years => months == 12 * period.count and is_same_day
+  }
+}
+
+// `last` is `end` itself, or where the jurisdiction rolls a closed day, the next working day.
+spec fn Calendar.rolls_to(self, end: Date, last: Date) -> Bool {
+  if not @rolls_forward or @is_working(end) { return last == end }
+  @is_working(last) and @working_days(end.day_number(), last.day_number()) == 1
+}
 
 // Returns the day on which a period runs out, even if that's a closed day.
 pub fn Calendar.add(self, start: Date, period: Period) -> Date {
+  claim if succeeds { @runs_out(start, period, result) }
+
   end = match period.unit {
     :working_days => return @add_working_days(start, period.count)
     :days => start.plus_days(period.count)
@@ -69,6 +102,8 @@ pub fn Calendar.add(self, start: Date, period: Period) -> Date {
 
 // Moves the end of a period off a closed day, if the jurisdiction does that.
 pub fn Calendar.roll(self, end: Date) -> Date {
+  claim if succeeds { @rolls_to(end, result) }
+
   if @rolls_forward and not @is_working(end) { @add_working_days(end, 1) } else { end }
 }
 

@@ -60,9 +60,27 @@ pub data Jurisdiction {
 
 pub Jurisdiction is Json
 
+pub spec fn Jurisdiction.binds(self, agency: Str) -> Bool {
+  any name in @agencies { name == agency }
+}
+
 data RulesFile is Json { jurisdictions: List<Jurisdiction> }
 
-pub type Rulebook { jurisdictions: List<Jurisdiction>, index_by_agency: Map<Text, Size> }
+pub type Rulebook {
+  pub readonly jurisdictions: List<Jurisdiction>,
+  index_by_agency: Map<Text, Size>,
+}
+  // An agency is looked up under the one jurisdiction that lists it.
+  claim indexes(@index_by_agency, @jurisdictions)
+
+spec fn indexes(index_by_agency: Map<Text, Size>, jurisdictions: [Jurisdiction]) -> Bool {
+  (every name, index in index_by_agency {
+    index < jurisdictions.size and jurisdictions[index].binds(name)
+  })
+    and every index, jurisdiction in jurisdictions {
+      every name in jurisdiction.agencies { index_by_agency.get(name) == index }
+    }
+}
 
 pub data RepeatedAgency { name: Text }
 
@@ -71,6 +89,8 @@ pub RepeatedAgency is Shown {
 }
 
 pub fn Rulebook.new(take jurisdictions: List<Jurisdiction>) -> Rulebook {
+  claim if succeeds { identical(result.jurisdictions, old jurisdictions) }
+
   var index_by_agency = Map<Text, Size>()
   for index, jurisdiction in jurisdictions {
     for name in jurisdiction.agencies {
@@ -91,6 +111,11 @@ pub fn Rulebook.has(self, agency: Str) -> Bool { @index_by_agency.has(agency) }
 
 // Returns the rules that bind an agency, which has to be one that the rulebook `has`.
 pub fn Rulebook.of(self, agency: Str) -> read Jurisdiction {
+  claim result.binds(agency)
+  claim every jurisdiction in @jurisdictions {
+    if jurisdiction.binds(agency) { identical(result, jurisdiction) }
+  }
+
   index = @index_by_agency.get(agency) else panic("a request's agencies are checked first")
   @jurisdictions[index]
 }
