@@ -1,6 +1,6 @@
 // What can be appealed, to whom, and until when.
 import time { Date }
-import ./rulebook { Rulebook }
+import ./rulebook { Level, Rulebook, Window }
 
 // What the agency did that an appeal is about. That stays the same from one level to the next.
 pub type Subject = silence | fee | decision
@@ -27,8 +27,42 @@ pub data Right {
   last_day: Date?,  // none if there's no time limit
 }
 
+// The right's last day is just the one that its agency's jurisdiction sets for appeals to its body,
+// counted from the right's date on that jurisdiction's calendar.
+pub spec fn Right.has_legal_limit(self, book: Rulebook) -> Bool {
+  any rules in book.jurisdictions {
+    rules.binds(@agency) and any level in rules.appeals {
+      level.body == @body and match time_to_file(level, @ground) {
+        :within(period) =>
+          @last_day is some(last) and rules.calendar.is_last_day(@date, period, last)
+        :no_limit => @last_day is none
+      }
+    }
+  }
+}
+
+// Only the lack of an answer or of a ruling gets the time that's set for silence.
+spec fn time_to_file(level: Level, ground: Ground) -> Window {
+  match ground {
+    :fee | :decision | :ruling => level.file_within
+    :silence | :no_ruling => level.file_after_silence else level.file_within
+  }
+}
+
 // Returns the right that a grievance gives, or none if the jurisdiction has no such level.
 pub fn Grievance.right(self, book: Rulebook) -> Right? {
+  claim if succeeds {
+    result?.body == book.of(@challenge.agency).appeals.get(@challenge.level)?.body
+  }
+
+  claim if succeeds and result is some(right) {
+    right.agency == @challenge.agency
+      and right.about == @challenge.about
+      and right.ground == @ground
+      and right.date == @date
+      and right.has_legal_limit(book)
+  }
+
   rules = book.of(@challenge.agency)
   level = try rules.appeals.get(@challenge.level)
   window = if @ground is :silence | :no_ruling {

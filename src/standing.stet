@@ -84,6 +84,17 @@ pub fn assess(
     }
   }
 
+  // Nobody is told that they have longer to appeal than the jurisdiction gives, or less time.
+  claim if succeeds {
+    every request in result.requests {
+      every item in request.items { has_legal_limits(item, book, on) }
+    }
+  }
+
+  claim if succeeds {
+    warns_of_urgent(result.lapsing, result.requests, on, warning_days)
+  }
+
   history.check(requests, book)
   standings = requests.map(request => assess_request(book, request, on) catch PastCalendar(_) {
     fail Mistake { request: request.id, kind: :past_calendar }
@@ -98,7 +109,51 @@ spec fn lists_items(standing: RequestStanding, request: Request) -> Bool {
     and every index, item in request.items { standing.items[index].id == item.id }
 }
 
+// Each right has the jurisdiction's last day, and is open through that day and no later.
+spec fn has_legal_limits(item: ItemStanding, book: Rulebook, on: Date) -> Bool {
+  (every right in item.rights {
+    right.has_legal_limit(book) and on <= (right.last_day else on)
+  })
+    and every right in item.lapsed_rights {
+      right.has_legal_limit(book) and right.last_day is some(last) and last < on
+    }
+}
+
+// The warnings are of just the open rights that lapse in time, each with the days that it has left.
+spec fn warns_of_urgent(
+  warnings: [Warning],
+  requests: [RequestStanding],
+  on: Date,
+  warning_days: Size,
+) -> Bool {
+  (every request in requests {
+    every item in request.items {
+      every right in item.rights {
+        if right.last_day is some(last) and last.day_number() - on.day_number() <= warning_days {
+          any warning in warnings { warning.is_of(request, item) and warning.right == right }
+        }
+      }
+    }
+  })
+    and every warning in warnings {
+      warning.right.last_day is some(last)
+        and warning.days_left == last.day_number() - on.day_number()
+        and warning.days_left <= warning_days
+        and any request in requests {
+          any item in request.items {
+            warning.is_of(request, item) and item.rights.has(warning.right)
+          }
+        }
+    }
+}
+
+spec fn Warning.is_of(self, request: RequestStanding, item: ItemStanding) -> Bool {
+  @request == request.id and @item == item.id
+}
+
 fn lapsing(requests: [RequestStanding], on: Date, warning_days: Size) -> List<Warning> {
+  claim warns_of_urgent(result, requests, on, warning_days)
+
   var warnings = List<Warning>()
   for request in requests {
     for item in request.items {
@@ -127,7 +182,7 @@ fn assess_request(book: Rulebook, request: Request, on: Date) -> RequestStanding
 }
 
 fn assess_item(book: Rulebook, request: Request, item: Item, on: Date) -> ItemStanding {
-  claim if succeeds { result.id == item.id }
+  claim if succeeds { result.id == item.id and has_legal_limits(result, book, on) }
 
   own_events = request.events.filter(event => event.items.has(item.id))
   follow(book, request.agency, request.sent, item, own_events, on)
@@ -162,6 +217,8 @@ fn follow(
   events: [Event],
   on: Date,
 ) -> ItemStanding {
+  claim if succeeds { result.id == item.id and has_legal_limits(result, book, on) }
+
   var track = Track.new(book, agency, sent), remarks = List<EventRemark>()
   for event in events.sorted_by(event => event.date) {
     outcome: Remark? = if event.date > on { :not_yet } else { track.apply(book, event) }
@@ -211,6 +268,16 @@ fn rights_on(book: Rulebook, track: Track, on: Date) -> (List<Right>, List<Right
   claim if succeeds {
     every right in result.0 {
       if right.last_day is some(last) { on <= last }
+    }
+  }
+
+  claim if succeeds {
+    every right in result.0 { right.has_legal_limit(book) }
+  }
+
+  claim if succeeds {
+    every right in result.1 {
+      right.has_legal_limit(book) and right.last_day is some(last) and last < on
     }
   }
 
