@@ -1,10 +1,12 @@
 // Follows one item through its events. A Track knows nothing of the request's other items.
-part track_appeals
+part track_appeals, track_rules
 
 import time { Date }
 import ./appeal { Challenge, Grievance, Subject }
 import ./deadline { Deadline }
-import ./history { Act, Decision, Event, Outcome, Ruled, RulingOutcome }
+import ./history {
+  Act, AppealExtension, AppealName, Decision, Event, Outcome, Ruled, RulingOutcome,
+}
 import ./remark { Remark }
 import ./rulebook { Effect, Rulebook }
 
@@ -102,6 +104,38 @@ pub fn Track.apply(edit self, book: Rulebook, event: Event) -> Remark? {
         | :transferred(_)
         | :delivered(_) {
     keeps_grievances(old self, self, event.date)
+  }
+
+  // Any other event ends only the rights and the appeals that it's about.
+  claim if succeeds {
+    every grievance: Grievance {
+      if (old self).has_grievance(grievance, event.date) {
+        @has_grievance(grievance, event.date) or ends_right(old self, event, self, grievance)
+      }
+    }
+  }
+
+  claim if succeeds {
+    every appeal in old @appeals {
+      @appeals.has(appeal) or changes_appeal(old self, event, self, appeal)
+    }
+  }
+
+  // A right is only added for the letter itself, and is dated and addressed as that letter is.
+  claim if succeeds {
+    every grievance in @kept {
+      (old self).has_grievance(grievance, event.date) or opens_right(old self, event, grievance)
+    }
+  }
+
+  // A ruling on one agency's fee does nothing to what another agency is owed, or to its clock.
+  claim if event.act.value is :ruled(Ruled { body, about, .. })
+      and (every appeal in old @appeals {
+        if appeal.is_named(event, body, about) {
+          appeal.challenge.about == :fee and appeal.challenge.agency != old @agency
+        }
+      }) {
+    @agency == old @agency and @demands == old @demands and @stage == old @stage
   }
 
   // What has arrived stays on the list, and each delivery joins it.

@@ -33,6 +33,8 @@ fn Which.fits(self, challenge: Challenge, body: Str) -> Bool {
 fn Track.file(edit self, book: Rulebook, day: Date, which: Which) -> Remark? {
   var challenges = List<Challenge>(), is_late = true
   for grievance in @grievances(day) {
+    invariant every challenge in challenges { which.fits(challenge, which.body) }
+
     if grievance.right(book) is some(right) and which.fits(grievance.challenge, right.body) {
       challenges.push_unique(grievance.challenge)
       if not right.has_lapsed(day) { is_late = false }

@@ -1,0 +1,83 @@
+// Says what each event may do to an item's rights and appeals, for the claims of `Track.apply`.
+// These are written from NOTES.md, and share no helper with the code that picks what to end.
+part of track
+
+// Whether an event, which turned `before` into `after`, may end a right of appeal.
+spec fn ends_right(before: Track, event: Event, after: Track, grievance: Grievance) -> Bool {
+  match event.act.value {
+    // The right was used, and the appeal that used it is now pending.
+    :appealed(_) => after.has_just_filed(event, grievance.challenge)
+
+    // The right was against the body's silence on the appeal that has now ended.
+    :appeal_withdrawn(AppealName { body, about })
+      | :ruled(Ruled { body, about, .. }) => any appeal in before.appeals {
+        appeal.is_named(event, body, about) and appeal.silence(event.date) == grievance
+      }
+    else => makes_moot(before, event, grievance.challenge)
+  }
+}
+
+// Whether such an event may end a pending appeal, or move its deadline.
+spec fn changes_appeal(before: Track, event: Event, after: Track, appeal: Appeal) -> Bool {
+  match event.act.value {
+    // This very appeal was taken higher, because of the body's silence.
+    :appealed(_) =>
+      appeal.silence(event.date) is some(silence) and after.has_just_filed(event, silence.challenge)
+    :appeal_extended(AppealExtension { body, about, .. }) => appeal.is_named(event, body, about)
+      and any still in after.appeals {
+        still.challenge == appeal.challenge and still.filed == appeal.filed
+      }
+    :appeal_withdrawn(AppealName { body, about }) | :ruled(Ruled { body, about, .. }) =>
+      appeal.is_named(event, body, about)
+    else => makes_moot(before, event, appeal.challenge)
+  }
+}
+
+// Whether an event leaves nothing to complain of.
+spec fn makes_moot(before: Track, event: Event, challenge: Challenge) -> Bool {
+  is_from_holder = event.agency is none or event.agency == before.agency
+  is_against_holder = challenge.agency == before.agency
+  is_from_holder and match event.act.value {
+    :withdrawn => true
+    :fee_waived => is_against_holder and challenge.about == :fee
+    :decided(Decision { outcome: :released, .. }) =>
+      challenge.about == :silence or (is_against_holder and challenge.about == :decision)
+    :decided(_) => is_against_holder and challenge.about == :silence
+    else => false
+  }
+}
+
+// Whether a grievance is the one that an event gives.
+spec fn opens_right(before: Track, event: Event, grievance: Grievance) -> Bool {
+  challenge = grievance.challenge
+  grievance.date == event.date and match event.act.value {
+    :fee_demanded(_) => grievance.ground == :fee
+      and challenge == Challenge { agency: before.agency, about: :fee }
+    :decided(decision) => decision.outcome != :released
+      and grievance.ground == :decision
+      and challenge == Challenge { agency: before.agency, about: :decision }
+    :ruled(ruled) => ruled.outcome != :allowed
+      and grievance.ground == :ruling
+      and any appeal in before.appeals {
+        appeal.is_named(event, ruled.body, ruled.about)
+          and challenge.agency == appeal.challenge.agency
+          and challenge.about == appeal.challenge.about
+          and challenge.level == appeal.challenge.level + 1
+      }
+    else => false
+  }
+}
+
+spec fn Track.has_just_filed(self, event: Event, challenge: Challenge) -> Bool {
+  event.act.value is :appealed(name)
+    and @appeals.last() is some(appeal)
+    and appeal.is_named(event, name.body, name.about)
+    and appeal.challenge == challenge
+    and appeal.filed == event.date
+}
+
+spec fn Appeal.is_named(self, event: Event, body: Str, about: Subject?) -> Bool {
+  @body == body
+    and (about else @challenge.about) == @challenge.about
+    and (event.agency is none or event.agency == @challenge.agency)
+}
