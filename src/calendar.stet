@@ -80,7 +80,7 @@ spec fn Calendar.runs_out(self, start: Date, period: Period, end: Date) -> Bool 
 }
 
 // `last` is `end` itself, or where the jurisdiction rolls a closed day, the next working day.
-spec fn Calendar.rolls_to(self, end: Date, last: Date) -> Bool {
+pub spec fn Calendar.rolls_to(self, end: Date, last: Date) -> Bool {
   if not @rolls_forward or @is_working(end) { return last == end }
   @is_working(last) and @working_days(end.day_number(), last.day_number()) == 1
 }

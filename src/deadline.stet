@@ -18,6 +18,13 @@ pub type Deadline {
 pub type ClockState = running | stopped | overdue | refused_by_silence
 
 pub fn Deadline.new(calendar: Calendar, terms: Terms, start: Date) -> Deadline {
+  claim if succeeds {
+    calendar.is_last_day(start, terms.within, result.due)
+      and result.terms == terms
+      and result.stopped_since is none
+      and not result.is_silence_taken
+  }
+
   end = calendar.add(start, terms.within)
   latest = if terms.extend_by is some(period) { calendar.add(end, period) } else { end }
   Deadline { due: calendar.roll(end), terms, end, latest }
@@ -26,6 +33,10 @@ pub fn Deadline.new(calendar: Calendar, terms: Terms, start: Date) -> Deadline {
 // Returns a deadline that an appeal body has ordered, which the agency can't extend.
 pub fn Deadline.ordered(terms: Terms, due: Date) -> Deadline {
   Deadline { due, terms, end: due, latest: due }
+}
+
+pub spec fn Deadline.is_rolled_on(self, calendar: Calendar) -> Bool {
+  calendar.rolls_to(@end, @due)
 }
 
 pub fn Deadline.is_missed(self, day: Date) -> Bool { @stopped_since is none and day > @due }
@@ -38,6 +49,18 @@ pub fn Deadline.state(self, day: Date) -> ClockState {
 
 // Returns the grievance that silence gives by `day`, unless it has been taken.
 pub fn Deadline.silence(self, challenge: Challenge, day: Date) -> Grievance? {
+  // It's there from the day after the deadline, and its time is counted from the deadline itself.
+  claim (result is not none)
+    == (@terms.silence_is_refusal
+      and @stopped_since is none
+      and day > @due
+      and not @is_silence_taken)
+  claim if result is some(grievance) {
+    grievance.challenge == challenge
+      and grievance.date == @due
+      and grievance.ground is :silence | :no_ruling
+  }
+
   if @is_silence_taken or @state(day) != :refused_by_silence { return none }
   Grievance {
     challenge,

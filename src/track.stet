@@ -128,6 +128,11 @@ pub fn Track.apply(edit self, book: Rulebook, event: Event) -> Remark? {
     }
   }
 
+  // Each fee demand, and each decision or ruling short of a full win, does give its right.
+  claim if succeeds and is_appealable(old self, event, result) {
+    any grievance in @kept { opens_right(old self, event, grievance) }
+  }
+
   // A ruling on one agency's fee does nothing to what another agency is owed, or to its clock.
   claim if event.act.value is :ruled(Ruled { body, about, .. })
       and (every appeal in old @appeals {

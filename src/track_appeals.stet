@@ -31,6 +31,11 @@ fn Which.fits(self, challenge: Challenge, body: Str) -> Bool {
 
 // If several rights fit, none is used, since a wrong guess would hide one that's about to lapse.
 fn Track.file(edit self, book: Rulebook, day: Date, which: Which) -> Remark? {
+  // The body has the time that's set for it by the jurisdiction of the agency that it's against.
+  claim if succeeds and result is not some(:no_right | :ambiguous) {
+    @appeals.last() is some(appeal) and appeal.has_usual_deadline(book)
+  }
+
   var challenges = List<Challenge>(), is_late = true
   for grievance in @grievances(day) {
     invariant every challenge in challenges { which.fits(challenge, which.body) }
@@ -53,6 +58,17 @@ fn Track.file(edit self, book: Rulebook, day: Date, which: Which) -> Remark? {
     rules.appeals[challenge.level].answer.map(terms => Deadline.new(rules.calendar, terms, day))
   @appeals.push(Appeal { challenge, body: which.body, filed: day, deadline })
   if is_late { :late_appeal } else { none }
+}
+
+spec fn Appeal.has_usual_deadline(self, book: Rulebook) -> Bool {
+  any rules in book.jurisdictions {
+    rules.binds(@challenge.agency)
+      and rules.appeals.get(@challenge.level) is some(level)
+      and @deadline?.terms == level.answer
+      and if @deadline is some(deadline) {
+        rules.calendar.is_last_day(@filed, deadline.terms.within, deadline.due)
+      }
+  }
 }
 
 type Found = at(Size) | unclear(Remark)
@@ -78,6 +94,15 @@ fn Track.extend_appeal(
   which: Which,
   until: Date?,
 ) -> Remark? {
+  // A new day to rule by is on the calendar of the agency that the appeal is against.
+  claim if succeeds {
+    every appeal in @appeals {
+      (old @appeals).has(appeal)
+        or (appeal.deadline is some(deadline)
+          and deadline.is_rolled_on(book.of(appeal.challenge.agency).calendar))
+    }
+  }
+
   index = match @find_appeal(which) {
     :at(index) => index
     :unclear(remark) => return remark

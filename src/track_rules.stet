@@ -47,6 +47,17 @@ spec fn makes_moot(before: Track, event: Event, challenge: Challenge) -> Bool {
   }
 }
 
+// Whether an event has to give a right of appeal. A ruling needn't if it couldn't be placed.
+spec fn is_appealable(before: Track, event: Event, remark: Remark?) -> Bool {
+  is_from_holder = event.agency is none or event.agency == before.agency
+  before.stage is not :withdrawn and match event.act.value {
+    :fee_demanded(_) => is_from_holder
+    :decided(decision) => is_from_holder and decision.outcome != :released
+    :ruled(ruled) => ruled.outcome != :allowed and remark is not some(:no_appeal | :ambiguous)
+    else => false
+  }
+}
+
 // Whether a grievance is the one that an event gives.
 spec fn opens_right(before: Track, event: Event, grievance: Grievance) -> Bool {
   challenge = grievance.challenge
