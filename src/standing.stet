@@ -5,6 +5,7 @@ import ./appeal { Right, Subject }
 import ./calendar { PastCalendar }
 import ./deadline { ClockState, Deadline }
 import ./history { Event, Item, Mistake, Request }
+import ./order
 import ./remark { Remark }
 import ./rulebook { Rulebook }
 import ./track { Arrival, Demand, Ruling, Track }
@@ -220,7 +221,7 @@ fn follow(
   claim if succeeds { result.id == item.id and has_legal_limits(result, book, on) }
 
   var track = Track.new(book, agency, sent), remarks = List<EventRemark>()
-  for event in events.sorted_by(event => event.date) {
+  for event in order.sort(events) {
     outcome: Remark? = if event.date > on { :not_yet } else { track.apply(book, event) }
     if outcome is some(remark) {
       remarks.push(EventRemark { date: event.date, event: event.act.value.kind(), remark })
