@@ -38,3 +38,13 @@ spec fn place_for(events: [Event], date: Date) -> Int {
     events.size
   }
 }
+
+// Of the events in `first + rest`, those that count ahead of one on `date` that's listed between.
+pub spec fn ahead(first: [Event], rest: [Event], date: Date) -> [Event] {
+  first.filter(event => event.date <= date) + rest.filter(event => event.date < date)
+}
+
+// The others, which count behind it.
+pub spec fn behind(first: [Event], rest: [Event], date: Date) -> [Event] {
+  first.filter(event => event.date > date) + rest.filter(event => event.date >= date)
+}

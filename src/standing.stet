@@ -1,4 +1,6 @@
 // The library's entry point: works out where each requested item stands on a given day.
+part standing_rules, proofs/standing
+
 import json { Json }
 import time { Date }
 import ./appeal { Right, Subject }
@@ -184,9 +186,24 @@ fn assess_request(book: Rulebook, request: Request, on: Date) -> RequestStanding
 
 fn assess_item(book: Rulebook, request: Request, item: Item, on: Date) -> ItemStanding {
   claim if succeeds { result.id == item.id and has_legal_limits(result, book, on) }
+  claim if succeeds {
+    track_on(book, request, item, on) is some(last)
+      and shows_clocks(result, last)
+      and differs_only_in_remarks(describe(book, last, request.sent, item, on), result)
+  }
 
   own_events = request.events.filter(event => event.items.has(item.id))
   follow(book, request.agency, request.sent, item, own_events, on)
+}
+
+// The track that an item's own events have left by a day.
+spec fn track_on(book: Rulebook, request: Request, item: Item, on: Date) -> Track? {
+  start = try Track.started(book, request.agency, request.sent)
+  start.replayed(book, order.in_order(naming(request.events, item)), on)
+}
+
+spec fn naming(events: [Event], item: Item) -> [Event] {
+  events.filter(event => event.items.has(item.id))
 }
 
 // An event that doesn't name an item changes nothing about it, wherever it's put in the history.
@@ -219,14 +236,33 @@ fn follow(
   on: Date,
 ) -> ItemStanding {
   claim if succeeds { result.id == item.id and has_legal_limits(result, book, on) }
+  claim if succeeds {
+    Track.started(book, agency, sent) is some(first)
+      and first.replayed(book, order.in_order(events), on) is some(last)
+      and shows_clocks(result, last)
+      and shows_clocks(result, last)
+      and differs_only_in_remarks(describe(book, last, sent, item, on), result)
+  }
 
   var track = Track.new(book, agency, sent), remarks = List<EventRemark>()
-  for event in order.sort(events) {
+  spec start = track
+  sorted = order.sort(events)
+  for at, event in sorted {
+    invariant start.replayed(book, sorted[..at], on) is some(so_far) and identical(so_far, track)
+
     outcome: Remark? = if event.date > on { :not_yet } else { track.apply(book, event) }
     if outcome is some(remark) {
       remarks.push(EventRemark { date: event.date, event: event.act.value.kind(), remark })
     }
   }
+
+  ItemStanding { ..describe(book, track, sent, item, on), remarks }
+}
+
+// Returns the standing that a track gives, without any remarks.
+fn describe(book: Rulebook, track: Track, sent: Date, item: Item, on: Date) -> ItemStanding {
+  claim if succeeds { result.id == item.id and has_legal_limits(result, book, on) }
+  claim if succeeds { shows_clocks(result, track) }
 
   (rights, lapsed_rights) = rights_on(book, track, on)
   ItemStanding {
@@ -247,8 +283,27 @@ fn follow(
     rulings: track.rulings,
     rights,
     lapsed_rights,
-    remarks,
+    remarks: [],
   }
+}
+
+// The standing has the track's pending appeals, and the due date of each clock that isn't stopped.
+spec fn shows_clocks(item: ItemStanding, track: Track) -> Bool {
+  shows_clock(item.answer, if track.stage is :open(deadline) { deadline } else { none })
+    and item.appeals.size == track.appeals.size
+    and every index, appeal in track.appeals {
+      shown = item.appeals[index]
+      shown.body == appeal.body
+        and shown.agency == appeal.challenge.agency
+        and shown.about == appeal.challenge.about
+        and shows_clock(shown.answer, appeal.deadline)
+    }
+}
+
+spec fn shows_clock(answer: Wait?, clock: Deadline?) -> Bool {
+  deadline = clock else return answer is none
+  answer is some(wait)
+    and if deadline.stopped_since is none { wait.due == deadline.due } else { wait.due is none }
 }
 
 // Returns the rights that are open, and those that have lapsed.

@@ -1,5 +1,5 @@
 // Follows one item through its events. A Track knows nothing of the request's other items.
-part track_appeals, track_rules
+part track_appeals, track_replay, track_rules, proofs/track
 
 import time { Date }
 import ./appeal { Challenge, Grievance, Subject }
@@ -92,6 +92,9 @@ pub fn Track.apply(edit self, book: Rulebook, event: Event) -> Remark? {
       and event.date > deadline.due {
     succeeds and result is not none and identical(self, old self)
   }
+
+  // Nor does an appeal body's, or one where there's no deadline to extend.
+  claim if is_too_late(old self, event) { identical(self, old self) }
 
   // Nothing short of an answer, a waiver or the requester's own choice ends a right of appeal.
   claim if succeeds

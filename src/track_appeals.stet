@@ -36,6 +36,17 @@ fn Track.file(edit self, book: Rulebook, day: Date, which: Which) -> Remark? {
     @appeals.last() is some(appeal) and appeal.has_usual_deadline(book)
   }
 
+  claim if succeeds {
+    if result is some(:no_right | :ambiguous) {
+      identical(self, old self)
+    } else {
+      @appeals.last() is some(appeal)
+        and appeal.filed == day
+        and which.fits(appeal.challenge, appeal.body)
+        and uses_only(old self, self, appeal.challenge, day)
+    }
+  }
+
   var challenges = List<Challenge>(), is_late = true
   for grievance in @grievances(day) {
     invariant every challenge in challenges { which.fits(challenge, which.body) }
@@ -58,6 +69,20 @@ fn Track.file(edit self, book: Rulebook, day: Date, which: Which) -> Remark? {
     rules.appeals[challenge.level].answer.map(terms => Deadline.new(rules.calendar, terms, day))
   @appeals.push(Appeal { challenge, body: which.body, filed: day, deadline })
   if is_late { :late_appeal } else { none }
+}
+
+// No right is added. The only rights and silent appeals that are gone are those of `challenge`.
+spec fn uses_only(before: Track, after: Track, challenge: Challenge, day: Date) -> Bool {
+  (every grievance in after.kept { before.has_grievance(grievance, day) })
+    and (every grievance: Grievance {
+      if before.has_grievance(grievance, day) {
+        after.has_grievance(grievance, day) or grievance.challenge == challenge
+      }
+    })
+    and every appeal in before.appeals {
+      after.appeals.has(appeal)
+        or (appeal.silence(day) is some(silence) and silence.challenge == challenge)
+    }
 }
 
 spec fn Appeal.has_usual_deadline(self, book: Rulebook) -> Bool {
@@ -153,6 +178,12 @@ fn Track.rule(edit self, book: Rulebook, day: Date, which: Which, ruled: Ruled) 
 
 // Returns the item to an agency for a new answer. Winning an appeal doesn't make records arrive.
 fn Track.send_back(edit self, book: Rulebook, day: Date, agency: Str, until: Date?) -> Remark? {
+  // A deadline that was missed meanwhile can still be appealed.
+  claim if succeeds { keeps_grievances(old self, self, day) }
+  claim every grievance in @kept { (old self).has_grievance(grievance, day) }
+  claim every grievance in old @kept { @kept.has(grievance) }
+  claim @appeals == old @appeals
+
   if agency != @agency {
     if @stage is :open(_) { return :moved_on }
     @agency = agency

@@ -2,6 +2,23 @@
 // These are written from NOTES.md, and share no helper with the code that picks what to end.
 part of track
 
+// Whether an event is an extension that has no deadline ahead of it.
+spec fn is_too_late(before: Track, event: Event) -> Bool {
+  match event.act.value {
+    :extended(_) => if before.stage is :open(deadline) {
+      deadline.is_missed(event.date)
+    } else {
+      true
+    }
+    :appeal_extended(AppealExtension { body, about, .. }) => every appeal in before.appeals {
+      if appeal.is_named(event, body, about) and appeal.deadline is some(deadline) {
+        deadline.is_missed(event.date)
+      }
+    }
+    else => false
+  }
+}
+
 // Whether an event, which turned `before` into `after`, may end a right of appeal.
 spec fn ends_right(before: Track, event: Event, after: Track, grievance: Grievance) -> Bool {
   match event.act.value {

@@ -1,0 +1,91 @@
+// Lemmas that carry the claims about one event over to a whole history.
+part of standing
+
+proof fn item_ignores_late_extension(
+  book: Rulebook,
+  before: Request,
+  after: Request,
+  so_far: Request,
+  item: Item,
+  first: [Event],
+  rest: [Event],
+  event: Event,
+  on: Date,
+) {
+  require identical(before.events, first + rest)
+  require is_edited(after, before, first + [event] + rest)
+  require is_edited(so_far, before, order.ahead(first, rest, event.date))
+
+  claim if assess_item(book, so_far, item, event.date) returns then
+      and is_late_extension(event, then)
+      and assess_item(book, before, item, on) returns was
+      and assess_item(book, after, item, on) returns now {
+    differs_only_in_remarks(was, now)
+  }
+
+  track_ignores_idle_event(book, before, after, so_far, item, first, rest, event, on)
+  if track_on(book, so_far, item, event.date) is some(track)
+      and assess_item(book, so_far, item, event.date) returns then {
+    late_step_changes_nothing(book, track, then, event)
+  }
+}
+
+// An event that changes nothing when its turn comes changes nothing later either.
+proof fn track_ignores_idle_event(
+  book: Rulebook,
+  before: Request,
+  after: Request,
+  so_far: Request,
+  item: Item,
+  first: [Event],
+  rest: [Event],
+  event: Event,
+  on: Date,
+) {
+  require identical(before.events, first + rest)
+  require is_edited(after, before, first + [event] + rest)
+  require is_edited(so_far, before, order.ahead(first, rest, event.date))
+
+  claim if track_on(book, so_far, item, event.date) is some(then)
+      and identical(then.stepped(book, event) else then, then)
+      and track_on(book, after, item, on) is some(now) {
+    track_on(book, before, item, on) is some(was) and identical(was, now)
+  }
+
+  own_first = naming(first, item)
+  own_rest = naming(rest, item)
+  ahead = order.in_order(order.ahead(own_first, own_rest, event.date))
+  behind = order.in_order(order.behind(own_first, own_rest, event.date))
+  naming_splits(first, rest, item, event.date)
+  order.splits_at(own_first, own_rest, event.date)
+  order.takes_its_place(own_first, event, own_rest)
+  order.keeps_events(order.ahead(own_first, own_rest, event.date))
+  prove identical(naming(before.events, item), own_first + own_rest)
+  prove identical(
+    naming(after.events, item),
+    if event.items.has(item.id) { own_first + [event] + own_rest } else { own_first + own_rest },
+  )
+  prove identical(order.in_order(naming(so_far.events, item)), ahead)
+  prove identical(order.in_order(naming(before.events, item)), ahead + behind)
+  prove identical(
+    order.in_order(naming(after.events, item)),
+    if event.items.has(item.id) { ahead + [event] + behind } else { ahead + behind },
+  )
+  prove every other in ahead { other.date <= event.date }
+  if Track.started(book, before.agency, before.sent) is some(start) {
+    start.replay_skips(book, ahead, event, behind, on)
+  }
+}
+
+proof fn late_step_changes_nothing(book: Rulebook, track: Track, item: ItemStanding, event: Event) {
+  claim if shows_clocks(item, track) and is_late_extension(event, item) {
+    identical(track.stepped(book, event) else track, track)
+  }
+}
+
+proof fn naming_splits(first: [Event], rest: [Event], item: Item, date: Date) {
+  claim identical(
+    naming(order.ahead(first, rest, date), item),
+    order.ahead(naming(first, item), naming(rest, item), date),
+  )
+}
