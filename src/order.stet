@@ -48,3 +48,9 @@ pub spec fn ahead(first: [Event], rest: [Event], date: Date) -> [Event] {
 pub spec fn behind(first: [Event], rest: [Event], date: Date) -> [Event] {
   first.filter(event => event.date > date) + rest.filter(event => event.date >= date)
 }
+
+pub spec fn is_by_date(events: [Event]) -> Bool {
+  every j in 0..events.size {
+    every i in 0..j { events[i].date <= events[j].date }
+  }
+}

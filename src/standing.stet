@@ -3,14 +3,14 @@ part standing_rules, proofs/standing
 
 import json { Json }
 import time { Date }
-import ./appeal { Right, Subject }
+import ./appeal { Grievance, Right, Subject }
 import ./calendar { PastCalendar }
 import ./deadline { ClockState, Deadline }
 import ./history { Event, Item, Mistake, Request }
 import ./order
 import ./remark { Remark }
 import ./rulebook { Rulebook }
-import ./track { Arrival, Demand, Ruling, Track }
+import ./track { Arrival, Demand, Ruling, Track, is_stalling }
 
 pub const default_warning_days = 14
 
@@ -189,6 +189,8 @@ fn assess_item(book: Rulebook, request: Request, item: Item, on: Date) -> ItemSt
   claim if succeeds {
     track_on(book, request, item, on) is some(last)
       and shows_clocks(result, last)
+      and shows_rights(result, book, last, on)
+      and result.arrivals == last.arrivals
       and differs_only_in_remarks(describe(book, last, request.sent, item, on), result)
   }
 
@@ -240,7 +242,11 @@ fn follow(
     Track.started(book, agency, sent) is some(first)
       and first.replayed(book, order.in_order(events), on) is some(last)
       and shows_clocks(result, last)
+      and shows_rights(result, book, last, on)
+      and result.arrivals == last.arrivals
       and shows_clocks(result, last)
+      and shows_rights(result, book, last, on)
+      and result.arrivals == last.arrivals
       and differs_only_in_remarks(describe(book, last, sent, item, on), result)
   }
 
@@ -262,7 +268,11 @@ fn follow(
 // Returns the standing that a track gives, without any remarks.
 fn describe(book: Rulebook, track: Track, sent: Date, item: Item, on: Date) -> ItemStanding {
   claim if succeeds { result.id == item.id and has_legal_limits(result, book, on) }
-  claim if succeeds { shows_clocks(result, track) }
+  claim if succeeds {
+    shows_clocks(result, track) and result.arrivals == track.arrivals
+  }
+
+  claim if succeeds { shows_rights(result, book, track, on) }
 
   (rights, lapsed_rights) = rights_on(book, track, on)
   ItemStanding {
@@ -306,6 +316,23 @@ spec fn shows_clock(answer: Wait?, clock: Deadline?) -> Bool {
     and if deadline.stopped_since is none { wait.due == deadline.due } else { wait.due is none }
 }
 
+// The standing lists the right that each of the track's grievances gives, and no other.
+spec fn shows_rights(item: ItemStanding, book: Rulebook, track: Track, on: Date) -> Bool {
+  every right: Right {
+    lists(item, right) == any grievance: Grievance {
+      track.has_grievance(grievance, on) and right_of(grievance, book) == right
+    }
+  }
+}
+
+spec fn lists(item: ItemStanding, right: Right) -> Bool {
+  item.rights.has(right) or item.lapsed_rights.has(right)
+}
+
+fn right_of(grievance: Grievance, book: Rulebook) -> Right? {
+  grievance.right(book) catch _ { none }
+}
+
 // Returns the rights that are open, and those that have lapsed.
 fn rights_on(book: Rulebook, track: Track, on: Date) -> (List<Right>, List<Right>) {
   // A right is shown as open through its last day, and never after it.
@@ -337,7 +364,19 @@ fn rights_on(book: Rulebook, track: Track, on: Date) -> (List<Right>, List<Right
     }
   }
 
+  claim if succeeds {
+    every right in result.0 + result.1 {
+      any grievance: Grievance {
+        track.has_grievance(grievance, on) and right_of(grievance, book) == right
+      }
+    }
+  }
+
   rights = track.grievances(on).filter_map(grievance => grievance.right(book))
+  prove every right in rights {
+    any grievance in track.grievances(on) { right_of(grievance, book) == right }
+  }
+
   (rights.filter(right => not right.has_lapsed(on)), rights.filter(right => right.has_lapsed(on)))
 }
 

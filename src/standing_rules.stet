@@ -46,6 +46,49 @@ pub proof fn late_extensions_change_nothing(
   )
 }
 
+// While an item gets nothing but stalling letters, each of its rights stays listed, with the same
+// last day. `so_far` is the request with just the events that count ahead of place `at` on `day`.
+pub proof fn stalling_keeps_rights(
+  book: Rulebook,
+  requests: [Request],
+  so_far: Request,
+  index: Size,
+  place: Size,
+  at: Size,
+  day: Date,
+  on: Date,
+  warning_days: Size,
+) {
+  require index < requests.size and day <= on
+
+  spec request = requests[index]
+
+  require place < request.items.size and at <= request.events.size
+
+  spec first = request.events[..at]
+  spec rest = request.events[at..]
+
+  require is_edited(so_far, request, order.ahead(first, rest, day))
+  require only_stalls(naming(order.behind(first, rest, day), request.items[place]), on)
+
+  claim if assess(book, [so_far], day, warning_days) returns then
+      and assess(book, requests, on, warning_days) returns now {
+    keeps_rights(then.requests[0].items[place], now.requests[index].items[place])
+  }
+
+  item_keeps_rights(book, request, so_far, request.items[place], first, rest, day, on)
+}
+
+spec fn only_stalls(events: [Event], on: Date) -> Bool {
+  every event in events { event.date > on or is_stalling(event) }
+}
+
+spec fn keeps_rights(then: ItemStanding, now: ItemStanding) -> Bool {
+  every right: Right {
+    if lists(then, right) { lists(now, right) }
+  }
+}
+
 // It's an extension, and each deadline in the item's standing that it could mean has passed.
 spec fn is_late_extension(event: Event, item: ItemStanding) -> Bool {
   match event.act.value {

@@ -7,6 +7,7 @@ import ./deadline { Deadline }
 import ./history {
   Act, AppealExtension, AppealName, Decision, Event, Outcome, Ruled, RulingOutcome,
 }
+import ./order
 import ./remark { Remark }
 import ./rulebook { Effect, Rulebook }
 
@@ -97,17 +98,7 @@ pub fn Track.apply(edit self, book: Rulebook, event: Event) -> Remark? {
   claim if is_too_late(old self, event) { identical(self, old self) }
 
   // Nothing short of an answer, a waiver or the requester's own choice ends a right of appeal.
-  claim if succeeds
-      and event.act.value is :extended(_)
-        | :appeal_extended(_)
-        | :clarification_asked(_)
-        | :clarified
-        | :fee_demanded(_)
-        | :fee_paid
-        | :transferred(_)
-        | :delivered(_) {
-    keeps_grievances(old self, self, event.date)
-  }
+  claim if succeeds and is_stalling(event) { keeps_grievances(old self, self, event.date) }
 
   // Any other event ends only the rights and the appeals that it's about.
   claim if succeeds {

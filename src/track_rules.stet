@@ -19,6 +19,18 @@ spec fn is_too_late(before: Track, event: Event) -> Bool {
   }
 }
 
+// Whether an event is neither an answer, nor a waiver, nor the requester's own choice to move on.
+pub spec fn is_stalling(event: Event) -> Bool {
+  event.act.value is :extended(_)
+    | :appeal_extended(_)
+    | :clarification_asked(_)
+    | :clarified
+    | :fee_demanded(_)
+    | :fee_paid
+    | :transferred(_)
+    | :delivered(_)
+}
+
 // Whether an event, which turned `before` into `after`, may end a right of appeal.
 spec fn ends_right(before: Track, event: Event, after: Track, grievance: Grievance) -> Bool {
   match event.act.value {

@@ -11,10 +11,8 @@ spec fn sources(events: [Event]) -> [Int] {
   rest[..place] + [events.size - 1] + rest[place..]
 }
 
-proof fn in_order_is_sorted(events: [Event]) {
-  claim every j in 0..events.size {
-    every i in 0..j { in_order(events)[i].date <= in_order(events)[j].date }
-  }
+pub proof fn in_order_is_sorted(events: [Event]) {
+  claim is_by_date(in_order(events))
 
   if events.size > 0 { in_order_is_sorted(events[..events.size - 1]) }
 }

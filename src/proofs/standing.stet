@@ -83,9 +83,74 @@ proof fn late_step_changes_nothing(book: Rulebook, track: Track, item: ItemStand
   }
 }
 
+proof fn item_keeps_rights(
+  book: Rulebook,
+  request: Request,
+  so_far: Request,
+  item: Item,
+  first: [Event],
+  rest: [Event],
+  day: Date,
+  on: Date,
+) {
+  require day <= on and identical(request.events, first + rest)
+  require is_edited(so_far, request, order.ahead(first, rest, day))
+  require only_stalls(naming(order.behind(first, rest, day), item), on)
+
+  claim if assess_item(book, so_far, item, day) returns then
+      and assess_item(book, request, item, on) returns now {
+    keeps_rights(then, now)
+  }
+
+  track_keeps_grievances(book, request, so_far, item, first, rest, day, on)
+}
+
+proof fn track_keeps_grievances(
+  book: Rulebook,
+  request: Request,
+  so_far: Request,
+  item: Item,
+  first: [Event],
+  rest: [Event],
+  day: Date,
+  on: Date,
+) {
+  require day <= on and identical(request.events, first + rest)
+  require is_edited(so_far, request, order.ahead(first, rest, day))
+  require only_stalls(naming(order.behind(first, rest, day), item), on)
+
+  claim if track_on(book, so_far, item, day) is some(then)
+      and track_on(book, request, item, on) is some(now) {
+    every grievance: Grievance {
+      if then.has_grievance(grievance, day) { now.has_grievance(grievance, on) }
+    }
+  }
+
+  early = naming(order.ahead(first, rest, day), item)
+  late = naming(order.behind(first, rest, day), item)
+  naming_splits(first, rest, item, day)
+  order.splits_at(naming(first, item), naming(rest, item), day)
+  order.keeps_events(early)
+  order.keeps_events(late)
+  order.in_order_is_sorted(late)
+  prove identical(naming(request.events, item), naming(first, item) + naming(rest, item))
+  if Track.started(book, request.agency, request.sent) is some(start) {
+    start.replay_joins(book, order.in_order(early), order.in_order(late), on)
+    start.replay_waits(book, order.in_order(early), day, on)
+    if start.replayed(book, order.in_order(early), day) is some(then) {
+      then.replay_keeps_grievances(book, order.in_order(late), day, on)
+    }
+  }
+}
+
 proof fn naming_splits(first: [Event], rest: [Event], item: Item, date: Date) {
   claim identical(
     naming(order.ahead(first, rest, date), item),
     order.ahead(naming(first, item), naming(rest, item), date),
+  )
+
+  claim identical(
+    naming(order.behind(first, rest, date), item),
+    order.behind(naming(first, item), naming(rest, item), date),
   )
 }

@@ -37,3 +37,65 @@ pub proof fn Track.replay_skips(
   if event.date <= on { @replay_waits(book, ahead, event.date, on) }
   prove identical((ahead + [event])[..ahead.size], ahead)
 }
+
+// Stalling letters that come from `day` on keep every grievance that there was on that day.
+pub proof fn Track.replay_keeps_grievances(
+  self,
+  book: Rulebook,
+  events: [Event],
+  day: Date,
+  on: Date,
+) {
+  require day <= on and every event in events {
+    event.date >= day and (event.date > on or is_stalling(event))
+  }
+
+  require order.is_by_date(events)
+  claim if @replayed(book, events, on) is some(now) {
+    every grievance: Grievance {
+      if @has_grievance(grievance, day) { now.has_grievance(grievance, on) }
+    }
+  }
+
+  @replay_keeps_from(book, events, day, on)
+  if @replayed(book, events, on) is some(now) {
+    now.all_grievances_last(min(events.last()?.date else day, on), on)
+  }
+}
+
+proof fn Track.replay_keeps_from(self, book: Rulebook, events: [Event], day: Date, on: Date) {
+  require day <= on and every event in events {
+    event.date >= day and (event.date > on or is_stalling(event))
+  }
+
+  require order.is_by_date(events)
+  claim if @replayed(book, events, on) is some(now) {
+    every grievance: Grievance {
+      if @has_grievance(grievance, day) {
+        now.has_grievance(grievance, min(events.last()?.date else day, on))
+      }
+    }
+  }
+
+  if events.last() is some(last) {
+    fewer = events[..events.size - 1]
+    @replay_keeps_from(book, fewer, day, on)
+    if @replayed(book, fewer, on) is some(before) {
+      before.all_grievances_last(min(fewer.last()?.date else day, on), min(last.date, on))
+      before.stalling_keeps_grievances(book, last)
+    }
+  }
+}
+
+proof fn Track.all_grievances_last(self, day: Date, later: Date) {
+  require day <= later
+  claim every grievance: Grievance {
+    if @has_grievance(grievance, day) { @has_grievance(grievance, later) }
+  }
+}
+
+proof fn Track.stalling_keeps_grievances(self, book: Rulebook, event: Event) {
+  claim if is_stalling(event) and @stepped(book, event) is some(next) {
+    keeps_grievances(self, next, event.date)
+  }
+}
