@@ -10,7 +10,9 @@ import ./history { Event, Item, Mistake, Request }
 import ./order
 import ./remark { Remark }
 import ./rulebook { Rulebook }
-import ./track { Arrival, Demand, Ruling, Track, is_stalling }
+import ./track {
+  Arrival, Demand, Ruling, Track, is_dated_by, is_stalling, lists_batches, replay_dates_grievances,
+}
 
 pub const default_warning_days = 14
 

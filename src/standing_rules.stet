@@ -79,6 +79,37 @@ pub proof fn stalling_keeps_rights(
   item_keeps_rights(book, request, so_far, request.items[place], first, rest, day, on)
 }
 
+// Each batch of records that has come is listed, whatever has happened since. And the time to
+// appeal a fee, a decision or a ruling runs from the day of such a letter about that very item.
+pub proof fn standings_follow_the_letters(
+  book: Rulebook,
+  requests: [Request],
+  index: Size,
+  place: Size,
+  on: Date,
+  warning_days: Size,
+) {
+  require index < requests.size and place < requests[index].items.size
+
+  spec letters = naming(requests[index].events, requests[index].items[place])
+
+  claim if assess(book, requests, on, warning_days) returns now {
+    lists_batches(now.requests[index].items[place].arrivals, letters, on)
+  }
+
+  claim if assess(book, requests, on, warning_days) returns now {
+    dates_rights(now.requests[index].items[place], letters, on)
+  }
+
+  item_follows_the_letters(book, requests[index], requests[index].items[place], on)
+}
+
+spec fn dates_rights(item: ItemStanding, letters: [Event], on: Date) -> Bool {
+  every right: Right {
+    if lists(item, right) { is_dated_by(right.ground, right.date, letters, on) }
+  }
+}
+
 spec fn only_stalls(events: [Event], on: Date) -> Bool {
   every event in events { event.date > on or is_stalling(event) }
 }

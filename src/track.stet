@@ -2,7 +2,7 @@
 part track_appeals, track_replay, track_rules, proofs/track
 
 import time { Date }
-import ./appeal { Challenge, Grievance, Subject }
+import ./appeal { Challenge, Grievance, Ground, Subject }
 import ./deadline { Deadline }
 import ./history {
   Act, AppealExtension, AppealName, Decision, Event, Outcome, Ruled, RulingOutcome,

@@ -18,3 +18,27 @@ pub fn Track.stepped(self, book: Rulebook, event: Event) -> Track? {
   _ = next.apply(book, event) catch _ { return none }
   next
 }
+
+pub spec fn lists_batches(arrivals: [Arrival], events: [Event], on: Date) -> Bool {
+  every event in events {
+    if event.date <= on and event.act.value is :delivered(delivery) {
+      arrivals.has(Arrival { date: event.date, records: delivery.records })
+    }
+  }
+}
+
+// Unless the ground is silence, one of the events is a letter of that kind and date that has come.
+pub spec fn is_dated_by(ground: Ground, date: Date, events: [Event], on: Date) -> Bool {
+  ground is :silence | :no_ruling or any event in events {
+    event.date == date and date <= on and ground_of(event) == ground
+  }
+}
+
+spec fn ground_of(event: Event) -> Ground? {
+  match event.act.value {
+    :fee_demanded(_) => :fee
+    :decided(_) => :decision
+    :ruled(_) => :ruling
+    else => none
+  }
+}

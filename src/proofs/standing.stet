@@ -143,6 +143,21 @@ proof fn track_keeps_grievances(
   }
 }
 
+proof fn item_follows_the_letters(book: Rulebook, request: Request, item: Item, on: Date) {
+  spec letters = naming(request.events, item)
+  claim if assess_item(book, request, item, on) returns now {
+    lists_batches(now.arrivals, letters, on)
+  }
+
+  claim if assess_item(book, request, item, on) returns now { dates_rights(now, letters, on) }
+
+  order.keeps_events(letters)
+  replay_dates_grievances(book, request.agency, request.sent, order.in_order(letters), on)
+  if Track.started(book, request.agency, request.sent) is some(start) {
+    start.replay_lists_batches(book, order.in_order(letters), on)
+  }
+}
+
 proof fn naming_splits(first: [Event], rest: [Event], item: Item, date: Date) {
   claim identical(
     naming(order.ahead(first, rest, date), item),

@@ -99,3 +99,66 @@ proof fn Track.stalling_keeps_grievances(self, book: Rulebook, event: Event) {
     keeps_grievances(self, next, event.date)
   }
 }
+
+pub proof fn Track.replay_lists_batches(self, book: Rulebook, events: [Event], on: Date) {
+  claim if @replayed(book, events, on) is some(now) { lists_batches(now.arrivals, events, on) }
+
+  if events.last() is some(last) {
+    @replay_lists_batches(book, events[..events.size - 1], on)
+    if @replayed(book, events[..events.size - 1], on) is some(before) {
+      before.step_keeps_arrivals(book, last)
+    }
+  }
+}
+
+proof fn Track.step_keeps_arrivals(self, book: Rulebook, event: Event) {
+  claim if @stepped(book, event) is some(next) {
+    (every arrival in @arrivals { next.arrivals.has(arrival) })
+      and lists_batches(next.arrivals, [event], event.date)
+  }
+}
+
+pub proof fn replay_dates_grievances(
+  book: Rulebook,
+  agency: Str,
+  sent: Date,
+  events: [Event],
+  on: Date,
+) {
+  claim if Track.started(book, agency, sent) is some(start)
+      and start.replayed(book, events, on) is some(now) {
+    every grievance: Grievance {
+      if now.has_grievance(grievance, on) {
+        is_dated_by(grievance.ground, grievance.date, events, on)
+      }
+    }
+  }
+
+  if Track.started(book, agency, sent) is some(start) { start.replay_dates_kept(book, events, on) }
+}
+
+proof fn Track.replay_dates_kept(self, book: Rulebook, events: [Event], on: Date) {
+  claim if @kept.is_empty() and @replayed(book, events, on) is some(now) {
+    every grievance in now.kept { is_dated_by(grievance.ground, grievance.date, events, on) }
+  }
+
+  if events.last() is some(last) {
+    fewer = events[..events.size - 1]
+    @replay_dates_kept(book, fewer, on)
+    prove every event in fewer {
+      any same in events { identical(same, event) }
+    }
+
+    if @replayed(book, fewer, on) is some(before) { before.step_dates_kept(book, last) }
+  }
+}
+
+proof fn Track.step_dates_kept(self, book: Rulebook, event: Event) {
+  claim if @stepped(book, event) is some(next) {
+    every grievance in next.kept {
+      @kept.has(grievance)
+        or grievance.ground is :silence | :no_ruling
+        or (grievance.date == event.date and ground_of(event) == grievance.ground)
+    }
+  }
+}
