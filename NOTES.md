@@ -44,13 +44,14 @@ Rights
 - Withdrawing an appeal doesn't bring back the right that it used.
 - A ruling that isn't a full win can be taken to the next level, if there is one.
 - A full or partial win gives the agency its usual time again, or the ordered day, which it can't
-  extend. If another agency is still working on the item, that one's clock stands.
+  extend. If another agency is still working on the item, that one's clock stands. A
+  question or a fee from before the win is still owed, but doesn't stop the new clock.
 - A full win over a fee cancels it, and after a partial win it's still owed.
 
 Status
 - A pending appeal decides the status. Otherwise a missed deadline comes first, then a fee, and then
   a question. Every clock, demand and right is listed whatever the status is.
-- A withdrawn item stays withdrawn, and has no rights.
+- A withdrawn item stays withdrawn, and has no rights, appeals or demands.
 - An event that's said to be ignored changes nothing, though records that came with it are listed.
 - An event after the report's day isn't counted, and gets a remark.
 - An unknown field, item or agency, a repeated id, an event before its request, an order for an

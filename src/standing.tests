@@ -1,5 +1,5 @@
 import ./helpers { date }
-import ./stories { decided, event, item_on, items_on, standing_on }
+import ./stories { appealed, decided, event, fee, item_on, items_on, standing_on, transferred }
 
 test "silence counts as refusal from the day after the deadline" {
   expect item_on("03-01", []).status == :not_yet_sent
@@ -64,4 +64,16 @@ test "a right is warned of from 14 days before its last day, soonest first" {
   expect warnings_on("03-21") == ["b 14"]
   expect warnings_on("04-04") == ["b 0", "a 7"]
   expect warnings_on("04-05") == ["a 6"]
+}
+
+test "a batch needs no remark, even from an earlier agency or after a withdrawal" {
+  batch = event("03-05", "delivered", `"records": "40 pages", "agency": "Police"`)
+  item = item_on("03-05", [each(event("03-04", "withdrawn"), transferred("03-04", "Roads")), batch])
+  expect item.arrivals.size == 1 and item.remarks.is_empty()
+}
+
+test "a withdrawal ends an item's demands and appeals" {
+  item = item_on("04-01", [fee("03-03"), appealed("03-04", "Clerk"), event("03-05", "withdrawn")])
+  expect item.status == :withdrawn
+  expect item.demands.is_empty() and item.appeals.is_empty() and item.rights.is_empty()
 }

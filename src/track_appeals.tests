@@ -1,6 +1,7 @@
 import ./helpers { date }
 import ./stories {
-  appealed, decided, described, due, event, fee, item_on, items_on, remarks, ruled, transferred,
+  appealed, decided, described, due, event, fee, item_on, items_on, question, remarks, ruled,
+  transferred,
 }
 
 // Adds events to a refusal that was appealed to the Clerk, whose ruling is due on March 20.
@@ -208,4 +209,19 @@ test "a win over one agency's fee leaves another's owed" {
   ])
   expect item.status == :fee_due and due(item) == "stopped"
   expect described(item.rights) == ["Clerk: fee of Parks, by 2026-04-05"]
+}
+
+test "a demand from before a won appeal doesn't stop the new clock" {
+  item = item_on("03-26", [
+    decided("03-03", "refused"),
+    appealed("03-04", "Clerk"),
+    transferred("03-05", "Parks"),
+    transferred("03-06", "Police"),
+    fee("03-07"),
+    question("03-08"),
+    ruled("03-15", "Clerk", "allowed"),
+    event("03-16", "clarified"),
+  ])
+  expect due(item) == "03-25" and item.status == :refused_by_silence
+  expect item.demands.map(demand => demand.kind) == [:fee]
 }
