@@ -80,7 +80,8 @@ pub fn assess(
     every index, request in requests { lists_items(result.requests[index], request) }
   }
 
-  // Each is worked out by itself, so that `items_are_independent` applies to it.
+  // Each is worked out by itself, so that `items_are_independent` and the rules in
+  // standing_rules.stet apply to it.
   claim if succeeds {
     every index, request in requests {
       every place, item in request.items {
@@ -246,9 +247,6 @@ fn follow(
       and shows_clocks(result, last)
       and shows_rights(result, book, last, on)
       and result.arrivals == last.arrivals
-      and shows_clocks(result, last)
-      and shows_rights(result, book, last, on)
-      and result.arrivals == last.arrivals
       and differs_only_in_remarks(describe(book, last, sent, item, on), result)
   }
 
@@ -331,6 +329,7 @@ spec fn lists(item: ItemStanding, right: Right) -> Bool {
   item.rights.has(right) or item.lapsed_rights.has(right)
 }
 
+// `Grievance.right` in a form that a claim can call. It's none if that fails.
 fn right_of(grievance: Grievance, book: Rulebook) -> Right? {
   grievance.right(book) catch _ { none }
 }

@@ -59,8 +59,6 @@ pub proof fn keeps_events(events: [Event]) {
   claim every listed in events {
     any event in in_order(events) { identical(listed, event) }
   }
-
-  in_order_is_stable(events)
 }
 
 proof fn inserts_on_one_side(early: [Event], late: [Event], event: Event) {
@@ -102,13 +100,11 @@ proof fn split_grows(
 
   keeps_events(early)
   keeps_events(late)
-  in_order_grows(whole, event)
-  in_order_grows(early, event)
-  in_order_grows(late, event)
   inserts_on_one_side(in_order(early) + middle, in_order(late), event)
   inserts_on_one_side(in_order(early), middle + in_order(late), event)
 }
 
+// The order falls into two at any place on any day.
 pub proof fn splits_at(first: [Event], rest: [Event], date: Date) {
   decreases first.size + rest.size
   claim identical(
@@ -148,6 +144,7 @@ proof fn sides_grow(first: [Event], rest: [Event], date: Date, event: Event) {
   )
 }
 
+// An event that's added at that place goes between the two, and moves no other.
 pub proof fn takes_its_place(first: [Event], event: Event, rest: [Event]) {
   claim identical(
     in_order(first + [event] + rest),

@@ -32,10 +32,8 @@ pub proof fn Track.replay_skips(
     @replayed(book, ahead + behind, on) is some(was) and identical(was, now)
   }
 
-  @replay_joins(book, ahead, behind, on)
   @replay_joins(book, ahead + [event], behind, on)
   if event.date <= on { @replay_waits(book, ahead, event.date, on) }
-  prove identical((ahead + [event])[..ahead.size], ahead)
 }
 
 // Stalling letters that come from `day` on keep every grievance that there was on that day.
@@ -58,11 +56,9 @@ pub proof fn Track.replay_keeps_grievances(
   }
 
   @replay_keeps_from(book, events, day, on)
-  if @replayed(book, events, on) is some(now) {
-    now.all_grievances_last(min(events.last()?.date else day, on), on)
-  }
 }
 
+// The same, as of the last letter that has come, so that it can be shown a letter at a time.
 proof fn Track.replay_keeps_from(self, book: Rulebook, events: [Event], day: Date, on: Date) {
   require day <= on and every event in events {
     event.date >= day and (event.date > on or is_stalling(event))
@@ -82,7 +78,6 @@ proof fn Track.replay_keeps_from(self, book: Rulebook, events: [Event], day: Dat
     @replay_keeps_from(book, fewer, day, on)
     if @replayed(book, fewer, on) is some(before) {
       before.all_grievances_last(min(fewer.last()?.date else day, on), min(last.date, on))
-      before.stalling_keeps_grievances(book, last)
     }
   }
 }
@@ -94,28 +89,10 @@ proof fn Track.all_grievances_last(self, day: Date, later: Date) {
   }
 }
 
-proof fn Track.stalling_keeps_grievances(self, book: Rulebook, event: Event) {
-  claim if is_stalling(event) and @stepped(book, event) is some(next) {
-    keeps_grievances(self, next, event.date)
-  }
-}
-
 pub proof fn Track.replay_lists_batches(self, book: Rulebook, events: [Event], on: Date) {
   claim if @replayed(book, events, on) is some(now) { lists_batches(now.arrivals, events, on) }
 
-  if events.last() is some(last) {
-    @replay_lists_batches(book, events[..events.size - 1], on)
-    if @replayed(book, events[..events.size - 1], on) is some(before) {
-      before.step_keeps_arrivals(book, last)
-    }
-  }
-}
-
-proof fn Track.step_keeps_arrivals(self, book: Rulebook, event: Event) {
-  claim if @stepped(book, event) is some(next) {
-    (every arrival in @arrivals { next.arrivals.has(arrival) })
-      and lists_batches(next.arrivals, [event], event.date)
-  }
+  if events.last() is some(last) { @replay_lists_batches(book, events[..events.size - 1], on) }
 }
 
 pub proof fn replay_dates_grievances(
@@ -145,10 +122,6 @@ proof fn Track.replay_dates_kept(self, book: Rulebook, events: [Event], on: Date
   if events.last() is some(last) {
     fewer = events[..events.size - 1]
     @replay_dates_kept(book, fewer, on)
-    prove every event in fewer {
-      any same in events { identical(same, event) }
-    }
-
     if @replayed(book, fewer, on) is some(before) { before.step_dates_kept(book, last) }
   }
 }
