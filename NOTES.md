@@ -10,6 +10,9 @@
   incomplete as `partly_released`.
 - **Can one batch of records be appealed before the decision?** Not here. If a jurisdiction starts
   the time to appeal at each batch, make the batch an item of its own.
+- **Can a question or a fee move a day that an appeal body has ordered?** It's taken to stop that
+  clock like any other. Where it restarts the clock, the agency gets its usual time and extensions
+  in place of the ordered day, so the time to appeal its silence starts later too.
 
 ## What must always hold
 1. Every item that I asked for is in the report once, with one status.
