@@ -1,4 +1,4 @@
-import ./stories { decided, described, due, event, extended, item_on, items_on, remarks }
+import ./stories { decided, described, due, event, extended, fee, item_on, items_on, remarks }
 
 test "an extension moves the deadline, even if it comes on the last day" {
   item = item_on("03-14", [extended(each("03-02", "03-12"), "03-14")])
@@ -40,4 +40,17 @@ test "an extension can't shorten the time, or add any where none is allowed" {
 test "an extension doesn't reopen a decision" {
   item = item_on("03-10", [decided("03-04", "refused"), extended("03-05", "03-15")])
   expect item.status == :refused and remarks(item) == [:no_clock]
+}
+
+test "after a pause, an extension still adds no more than the rules allow" {
+  rules = stories.rules.replace(
+    `"10 days", "extend_by": "5 days"`,
+    `"10 working days", "extend_by": "3 days"`,
+  )
+  paused: List<Text> = [fee("03-03"), event("03-05", "fee_paid")]
+  expect due(item_on("03-06", paused, "Police", rules)) == "03-18"
+
+  item = item_on("03-22", paused + [event("03-06", "extended")], "Police", rules)
+  expect due(item) == "03-21"
+  expect described(item.rights).has("Clerk: silence of Police, by 2026-04-20")
 }
