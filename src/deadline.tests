@@ -1,3 +1,5 @@
+import ./calendar { Period, Unit }
+import ./helpers { date }
 import ./stories { decided, described, due, event, extended, fee, item_on, items_on, remarks }
 
 test "an extension moves the deadline, even if it comes on the last day" {
@@ -53,4 +55,34 @@ test "after a pause, an extension still adds no more than the rules allow" {
   item = item_on("03-22", paused + [event("03-06", "extended")], "Police", rules)
   expect due(item) == "03-21"
   expect described(item.rights).has("Clerk: silence of Police, by 2026-04-20")
+}
+
+type Few = Int where 1 <= it <= 12
+
+fn after(day: Date, days: Int) -> Date { day.plus_days(days) else panic("it's near 2026") }
+
+// Each pause is the days that the clock runs before it, and the days for which it's stopped.
+test "however a clock was paused, extensions can add just what the rules allow" (
+  answer: (Few, Unit),
+  more: (Few, Unit),
+  pauses: List<(Few, Few)>,
+  first_asks_for: Few?,
+) {
+  calendar = Calendar { holidays: Set.of([date("2026-02-16"), date("2026-03-03")]) }
+  limit = Period { count: more.0, unit: more.1 }
+  terms = Terms { within: Period { count: answer.0, unit: answer.1 }, extend_by: limit }
+  var day = date("2026-01-26")
+  var clock = Deadline.new(calendar, terms, day)
+  for (running, stopped) in pauses {
+    // A clock with no time left is due on the day that it runs again, which model.tests covers.
+    if after(day, running) >= clock.due { break }
+    expect clock.stop(after(day, running))
+    day = after(day, running + stopped)
+    clock.resume(calendar, day)
+  }
+
+  unextended = clock.due
+  if first_asks_for is some(days) { _ = clock.extend(calendar, day, after(unextended, days)) }
+  _ = clock.extend(calendar, day, none)
+  expect clock.due == calendar.last_day(unextended, limit)
 }
