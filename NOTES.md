@@ -26,9 +26,11 @@
 Clocks
 - A period doesn't count its first day, and its last day is still in time. A month from the 31st
   ends on the last day of a shorter month.
-- An extension past the jurisdiction's limit is cut back to it. None can shorten the time.
+- An extension past the jurisdiction's limit is cut back to it. None can shorten the time. The limit
+  is counted from the day on which the time would end with its pauses, but with no extension.
 - A stopped clock can't be missed. It waits for both a question and a fee, and then runs with the
-  time that it had left, or from the start.
+  time that it had left, or from the start. The time left is counted in working days only if the
+  time to answer is.
 - A second question or fee demand replaces the first. A decision or a transfer ends both.
 - Missing your own day to reply or pay changes nothing. Record `closed` if the agency closes it.
 - A transfer after a decision starts a new clock.

@@ -12,7 +12,7 @@ pub type Deadline {
   is_silence_taken: Bool = false,            // Missing a deadline gives just one right of appeal.
   // These two aren't rolled off closed days, or a pause would count the roll as time that's owed.
   end: Date,
-  latest: Date,  // how far extensions can go
+  unextended_end: Date?,  // The limit on extensions runs from here. An ordered day has none.
 }
 
 pub type ClockState = running | stopped | overdue | refused_by_silence
@@ -26,13 +26,12 @@ pub fn Deadline.new(calendar: Calendar, terms: Terms, start: Date) -> Deadline {
   }
 
   end = calendar.add(start, terms.within)
-  latest = if terms.extend_by is some(period) { calendar.add(end, period) } else { end }
-  Deadline { due: calendar.roll(end), terms, end, latest }
+  Deadline { due: calendar.roll(end), terms, end, unextended_end: end }
 }
 
 // Returns a deadline that an appeal body has ordered, which the agency can't extend.
 pub fn Deadline.ordered(terms: Terms, due: Date) -> Deadline {
-  Deadline { due, terms, end: due, latest: due }
+  Deadline { due, terms, end: due, unextended_end: none }
 }
 
 pub spec fn Deadline.is_rolled_on(self, calendar: Calendar) -> Bool {
@@ -91,13 +90,23 @@ pub fn Deadline.extend(edit self, calendar: Calendar, day: Date, until: Date?) -
     _ = @stop(day)
   }
 
-  wanted = until else @latest
-  end = min(wanted, @latest)
+  latest = @latest(calendar)
+  wanted = until else latest
+  end = min(wanted, latest)
   if end <= @end { return :no_more_time }
 
   @due = calendar.roll(end)
   @end = end
   if wanted > @due { :extension_cut } else { none }
+}
+
+// Returns how far extensions can go.
+fn Deadline.latest(self, calendar: Calendar) -> Date {
+  if @unextended_end is some(end) and @terms.extend_by is some(period) {
+    calendar.add(end, period)
+  } else {
+    @end
+  }
 }
 
 // Stops the clock, and returns true, unless the deadline has already been missed.
@@ -110,8 +119,12 @@ pub fn Deadline.stop(edit self, day: Date) -> Bool {
 // Runs a stopped clock again with the time that it had left. It's never due before that day.
 pub fn Deadline.resume(edit self, calendar: Calendar, day: Date) {
   since = @stopped_since else return
-  @end = max(day, calendar.postpone(@end, @terms.within.unit, since, day))
-  @latest = max(day, calendar.postpone(@latest, @terms.within.unit, since, day))
+  unit = @terms.within.unit
+  @end = calendar.postpone(@end, unit, since, day)
+  @unextended_end = @unextended_end.map(end => calendar.postpone(end, unit, since, day))
+
+  // If the limit on extensions is in another unit, the pause may have moved `end` past it.
+  @end = max(day, min(@end, @latest(calendar)))
   @due = calendar.roll(@end)
   @stopped_since = none
 }

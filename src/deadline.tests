@@ -44,7 +44,7 @@ test "an extension doesn't reopen a decision" {
   expect item.status == :refused and remarks(item) == [:no_clock]
 }
 
-test "after a pause, an extension still adds no more than the rules allow" {
+test "with a pause, an extension still adds no more than the rules allow" {
   rules = stories.rules.replace(
     `"10 days", "extend_by": "5 days"`,
     `"10 working days", "extend_by": "3 days"`,
@@ -52,7 +52,8 @@ test "after a pause, an extension still adds no more than the rules allow" {
   paused: List<Text> = [fee("03-03"), event("03-05", "fee_paid")]
   expect due(item_on("03-06", paused, "Police", rules)) == "03-18"
 
-  item = item_on("03-22", paused + [event("03-06", "extended")], "Police", rules)
+  item =
+    item_on("03-22", paused + [event(each("03-02", "03-04", "03-06"), "extended")], "Police", rules)
   expect due(item) == "03-21"
   expect described(item.rights).has("Clerk: silence of Police, by 2026-04-20")
 }
@@ -61,28 +62,34 @@ type Few = Int where 1 <= it <= 12
 
 fn after(day: Date, days: Int) -> Date { day.plus_days(days) else panic("it's near 2026") }
 
-// Each pause is the days that the clock runs before it, and the days for which it's stopped.
+// The clock runs for some days, and is then stopped for some. An extension may come before that.
+data Pause { is_after_extension: Bool, asks_for: Few?, running: Few, stopped: Few }
+
 test "however a clock was paused, extensions can add just what the rules allow" (
   answer: (Few, Unit),
   more: (Few, Unit),
-  pauses: List<(Few, Few)>,
-  first_asks_for: Few?,
+  pauses: List<Pause>,
 ) {
   calendar = Calendar { holidays: Set.of([date("2026-02-16"), date("2026-03-03")]) }
   limit = Period { count: more.0, unit: more.1 }
   terms = Terms { within: Period { count: answer.0, unit: answer.1 }, extend_by: limit }
   var day = date("2026-01-26")
-  var clock = Deadline.new(calendar, terms, day)
-  for (running, stopped) in pauses {
+  var plain = Deadline.new(calendar, terms, day), clock = Deadline.new(calendar, terms, day)
+  for pause in pauses {
+    if pause.is_after_extension {
+      _ = clock.extend(calendar, day, pause.asks_for.map(days => after(clock.due, days)))
+    }
+
     // A clock with no time left is due on the day that it runs again, which model.tests covers.
-    if after(day, running) >= clock.due { break }
-    expect clock.stop(after(day, running))
-    day = after(day, running + stopped)
+    stop = after(day, pause.running)
+    if stop >= plain.due { break }
+    expect plain.stop(stop) and clock.stop(stop)
+    day = after(stop, pause.stopped)
+    plain.resume(calendar, day)
     clock.resume(calendar, day)
+    expect clock.due >= plain.due
   }
 
-  unextended = clock.due
-  if first_asks_for is some(days) { _ = clock.extend(calendar, day, after(unextended, days)) }
   _ = clock.extend(calendar, day, none)
-  expect clock.due == calendar.last_day(unextended, limit)
+  expect clock.due == calendar.last_day(plain.due, limit)
 }
