@@ -234,3 +234,27 @@ test "a question that restarts the clock replaces a date that was ordered" {
     event("03-17", "clarified"),
   ]))) == "03-27"
 }
+
+test "a ruling on a fee, or a dismissal, can order an answer by a day" {
+  outcome = each(history.RulingOutcome.all)
+  order = event(
+    "03-10",
+    "ruled",
+    "\"body\": \"Clerk\", \"outcome\": \"{outcome.name}\", \"until\": \"2026-03-12\"",
+  )
+  item = item_on("03-13", [fee("03-03"), appealed("03-04", "Clerk"), order])
+  expect due(item) == "03-12" and item.remarks.is_empty()
+  expect described(item.rights).has("Clerk: silence of Police, by 2026-04-11")
+  expect item.demands.is_empty() == (outcome == :allowed)
+}
+
+test "an order with a ruling on one agency's fee doesn't move another's clock, and says so" {
+  order = event("03-10", "ruled", `"body": "Clerk", "outcome": "allowed", "until": "2026-03-11"`)
+  item = item_on("03-10", [
+    fee("03-03"),
+    appealed("03-04", "Clerk"),
+    transferred("03-05", "Roads"),
+    order,
+  ])
+  expect due(item) == "03-12" and remarks(item) == [:moved_on]
+}
