@@ -137,6 +137,12 @@ pub fn Track.apply(edit self, book: Rulebook, event: Event) -> Remark? {
     @agency == old @agency and @demands == old @demands and @stage == old @stage
   }
 
+  // A day that a ruling orders is the agency's due date, or else there's a remark to say why not.
+  claim if succeeds and event.act.value is :ruled(Ruled { until: some(ordered), .. }) {
+    result is not none
+      or (@stage is :open(deadline) and deadline.due == ordered and deadline.stopped_since is none)
+  }
+
   // What has arrived stays on the list, and each delivery joins it.
   claim @arrivals.first_items((old @arrivals).size) == old @arrivals
   claim if event.act.value is :delivered(delivery) {
