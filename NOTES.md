@@ -48,9 +48,11 @@ Rights
 - An appeal that's taken higher because of silence is no longer pending at the lower level.
 - Withdrawing an appeal doesn't bring back the right that it used.
 - A ruling that isn't a full win can be taken to the next level, if there is one.
-- A full or partial win gives the agency its usual time again, or the ordered day, which it can't
-  extend. If another agency is still working on the item, that one's clock stands. A
-  question or a fee from before the win is still owed, but doesn't stop the new clock.
+- A full or partial win over silence or a decision gives the agency its usual time again. Any ruling
+  that orders an answer by a day, even a dismissal or one on a fee, gives it that day instead, which
+  it can't extend. Its earlier question or fee is still owed, but doesn't stop the new clock.
+- If another agency is still working on the item, that one's clock stands. If it has decided, the
+  item comes back and its demands end, as in a transfer. A ruling on a fee never brings it back.
 - A full win over a fee cancels it, and after a partial win it's still owed.
 
 Status

@@ -238,9 +238,11 @@ fn Model.rule(edit self, mention: Mention, outcome: RulingOutcome, until: Int?) 
   }
 
   is_holder = complaint.agency == @agency
-  if complaint.about == :fee {
-    if outcome == :allowed and is_holder { @owes_fee = false }
-  } else if outcome != :dismissed and (is_holder or @timer is none) {
+  is_over_fee = complaint.about == :fee
+  if is_over_fee and outcome == :allowed and is_holder { @owes_fee = false }
+
+  must_answer = until is not none or not (is_over_fee or outcome == :dismissed)
+  if must_answer and (is_holder or (@timer is none and not is_over_fee)) {
     if not is_holder { @owes_fee = false }
     @agency = complaint.agency
     @start_timer()

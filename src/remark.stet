@@ -15,6 +15,6 @@ pub table Remark   | message: Str {
   no_right         | "ignored, since there was nothing to appeal to that body"
   late_appeal      | "followed, though the time to file had run out"
   no_appeal        | "ignored, since no such appeal was pending"
-  moved_on         | "set no new deadline, since another agency is working on the item"
+  moved_on         | "set no new deadline, since another agency has the item"
   ambiguous        | "ignored, since it could mean several appeals: give its \"about\" or \"agency\""
 }

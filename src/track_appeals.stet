@@ -168,12 +168,18 @@ fn Track.rule(edit self, book: Rulebook, day: Date, which: Which, ruled: Ruled) 
     @kept.push(Grievance { challenge: challenge.next_level(), ground: :ruling, date: day })
   }
 
-  if ruled.outcome == :dismissed { return none }
-  if challenge.about != :fee { return @send_back(book, day, challenge.agency, ruled.until) }
+  is_order = ruled.until is not none
+  if challenge.about == :fee {
+    if challenge.agency != @agency {
+      return if is_order { :moved_on } else { none }
+    }
 
-  // A fee that's only reduced is still owed. One that's struck out may have been paid already.
-  if ruled.outcome == :allowed and challenge.agency == @agency { _ = @settle(book, day, :fee) }
-  none
+    // A fee that's only reduced is still owed. One that's struck out may have been paid already.
+    if ruled.outcome == :allowed { _ = @settle(book, day, :fee) }
+  }
+
+  needs_answer = is_order or (challenge.about != :fee and ruled.outcome != :dismissed)
+  if needs_answer { @send_back(book, day, challenge.agency, ruled.until) } else { none }
 }
 
 // Returns the item to an agency for a new answer. Winning an appeal doesn't make records arrive.
@@ -183,6 +189,9 @@ fn Track.send_back(edit self, book: Rulebook, day: Date, agency: Str, until: Dat
   claim every grievance in @kept { (old self).has_grievance(grievance, day) }
   claim every grievance in old @kept { @kept.has(grievance) }
   claim @appeals == old @appeals
+  claim if succeeds and result is none and until is some(ordered) {
+    @stage is :open(deadline) and deadline.due == ordered and deadline.stopped_since is none
+  }
 
   if agency != @agency {
     if @stage is :open(_) { return :moved_on }
