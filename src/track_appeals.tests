@@ -258,3 +258,27 @@ test "an order with a ruling on one agency's fee doesn't move another's clock, a
   ])
   expect due(item) == "03-12" and remarks(item) == [:moved_on]
 }
+
+test "a win over a fee that was paid leaves a later fee owed" {
+  story: List<Text> = [fee("03-03"), appealed("03-04", "Clerk"), event("03-04", "fee_paid")]
+  win: List<Text> = each(
+    [ruled("03-10", "Clerk", "allowed")],
+    [
+      ruled("03-07", "Clerk", "dismissed"),
+      appealed("03-08", "Ombudsman"),
+      ruled("03-10", "Ombudsman", "allowed"),
+    ],
+  )
+  item = item_on("03-25", story + [fee(each("03-04", "03-06"))] + win)
+  expect item.status == :fee_due and due(item) == "stopped"
+}
+
+test "a win over a fee cancels a demand that only revised it" {
+  item = item_on("03-10", [
+    fee("03-03"),
+    appealed("03-04", "Clerk"),
+    fee("03-06"),
+    ruled("03-10", "Clerk", "allowed"),
+  ])
+  expect item.demands.is_empty() and due(item) == "03-19"
+}
