@@ -64,10 +64,18 @@ fn Law.timer(self, duty: Duty, start: Int) -> Timer {
 }
 
 data Complaint { agency: Text, about: Subject, level: Int = 0 }
-data Pending { id: Int, complaint: Complaint, timer: Timer? }
+
+// `fees` has the id of each fee that an appeal or a right is over.
+data Pending { id: Int, complaint: Complaint, timer: Timer?, fees: List<Int> }
 
 // `silent_on` is the id of the pending appeal whose body's silence gave this right.
-data Cause { complaint: Complaint, ground: Ground, since: Int, silent_on: Int? = none }
+data Cause {
+  complaint: Complaint,
+  ground: Ground,
+  since: Int,
+  silent_on: Int? = none,
+  fees: List<Int> = [],
+}
 
 // What an event says of the right or the appeal that it means.
 data Mention { level: Int, about: Subject?, agency: Text? }
@@ -84,7 +92,7 @@ data Model {
   agency: Text = "A",
   timer: Timer? = none,
   outcome: Outcome? = none,
-  owes_fee: Bool = false,
+  owed_fee: Int? = none,
   causes: List<Cause> = [],
   appeals: List<Pending> = [],
   next_id: Int = 0,
@@ -115,7 +123,13 @@ fn Model.next_day(edit self) {
   for appeal in copy @appeals {
     if appeal.timer is some(timer) and timer.due == @today and timer.silence_is_refusal {
       complaint = Complaint { ..appeal.complaint, level: appeal.complaint.level + 1 }
-      @give(Cause { complaint, ground: :no_ruling, since: @today, silent_on: appeal.id })
+      @give(Cause {
+        complaint,
+        ground: :no_ruling,
+        since: @today,
+        silent_on: appeal.id,
+        fees: appeal.fees,
+      })
     }
   }
 
@@ -150,17 +164,21 @@ fn Model.end_appeal(edit self, id: Int) {
   @causes.retain(cause => cause.silent_on != id)
 }
 
+// A demand only revises a fee that's still owed.
 fn Model.charge(edit self) {
-  @owes_fee = true
+  fee = @owed_fee else @next_id
+  @next_id += 1
+  @owed_fee = fee
   @give(Cause {
     complaint: Complaint { agency: @agency, about: :fee },
     ground: :fee,
     since: @today,
+    fees: [fee],
   })
 }
 
 fn Model.waive(edit self) {
-  @owes_fee = false
+  @owed_fee = none
   @end_all(copy @agency, :fee)
 }
 
@@ -168,7 +186,7 @@ fn Model.transfer(edit self, to: Str) {
   if to == @agency { return }
   is_abroad = jurisdiction_of(to) != jurisdiction_of(@agency)
   @agency = to
-  @owes_fee = false
+  @owed_fee = none
   if is_abroad or @timer is none or @law(to).transfer_restarts_clock { @start_timer() }
 }
 
@@ -176,7 +194,7 @@ fn Model.decide(edit self, outcome: Outcome) {
   agency = copy @agency
   @timer = none
   @outcome = outcome
-  @owes_fee = false
+  @owed_fee = none
   @end_all(agency, :silence)
   if outcome == :released {
     @end_all(agency, :decision)
@@ -200,7 +218,13 @@ fn Model.file(edit self, mention: Mention) -> Remark? {
 
   law = @law(complaint.agency)
   timer = law.bodies[complaint.level].duty.map(duty => law.timer(duty, @today))
-  @appeals.push(Pending { id: @next_id, complaint, timer })
+  @appeals.push(Pending {
+    id: @next_id,
+    complaint,
+    timer,
+    fees: used.flat_map(cause => cause.fees),
+  })
+
   @next_id += 1
   if used.any(cause => @is_open(cause)) { none } else { :late_appeal }
 }
@@ -234,16 +258,17 @@ fn Model.rule(edit self, mention: Mention, outcome: RulingOutcome, until: Int?) 
       complaint: Complaint { ..complaint, level: complaint.level + 1 },
       ground: :ruling,
       since: @today,
+      fees: appeal.fees,
     })
   }
 
   is_holder = complaint.agency == @agency
   is_over_fee = complaint.about == :fee
-  if is_over_fee and outcome == :allowed and is_holder { @owes_fee = false }
+  if outcome == :allowed and @owed_fee is some(fee) and appeal.fees.has(fee) { @owed_fee = none }
 
   must_answer = until is not none or not (is_over_fee or outcome == :dismissed)
   if must_answer and (is_holder or (@timer is none and not is_over_fee)) {
-    if not is_holder { @owes_fee = false }
+    if not is_holder { @owed_fee = none }
     @agency = complaint.agency
     @start_timer()
     if until is some(due) and edit @timer is some(timer) { timer.due = due }
@@ -260,7 +285,7 @@ fn Model.status(self) -> Status {
     return if timer.silence_is_refusal { :refused_by_silence } else { :overdue }
   }
 
-  if @owes_fee { :fee_due } else { :awaiting_answer }
+  if @owed_fee is none { :awaiting_answer } else { :fee_due }
 }
 
 fn line(body: Str, agency: Str, about: Subject, day: Date?) -> Text {
@@ -275,7 +300,7 @@ fn expect_agreement(item: ItemStanding, model: Model) {
   expect item.agency == model.agency
   expect item.status == model.status()
   expect item.answer?.due == model.timer.map(timer => date_of(timer.due))
-  expect item.demands.size == if model.owes_fee { 1 } else { 0 }
+  expect item.demands.size == if model.owed_fee is none { 0 } else { 1 }
   expect item.appeals.map(
     appeal => line(appeal.body, appeal.agency, appeal.about, appeal.answer?.due)
   ) == model.appeals.map(appeal => appeal.complaint.line(appeal.timer?.due))
@@ -376,11 +401,13 @@ fn draw_mention(edit rng: Rng, complaints: [Complaint]) -> Mention {
   }
 }
 
-type Step = charge | waive | transfer | decide | file | extend | drop | rule
+type Step = charge | pay | waive | transfer | decide | file | extend | drop | rule
 
 const steps: List<Step> = [
   :charge,
   :charge,
+  :charge,
+  :pay,
   :waive,
   :transfer,
   :transfer,
@@ -419,6 +446,10 @@ fn Model.take_step(edit self, edit rng: Rng) -> (Event, Remark?) {
     :charge => {
       @charge()
       :fee_demanded(Fee { amount: "$1" })
+    }
+    :pay => {
+      @owed_fee = none
+      :fee_paid
     }
     :waive => {
       @waive()
