@@ -53,7 +53,8 @@ Rights
   it can't extend. Its earlier question or fee is still owed, but doesn't stop the new clock.
 - If another agency is still working on the item, that one's clock stands. If it has decided, the
   item comes back and its demands end, as in a transfer. A ruling on a fee never brings it back.
-- A full win over a fee cancels it, and after a partial win it's still owed.
+- A full win over a fee cancels it, and after a partial win it's still owed. A fee that was demanded
+  after the appeal was first filed stays owed, unless it only replaced the one under appeal.
 
 Status
 - A pending appeal decides the status. Otherwise a missed deadline comes first, then a fee, and then

@@ -16,7 +16,12 @@ pub fn Challenge.is_over_fee(self, agency: Str) -> Bool { @about == :fee and @ag
 pub type Ground = silence | fee | decision | ruling | no_ruling
 
 // Something that hasn't been appealed yet. For silence, `date` is the deadline that was missed.
-pub data Grievance { challenge: Challenge, ground: Ground, date: Date }
+pub data Grievance {
+  challenge: Challenge,
+  ground: Ground,
+  date: Date,
+  fee_number: Int? = none,  // the latest of the item's fees that it's over
+}
 
 pub data Right {
   body: Text,  // who hears the appeal

@@ -20,6 +20,8 @@ pub type Track {
   pub readonly arrivals: List<Arrival> = [],
   // These outlast the clocks. Silence on a clock that's still here is added by `grievances`.
   kept: List<Grievance> = [],
+  // Fees are numbered as they come. A demand for an unpaid one only revises it.
+  fee_number: Int = 0,
 }
 
 // How far the agency has got with the item.
@@ -203,8 +205,9 @@ fn Track.ask(edit self, book: Rulebook, day: Date, question: Str) -> Remark? {
 // A fee can be demanded even after a decision, and paying it doesn't give up the right to appeal
 // it.
 fn Track.charge(edit self, book: Rulebook, day: Date, amount: Str) -> Remark? {
+  if not @demands.any(demand => demand.kind == :fee) { @fee_number += 1 }
   challenge = Challenge { agency: @agency, about: :fee }
-  @kept.push(Grievance { challenge, ground: :fee, date: day })
+  @kept.push(Grievance { challenge, ground: :fee, date: day, fee_number: @fee_number })
   @demand(book, day, :fee, amount)
 }
 

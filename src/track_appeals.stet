@@ -7,13 +7,15 @@ pub data Appeal {
   body: Text,
   filed: Date,
   deadline: Deadline?,  // none if the body has no time limit
+  fee_number: Int?,     // the latest of the item's fees that it's over
 } where challenge.level < 1 << 56  // It's an index into a list, so there is room for one more.
 
 pub data Ruling { date: Date, body: Text, agency: Text, about: Subject, outcome: RulingOutcome }
 
 // Returns the grievance that the body's silence gives by `day`.
 fn Appeal.silence(self, day: Date) -> Grievance? {
-  (try @deadline).silence(@challenge.next_level(), day)
+  grievance = try (try @deadline).silence(@challenge.next_level(), day)
+  Grievance { ..grievance, fee_number: @fee_number }
 }
 
 // How an event picks out a right or an appeal. What it leaves out may be anything.
@@ -59,6 +61,9 @@ fn Track.file(edit self, book: Rulebook, day: Date, which: Which) -> Remark? {
 
   [challenge] = challenges else return if challenges.is_empty() { :no_right } else { :ambiguous }
 
+  used = @grievances(day).filter(grievance => grievance.challenge == challenge)
+  fee_number = used.filter_map(grievance => grievance.fee_number).max()
+
   // This uses up the right. An appeal that's taken higher for silence leaves the lower body.
   @keep_silence(day)
   @kept.retain(kept => kept.challenge != challenge)
@@ -67,7 +72,7 @@ fn Track.file(edit self, book: Rulebook, day: Date, which: Which) -> Remark? {
   rules = book.of(challenge.agency)
   deadline =
     rules.appeals[challenge.level].answer.map(terms => Deadline.new(rules.calendar, terms, day))
-  @appeals.push(Appeal { challenge, body: which.body, filed: day, deadline })
+  @appeals.push(Appeal { challenge, body: which.body, filed: day, deadline, fee_number })
   if is_late { :late_appeal } else { none }
 }
 
@@ -155,7 +160,7 @@ fn Track.rule(edit self, book: Rulebook, day: Date, which: Which, ruled: Ruled) 
     :unclear(remark) => return remark
   }
 
-  challenge = @appeals.remove(index).challenge
+  Appeal { challenge, fee_number, .. } = @appeals.remove(index)
   @rulings.push(Ruling {
     date: day,
     body: ruled.body,
@@ -165,7 +170,12 @@ fn Track.rule(edit self, book: Rulebook, day: Date, which: Which, ruled: Ruled) 
   })
 
   if ruled.outcome != :allowed {
-    @kept.push(Grievance { challenge: challenge.next_level(), ground: :ruling, date: day })
+    @kept.push(Grievance {
+      challenge: challenge.next_level(),
+      ground: :ruling,
+      date: day,
+      fee_number,
+    })
   }
 
   is_order = ruled.until is not none
@@ -174,8 +184,9 @@ fn Track.rule(edit self, book: Rulebook, day: Date, which: Which, ruled: Ruled) 
       return if is_order { :moved_on } else { none }
     }
 
-    // A fee that's only reduced is still owed. One that's struck out may have been paid already.
-    if ruled.outcome == :allowed { _ = @settle(book, day, :fee) }
+    // A fee that's only reduced is still owed. One that's struck out may have been paid already,
+    // and another demanded since.
+    if ruled.outcome == :allowed and fee_number == @fee_number { _ = @settle(book, day, :fee) }
   }
 
   needs_answer = is_order or (challenge.about != :fee and ruled.outcome != :dismissed)
