@@ -155,3 +155,26 @@ test "one agency's waiver leaves the right and the appeal over another's fee" {
       .map(appeal => appeal.agency)
     == ["Police"]
 }
+
+test "a fee or a refusal can be appealed even if its agency has passed the item on" {
+  item = item_on("03-09", [
+    transferred("03-05", "Roads"),
+    event("03-05", "decided", `"outcome": "partly_released", "agency": "Police"`),
+    event("03-06", "fee_demanded", `"amount": "$45", "agency": "Police"`),
+  ])
+  expect described(item.rights)
+    == ["Clerk: decision of Police, by 2026-04-04", "Clerk: fee of Police, by 2026-04-05"]
+  expect item.status == :awaiting_answer and due(item) == "03-12" and item.demands.is_empty()
+}
+
+test "a waiver from an agency that has passed the item on ends the appeal over its fee alone" {
+  item = item_on("03-20", [
+    fee("03-03"),
+    appealed("03-04", "Clerk"),
+    transferred("03-05", "Parks"),
+    fee("03-06"),
+    event("03-07", "fee_waived", `"agency": "Police"`),
+  ])
+  expect item.status == :fee_due and due(item) == "stopped"
+  expect described(item.rights) == ["Clerk: fee of Parks, by 2026-04-05"]
+}
