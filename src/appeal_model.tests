@@ -165,21 +165,25 @@ fn Model.end_appeal(edit self, id: Int) {
 }
 
 // A demand only revises a fee that's still owed.
-fn Model.charge(edit self) {
-  fee = @owed_fee else @next_id
+fn Model.charge(edit self, agency: Str) {
+  var fee = @next_id
   @next_id += 1
-  @owed_fee = fee
+  if agency == @agency {
+    fee = @owed_fee else fee
+    @owed_fee = fee
+  }
+
   @give(Cause {
-    complaint: Complaint { agency: @agency, about: :fee },
+    complaint: Complaint { agency, about: :fee },
     ground: :fee,
     since: @today,
     fees: [fee],
   })
 }
 
-fn Model.waive(edit self) {
-  @owed_fee = none
-  @end_all(copy @agency, :fee)
+fn Model.waive(edit self, agency: Str) {
+  if agency == @agency { @owed_fee = none }
+  @end_all(agency, :fee)
 }
 
 fn Model.transfer(edit self, to: Str) {
@@ -190,15 +194,19 @@ fn Model.transfer(edit self, to: Str) {
   if is_abroad or @timer is none or @law(to).transfer_restarts_clock { @start_timer() }
 }
 
-fn Model.decide(edit self, outcome: Outcome) {
-  agency = copy @agency
-  @timer = none
-  @outcome = outcome
-  @owed_fee = none
+fn Model.decide(edit self, agency: Str, outcome: Outcome) {
+  if agency == @agency {
+    @timer = none
+    @outcome = outcome
+    @owed_fee = none
+    if outcome == :released {
+      for other in agencies { @end_all(other, :silence) }
+    }
+  }
+
   @end_all(agency, :silence)
   if outcome == :released {
     @end_all(agency, :decision)
-    for other in agencies { @end_all(other, :silence) }
   } else {
     @give(Cause {
       complaint: Complaint { agency, about: :decision },
@@ -441,10 +449,12 @@ fn Model.take_step(edit self, edit rng: Rng) -> (Event, Remark?) {
 
   name = AppealName { body: body_names[mention.level], about: mention.about }
   until: Int? = if one_in(edit rng, 2) { @today + rng.below(10) } else { none }
+  named: Text? = if one_in(edit rng, 3) { agencies[rng.below(3)] } else { none }
+  sender = copy (named else @agency)
   var remark: Remark? = none
   act: Act = match step {
     :charge => {
-      @charge()
+      @charge(sender)
       :fee_demanded(Fee { amount: "$1" })
     }
     :pay => {
@@ -452,7 +462,7 @@ fn Model.take_step(edit self, edit rng: Rng) -> (Event, Remark?) {
       :fee_paid
     }
     :waive => {
-      @waive()
+      @waive(sender)
       :fee_waived
     }
     :transfer => {
@@ -461,7 +471,7 @@ fn Model.take_step(edit self, edit rng: Rng) -> (Event, Remark?) {
     }
     :decide => {
       outcome = Outcome.all[rng.below(Outcome.all.size)]
-      @decide(outcome)
+      @decide(sender, outcome)
       :decided(Decision { outcome, records: none })
     }
     :file => {
@@ -487,7 +497,12 @@ fn Model.take_step(edit self, edit rng: Rng) -> (Event, Remark?) {
     }
   }
 
-  agency = if step is :file | :extend | :drop | :rule { mention.agency } else { none }
+  agency: Text? = match step {
+    :file | :extend | :drop | :rule => mention.agency
+    :charge | :waive | :decide => named
+    :pay | :transfer => none
+  }
+
   (Event { date: date_of(@today), items: Set.of(["a"]), act: format.Flat(act), agency }, remark)
 }
 

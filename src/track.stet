@@ -139,6 +139,12 @@ pub fn Track.apply(edit self, book: Rulebook, event: Event) -> Remark? {
     @agency == old @agency and @demands == old @demands and @stage == old @stage
   }
 
+  // A letter from an agency that doesn't have the item does nothing to the one that has.
+  claim if event.agency is some(sender) and sender != old @agency
+      and event.act.value is not :appealed(_) | :ruled(_) {
+    @agency == old @agency and @demands == old @demands and @stage == old @stage
+  }
+
   // A day that a ruling orders is the agency's due date, or else there's a remark to say why not.
   claim if succeeds and event.act.value is :ruled(Ruled { until: some(ordered), .. }) {
     result is not none

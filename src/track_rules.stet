@@ -78,10 +78,9 @@ spec fn makes_moot(before: Track, event: Event, challenge: Challenge) -> Bool {
 
 // Whether an event has to give a right of appeal. A ruling needn't if it couldn't be placed.
 spec fn is_appealable(before: Track, event: Event, remark: Remark?) -> Bool {
-  is_from_holder = event.agency is none or event.agency == before.agency
   before.stage is not :withdrawn and match event.act.value {
-    :fee_demanded(_) => is_from_holder
-    :decided(decision) => is_from_holder and decision.outcome != :released
+    :fee_demanded(_) => true
+    :decided(decision) => decision.outcome != :released
     :ruled(ruled) => ruled.outcome != :allowed and remark is not some(:no_appeal | :ambiguous)
     else => false
   }
@@ -92,10 +91,10 @@ spec fn opens_right(before: Track, event: Event, grievance: Grievance) -> Bool {
   challenge = grievance.challenge
   grievance.date == event.date and match event.act.value {
     :fee_demanded(_) => grievance.ground == :fee
-      and challenge == Challenge { agency: before.agency, about: :fee }
+      and challenge == Challenge { agency: event.agency else before.agency, about: :fee }
     :decided(decision) => decision.outcome != :released
       and grievance.ground == :decision
-      and challenge == Challenge { agency: before.agency, about: :decision }
+      and challenge == Challenge { agency: event.agency else before.agency, about: :decision }
     :ruled(ruled) => ruled.outcome != :allowed
       and grievance.ground == :ruling
       and any appeal in before.appeals {
