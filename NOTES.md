@@ -40,7 +40,9 @@ Rights
 - Paying a fee keeps the right to appeal it. A waiver ends the rights and appeals over that agency's
   fees, even once they're paid.
 - An agency's decision ends the rights and appeals over its own silence. A full release also ends
-  those over its earlier decisions, and over any agency's silence.
+  those over its earlier decisions, and if that agency has the item, those over any agency's silence.
+- A fee demand, a waiver or a decision from an agency that doesn't have the item counts for appeals
+  against that agency, and for nothing else. Such a fee isn't listed as owed.
 - An appeal follows the rules of the agency that it's against, even after a transfer.
 - An appeal uses up every right against the same agency, over the same subject and at the same
   level, such as those against two of its refusals, and no other.

@@ -11,6 +11,7 @@ pub table Remark   | message: Str {
   late_demand      | "didn't stop the clock, since the deadline had already passed"
   not_demanded     | "ignored, since the agency wasn't waiting for that"
   other_agency     | "ignored, since another agency had the item"
+  only_for_appeals | "counted only for appeals against that agency, since another had the item"
   already_there    | "ignored, since that agency already had the item"
   no_right         | "ignored, since there was nothing to appeal to that body"
   late_appeal      | "followed, though the time to file had run out"

@@ -140,7 +140,8 @@ pub fn Track.apply(edit self, book: Rulebook, event: Event) -> Remark? {
   }
 
   // A letter from an agency that doesn't have the item does nothing to the one that has.
-  claim if event.agency is some(sender) and sender != old @agency
+  claim if event.agency is some(sender)
+      and sender != old @agency
       and event.act.value is not :appealed(_) | :ruled(_) {
     @agency == old @agency and @demands == old @demands and @stage == old @stage
   }
@@ -165,7 +166,7 @@ pub fn Track.apply(edit self, book: Rulebook, event: Event) -> Remark? {
   if act is :delivered(_) { return none }
   if @stage is :withdrawn { return :after_withdrawal }
   if event.agency is some(agency) and agency != @agency and not act.is_on_appeal() {
-    return :other_agency
+    return @hear_other_agency(agency, day, act)
   }
 
   match act {
@@ -195,6 +196,18 @@ pub fn Track.apply(edit self, book: Rulebook, event: Event) -> Remark? {
   none
 }
 
+// A letter from an agency that doesn't have the item only bears on appeals against that agency.
+fn Track.hear_other_agency(edit self, agency: Str, day: Date, act: Act) -> Remark {
+  match act {
+    :fee_demanded(_) => @open_fee_challenge(agency, day, none)
+    :fee_waived => if not @end_fee_challenges(agency) { return :other_agency }
+    :decided(decision) => @weigh_decision(agency, day, decision.outcome)
+    else => return :other_agency
+  }
+
+  :only_for_appeals
+}
+
 fn Track.extend(edit self, book: Rulebook, day: Date, until: Date?) -> Remark? {
   if edit @stage is :open(deadline) {
     return deadline.extend(book.of(@agency).calendar, day, until)
@@ -212,19 +225,28 @@ fn Track.ask(edit self, book: Rulebook, day: Date, question: Str) -> Remark? {
 // it.
 fn Track.charge(edit self, book: Rulebook, day: Date, amount: Str) -> Remark? {
   if not @demands.any(demand => demand.kind == :fee) { @fee_number += 1 }
-  challenge = Challenge { agency: @agency, about: :fee }
-  @kept.push(Grievance { challenge, ground: :fee, date: day, fee_number: @fee_number })
+  @open_fee_challenge(@agency, day, @fee_number)
   @demand(book, day, :fee, amount)
+}
+
+fn Track.open_fee_challenge(edit self, agency: Str, day: Date, fee_number: Int?) {
+  challenge = Challenge { agency, about: :fee }
+  @kept.push(Grievance { challenge, ground: :fee, date: day, fee_number })
 }
 
 // A waiver counts even if the fee is no longer owed, as long as there's something left to contest.
 fn Track.waive(edit self, book: Rulebook, day: Date) -> Remark? {
-  agency = copy @agency
-  was_contestable = @kept.any(kept => kept.challenge.is_over_fee(agency))
-    or @appeals.any(appeal => appeal.challenge.is_over_fee(agency))
-  @end_challenges(challenge => challenge.is_over_fee(agency))
+  was_contestable = @end_fee_challenges(@agency)
   remark = @settle(book, day, :fee)
   if was_contestable { none } else { remark }
+}
+
+// Ends the rights and appeals over an agency's fees. Returns true if there were any.
+fn Track.end_fee_challenges(edit self, agency: Str) -> Bool {
+  had_any = @kept.any(kept => kept.challenge.is_over_fee(agency))
+    or @appeals.any(appeal => appeal.challenge.is_over_fee(agency))
+  if had_any { @end_challenges(challenge => challenge.is_over_fee(agency)) }
+  had_any
 }
 
 // Records a demand in place of any earlier one of its kind, and stops the clock if it may.
@@ -279,11 +301,16 @@ fn Track.transfer(edit self, book: Rulebook, day: Date, to: Str) -> Remark? {
 fn Track.decide(edit self, day: Date, outcome: Outcome) {
   @stage = :decided(outcome)
   @demands.clear()
+  @weigh_decision(@agency, day, outcome)
+}
 
-  // Only a full release makes up for another agency's silence, and nothing does for its decision.
-  agency = copy @agency
+// Ends the rights and appeals that an agency's decision makes moot, and gives the right against it.
+fn Track.weigh_decision(edit self, agency: Str, day: Date, outcome: Outcome) {
+  // Only the item's full release makes up for another agency's silence, and nothing does for its
+  // decision.
+  is_item_released = outcome == :released and agency == @agency
   @end_challenges(challenge => match challenge.about {
-    :silence => challenge.agency == agency or outcome == :released
+    :silence => challenge.agency == agency or is_item_released
     :decision => challenge.agency == agency and outcome == :released
     :fee => false
   })

@@ -131,7 +131,15 @@ test "an agency can't answer for an item that it has passed on" {
   letter = event("03-06", "decided", `"outcome": "released", "agency": "Police"`, `"a", "b"`)
   items = items_on("03-10", [transferred("03-05", "Roads"), letter])
   expect items.map(item => item.status) == [:awaiting_answer, :released]
-  expect remarks(items[0]) == [:other_agency] and items[0].arrivals.size == 1
+  expect remarks(items[0]) == [:only_for_appeals] and items[0].arrivals.size == 1
+}
+
+test "its other letters are ignored, as is a waiver that leaves nothing to end" {
+  kind = each("extended", "clarification_asked", "fee_paid", "fee_waived", "withdrawn")
+  item =
+    item_on("03-10", [transferred("03-05", "Parks"), event("03-06", kind, `"agency": "Police"`)])
+  expect item.status == :awaiting_answer and due(item) == "03-12"
+  expect remarks(item) == [:other_agency]
 }
 
 test "an extension that ends on the same weekend still counts after a pause" {

@@ -65,13 +65,13 @@ spec fn changes_appeal(before: Track, event: Event, after: Track, appeal: Appeal
 // Whether an event leaves nothing to complain of.
 spec fn makes_moot(before: Track, event: Event, challenge: Challenge) -> Bool {
   is_from_holder = event.agency is none or event.agency == before.agency
-  is_against_holder = challenge.agency == before.agency
-  is_from_holder and match event.act.value {
-    :withdrawn => true
-    :fee_waived => is_against_holder and challenge.about == :fee
-    :decided(Decision { outcome: :released, .. }) =>
-      challenge.about == :silence or (is_against_holder and challenge.about == :decision)
-    :decided(_) => is_against_holder and challenge.about == :silence
+  is_against_sender = challenge.agency == (event.agency else before.agency)
+  match event.act.value {
+    :withdrawn => is_from_holder
+    :fee_waived => is_against_sender and challenge.about == :fee
+    :decided(Decision { outcome: :released, .. }) => (is_against_sender and challenge.about != :fee)
+      or (is_from_holder and challenge.about == :silence)
+    :decided(_) => is_against_sender and challenge.about == :silence
     else => false
   }
 }
