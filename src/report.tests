@@ -1,4 +1,4 @@
-import ./stories { appealed, decided, event, question, ruled, standing_on }
+import ./stories { appealed, decided, event, question, ruled, standing_on, transferred }
 
 fn has_line(day: Str, events: [Text], line: Str) -> Bool {
   write(standing_on(day, events)).lines().any(each => each.trim() == line)
@@ -28,6 +28,11 @@ test "the last day stands out, and a lapsed right is still shown" {
   appeal = "to Clerk by 2026-04-11 against the silence of Police since 2026-03-12."
   expect has_line("04-11", [], "R/a: LAST DAY. Appeal {appeal}")
   expect has_line("04-12", [], "Lapsed: an appeal {appeal}")
+}
+
+test "silence still counts as refusal after a late transfer" {
+  late = transferred("03-13", each("Roads", "Parks"))
+  expect has_line("03-16", [late], "R/a: Police had to answer by 2026-03-12.")
 }
 
 test "a ruling is shown with the right that it gives" {
