@@ -7,6 +7,7 @@ import ./history {
   Act, AppealExtension, AppealName, Decision, Delivery, Event, Extension, Fee, Item, Outcome,
   Question, Request, Ruled, RulingOutcome, Transfer,
 }
+import ./report
 import ./rulebook { Rulebook }
 import ./standing { ItemStanding, Standing }
 import ./stories
@@ -174,6 +175,24 @@ test "an event that's said to be ignored changes nothing but what has arrived" (
     if now.remarks.get(before.remarks.size) is some(said)
         and said.remark.message.starts_with("ignored") {
       expect ItemStanding { ..now, arrivals: before.arrivals, remarks: before.remarks } == before
+    }
+  }
+}
+
+test "the report's list of silences has each one that can be appealed" (steps: List<(Gap, Step)>) {
+  var story = Story.new()
+  for (gap, step) in steps {
+    story.take_step(gap, step)
+    lines = report.write(story.standing()).lines().map(line => copy line)
+    for right in story.item().rights {
+      if right.ground == :silence {
+        expect lines.count(line => line == "  R/a: {right.agency} had to answer by {right.date}.")
+          == 1
+      } else if right.ground == :no_ruling {
+        expect lines.any(
+          line => line.starts_with("  R/a: ") and line.ends_with(" had to rule by {right.date}.")
+        )
+      }
     }
   }
 }
