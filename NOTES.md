@@ -61,6 +61,8 @@ Rights
 Status
 - A pending appeal decides the status. Otherwise a missed deadline comes first, then a fee, and then
   a question. Every clock, demand and right is listed whatever the status is.
+- The report's list of silences has each clock that's now refused by silence, and each earlier silence
+  that can still be appealed.
 - A withdrawn item stays withdrawn, and has no rights, appeals or demands.
 - An event that's said to be ignored changes nothing, though records that came with it are listed.
 - An event after the report's day isn't counted, and gets a remark.

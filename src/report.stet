@@ -59,11 +59,14 @@ fn warning_line(warning: Warning) -> Text {
 }
 
 fn silence_lines(item: ItemStanding) -> List<Text> {
-  var lines = List<Text>()
+  // A right against silence can outlast its clock, as it does after a late transfer.
+  var missed =
+    item.rights.filter(right => right.ground == :silence).map(right => (right.agency, right.date))
   if item.answer is some(Wait { state: :refused_by_silence, due: some(due) }) {
-    lines.push("{item.agency} had to answer by {due}.")
+    missed.push_unique((item.agency, due))
   }
 
+  var lines = missed.map(((agency, due)) => "{agency} had to answer by {due}.")
   for appeal in item.appeals {
     if appeal.answer is some(Wait { state: :refused_by_silence, due: some(due) }) {
       lines.push("{appeal.body} had to rule by {due}.")
