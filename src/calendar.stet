@@ -54,7 +54,7 @@ pub fn Calendar.is_working(self, day: Date) -> Bool {
 }
 
 // Returns the last day of a period. The day `start` itself isn't counted.
-pub fn Calendar.last_day(self, start: Date, period: Period) -> Date {
+internal fn Calendar.last_day(self, start: Date, period: Period) -> Date {
   claim if succeeds { @is_last_day(start, period, result) }
 
   @roll(@add(start, period))
@@ -86,7 +86,7 @@ pub spec fn Calendar.rolls_to(self, end: Date, last: Date) -> Bool {
 }
 
 // Returns the day on which a period runs out, even if that's a closed day.
-pub fn Calendar.add(self, start: Date, period: Period) -> Date {
+internal fn Calendar.add(self, start: Date, period: Period) -> Date {
   claim if succeeds { @runs_out(start, period, result) }
 
   end = match period.unit {
@@ -101,7 +101,7 @@ pub fn Calendar.add(self, start: Date, period: Period) -> Date {
 }
 
 // Moves the end of a period off a closed day, if the jurisdiction does that.
-pub fn Calendar.roll(self, end: Date) -> Date {
+internal fn Calendar.roll(self, end: Date) -> Date {
   claim if succeeds { @rolls_to(end, result) }
 
   if @rolls_forward and not @is_working(end) { @add_working_days(end, 1) } else { end }
@@ -109,7 +109,7 @@ pub fn Calendar.roll(self, end: Date) -> Date {
 
 // Moves the end of a period back by the days after `from` and through `to`, during which its clock
 // was stopped. A period of working days only gets the working days back.
-pub fn Calendar.postpone(self, end: Date, unit: Unit, from: Date, to: Date) -> Date {
+internal fn Calendar.postpone(self, end: Date, unit: Unit, from: Date, to: Date) -> Date {
   if unit == :working_days {
     @add_working_days(end, from.through(to).count(day => day != from and @is_working(day)))
   } else {

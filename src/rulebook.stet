@@ -88,7 +88,7 @@ pub RepeatedAgency is Shown {
   fn text(self) -> Text { "the agency \"{@name}\" is listed twice" }
 }
 
-pub fn Rulebook.new(take jurisdictions: List<Jurisdiction>) -> Rulebook {
+pub fn Rulebook.new(take jurisdictions: List<Jurisdiction>) -> Rulebook fails RepeatedAgency {
   claim if succeeds { identical(result.jurisdictions, old jurisdictions) }
 
   var index_by_agency = Map<Text, Size>()
@@ -110,7 +110,7 @@ pub fn read(source: [u8]) -> Rulebook {
 pub fn Rulebook.has(self, agency: Str) -> Bool { @index_by_agency.has(agency) }
 
 // Returns the rules that bind an agency, which has to be one that the rulebook `has`.
-pub fn Rulebook.of(self, agency: Str) -> read Jurisdiction {
+internal fn Rulebook.of(self, agency: Str) -> read Jurisdiction {
   claim result.binds(agency)
   claim every jurisdiction in @jurisdictions {
     if jurisdiction.binds(agency) { identical(result, jurisdiction) }
@@ -120,6 +120,6 @@ pub fn Rulebook.of(self, agency: Str) -> read Jurisdiction {
   @jurisdictions[index]
 }
 
-pub fn Rulebook.share_jurisdiction(self, agency: Str, other: Str) -> Bool {
+internal fn Rulebook.share_jurisdiction(self, agency: Str, other: Str) -> Bool {
   @index_by_agency.get(agency) == @index_by_agency.get(other)
 }

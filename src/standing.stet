@@ -1,4 +1,4 @@
-// The library's entry point: works out where each requested item stands on a given day.
+// Works out where each requested item stands on a given day.
 part standing_rules, proofs/standing
 
 import json { Json }
