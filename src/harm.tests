@@ -196,3 +196,32 @@ test "the report's list of silences has each one that can be appealed" (steps: L
     }
   }
 }
+
+test "a clock is stopped just while a demand stops it, and never runs again already missed" (
+  steps: List<(Gap, Step)>,
+) {
+  var story = Story.new()
+  for (gap, step) in steps {
+    was_stopped = story.item().answer?.state == :stopped
+    story.take_step(gap, step)
+    item = story.item()
+    expect (item.answer?.state == :stopped) == item.demands.any(demand => demand.effect != :runs_on)
+    if was_stopped {
+      expect item.answer?.state is not some(:overdue | :refused_by_silence)
+    }
+  }
+}
+
+test "once an item is withdrawn, nothing more is due or can be appealed" (
+  first: List<(Gap, Step)>,
+  rest: List<(Gap, Step)>,
+) {
+  var story = Story.new()
+  for (gap, step) in first { story.take_step(gap, step) }
+  story.take_step(0, :withdraw)
+  for (gap, step) in rest { story.take_step(gap, step) }
+
+  item = story.item()
+  expect item.status == :withdrawn and item.answer is none and item.demands.is_empty()
+  expect item.appeals.is_empty() and item.rights.is_empty() and item.lapsed_rights.is_empty()
+}
