@@ -12,7 +12,17 @@
   the time to appeal at each batch, make the batch an item of its own.
 - **Can a question or a fee move a day that an appeal body has ordered?** It's taken to stop that
   clock like any other. Where it restarts the clock, the agency gets its usual time and extensions
-  in place of the ordered day, so the time to appeal its silence starts later too.
+  in place of the ordered day, so the time to appeal its silence starts later too. So it does after
+  a transfer that restarts the clock. If an order outranks both, the last day shown is too late.
+- **Does a win bind the agency that now has the item?** Not here: the ruling gets a remark, and that
+  agency's clock stands. If it took over a clock that had already run out, then no new deadline or
+  right ever follows from the win. The alternative is to put it on the ordered day.
+- **Does a win over a fee cancel a demand that has replaced it?** It's taken to, if the first was
+  still unpaid. The alternative is to keep the new amount owed until it's appealed too.
+- **Does a ruling count once its appeal is over,** having been taken higher for silence or overtaken
+  by a decision? Not here: it's ignored, with a remark, so it gives no deadline and no right.
+- **Which of two appeals does a letter mean, if their body, agency and subject are the same?** The
+  older, with no remark, since a history has no way to tell them apart. Appeals could be given ids.
 
 ## What must always hold
 1. Every item that I asked for is in the report once, with one status.
@@ -33,14 +43,15 @@ Clocks
   time to answer is.
 - A second question or fee demand replaces the first. A decision or a transfer ends both.
 - Missing your own day to reply or pay changes nothing. Record `closed` if the agency closes it.
-- A transfer after a decision starts a new clock.
+- A transfer after a decision starts a new clock. One that hands on a missed deadline gives no
+  second right: the silence is appealed as the first agency's.
 
 Rights
 - Each fee demand, and each decision but a full release, can be appealed from its own date.
 - Paying a fee keeps the right to appeal it. A waiver ends the rights and appeals over that agency's
   fees, even once they're paid.
 - An agency's decision ends the rights and appeals over its own silence. A full release also ends
-  those over its earlier decisions, and if that agency has the item, those over any agency's silence.
+  those over its earlier decisions and, if it has the item, those over any agency's silence.
 - A fee demand, a waiver or a decision from an agency that doesn't have the item counts for appeals
   against that agency, and for nothing else. Such a fee isn't listed as owed.
 - An appeal follows the rules of the agency that it's against, even after a transfer.
@@ -60,9 +71,10 @@ Rights
 
 Status
 - A pending appeal decides the status. Otherwise a missed deadline comes first, then a fee, and then
-  a question. Every clock, demand and right is listed whatever the status is.
-- The report's list of silences has each clock that's now refused by silence, and each earlier silence
-  that can still be appealed.
+  a question. A fee that follows a decision leaves the status as decided. Every clock, demand and
+  right is listed whatever the status is.
+- The report's list of silences has each clock that's now refused by silence, and each earlier
+  silence that can still be appealed.
 - A withdrawn item stays withdrawn, and has no rights, appeals or demands.
 - An event that's said to be ignored changes nothing, though records that came with it are listed.
 - An event after the report's day isn't counted, and gets a remark.
