@@ -93,3 +93,12 @@ test "however a clock was paused, extensions can add just what the rules allow" 
   _ = clock.extend(calendar, day, none)
   expect clock.due == calendar.last_day(plain.due, limit)
 }
+
+test "an extension that's ignored during a pause doesn't move the deadline" {
+  rules = stories.rules.replace(`"extend_by": "5 days"`, `"extend_by": "5 working days"`)
+  story: List<Text> = [event("03-02", "extended"), fee("03-03"), event("03-07", "fee_paid")]
+  expect due(item_on("03-07", story, "Police", rules)) == "03-23"
+
+  item = item_on("03-07", story + [event("03-05", "extended")], "Police", rules)
+  expect remarks(item) == [:no_more_time] and due(item) == "03-23"
+}
