@@ -82,6 +82,11 @@ pub fn Deadline.extend(edit self, calendar: Calendar, day: Date, until: Date?) -
     succeeds and result == :late_extension and identical(self, old self)
   }
 
+  // One that's ignored leaves no trace, even on a stopped clock, whose date isn't shown.
+  claim if succeeds and result is some(:late_extension | :no_more_time) {
+    identical(self, old self)
+  }
+
   if @is_missed(day) { return :late_extension }
 
   // The new date already allows for a pause so far, so only the rest of it may be added later.
