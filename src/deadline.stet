@@ -90,18 +90,18 @@ pub fn Deadline.extend(edit self, calendar: Calendar, day: Date, until: Date?) -
   if @is_missed(day) { return :late_extension }
 
   // The new date already allows for a pause so far, so only the rest of it may be added later.
+  var current = copy self
   if @stopped_since is not none {
-    @resume(calendar, day)
-    _ = @stop(day)
+    current.resume(calendar, day)
+    _ = current.stop(day)
   }
 
-  latest = @latest(calendar)
+  latest = current.latest(calendar)
   wanted = until else latest
   end = min(wanted, latest)
-  if end <= @end { return :no_more_time }
+  if end <= current.end { return :no_more_time }
 
-  @due = calendar.roll(end)
-  @end = end
+  self = Deadline { ..current, due: calendar.roll(end), end }
   if wanted > @due { :extension_cut } else { none }
 }
 
