@@ -99,6 +99,13 @@ pub fn Track.apply(edit self, book: Rulebook, event: Event) -> Remark? {
   // Nor does an appeal body's, or one where there's no deadline to extend.
   claim if is_too_late(old self, event) { identical(self, old self) }
 
+  // Nor does one that's said to add no time.
+  claim if succeeds
+      and event.act.value is :extended(_) | :appeal_extended(_)
+      and result == :no_more_time {
+    identical(self, old self)
+  }
+
   // Nothing short of an answer, a waiver or the requester's own choice ends a right of appeal.
   claim if succeeds and is_stalling(event) { keeps_grievances(old self, self, event.date) }
 

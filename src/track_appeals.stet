@@ -124,6 +124,8 @@ fn Track.extend_appeal(
   which: Which,
   until: Date?,
 ) -> Remark? {
+  claim if succeeds and result == :no_more_time { identical(self, old self) }
+
   // A new day to rule by is on the calendar of the agency that the appeal is against.
   claim if succeeds {
     every appeal in @appeals {
