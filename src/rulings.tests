@@ -1,0 +1,104 @@
+// Tries what an appeal body's ruling does, under sample/rules.json. Each story is of an item that
+// was sent to Alder Police on 2026-03-02, and so was due by March 16.
+import ./helpers { date }
+import ./standing { ItemStanding }
+import ./stories { appealed, decided, described, due, event, fee, question, remarks, transferred }
+
+const sample_rules: [u8] = embed "../sample/rules.json"
+
+type Transfers = keep_clock | restart_clock
+
+fn rules_where(transfers: Transfers) -> Text {
+  restarts = transfers == :restart_clock
+  sample_rules.utf8_lossy()
+    .replace(`"City of Alder",`, "\"City of Alder\", \"transfer_restarts_clock\": {restarts},")
+}
+
+fn item_on(day: Str, events: [Text], transfers: Transfers = :keep_clock) -> ItemStanding {
+  stories.item_on(day, events, "Alder Police", rules_where(transfers))
+}
+
+fn ordered(day: Str, until: Str, outcome: Str = "allowed") -> Text {
+  event(
+    day,
+    "ruled",
+    "\"body\": \"City Clerk\", \"outcome\": \"{outcome}\", \"until\": \"2026-{until}\"",
+  )
+}
+
+// Adds events to a won appeal, which ordered an answer by March 18.
+fn after_order(events: [Text]) -> List<Text> {
+  var story: List<Text> = [
+    decided("03-04", "refused"),
+    appealed("03-05", "City Clerk"),
+    ordered("03-10", "03-18"),
+  ]
+  story.extend(events)
+  story
+}
+
+// Whether the only remark is on the letter of that day, and says that the day had been ordered.
+fn is_held_to_order(item: ItemStanding, day: Str) -> Bool {
+  item.remarks is [said]
+    and said.date == date("2026-{day}")
+    and said.remark.message.contains("an appeal body had ordered the day")
+}
+
+test "a question doesn't move an ordered day" {
+  item = item_on("04-08", after_order([question("03-16"), event("03-17", "clarified")]))
+  expect item.status == :refused_by_silence and due(item) == "03-18"
+  expect described(item.rights) == ["City Clerk: silence of Alder Police, by 2026-04-17"]
+  expect is_held_to_order(item, "03-16")
+}
+
+test "a question on the ordered day itself is still owed, and one after it is just late" {
+  item = item_on("03-18", after_order([question("03-18")]))
+  expect item.status == :clarification_due and due(item) == "03-18"
+  expect is_held_to_order(item, "03-18")
+  expect remarks(item_on("03-19", after_order([question("03-19")]))) == [:late_demand]
+}
+
+test "a fee doesn't stop an ordered clock, though it's owed and can be appealed" {
+  story = after_order([fee("03-16")])
+  early = item_on("03-17", story)
+  expect early.status == :fee_due and early.answer?.state == :running and due(early) == "03-18"
+
+  item = item_on("04-08", story)
+  expect item.status == :refused_by_silence and is_held_to_order(item, "03-16")
+  expect item.demands.map(demand => demand.reply_by) == [date("2026-04-15")]
+  expect described(item.rights) == [
+    "City Clerk: fee of Alder Police, by 2026-04-15",
+    "City Clerk: silence of Alder Police, by 2026-04-17",
+  ]
+}
+
+test "another agency of the jurisdiction takes over an ordered day, on the same terms" {
+  day = each("03-17", "03-18")
+  story = after_order([transferred(day, "Alder Parks")])
+  item = item_on("04-08", story, :restart_clock)
+  expect item.agency == "Alder Parks" and due(item) == "03-18" and is_held_to_order(item, day)
+  expect described(item.rights) == ["City Clerk: silence of Alder Parks, by 2026-04-17"]
+
+  letter = each(question("03-18"), fee("03-18"), event("03-18", "extended"))
+  expect due(item_on("04-08", story + [letter], :restart_clock)) == "03-18"
+}
+
+test "a letter that wouldn't have touched the clock gets no remark about an order" {
+  expect item_on("04-08", after_order([transferred("03-17", "Alder Parks")])).remarks.is_empty()
+
+  rules = rules_where(:keep_clock).replace(`"pauses"`, `"runs_on"`)
+  expect stories.item_on("04-08", after_order([fee("03-16")]), "Alder Police", rules).remarks
+    .is_empty()
+}
+
+test "an order doesn't follow the item to another jurisdiction, or once it has been missed" {
+  abroad = item_on("04-08", after_order([transferred("03-17", "State Roads")]), :restart_clock)
+  expect due(abroad) == "04-16" and abroad.remarks.is_empty()
+
+  late = item_on("04-08", after_order([transferred("03-19", "Alder Parks")]), :restart_clock)
+  expect due(late) == "04-02" and late.remarks.is_empty()
+  expect described(late.rights) == [
+    "City Clerk: silence of Alder Police, by 2026-04-17",
+    "City Clerk: silence of Alder Parks, by 2026-05-04",
+  ]
+}
