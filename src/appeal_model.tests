@@ -55,7 +55,7 @@ fn Law.rolled(self, end: Int) -> Int {
   if @rolls_forward and not @is_working(end) { @rolled(end + 1) } else { end }
 }
 
-data Timer { due: Int, end: Int, latest: Int, silence_is_refusal: Bool }
+data Timer { due: Int, end: Int, latest: Int, silence_is_refusal: Bool, is_ordered: Bool = false }
 
 fn Law.timer(self, duty: Duty, start: Int) -> Timer {
   end = @count_from(start, duty.days)
@@ -191,6 +191,7 @@ fn Model.transfer(edit self, to: Str) {
   is_abroad = jurisdiction_of(to) != jurisdiction_of(@agency)
   @agency = to
   @owed_fee = none
+  if not is_abroad and @timer is some(timer) and timer.is_ordered and @today <= timer.due { return }
   if is_abroad or @timer is none or @law(to).transfer_restarts_clock { @start_timer() }
 }
 
@@ -279,7 +280,10 @@ fn Model.rule(edit self, mention: Mention, outcome: RulingOutcome, until: Int?) 
     if not is_holder { @owed_fee = none }
     @agency = complaint.agency
     @start_timer()
-    if until is some(due) and edit @timer is some(timer) { timer.due = due }
+    if until is some(due) and edit @timer is some(timer) {
+      timer.due = due
+      timer.is_ordered = true
+    }
   }
 }
 

@@ -14,6 +14,8 @@ pub type Deadline {
   end: Date,
   unextended_end: Date?,  // The limit on extensions runs from here. An ordered day has none.
 }
+  // The clock on an ordered day is never stopped.
+  claim @unextended_end is not none or @stopped_since is none
 
 pub type ClockState = running | stopped | overdue | refused_by_silence
 
@@ -33,6 +35,8 @@ pub fn Deadline.new(calendar: Calendar, terms: Terms, start: Date) -> Deadline {
 pub fn Deadline.ordered(terms: Terms, due: Date) -> Deadline {
   Deadline { due, terms, end: due, unextended_end: none }
 }
+
+pub fn Deadline.is_ordered(self) -> Bool { @unextended_end is none }
 
 pub spec fn Deadline.is_rolled_on(self, calendar: Calendar) -> Bool {
   calendar.rolls_to(@end, @due)

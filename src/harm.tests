@@ -225,3 +225,20 @@ test "once an item is withdrawn, nothing more is due or can be appealed" (
   expect item.status == :withdrawn and item.answer is none and item.demands.is_empty()
   expect item.appeals.is_empty() and item.rights.is_empty() and item.lapsed_rights.is_empty()
 }
+
+test "an ordered day holds until the agency decides, or passes the item on abroad or too late" (
+  gap: Gap,
+  steps: List<(Gap, Step)>,
+) {
+  rules = stories.rules.replace(`"City",`, `"City", "transfer_restarts_clock": true,`)
+  var story = Story { ..Story.new(), book: rulebook.read(rules) }
+  for step in [Step.decide(:refused), :appeal, :rule(:allowed, gap)] { story.take_step(0, step) }
+
+  ordered = after(story.today, gap)
+  for (days, step) in steps {
+    if step is :decide(_) | :rule(_, _) | :withdraw | :transfer(:roads) { continue }
+    if step is :transfer(_) and after(story.today, days) > ordered { continue }
+    story.take_step(days, step)
+    expect story.item().answer?.due == ordered
+  }
+}

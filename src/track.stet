@@ -155,8 +155,15 @@ pub fn Track.apply(edit self, book: Rulebook, event: Event) -> Remark? {
 
   // A day that a ruling orders is the agency's due date, or else there's a remark to say why not.
   claim if succeeds and event.act.value is :ruled(Ruled { until: some(ordered), .. }) {
-    result is not none
-      or (@stage is :open(deadline) and deadline.due == ordered and deadline.stopped_since is none)
+    result is not none or @is_ordered_by(ordered)
+  }
+
+  // It stays the due date, and its clock keeps running, whatever the agency does to put it off.
+  claim if succeeds
+      and (old @stage) is :open(deadline)
+      and deadline.is_ordered()
+      and not may_end_order(old self, book, event, deadline.due) {
+    @is_ordered_by(deadline.due)
   }
 
   // What has arrived stays on the list, and each delivery joins it.

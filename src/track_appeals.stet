@@ -202,9 +202,7 @@ fn Track.send_back(edit self, book: Rulebook, day: Date, agency: Str, until: Dat
   claim every grievance in @kept { (old self).has_grievance(grievance, day) }
   claim every grievance in old @kept { @kept.has(grievance) }
   claim @appeals == old @appeals
-  claim if succeeds and result is none and until is some(ordered) {
-    @stage is :open(deadline) and deadline.due == ordered and deadline.stopped_since is none
-  }
+  claim if succeeds and result is none and until is some(ordered) { @is_ordered_by(ordered) }
 
   if agency != @agency {
     if @stage is :open(_) { return :moved_on }

@@ -107,6 +107,27 @@ spec fn opens_right(before: Track, event: Event, grievance: Grievance) -> Bool {
   }
 }
 
+spec fn Track.is_ordered_by(self, day: Date) -> Bool {
+  @stage is :open(deadline)
+    and deadline.is_ordered()
+    and deadline.due == day
+    and deadline.stopped_since is none
+}
+
+// Whether an event may take the item off the day that an appeal body has ordered.
+spec fn may_end_order(before: Track, book: Rulebook, event: Event, ordered: Date) -> Bool {
+  match event.act.value {
+    :decided(_) | :ruled(_) | :withdrawn => true
+    :transferred(transfer) =>
+      event.date > ordered or not are_peers(book, before.agency, transfer.to)
+    else => false
+  }
+}
+
+spec fn are_peers(book: Rulebook, agency: Str, other: Str) -> Bool {
+  any rules in book.jurisdictions { rules.binds(agency) and rules.binds(other) }
+}
+
 spec fn Track.has_just_filed(self, event: Event, challenge: Challenge) -> Bool {
   event.act.value is :appealed(name)
     and @appeals.last() is some(appeal)
