@@ -10,10 +10,6 @@
   incomplete as `partly_released`.
 - **Can one batch of records be appealed before the decision?** Not here. If a jurisdiction starts
   the time to appeal at each batch, make the batch an item of its own.
-- **Can a question or a fee move a day that an appeal body has ordered?** It's taken to stop that
-  clock like any other. Where it restarts the clock, the agency gets its usual time and extensions
-  in place of the ordered day, so the time to appeal its silence starts later too. So it does after
-  a transfer that restarts the clock. If an order outranks both, the last day shown is too late.
 - **Does a win bind the agency that now has the item?** Not here: the ruling gets a remark, and that
   agency's clock stands. If it took over a clock that had already run out, then no new deadline or
   right ever follows from the win. The alternative is to put it on the ordered day.
@@ -31,6 +27,8 @@
 4. Nor does a question, a fee demand, a transfer or a first batch of records.
 5. I'm never told that I have longer to appeal than the jurisdiction gives me.
 6. Records that have arrived stay on the list, whatever happens later.
+7. Nothing that an agency sends makes an ordered day later or stops its clock, short of deciding,
+   passing the item to another jurisdiction, or passing it on after missing that day.
 
 ## Other rules
 Clocks
@@ -45,6 +43,9 @@ Clocks
 - Missing your own day to reply or pay changes nothing. Record `closed` if the agency closes it.
 - A transfer after a decision starts a new clock. One that hands on a missed deadline gives no
   second right: the silence is appealed as the first agency's.
+- Up to and including an ordered day, a question or a fee leaves the clock running, though it's
+  still owed. Another agency of the jurisdiction that's sent the item takes over that day, on the
+  same terms. Such a letter gets a remark if it would otherwise have stopped or restarted the clock.
 
 Rights
 - Each fee demand, and each decision but a full release, can be appealed from its own date.

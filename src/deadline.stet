@@ -31,7 +31,7 @@ pub fn Deadline.new(calendar: Calendar, terms: Terms, start: Date) -> Deadline {
   Deadline { due: calendar.roll(end), terms, end, unextended_end: end }
 }
 
-// Returns a deadline that an appeal body has ordered, which the agency can't extend.
+// Returns a deadline that an appeal body has ordered, which the agency can't extend or stop.
 pub fn Deadline.ordered(terms: Terms, due: Date) -> Deadline {
   Deadline { due, terms, end: due, unextended_end: none }
 }
@@ -118,11 +118,12 @@ fn Deadline.latest(self, calendar: Calendar) -> Date {
   }
 }
 
-// Stops the clock, and returns true, unless the deadline has already been missed.
-pub fn Deadline.stop(edit self, day: Date) -> Bool {
-  if @is_missed(day) { return false }
+// Stops the clock, or else returns why it can't be stopped.
+pub fn Deadline.stop(edit self, day: Date) -> Remark? {
+  if @is_missed(day) { return :late_demand }
+  if @is_ordered() { return :day_was_ordered }
   @stopped_since = @stopped_since else day
-  true
+  none
 }
 
 // Runs a stopped clock again with the time that it had left. It's never due before that day.

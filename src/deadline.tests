@@ -83,7 +83,7 @@ test "however a clock was paused, extensions can add just what the rules allow" 
     // A clock with no time left is due on the day that it runs again, which model.tests covers.
     stop = after(day, pause.running)
     if stop >= plain.due { break }
-    expect plain.stop(stop) and clock.stop(stop)
+    expect plain.stop(stop) is none and clock.stop(stop) is none
     day = after(stop, pause.stopped)
     plain.resume(calendar, day)
     clock.resume(calendar, day)

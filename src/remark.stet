@@ -9,6 +9,7 @@ pub table Remark   | message: Str {
   no_more_time     | "ignored, since it adds no time that the rules allow"
   extension_cut    | "cut back to the most time that the rules allow"
   late_demand      | "didn't stop the clock, since the deadline had already passed"
+  day_was_ordered  | "didn't stop or restart the clock, since an appeal body had ordered the day"
   not_demanded     | "ignored, since the agency wasn't waiting for that"
   other_agency     | "ignored, since another agency had the item"
   only_for_appeals | "counted only for appeals against that agency, since another had the item"

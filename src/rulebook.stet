@@ -120,6 +120,12 @@ internal fn Rulebook.of(self, agency: Str) -> read Jurisdiction {
   @jurisdictions[index]
 }
 
+pub spec fn Rulebook.are_peers(self, agency: Str, other: Str) -> Bool {
+  any rules in @jurisdictions { rules.binds(agency) and rules.binds(other) }
+}
+
 internal fn Rulebook.share_jurisdiction(self, agency: Str, other: Str) -> Bool {
+  claim if @are_peers(agency, other) { result }
+
   @index_by_agency.get(agency) == @index_by_agency.get(other)
 }

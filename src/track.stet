@@ -33,7 +33,7 @@ pub data Demand {
   date: Date,
   detail: Text,  // the question or the amount
   reply_by: Date?,
-  effect: Effect,  // what this one did to the clock, which is nothing if it came too late
+  effect: Effect,  // what this one did to the clock, which is nothing if it couldn't stop it
 }
 
 pub type DemandKind = clarification | fee
@@ -269,7 +269,8 @@ fn Track.demand(edit self, book: Rulebook, day: Date, kind: DemandKind, detail: 
   rule = if kind == :fee { rules.fee } else { rules.clarification }
   var effect: Effect = :runs_on, remark: Remark? = none
   if rule.clock != :runs_on and edit @stage is :open(deadline) {
-    if deadline.stop(day) { effect = rule.clock } else { remark = :late_demand }
+    remark = deadline.stop(day)
+    if remark is none { effect = rule.clock }
   }
 
   reply_by = rule.reply_within.map(period => rules.calendar.last_day(day, period))
@@ -300,7 +301,9 @@ fn Track.transfer(edit self, book: Rulebook, day: Date, to: Str) -> Remark? {
 
   @keep_silence(day)
   rules = book.of(to)
-  keeps_clock = book.share_jurisdiction(@agency, to) and not rules.transfer_restarts_clock
+  is_local = book.share_jurisdiction(@agency, to)
+  is_under_order = @stage is :open(clock) and clock.is_ordered() and not clock.is_missed(day)
+  keeps_clock = is_local and (is_under_order or not rules.transfer_restarts_clock)
   if keeps_clock and edit @stage is :open(deadline) {
     deadline.resume(rules.calendar, day)
   } else {
@@ -309,7 +312,7 @@ fn Track.transfer(edit self, book: Rulebook, day: Date, to: Str) -> Remark? {
 
   @agency = to
   @demands.clear()
-  none
+  if keeps_clock and rules.transfer_restarts_clock { :day_was_ordered } else { none }
 }
 
 fn Track.decide(edit self, day: Date, outcome: Outcome) {

@@ -226,13 +226,13 @@ test "a demand from before a won appeal doesn't stop the new clock" {
   expect item.demands.map(demand => demand.kind) == [:fee]
 }
 
-test "a question that restarts the clock replaces a date that was ordered" {
+test "a question that would restart the clock leaves a date that was ordered" {
   order = event("03-15", "ruled", `"body": "Clerk", "outcome": "allowed", "until": "2026-03-18"`)
   expect due(item_on("03-17", after_appeal([
     order,
     question("03-16"),
     event("03-17", "clarified"),
-  ]))) == "03-27"
+  ]))) == "03-18"
 }
 
 test "a ruling on a fee, or a dismissal, can order an answer by a day" {

@@ -118,14 +118,9 @@ spec fn Track.is_ordered_by(self, day: Date) -> Bool {
 spec fn may_end_order(before: Track, book: Rulebook, event: Event, ordered: Date) -> Bool {
   match event.act.value {
     :decided(_) | :ruled(_) | :withdrawn => true
-    :transferred(transfer) =>
-      event.date > ordered or not are_peers(book, before.agency, transfer.to)
+    :transferred(transfer) => event.date > ordered or not book.are_peers(before.agency, transfer.to)
     else => false
   }
-}
-
-spec fn are_peers(book: Rulebook, agency: Str, other: Str) -> Bool {
-  any rules in book.jurisdictions { rules.binds(agency) and rules.binds(other) }
 }
 
 spec fn Track.has_just_filed(self, event: Event, challenge: Challenge) -> Bool {
