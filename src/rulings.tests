@@ -2,7 +2,9 @@
 // was sent to Alder Police on 2026-03-02, and so was due by March 16.
 import ./helpers { date }
 import ./standing { ItemStanding }
-import ./stories { appealed, decided, described, due, event, fee, question, remarks, transferred }
+import ./stories {
+  appealed, decided, described, due, event, fee, question, remarks, ruled, transferred,
+}
 
 const sample_rules: [u8] = embed "../sample/rules.json"
 
@@ -101,4 +103,64 @@ test "an order doesn't follow the item to another jurisdiction, or once it has b
     "City Clerk: silence of Alder Police, by 2026-04-17",
     "City Clerk: silence of Alder Parks, by 2026-05-04",
   ]
+}
+
+// Adds events to an appeal over the silence of the police, who had passed the item on too late.
+fn after_late_transfer(events: [Text]) -> List<Text> {
+  var story: List<Text> = [transferred("03-20", "Alder Parks"), appealed("03-23", "City Clerk")]
+  story.extend(events)
+  story
+}
+
+test "an order binds the agency that took over a missed deadline" {
+  item = item_on("04-13", after_late_transfer([ordered("03-30", "04-10")]))
+  expect item.agency == "Alder Parks" and item.status == :refused_by_silence
+  expect due(item) == "04-10" and item.remarks.is_empty()
+  expect described(item.rights) == ["City Clerk: silence of Alder Parks, by 2026-05-11"]
+}
+
+test "a win with no order gives that agency its usual time, and a dismissal gives it none" {
+  item = item_on("04-13", after_late_transfer([ruled("03-30", "City Clerk", "allowed")]))
+  expect item.agency == "Alder Parks" and item.status == :awaiting_answer
+  expect due(item) == "04-14" and item.remarks.is_empty()
+
+  lost = item_on("04-13", after_late_transfer([ruled("03-30", "City Clerk", "dismissed")]))
+  expect due(lost) == "03-16" and lost.remarks.is_empty()
+}
+
+test "that agency's fee is still owed, but doesn't stop its new clock" {
+  item = item_on("04-01", after_late_transfer([fee("03-25"), ordered("03-30", "04-10")]))
+  expect item.status == :fee_due and due(item) == "04-10"
+}
+
+test "a win over a decision binds that agency too, but a ruling on a fee doesn't" {
+  story: List<Text> = [transferred("03-20", "Alder Parks"), ordered("03-30", "04-10")]
+  refusal = event("03-21", "decided", `"outcome": "refused", "agency": "Alder Police"`)
+  item = item_on("04-01", story + [refusal, appealed("03-23", "City Clerk")])
+  expect item.agency == "Alder Parks" and due(item) == "04-10"
+
+  appeal = event("03-23", "appealed", `"body": "City Clerk", "about": "fee"`)
+  over_fee = item_on("04-01", story + [fee("03-18"), appeal])
+  expect due(over_fee) == "03-16" and remarks(over_fee) == [:late_demand, :moved_on]
+}
+
+test "an agency that has had a deadline of its own keeps it" {
+  order = ordered("03-30", "04-10")
+  item = item_on("04-01", after_late_transfer([order]), :restart_clock)
+  expect item.agency == "Alder Parks" and due(item) == "04-06" and remarks(item) == [:moved_on]
+
+  // Parks takes over in time here, and misses the deadline itself.
+  missed = item_on("04-01", [
+    transferred("03-05", "Alder Parks"),
+    event("03-06", "decided", `"outcome": "refused", "agency": "Alder Police"`),
+    event("03-23", "appealed", `"body": "City Clerk", "about": "decision"`),
+    order,
+  ])
+  expect due(missed) == "03-16" and remarks(missed) == [:only_for_appeals, :moved_on]
+}
+
+test "once the agency that took over has decided, a win brings the item back" {
+  item =
+    item_on("04-01", after_late_transfer([decided("03-25", "not_held"), ordered("03-30", "04-10")]))
+  expect item.agency == "Alder Police" and due(item) == "04-10" and item.remarks.is_empty()
 }
