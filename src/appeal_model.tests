@@ -91,6 +91,7 @@ data Model {
   today: Int = 0,
   agency: Text = "A",
   timer: Timer? = none,
+  took_over_missed: Bool = false,
   outcome: Outcome? = none,
   owed_fee: Int? = none,
   causes: List<Cause> = [],
@@ -103,6 +104,7 @@ fn Model.law(self, agency: Str) -> read Law { @laws[jurisdiction_of(agency)] }
 fn Model.start_timer(edit self) {
   law = @law(@agency)
   @timer = law.timer(law.duty, @today)
+  @took_over_missed = false
   @outcome = none
 }
 
@@ -186,13 +188,19 @@ fn Model.waive(edit self, agency: Str) {
   @end_all(agency, :fee)
 }
 
-fn Model.transfer(edit self, to: Str) {
-  if to == @agency { return }
+fn Model.transfer(edit self, to: Str) -> Remark? {
+  if to == @agency { return :already_there }
   is_abroad = jurisdiction_of(to) != jurisdiction_of(@agency)
   @agency = to
   @owed_fee = none
-  if not is_abroad and @timer is some(timer) and timer.is_ordered and @today <= timer.due { return }
-  if is_abroad or @timer is none or @law(to).transfer_restarts_clock { @start_timer() }
+  restarts = @law(to).transfer_restarts_clock
+  if not is_abroad and @timer is some(timer) and timer.is_ordered and @today <= timer.due {
+    return if restarts { :day_was_ordered } else { none }
+  }
+
+  @took_over_missed = @timer is some(timer) and timer.due < @today
+  if is_abroad or @timer is none or restarts { @start_timer() }
+  none
 }
 
 fn Model.decide(edit self, agency: Str, outcome: Outcome) {
@@ -258,8 +266,9 @@ fn Model.extend(edit self, mention: Mention, until: Int?) {
   @appeals[index].timer = Timer { ..timer, end, due }
 }
 
-fn Model.rule(edit self, mention: Mention, outcome: RulingOutcome, until: Int?) {
-  appeal = @appeals[@find(mention) else return]
+fn Model.rule(edit self, mention: Mention, outcome: RulingOutcome, until: Int?) -> Remark? {
+  if not @appeals.any(appeal => mention.means(appeal.complaint)) { return :no_appeal }
+  appeal = @appeals[@find(mention) else return :ambiguous]
   complaint = appeal.complaint
   @end_appeal(appeal.id)
   if outcome != :allowed {
@@ -276,15 +285,25 @@ fn Model.rule(edit self, mention: Mention, outcome: RulingOutcome, until: Int?) 
   if outcome == :allowed and @owed_fee is some(fee) and appeal.fees.has(fee) { @owed_fee = none }
 
   must_answer = until is not none or not (is_over_fee or outcome == :dismissed)
-  if must_answer and (is_holder or (@timer is none and not is_over_fee)) {
-    if not is_holder { @owed_fee = none }
-    @agency = complaint.agency
-    @start_timer()
-    if until is some(due) and edit @timer is some(timer) {
-      timer.due = due
-      timer.is_ordered = true
+  if not must_answer { return none }
+  if not is_holder {
+    if is_over_fee { return :moved_on }
+    if @timer is none {
+      @owed_fee = none
+      @agency = complaint.agency
+    } else if not @took_over_missed
+        or jurisdiction_of(complaint.agency) != jurisdiction_of(@agency) {
+      return :moved_on
     }
   }
+
+  @start_timer()
+  if until is some(due) and edit @timer is some(timer) {
+    timer.due = due
+    timer.is_ordered = true
+  }
+
+  none
 }
 
 fn Model.status(self) -> Status {
@@ -439,7 +458,7 @@ const steps: List<Step> = [
   :rule,
 ]
 
-// Takes a step in the model. Returns its event, and the remark if it's the filing of an appeal.
+// Takes a step in the model. Returns its event, and the remark on a filing, a ruling or a transfer.
 fn Model.take_step(edit self, edit rng: Rng) -> (Event, Remark?) {
   step = steps[rng.below(steps.size)]
   mention = draw_mention(
@@ -470,7 +489,7 @@ fn Model.take_step(edit self, edit rng: Rng) -> (Event, Remark?) {
       :fee_waived
     }
     :transfer => {
-      @transfer(agencies[rng.below(3)])
+      remark = @transfer(agencies[rng.below(3)])
       :transferred(Transfer { to: @agency })
     }
     :decide => {
@@ -496,7 +515,7 @@ fn Model.take_step(edit self, edit rng: Rng) -> (Event, Remark?) {
     }
     :rule => {
       outcome = RulingOutcome.all[rng.below(3)]
-      @rule(mention, outcome, until)
+      remark = @rule(mention, outcome, until)
       :ruled(Ruled { body: name.body, about: name.about, outcome, until: until.map(date_of) })
     }
   }
@@ -528,7 +547,10 @@ test "rights, appeals and statuses agree with a model in two jurisdictions" (see
 
     item = standing.assess(book, [request], event.date).requests[0].items[0]
     expect_agreement(item, model)
-    if event.act.value is :appealed(_) { expect item.remarks.get(remark_count)?.remark == remark }
+    if event.act.value is :appealed(_) | :ruled(_) | :transferred(_) {
+      expect item.remarks.get(remark_count)?.remark == remark
+    }
+
     remark_count = item.remarks.size
   }
 }

@@ -242,3 +242,23 @@ test "an ordered day holds until the agency decides, or passes the item on abroa
     expect story.item().answer?.due == ordered
   }
 }
+
+test "a win never leaves the item on a deadline that another agency missed" (
+  first: List<(Gap, Step)>,
+  rest: List<(Gap, Step)>,
+  gap: Gap?,
+) {
+  // Police miss their deadline, and their silence is appealed. Other letters come on either side.
+  var story = Story.new()
+  story.today = after(story.today, 11)
+  for (days, step) in first + [(0, Step.appeal)] + rest {
+    if step is :decide(_) | :rule(_, _) | :withdraw | :transfer(:roads) { continue }
+    story.take_step(days, step)
+  }
+
+  story.take_step(0, :rule(:allowed, gap))
+  item = story.item()
+  if item.rulings is [ruling] and ruling.about == :silence {
+    expect item.answer?.state == :running and item.answer?.due == after(story.today, gap else 10)
+  }
+}
