@@ -10,9 +10,8 @@
   incomplete as `partly_released`.
 - **Can one batch of records be appealed before the decision?** Not here. If a jurisdiction starts
   the time to appeal at each batch, make the batch an item of its own.
-- **Does a win bind the agency that now has the item?** Not here: the ruling gets a remark, and that
-  agency's clock stands. If it took over a clock that had already run out, then no new deadline or
-  right ever follows from the win. The alternative is to put it on the ordered day.
+- **Does a win bind an agency that took over a missed deadline, and has since decided?** Not here:
+  it has no clock left to set, so the item goes back to the agency that the appeal was against.
 - **Does a win over a fee cancel a demand that has replaced it?** It's taken to, if the first was
   still unpaid. The alternative is to keep the new amount owed until it's appealed too.
 - **Does a ruling count once its appeal is over,** having been taken higher for silence or overtaken
@@ -65,7 +64,10 @@ Rights
 - A full or partial win over silence or a decision gives the agency its usual time again. Any ruling
   that orders an answer by a day, even a dismissal or one on a fee, gives it that day instead, which
   it can't extend. Its earlier question or fee is still owed, but doesn't stop the new clock.
-- If another agency is still working on the item, that one's clock stands. If it has decided, the
+- If the agency that has the item took over a missed deadline, and has had no new one since, a
+  ruling over the silence or a decision of another in its jurisdiction sets its clock, as if the
+  appeal had been against it. It keeps the item, and missing the new day is its own silence.
+- If any other agency is still working on the item, that one's clock stands. If it has decided, the
   item comes back and its demands end, as in a transfer. A ruling on a fee never brings it back.
 - A full win over a fee cancels it, and after a partial win it's still owed. A fee that was demanded
   after the appeal was first filed stays owed, unless it only replaced the one under appeal.

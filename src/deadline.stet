@@ -9,7 +9,8 @@ pub type Deadline {
   pub readonly due: Date,  // the last day on which a decision is on time
   pub readonly terms: Terms,
   pub readonly stopped_since: Date? = none,  // `due` isn't moved until the clock runs again.
-  is_silence_taken: Bool = false,            // Missing a deadline gives just one right of appeal.
+  pub readonly is_taken_over_late: Bool = false,  // It was missed before the item was passed on.
+  is_silence_taken: Bool = false,  // Missing a deadline gives just one right of appeal.
   // These two aren't rolled off closed days, or a pause would count the roll as time that's owed.
   end: Date,
   unextended_end: Date?,  // The limit on extensions runs from here. An ordered day has none.
@@ -137,6 +138,12 @@ pub fn Deadline.resume(edit self, calendar: Calendar, day: Date) {
   @end = max(day, min(@end, @latest(calendar)))
   @due = calendar.roll(@end)
   @stopped_since = none
+}
+
+// Passes the clock to an agency that the item is sent to on `day`.
+pub fn Deadline.hand_on(edit self, calendar: Calendar, day: Date) {
+  @is_taken_over_late = @is_missed(day)
+  @resume(calendar, day)
 }
 
 // Runs a stopped clock again from the beginning.

@@ -166,6 +166,19 @@ pub fn Track.apply(edit self, book: Rulebook, event: Event) -> Remark? {
     @is_ordered_by(deadline.due)
   }
 
+  // A win or an order sets the clock of an agency that took over a missed deadline, and keeps the
+  // item with it. It does nothing to any other agency that's working on the item.
+  claim if succeeds
+      and event.act.value is :ruled(ruled)
+      and binds_successor(old self, book, event, ruled)
+      and result is not some(:no_appeal | :ambiguous) {
+    result is none and @agency == old @agency and @has_new_deadline(book, event.date, ruled.until)
+  }
+
+  claim if event.act.value is :ruled(ruled) and is_bystander(old self, event, ruled) {
+    @agency == old @agency and @demands == old @demands and @stage == old @stage
+  }
+
   // What has arrived stays on the list, and each delivery joins it.
   claim @arrivals.first_items((old @arrivals).size) == old @arrivals
   claim if event.act.value is :delivered(delivery) {
@@ -305,7 +318,7 @@ fn Track.transfer(edit self, book: Rulebook, day: Date, to: Str) -> Remark? {
   is_under_order = @stage is :open(clock) and clock.is_ordered() and not clock.is_missed(day)
   keeps_clock = is_local and (is_under_order or not rules.transfer_restarts_clock)
   if keeps_clock and edit @stage is :open(deadline) {
-    deadline.resume(rules.calendar, day)
+    deadline.hand_on(rules.calendar, day)
   } else {
     @stage = :open(Deadline.new(rules.calendar, rules.answer, day))
   }

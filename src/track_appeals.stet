@@ -205,15 +205,20 @@ fn Track.send_back(edit self, book: Rulebook, day: Date, agency: Str, until: Dat
   claim if succeeds and result is none and until is some(ordered) { @is_ordered_by(ordered) }
 
   if agency != @agency {
-    if @stage is :open(_) { return :moved_on }
-    @agency = agency
-    @demands.clear()
+    if @stage is :open(deadline) {
+      // An agency that took over a missed deadline has no time of its own, so it gets the new one.
+      is_bound = deadline.is_taken_over_late and book.share_jurisdiction(agency, @agency)
+      if not is_bound { return :moved_on }
+    } else {
+      @agency = agency
+      @demands.clear()
+    }
   }
 
   @keep_silence(day)
   for edit demand in @demands { demand.effect = :runs_on }
 
-  rules = book.of(agency)
+  rules = book.of(@agency)
   @stage = :open(
     if until is some(due) {
       Deadline.ordered(rules.answer, due)

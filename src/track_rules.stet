@@ -123,6 +123,43 @@ spec fn may_end_order(before: Track, book: Rulebook, event: Event, ordered: Date
   }
 }
 
+// Whether a ruling calls for an answer from an agency that took over a missed deadline.
+spec fn binds_successor(before: Track, book: Rulebook, event: Event, ruled: Ruled) -> Bool {
+  before.stage is :open(deadline)
+    and deadline.is_taken_over_late
+    and (ruled.until is not none or ruled.outcome != :dismissed)
+    and every appeal in before.appeals {
+      if appeal.is_named(event, ruled.body, ruled.about) {
+        appeal.challenge.about != :fee and book.are_peers(appeal.challenge.agency, before.agency)
+      }
+    }
+}
+
+// Whether the agency that has the item is on a clock of its own, and a ruling is about another.
+spec fn is_bystander(before: Track, event: Event, ruled: Ruled) -> Bool {
+  before.stage is :open(deadline)
+    and not deadline.is_taken_over_late
+    and every appeal in before.appeals {
+      if appeal.is_named(event, ruled.body, ruled.about) {
+        appeal.challenge.agency != before.agency
+      }
+    }
+}
+
+// The agency has a running clock of its own, to the ordered day or else for its usual time.
+spec fn Track.has_new_deadline(self, book: Rulebook, day: Date, ordered: Date?) -> Bool {
+  @stage is :open(deadline)
+    and deadline.stopped_since is none
+    and not deadline.is_taken_over_late
+    and if ordered is some(due) {
+      deadline.due == due
+    } else {
+      any rules in book.jurisdictions {
+        rules.binds(@agency) and rules.calendar.is_last_day(day, rules.answer.within, deadline.due)
+      }
+    }
+}
+
 spec fn Track.has_just_filed(self, event: Event, challenge: Challenge) -> Bool {
   event.act.value is :appealed(name)
     and @appeals.last() is some(appeal)
