@@ -1,6 +1,8 @@
 // Tries what an appeal body's ruling does, under sample/rules.json. Each story is of an item that
 // was sent to Alder Police on 2026-03-02, and so was due by March 16.
+import ./appeal { Subject }
 import ./helpers { date }
+import ./report
 import ./standing { ItemStanding }
 import ./stories {
   appealed, decided, described, due, event, fee, question, remarks, ruled, transferred,
@@ -163,4 +165,96 @@ test "once the agency that took over has decided, a win brings the item back" {
   item =
     item_on("04-01", after_late_transfer([decided("03-25", "not_held"), ordered("03-30", "04-10")]))
   expect item.agency == "Alder Police" and due(item) == "04-10" and item.remarks.is_empty()
+}
+
+// Adds events to an appeal over the silence of the police, who then refused.
+fn after_late_refusal(events: [Text]) -> List<Text> {
+  var story: List<Text> = [appealed("03-18", "City Clerk"), decided("03-20", "refused")]
+  story.extend(events)
+  story
+}
+
+fn subjects_ruled_on(item: ItemStanding) -> List<Subject> { item.rulings.map(each => each.about) }
+
+test "a ruling still counts after a late refusal, but only once" {
+  story = after_late_refusal([ruled("03-27", "City Clerk", "dismissed")])
+  result = stories.standing_on("05-20", story, "Alder Police", rules_where(:keep_clock))
+  item = result.requests[0].items[0]
+  expect item.status == :refused and item.rulings.size == 1 and item.remarks.is_empty()
+  expect described(item.lapsed_rights) == ["City Clerk: decision of Alder Police, by 2026-04-20"]
+  expect report.write(result).lines()[3]
+    == "  R/a: 7 days left. Appeal to Ombudsman by 2026-05-27 against the ruling of 2026-03-27 on the silence of Alder Police."
+
+  twice = item_on("05-20", story + [ruled("03-30", "City Clerk", "dismissed")])
+  expect remarks(twice) == [:no_appeal] and ItemStanding { ..twice, remarks: [] } == item
+}
+
+test "such a ruling sets a deadline only if it orders a day" {
+  with_order = item_on("04-08", after_late_refusal([ordered("03-27", "04-10")]))
+  expect with_order.status == :awaiting_answer and due(with_order) == "04-10"
+
+  without = item_on("04-08", after_late_refusal([ruled("03-27", "City Clerk", "allowed")]))
+  expect without.status == :refused and due(without) == "no clock"
+
+  for item in [with_order, without] {
+    expect item.rulings.size == 1 and item.remarks.is_empty()
+    expect described(item.rights) == ["City Clerk: decision of Alder Police, by 2026-04-20"]
+  }
+}
+
+test "a full release, or withdrawing the item, leaves nothing to rule on" {
+  dismissal = ruled("03-27", "City Clerk", "dismissed")
+  item = item_on("04-08", after_late_refusal([decided("03-24", "released"), dismissal]))
+  expect item.status == :released and item.rights.is_empty() and item.rulings.is_empty()
+  expect remarks(item) == [:no_appeal]
+
+  withdrawn = item_on("04-08", after_late_refusal([event("03-24", "withdrawn"), dismissal]))
+  expect withdrawn.rulings.is_empty() and remarks(withdrawn) == [:after_withdrawal]
+}
+
+test "another agency's full release ends that chance only if it has the item" {
+  release = event("03-24", "decided", `"outcome": "released", "agency": "Alder Parks"`)
+  story = after_late_refusal([release, ruled("03-27", "City Clerk", "dismissed")])
+  expect item_on("04-08", story).rulings.size == 1
+  expect item_on("04-08", story + [transferred("03-23", "Alder Parks")]).rulings.is_empty()
+}
+
+test "no ruling is awaited after a late refusal, and other letters about the appeal are ignored" {
+  letter = event("03-24", each("appeal_extended", "appeal_withdrawn"), `"body": "City Clerk"`)
+  item = item_on("04-08", after_late_refusal([letter]))
+  expect item.status == :refused and item.appeals.is_empty() and remarks(item) == [:no_appeal]
+  expect described(item.rights) == ["City Clerk: decision of Alder Police, by 2026-04-20"]
+
+  ruling = ruled("04-07", "City Clerk", "dismissed")
+  expect item_on("04-08", after_late_refusal([letter, ruling])).rulings.size == 1
+}
+
+test "a ruling means a pending appeal if one fits, and otherwise an ended one" {
+  story = after_late_refusal([appealed("03-23", "City Clerk")])
+  dismissal = ruled("03-27", "City Clerk", "dismissed")
+  expect subjects_ruled_on(item_on("03-27", story + [dismissal, dismissal]))
+    == [:decision, :silence]
+
+  named =
+    event("03-27", "ruled", `"body": "City Clerk", "outcome": "dismissed", "about": "silence"`)
+  item = item_on("03-27", story + [named])
+  expect subjects_ruled_on(item) == [:silence] and item.status == :on_appeal
+}
+
+test "a ruling has to say which of two ended appeals it means" {
+  story = after_late_refusal([
+    transferred("03-23", "Alder Parks"),
+    event("04-08", "appealed", `"body": "City Clerk", "agency": "Alder Parks"`),
+    decided("04-09", "refused"),
+  ])
+  unclear = item_on("04-10", story + [ruled("04-10", "City Clerk", "dismissed")])
+  expect unclear.rulings.is_empty() and remarks(unclear) == [:ambiguous]
+
+  named = event(
+    "04-10",
+    "ruled",
+    `"body": "City Clerk", "outcome": "dismissed", "agency": "Alder Police"`,
+  )
+  expect described(item_on("04-10", story + [named]).rights)
+    .has("Ombudsman: silence of Alder Police, by 2026-06-10")
 }
