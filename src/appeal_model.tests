@@ -96,6 +96,8 @@ data Model {
   owed_fee: Int? = none,
   causes: List<Cause> = [],
   appeals: List<Pending> = [],
+  ended: List<Pending> = [],  // the appeals over silence that a body may still rule on
+  rulings: List<Text> = [],
   next_id: Int = 0,
 }
 
@@ -204,18 +206,26 @@ fn Model.transfer(edit self, to: Str) -> Remark? {
 }
 
 fn Model.decide(edit self, agency: Str, outcome: Outcome) {
+  for appeal in copy @appeals {
+    if appeal.complaint.agency == agency and appeal.complaint.about == :silence {
+      @ended.push(appeal)
+    }
+  }
+
   if agency == @agency {
     @timer = none
     @outcome = outcome
     @owed_fee = none
     if outcome == :released {
       for other in agencies { @end_all(other, :silence) }
+      @ended.clear()
     }
   }
 
   @end_all(agency, :silence)
   if outcome == :released {
     @end_all(agency, :decision)
+    @ended.retain(appeal => appeal.complaint.agency != agency)
   } else {
     @give(Cause {
       complaint: Complaint { agency, about: :decision },
@@ -267,10 +277,15 @@ fn Model.extend(edit self, mention: Mention, until: Int?) {
 }
 
 fn Model.rule(edit self, mention: Mention, outcome: RulingOutcome, until: Int?) -> Remark? {
-  if not @appeals.any(appeal => mention.means(appeal.complaint)) { return :no_appeal }
-  appeal = @appeals[@find(mention) else return :ambiguous]
+  is_pending = @appeals.any(appeal => mention.means(appeal.complaint))
+  meant = (if is_pending { @appeals } else { @ended }).filter(each => mention.means(each.complaint))
+  appeal = meant.min_by(each => each.id) else return :no_appeal
   complaint = appeal.complaint
+  if meant.any(other => other.complaint != complaint) { return :ambiguous }
+
   @end_appeal(appeal.id)
+  @ended.retain(other => other.id != appeal.id)
+  @rulings.push(complaint.line(@today))
   if outcome != :allowed {
     @give(Cause {
       complaint: Complaint { ..complaint, level: complaint.level + 1 },
@@ -284,7 +299,7 @@ fn Model.rule(edit self, mention: Mention, outcome: RulingOutcome, until: Int?) 
   is_over_fee = complaint.about == :fee
   if outcome == :allowed and @owed_fee is some(fee) and appeal.fees.has(fee) { @owed_fee = none }
 
-  must_answer = until is not none or not (is_over_fee or outcome == :dismissed)
+  must_answer = until is not none or (is_pending and not is_over_fee and outcome != :dismissed)
   if not must_answer { return none }
   if not is_holder {
     if is_over_fee { return :moved_on }
@@ -335,6 +350,9 @@ fn expect_agreement(item: ItemStanding, model: Model) {
   expect item.appeals.map(
     appeal => line(appeal.body, appeal.agency, appeal.about, appeal.answer?.due)
   ) == model.appeals.map(appeal => appeal.complaint.line(appeal.timer?.due))
+
+  expect item.rulings.map(each => line(each.body, each.agency, each.about, each.date))
+    == model.rulings
 
   for is_open in [true, false] {
     rights = if is_open { item.rights } else { item.lapsed_rights }
@@ -466,7 +484,7 @@ fn Model.take_step(edit self, edit rng: Rng) -> (Event, Remark?) {
     if step == :file {
       @causes.map(cause => cause.complaint)
     } else {
-      @appeals.map(appeal => appeal.complaint)
+      (@appeals + @ended).map(appeal => appeal.complaint)
     },
   )
 

@@ -262,3 +262,21 @@ test "a win never leaves the item on a deadline that another agency missed" (
     expect item.answer?.state == :running and item.answer?.due == after(story.today, gap else 10)
   }
 }
+
+test "whatever the agencies send short of a full release, a lost appeal can be taken higher" (
+  steps: List<(Gap, Step)>,
+  is_partly_won: Bool,
+  gap: Gap?,
+) {
+  var story = Story.new()
+  story.take_step(11, :appeal)
+  for (days, step) in steps {
+    if step is :appeal | :appeal_to(_, _) | :drop_appeal(_) | :rule(_, _) | :withdraw { continue }
+    if step != :decide(:released) { story.take_step(days, step) }
+  }
+
+  story.take_step(0, :rule(if is_partly_won { :partly_allowed } else { :dismissed }, gap))
+  item = story.item()
+  expect item.rulings.size == 1
+  expect item.rights.any(right => right.body == "Ombudsman" and right.date == story.today)
+}
