@@ -14,8 +14,8 @@
   it has no clock left to set, so the item goes back to the agency that the appeal was against.
 - **Does a win over a fee cancel a demand that has replaced it?** It's taken to, if the first was
   still unpaid. The alternative is to keep the new amount owed until it's appealed too.
-- **Does a ruling count once its appeal is over,** having been taken higher for silence or overtaken
-  by a decision? Not here: it's ignored, with a remark, so it gives no deadline and no right.
+- **Does a ruling count once its appeal has been taken higher for silence?** Not here: it's ignored,
+  with a remark, so it gives no deadline and no right.
 - **Which of two appeals does a letter mean, if their body, agency and subject are the same?** The
   older, with no remark, since a history has no way to tell them apart. Appeals could be given ids.
 
@@ -28,6 +28,8 @@
 6. Records that have arrived stay on the list, whatever happens later.
 7. Nothing that an agency sends makes an ordered day later or stops its clock, short of deciding,
    passing the item to another jurisdiction, or passing it on after missing that day.
+8. A ruling that counts, and isn't a full win, always shows me my right to the next level, if there
+   is one.
 
 ## Other rules
 Clocks
@@ -52,6 +54,10 @@ Rights
   fees, even once they're paid.
 - An agency's decision ends the rights and appeals over its own silence. A full release also ends
   those over its earlier decisions and, if it has the item, those over any agency's silence.
+- An appeal over silence that a decision short of a full release has ended isn't shown, but a ruling
+  on it counts, once, if no pending appeal fits. It sets a deadline only if it orders a day, and the
+  right against the decision stays. A full release that would have ended the appeal ends this
+  chance, as does withdrawing the item. Other letters about an ended appeal are ignored.
 - A fee demand, a waiver or a decision from an agency that doesn't have the item counts for appeals
   against that agency, and for nothing else. Such a fee isn't listed as owed.
 - An appeal follows the rules of the agency that it's against, even after a transfer.

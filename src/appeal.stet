@@ -10,6 +10,10 @@ pub data Challenge { agency: Text, about: Subject, level: Size = 0 }
 
 pub fn Challenge.next_level(self) -> Challenge { Challenge { ..self, level: @level + 1 } }
 
+pub fn Challenge.is_over_silence(self, agency: Str) -> Bool {
+  @about == :silence and @agency == agency
+}
+
 pub fn Challenge.is_over_fee(self, agency: Str) -> Bool { @about == :fee and @agency == agency }
 
 // What opened a right of appeal. `silence` is the agency's, and `no_ruling` is an appeal body's.

@@ -20,6 +20,8 @@ pub type Track {
   pub readonly arrivals: List<Arrival> = [],
   // These outlast the clocks. Silence on a clock that's still here is added by `grievances`.
   kept: List<Grievance> = [],
+  // Appeals over silence that a decision has ended. No ruling is awaited, but one would count.
+  overtaken: List<Appeal> = [],
   // Fees are numbered as they come. A demand for an unpaid one only revises it.
   fee_number: Int = 0,
 }
@@ -136,10 +138,37 @@ pub fn Track.apply(edit self, book: Rulebook, event: Event) -> Remark? {
     any grievance in @kept { opens_right(old self, event, grievance) }
   }
 
+  // A ruling counts unless it names no appeal or several, and then it's listed.
+  claim if succeeds and event.act.value is :ruled(ruled) {
+    has_true_remark(old self, event, ruled, result)
+  }
+
+  claim if succeeds
+      and event.act.value is :ruled(ruled)
+      and (old @stage) is not :withdrawn
+      and result is not some(:no_appeal | :ambiguous) {
+    @rulings.size == (old @rulings).size + 1
+      and @rulings.last() is some(ruling)
+      and ruling.date == event.date
+      and ruling.outcome == ruled.outcome
+  }
+
+  // An appeal that a decision short of a full release ends can still be ruled on, until there's a
+  // ruling, a full release or a withdrawal of the item.
+  claim if succeeds and event.act.value is :decided(decision) and decision.outcome != :released {
+    every appeal in old @appeals { @appeals.has(appeal) or @overtaken.has(appeal) }
+  }
+
+  claim if succeeds {
+    every appeal in old @overtaken {
+      @overtaken.has(appeal) or ends_chance(old self, event, appeal)
+    }
+  }
+
   // A ruling on one agency's fee does nothing to what another agency is owed, or to its clock.
-  claim if event.act.value is :ruled(Ruled { body, about, .. })
-      and (every appeal in old @appeals {
-        if appeal.is_named(event, body, about) {
+  claim if event.act.value is :ruled(ruled)
+      and (every appeal: Appeal {
+        if (old self).could_mean(event, ruled, appeal) {
           appeal.challenge.about == :fee and appeal.challenge.agency != old @agency
         }
       }) {
@@ -159,12 +188,7 @@ pub fn Track.apply(edit self, book: Rulebook, event: Event) -> Remark? {
   }
 
   // It stays the due date, and its clock keeps running, whatever the agency does to put it off.
-  claim if succeeds
-      and (old @stage) is :open(deadline)
-      and deadline.is_ordered()
-      and not may_end_order(old self, book, event, deadline.due) {
-    @is_ordered_by(deadline.due)
-  }
+  claim if succeeds and not may_end_order(old self, book, event) { keeps_order(old self, self) }
 
   // A win or an order sets the clock of an agency that took over a missed deadline, and keeps the
   // item with it. It does nothing to any other agency that's working on the item.
@@ -236,6 +260,8 @@ fn Track.hear_other_agency(edit self, agency: Str, day: Date, act: Act) -> Remar
 }
 
 fn Track.extend(edit self, book: Rulebook, day: Date, until: Date?) -> Remark? {
+  claim if succeeds { keeps_order(old self, self) }
+
   if edit @stage is :open(deadline) {
     return deadline.extend(book.of(@agency).calendar, day, until)
   }
@@ -278,6 +304,8 @@ fn Track.end_fee_challenges(edit self, agency: Str) -> Bool {
 
 // Records a demand in place of any earlier one of its kind, and stops the clock if it may.
 fn Track.demand(edit self, book: Rulebook, day: Date, kind: DemandKind, detail: Str) -> Remark? {
+  claim if succeeds { keeps_order(old self, self) }
+
   rules = book.of(@agency)
   rule = if kind == :fee { rules.fee } else { rules.clarification }
   var effect: Effect = :runs_on, remark: Remark? = none
@@ -294,6 +322,8 @@ fn Track.demand(edit self, book: Rulebook, day: Date, kind: DemandKind, detail: 
 
 // Ends a demand. The clock runs again only if no other demand is stopping it.
 fn Track.settle(edit self, book: Rulebook, day: Date, kind: DemandKind) -> Remark? {
+  claim if succeeds { keeps_order(old self, self) }
+
   index = @demands.find_where(demand => demand.kind == kind) else return :not_demanded
   settled = @demands.remove(index)
   if edit @stage is :open(deadline) {
@@ -310,6 +340,9 @@ fn Track.settle(edit self, book: Rulebook, day: Date, kind: DemandKind) -> Remar
 }
 
 fn Track.transfer(edit self, book: Rulebook, day: Date, to: Str) -> Remark? {
+  // Another agency of the jurisdiction takes over an ordered day that's still ahead.
+  claim if succeeds and is_timely_handover(old self, book, day, to) { keeps_order(old self, self) }
+
   if to == @agency { return :already_there }
 
   @keep_silence(day)
@@ -339,6 +372,12 @@ fn Track.weigh_decision(edit self, agency: Str, day: Date, outcome: Outcome) {
   // Only the item's full release makes up for another agency's silence, and nothing does for its
   // decision.
   is_item_released = outcome == :released and agency == @agency
+  if outcome == :released {
+    @overtaken.retain(appeal => appeal.challenge.agency != agency and not is_item_released)
+  } else {
+    @overtaken.append(@appeals.filter(appeal => appeal.challenge.is_over_silence(agency)))
+  }
+
   @end_challenges(challenge => match challenge.about {
     :silence => challenge.agency == agency or is_item_released
     :decision => challenge.agency == agency and outcome == :released
@@ -362,6 +401,7 @@ fn Track.withdraw(edit self) {
   @demands.clear()
   @kept.clear()
   @appeals.clear()
+  @overtaken.clear()
 }
 
 fn records_in(act: Act) -> Text? {

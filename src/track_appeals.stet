@@ -33,6 +33,8 @@ fn Which.fits(self, challenge: Challenge, body: Str) -> Bool {
 
 // If several rights fit, none is used, since a wrong guess would hide one that's about to lapse.
 fn Track.file(edit self, book: Rulebook, day: Date, which: Which) -> Remark? {
+  claim if succeeds { keeps_order(old self, self) }
+
   // The body has the time that's set for it by the jurisdiction of the agency that it's against.
   claim if succeeds and result is not some(:no_right | :ambiguous) {
     @appeals.last() is some(appeal) and appeal.has_usual_deadline(book)
@@ -103,12 +105,24 @@ spec fn Appeal.has_usual_deadline(self, book: Rulebook) -> Bool {
 
 type Found = at(Size) | unclear(Remark)
 
-// Finds the pending appeal that an event means. Of two that are alike, it's the older.
-fn Track.find_appeal(self, which: Which) -> Found {
-  index = @appeals.find_where(appeal => which.fits(appeal.challenge, appeal.body))
+// Finds the appeal that an event means. Of two that are alike, it's the older.
+fn find_appeal(appeals: [Appeal], which: Which) -> Found {
+  claim match result {
+    :at(index) => index < appeals.size and which.fits(appeals[index].challenge, appeals[index].body)
+    :unclear(:no_appeal) => every appeal in appeals {
+      not which.fits(appeal.challenge, appeal.body)
+    }
+    :unclear(remark) => remark == :ambiguous and any one in appeals {
+      which.fits(one.challenge, one.body) and any other in appeals {
+        which.fits(other.challenge, other.body) and one.challenge != other.challenge
+      }
+    }
+  }
+
+  index = appeals.find_where(appeal => which.fits(appeal.challenge, appeal.body))
     else return :unclear(:no_appeal)
-  challenge = @appeals[index].challenge
-  if @appeals.any(
+  challenge = appeals[index].challenge
+  if appeals.any(
     other => which.fits(other.challenge, other.body) and other.challenge != challenge
   ) {
     return :unclear(:ambiguous)
@@ -135,7 +149,7 @@ fn Track.extend_appeal(
     }
   }
 
-  index = match @find_appeal(which) {
+  index = match find_appeal(@appeals, which) {
     :at(index) => index
     :unclear(remark) => return remark
   }
@@ -147,7 +161,7 @@ fn Track.extend_appeal(
 }
 
 fn Track.drop_appeal(edit self, which: Which) -> Remark? {
-  index = match @find_appeal(which) {
+  index = match find_appeal(@appeals, which) {
     :at(index) => index
     :unclear(remark) => return remark
   }
@@ -157,12 +171,14 @@ fn Track.drop_appeal(edit self, which: Which) -> Remark? {
 }
 
 fn Track.rule(edit self, book: Rulebook, day: Date, which: Which, ruled: Ruled) -> Remark? {
-  index = match @find_appeal(which) {
+  is_pending = @appeals.any(appeal => which.fits(appeal.challenge, appeal.body))
+  edit appeals = if is_pending { @appeals } else { @overtaken }
+  index = match find_appeal(appeals, which) {
     :at(index) => index
     :unclear(remark) => return remark
   }
 
-  Appeal { challenge, fee_number, .. } = @appeals.remove(index)
+  Appeal { challenge, fee_number, .. } = appeals.remove(index)
   @rulings.push(Ruling {
     date: day,
     body: ruled.body,
@@ -191,7 +207,9 @@ fn Track.rule(edit self, book: Rulebook, day: Date, which: Which, ruled: Ruled) 
     if ruled.outcome == :allowed and fee_number == @fee_number { _ = @settle(book, day, :fee) }
   }
 
-  needs_answer = is_order or (challenge.about != :fee and ruled.outcome != :dismissed)
+  // If a decision overtook the appeal, the agency has answered, so only an order asks for more.
+  needs_answer =
+    is_order or (is_pending and challenge.about != :fee and ruled.outcome != :dismissed)
   if needs_answer { @send_back(book, day, challenge.agency, ruled.until) } else { none }
 }
 
@@ -201,8 +219,20 @@ fn Track.send_back(edit self, book: Rulebook, day: Date, agency: Str, until: Dat
   claim if succeeds { keeps_grievances(old self, self, day) }
   claim every grievance in @kept { (old self).has_grievance(grievance, day) }
   claim every grievance in old @kept { @kept.has(grievance) }
-  claim @appeals == old @appeals
+  claim @appeals == old @appeals and @overtaken == old @overtaken
+  claim if succeeds and result is some(remark) { remark == :moved_on }
   claim if succeeds and result is none and until is some(ordered) { @is_ordered_by(ordered) }
+  claim if succeeds and result is none { @has_new_deadline(book, day, until) }
+
+  // An agency that's working on the item keeps it, and keeps any clock of its own.
+  claim if (old @stage) is :open(deadline) {
+    @agency == old @agency
+      and if deadline.is_taken_over_late {
+        if succeeds and book.are_peers(agency, @agency) { result is none }
+      } else {
+        agency == @agency or identical(self, old self)
+      }
+  }
 
   if agency != @agency {
     if @stage is :open(deadline) {

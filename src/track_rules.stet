@@ -97,12 +97,47 @@ spec fn opens_right(before: Track, event: Event, grievance: Grievance) -> Bool {
       and challenge == Challenge { agency: event.agency else before.agency, about: :decision }
     :ruled(ruled) => ruled.outcome != :allowed
       and grievance.ground == :ruling
-      and any appeal in before.appeals {
-        appeal.is_named(event, ruled.body, ruled.about)
+      and any appeal: Appeal {
+        before.could_mean(event, ruled, appeal)
           and challenge.agency == appeal.challenge.agency
           and challenge.about == appeal.challenge.about
           and challenge.level == appeal.challenge.level + 1
       }
+    else => false
+  }
+}
+
+spec fn Track.awaits(self, event: Event, ruled: Ruled) -> Bool {
+  any appeal in @appeals { appeal.is_named(event, ruled.body, ruled.about) }
+}
+
+// Whether a ruling could mean an appeal. It means an ended one only if no pending one fits.
+spec fn Track.could_mean(self, event: Event, ruled: Ruled, appeal: Appeal) -> Bool {
+  appeal.is_named(event, ruled.body, ruled.about)
+    and (@appeals.has(appeal) or (@overtaken.has(appeal) and not @awaits(event, ruled)))
+}
+
+// A ruling that's said to fit no appeal, or several, really does.
+spec fn has_true_remark(before: Track, event: Event, ruled: Ruled, remark: Remark?) -> Bool {
+  match remark {
+    some(:no_appeal) => every appeal: Appeal { not before.could_mean(event, ruled, appeal) }
+    some(:ambiguous) => any one: Appeal {
+      before.could_mean(event, ruled, one) and any other: Appeal {
+        before.could_mean(event, ruled, other) and one.challenge != other.challenge
+      }
+    }
+    else => true
+  }
+}
+
+// Whether an event may end the chance of a ruling on an appeal that a decision has ended.
+spec fn ends_chance(before: Track, event: Event, appeal: Appeal) -> Bool {
+  is_from_holder = event.agency is none or event.agency == before.agency
+  match event.act.value {
+    :ruled(ruled) => before.could_mean(event, ruled, appeal)
+    :decided(Decision { outcome: :released, .. }) =>
+      is_from_holder or event.agency == appeal.challenge.agency
+    :withdrawn => is_from_holder
     else => false
   }
 }
@@ -114,22 +149,32 @@ spec fn Track.is_ordered_by(self, day: Date) -> Bool {
     and deadline.stopped_since is none
 }
 
-// Whether an event may take the item off the day that an appeal body has ordered.
-spec fn may_end_order(before: Track, book: Rulebook, event: Event, ordered: Date) -> Bool {
+// If an appeal body had ordered a day, that's still the due date, and its clock is running.
+spec fn keeps_order(before: Track, after: Track) -> Bool {
+  if before.stage is :open(deadline) and deadline.is_ordered() { after.is_ordered_by(deadline.due) }
+}
+
+// Whether an event may take the item off a day that an appeal body has ordered.
+spec fn may_end_order(before: Track, book: Rulebook, event: Event) -> Bool {
   match event.act.value {
     :decided(_) | :ruled(_) | :withdrawn => true
-    :transferred(transfer) => event.date > ordered or not book.are_peers(before.agency, transfer.to)
+    :transferred(transfer) => not is_timely_handover(before, book, event.date, transfer.to)
     else => false
   }
+}
+
+// Whether a transfer is within the jurisdiction, and no later than the due date.
+spec fn is_timely_handover(before: Track, book: Rulebook, day: Date, to: Str) -> Bool {
+  before.stage is :open(deadline) and day <= deadline.due and book.are_peers(before.agency, to)
 }
 
 // Whether a ruling calls for an answer from an agency that took over a missed deadline.
 spec fn binds_successor(before: Track, book: Rulebook, event: Event, ruled: Ruled) -> Bool {
   before.stage is :open(deadline)
     and deadline.is_taken_over_late
-    and (ruled.until is not none or ruled.outcome != :dismissed)
-    and every appeal in before.appeals {
-      if appeal.is_named(event, ruled.body, ruled.about) {
+    and (ruled.until is not none or (ruled.outcome != :dismissed and before.awaits(event, ruled)))
+    and every appeal: Appeal {
+      if before.could_mean(event, ruled, appeal) {
         appeal.challenge.about != :fee and book.are_peers(appeal.challenge.agency, before.agency)
       }
     }
@@ -137,13 +182,9 @@ spec fn binds_successor(before: Track, book: Rulebook, event: Event, ruled: Rule
 
 // Whether the agency that has the item is on a clock of its own, and a ruling is about another.
 spec fn is_bystander(before: Track, event: Event, ruled: Ruled) -> Bool {
-  before.stage is :open(deadline)
-    and not deadline.is_taken_over_late
-    and every appeal in before.appeals {
-      if appeal.is_named(event, ruled.body, ruled.about) {
-        appeal.challenge.agency != before.agency
-      }
-    }
+  before.stage is :open(deadline) and not deadline.is_taken_over_late and every appeal: Appeal {
+    if before.could_mean(event, ruled, appeal) { appeal.challenge.agency != before.agency }
+  }
 }
 
 // The agency has a running clock of its own, to the ordered day or else for its usual time.
