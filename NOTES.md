@@ -1,23 +1,14 @@
 # Notes
 
 ## Open questions
-- **From which day is an appeal against silence counted?** The spec doesn't say. It's counted from
-  the deadline that was missed, and not from the day after, since a last day that's shown too early
-  does less harm than one that's shown too late.
-- **Does the rule on late extensions cover other late letters?** It's taken to. A question, a fee
-  demand or a transfer that comes after the deadline leaves the right of appeal as it was.
-- **Can a full release be appealed?** It's taken to leave nothing to appeal. Record one that looks
-  incomplete as `partly_released`.
-- **Can one batch of records be appealed before the decision?** Not here. If a jurisdiction starts
-  the time to appeal at each batch, make the batch an item of its own.
 - **Does a win bind an agency that took over a missed deadline, and has since decided?** Not here:
   it has no clock left to set, so the item goes back to the agency that the appeal was against.
-- **Does a win over a fee cancel a demand that has replaced it?** It's taken to, if the first was
-  still unpaid. The alternative is to keep the new amount owed until it's appealed too.
-- **Does a ruling count once its appeal has been taken higher for silence?** Not here: it's ignored,
-  with a remark, so it gives no deadline and no right.
-- **Which of two appeals does a letter mean, if their body, agency and subject are the same?** The
-  older, with no remark, since a history has no way to tell them apart. Appeals could be given ids.
+- **Does a decision end the right to take a ruling on that agency's silence higher?** It does if it
+  comes after the ruling, as it ends every right over that silence. Rule 8 is taken to be about the
+  ruling itself. The alternative is to keep that right until a full release.
+- **If a ruling on an ended appeal is taken higher and won, does the agency get a new deadline?** It
+  does, even with no order, as after any pending appeal. The alternative is to need an order there
+  too, since the agency has already answered.
 
 ## What must always hold
 1. Every item that I asked for is in the report once, with one status.
@@ -40,6 +31,8 @@ Clocks
 - A stopped clock can't be missed. It waits for both a question and a fee, and then runs with the
   time that it had left, or from the start. The time left is counted in working days only if the
   time to answer is.
+- Like an extension, a question, a fee demand or a transfer that comes after the deadline leaves the
+  right of appeal as it was.
 - A second question or fee demand replaces the first. A decision or a transfer ends both.
 - Missing your own day to reply or pay changes nothing. Record `closed` if the agency closes it.
 - A transfer after a decision starts a new clock. One that hands on a missed deadline gives no
@@ -49,7 +42,10 @@ Clocks
   same terms. Such a letter gets a remark if it would otherwise have stopped or restarted the clock.
 
 Rights
+- The time to appeal silence counts from the deadline that was missed, and not from the day after.
 - Each fee demand, and each decision but a full release, can be appealed from its own date.
+- Neither a full release nor a batch can be appealed. Record a release that looks incomplete as
+  `partly_released`, and make a batch that has its own time to appeal an item of its own.
 - Paying a fee keeps the right to appeal it. A waiver ends the rights and appeals over that agency's
   fees, even once they're paid.
 - An agency's decision ends the rights and appeals over its own silence. A full release also ends
@@ -64,7 +60,9 @@ Rights
 - An appeal uses up every right against the same agency, over the same subject and at the same
   level, such as those against two of its refusals, and no other.
 - An appeal that's filed late is followed, with a remark. One with no right behind it is ignored.
-- An appeal that's taken higher because of silence is no longer pending at the lower level.
+- An appeal that's taken higher because of silence is no longer pending at the lower level, and the
+  lower body's ruling on it is ignored, with a remark.
+- Of two appeals with the same body, agency and subject, a letter means the older.
 - Withdrawing an appeal doesn't bring back the right that it used.
 - A ruling that isn't a full win can be taken to the next level, if there is one.
 - A full or partial win over silence or a decision gives the agency its usual time again. Any ruling
@@ -75,8 +73,9 @@ Rights
   appeal had been against it. It keeps the item, and missing the new day is its own silence.
 - If any other agency is still working on the item, that one's clock stands. If it has decided, the
   item comes back and its demands end, as in a transfer. A ruling on a fee never brings it back.
-- A full win over a fee cancels it, and after a partial win it's still owed. A fee that was demanded
-  after the appeal was first filed stays owed, unless it only replaced the one under appeal.
+- A full win over a fee cancels it, and any demand that only replaced it while it was unpaid. Any
+  other fee that was demanded after the appeal was first filed stays owed. After a partial win, the
+  fee is still owed.
 
 Status
 - A pending appeal decides the status. Otherwise a missed deadline comes first, then a fee, and then

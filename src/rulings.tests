@@ -258,3 +258,22 @@ test "a ruling has to say which of two ended appeals it means" {
   expect described(item_on("04-10", story + [named]).rights)
     .has("Ombudsman: silence of Alder Police, by 2026-06-10")
 }
+
+test "a lower body's ruling is ignored once that appeal has been taken higher" {
+  story: List<Text> = [appealed("03-18", "City Clerk"), appealed("04-02", "Ombudsman")]
+  late = ruled("04-08", "City Clerk", "dismissed")
+  item = item_on("04-08", each(story, story + [decided("04-06", "refused")]) + [late])
+  expect item.rulings.is_empty() and remarks(item) == [:no_appeal]
+}
+
+test "of two alike appeals, a letter means the older" {
+  item = item_on("03-10", [
+    decided("03-04", "refused"),
+    appealed("03-05", "City Clerk"),
+    decided("03-06", "partly_released"),
+    appealed("03-09", "City Clerk"),
+    ruled("03-10", "City Clerk", "dismissed"),
+  ])
+  expect item.appeals.map(appeal => appeal.filed) == [date("2026-03-09")]
+    and item.remarks.is_empty()
+}
