@@ -1,14 +1,9 @@
 # Notes
 
 ## Open questions
-- **Does a win bind an agency that took over a missed deadline, and has since decided?** Not here:
-  it has no clock left to set, so the item goes back to the agency that the appeal was against.
-- **Does a decision end the right to take a ruling on that agency's silence higher?** It does if it
-  comes after the ruling, as it ends every right over that silence. Rule 8 is taken to be about the
-  ruling itself. The alternative is to keep that right until a full release.
-- **If a ruling on an ended appeal is taken higher and won, does the agency get a new deadline?** It
-  does, even with no order, as after any pending appeal. The alternative is to need an order there
-  too, since the agency has already answered.
+- **Is missing an ordered day a refusal as `answer` says, or as `produce` does?** It matters only
+  where their `silence_is_refusal` differ. Here it's as `produce` says if the ruling left a grant
+  open, and as `answer` says if the grant came after the order, since that clock stays as it was.
 
 ## What must always hold
 1. Every item that I asked for is in the report once, with one status.
@@ -21,6 +16,8 @@
    passing the item to another jurisdiction, or passing it on after missing that day.
 8. A ruling that counts, and isn't a full win, always shows me my right to the next level, if there
    is one.
+9. A grant never shows an item as released. While it's open, the item has a clock.
+10. No grant or promise takes away a right of appeal, or moves an ordered day.
 
 ## Other rules
 Clocks
@@ -50,10 +47,13 @@ Rights
   fees, even once they're paid.
 - An agency's decision ends the rights and appeals over its own silence. A full release also ends
   those over its earlier decisions and, if it has the item, those over any agency's silence.
+- That includes the right to take an earlier ruling on its silence higher. Rule 8 is about the
+  ruling itself.
 - An appeal over silence that a decision short of a full release has ended isn't shown, but a ruling
   on it counts, once, if no pending appeal fits. It sets a deadline only if it orders a day, and the
   right against the decision stays. A full release that would have ended the appeal ends this
   chance, as does withdrawing the item. Other letters about an ended appeal are ignored.
+- If such a ruling is taken higher and won, the agency gets its usual time, even with no order.
 - A fee demand, a waiver or a decision from an agency that doesn't have the item counts for appeals
   against that agency, and for nothing else. Such a fee isn't listed as owed.
 - An appeal follows the rules of the agency that it's against, even after a transfer.
@@ -72,19 +72,46 @@ Rights
   ruling over the silence or a decision of another in its jurisdiction sets its clock, as if the
   appeal had been against it. It keeps the item, and missing the new day is its own silence.
 - If any other agency is still working on the item, that one's clock stands. If it has decided, the
-  item comes back and its demands end, as in a transfer. A ruling on a fee never brings it back.
+  item comes back and its demands end, as in a transfer, even if it had taken over a missed
+  deadline. A ruling on a fee never brings it back.
 - A full win over a fee cancels it, and any demand that only replaced it while it was unpaid. Any
   other fee that was demanded after the appeal was first filed stays owed. After a partial win, the
   fee is still owed.
+
+Grants
+- A grant starts the clock to produce, in place of the clock to answer. The old clock stays if
+  there's no `produce`, if its day was ordered, or if a grant was already open. After a decision, a
+  grant reopens the item, with the time to produce, or else the time to answer.
+- A grant replaces any open one, along with its promised day. A promised day moves no deadline.
+- A grant ends an open question, and a clock that stays keeps the time that it had left. An unpaid
+  fee stays owed, and stops the new clock if it had stopped the old.
+- Later extensions, questions, fees and batches work on that clock as on any, and missing it is the
+  agency's silence.
+- A grant ends no right or appeal, even over silence. A partial one can be appealed as a decision,
+  from its own date.
+- `produced` closes a full grant as `released` would, and a partial one as `partly_released` would,
+  but with no new right. So it counts as deciding, in rule 7 and in the rules above.
+- With no open grant, `promised` and `produced` are ignored. From an agency that doesn't have the
+  item, so is `granted`, except that a partial grant counts for appeals against that agency.
+- A decision or the item's withdrawal ends the grant. A transfer that keeps the clock keeps the
+  grant, and any other ends it.
+- A ruling over a decision ends a partial grant if it sets a deadline. Other rulings leave the grant
+  open, and the agency's usual time is then its time to produce, if it has one.
 
 Status
 - A pending appeal decides the status. Otherwise a missed deadline comes first, then a fee, and then
   a question. A fee that follows a decision leaves the status as decided. Every clock, demand and
   right is listed whatever the status is.
+- An item with an open grant is granted, or partly granted, where it would be awaiting an answer.
+- "Records to chase" has each open grant whose due or promised day has passed, unless its clock is
+  stopped, in the items' order.
+- "Replies and fees that you owe" has each question or fee whose day is within the warning days or
+  has passed, earliest first and then in the items' order. One with no day to reply by isn't in it.
 - The report's list of silences has each clock that's now refused by silence, and each earlier
   silence that can still be appealed.
 - A withdrawn item stays withdrawn, and has no rights, appeals or demands.
 - An event that's said to be ignored changes nothing, though records that came with it are listed.
 - An event after the report's day isn't counted, and gets a remark.
 - An unknown field, item or agency, a repeated id, an event before its request, an order for an
-  answer before its ruling, or a deadline after the year 9999 makes the whole file be refused.
+  answer before its ruling, a day promised before its letter, or a deadline after the year 9999
+  makes the whole file be refused.
