@@ -68,6 +68,7 @@ pub type Question = history.Question
 pub type Fee = history.Fee
 pub type Transfer = history.Transfer
 pub type Delivery = history.Delivery
+pub type Granted = history.Granted
 pub type Decision = history.Decision
 pub type Outcome = history.Outcome
 pub type AppealName = history.AppealName
@@ -91,6 +92,7 @@ pub type Subject = appeal.Subject
 pub type Ground = appeal.Ground
 pub type ClockState = deadline.ClockState
 pub type Remark = remark.Remark
+pub type Grant = track.Grant
 pub type Demand = track.Demand
 pub type DemandKind = track.DemandKind
 pub type Arrival = track.Arrival

@@ -5,6 +5,7 @@
       "agencies": ["Alder Police", "Alder Parks"],
       "calendar": {"holidays": ["2026-04-03", "2026-05-25"], "rolls_forward": true},
       "answer": {"within": "10 working days", "extend_by": "5 working days"},
+      "produce": {"within": "20 days", "extend_by": "10 days"},
       "clarification": {"clock": "restarts"},
       "fee": {"clock": "pauses", "reply_within": "30 days"},
       "appeals": [

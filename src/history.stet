@@ -38,6 +38,7 @@ pub type Act =
   | fee_waived
   | transferred(Transfer)
   | delivered(Delivery)  // Some records came, ahead of a decision.
+  | granted(Granted)     // The records are still to come.
   | decided(Decision)
   | appealed(AppealName)
   | appeal_extended(AppealExtension)
@@ -52,6 +53,7 @@ pub data Question { question: Text = "" }
 pub data Fee { amount: Name }  // as the letter gives it, such as "$45.00"
 pub data Transfer { to: Name }
 pub data Delivery { records: Name }
+pub data Granted { in_part: Bool = false, until: Date? }  // `until` is the day promised.
 pub data Decision { outcome: Outcome, records: Name? }
 pub type Outcome = released | partly_released | refused | not_held | closed
 
@@ -77,6 +79,7 @@ pub fn Act.kind(self) -> Str {
     :fee_waived => "fee_waived"
     :transferred(_) => "transferred"
     :delivered(_) => "delivered"
+    :granted(_) => "granted"
     :decided(_) => "decided"
     :appealed(_) => "appealed"
     :appeal_extended(_) => "appeal_extended"
@@ -106,6 +109,7 @@ pub type MistakeKind =
   | unknown_agency(Text)
   | before_request(Date)
   | order_before_ruling(Date)
+  | promise_before_letter(Date)
   | past_calendar
 
 pub Mistake is Shown {
@@ -117,6 +121,7 @@ pub Mistake is Shown {
       :unknown_agency(name) => "no jurisdiction lists the agency \"{name}\""
       :before_request(date) => "an event is dated {date}, before the request was sent"
       :order_before_ruling(date) => "the ruling of {date} orders an answer by an earlier day"
+      :promise_before_letter(date) => "the letter of {date} promises records by an earlier day"
       :past_calendar => "a deadline falls after the year 9999"
     }
 
@@ -155,6 +160,10 @@ fn Request.mistake(self, book: Rulebook) -> MistakeKind? {
 
     if event.act.value is :ruled(Ruled { until: some(until), .. }) and until < event.date {
       return :order_before_ruling(event.date)
+    }
+
+    if event.act.value is :granted(Granted { until: some(until), .. }) and until < event.date {
+      return :promise_before_letter(event.date)
     }
 
     for id in event.items {

@@ -59,3 +59,9 @@ test "a ruling can't order an answer in the past" {
   ruling = `"ruled", "body": "Clerk", "outcome": "allowed", "until": "2026-03-04"`
   expect mistake_after(`"withdrawn"`, ruling) == :order_before_ruling(date("2026-03-05"))
 }
+
+test "a letter can't promise records in the past" {
+  letter = `"granted", "until": "2026-03-04"`
+  expect mistake_after(`"withdrawn"`, letter) == :promise_before_letter(date("2026-03-05"))
+  expect mistake_after(`"withdrawn"`, letter.replace("03-04", "03-05")) is none
+}

@@ -4,7 +4,7 @@ import ./calendar { Calendar, Period }
 
 pub type Name = Text where not it.is_blank(), "can't be blank"
 
-// How long an agency or an appeal body has to decide.
+// How long an agency or an appeal body has to decide, or an agency to send what it has granted.
 pub data Terms {
   within: Period,
   extend_by: Period?,  // the most that extensions can add in all, if any are allowed
@@ -52,6 +52,7 @@ pub data Jurisdiction {
   agencies: List<Name>,
   calendar: Calendar = Calendar {},
   answer: Terms,
+  produce: Terms? = none,  // how long an agency has to send records that it has granted
   clarification: DemandRule = DemandRule { reply_within: none },
   fee: DemandRule = DemandRule { reply_within: none },
   transfer_restarts_clock: Bool = false,  // between two of its own agencies

@@ -11,7 +11,8 @@ import ./order
 import ./remark { Remark }
 import ./rulebook { Rulebook }
 import ./track {
-  Arrival, Demand, Ruling, Track, is_dated_by, is_stalling, lists_batches, replay_dates_grievances,
+  Arrival, Demand, Grant, Ruling, Track, is_dated_by, is_stalling, lists_batches,
+  replay_dates_grievances,
 }
 
 pub const default_warning_days = 14
@@ -32,6 +33,7 @@ pub data ItemStanding {
   status: Status,
   agency: Text,           // the agency that has the item now
   answer: Wait?,          // the clock on that agency, until it has decided
+  grant: Grant?,          // if there is one, that clock is on the records
   demands: List<Demand>,  // what that agency is waiting for
   arrivals: List<Arrival>,
   appeals: List<PendingAppeal>,
@@ -49,6 +51,8 @@ pub data EventRemark { date: Date, event: Text, remark: Remark }
 pub table Status            | label: Str {
   not_yet_sent              | "not yet sent"
   awaiting_answer           | "awaiting an answer"
+  granted                   | "granted"
+  partly_granted            | "partly granted"
   clarification_due         | "awaiting your clarification"
   fee_due                   | "awaiting your fee"
   overdue                   | "overdue"
@@ -281,6 +285,7 @@ fn describe(book: Rulebook, track: Track, sent: Date, item: Item, on: Date) -> I
     status: if on < sent { :not_yet_sent } else { status_of(track, on) },
     agency: track.agency,
     answer: if track.stage is :open(deadline) { wait_for(deadline, on) } else { none },
+    grant: track.grant,
     demands: track.demands,
     arrivals: track.arrivals,
     appeals: track.appeals.map(appeal => PendingAppeal {
@@ -396,6 +401,11 @@ fn status_of(track: Track, on: Date) -> Status {
     :open(deadline) => match deadline.state(on) {
       :running | :stopped if track.demands.any(demand => demand.kind == :fee) => :fee_due
       :running | :stopped if not track.demands.is_empty() => :clarification_due
+      :running | :stopped if track.grant is some(grant) => if grant.in_part {
+        :partly_granted
+      } else {
+        :granted
+      }
       :running | :stopped => :awaiting_answer
       :overdue => :overdue
       :refused_by_silence => :refused_by_silence

@@ -5,7 +5,7 @@ import time { Date }
 import ./appeal { Challenge, Grievance, Ground, Subject }
 import ./deadline { Deadline }
 import ./history {
-  Act, AppealExtension, AppealName, Decision, Event, Outcome, Ruled, RulingOutcome,
+  Act, AppealExtension, AppealName, Decision, Event, Granted, Outcome, Ruled, RulingOutcome,
 }
 import ./order
 import ./remark { Remark }
@@ -14,6 +14,7 @@ import ./rulebook { Effect, Rulebook }
 pub type Track {
   pub readonly agency: Text,  // the agency that has the item
   pub readonly stage: Stage,
+  pub readonly grant: Grant? = none,
   pub readonly demands: List<Demand> = [],  // at most one of each kind
   pub readonly appeals: List<Appeal> = [],
   pub readonly rulings: List<Ruling> = [],
@@ -25,9 +26,14 @@ pub type Track {
   // Fees are numbered as they come. A demand for an unpaid one only revises it.
   fee_number: Int = 0,
 }
+  // While a grant is open, the item has a clock, so it isn't decided.
+  claim @grant is none or @stage is :open(_)
 
 // How far the agency has got with the item.
 pub type Stage = open(Deadline) | decided(Outcome) | withdrawn
+
+// Records that have been granted, and haven't all come.
+pub data Grant { date: Date, in_part: Bool, promised: Date? }
 
 // Something that the agency is waiting for the requester to do.
 pub data Demand {
@@ -229,6 +235,7 @@ pub fn Track.apply(edit self, book: Rulebook, event: Event) -> Remark? {
     :fee_waived => return @waive(book, day)
     :transferred(transfer) => return @transfer(book, day, transfer.to)
     :delivered(_) => {}
+    :granted(granted) => @open_grant(book, day, granted)
     :decided(decision) => @decide(day, decision.outcome)
     :appealed(name) => return @file(book, day, which_of(event, name.body, name.about))
     :appeal_extended(extension) => {
@@ -252,6 +259,7 @@ fn Track.hear_other_agency(edit self, agency: Str, day: Date, act: Act) -> Remar
   match act {
     :fee_demanded(_) => @open_fee_challenge(agency, day, none)
     :fee_waived => if not @end_fee_challenges(agency) { return :other_agency }
+    :granted(Granted { in_part: true, .. }) => @open_decision_challenge(agency, day)
     :decided(decision) => @weigh_decision(agency, day, decision.outcome)
     else => return :other_agency
   }
@@ -354,6 +362,7 @@ fn Track.transfer(edit self, book: Rulebook, day: Date, to: Str) -> Remark? {
     deadline.hand_on(rules.calendar, day)
   } else {
     @stage = :open(Deadline.new(rules.calendar, rules.answer, day))
+    @grant = none
   }
 
   @agency = to
@@ -361,7 +370,28 @@ fn Track.transfer(edit self, book: Rulebook, day: Date, to: Str) -> Remark? {
   if keeps_clock and rules.transfer_restarts_clock { :day_was_ordered } else { none }
 }
 
+// A grant isn't a decision: the agency stays on a clock, and no right or appeal ends.
+fn Track.open_grant(edit self, book: Rulebook, day: Date, granted: Granted) {
+  rules = book.of(@agency)
+  @demands.retain(demand => demand.kind != :clarification)
+  is_stopped_by_fee = @demands.any(demand => demand.effect != :runs_on)
+  keeps_clock =
+    @stage is :open(clock) and (rules.produce is none or clock.is_ordered() or @grant is not none)
+  if not keeps_clock {
+    @keep_silence(day)
+    @stage = :open(Deadline.new(rules.calendar, rules.produce else rules.answer, day))
+  }
+
+  if edit @stage is :open(deadline) {
+    if is_stopped_by_fee { _ = deadline.stop(day) } else { deadline.resume(rules.calendar, day) }
+  }
+
+  @grant = Grant { date: day, in_part: granted.in_part, promised: granted.until }
+  if granted.in_part { @open_decision_challenge(@agency, day) }
+}
+
 fn Track.decide(edit self, day: Date, outcome: Outcome) {
+  @grant = none
   @stage = :decided(outcome)
   @demands.clear()
   @weigh_decision(@agency, day, outcome)
@@ -384,10 +414,12 @@ fn Track.weigh_decision(edit self, agency: Str, day: Date, outcome: Outcome) {
     :fee => false
   })
 
-  if outcome != :released {
-    challenge = Challenge { agency, about: :decision }
-    @kept.push(Grievance { challenge, ground: :decision, date: day })
-  }
+  if outcome != :released { @open_decision_challenge(agency, day) }
+}
+
+fn Track.open_decision_challenge(edit self, agency: Str, day: Date) {
+  challenge = Challenge { agency, about: :decision }
+  @kept.push(Grievance { challenge, ground: :decision, date: day })
 }
 
 // Ends the rights and appeals that an answer or a waiver has made moot.
@@ -397,6 +429,7 @@ fn Track.end_challenges(edit self, is_moot: fn(Challenge) -> Bool) {
 }
 
 fn Track.withdraw(edit self) {
+  @grant = none
   @stage = :withdrawn
   @demands.clear()
   @kept.clear()

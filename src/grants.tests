@@ -1,0 +1,182 @@
+// Follows grants under sample/rules.json. Each story is of an item that was sent to Alder Police on
+// 2026-03-02, and so was due by March 16. Alder has 20 days to produce, and can add 10.
+import ./helpers { date }
+import ./standing { ItemStanding }
+import ./stories { appealed, decided, described, due, event, fee, question, remarks, transferred }
+import ./track { Grant }
+
+const sample_rules: [u8] = embed "../sample/rules.json"
+const produce = `"produce": {"within": "20 days", "extend_by": "10 days"},`
+
+fn alder() -> Text { sample_rules.utf8_lossy() }
+fn without_produce() -> Text { alder().replace(produce, "") }
+
+fn item_on(day: Str, events: [Text], rules: Str = alder()) -> ItemStanding {
+  stories.item_on(day, events, "Alder Police", rules)
+}
+
+// Returns the item from a report that has just the events up to its day, and no remark.
+fn plain_item_on(day: Str, events: [Text], rules: Str = alder()) -> ItemStanding {
+  item = item_on(day, events, rules)
+  expect item.remarks.is_empty()
+  item
+}
+
+fn granted(day: Str) -> Text { event(day, "granted") }
+
+fn granted_until(day: Str, until: Str) -> Text {
+  event(day, "granted", "\"until\": \"2026-{until}\"")
+}
+
+fn granted_in_part(day: Str) -> Text { event(day, "granted", `"in_part": true`) }
+
+fn ordered(day: Str, until: Str, outcome: Str = "allowed") -> Text {
+  event(
+    day,
+    "ruled",
+    "\"body\": \"City Clerk\", \"outcome\": \"{outcome}\", \"until\": \"2026-{until}\"",
+  )
+}
+
+test "a grant starts the clock to produce, and missing it is silence" {
+  story = [granted_until("03-10", "03-20")]
+  item = plain_item_on("03-20", story)
+  expect item.status == :granted and due(item) == "03-30"
+  expect item.grant
+    == Grant { date: date("2026-03-10"), in_part: false, promised: date("2026-03-20") }
+  expect item.arrivals.is_empty() and item.rights.is_empty()
+
+  late = plain_item_on("03-31", story)
+  expect late.status == :refused_by_silence and late.grant == item.grant
+  expect described(late.rights) == ["City Clerk: silence of Alder Police, by 2026-04-29"]
+}
+
+test "missing that clock is only overdue where `produce` says so" {
+  rules = alder().replace(`"20 days",`, `"20 days", "silence_is_refusal": false,`)
+  item = plain_item_on("03-31", [granted("03-10")], rules)
+  expect item.status == :overdue and item.rights.is_empty()
+}
+
+test "a late grant leaves the right over silence, and only an extension buys more time" {
+  story: List<Text> = [granted("03-20")]
+  first = plain_item_on("03-25", story)
+  expect first.status == :granted and due(first) == "04-09"
+  expect described(first.rights) == ["City Clerk: silence of Alder Police, by 2026-04-15"]
+
+  expect due(plain_item_on("03-30", story + [granted("03-27")])) == "04-09"
+
+  extended = plain_item_on("04-02", story + [granted("03-27"), event("04-01", "extended")])
+  expect due(extended) == "04-20" and extended.rights == first.rights
+}
+
+test "a grant leaves an appeal over silence pending" {
+  item = plain_item_on("03-23", [appealed("03-18", "City Clerk"), granted_in_part("03-20")])
+  expect item.status == :on_appeal and due(item) == "04-09"
+}
+
+test "a second grant replaces the first, and its promised day" {
+  item = plain_item_on("03-13", [granted_until("03-10", "03-20"), granted_in_part("03-12")])
+  expect item.grant == Grant { date: date("2026-03-12"), in_part: true, promised: none }
+}
+
+test "a fee that had stopped the old clock stops the new one" {
+  story: List<Text> = [fee("03-09"), granted_until("03-10", "03-20")]
+  item = plain_item_on("04-01", story)
+  expect item.status == :fee_due and due(item) == "stopped"
+
+  paid = plain_item_on("03-20", story + [event("03-20", "fee_paid")])
+  expect paid.status == :granted and due(paid) == "04-09"
+}
+
+test "a fee that hadn't is still owed, but doesn't" {
+  item = item_on("03-23", [
+    each(decided("03-04", "refused"), question("03-17")),
+    fee("03-18"),
+    granted("03-20"),
+  ])
+  expect item.status == :fee_due and due(item) == "04-09"
+  expect item.demands.map(demand => demand.kind) == [:fee]
+}
+
+test "a later question restarts the time to produce, and a batch leaves it running" {
+  story: List<Text> = [granted("03-10"), event("03-11", "delivered", `"records": "a page"`)]
+  expect due(plain_item_on("03-11", story)) == "03-30"
+  expect plain_item_on("03-12", story + [question("03-12")]).status == :clarification_due
+
+  item = plain_item_on("03-17", story + [question("03-12"), event("03-17", "clarified")])
+  expect item.status == :granted and due(item) == "04-06"
+}
+
+test "a partial grant can be appealed as a decision" {
+  item = plain_item_on("03-20", [granted_in_part("03-10")])
+  expect item.status == :partly_granted and due(item) == "03-30"
+  expect described(item.rights) == ["City Clerk: decision of Alder Police, by 2026-04-09"]
+}
+
+test "a grant doesn't move an ordered day" {
+  story = [
+    decided("03-04", "refused"),
+    appealed("03-05", "City Clerk"),
+    ordered("03-10", "03-18"),
+    granted_until("03-16", "04-30"),
+  ]
+  item = plain_item_on("03-17", story)
+  expect item.status == :granted and due(item) == "03-18"
+
+  late = plain_item_on("04-08", story)
+  expect late.status == :refused_by_silence
+  expect described(late.rights) == ["City Clerk: silence of Alder Police, by 2026-04-17"]
+}
+
+test "with no time to produce, a grant ends a question and the clock has the time that it had left" {
+  item = plain_item_on("03-11", [question("03-04"), granted("03-10")], without_produce())
+  expect item.status == :granted and due(item) == "03-20" and item.demands.is_empty()
+
+  story: List<Text> = [question("03-04"), fee("03-05"), granted("03-10")]
+  expect due(plain_item_on("03-11", story, without_produce())) == "stopped"
+  expect due(plain_item_on("03-12", story + [event("03-12", "fee_paid")], without_produce()))
+    == "03-24"
+}
+
+test "a grant reopens a decided item, with the time to produce or else to answer" {
+  story = [decided("03-04", "refused"), granted("03-23")]
+  item = plain_item_on("03-25", story, without_produce())
+  expect item.status == :granted and due(item) == "04-07"
+  expect described(item.rights) == ["City Clerk: decision of Alder Police, by 2026-04-06"]
+
+  released = plain_item_on("03-25", [decided("03-04", "released"), granted("03-23")])
+  expect released.status == :granted and due(released) == "04-13"
+}
+
+test "a decision or a withdrawal ends a grant" {
+  item = plain_item_on("03-12", [
+    granted("03-10"),
+    each(decided("03-12", "refused"), event("03-12", "withdrawn")),
+  ])
+  expect item.grant is none and due(item) == "no clock"
+}
+
+test "a transfer keeps the grant just if it keeps the clock" {
+  story = [granted("03-10"), transferred("03-12", "Alder Parks")]
+  item = plain_item_on("03-13", story)
+  expect item.agency == "Alder Parks" and item.status == :granted and due(item) == "03-30"
+
+  rules = alder().replace(produce, produce + `"transfer_restarts_clock": true,`)
+  restarted = plain_item_on("03-13", story, rules)
+  expect restarted.status == :awaiting_answer and due(restarted) == "03-26"
+}
+
+test "a grant from an agency that has passed the item on counts only for appeals, if it's partial" {
+  story: List<Text> = [granted("03-10"), transferred("03-12", "State Roads")]
+  item = item_on(
+    "03-16",
+    story + [event("03-13", "granted", `"in_part": true, "agency": "Alder Police"`)],
+  )
+  expect item.agency == "State Roads" and item.status == :awaiting_answer
+  expect due(item) == "04-11" and item.grant is none and remarks(item) == [:only_for_appeals]
+  expect described(item.rights) == ["City Clerk: decision of Alder Police, by 2026-04-13"]
+
+  full = item_on("03-16", story + [event("03-13", "granted", `"agency": "Alder Police"`)])
+  expect remarks(full) == [:other_agency]
+  expect ItemStanding { ..full, remarks: [] } == item_on("03-16", story)
+}
