@@ -69,6 +69,7 @@ pub type Fee = history.Fee
 pub type Transfer = history.Transfer
 pub type Delivery = history.Delivery
 pub type Granted = history.Granted
+pub type Promise = history.Promise
 pub type Decision = history.Decision
 pub type Outcome = history.Outcome
 pub type AppealName = history.AppealName

@@ -2,8 +2,10 @@
 // 2026-03-02, and so was due by March 16. Alder has 20 days to produce, and can add 10.
 import ./helpers { date }
 import ./standing { ItemStanding }
-import ./stories { appealed, decided, described, due, event, fee, question, remarks, transferred }
-import ./track { Grant }
+import ./stories {
+  appealed, decided, described, due, event, fee, question, remarks, ruled, transferred,
+}
+import ./track { Arrival, Grant }
 
 const sample_rules: [u8] = embed "../sample/rules.json"
 const produce = `"produce": {"within": "20 days", "extend_by": "10 days"},`
@@ -29,6 +31,9 @@ fn granted_until(day: Str, until: Str) -> Text {
 }
 
 fn granted_in_part(day: Str) -> Text { event(day, "granted", `"in_part": true`) }
+fn promised(day: Str, until: Str) -> Text { event(day, "promised", "\"until\": \"2026-{until}\"") }
+fn produced(day: Str) -> Text { event(day, "produced", `"records": "80 pages"`) }
+fn pages_on(day: Str) -> Arrival { Arrival { date: date("2026-{day}"), records: "80 pages" } }
 
 fn ordered(day: Str, until: Str, outcome: Str = "allowed") -> Text {
   event(
@@ -179,4 +184,56 @@ test "a grant from an agency that has passed the item on counts only for appeals
   full = item_on("03-16", story + [event("03-13", "granted", `"agency": "Alder Police"`)])
   expect remarks(full) == [:other_agency]
   expect ItemStanding { ..full, remarks: [] } == item_on("03-16", story)
+}
+
+test "a promise moves no deadline, and the records close a full grant as a release" {
+  story: List<Text> = [granted_until("03-10", "03-20"), promised("03-24", "04-30")]
+  item = plain_item_on("03-25", story)
+  expect item.status == :granted and due(item) == "03-30"
+  expect item.grant
+    == Grant { date: date("2026-03-10"), in_part: false, promised: date("2026-04-30") }
+
+  late = plain_item_on("04-08", story)
+  expect late.status == :refused_by_silence
+  expect described(late.rights) == ["City Clerk: silence of Alder Police, by 2026-04-29"]
+
+  closed = plain_item_on("04-09", story + [produced("04-09")])
+  expect closed.status == :released and closed.arrivals == [pages_on("04-09")]
+  expect closed.answer is none and closed.grant is none and closed.rights.is_empty()
+}
+
+test "the records close a partial grant as a partial release, with no new right" {
+  item = plain_item_on("04-01", [granted_in_part("03-10"), produced("03-27")])
+  expect item.status == :partly_released and item.grant is none
+  expect described(item.rights) == ["City Clerk: decision of Alder Police, by 2026-04-09"]
+}
+
+test "that ends an appeal over silence, though a ruling on it still counts" {
+  story: List<Text> = [appealed("03-18", "City Clerk"), granted_in_part("03-20"), produced("03-23")]
+  expect plain_item_on("03-23", story).status == :partly_released
+  expect plain_item_on("03-27", story + [ruled("03-27", "City Clerk", "dismissed")]).rulings.size
+    == 1
+}
+
+test "the right against a partial grant outlasts a full one, until its records come" {
+  story: List<Text> = [granted_in_part("03-10"), granted("03-12")]
+  expect plain_item_on("03-12", story).rights.size == 1
+  expect plain_item_on("03-13", story + [produced("03-13")]).rights.is_empty()
+}
+
+test "with no open grant, a promise and the last records are ignored, but the records are listed" {
+  item = item_on("03-12", [promised("03-10", "03-20"), produced("03-11")])
+  expect item.status == :awaiting_answer and due(item) == "03-16" and item.grant is none
+  expect remarks(item) == [:no_grant, :no_grant] and item.arrivals == [pages_on("03-11")]
+}
+
+test "so are they from an agency that has passed the grant on" {
+  item = item_on("03-16", [
+    granted("03-10"),
+    transferred("03-12", "Alder Parks"),
+    event("03-13", "promised", `"until": "2026-03-20", "agency": "Alder Police"`),
+    event("03-14", "produced", `"records": "80 pages", "agency": "Alder Police"`),
+  ])
+  expect item.status == :granted and item.grant?.promised is none
+  expect remarks(item) == [:other_agency, :other_agency] and item.arrivals == [pages_on("03-14")]
 }

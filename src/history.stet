@@ -39,6 +39,8 @@ pub type Act =
   | transferred(Transfer)
   | delivered(Delivery)  // Some records came, ahead of a decision.
   | granted(Granted)     // The records are still to come.
+  | promised(Promise)
+  | produced(Delivery)  // The last of the granted records came.
   | decided(Decision)
   | appealed(AppealName)
   | appeal_extended(AppealExtension)
@@ -54,6 +56,7 @@ pub data Fee { amount: Name }  // as the letter gives it, such as "$45.00"
 pub data Transfer { to: Name }
 pub data Delivery { records: Name }
 pub data Granted { in_part: Bool = false, until: Date? }  // `until` is the day promised.
+pub data Promise { until: Date }
 pub data Decision { outcome: Outcome, records: Name? }
 pub type Outcome = released | partly_released | refused | not_held | closed
 
@@ -80,6 +83,8 @@ pub fn Act.kind(self) -> Str {
     :transferred(_) => "transferred"
     :delivered(_) => "delivered"
     :granted(_) => "granted"
+    :promised(_) => "promised"
+    :produced(_) => "produced"
     :decided(_) => "decided"
     :appealed(_) => "appealed"
     :appeal_extended(_) => "appeal_extended"
@@ -162,7 +167,9 @@ fn Request.mistake(self, book: Rulebook) -> MistakeKind? {
       return :order_before_ruling(event.date)
     }
 
-    if event.act.value is :granted(Granted { until: some(until), .. }) and until < event.date {
+    if event.act.value is :granted(Granted { until: some(until), .. })
+          | :promised(Promise { until })
+        and until < event.date {
       return :promise_before_letter(event.date)
     }
 

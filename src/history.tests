@@ -61,7 +61,11 @@ test "a ruling can't order an answer in the past" {
 }
 
 test "a letter can't promise records in the past" {
-  letter = `"granted", "until": "2026-03-04"`
+  letter = each(`"granted"`, `"promised"`) + `, "until": "2026-03-04"`
   expect mistake_after(`"withdrawn"`, letter) == :promise_before_letter(date("2026-03-05"))
   expect mistake_after(`"withdrawn"`, letter.replace("03-04", "03-05")) is none
+}
+
+test "a promise has to give its day, and `produced` its records" {
+  expect read(sample.replace("withdrawn", each("promised", "produced"))) fails json.Error { .. }
 }

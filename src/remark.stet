@@ -11,6 +11,7 @@ pub table Remark   | message: Str {
   late_demand      | "didn't stop the clock, since the deadline had already passed"
   day_was_ordered  | "didn't stop or restart the clock, since an appeal body had ordered the day"
   not_demanded     | "ignored, since the agency wasn't waiting for that"
+  no_grant         | "ignored, since no grant was open"
   other_agency     | "ignored, since another agency had the item"
   only_for_appeals | "counted only for appeals against that agency, since another had the item"
   already_there    | "ignored, since that agency already had the item"

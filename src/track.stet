@@ -236,6 +236,8 @@ pub fn Track.apply(edit self, book: Rulebook, event: Event) -> Remark? {
     :transferred(transfer) => return @transfer(book, day, transfer.to)
     :delivered(_) => {}
     :granted(granted) => @open_grant(book, day, granted)
+    :promised(promise) => return @note_promise(promise.until)
+    :produced(_) => return @close_grant()
     :decided(decision) => @decide(day, decision.outcome)
     :appealed(name) => return @file(book, day, which_of(event, name.body, name.about))
     :appeal_extended(extension) => {
@@ -260,7 +262,10 @@ fn Track.hear_other_agency(edit self, agency: Str, day: Date, act: Act) -> Remar
     :fee_demanded(_) => @open_fee_challenge(agency, day, none)
     :fee_waived => if not @end_fee_challenges(agency) { return :other_agency }
     :granted(Granted { in_part: true, .. }) => @open_decision_challenge(agency, day)
-    :decided(decision) => @weigh_decision(agency, day, decision.outcome)
+    :decided(decision) => {
+      @end_moot_challenges(agency, decision.outcome)
+      if decision.outcome != :released { @open_decision_challenge(agency, day) }
+    }
     else => return :other_agency
   }
 
@@ -390,15 +395,33 @@ fn Track.open_grant(edit self, book: Rulebook, day: Date, granted: Granted) {
   if granted.in_part { @open_decision_challenge(@agency, day) }
 }
 
+fn Track.note_promise(edit self, until: Date) -> Remark? {
+  grant = @grant else return :no_grant
+  @grant = Grant { ..grant, promised: until }
+  none
+}
+
+// This gives no new right, since a partial grant gave one from its own date.
+fn Track.close_grant(edit self) -> Remark? {
+  grant = @grant else return :no_grant
+  @close(if grant.in_part { :partly_released } else { :released })
+  none
+}
+
 fn Track.decide(edit self, day: Date, outcome: Outcome) {
+  @close(outcome)
+  if outcome != :released { @open_decision_challenge(@agency, day) }
+}
+
+fn Track.close(edit self, outcome: Outcome) {
   @grant = none
   @stage = :decided(outcome)
   @demands.clear()
-  @weigh_decision(@agency, day, outcome)
+  @end_moot_challenges(@agency, outcome)
 }
 
-// Ends the rights and appeals that an agency's decision makes moot, and gives the right against it.
-fn Track.weigh_decision(edit self, agency: Str, day: Date, outcome: Outcome) {
+// Ends the rights and appeals that an agency's decision makes moot.
+fn Track.end_moot_challenges(edit self, agency: Str, outcome: Outcome) {
   // Only the item's full release makes up for another agency's silence, and nothing does for its
   // decision.
   is_item_released = outcome == :released and agency == @agency
@@ -413,8 +436,6 @@ fn Track.weigh_decision(edit self, agency: Str, day: Date, outcome: Outcome) {
     :decision => challenge.agency == agency and outcome == :released
     :fee => false
   })
-
-  if outcome != :released { @open_decision_challenge(agency, day) }
 }
 
 fn Track.open_decision_challenge(edit self, agency: Str, day: Date) {
@@ -439,7 +460,7 @@ fn Track.withdraw(edit self) {
 
 fn records_in(act: Act) -> Text? {
   match act {
-    :delivered(delivery) => delivery.records
+    :delivered(delivery) | :produced(delivery) => delivery.records
     :decided(Decision { records: some(records), .. }) => records
     :decided(Decision { outcome: :released, .. }) => "all of the records"
     :decided(Decision { outcome: :partly_released, .. }) => "part of the records"
