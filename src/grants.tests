@@ -237,3 +237,64 @@ test "so are they from an agency that has passed the grant on" {
   expect item.status == :granted and item.grant?.promised is none
   expect remarks(item) == [:other_agency, :other_agency] and item.arrivals == [pages_on("03-14")]
 }
+
+test "a win over a partial grant ends it, since a new answer is owed" {
+  item = item_on("03-25", [
+    granted_in_part("03-10"),
+    appealed("03-12", "City Clerk"),
+    ruled("03-20", "City Clerk", "allowed"),
+    produced("03-24"),
+  ])
+  expect item.status == :awaiting_answer and due(item) == "04-06" and item.grant is none
+  expect item.arrivals == [pages_on("03-24")] and remarks(item) == [:no_grant]
+}
+
+test "so does an order, but not a ruling that sets no deadline" {
+  story: List<Text> = [granted_in_part("03-10"), appealed("03-12", "City Clerk")]
+  item = plain_item_on("03-20", story + [ordered("03-20", "03-25", "dismissed")])
+  expect item.status == :awaiting_answer and due(item) == "03-25"
+
+  lost = plain_item_on("03-20", story + [ruled("03-20", "City Clerk", "dismissed")])
+  expect lost.status == :partly_granted and due(lost) == "03-30"
+
+  moved = item_on(
+    "03-20",
+    story + [transferred("03-13", "Alder Parks"), ruled("03-20", "City Clerk", "allowed")],
+  )
+  expect moved.status == :partly_granted and due(moved) == "03-30" and remarks(moved) == [:moved_on]
+}
+
+test "a win over silence leaves the grant open, and gives the time to produce again" {
+  story = [
+    granted("03-10"),
+    appealed("04-01", "City Clerk"),
+    ruled("04-08", "City Clerk", "allowed"),
+  ]
+  item = plain_item_on("04-09", story)
+  expect item.status == :granted and due(item) == "04-28"
+  expect due(plain_item_on("04-09", story, without_produce())) == "04-22"
+
+  partial = plain_item_on("04-09", [
+    granted_in_part("03-10"),
+    event("04-01", "appealed", `"body": "City Clerk", "about": "silence"`),
+    ruled("04-08", "City Clerk", "allowed"),
+  ])
+  expect partial.status == :partly_granted and due(partial) == "04-28"
+}
+
+test "a win over an earlier refusal leaves a full grant open" {
+  item = plain_item_on("03-20", [
+    decided("03-04", "refused"),
+    appealed("03-05", "City Clerk"),
+    granted("03-10"),
+    ruled("03-20", "City Clerk", "allowed"),
+  ])
+  expect item.status == :granted and due(item) == "04-09"
+}
+
+test "missing an ordered day is a refusal as `produce` says, if the grant came before the order" {
+  rules = alder().replace(`"20 days",`, `"20 days", "silence_is_refusal": false,`)
+  story: List<Text> = [appealed("03-17", "City Clerk"), ordered("03-20", "03-25")]
+  expect plain_item_on("03-26", story + [granted("03-19")], rules).status == :overdue
+  expect plain_item_on("03-26", story + [granted("03-21")], rules).status == :refused_by_silence
+}

@@ -61,6 +61,8 @@ pub data Jurisdiction {
 
 pub Jurisdiction is Json
 
+internal fn Jurisdiction.time_to_produce(self) -> Terms { @produce else @answer }
+
 pub spec fn Jurisdiction.binds(self, agency: Str) -> Bool {
   any name in @agencies { name == agency }
 }

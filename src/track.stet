@@ -384,7 +384,7 @@ fn Track.open_grant(edit self, book: Rulebook, day: Date, granted: Granted) {
     @stage is :open(clock) and (rules.produce is none or clock.is_ordered() or @grant is not none)
   if not keeps_clock {
     @keep_silence(day)
-    @stage = :open(Deadline.new(rules.calendar, rules.produce else rules.answer, day))
+    @stage = :open(Deadline.new(rules.calendar, rules.time_to_produce(), day))
   }
 
   if edit @stage is :open(deadline) {

@@ -210,11 +210,18 @@ fn Track.rule(edit self, book: Rulebook, day: Date, which: Which, ruled: Ruled) 
   // If a decision overtook the appeal, the agency has answered, so only an order asks for more.
   needs_answer =
     is_order or (is_pending and challenge.about != :fee and ruled.outcome != :dismissed)
-  if needs_answer { @send_back(book, day, challenge.agency, ruled.until) } else { none }
+  if needs_answer { @send_back(book, day, challenge, ruled.until) } else { none }
 }
 
-// Returns the item to an agency for a new answer. Winning an appeal doesn't make records arrive.
-fn Track.send_back(edit self, book: Rulebook, day: Date, agency: Str, until: Date?) -> Remark? {
+// Returns the item to an agency for a new answer, or for the records that it has granted. Winning
+// an appeal doesn't make records arrive.
+fn Track.send_back(
+  edit self,
+  book: Rulebook,
+  day: Date,
+  challenge: Challenge,
+  until: Date?,
+) -> Remark? {
   // A deadline that was missed meanwhile can still be appealed.
   claim if succeeds { keeps_grievances(old self, self, day) }
   claim every grievance in @kept { (old self).has_grievance(grievance, day) }
@@ -228,12 +235,13 @@ fn Track.send_back(edit self, book: Rulebook, day: Date, agency: Str, until: Dat
   claim if (old @stage) is :open(deadline) {
     @agency == old @agency
       and if deadline.is_taken_over_late {
-        if succeeds and book.are_peers(agency, @agency) { result is none }
+        if succeeds and book.are_peers(challenge.agency, @agency) { result is none }
       } else {
-        agency == @agency or identical(self, old self)
+        challenge.agency == @agency or identical(self, old self)
       }
   }
 
+  agency = challenge.agency
   if agency != @agency {
     if @stage is :open(deadline) {
       // An agency that took over a missed deadline has no time of its own, so it gets the new one.
@@ -248,12 +256,16 @@ fn Track.send_back(edit self, book: Rulebook, day: Date, agency: Str, until: Dat
   @keep_silence(day)
   for edit demand in @demands { demand.effect = :runs_on }
 
+  // What a partial grant withheld has to be decided again.
+  if challenge.about == :decision and @grant is some(Grant { in_part: true, .. }) { @grant = none }
+
   rules = book.of(@agency)
+  terms = if @grant is none { rules.answer } else { rules.time_to_produce() }
   @stage = :open(
     if until is some(due) {
-      Deadline.ordered(rules.answer, due)
+      Deadline.ordered(terms, due)
     } else {
-      Deadline.new(rules.calendar, rules.answer, day)
+      Deadline.new(rules.calendar, terms, day)
     }
   )
 
