@@ -82,6 +82,7 @@ pub type MistakeKind = history.MistakeKind
 // The standing
 pub type Standing = standing.Standing
 pub type Warning = standing.Warning
+pub type Chase = standing.Chase
 pub type RequestStanding = standing.RequestStanding
 pub type ItemStanding = standing.ItemStanding
 pub type Status = standing.Status

@@ -1,7 +1,8 @@
 // Follows grants under sample/rules.json. Each story is of an item that was sent to Alder Police on
 // 2026-03-02, and so was due by March 16. Alder has 20 days to produce, and can add 10.
 import ./helpers { date }
-import ./standing { ItemStanding }
+import ./report
+import ./standing { Chase, ItemStanding, Standing }
 import ./stories {
   appealed, decided, described, due, event, fee, question, remarks, ruled, transferred,
 }
@@ -12,6 +13,10 @@ const produce = `"produce": {"within": "20 days", "extend_by": "10 days"},`
 
 fn alder() -> Text { sample_rules.utf8_lossy() }
 fn without_produce() -> Text { alder().replace(produce, "") }
+
+fn standing_on(day: Str, events: [Text]) -> Standing {
+  stories.standing_on(day, events, "Alder Police", alder())
+}
 
 fn item_on(day: Str, events: [Text], rules: Str = alder()) -> ItemStanding {
   stories.item_on(day, events, "Alder Police", rules)
@@ -297,4 +302,62 @@ test "missing an ordered day is a refusal as `produce` says, if the grant came b
   story: List<Text> = [appealed("03-17", "City Clerk"), ordered("03-20", "03-25")]
   expect plain_item_on("03-26", story + [granted("03-19")], rules).status == :overdue
   expect plain_item_on("03-26", story + [granted("03-21")], rules).status == :refused_by_silence
+}
+
+fn is_chased(day: Str, events: [Text]) -> Bool {
+  to_chase = standing_on(day, events).to_chase
+  expect to_chase.is_empty() or to_chase == [Chase { request: "R", item: "a" }]
+  not to_chase.is_empty()
+}
+
+test "records are to be chased once the promised day or the due day has passed" {
+  story: List<Text> = [granted_until("03-10", "03-20")]
+  expect not is_chased("03-20", story) and is_chased("03-21", story)
+
+  put_off = story + [promised("03-24", "04-30")]
+  expect not is_chased(each("03-25", "03-30"), put_off)
+  expect is_chased(each("03-31", "04-08"), put_off)
+  expect not is_chased("04-09", put_off + [produced("04-09")])
+}
+
+test "they're chased after an ordered day, and during an appeal, but not on a stopped clock" {
+  expect is_chased("04-08", [
+    decided("03-04", "refused"),
+    appealed("03-05", "City Clerk"),
+    ordered("03-10", "03-18"),
+    granted_until("03-16", "04-30"),
+  ])
+  expect is_chased("04-02", [granted("03-10"), appealed("04-01", "City Clerk")])
+  expect not is_chased("04-01", [fee("03-09"), granted_until("03-10", "03-20")])
+}
+
+test "the report shows each grant, and the records to chase in the items' order" {
+  story = [event("03-09", "granted", `"in_part": true`, `"b"`), granted_until("03-20", "03-27")]
+  expect report.write(standing_on("03-31", story)) == """
+    Standing on 2026-03-31
+
+    Rights of appeal that lapse within 14 days
+      R/b: 8 days left. Appeal to City Clerk by 2026-04-08 against the decision of Alder Police on 2026-03-09.
+
+    Silence that counts as refusal
+      R/a: Alder Police had to answer by 2026-03-16.
+      R/b: Alder Police had to send the records by 2026-03-30.
+
+    Records to chase
+      R/a: With Alder Police. Records are due by 2026-04-09. Granted on 2026-03-20, and promised by 2026-03-27.
+      R/b: With Alder Police. Records were due by 2026-03-30. Granted in part on 2026-03-09.
+
+    R, sent 2026-03-02
+      a [granted]
+          With Alder Police. Records are due by 2026-04-09.
+          Granted on 2026-03-20, and promised by 2026-03-27.
+          Appeal to City Clerk by 2026-04-15 against the silence of Alder Police since 2026-03-16.
+      b [refused by silence]
+          With Alder Police. Records were due by 2026-03-30.
+          Granted in part on 2026-03-09.
+          Appeal to City Clerk by 2026-04-08 against the decision of Alder Police on 2026-03-09.
+          Appeal to City Clerk by 2026-04-29 against the silence of Alder Police since 2026-03-30.
+
+    """
+  expect standing_on("03-31", story).to_chase.map(chase => chase.item) == ["a", "b"]
 }

@@ -1,8 +1,9 @@
 // Writes a standing for people to read, with what's urgent at the top.
 import printf
+import time { Date }
 import ./appeal { Right, Subject }
 import ./standing { ItemStanding, RequestStanding, Standing, Wait, Warning }
-import ./track { Demand }
+import ./track { Demand, Grant }
 
 pub fn write(standing: Standing) -> Text {
   var lines: List<Text> = ["Standing on {standing.on}"]
@@ -13,6 +14,9 @@ pub fn write(standing: Standing) -> Text {
   )
 
   add_section(edit lines, "Silence that counts as refusal", about_items(standing, silence_lines))
+
+  chases = about_items(standing, item => chase_lines(item, standing.on))
+  if not chases.is_empty() { add_section(edit lines, "Records to chase", chases) }
 
   remarks = about_items(standing, remark_lines)
   if not remarks.is_empty() { add_section(edit lines, "Events to check", remarks) }
@@ -66,7 +70,11 @@ fn silence_lines(item: ItemStanding) -> List<Text> {
     missed.push_unique((item.agency, due))
   }
 
-  var lines = missed.map(((agency, due)) => "{agency} had to answer by {due}.")
+  var lines = missed.map(((agency, due)) => {
+    is_on_records = item.grant is not none and item.answer?.due == due
+    "{agency} had to {if is_on_records { "send the records" } else { "answer" }} by {due}."
+  })
+
   for appeal in item.appeals {
     if appeal.answer is some(Wait { state: :refused_by_silence, due: some(due) }) {
       lines.push("{appeal.body} had to rule by {due}.")
@@ -76,19 +84,24 @@ fn silence_lines(item: ItemStanding) -> List<Text> {
   lines
 }
 
+fn chase_lines(item: ItemStanding, on: Date) -> List<Text> {
+  if item.needs_chasing(on) { [holder_lines(item).join(" ")] } else { [] }
+}
+
 fn remark_lines(item: ItemStanding) -> List<Text> {
   item.remarks.map(each => "\"{each.event}\" of {each.date}: {each.remark.message}.")
 }
 
+// Says who has the item, and what's due from them.
+fn holder_lines(item: ItemStanding) -> List<Text> {
+  holder = "With {item.agency}."
+  wait = item.answer else return [holder]
+  grant = item.grant else return ["{holder} {clock("An answer is", "An answer was", wait)}"]
+  ["{holder} {clock("Records are", "Records were", wait)}", grant_line(grant)]
+}
+
 fn item_lines(item: ItemStanding) -> List<Text> {
-  var details = List<Text>()
-  details.push(
-    if item.answer is some(wait) {
-      "With {item.agency}. {clock("An answer", wait)}"
-    } else {
-      "With {item.agency}."
-    }
-  )
+  var details = holder_lines(item)
   for demand in item.demands { details.push(demand_line(demand)) }
   for arrival in item.arrivals { details.push("Arrived {arrival.date}: {arrival.records}") }
   for ruling in item.rulings {
@@ -102,7 +115,11 @@ fn item_lines(item: ItemStanding) -> List<Text> {
     filed =
       "Appealed to {appeal.body} on {appeal.filed} over {subject(appeal.about, appeal.agency)}."
     details.push(
-      if appeal.answer is some(wait) { "{filed} {clock("A ruling", wait)}" } else { filed }
+      if appeal.answer is some(wait) {
+        "{filed} {clock("A ruling is", "A ruling was", wait)}"
+      } else {
+        filed
+      }
     )
   }
 
@@ -118,9 +135,14 @@ fn titled(id: Str, title: Str) -> Text {
   if title.is_empty() { id } else { "{id}: {title}" }
 }
 
-fn clock(what: Str, wait: Wait) -> Text {
+fn clock(in_time: Str, missed: Str, wait: Wait) -> Text {
   due = wait.due else return "The clock is stopped."
-  "{what} {if wait.state == :running { "is" } else { "was" }} due by {due}."
+  "{if wait.state == :running { in_time } else { missed }} due by {due}."
+}
+
+fn grant_line(grant: Grant) -> Text {
+  promise = if grant.promised is some(day) { ", and promised by {day}" } else { "" }
+  "Granted{if grant.in_part { " in part" } else { "" }} on {grant.date}{promise}."
 }
 
 fn demand_line(demand: Demand) -> Text {

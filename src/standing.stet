@@ -20,11 +20,13 @@ pub const default_warning_days = 14
 pub data Standing {
   on: Date,
   warning_days: Size,
-  lapsing: List<Warning>,  // the rights that lapse within that many days, soonest first
+  lapsing: List<Warning>,      // the rights that lapse within that many days, soonest first
+  to_chase: List<Chase> = [],  // the grants whose records are late, in the items' order
   requests: List<RequestStanding>,
 }
 
 pub data Warning { request: Text, item: Text, days_left: Int, right: Right }
+pub data Chase { request: Text, item: Text }
 pub data RequestStanding { id: Text, title: Text, sent: Date, items: List<ItemStanding> }
 
 pub data ItemStanding {
@@ -110,7 +112,13 @@ pub fn assess(
     fail Mistake { request: request.id, kind: :past_calendar }
   })
 
-  Standing { on, warning_days, lapsing: lapsing(standings, on, warning_days), requests: standings }
+  Standing {
+    on,
+    warning_days,
+    lapsing: lapsing(standings, on, warning_days),
+    to_chase: to_chase(standings, on),
+    requests: standings,
+  }
 }
 
 spec fn lists_items(standing: RequestStanding, request: Request) -> Bool {
@@ -177,6 +185,24 @@ fn lapsing(requests: [RequestStanding], on: Date, warning_days: Size) -> List<Wa
   }
 
   warnings.sorted_by(warning => warning.days_left)
+}
+
+fn to_chase(requests: [RequestStanding], on: Date) -> List<Chase> {
+  var chases = List<Chase>()
+  for request in requests {
+    for item in request.items {
+      if item.needs_chasing(on) { chases.push(Chase { request: request.id, item: item.id }) }
+    }
+  }
+
+  chases
+}
+
+// While the clock is stopped, it's the agency that's waiting.
+internal fn ItemStanding.needs_chasing(self, on: Date) -> Bool {
+  grant = @grant else return false
+  due = @answer?.due else return false
+  due < on or (grant.promised is some(promised) and promised < on)
 }
 
 fn assess_request(book: Rulebook, request: Request, on: Date) -> RequestStanding {
@@ -401,11 +427,8 @@ fn status_of(track: Track, on: Date) -> Status {
     :open(deadline) => match deadline.state(on) {
       :running | :stopped if track.demands.any(demand => demand.kind == :fee) => :fee_due
       :running | :stopped if not track.demands.is_empty() => :clarification_due
-      :running | :stopped if track.grant is some(grant) => if grant.in_part {
-        :partly_granted
-      } else {
-        :granted
-      }
+      :running | :stopped if track.grant?.in_part == true => :partly_granted
+      :running | :stopped if track.grant is not none => :granted
       :running | :stopped => :awaiting_answer
       :overdue => :overdue
       :refused_by_silence => :refused_by_silence
