@@ -22,7 +22,8 @@ pub fn read_rules(source: [u8]) -> Rulebook fails json.Error | RepeatedAgency {
 pub fn read_history(source: [u8]) -> List<Request> fails json.Error { history.read(source) }
 
 // Returns where every item stands at the end of the day `on`, in the order of the requests and
-// their items. It warns of the rights that lapse within `warning_days`.
+// their items. It warns of the rights that lapse, and the replies and fees that are due, within
+// `warning_days`.
 pub fn assess(
   book: Rulebook,
   requests: [Request],
@@ -83,6 +84,7 @@ pub type MistakeKind = history.MistakeKind
 pub type Standing = standing.Standing
 pub type Warning = standing.Warning
 pub type Chase = standing.Chase
+pub type Owed = standing.Owed
 pub type RequestStanding = standing.RequestStanding
 pub type ItemStanding = standing.ItemStanding
 pub type Status = standing.Status

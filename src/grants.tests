@@ -98,6 +98,15 @@ test "a fee that had stopped the old clock stops the new one" {
   expect paid.status == :granted and due(paid) == "04-09"
 }
 
+test "that fee is listed as owed until it's paid" {
+  story: List<Text> = [fee("03-09"), granted_until("03-10", "03-20")]
+  expect standing_on("04-01", story).owed is [owed]
+    and owed.days_left == 7
+    and owed.demand.reply_by == date("2026-04-08")
+  expect standing_on("04-10", story).owed.map(each => each.days_left) == [-2]
+  expect standing_on("03-20", story + [event("03-20", "fee_paid")]).owed.is_empty()
+}
+
 test "a fee that hadn't is still owed, but doesn't" {
   item = item_on("03-23", [
     each(decided("03-04", "refused"), question("03-17")),

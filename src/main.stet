@@ -17,7 +17,7 @@ data Options {
   rules: cli.File,  // each jurisdiction's deadlines, in JSON
   history: cli.File,  // the requests and what has happened to them, in JSON
   on: Date?,  // report as of this day, and not today
-  within: Size = standing.default_warning_days,  // warn of rights that lapse within this many days
+  within: Size = standing.default_warning_days,  // warn of your own deadlines this many days ahead
   as_json: Bool,  // print JSON, for other programs
 }
 

@@ -2,7 +2,7 @@
 import printf
 import time { Date }
 import ./appeal { Right, Subject }
-import ./standing { ItemStanding, RequestStanding, Standing, Wait, Warning }
+import ./standing { ItemStanding, Owed, RequestStanding, Standing, Wait, Warning }
 import ./track { Demand, Grant }
 
 pub fn write(standing: Standing) -> Text {
@@ -17,6 +17,11 @@ pub fn write(standing: Standing) -> Text {
 
   chases = about_items(standing, item => chase_lines(item, standing.on))
   if not chases.is_empty() { add_section(edit lines, "Records to chase", chases) }
+
+  owed = standing.owed.map(owed_line)
+  if not owed.is_empty() {
+    add_section(edit lines, "Replies and fees that you owe", owed)
+  }
 
   remarks = about_items(standing, remark_lines)
   if not remarks.is_empty() { add_section(edit lines, "Events to check", remarks) }
@@ -53,13 +58,16 @@ fn about_items(standing: Standing, lines_of: fn(ItemStanding) -> List<Text>) -> 
 }
 
 fn warning_line(warning: Warning) -> Text {
-  left = if warning.days_left == 0 {
-    "LAST DAY"
-  } else {
-    "{warning.days_left.with_noun("day", "days")} left"
-  }
+  "{warning.request}/{warning.item}: {time_left(warning.days_left)}. {open_right(warning.right)}"
+}
 
-  "{warning.request}/{warning.item}: {left}. {open_right(warning.right)}"
+fn owed_line(owed: Owed) -> Text {
+  "{owed.request}/{owed.item}: {time_left(owed.days_left)}. {demand_line(owed.demand)}"
+}
+
+fn time_left(days: Int) -> Text {
+  if days == 0 { return "LAST DAY" }
+  "{days.abs().with_noun("day", "days")} {if days < 0 { "late" } else { "left" }}"
 }
 
 fn silence_lines(item: ItemStanding) -> List<Text> {

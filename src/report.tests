@@ -1,4 +1,4 @@
-import ./stories { appealed, decided, event, question, ruled, standing_on, transferred }
+import ./stories { appealed, decided, event, fee, question, ruled, standing_on, transferred }
 
 fn has_line(day: Str, events: [Text], line: Str) -> Bool {
   write(standing_on(day, events)).lines().any(each => each.trim() == line)
@@ -56,4 +56,12 @@ test "a ruling is shown with the right that it gives" {
 test "text from a letter can't add a line or control the terminal" {
   batch = event("03-04", "delivered", `"records": "a\nb\u001b[2J"`)
   expect has_line("03-05", [batch], "Arrived 2026-03-04: a\u{FFFD}b\u{FFFD}[2J")
+}
+
+test "what's owed is shown with the days left or late" {
+  task = "Pay the fee of 2026-03-05 by 2026-03-19: $45"
+  expect has_line("03-18", [fee("03-05")], "Replies and fees that you owe")
+  expect has_line("03-18", [fee("03-05")], "R/a: 1 day left. {task}")
+  expect has_line("03-19", [fee("03-05")], "R/a: LAST DAY. {task}")
+  expect has_line("03-21", [fee("03-05")], "R/a: 2 days late. {task}")
 }

@@ -20,13 +20,15 @@ pub const default_warning_days = 14
 pub data Standing {
   on: Date,
   warning_days: Size,
-  lapsing: List<Warning>,      // the rights that lapse within that many days, soonest first
+  lapsing: List<Warning>,  // the rights that lapse within that many days, soonest first
   to_chase: List<Chase> = [],  // the grants whose records are late, in the items' order
+  owed: List<Owed> = [],  // the demands that are late or due within that many days, earliest first
   requests: List<RequestStanding>,
 }
 
 pub data Warning { request: Text, item: Text, days_left: Int, right: Right }
 pub data Chase { request: Text, item: Text }
+pub data Owed { request: Text, item: Text, days_left: Int, demand: Demand }  // negative if late
 pub data RequestStanding { id: Text, title: Text, sent: Date, items: List<ItemStanding> }
 
 pub data ItemStanding {
@@ -117,6 +119,7 @@ pub fn assess(
     warning_days,
     lapsing: lapsing(standings, on, warning_days),
     to_chase: to_chase(standings, on),
+    owed: owed(standings, on, warning_days),
     requests: standings,
   }
 }
@@ -203,6 +206,22 @@ internal fn ItemStanding.needs_chasing(self, on: Date) -> Bool {
   grant = @grant else return false
   due = @answer?.due else return false
   due < on or (grant.promised is some(promised) and promised < on)
+}
+
+fn owed(requests: [RequestStanding], on: Date, warning_days: Size) -> List<Owed> {
+  var urgent = List<Owed>()
+  for request in requests {
+    for item in request.items {
+      for demand in item.demands {
+        days_left = time.days_between(on, demand.reply_by else continue)
+        if days_left <= warning_days {
+          urgent.push(Owed { request: request.id, item: item.id, days_left, demand })
+        }
+      }
+    }
+  }
+
+  urgent.sorted_by(each => each.days_left)
 }
 
 fn assess_request(book: Rulebook, request: Request, on: Date) -> RequestStanding {
