@@ -7,6 +7,9 @@ Silence that counts as refusal
   cameras/1: City Clerk had to rule by 2026-03-30.
   cameras/2: Alder Police had to answer by 2026-03-16.
 
+Records to chase
+  cameras/5: With Alder Police. Records are due by 2026-04-13. Granted on 2026-03-13, and promised by 2026-04-06.
+
 Events to check
   cameras/2: "extended" of 2026-03-18: ignored, since the deadline had already passed.
 
@@ -27,3 +30,6 @@ cameras: Traffic cameras, sent 2026-03-02
       With State Roads. The clock is stopped.
       Pay the fee of 2026-03-25 by 2026-05-24: $45.00
       Appeal to Records Board by 2026-06-23 against the fee of State Roads on 2026-03-25.
+  5: Training manuals [granted]
+      With Alder Police. Records are due by 2026-04-13.
+      Granted on 2026-03-13, and promised by 2026-04-06.

@@ -41,6 +41,27 @@ test "the standing is printed as JSON" with scenarios {
   })
 }
 
+test "JSON gives a grant, the records to chase and what's owed" with scenarios {
+  with_tool(() => {
+    write_file("rules", sample_rules)
+    write_file("history", sample_history)
+    printed = json.parse(run_command("rules history --json --on 2026-04-08 --within 46").stdout)
+    item = printed.at("requests").item(0).at("items").item(4)
+    expect item.at("status").text() == "granted"
+    expect item.at("grant").at("date").text() == "2026-03-13"
+    expect not item.at("grant").at("in_part").bool()
+    expect item.at("grant").at("promised").text() == "2026-04-06"
+
+    chase = printed.at("to_chase").item(0)
+    expect chase.at("request").text() == "cameras" and chase.at("item").text() == "5"
+
+    owed = printed.at("owed").item(0)
+    expect owed.at("request").text() == "cameras" and owed.at("item").text() == "4"
+    expect owed.at("days_left").int() == 46
+    expect owed.at("demand").at("reply_by").text() == "2026-05-24"
+  })
+}
+
 test "--within sets how early a right is warned of" with scenarios {
   with_tool(() => {
     expect run_command("rules history --json --on 2026-03-13 --within 29").stdout
