@@ -8,12 +8,13 @@ import ./appeal { Ground, Subject }
 import ./calendar { Calendar, Period }
 import ./helpers { date }
 import ./history {
-  Act, AppealExtension, AppealName, Decision, Event, Fee, Item, Outcome, Request, Ruled,
-  RulingOutcome, Transfer,
+  Act, AppealExtension, AppealName, Decision, Delivery, Event, Fee, Granted, Item, Outcome, Promise,
+  Request, Ruled, RulingOutcome, Transfer,
 }
 import ./remark { Remark }
 import ./rulebook { Jurisdiction, Level, Rulebook, Terms, Window }
 import ./standing { ItemStanding, Status }
+import ./track { Grant }
 
 type Few = Int where 1 <= it <= 6
 data Duty { days: Few, days_to_extend: Few, silence_is_refusal: Bool }
@@ -26,6 +27,7 @@ data Law {
   rolls_forward: Bool,
   transfer_restarts_clock: Bool,
   duty: Duty,
+  duty_to_produce: Duty?,
   bodies: List<Body>,
 }
 
@@ -93,6 +95,7 @@ data Model {
   timer: Timer? = none,
   took_over_missed: Bool = false,
   outcome: Outcome? = none,
+  grant: Grant? = none,
   owed_fee: Int? = none,
   causes: List<Cause> = [],
   appeals: List<Pending> = [],
@@ -105,7 +108,8 @@ fn Model.law(self, agency: Str) -> read Law { @laws[jurisdiction_of(agency)] }
 
 fn Model.start_timer(edit self) {
   law = @law(@agency)
-  @timer = law.timer(law.duty, @today)
+  duty = if @grant is not none and law.duty_to_produce is some(its) { its } else { law.duty }
+  @timer = law.timer(duty, @today)
   @took_over_missed = false
   @outcome = none
 }
@@ -201,7 +205,48 @@ fn Model.transfer(edit self, to: Str) -> Remark? {
   }
 
   @took_over_missed = @timer is some(timer) and timer.due < @today
-  if is_abroad or @timer is none or restarts { @start_timer() }
+  if is_abroad or @timer is none or restarts {
+    @grant = none
+    @start_timer()
+  }
+
+  none
+}
+
+fn Model.give_over_decision(edit self, agency: Str) {
+  @give(Cause {
+    complaint: Complaint { agency, about: :decision },
+    ground: :decision,
+    since: @today,
+  })
+}
+
+fn Model.hear_grant(edit self, agency: Str, in_part: Bool, until: Int?) -> Remark? {
+  if in_part { @give_over_decision(agency) }
+  if agency != @agency {
+    return if in_part { :only_for_appeals } else { :other_agency }
+  }
+
+  was_open = @grant is not none
+  @grant = Grant { date: date_of(@today), in_part, promised: until.map(date_of) }
+  if @timer is some(timer) {
+    if was_open or timer.is_ordered or @law(agency).duty_to_produce is none { return none }
+  }
+
+  @start_timer()
+  none
+}
+
+fn Model.promise(edit self, agency: Str, until: Int) -> Remark? {
+  if agency != @agency { return :other_agency }
+  if edit @grant is some(grant) { grant.promised = date_of(until) } else { return :no_grant }
+  none
+}
+
+fn Model.produce(edit self, agency: Str) -> Remark? {
+  if agency != @agency { return :other_agency }
+  grant = @grant else return :no_grant
+  @decide(agency, if grant.in_part { :partly_released } else { :released })
   none
 }
 
@@ -215,6 +260,7 @@ fn Model.decide(edit self, agency: Str, outcome: Outcome) {
   if agency == @agency {
     @timer = none
     @outcome = outcome
+    @grant = none
     @owed_fee = none
     if outcome == :released {
       for other in agencies { @end_all(other, :silence) }
@@ -226,12 +272,6 @@ fn Model.decide(edit self, agency: Str, outcome: Outcome) {
   if outcome == :released {
     @end_all(agency, :decision)
     @ended.retain(appeal => appeal.complaint.agency != agency)
-  } else {
-    @give(Cause {
-      complaint: Complaint { agency, about: :decision },
-      ground: :decision,
-      since: @today,
-    })
   }
 }
 
@@ -312,6 +352,7 @@ fn Model.rule(edit self, mention: Mention, outcome: RulingOutcome, until: Int?) 
     }
   }
 
+  if complaint.about == :decision and @grant?.in_part == true { @grant = none }
   @start_timer()
   if until is some(due) and edit @timer is some(timer) {
     timer.due = due
@@ -331,7 +372,9 @@ fn Model.status(self) -> Status {
     return if timer.silence_is_refusal { :refused_by_silence } else { :overdue }
   }
 
-  if @owed_fee is none { :awaiting_answer } else { :fee_due }
+  if @owed_fee is not none { return :fee_due }
+  grant = @grant else return :awaiting_answer
+  if grant.in_part { :partly_granted } else { :granted }
 }
 
 fn line(body: Str, agency: Str, about: Subject, day: Date?) -> Text {
@@ -346,6 +389,7 @@ fn expect_agreement(item: ItemStanding, model: Model) {
   expect item.agency == model.agency
   expect item.status == model.status()
   expect item.answer?.due == model.timer.map(timer => date_of(timer.due))
+  expect item.grant == model.grant
   expect item.demands.size == if model.owed_fee is none { 0 } else { 1 }
   expect item.appeals.map(
     appeal => line(appeal.body, appeal.agency, appeal.about, appeal.answer?.due)
@@ -403,6 +447,7 @@ fn Law.jurisdiction(self, listed: [Text]) -> Jurisdiction {
     agencies: listed.map(name => name),
     calendar: Calendar { weekend, rolls_forward: @rolls_forward },
     answer: @terms(@duty),
+    produce: @duty_to_produce.map(duty => @terms(duty)),
     transfer_restarts_clock: @transfer_restarts_clock,
     appeals: List.filled_by(@bodies.size, index => @level(index)),
   }
@@ -432,6 +477,7 @@ fn draw_law(edit rng: Rng) -> Law {
     rolls_forward: one_in(edit rng, 2),
     transfer_restarts_clock: one_in(edit rng, 2),
     duty: draw_duty(edit rng),
+    duty_to_produce: if one_in(edit rng, 3) { none } else { draw_duty(edit rng) },
     bodies,
   }
 }
@@ -450,7 +496,19 @@ fn draw_mention(edit rng: Rng, complaints: [Complaint]) -> Mention {
   }
 }
 
-type Step = charge | pay | waive | transfer | decide | file | extend | drop | rule
+type Step =
+  | charge
+  | pay
+  | waive
+  | transfer
+  | grant
+  | promise
+  | produce
+  | decide
+  | file
+  | extend
+  | drop
+  | rule
 
 const steps: List<Step> = [
   :charge,
@@ -461,6 +519,11 @@ const steps: List<Step> = [
   :transfer,
   :transfer,
   :transfer,
+  :grant,
+  :grant,
+  :grant,
+  :promise,
+  :produce,
   :decide,
   :decide,
   :file,
@@ -476,7 +539,8 @@ const steps: List<Step> = [
   :rule,
 ]
 
-// Takes a step in the model. Returns its event, and the remark on a filing, a ruling or a transfer.
+// Takes a step in the model. Returns its event, and the remark on a filing, a ruling, a transfer or
+// a letter about a grant.
 fn Model.take_step(edit self, edit rng: Rng) -> (Event, Remark?) {
   step = steps[rng.below(steps.size)]
   mention = draw_mention(
@@ -510,9 +574,23 @@ fn Model.take_step(edit self, edit rng: Rng) -> (Event, Remark?) {
       remark = @transfer(agencies[rng.below(3)])
       :transferred(Transfer { to: @agency })
     }
+    :grant => {
+      in_part = one_in(edit rng, 2)
+      remark = @hear_grant(sender, in_part, until)
+      :granted(Granted { in_part, until: until.map(date_of) })
+    }
+    :promise => {
+      remark = @promise(sender, until else @today)
+      :promised(Promise { until: date_of(until else @today) })
+    }
+    :produce => {
+      remark = @produce(sender)
+      :produced(Delivery { records: "the rest" })
+    }
     :decide => {
       outcome = Outcome.all[rng.below(Outcome.all.size)]
       @decide(sender, outcome)
+      if outcome != :released { @give_over_decision(sender) }
       :decided(Decision { outcome, records: none })
     }
     :file => {
@@ -540,7 +618,7 @@ fn Model.take_step(edit self, edit rng: Rng) -> (Event, Remark?) {
 
   agency: Text? = match step {
     :file | :extend | :drop | :rule => mention.agency
-    :charge | :waive | :decide => named
+    :charge | :waive | :grant | :promise | :produce | :decide => named
     :pay | :transfer => none
   }
 
@@ -558,14 +636,19 @@ test "rights, appeals and statuses agree with a model in two jurisdictions" (see
   var request = Request { id: "R", agency: "A", sent: date_of(0), items: [Item { id: "a" }] }
   var remark_count = 0
   model.start_timer()
-  for _ in 0..40 {
+  for _ in 0..50 {
     for _ in 0..rng.below(4) { model.next_day() }
     (event, remark) = model.take_step(edit rng)
     request.events.push(event)
 
     item = standing.assess(book, [request], event.date).requests[0].items[0]
     expect_agreement(item, model)
-    if event.act.value is :appealed(_) | :ruled(_) | :transferred(_) {
+    if event.act.value is :appealed(_)
+        | :ruled(_)
+        | :transferred(_)
+        | :granted(_)
+        | :promised(_)
+        | :produced(_) {
       expect item.remarks.get(remark_count)?.remark == remark
     }
 

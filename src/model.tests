@@ -4,7 +4,10 @@ import format
 import time { Date }
 import ./calendar { Calendar, Period }
 import ./helpers { date }
-import ./history { Act, Decision, Event, Extension, Fee, Item, Question, Request, Transfer }
+import ./history {
+  Act, Decision, Delivery, Event, Extension, Fee, Granted, Item, Promise, Question, Request,
+  Transfer,
+}
 import ./rulebook { DemandRule, Effect, Jurisdiction, Level, Rulebook, Terms }
 import ./standing
 
@@ -16,13 +19,27 @@ data Law {
   rolls_forward: Bool,
   days_to_answer: Few,
   days_to_extend: Few?,
+  days_to_produce: Few?,
+  days_to_extend_producing: Few?,
   days_to_appeal: Few,
   question: Effect,
   fee: Effect,
   transfer_restarts_clock: Bool,
 }
 
-type Step = extend(Few?) | ask | clarify | charge | pay | transfer | refuse
+type Step =
+  | extend(Few?)
+  | ask
+  | clarify
+  | charge
+  | pay
+  | transfer
+  | refuse
+  | grant(Share)
+  | promise(Gap)
+  | produce
+
+type Share = all | part
 
 const holidays = [3, 7, 8, 18]
 
@@ -49,7 +66,8 @@ data Model {
   left: Int = 0,
   left_if_extended: Int = 0,
   missed_on: Int? = none,
-  is_refused: Bool = false,
+  is_decided: Bool = false,
+  granted: Share? = none,
   question: Effect = :runs_on,
   fee: Effect = :runs_on,
   // Each is what can be appealed, and the day from which the time to appeal runs.
@@ -57,13 +75,18 @@ data Model {
 }
 
 fn Model.is_stopped(self) -> Bool { @question != :runs_on or @fee != :runs_on }
-fn Model.is_in_time(self) -> Bool { not @is_refused and @missed_on is none }
+fn Model.is_in_time(self) -> Bool { not @is_decided and @missed_on is none }
 
 fn Model.wind(edit self) {
   @left = @law.days_to_answer
   @left_if_extended = @left + (@law.days_to_extend else 0)
+  if @granted is not none and @law.days_to_produce is some(days) {
+    @left = days
+    @left_if_extended = days + (@law.days_to_extend_producing else 0)
+  }
+
   @missed_on = none
-  @is_refused = false
+  @is_decided = false
 }
 
 fn Model.next_day(edit self) {
@@ -109,21 +132,48 @@ fn Model.take_step(edit self, step: Step) -> Act {
     }
     :transfer => {
       if @is_stopped() { @release(:pauses) }
-      if @is_refused or @law.transfer_restarts_clock { @wind() }
+      if @is_decided or @law.transfer_restarts_clock {
+        @granted = none
+        @wind()
+      }
+
       @agency = if @agency == "A" { "B" } else { "A" }
       @question = :runs_on
       @fee = :runs_on
       :transferred(Transfer { to: @agency })
     }
     :refuse => {
-      @is_refused = true
-      @question = :runs_on
-      @fee = :runs_on
-      @rights.retain(right => right.0 != "silence of {@agency}")
+      @decide()
       @rights.push(("decision of {@agency}", @today))
       :decided(Decision { outcome: :refused, records: none })
     }
+    :grant(share) => {
+      is_first = replace(edit @granted, share) is none
+      if replace(edit @question, :runs_on) != :runs_on { @release(:pauses) }
+      if @is_decided or (is_first and @law.days_to_produce is not none) { @wind() }
+      if share == :part { @rights.push(("decision of {@agency}", @today)) }
+      :granted(Granted { in_part: share == :part, until: none })
+    }
+    :promise(days) => :promised(Promise { until: date_of(@today + days) })
+    :produce => {
+      if @granted == :all {
+        @rights.retain(
+          right => not right.0.starts_with("silence") and right.0 != "decision of {@agency}"
+        )
+      }
+
+      if @granted is not none { @decide() }
+      :produced(Delivery { records: "the rest" })
+    }
   }
+}
+
+fn Model.decide(edit self) {
+  @is_decided = true
+  @granted = none
+  @question = :runs_on
+  @fee = :runs_on
+  @rights.retain(right => right.0 != "silence of {@agency}")
 }
 
 fn Model.release(edit self, effect: Effect) {
@@ -136,7 +186,7 @@ fn Model.release(edit self, effect: Effect) {
 
 // Finds the due date by waiting for it.
 fn Model.due(self) -> Date? {
-  if @is_refused or @is_stopped() { return none }
+  if @is_decided or @is_stopped() { return none }
   var later = copy self
   while later.missed_on is none { later.next_day() }
   later.missed_on.map(date_of)
@@ -174,6 +224,10 @@ fn Law.rulebook(self) -> Rulebook {
         within: @period(@days_to_answer),
         extend_by: @days_to_extend.map(count => @period(count)),
       },
+      produce: @days_to_produce.map(days => Terms {
+        within: @period(days),
+        extend_by: @days_to_extend_producing.map(count => @period(count)),
+      }),
       clarification: DemandRule { clock: @question, reply_within: none },
       fee: DemandRule { clock: @fee, reply_within: none },
       transfer_restarts_clock: @transfer_restarts_clock,
@@ -186,8 +240,9 @@ fn expect_agreement(book: Rulebook, request: Request, model: Model) {
   item = standing.assess(book, [request], date_of(model.today)).requests[0].items[0]
   expect item.agency == model.agency
   expect item.answer?.due == model.due()
+  expect item.grant?.in_part == model.granted.map(share => share == :part)
   expect (item.status == :refused_by_silence)
-    == (model.missed_on is not none and not model.is_refused)
+    == (model.missed_on is not none and not model.is_decided)
   expect item.rights
       .map(right => "{right.about} of {right.agency} by {right.last_day else date_of(0)}")
       .sorted()
