@@ -4,8 +4,8 @@ import time { Date }
 import ./appeal { Subject }
 import ./helpers { date }
 import ./history {
-  Act, AppealExtension, AppealName, Decision, Delivery, Event, Extension, Fee, Item, Outcome,
-  Question, Request, Ruled, RulingOutcome, Transfer,
+  Act, AppealExtension, AppealName, Decision, Delivery, Event, Extension, Fee, Granted, Item,
+  Outcome, Promise, Question, Request, Ruled, RulingOutcome, Transfer,
 }
 import ./report
 import ./rulebook { Rulebook }
@@ -25,6 +25,9 @@ type Step =
   | waive
   | transfer(Agency)
   | deliver
+  | grant(Bool, Gap?)  // whether it's in part, and the days until the promised one
+  | promise(Gap)
+  | produce
   | decide(Outcome)
   | appeal  // uses the first open right, so that histories reach the higher levels
   | appeal_to(Body, Subject?)
@@ -46,6 +49,9 @@ fn act_for(step: Step, day: Date, item: ItemStanding) -> Act {
     :waive => :fee_waived
     :transfer(agency) => :transferred(Transfer { to: capitalized(agency.name) })
     :deliver => :delivered(Delivery { records: "a page" })
+    :grant(in_part, gap) => :granted(Granted { in_part, until: gap.map(days => after(day, days)) })
+    :promise(gap) => :promised(Promise { until: after(day, gap) })
+    :produce => :produced(Delivery { records: "the rest" })
     :decide(outcome) => :decided(Decision { outcome, records: none })
     :appeal => :appealed(AppealName {
       body: item.rights.first()?.body else "Clerk",
@@ -136,7 +142,9 @@ test "stalling never takes away a right, or changes its last day" (steps: List<(
         | :charge
         | :pay
         | :transfer(_)
-        | :deliver {
+        | :deliver
+        | :grant(_, _)
+        | :promise(_) {
       expect before.rights.all(right => now.rights.has(right) or now.lapsed_rights.has(right))
     }
 
@@ -184,9 +192,12 @@ test "the report's list of silences has each one that can be appealed" (steps: L
   for (gap, step) in steps {
     story.take_step(gap, step)
     lines = report.write(story.standing()).lines().map(line => copy line)
-    for right in story.item().rights {
+    item = story.item()
+    for right in item.rights {
       if right.ground == :silence {
-        expect lines.count(line => line == "  R/a: {right.agency} had to answer by {right.date}.")
+        is_on_records = item.grant is not none and item.answer?.due == right.date
+        duty = if is_on_records { "send the records" } else { "answer" }
+        expect lines.count(line => line == "  R/a: {right.agency} had to {duty} by {right.date}.")
           == 1
       } else if right.ground == :no_ruling {
         expect lines.any(
@@ -237,6 +248,7 @@ test "an ordered day holds until the agency decides, or passes the item on abroa
   ordered = after(story.today, gap)
   for (days, step) in steps {
     if step is :decide(_) | :rule(_, _) | :withdraw | :transfer(:roads) { continue }
+    if step == :produce and story.item().grant is not none { continue }
     if step is :transfer(_) and after(story.today, days) > ordered { continue }
     story.take_step(days, step)
     expect story.item().answer?.due == ordered
@@ -252,6 +264,7 @@ test "a win never leaves the item on a deadline that another agency missed" (
   var story = Story.new()
   story.today = after(story.today, 11)
   for (days, step) in first + [(0, Step.appeal)] + rest {
+    if step is :grant(_, _) { continue }  // That would give an agency a deadline of its own.
     if step is :decide(_) | :rule(_, _) | :withdraw | :transfer(:roads) { continue }
     story.take_step(days, step)
   }
@@ -272,6 +285,7 @@ test "whatever the agencies send short of a full release, a lost appeal can be t
   story.take_step(11, :appeal)
   for (days, step) in steps {
     if step is :appeal | :appeal_to(_, _) | :drop_appeal(_) | :rule(_, _) | :withdraw { continue }
+    if step == :produce and story.item().grant?.in_part == false { continue }
     if step != :decide(:released) { story.take_step(days, step) }
   }
 
@@ -279,4 +293,44 @@ test "whatever the agencies send short of a full release, a lost appeal can be t
   item = story.item()
   expect item.rulings.size == 1
   expect item.rights.any(right => right.body == "Ombudsman" and right.date == story.today)
+}
+
+test "a granted item is never shown as released, or left with nobody on a clock" (
+  agency: Agency,
+  steps: List<(Gap, Step)>,
+) {
+  var story = Story.new()
+  story.request.agency = capitalized(agency.name)
+  for (gap, step) in steps {
+    before = story.item()
+    story.take_step(gap, step)
+    item = story.item()
+    if step is :grant(_, _) and before.status != :withdrawn {
+      expect item.grant?.date == story.today and item.arrivals == before.arrivals
+    }
+
+    if item.grant is not none {
+      expect item.answer is not none and item.status is not :released | :partly_released
+    }
+  }
+}
+
+test "however often it grants or promises again, an agency ends up being chased" (
+  first: List<(Gap, Step)>,
+  letters: List<(Gap, Bool?, Gap)>,
+) {
+  var story = Story.new()
+  for (gap, step) in first { story.take_step(gap, step) }
+  story.take_step(0, :grant(false, none))
+  due = story.item().answer?.due else return
+  for (gap, in_part, days) in letters {
+    story.take_step(
+      gap,
+      if in_part is some(is_partial) { :grant(is_partial, days) } else { :promise(days) },
+    )
+    expect story.item().answer?.due == due
+  }
+
+  story.today = max(story.today, after(due, 1))
+  expect story.standing().to_chase.map(chase => chase.item) == ["a"]
 }

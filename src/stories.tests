@@ -13,6 +13,7 @@ pub const rules = `
       "name": "City",
       "agencies": ["Police", "Parks"],
       "answer": {"within": "10 days", "extend_by": "5 days"},
+      "produce": {"within": "12 days", "extend_by": "3 days"},
       "clarification": {"clock": "restarts"},
       "fee": {"clock": "pauses", "reply_within": "2 weeks"},
       "appeals": [
