@@ -105,9 +105,19 @@ pub fn assess(
     }
   }
 
+  // An item that's waiting for granted records has a clock, and isn't shown as released.
+  claim if succeeds {
+    every request in result.requests {
+      every item in request.items { follows_grant(item) }
+    }
+  }
+
   claim if succeeds {
     warns_of_urgent(result.lapsing, result.requests, on, warning_days)
   }
+
+  claim if succeeds { chases_late(result.to_chase, result.requests, on) }
+  claim if succeeds { lists_owed(result.owed, result.requests, on, warning_days) }
 
   history.check(requests, book)
   standings = requests.map(request => assess_request(book, request, on) catch PastCalendar(_) {
@@ -138,6 +148,12 @@ spec fn has_legal_limits(item: ItemStanding, book: Rulebook, on: Date) -> Bool {
     and every right in item.lapsed_rights {
       right.has_legal_limit(book) and right.last_day is some(last) and last < on
     }
+}
+
+spec fn follows_grant(item: ItemStanding) -> Bool {
+  if item.grant is not none {
+    item.answer is not none and item.status is not :released | :partly_released
+  }
 }
 
 // The warnings are of just the open rights that lapse in time, each with the days that it has left.
@@ -190,7 +206,26 @@ fn lapsing(requests: [RequestStanding], on: Date, warning_days: Size) -> List<Wa
   warnings.sorted_by(warning => warning.days_left)
 }
 
+// The list has just the items whose granted records are late.
+spec fn chases_late(chases: [Chase], requests: [RequestStanding], on: Date) -> Bool {
+  every chase: Chase {
+    chases.has(chase) == any request in requests {
+      any item in request.items {
+        chase == Chase { request: request.id, item: item.id } and has_late_records(item, on)
+      }
+    }
+  }
+}
+
+spec fn has_late_records(item: ItemStanding, on: Date) -> Bool {
+  item.grant is some(grant)
+    and item.answer is some(Wait { due: some(due), .. })
+    and min(due, grant.promised else due) < on
+}
+
 fn to_chase(requests: [RequestStanding], on: Date) -> List<Chase> {
+  claim chases_late(result, requests, on)
+
   var chases = List<Chase>()
   for request in requests {
     for item in request.items {
@@ -208,7 +243,34 @@ internal fn ItemStanding.needs_chasing(self, on: Date) -> Bool {
   due < on or (grant.promised is some(promised) and promised < on)
 }
 
+// The list has just the demands whose day is near or past, each with the days that it has left.
+spec fn lists_owed(all: [Owed], requests: [RequestStanding], on: Date, warning_days: Size) -> Bool {
+  (every request in requests {
+    every item in request.items {
+      every demand in item.demands {
+        if demand.reply_by is some(day) and day.day_number() - on.day_number() <= warning_days {
+          any one in all { one.is_of(request, item) and one.demand == demand }
+        }
+      }
+    }
+  })
+    and every one in all {
+      one.demand.reply_by is some(day)
+        and one.days_left == day.day_number() - on.day_number()
+        and one.days_left <= warning_days
+        and any request in requests {
+          any item in request.items { one.is_of(request, item) and item.demands.has(one.demand) }
+        }
+    }
+}
+
+spec fn Owed.is_of(self, request: RequestStanding, item: ItemStanding) -> Bool {
+  @request == request.id and @item == item.id
+}
+
 fn owed(requests: [RequestStanding], on: Date, warning_days: Size) -> List<Owed> {
+  claim lists_owed(result, requests, on, warning_days)
+
   var urgent = List<Owed>()
   for request in requests {
     for item in request.items {
@@ -238,6 +300,7 @@ fn assess_request(book: Rulebook, request: Request, on: Date) -> RequestStanding
 
 fn assess_item(book: Rulebook, request: Request, item: Item, on: Date) -> ItemStanding {
   claim if succeeds { result.id == item.id and has_legal_limits(result, book, on) }
+  claim if succeeds { follows_grant(result) }
   claim if succeeds {
     track_on(book, request, item, on) is some(last)
       and shows_clocks(result, last)
@@ -290,6 +353,7 @@ fn follow(
   on: Date,
 ) -> ItemStanding {
   claim if succeeds { result.id == item.id and has_legal_limits(result, book, on) }
+  claim if succeeds { follows_grant(result) }
   claim if succeeds {
     Track.started(book, agency, sent) is some(first)
       and first.replayed(book, order.in_order(events), on) is some(last)
@@ -317,8 +381,11 @@ fn follow(
 // Returns the standing that a track gives, without any remarks.
 fn describe(book: Rulebook, track: Track, sent: Date, item: Item, on: Date) -> ItemStanding {
   claim if succeeds { result.id == item.id and has_legal_limits(result, book, on) }
+  claim if succeeds { follows_grant(result) }
   claim if succeeds {
-    shows_clocks(result, track) and result.arrivals == track.arrivals
+    shows_clocks(result, track)
+      and result.arrivals == track.arrivals
+      and result.grant == track.grant
   }
 
   claim if succeeds { shows_rights(result, book, track, on) }

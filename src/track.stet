@@ -139,7 +139,8 @@ pub fn Track.apply(edit self, book: Rulebook, event: Event) -> Remark? {
     }
   }
 
-  // Each fee demand, and each decision or ruling short of a full win, does give its right.
+  // Each fee demand or partial grant, and each decision or ruling short of a full win, does give
+  // its right.
   claim if succeeds and is_appealable(old self, event, result) {
     any grievance in @kept { opens_right(old self, event, grievance) }
   }
@@ -161,7 +162,7 @@ pub fn Track.apply(edit self, book: Rulebook, event: Event) -> Remark? {
 
   // An appeal that a decision short of a full release ends can still be ruled on, until there's a
   // ruling, a full release or a withdrawal of the item.
-  claim if succeeds and event.act.value is :decided(decision) and decision.outcome != :released {
+  claim if succeeds and outcome_of(old self, event) is some(outcome) and outcome != :released {
     every appeal in old @appeals { @appeals.has(appeal) or @overtaken.has(appeal) }
   }
 
@@ -178,14 +179,14 @@ pub fn Track.apply(edit self, book: Rulebook, event: Event) -> Remark? {
           appeal.challenge.about == :fee and appeal.challenge.agency != old @agency
         }
       }) {
-    @agency == old @agency and @demands == old @demands and @stage == old @stage
+    keeps_holder(old self, self)
   }
 
   // A letter from an agency that doesn't have the item does nothing to the one that has.
   claim if event.agency is some(sender)
       and sender != old @agency
       and event.act.value is not :appealed(_) | :ruled(_) {
-    @agency == old @agency and @demands == old @demands and @stage == old @stage
+    keeps_holder(old self, self)
   }
 
   // A day that a ruling orders is the agency's due date, or else there's a remark to say why not.
@@ -206,12 +207,24 @@ pub fn Track.apply(edit self, book: Rulebook, event: Event) -> Remark? {
   }
 
   claim if event.act.value is :ruled(ruled) and is_bystander(old self, event, ruled) {
-    @agency == old @agency and @demands == old @demands and @stage == old @stage
+    keeps_holder(old self, self)
   }
+
+  // A grant from the agency that has the item is opened, so the item has a clock.
+  claim if succeeds
+      and event.act.value is :granted(granted)
+      and (old @stage) is not :withdrawn
+      and (event.agency is none or event.agency == old @agency) {
+    @grant == Grant { date: event.date, in_part: granted.in_part, promised: granted.until }
+  }
+
+  // A promise moves no deadline, and neither it nor a grant makes anything arrive.
+  claim if event.act.value is :promised(_) { @stage == old @stage }
+  claim if event.act.value is :granted(_) | :promised(_) { @arrivals == old @arrivals }
 
   // What has arrived stays on the list, and each delivery joins it.
   claim @arrivals.first_items((old @arrivals).size) == old @arrivals
-  claim if event.act.value is :delivered(delivery) {
+  claim if event.act.value is :delivered(delivery) | :produced(delivery) {
     @arrivals == old @arrivals + [Arrival { date: event.date, records: delivery.records }]
   }
 
@@ -377,6 +390,8 @@ fn Track.transfer(edit self, book: Rulebook, day: Date, to: Str) -> Remark? {
 
 // A grant isn't a decision: the agency stays on a clock, and no right or appeal ends.
 fn Track.open_grant(edit self, book: Rulebook, day: Date, granted: Granted) {
+  claim if succeeds { keeps_order(old self, self) }
+
   rules = book.of(@agency)
   @demands.retain(demand => demand.kind != :clarification)
   is_stopped_by_fee = @demands.any(demand => demand.effect != :runs_on)

@@ -21,7 +21,7 @@ pub fn Track.stepped(self, book: Rulebook, event: Event) -> Track? {
 
 pub spec fn lists_batches(arrivals: [Arrival], events: [Event], on: Date) -> Bool {
   every event in events {
-    if event.date <= on and event.act.value is :delivered(delivery) {
+    if event.date <= on and event.act.value is :delivered(delivery) | :produced(delivery) {
       arrivals.has(Arrival { date: event.date, records: delivery.records })
     }
   }
@@ -37,7 +37,7 @@ pub spec fn is_dated_by(ground: Ground, date: Date, events: [Event], on: Date) -
 spec fn ground_of(event: Event) -> Ground? {
   match event.act.value {
     :fee_demanded(_) => :fee
-    :decided(_) => :decision
+    :granted(Granted { in_part: true, .. }) | :decided(_) => :decision
     :ruled(_) => :ruling
     else => none
   }

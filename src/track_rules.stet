@@ -29,6 +29,8 @@ pub spec fn is_stalling(event: Event) -> Bool {
     | :fee_paid
     | :transferred(_)
     | :delivered(_)
+    | :granted(_)
+    | :promised(_)
 }
 
 // Whether an event, which turned `before` into `after`, may end a right of appeal.
@@ -62,6 +64,20 @@ spec fn changes_appeal(before: Track, event: Event, after: Track, appeal: Appeal
   }
 }
 
+// The decision that an event is, or counts as by closing a grant.
+spec fn outcome_of(before: Track, event: Event) -> Outcome? {
+  match event.act.value {
+    :decided(decision) => decision.outcome
+    :produced(_)
+      if event.agency is none or event.agency == before.agency => if (try before.grant).in_part {
+        :partly_released
+      } else {
+        :released
+      }
+    else => none
+  }
+}
+
 // Whether an event leaves nothing to complain of.
 spec fn makes_moot(before: Track, event: Event, challenge: Challenge) -> Bool {
   is_from_holder = event.agency is none or event.agency == before.agency
@@ -69,10 +85,12 @@ spec fn makes_moot(before: Track, event: Event, challenge: Challenge) -> Bool {
   match event.act.value {
     :withdrawn => is_from_holder
     :fee_waived => is_against_sender and challenge.about == :fee
-    :decided(Decision { outcome: :released, .. }) => (is_against_sender and challenge.about != :fee)
-      or (is_from_holder and challenge.about == :silence)
-    :decided(_) => is_against_sender and challenge.about == :silence
-    else => false
+    else => match outcome_of(before, event) {
+      some(:released) => (is_against_sender and challenge.about != :fee)
+        or (is_from_holder and challenge.about == :silence)
+      some(_) => is_against_sender and challenge.about == :silence
+      none => false
+    }
   }
 }
 
@@ -80,6 +98,7 @@ spec fn makes_moot(before: Track, event: Event, challenge: Challenge) -> Bool {
 spec fn is_appealable(before: Track, event: Event, remark: Remark?) -> Bool {
   before.stage is not :withdrawn and match event.act.value {
     :fee_demanded(_) => true
+    :granted(granted) => granted.in_part
     :decided(decision) => decision.outcome != :released
     :ruled(ruled) => ruled.outcome != :allowed and remark is not some(:no_appeal | :ambiguous)
     else => false
@@ -92,6 +111,9 @@ spec fn opens_right(before: Track, event: Event, grievance: Grievance) -> Bool {
   grievance.date == event.date and match event.act.value {
     :fee_demanded(_) => grievance.ground == :fee
       and challenge == Challenge { agency: event.agency else before.agency, about: :fee }
+    :granted(granted) => granted.in_part
+      and grievance.ground == :decision
+      and challenge == Challenge { agency: event.agency else before.agency, about: :decision }
     :decided(decision) => decision.outcome != :released
       and grievance.ground == :decision
       and challenge == Challenge { agency: event.agency else before.agency, about: :decision }
@@ -135,10 +157,9 @@ spec fn ends_chance(before: Track, event: Event, appeal: Appeal) -> Bool {
   is_from_holder = event.agency is none or event.agency == before.agency
   match event.act.value {
     :ruled(ruled) => before.could_mean(event, ruled, appeal)
-    :decided(Decision { outcome: :released, .. }) =>
-      is_from_holder or event.agency == appeal.challenge.agency
     :withdrawn => is_from_holder
-    else => false
+    else => outcome_of(before, event) == :released
+      and (is_from_holder or event.agency == appeal.challenge.agency)
   }
 }
 
@@ -157,9 +178,9 @@ spec fn keeps_order(before: Track, after: Track) -> Bool {
 // Whether an event may take the item off a day that an appeal body has ordered.
 spec fn may_end_order(before: Track, book: Rulebook, event: Event) -> Bool {
   match event.act.value {
-    :decided(_) | :ruled(_) | :withdrawn => true
+    :ruled(_) | :withdrawn => true
     :transferred(transfer) => not is_timely_handover(before, book, event.date, transfer.to)
-    else => false
+    else => outcome_of(before, event) is not none
   }
 }
 
@@ -187,7 +208,8 @@ spec fn is_bystander(before: Track, event: Event, ruled: Ruled) -> Bool {
   }
 }
 
-// The agency has a running clock of its own, to the ordered day or else for its usual time.
+// The agency has a running clock of its own, to the ordered day or else for its usual time. While a
+// grant is open, that's its time to produce, if it has one.
 spec fn Track.has_new_deadline(self, book: Rulebook, day: Date, ordered: Date?) -> Bool {
   @stage is :open(deadline)
     and deadline.stopped_since is none
@@ -196,9 +218,23 @@ spec fn Track.has_new_deadline(self, book: Rulebook, day: Date, ordered: Date?) 
       deadline.due == due
     } else {
       any rules in book.jurisdictions {
-        rules.binds(@agency) and rules.calendar.is_last_day(day, rules.answer.within, deadline.due)
+        terms = if @grant is not none and rules.produce is some(produce) {
+          produce
+        } else {
+          rules.answer
+        }
+
+        rules.binds(@agency) and rules.calendar.is_last_day(day, terms.within, deadline.due)
       }
     }
+}
+
+// The same agency has the item, with the same clock or decision, grant and demands.
+spec fn keeps_holder(before: Track, after: Track) -> Bool {
+  after.agency == before.agency
+    and after.stage == before.stage
+    and after.grant == before.grant
+    and after.demands == before.demands
 }
 
 spec fn Track.has_just_filed(self, event: Event, challenge: Challenge) -> Bool {
