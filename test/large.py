@@ -11,7 +11,8 @@ rules = {"jurisdictions": [{
     "name": "City",
     "agencies": ["Police"],
     "answer": {"within": "10 working days"},
-    "fee": {"clock": "pauses"},
+    "produce": {"within": "20 days"},
+    "fee": {"clock": "pauses", "reply_within": "30 days"},
     "appeals": [{"body": "Clerk", "file_within": "30 days"}],
 }]}
 
@@ -33,9 +34,23 @@ for n in range(9000):
     fees.append({"date": day, "items": ["0"], "event": "fee_paid"})
     fees.append({"date": day, "items": ["0"], "event": "fee_demanded", "amount": "$1"})
 
+# A grant is made again and put off each day, which never moves its deadline.
+grants = []
+for n in range(9000):
+    day = str(datetime.date(2000, 1, 3) + datetime.timedelta(n))
+    grants.append({"date": day, "items": ["0"], "event": "granted", "in_part": True})
+    grants.append({"date": day, "items": ["0"], "event": "promised", "until": "2030-01-01"})
+
+# Each item is granted and late, and has a late fee, which didn't stop its clock.
+every_item = [str(n) for n in range(4000)]
+late = [{"date": "2026-02-03", "items": every_item, "event": "granted"},
+        {"date": "2026-03-02", "items": every_item, "event": "fee_demanded", "amount": "$1"}]
+
 requests = [request(f"R{n}", 10, release_even_items(10)) for n in range(5000)]
 requests.append(request("wide", 4000, release_even_items(4000)))
 requests.append(request("long", 1, fees, sent="2000-01-03"))
+requests.append(request("put off", 1, grants, sent="2000-01-03"))
+requests.append(request("late", 4000, late, sent="2026-02-02"))
 
 for name, contents in [("rules.json", rules), ("history.json", {"requests": requests})]:
     with open(name, "w") as file:
@@ -45,6 +60,7 @@ command = [os.environ["PROGRAM"], "rules.json", "history.json", "--on", "2026-04
 standing = json.loads(subprocess.check_output(command + ["--json"]))
 statuses = collections.Counter(
     item["status"] for each in standing["requests"] for item in each["items"])
-assert statuses == {"released": 27000, "refused_by_silence": 27000, "fee_due": 1}, statuses
+assert statuses == {"released": 27000, "refused_by_silence": 31001, "fee_due": 1}, statuses
 assert len(standing["lapsing"]) == 27000
+assert len(standing["to_chase"]) == 4001 and len(standing["owed"]) == 4001
 assert subprocess.check_output(command).count(b": 5 days left.") == 27000
