@@ -47,8 +47,8 @@ Rights
   fees, even once they're paid.
 - An agency's decision ends the rights and appeals over its own silence. A full release also ends
   those over its earlier decisions and, if it has the item, those over any agency's silence.
-- That includes the right to take an earlier ruling on its silence higher. Rule 8 is about the
-  ruling itself.
+- A decision also ends the right to take an earlier ruling on that agency's silence higher. Rule 8
+  is about the ruling itself.
 - An appeal over silence that a decision short of a full release has ended isn't shown, but a ruling
   on it counts, once, if no pending appeal fits. It sets a deadline only if it orders a day, and the
   right against the decision stays. A full release that would have ended the appeal ends this
@@ -108,7 +108,8 @@ Status
 - "Replies and fees that you owe" has each question or fee whose day is within the warning days or
   has passed, earliest first and then in the items' order. One with no day to reply by isn't in it.
 - The report's list of silences has each clock that's now refused by silence, and each earlier
-  silence that can still be appealed.
+  silence that can still be appealed. It says that records were due only of an open grant's clock,
+  and otherwise that an answer was.
 - A withdrawn item stays withdrawn, and has no rights, appeals or demands.
 - An event that's said to be ignored changes nothing, though records that came with it are listed.
 - An event after the report's day isn't counted, and gets a remark.
