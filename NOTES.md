@@ -1,9 +1,11 @@
 # Notes
 
 ## Open questions
-- **Is missing an ordered day a refusal as `answer` says, or as `produce` does?** It matters only
-  where their `silence_is_refusal` differ. Here it's as `produce` says if the ruling left a grant
-  open, and as `answer` says if the grant came after the order, since that clock stays as it was.
+- **Should an extension that I agreed to move a day that an appeal body ordered?** Rule 7 says that
+  nothing from an agency does, so here it's ignored as adding no time that the rules allow.
+- **Should one count if it's dated after the deadline?** Rule 3 says that the right of appeal stays,
+  so here it's ignored like any late extension, even where silence isn't refusal. It could instead
+  set the new day and leave the right, as a late grant does.
 
 ## What must always hold
 1. Every item that I asked for is in the report once, with one status.
@@ -18,13 +20,21 @@
    is one.
 9. A grant never shows an item as released. While it's open, the item has a clock.
 10. No grant or promise takes away a right of appeal, or moves an ordered day.
+11. An extension that I didn't agree to never takes a due date past the jurisdiction's limit.
+12. No extension, agreed or not, makes a due date earlier.
 
 ## Other rules
 Clocks
 - A period doesn't count its first day, and its last day is still in time. A month from the 31st
   ends on the last day of a shorter month.
-- An extension past the jurisdiction's limit is cut back to it. None can shorten the time. The limit
-  is counted from the day on which the time would end with its pauses, but with no extension.
+- An extension past the jurisdiction's limit is cut back to it, unless it was agreed. The limit is
+  counted from the day on which the time would end with its pauses, but with no extension, agreed
+  or not. So one without agreement adds nothing to an agreed day that's past the limit.
+- An agreed day rolls off a closed day, and a pause moves it, as with any due date. It's never cut
+  back to the limit. A transfer that keeps the clock keeps it, and a new or restarted clock drops it.
+- An extension, agreed or not, is ignored if it adds no time, or if the body has no deadline.
+- The day in an extension that comes during a pause allows for the pause so far. Only the rest of
+  the pause is added to it.
 - A stopped clock can't be missed. It waits for both a question and a fee, and then runs with the
   time that it had left, or from the start. The time left is counted in working days only if the
   time to answer is.
@@ -97,6 +107,8 @@ Grants
   grant, and any other ends it.
 - A ruling over a decision ends a partial grant if it sets a deadline. Other rulings leave the grant
   open, and the agency's usual time is then its time to produce, if it has one.
+- Missing an ordered day is a refusal as `produce` says if the ruling left a grant open, and as
+  `answer` says if the grant came after the order.
 
 Status
 - A pending appeal decides the status. Otherwise a missed deadline comes first, then a fee, and then
@@ -114,5 +126,5 @@ Status
 - An event that's said to be ignored changes nothing, though records that came with it are listed.
 - An event after the report's day isn't counted, and gets a remark.
 - An unknown field, item or agency, a repeated id, an event before its request, an order for an
-  answer before its ruling, a day promised before its letter, or a deadline after the year 9999
-  makes the whole file be refused.
+  answer before its ruling, a day promised before its letter, an agreed extension with no `until`,
+  or a deadline after the year 9999 makes the whole file be refused.
