@@ -31,10 +31,11 @@ Clocks
   counted from the day on which the time would end with its pauses, but with no extension, agreed
   or not. So one without agreement adds nothing to an agreed day that's past the limit.
 - An agreed day rolls off a closed day, and a pause moves it, as with any due date. It's never cut
-  back to the limit. A transfer that keeps the clock keeps it, and a new or restarted clock drops it.
+  back to the limit. It stays through a transfer that keeps the clock, and a new or restarted clock
+  drops it.
 - An extension, agreed or not, is ignored if it adds no time, or if the body has no deadline.
 - The day in an extension that comes during a pause allows for the pause so far. Only the rest of
-  the pause is added to it.
+  the pause is added to it, unless the pause alone would have given a later day.
 - A stopped clock can't be missed. It waits for both a question and a fee, and then runs with the
   time that it had left, or from the start. The time left is counted in working days only if the
   time to answer is.

@@ -11,9 +11,10 @@ pub type Deadline {
   pub readonly stopped_since: Date? = none,  // `due` isn't moved until the clock runs again.
   pub readonly is_taken_over_late: Bool = false,  // It was missed before the item was passed on.
   is_silence_taken: Bool = false,  // Missing a deadline gives just one right of appeal.
-  // These two aren't rolled off closed days, or a pause would count the roll as time that's owed.
+  // These three aren't rolled off closed days, or a pause would count the roll as time that's owed.
   end: Date,
-  unextended_end: Date?,  // The limit on extensions runs from here. An ordered day has none.
+  unextended_end: Date?,     // The limit on extensions runs from here. An ordered day has none.
+  agreed_end: Date? = none,  // The requester agreed to wait this long, whatever the limit.
 }
   // The clock on an ordered day is never stopped.
   claim @unextended_end is not none or @stopped_since is none
@@ -80,8 +81,15 @@ pub fn Deadline.take_silence(edit self, challenge: Challenge, day: Date) -> Grie
   grievance
 }
 
-// Applies an extension that was announced on `day`, as far as the rules allow it.
-pub fn Deadline.extend(edit self, calendar: Calendar, day: Date, until: Date?) -> Remark? {
+// Applies an extension that was announced on `day`, as far as the rules allow it, or in full if the
+// requester agreed to it. Even then, it can't undo a missed deadline or move an ordered day.
+pub fn Deadline.extend(
+  edit self,
+  calendar: Calendar,
+  day: Date,
+  until: Date?,
+  is_agreed: Bool = false,
+) -> Remark? {
   // This covers an appeal body's extension as well as an agency's.
   claim if (old @stopped_since) is none and day > old @due {
     succeeds and result == :late_extension and identical(self, old self)
@@ -103,14 +111,26 @@ pub fn Deadline.extend(edit self, calendar: Calendar, day: Date, until: Date?) -
 
   latest = current.latest(calendar)
   wanted = until else latest
-  end = min(wanted, latest)
+  agreed_end = if is_agreed and not @is_ordered() { until } else { none }
+  var end = agreed_end else min(wanted, latest)
   if end <= current.end { return :no_more_time }
 
-  self = Deadline { ..current, due: calendar.roll(end), end }
+  // What the limit cuts from the pause so far, it may allow again by the time that the pause ends.
+  if @stopped_since is some(since) {
+    end = max(end, calendar.postpone(@end, @terms.within.unit, since, day))
+  }
+
+  self = Deadline {
+    ..current,
+    due: calendar.roll(end),
+    end,
+    agreed_end: agreed_end else current.agreed_end,
+  }
+
   if wanted > @due { :extension_cut } else { none }
 }
 
-// Returns how far extensions can go.
+// Returns how far extensions can go without agreement.
 fn Deadline.latest(self, calendar: Calendar) -> Date {
   if @unextended_end is some(end) and @terms.extend_by is some(period) {
     calendar.add(end, period)
@@ -133,9 +153,11 @@ pub fn Deadline.resume(edit self, calendar: Calendar, day: Date) {
   unit = @terms.within.unit
   @end = calendar.postpone(@end, unit, since, day)
   @unextended_end = @unextended_end.map(end => calendar.postpone(end, unit, since, day))
+  @agreed_end = @agreed_end.map(end => calendar.postpone(end, unit, since, day))
 
   // If the limit on extensions is in another unit, the pause may have moved `end` past it.
   @end = max(day, min(@end, @latest(calendar)))
+  if @agreed_end is some(agreed) { @end = max(@end, agreed) }
   @due = calendar.roll(@end)
   @stopped_since = none
 }

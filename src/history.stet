@@ -48,8 +48,9 @@ pub type Act =
   | ruled(Ruled)
   | withdrawn
 
-// With no date, an extension takes all the time that the jurisdiction allows.
-pub data Extension { until: Date? }
+// With no date, an extension takes all the time that the jurisdiction allows. One that the
+// requester has `agreed` to may take more, and has to give its date.
+pub data Extension { until: Date?, agreed: Bool = false }
 
 pub data Question { question: Text = "" }
 pub data Fee { amount: Name }  // as the letter gives it, such as "$45.00"
@@ -115,6 +116,7 @@ pub type MistakeKind =
   | before_request(Date)
   | order_before_ruling(Date)
   | promise_before_letter(Date)
+  | agreement_without_day(Date)
   | past_calendar
 
 pub Mistake is Shown {
@@ -127,6 +129,7 @@ pub Mistake is Shown {
       :before_request(date) => "an event is dated {date}, before the request was sent"
       :order_before_ruling(date) => "the ruling of {date} orders an answer by an earlier day"
       :promise_before_letter(date) => "the letter of {date} promises records by an earlier day"
+      :agreement_without_day(date) => "the extension of {date} is agreed, but has no \"until\""
       :past_calendar => "a deadline falls after the year 9999"
     }
 
@@ -171,6 +174,10 @@ fn Request.mistake(self, book: Rulebook) -> MistakeKind? {
           | :promised(Promise { until })
         and until < event.date {
       return :promise_before_letter(event.date)
+    }
+
+    if event.act.value is :extended(Extension { agreed: true, until: none }) {
+      return :agreement_without_day(event.date)
     }
 
     for id in event.items {

@@ -87,6 +87,11 @@ test "bad input is refused with the file and the reason" with scenarios {
     expect run_command("rules bad")
       == refusal(`bad: request "R": no jurisdiction lists the agency "Water"`)
 
+    agreed = stories.event("03-10", "extended", `"agreed": true`)
+    write_file("bad", requests.replace(`"items"`, "\"events\": [{agreed}], \"items\""))
+    expect run_command("rules bad")
+      == refusal(`bad: request "R": the extension of 2026-03-10 is agreed, but has no "until"`)
+
     write_file("bad", requests.replace("2026-03-02", "9999-12-30"))
     expect run_command("rules bad")
       == refusal(`bad: request "R": a deadline falls after the year 9999`)

@@ -240,7 +240,7 @@ pub fn Track.apply(edit self, book: Rulebook, event: Event) -> Remark? {
   }
 
   match act {
-    :extended(extension) => return @extend(book, day, extension.until)
+    :extended(extension) => return @extend(book, day, extension.until, extension.agreed)
     :clarification_asked(asked) => return @ask(book, day, asked.question)
     :clarified => return @settle(book, day, :clarification)
     :fee_demanded(fee) => return @charge(book, day, fee.amount)
@@ -285,11 +285,11 @@ fn Track.hear_other_agency(edit self, agency: Str, day: Date, act: Act) -> Remar
   :only_for_appeals
 }
 
-fn Track.extend(edit self, book: Rulebook, day: Date, until: Date?) -> Remark? {
+fn Track.extend(edit self, book: Rulebook, day: Date, until: Date?, is_agreed: Bool) -> Remark? {
   claim if succeeds { keeps_order(old self, self) }
 
   if edit @stage is :open(deadline) {
-    return deadline.extend(book.of(@agency).calendar, day, until)
+    return deadline.extend(book.of(@agency).calendar, day, until, is_agreed)
   }
 
   :no_clock

@@ -1,0 +1,154 @@
+// Follows agreed extensions under sample/rules.json. Unless a story says otherwise, its item was
+// sent to Alder Police on 2026-03-02, so it was due by March 16, and the limit is March 23.
+import ./helpers { date }
+import ./history { Mistake }
+import ./standing { ItemStanding }
+import ./stories {
+  appealed, decided, described, due, event, extended, fee, question, remarks, transferred,
+}
+
+const sample_rules: [u8] = embed "../sample/rules.json"
+
+fn alder() -> Text { sample_rules.utf8_lossy() }
+
+fn item_on(day: Str, events: [Text], agency: Str = "Alder Police") -> ItemStanding {
+  stories.item_on(day, events, agency, alder())
+}
+
+// Returns the item from a report that has just the events up to its day, and no remark.
+fn plain_item_on(day: Str, events: [Text], agency: Str = "Alder Police") -> ItemStanding {
+  item = item_on(day, events, agency)
+  expect item.remarks.is_empty()
+  item
+}
+
+fn agreed(day: Str, until: Str) -> Text {
+  event(day, "extended", "\"agreed\": true, \"until\": \"2026-{until}\"")
+}
+
+test "an agreed day is the due date, however far past the limit" {
+  story = [agreed("03-10", "04-30")]
+  item = plain_item_on("04-30", story)
+  expect item.status == :awaiting_answer and due(item) == "04-30"
+  expect item.rights.is_empty() and item.lapsed_rights.is_empty()
+
+  late = plain_item_on("05-01", story)
+  expect late.status == :refused_by_silence
+  expect described(late.rights) == ["City Clerk: silence of Alder Police, by 2026-06-01"]
+}
+
+test "without agreement, the same day is cut back" {
+  item = item_on("03-11", [agreed("03-10", "04-30").replace("true", "false")])
+  expect due(item) == "03-23" and remarks(item) == [:extension_cut]
+}
+
+test "an agreed extension has to give its day, even if it's after the report's" {
+  expect item_on(each("03-09", "03-11"), [
+    event("03-10", "extended", `"agreed": true`),
+  ]) fails Mistake { request: "R", kind: :agreement_without_day(date("2026-03-10")) }
+}
+
+test "an agreed day rolls off a closed day" {
+  expect due(plain_item_on("03-11", [agreed("03-10", "04-04")])) == "04-06"
+}
+
+test "an agreed day counts where the rules allow no extension" {
+  story = [agreed("03-20", "05-02")]
+  item = plain_item_on("05-02", story, "State Roads")
+  expect item.status == :awaiting_answer and due(item) == "05-02"
+  expect plain_item_on("05-03", story, "State Roads").status == :overdue
+}
+
+test "a pause moves an agreed day, and a restart drops it" {
+  first = agreed("03-10", "04-30")
+  expect due(plain_item_on("04-09", [first, fee("04-01"), event("04-08", "fee_paid")])) == "05-06"
+  expect due(plain_item_on("03-16", [first, question("03-12"), event("03-13", "clarified")]))
+    == "03-27"
+}
+
+test "a day that's agreed during a pause is moved by just the rest of it" {
+  story = [fee("03-04"), agreed("03-10", "04-27"), event("03-12", "fee_paid")]
+  expect due(plain_item_on("03-11", story[..2])) == "stopped"
+  expect due(plain_item_on("03-12", story)) == "04-29"
+}
+
+test "an extension that adds nothing to an agreed day is ignored" {
+  story: List<Text> = [agreed("03-10", "04-30"), extended("04-20", "05-15")]
+  first = item_on("04-21", story)
+  expect due(first) == "04-30" and remarks(first) == [:no_more_time]
+
+  item = item_on("04-29", story + [agreed("04-27", "05-15"), agreed("04-28", "05-08")])
+  expect due(item) == "05-15" and remarks(item) == [:no_more_time, :no_more_time]
+  expect item.remarks.map(said => said.date) == [date("2026-04-20"), date("2026-04-28")]
+}
+
+test "an agreed day leaves the limit where it was" {
+  expect due(plain_item_on("03-18", [agreed("03-10", "03-18"), event("03-17", "extended")]))
+    == "03-23"
+}
+
+test "an agreed day puts off granted records, so there's nothing to chase" {
+  story = [event("03-10", "granted"), agreed("03-25", "05-15")]
+  item = plain_item_on("05-01", story)
+  expect item.status == :granted and due(item) == "05-15"
+  expect stories.standing_on("05-01", story, "Alder Police", alder()).to_chase.is_empty()
+}
+
+test "a transfer keeps an agreed day just if it keeps the clock" {
+  first = agreed("03-10", "04-30")
+  expect due(plain_item_on("03-13", [first, transferred("03-12", "Alder Parks")])) == "04-30"
+  expect due(plain_item_on("03-13", [first, transferred("03-12", "State Roads")])) == "04-11"
+}
+
+test "the clock to produce drops a day that was agreed for the answer" {
+  expect due(plain_item_on("03-13", [agreed("03-10", "04-30"), event("03-12", "granted")]))
+    == "04-01"
+}
+
+test "an agreed extension after the deadline leaves the right of appeal" {
+  item = item_on("03-18", [agreed("03-17", "04-30")])
+  expect item.status == :refused_by_silence and due(item) == "03-16"
+  expect described(item.rights) == ["City Clerk: silence of Alder Police, by 2026-04-15"]
+  expect remarks(item) == [:late_extension]
+}
+
+test "an agreed extension doesn't move an ordered day" {
+  order = `"body": "City Clerk", "outcome": "allowed", "until": "2026-03-20"`
+  item = item_on("03-13", [
+    decided("03-04", "refused"),
+    appealed("03-05", "City Clerk"),
+    event("03-10", "ruled", order),
+    agreed("03-12", "04-30"),
+  ])
+
+  expect due(item) == "03-20" and remarks(item) == [:no_more_time]
+}
+
+test "a pause that moves an agreed day past the calendar has the file refused" {
+  first = event("03-10", "extended", `"agreed": true, "until": "9999-12-31"`)
+  expect item_on("03-11", [first]).answer?.due == date("9999-12-31")
+  expect item_on("03-13", [first, fee("03-11"), event("03-12", "fee_paid")]) fails Mistake {
+    request: "R",
+    kind: :past_calendar,
+  }
+}
+
+// The time to answer ends on Thursday, March 12, and the limit is a week later. A pause that moves
+// the first to a weekend leaves the limit on Friday, March 20.
+fn in_mixed_units(day: Str, events: [Text]) -> ItemStanding {
+  rules = stories.rules.replace(`"extend_by": "5 days"`, `"extend_by": "5 working days"`)
+  stories.item_on(day, events, "Police", rules)
+}
+
+test "a pause cuts back only the time that wasn't agreed" {
+  rest: List<Text> = [event("03-03", "extended"), fee("03-04"), event("03-07", "fee_paid")]
+  expect due(in_mixed_units("03-07", rest)) == "03-20"
+  expect due(in_mixed_units("03-07", rest + [agreed("03-02", "03-14")])) == "03-20"
+  expect due(in_mixed_units("03-07", rest + [agreed("03-02", "03-18")])) == "03-21"
+}
+
+test "a day that's agreed during a pause takes none of the time that the pause gives" {
+  story: List<Text> = [event("03-02", "extended"), fee("03-03"), event("03-07", "fee_paid")]
+  expect due(in_mixed_units("03-07", story)) == "03-23"
+  expect due(in_mixed_units("03-07", story + [agreed("03-06", "03-21")])) == "03-23"
+}
