@@ -133,6 +133,53 @@ test "a pause that moves an agreed day past the calendar has the file refused" {
   }
 }
 
+fn on_appeal() -> List<Text> {
+  [decided("03-04", "refused"), appealed("03-05", "City Clerk")]
+}
+
+fn agreed_with(body: Str, day: Str, until: Str) -> Text {
+  event(
+    day,
+    "appeal_extended",
+    "\"body\": \"{body}\", \"agreed\": true, \"until\": \"2026-{until}\"",
+  )
+}
+
+test "a day that's agreed with an appeal body is when its ruling is due" {
+  story = on_appeal() + [agreed_with("City Clerk", "03-10", "04-20")]
+  item = plain_item_on("04-20", story)
+  expect item.status == :on_appeal and item.appeals[0].answer?.due == date("2026-04-20")
+  expect item.rights.is_empty()
+
+  late = plain_item_on("04-21", story)
+  expect late.status == :appeal_refused_by_silence
+  expect described(late.rights) == ["Ombudsman: decision of Alder Police, at any time"]
+}
+
+test "an appeal body's agreed extension has to give its day too" {
+  letter = event("03-10", "appeal_extended", `"body": "City Clerk", "agreed": true`)
+  expect item_on("03-11", on_appeal() + [letter]) fails Mistake {
+    request: "R",
+    kind: :agreement_without_day(date("2026-03-10")),
+  }
+}
+
+test "an appeal body's agreed extension is ignored if it's late or adds no time" {
+  late = item_on("03-21", on_appeal() + [agreed_with("City Clerk", "03-20", "04-20")])
+  expect late.status == :appeal_refused_by_silence and remarks(late) == [:late_extension]
+  expect described(late.rights) == ["Ombudsman: decision of Alder Police, at any time"]
+
+  item = item_on("03-11", on_appeal() + [agreed_with("City Clerk", "03-10", "03-18")])
+  expect item.appeals[0].answer?.due == date("2026-03-19") and remarks(item) == [:no_more_time]
+}
+
+test "an agreed day puts no deadline on a body that has none" {
+  higher: List<Text> = [appealed("03-20", "Ombudsman"), agreed_with("Ombudsman", "03-23", "04-20")]
+  item = item_on("04-21", on_appeal() + higher)
+  expect item.status == :on_appeal and item.appeals[0].answer is none
+  expect remarks(item) == [:no_clock]
+}
+
 // The time to answer ends on Thursday, March 12, and the limit is a week later. A pause that moves
 // the first to a weekend leaves the limit on Friday, March 20.
 fn in_mixed_units(day: Str, events: [Text]) -> ItemStanding {

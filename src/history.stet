@@ -63,7 +63,7 @@ pub type Outcome = released | partly_released | refused | not_held | closed
 
 // `about` is only needed if that body could hear more than one appeal on the item.
 pub data AppealName { body: Name, about: Subject? }
-pub data AppealExtension { body: Name, about: Subject?, until: Date? }
+pub data AppealExtension { body: Name, about: Subject?, until: Date?, agreed: Bool = false }
 
 // `until` is the day by which the body orders the agency to answer, if it names one.
 pub data Ruled { body: Name, about: Subject?, outcome: RulingOutcome, until: Date? }
@@ -176,7 +176,8 @@ fn Request.mistake(self, book: Rulebook) -> MistakeKind? {
       return :promise_before_letter(event.date)
     }
 
-    if event.act.value is :extended(Extension { agreed: true, until: none }) {
+    if event.act.value is :extended(Extension { agreed: true, until: none })
+        | :appeal_extended(AppealExtension { agreed: true, until: none, .. }) {
       return :agreement_without_day(event.date)
     }
 

@@ -259,6 +259,7 @@ pub fn Track.apply(edit self, book: Rulebook, event: Event) -> Remark? {
         day,
         which_of(event, extension.body, extension.about),
         extension.until,
+        extension.agreed,
       )
     }
     :appeal_withdrawn(name) => return @drop_appeal(which_of(event, name.body, name.about))

@@ -137,6 +137,7 @@ fn Track.extend_appeal(
   day: Date,
   which: Which,
   until: Date?,
+  is_agreed: Bool,
 ) -> Remark? {
   claim if succeeds and result == :no_more_time { identical(self, old self) }
 
@@ -156,7 +157,10 @@ fn Track.extend_appeal(
 
   edit appeal = @appeals[index]
   calendar = book.of(appeal.challenge.agency).calendar
-  if edit appeal.deadline is some(deadline) { return deadline.extend(calendar, day, until) }
+  if edit appeal.deadline is some(deadline) {
+    return deadline.extend(calendar, day, until, is_agreed)
+  }
+
   :no_clock
 }
 
