@@ -307,11 +307,12 @@ fn Model.find(self, mention: Mention) -> Int? {
   }
 }
 
-fn Model.extend(edit self, mention: Mention, until: Int?) {
+fn Model.extend(edit self, mention: Mention, until: Int?, agreed: Bool) {
   index = @find(mention) else return
   timer = @appeals[index].timer else return
   if @today > timer.due { return }
-  end = max(timer.end, min(until else timer.latest, timer.latest))
+  wanted = until else timer.latest
+  end = max(timer.end, if agreed { wanted } else { min(wanted, timer.latest) })
   due = @law(@appeals[index].complaint.agency).rolled(end)
   @appeals[index].timer = Timer { ..timer, end, due }
 }
@@ -598,11 +599,13 @@ fn Model.take_step(edit self, edit rng: Rng) -> (Event, Remark?) {
       :appealed(name)
     }
     :extend => {
-      @extend(mention, until)
+      agreed = until is not none and one_in(edit rng, 2)
+      @extend(mention, until, agreed)
       :appeal_extended(AppealExtension {
         body: name.body,
         about: name.about,
         until: until.map(date_of),
+        agreed,
       })
     }
     :drop => {

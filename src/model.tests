@@ -12,6 +12,7 @@ import ./rulebook { DemandRule, Effect, Jurisdiction, Level, Rulebook, Terms }
 import ./standing
 
 type Few = Int where 1 <= it <= 6
+type Many = Int where 1 <= it <= 20
 type Gap = Int where 0 <= it <= 3
 
 data Law {
@@ -29,6 +30,7 @@ data Law {
 
 type Step =
   | extend(Few?)
+  | agree(Many)
   | ask
   | clarify
   | charge
@@ -112,6 +114,10 @@ fn Model.take_step(edit self, step: Step) -> Act {
       }
 
       :extended(Extension { until: days.map(count => date_of(@law.count_from(@today, count))) })
+    }
+    :agree(days) => {
+      if @is_in_time() { @left = max(@left, days) }
+      :extended(Extension { until: date_of(@law.count_from(@today, days)), agreed: true })
     }
     :ask => {
       if @is_in_time() { @question = @law.question }
