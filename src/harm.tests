@@ -13,11 +13,13 @@ import ./standing { ItemStanding, Standing }
 import ./stories
 
 type Gap = Int where 0 <= it <= 15
+type LongGap = Int where 0 <= it <= 60
 type Agency = police | parks | roads
 type Body = clerk | ombudsman | court
 
 type Step =
   | extend(Gap?)
+  | agree(LongGap)
   | ask
   | clarify
   | charge
@@ -32,6 +34,7 @@ type Step =
   | appeal  // uses the first open right, so that histories reach the higher levels
   | appeal_to(Body, Subject?)
   | extend_appeal(Body)
+  | agree_on_appeal(LongGap)  // with the body of the first pending appeal
   | drop_appeal(Body)
   | rule(RulingOutcome, Gap?)  // rules on the first pending appeal
   | withdraw
@@ -42,6 +45,7 @@ fn after(day: Date, gap: Int) -> Date { day.plus_days(gap) else panic("it's near
 fn act_for(step: Step, day: Date, item: ItemStanding) -> Act {
   match step {
     :extend(gap) => :extended(Extension { until: gap.map(days => after(day, days)) })
+    :agree(gap) => :extended(Extension { until: after(day, gap), agreed: true })
     :ask => :clarification_asked(Question {})
     :clarify => :clarified
     :charge => :fee_demanded(Fee { amount: "$1" })
@@ -60,6 +64,12 @@ fn act_for(step: Step, day: Date, item: ItemStanding) -> Act {
     :appeal_to(body, about) => :appealed(AppealName { body: capitalized(body.name), about })
     :extend_appeal(body) =>
       :appeal_extended(AppealExtension { body: capitalized(body.name), about: none, until: none })
+    :agree_on_appeal(gap) => :appeal_extended(AppealExtension {
+      body: item.appeals.first()?.body else "Clerk",
+      about: item.appeals.first()?.about,
+      until: after(day, gap),
+      agreed: true,
+    })
     :drop_appeal(body) =>
       :appeal_withdrawn(AppealName { body: capitalized(body.name), about: none })
     :rule(outcome, gap) => :ruled(Ruled {
@@ -108,6 +118,7 @@ test "late extensions, wherever they come, change nothing but the remarks" (
     item = plain.item()
     if item.answer?.state is some(:overdue | :refused_by_silence) {
       extended.record(:extended(Extension { until: after(plain.today, 5) }))
+      extended.take_step(0, :agree(30))
     }
 
     if item.appeals is [appeal] and appeal.answer?.state is some(:overdue | :refused_by_silence) {
@@ -116,6 +127,8 @@ test "late extensions, wherever they come, change nothing but the remarks" (
         about: none,
         until: none,
       }))
+
+      extended.take_step(0, :agree_on_appeal(30))
     }
 
     expect ItemStanding { ..extended.item(), remarks: item.remarks } == item
@@ -136,7 +149,9 @@ test "stalling never takes away a right, or changes its last day" (steps: List<(
     story.take_step(gap, step)
     now = story.item()
     if step is :extend(_)
+        | :agree(_)
         | :extend_appeal(_)
+        | :agree_on_appeal(_)
         | :ask
         | :clarify
         | :charge
@@ -333,4 +348,38 @@ test "however often it grants or promises again, an agency ends up being chased"
 
   story.today = max(story.today, after(due, 1))
   expect story.standing().to_chase.map(chase => chase.item) == ["a"]
+}
+
+// The agency's due date and then each appeal body's, once any question and fee have been dealt
+// with.
+fn Story.due_dates(self, gap: Gap) -> List<Date?> {
+  var later = copy self
+  later.take_step(gap, :pay)
+  later.take_step(0, :clarify)
+  item = later.item()
+  List.filled(1, item.answer?.due) + item.appeals.map(appeal => appeal.answer?.due)
+}
+
+test "no extension makes a due date earlier, even one that a pause is hiding" (
+  steps: List<(Gap, Step)>,
+  wait: Gap,
+) {
+  rules = stories.rules.replace(`"extend_by": "5 days"`, `"extend_by": "5 working days"`)
+  var story = Story { ..Story.new(), book: rulebook.read(rules) }
+  for (gap, step) in steps {
+    story.today = after(story.today, gap)
+    before = story.due_dates(wait)
+    story.take_step(0, step)
+    if step is :extend(_) | :agree(_) | :extend_appeal(_) | :agree_on_appeal(_) {
+      now = story.due_dates(wait)
+      expect now.size == before.size
+      for index, was in before {
+        if was is some(due) {
+          expect now[index] is some(day) and day >= due
+        } else {
+          expect now[index] is none
+        }
+      }
+    }
+  }
 }
