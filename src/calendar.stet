@@ -65,7 +65,7 @@ pub spec fn Calendar.is_last_day(self, start: Date, period: Period, last: Date) 
   any end: Date { @runs_out(start, period, end) and @rolls_to(end, last) }
 }
 
-spec fn Calendar.runs_out(self, start: Date, period: Period, end: Date) -> Bool {
+pub spec fn Calendar.runs_out(self, start: Date, period: Period, end: Date) -> Bool {
   days = end.day_number() - start.day_number()
   months = (end.year - start.year) * 12 + end.month - start.month
   is_same_day = end.day == min(start.day, time.month_length(end.year, end.month))
@@ -83,6 +83,25 @@ spec fn Calendar.runs_out(self, start: Date, period: Period, end: Date) -> Bool 
 pub spec fn Calendar.rolls_to(self, end: Date, last: Date) -> Bool {
   if not @rolls_forward or @is_working(end) { return last == end }
   @is_working(last) and @working_days(end.day_number(), last.day_number()) == 1
+}
+
+// A later end is never rolled to an earlier day.
+pub proof fn Calendar.rolls_in_order(
+  self,
+  end: Date,
+  last: Date,
+  later_end: Date,
+  later_last: Date,
+) {
+  claim if end <= later_end and @rolls_to(end, last) and @rolls_to(later_end, later_last) {
+    last <= later_last
+  }
+
+  // Otherwise the first roll would have passed over a working day.
+  @counts_add_up(end.day_number(), later_last.day_number(), last.day_number())
+  @counts_its_last(end, later_last)
+  @counts_its_last(later_last, last)
+  @counts_its_last(later_end, later_last)
 }
 
 // Returns the day on which a period runs out, even if that's a closed day.
@@ -138,8 +157,26 @@ fn Calendar.add_working_days(self, start: Date, count: Size) -> Date {
 
 // Counts the working days after one day and through another.
 spec fn Calendar.working_days(self, after: time.DayNumber, through: time.DayNumber) -> Int {
+  claim result >= 0
   decreases max(through - after, 0)
 
   if through <= after { return 0 }
   @working_days(after, through - 1) + if @is_working(Date.from_day_number(through)) { 1 } else { 0 }
+}
+
+proof fn Calendar.counts_add_up(
+  self,
+  first: time.DayNumber,
+  middle: time.DayNumber,
+  last: time.DayNumber,
+) {
+  claim if first <= middle <= last {
+    @working_days(first, last) == @working_days(first, middle) + @working_days(middle, last)
+  }
+}
+
+proof fn Calendar.counts_its_last(self, first: Date, last: Date) {
+  claim if @is_working(last) {
+    (@working_days(first.day_number(), last.day_number()) > 0) == (first < last)
+  }
 }

@@ -44,6 +44,36 @@ pub spec fn Deadline.is_rolled_on(self, calendar: Calendar) -> Bool {
   calendar.rolls_to(@end, @due)
 }
 
+// The due date is rolled off closed days as this calendar says, unless it was ordered.
+pub spec fn Deadline.follows(self, calendar: Calendar) -> Bool {
+  @is_ordered() or @is_rolled_on(calendar)
+}
+
+// A running clock still runs, to a day that's no earlier than it was `before`.
+pub spec fn Deadline.is_no_earlier(self, before: Deadline) -> Bool {
+  if before.stopped_since is none { @stopped_since is none and @due >= before.due }
+}
+
+// A running clock is as it was `before`, or ends within the limit that it had then. That end may
+// be rolled off a closed day, as the limit itself would be.
+pub spec fn Deadline.is_within_limit(self, before: Deadline, calendar: Calendar) -> Bool {
+  if before.stopped_since is none and self != before {
+    before.unextended_end is some(end)
+      and before.terms.extend_by is some(period)
+      and @is_rolled_on(calendar)
+      and any limit: Date { calendar.runs_out(end, period, limit) and @end <= limit }
+  }
+}
+
+// Whether a running clock that isn't missed on `day`, and wasn't ordered, could go on to `until`.
+pub spec fn Deadline.can_be_put_off(self, day: Date, until: Date) -> Bool {
+  @stopped_since is none and not @is_ordered() and day <= @due < until
+}
+
+pub spec fn Deadline.runs_to(self, calendar: Calendar, end: Date) -> Bool {
+  @stopped_since is none and calendar.rolls_to(end, @due)
+}
+
 pub fn Deadline.is_missed(self, day: Date) -> Bool { @stopped_since is none and day > @due }
 
 pub fn Deadline.state(self, day: Date) -> ClockState {
@@ -100,6 +130,23 @@ pub fn Deadline.extend(
     identical(self, old self)
   }
 
+  // None makes the due date earlier, and only an agreed one takes it past the limit.
+  claim if succeeds and (old self).follows(calendar) { @is_no_earlier(old self) }
+  claim if succeeds and not is_agreed { @is_within_limit(old self, calendar) }
+
+  // An agreed day becomes the due date, with no remark. No extension moves the limit.
+  claim if succeeds
+      and is_agreed
+      and (old self).follows(calendar)
+      and until is some(agreed)
+      and (old self).can_be_put_off(day, agreed) {
+    result is none and @runs_to(calendar, agreed)
+  }
+
+  claim if (old @stopped_since) is none {
+    @unextended_end == old @unextended_end and @terms == old @terms
+  }
+
   if @is_missed(day) { return :late_extension }
 
   // The new date already allows for a pause so far, so only the rest of it may be added later.
@@ -127,6 +174,7 @@ pub fn Deadline.extend(
     agreed_end: agreed_end else current.agreed_end,
   }
 
+  proof calendar.rolls_in_order(current.end, current.due, @end, @due)
   if wanted > @due { :extension_cut } else { none }
 }
 

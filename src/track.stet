@@ -5,7 +5,8 @@ import time { Date }
 import ./appeal { Challenge, Grievance, Ground, Subject }
 import ./deadline { Deadline }
 import ./history {
-  Act, AppealExtension, AppealName, Decision, Event, Granted, Outcome, Ruled, RulingOutcome,
+  Act, AppealExtension, AppealName, Decision, Event, Extension, Granted, Outcome, Ruled,
+  RulingOutcome,
 }
 import ./order
 import ./remark { Remark }
@@ -49,6 +50,8 @@ pub type DemandKind = clarification | fee
 pub data Arrival { date: Date, records: Text }
 
 pub fn Track.new(book: Rulebook, agency: Str, sent: Date) -> Track {
+  claim if succeeds { result.follows_calendars(book) }
+
   rules = book.of(agency)
   Track { agency, stage: :open(Deadline.new(rules.calendar, rules.answer, sent)) }
 }
@@ -112,6 +115,27 @@ pub fn Track.apply(edit self, book: Rulebook, event: Event) -> Remark? {
       and event.act.value is :extended(_) | :appeal_extended(_)
       and result == :no_more_time {
     identical(self, old self)
+  }
+
+  // No extension makes a due date earlier. That rests on the next claim, and on that of `new`.
+  claim if succeeds
+      and event.act.value is :extended(_) | :appeal_extended(_)
+      and (old self).follows_calendars(book) {
+    keeps_time(old self, self)
+  }
+
+  claim if succeeds and (old self).follows_calendars(book) { @follows_calendars(book) }
+
+  // One that wasn't agreed takes no due date past the limit.
+  claim if succeeds
+      and event.act.value is :extended(Extension { agreed: false, .. })
+        | :appeal_extended(AppealExtension { agreed: false, .. }) {
+    keeps_limits(old self, book, self)
+  }
+
+  // One that was agreed sets its day, if it's in time and the due date wasn't ordered.
+  claim if succeeds and (old self).follows_calendars(book) {
+    honors_agreement(old self, book, event, self, result)
   }
 
   // Nothing short of an answer, a waiver or the requester's own choice ends a right of appeal.
@@ -288,6 +312,7 @@ fn Track.hear_other_agency(edit self, agency: Str, day: Date, act: Act) -> Remar
 
 fn Track.extend(edit self, book: Rulebook, day: Date, until: Date?, is_agreed: Bool) -> Remark? {
   claim if succeeds { keeps_order(old self, self) }
+  claim if succeeds and (old self).follows_calendars(book) { @follows_calendars(book) }
 
   if edit @stage is :open(deadline) {
     return deadline.extend(book.of(@agency).calendar, day, until, is_agreed)
@@ -332,6 +357,7 @@ fn Track.end_fee_challenges(edit self, agency: Str) -> Bool {
 // Records a demand in place of any earlier one of its kind, and stops the clock if it may.
 fn Track.demand(edit self, book: Rulebook, day: Date, kind: DemandKind, detail: Str) -> Remark? {
   claim if succeeds { keeps_order(old self, self) }
+  claim if succeeds and (old self).follows_calendars(book) { @follows_calendars(book) }
 
   rules = book.of(@agency)
   rule = if kind == :fee { rules.fee } else { rules.clarification }
@@ -350,6 +376,7 @@ fn Track.demand(edit self, book: Rulebook, day: Date, kind: DemandKind, detail: 
 // Ends a demand. The clock runs again only if no other demand is stopping it.
 fn Track.settle(edit self, book: Rulebook, day: Date, kind: DemandKind) -> Remark? {
   claim if succeeds { keeps_order(old self, self) }
+  claim if succeeds and (old self).follows_calendars(book) { @follows_calendars(book) }
 
   index = @demands.find_where(demand => demand.kind == kind) else return :not_demanded
   settled = @demands.remove(index)
@@ -369,6 +396,7 @@ fn Track.settle(edit self, book: Rulebook, day: Date, kind: DemandKind) -> Remar
 fn Track.transfer(edit self, book: Rulebook, day: Date, to: Str) -> Remark? {
   // Another agency of the jurisdiction takes over an ordered day that's still ahead.
   claim if succeeds and is_timely_handover(old self, book, day, to) { keeps_order(old self, self) }
+  claim if succeeds and (old self).follows_calendars(book) { @follows_calendars(book) }
 
   if to == @agency { return :already_there }
 
@@ -392,6 +420,7 @@ fn Track.transfer(edit self, book: Rulebook, day: Date, to: Str) -> Remark? {
 // A grant isn't a decision: the agency stays on a clock, and no right or appeal ends.
 fn Track.open_grant(edit self, book: Rulebook, day: Date, granted: Granted) {
   claim if succeeds { keeps_order(old self, self) }
+  claim if succeeds and (old self).follows_calendars(book) { @follows_calendars(book) }
 
   rules = book.of(@agency)
   @demands.retain(demand => demand.kind != :clarification)

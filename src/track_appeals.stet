@@ -34,6 +34,7 @@ fn Which.fits(self, challenge: Challenge, body: Str) -> Bool {
 // If several rights fit, none is used, since a wrong guess would hide one that's about to lapse.
 fn Track.file(edit self, book: Rulebook, day: Date, which: Which) -> Remark? {
   claim if succeeds { keeps_order(old self, self) }
+  claim if succeeds and (old self).follows_calendars(book) { @follows_calendars(book) }
 
   // The body has the time that's set for it by the jurisdiction of the agency that it's against.
   claim if succeeds and result is not some(:no_right | :ambiguous) {
@@ -140,6 +141,7 @@ fn Track.extend_appeal(
   is_agreed: Bool,
 ) -> Remark? {
   claim if succeeds and result == :no_more_time { identical(self, old self) }
+  claim if succeeds and (old self).follows_calendars(book) { @follows_calendars(book) }
 
   // A new day to rule by is on the calendar of the agency that the appeal is against.
   claim if succeeds {
@@ -175,6 +177,8 @@ fn Track.drop_appeal(edit self, which: Which) -> Remark? {
 }
 
 fn Track.rule(edit self, book: Rulebook, day: Date, which: Which, ruled: Ruled) -> Remark? {
+  claim if succeeds and (old self).follows_calendars(book) { @follows_calendars(book) }
+
   is_pending = @appeals.any(appeal => which.fits(appeal.challenge, appeal.body))
   edit appeals = if is_pending { @appeals } else { @overtaken }
   index = match find_appeal(appeals, which) {
@@ -234,6 +238,7 @@ fn Track.send_back(
   claim if succeeds and result is some(remark) { remark == :moved_on }
   claim if succeeds and result is none and until is some(ordered) { @is_ordered_by(ordered) }
   claim if succeeds and result is none { @has_new_deadline(book, day, until) }
+  claim if succeeds and (old self).follows_calendars(book) { @follows_calendars(book) }
 
   // An agency that's working on the item keeps it, and keeps any clock of its own.
   claim if (old @stage) is :open(deadline) {

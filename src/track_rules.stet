@@ -19,6 +19,83 @@ spec fn is_too_late(before: Track, event: Event) -> Bool {
   }
 }
 
+// Each clock is on the calendar of the agency that has the item, or that its appeal is against.
+spec fn Track.follows_calendars(self, book: Rulebook) -> Bool {
+  every rules in book.jurisdictions {
+    (if rules.binds(@agency) and @stage is :open(deadline) { deadline.follows(rules.calendar) })
+      and every appeal in @appeals {
+        if rules.binds(appeal.challenge.agency) and appeal.deadline is some(deadline) {
+          deadline.follows(rules.calendar)
+        }
+      }
+  }
+}
+
+// Each clock that was running, the agency's or an appeal body's, is due no earlier than it was.
+spec fn keeps_time(before: Track, after: Track) -> Bool {
+  (if before.stage is :open(was) { after.stage is :open(now) and now.is_no_earlier(was) })
+    and after.appeals.size == before.appeals.size
+    and every index, appeal in before.appeals {
+      if appeal.deadline is some(was) {
+        after.appeals[index].deadline is some(now) and now.is_no_earlier(was)
+      }
+    }
+}
+
+// Each of those is as it was, or is within its limit on its own jurisdiction's calendar.
+spec fn keeps_limits(before: Track, book: Rulebook, after: Track) -> Bool {
+  after.appeals.size == before.appeals.size and every rules in book.jurisdictions {
+    (if rules.binds(before.agency) and before.stage is :open(was) {
+      after.stage is :open(now) and now.is_within_limit(was, rules.calendar)
+    })
+      and every index, appeal in before.appeals {
+        if rules.binds(appeal.challenge.agency) and appeal.deadline is some(was) {
+          after.appeals[index].deadline is some(now) and now.is_within_limit(was, rules.calendar)
+        }
+      }
+  }
+}
+
+// An agreed day is the new due date of the agency that has the item, or of the one appeal that's
+// named, if that clock could be put off to it.
+spec fn honors_agreement(
+  before: Track,
+  book: Rulebook,
+  event: Event,
+  after: Track,
+  remark: Remark?,
+) -> Bool {
+  every rules in book.jurisdictions {
+    match event.act.value {
+      :extended(Extension { agreed: true, until: some(until) }) => if rules.binds(before.agency)
+          and (event.agency is none or event.agency == before.agency)
+          and before.stage is :open(was)
+          and was.can_be_put_off(event.date, until) {
+        remark is none and after.stage is :open(now) and now.runs_to(rules.calendar, until)
+      }
+      :appeal_extended(AppealExtension {
+        agreed: true,
+        until: some(until),
+        body,
+        about,
+      }) => every index, appeal in before.appeals {
+        if before.stage is not :withdrawn
+            and (every place, other in before.appeals {
+              other.is_named(event, body, about) == (place == index)
+            })
+            and rules.binds(appeal.challenge.agency)
+            and appeal.deadline is some(was)
+            and was.can_be_put_off(event.date, until) {
+          remark is none
+            and after.appeals.get(index)?.deadline is some(now)
+            and now.runs_to(rules.calendar, until)
+        }
+      }
+      else => true
+    }
+  }
+}
+
 // Whether an event is neither an answer, nor a waiver, nor the requester's own choice to move on.
 pub spec fn is_stalling(event: Event) -> Bool {
   event.act.value is :extended(_)

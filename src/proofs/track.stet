@@ -16,6 +16,17 @@ pub proof fn Track.replay_waits(self, book: Rulebook, events: [Event], day: Date
   claim identical(@replayed(book, events, later), @replayed(book, events, day))
 }
 
+// So the claims of `Track.apply` that rest on this hold at every step of any history.
+pub proof fn Track.replay_follows_calendars(self, book: Rulebook, events: [Event], on: Date) {
+  claim if @follows_calendars(book) and @replayed(book, events, on) is some(now) {
+    now.follows_calendars(book)
+  }
+
+  if events.size > 0 {
+    @replay_follows_calendars(book, events[..events.size - 1], on)
+  }
+}
+
 // An event that changes nothing when its turn comes can be left out.
 pub proof fn Track.replay_skips(
   self,
