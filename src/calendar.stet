@@ -99,9 +99,6 @@ pub proof fn Calendar.rolls_in_order(
 
   // Otherwise the first roll would have passed over a working day.
   @counts_add_up(end.day_number(), later_last.day_number(), last.day_number())
-  @counts_its_last(end, later_last)
-  @counts_its_last(later_last, last)
-  @counts_its_last(later_end, later_last)
 }
 
 // Returns the day on which a period runs out, even if that's a closed day.
@@ -172,11 +169,5 @@ proof fn Calendar.counts_add_up(
 ) {
   claim if first <= middle <= last {
     @working_days(first, last) == @working_days(first, middle) + @working_days(middle, last)
-  }
-}
-
-proof fn Calendar.counts_its_last(self, first: Date, last: Date) {
-  claim if @is_working(last) {
-    (@working_days(first.day_number(), last.day_number()) > 0) == (first < last)
   }
 }
