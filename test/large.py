@@ -41,6 +41,18 @@ for n in range(9000):
     grants.append({"date": day, "items": ["0"], "event": "granted", "in_part": True})
     grants.append({"date": day, "items": ["0"], "event": "promised", "until": "2030-01-01"})
 
+# Another week is agreed each day, while that day's fee has the clock stopped.
+agreements = []
+for n in range(9000):
+    day = str(datetime.date(2000, 1, 3) + datetime.timedelta(n))
+    until = str(datetime.date(2000, 2, 1) + datetime.timedelta(7 * n))
+    if n > 0:
+        agreements.append({"date": day, "items": ["0"], "event": "fee_paid"})
+    agreements.append({"date": day, "items": ["0"], "event": "fee_demanded", "amount": "$1"})
+    agreements.append(
+        {"date": day, "items": ["0"], "event": "extended", "agreed": True, "until": until})
+agreements.append({"date": day, "items": ["0"], "event": "fee_paid"})
+
 # Each item is granted and late, and has a late fee, which didn't stop its clock.
 every_item = [str(n) for n in range(4000)]
 late = [{"date": "2026-02-03", "items": every_item, "event": "granted"},
@@ -50,6 +62,7 @@ requests = [request(f"R{n}", 10, release_even_items(10)) for n in range(5000)]
 requests.append(request("wide", 4000, release_even_items(4000)))
 requests.append(request("long", 1, fees, sent="2000-01-03"))
 requests.append(request("put off", 1, grants, sent="2000-01-03"))
+requests.append(request("agreed", 1, agreements, sent="2000-01-03"))
 requests.append(request("late", 4000, late, sent="2026-02-02"))
 
 for name, contents in [("rules.json", rules), ("history.json", {"requests": requests})]:
@@ -60,7 +73,10 @@ command = [os.environ["PROGRAM"], "rules.json", "history.json", "--on", "2026-04
 standing = json.loads(subprocess.check_output(command + ["--json"]))
 statuses = collections.Counter(
     item["status"] for each in standing["requests"] for item in each["items"])
-assert statuses == {"released": 27000, "refused_by_silence": 31001, "fee_due": 1}, statuses
+assert statuses == {
+    "released": 27000, "refused_by_silence": 31001, "fee_due": 1, "awaiting_answer": 1}, statuses
+[agreed] = standing["requests"][-2]["items"]
+assert agreed["answer"]["due"] == until and agreed["remarks"] == [], agreed["remarks"][:3]
 assert len(standing["lapsing"]) == 27000
 assert len(standing["to_chase"]) == 4001 and len(standing["owed"]) == 4001
 assert subprocess.check_output(command).count(b": 5 days left.") == 27000
