@@ -1,12 +1,5 @@
 # Notes
 
-## Open questions
-- **Should an extension that I agreed to move a day that an appeal body ordered?** Rule 7 says that
-  nothing from an agency does, so here it's ignored as adding no time that the rules allow.
-- **Should one count if it's dated after the deadline?** Rule 3 says that the right of appeal stays,
-  so here it's ignored like any late extension, even where silence isn't refusal. It could instead
-  set the new day and leave the right, as a late grant does.
-
 ## What must always hold
 1. Every item that I asked for is in the report once, with one status.
 2. An answer to one item never stops the clock on another, or changes anything else about it.
@@ -34,6 +27,10 @@ Clocks
   back to the limit. It stays through a transfer that keeps the clock, and a new or restarted clock
   drops it.
 - An extension, agreed or not, is ignored if it adds no time, or if the body has no deadline.
+- An agreed extension doesn't move an ordered day. It's ignored as adding no time that the rules
+  allow.
+- One that's dated after the deadline is ignored like any late extension, even where silence isn't
+  refusal.
 - The day in an extension that comes during a pause allows for the pause so far. Only the rest of
   the pause is added to it, unless the pause alone would have given a later day.
 - A stopped clock can't be missed. It waits for both a question and a fee, and then runs with the
