@@ -167,6 +167,48 @@ test "once the agency that took over has decided, a win brings the item back" {
   expect item.agency == "Alder Police" and due(item) == "04-10" and item.remarks.is_empty()
 }
 
+fn police_decided(day: Str, outcome: Str) -> Text {
+  event(day, "decided", "\"outcome\": \"{outcome}\", \"agency\": \"Alder Police\"")
+}
+
+test "a decision on the first agency's own part leaves the right over the silence that it handed on" {
+  late = transferred("03-18", "Alder Parks")
+  silence: Text = "City Clerk: silence of Alder Police, by 2026-04-15"
+  item = item_on("03-21", [late, police_decided("03-20", "released")])
+  expect item.status == :refused_by_silence and remarks(item) == [:only_for_appeals]
+  expect described(item.rights) == [silence] and item.rights[0].date == date("2026-03-16")
+
+  refused = item_on("03-21", [late, police_decided("03-20", "refused")])
+  expect refused.status == :refused_by_silence and remarks(refused) == [:only_for_appeals]
+  expect described(refused.rights)
+    == [silence, "City Clerk: decision of Alder Police, by 2026-04-20"]
+}
+
+test "it leaves the appeal over that silence too, so an order binds the agency that took over" {
+  story: List<Text> = [
+    transferred("03-18", "Alder Parks"),
+    appealed("03-19", "City Clerk"),
+    police_decided("03-20", "released"),
+  ]
+  pending = item_on("03-21", story)
+  expect pending.status == :on_appeal and pending.appeals[0].answer?.due == date("2026-04-02")
+  expect remarks(pending) == [:only_for_appeals]
+
+  item = item_on("03-26", story + [ordered("03-25", "04-10")])
+  expect item.agency == "Alder Parks" and item.status == :awaiting_answer
+  expect due(item) == "04-10" and remarks(item) == [:only_for_appeals]
+}
+
+test "it ends that right if the item has a new deadline" {
+  release = police_decided("03-20", "released")
+  item = item_on("03-21", [transferred("03-18", "State Roads"), release])
+  expect item.rights.is_empty() and item.status == :awaiting_answer and due(item) == "04-17"
+  expect remarks(item) == [:only_for_appeals]
+
+  story = [transferred("03-18", "Alder Parks"), release]
+  expect item_on("03-21", story, :restart_clock).rights.is_empty()
+}
+
 // Adds events to an appeal over the silence of the police, who then refused.
 fn after_late_refusal(events: [Text]) -> List<Text> {
   var story: List<Text> = [appealed("03-18", "City Clerk"), decided("03-20", "refused")]
