@@ -94,18 +94,36 @@ fn Story.new() -> Story {
 fn Story.standing(self) -> Standing { standing.assess(@book, [@request], @today) }
 fn Story.item(self) -> ItemStanding { @standing().requests[0].items[0] }
 
-fn Story.record(edit self, take act: Act) {
+fn Story.record(edit self, take act: Act, sender: Agency? = none) {
   @request.events.push(Event {
     date: @today,
     items: Set.of(["a"]),
     act: format.Flat(act),
-    agency: none,
+    agency: sender.map(agency => capitalized(agency.name)),
   })
 }
 
-fn Story.take_step(edit self, gap: Gap, step: Step) {
+fn Story.take_step(edit self, gap: Gap, step: Step, sender: Agency? = none) {
   @today = after(@today, gap)
-  @record(act_for(step, @today, @item()))
+  @record(act_for(step, @today, @item()), sender)
+}
+
+// The rights, open or lapsed, and the pending appeals over one subject.
+fn Story.complaints(self, about: Subject) -> List<Text> {
+  item = @item()
+  rights = (item.rights + item.lapsed_rights).filter(right => right.about == about)
+  appeals = item.appeals.filter(appeal => appeal.about == about)
+  stories.described(rights)
+    + appeals.map(appeal => "{appeal.body}: {about} of {appeal.agency}, filed {appeal.filed}")
+}
+
+fn Step.is_on_appeal(self) -> Bool {
+  self is :appeal
+    | :appeal_to(_, _)
+    | :extend_appeal(_)
+    | :agree_on_appeal(_)
+    | :drop_appeal(_)
+    | :rule(_, _)
 }
 
 test "late extensions, wherever they come, change nothing but the remarks" (
@@ -288,6 +306,24 @@ test "a win never leaves the item on a deadline that another agency missed" (
   item = story.item()
   if item.rulings is [ruling] and ruling.about == :silence {
     expect item.answer?.state == :running and item.answer?.due == after(story.today, gap else 10)
+  }
+}
+
+test "an agency that passed on a missed deadline can't take away a right or an appeal over it" (
+  steps: List<(Gap, Step)>,
+) {
+  var story = Story.new()
+  story.take_step(11, :transfer(:parks))
+  for (gap, step) in steps {
+    story.today = after(story.today, gap)
+    if story.item().answer?.state != :refused_by_silence { break }
+    before = story.complaints(:silence)
+    if step.is_on_appeal() {
+      story.take_step(0, step)
+    } else {
+      story.take_step(0, step, sender: :police)
+      expect story.complaints(:silence) == before
+    }
   }
 }
 

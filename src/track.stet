@@ -156,6 +156,12 @@ pub fn Track.apply(edit self, book: Rulebook, event: Event) -> Remark? {
     }
   }
 
+  // While an agency is on a missed deadline that it took over, nothing that another of its
+  // jurisdiction sends takes away a right or an appeal over silence.
+  claim if succeeds and is_from_peer_of_successor(old self, book, event) {
+    keeps_silences(old self, self, event.date)
+  }
+
   // A right is only added for the letter itself, and is dated and addressed as that letter is.
   claim if succeeds {
     every grievance in @kept {

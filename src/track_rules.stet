@@ -171,6 +171,30 @@ spec fn makes_moot(before: Track, event: Event, challenge: Challenge) -> Bool {
   }
 }
 
+// Whether the agency that has the item is on a missed deadline that it took over, and an event is a
+// letter from another of its jurisdiction.
+spec fn is_from_peer_of_successor(before: Track, book: Rulebook, event: Event) -> Bool {
+  before.stage is :open(deadline)
+    and deadline.is_taken_over_late
+    and event.agency is some(sender)
+    and sender != before.agency
+    and book.are_peers(sender, before.agency)
+    and event.act.value is not :appealed(_) | :appeal_extended(_) | :appeal_withdrawn(_) | :ruled(_)
+}
+
+// Each right and appeal over silence is still there, and so is each chance of a ruling on one.
+spec fn keeps_silences(before: Track, after: Track, day: Date) -> Bool {
+  (every grievance: Grievance {
+    if grievance.challenge.about == :silence and before.has_grievance(grievance, day) {
+      after.has_grievance(grievance, day)
+    }
+  })
+    and (every appeal in before.appeals {
+      if appeal.challenge.about == :silence { after.appeals.has(appeal) }
+    })
+    and every appeal in before.overtaken { after.overtaken.has(appeal) }
+}
+
 // Whether an event has to give a right of appeal. A ruling needn't if it couldn't be placed.
 spec fn is_appealable(before: Track, event: Event, remark: Remark?) -> Bool {
   before.stage is not :withdrawn and match event.act.value {
