@@ -15,6 +15,8 @@
 10. No grant or promise takes away a right of appeal, or moves an ordered day.
 11. An extension that I didn't agree to never takes a due date past the jurisdiction's limit.
 12. No extension, agreed or not, makes a due date earlier.
+13. While an agency is still on a missed deadline that it took over, no other agency of its
+    jurisdiction can take away my right or appeal over that silence.
 
 ## Other rules
 Clocks
@@ -57,6 +59,9 @@ Rights
   those over its earlier decisions and, if it has the item, those over any agency's silence.
 - A decision also ends the right to take an earlier ruling on that agency's silence higher. Rule 8
   is about the ruling itself.
+- But while the agency that has the item is on a missed deadline that it took over, a decision from
+  another of its jurisdiction ends no right or appeal over any silence, and no chance of a ruling on
+  one. It otherwise counts as usual.
 - An appeal over silence that a decision short of a full release has ended isn't shown, but a ruling
   on it counts, once, if no pending appeal fits. It sets a deadline only if it orders a day, and the
   right against the decision stays. A full release that would have ended the appeal ends this

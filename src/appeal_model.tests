@@ -251,6 +251,12 @@ fn Model.produce(edit self, agency: Str) -> Remark? {
 }
 
 fn Model.decide(edit self, agency: Str, outcome: Outcome) {
+  if outcome == :released { @end_all(agency, :decision) }
+  is_still_silent = @timer is not none and @took_over_missed
+  if is_still_silent and agency != @agency and jurisdiction_of(agency) == jurisdiction_of(@agency) {
+    return
+  }
+
   for appeal in copy @appeals {
     if appeal.complaint.agency == agency and appeal.complaint.about == :silence {
       @ended.push(appeal)
@@ -269,10 +275,7 @@ fn Model.decide(edit self, agency: Str, outcome: Outcome) {
   }
 
   @end_all(agency, :silence)
-  if outcome == :released {
-    @end_all(agency, :decision)
-    @ended.retain(appeal => appeal.complaint.agency != agency)
-  }
+  if outcome == :released { @ended.retain(appeal => appeal.complaint.agency != agency) }
 }
 
 fn Model.file(edit self, mention: Mention) -> Remark? {

@@ -316,7 +316,7 @@ test "an agency that passed on a missed deadline can't take away a right or an a
   story.take_step(11, :transfer(:parks))
   for (gap, step) in steps {
     story.today = after(story.today, gap)
-    if story.item().answer?.state != :refused_by_silence { break }
+    if story.item().answer?.due != date("2026-03-12") { break }  // Parks has a day of its own.
     before = story.complaints(:silence)
     if step.is_on_appeal() {
       story.take_step(0, step)

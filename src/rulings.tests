@@ -138,7 +138,8 @@ test "that agency's fee is still owed, but doesn't stop its new clock" {
 test "a win over a decision binds that agency too, but a ruling on a fee doesn't" {
   story: List<Text> = [transferred("03-20", "Alder Parks"), ordered("03-30", "04-10")]
   refusal = event("03-21", "decided", `"outcome": "refused", "agency": "Alder Police"`)
-  item = item_on("04-01", story + [refusal, appealed("03-23", "City Clerk")])
+  over_refusal = event("03-23", "appealed", `"body": "City Clerk", "about": "decision"`)
+  item = item_on("04-01", story + [refusal, over_refusal])
   expect item.agency == "Alder Parks" and due(item) == "04-10"
 
   appeal = event("03-23", "appealed", `"body": "City Clerk", "about": "fee"`)

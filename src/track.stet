@@ -266,7 +266,7 @@ pub fn Track.apply(edit self, book: Rulebook, event: Event) -> Remark? {
   if act is :delivered(_) { return none }
   if @stage is :withdrawn { return :after_withdrawal }
   if event.agency is some(agency) and agency != @agency and not act.is_on_appeal() {
-    return @hear_other_agency(agency, day, act)
+    return @hear_other_agency(book, agency, day, act)
   }
 
   match act {
@@ -301,19 +301,30 @@ pub fn Track.apply(edit self, book: Rulebook, event: Event) -> Remark? {
 }
 
 // A letter from an agency that doesn't have the item only bears on appeals against that agency.
-fn Track.hear_other_agency(edit self, agency: Str, day: Date, act: Act) -> Remark {
+fn Track.hear_other_agency(edit self, book: Rulebook, agency: Str, day: Date, act: Act) -> Remark {
   match act {
     :fee_demanded(_) => @open_fee_challenge(agency, day, none)
     :fee_waived => if not @end_fee_challenges(agency) { return :other_agency }
     :granted(Granted { in_part: true, .. }) => @open_decision_challenge(agency, day)
     :decided(decision) => {
-      @end_moot_challenges(agency, decision.outcome)
-      if decision.outcome != :released { @open_decision_challenge(agency, day) }
+      // It doesn't make up for a silence that's still going on.
+      if not @is_late_successor_of(book, agency) {
+        @end_silence_challenges(agency, decision.outcome)
+      }
+
+      @note_decision(agency, day, decision.outcome)
     }
     else => return :other_agency
   }
 
   :only_for_appeals
+}
+
+// Whether the item is on a missed deadline that was taken over, in that agency's jurisdiction.
+fn Track.is_late_successor_of(self, book: Rulebook, agency: Str) -> Bool {
+  @stage is :open(deadline)
+    and deadline.is_taken_over_late
+    and book.share_jurisdiction(agency, @agency)
 }
 
 fn Track.extend(edit self, book: Rulebook, day: Date, until: Date?, is_agreed: Bool) -> Remark? {
@@ -456,25 +467,25 @@ fn Track.note_promise(edit self, until: Date) -> Remark? {
 fn Track.close_grant(edit self) -> Remark? {
   grant = @grant else return :no_grant
   @close(if grant.in_part { :partly_released } else { :released })
+  if not grant.in_part { @end_decision_challenges(@agency) }
   none
 }
 
 fn Track.decide(edit self, day: Date, outcome: Outcome) {
   @close(outcome)
-  if outcome != :released { @open_decision_challenge(@agency, day) }
+  @note_decision(@agency, day, outcome)
 }
 
 fn Track.close(edit self, outcome: Outcome) {
   @grant = none
   @stage = :decided(outcome)
   @demands.clear()
-  @end_moot_challenges(@agency, outcome)
+  @end_silence_challenges(@agency, outcome)
 }
 
-// Ends the rights and appeals that an agency's decision makes moot.
-fn Track.end_moot_challenges(edit self, agency: Str, outcome: Outcome) {
-  // Only the item's full release makes up for another agency's silence, and nothing does for its
-  // decision.
+// Ends the rights and appeals over silence that an agency's decision makes moot.
+fn Track.end_silence_challenges(edit self, agency: Str, outcome: Outcome) {
+  // Only the item's full release makes up for another agency's silence.
   is_item_released = outcome == :released and agency == @agency
   if outcome == :released {
     @overtaken.retain(appeal => appeal.challenge.agency != agency and not is_item_released)
@@ -482,11 +493,22 @@ fn Track.end_moot_challenges(edit self, agency: Str, outcome: Outcome) {
     @overtaken.append(@appeals.filter(appeal => appeal.challenge.is_over_silence(agency)))
   }
 
-  @end_challenges(challenge => match challenge.about {
-    :silence => challenge.agency == agency or is_item_released
-    :decision => challenge.agency == agency and outcome == :released
-    :fee => false
-  })
+  @end_challenges(
+    challenge => challenge.about == :silence and (challenge.agency == agency or is_item_released)
+  )
+}
+
+// A full release makes up for the agency's earlier decisions, and any other can be appealed.
+fn Track.note_decision(edit self, agency: Str, day: Date, outcome: Outcome) {
+  if outcome == :released {
+    @end_decision_challenges(agency)
+  } else {
+    @open_decision_challenge(agency, day)
+  }
+}
+
+fn Track.end_decision_challenges(edit self, agency: Str) {
+  @end_challenges(challenge => challenge.about == :decision and challenge.agency == agency)
 }
 
 fn Track.open_decision_challenge(edit self, agency: Str, day: Date) {

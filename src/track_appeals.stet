@@ -252,10 +252,9 @@ fn Track.send_back(
 
   agency = challenge.agency
   if agency != @agency {
-    if @stage is :open(deadline) {
+    if @stage is :open(_) {
       // An agency that took over a missed deadline has no time of its own, so it gets the new one.
-      is_bound = deadline.is_taken_over_late and book.share_jurisdiction(agency, @agency)
-      if not is_bound { return :moved_on }
+      if not @is_late_successor_of(book, agency) { return :moved_on }
     } else {
       @agency = agency
       @demands.clear()
