@@ -229,10 +229,48 @@ test "that ends an appeal over silence, though a ruling on it still counts" {
     == 1
 }
 
-test "the right against a partial grant outlasts a full one, until its records come" {
+test "the right against a partial grant outlasts a full one, and its records" {
   story: List<Text> = [granted_in_part("03-10"), granted("03-12")]
   expect plain_item_on("03-12", story).rights.size == 1
-  expect plain_item_on("03-13", story + [produced("03-13")]).rights.is_empty()
+  expect plain_item_on("03-13", story + [produced("03-13")]).rights.size == 1
+}
+
+// Adds events to a full grant on March 9, whose records came the next day.
+fn with_full_grant(events: [Text]) -> List<Text> {
+  var story: List<Text> = [granted("03-09"), produced("03-10")]
+  story.extend(events)
+  story
+}
+
+test "those records leave the right or the appeal over what was withheld in part" {
+  first = each(granted_in_part("03-04"), decided("03-04", "partly_released"))
+  item = plain_item_on("03-11", with_full_grant([first, appealed("03-05", "City Clerk")]))
+  expect item.status == :on_appeal and item.appeals[0].answer?.due == date("2026-03-19")
+
+  unused = plain_item_on("03-11", with_full_grant([first]))
+  expect unused.status == :released and unused.rights[0].date == date("2026-03-04")
+  expect described(unused.rights) == ["City Clerk: decision of Alder Police, by 2026-04-06"]
+}
+
+test "a full release ends that appeal, and the records alone end one over a refusal" {
+  appeal = appealed("03-05", "City Clerk")
+  story = with_full_grant([granted_in_part("03-04"), appeal, decided("03-11", "released")])
+  relented = plain_item_on("03-12", story)
+  once_refused = plain_item_on("03-11", with_full_grant([decided("03-04", "refused"), appeal]))
+  for item in [relented, once_refused] {
+    expect item.status == :released and item.appeals.is_empty() and item.rights.is_empty()
+  }
+}
+
+test "what counts is whether that same agency withheld a part, even while another had the item" {
+  away = transferred("03-03", "Alder Parks")
+  partial = event("03-04", "granted", `"in_part": true, "agency": "Alder Police"`)
+  right: Text = "City Clerk: decision of Alder Police, by 2026-04-06"
+  back = item_on("03-11", with_full_grant([away, partial, transferred("03-05", "Alder Police")]))
+  expect back.status == :released and described(back.rights) == [right]
+
+  by_parks = item_on("03-11", with_full_grant([away, partial, decided("03-05", "refused")]))
+  expect by_parks.status == :released and described(by_parks.rights) == [right]
 }
 
 test "with no open grant, a promise and the last records are ignored, but the records are listed" {
