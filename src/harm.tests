@@ -108,11 +108,13 @@ fn Story.take_step(edit self, gap: Gap, step: Step, sender: Agency? = none) {
   @record(act_for(step, @today, @item()), sender)
 }
 
-// The rights, open or lapsed, and the pending appeals over one subject.
-fn Story.complaints(self, about: Subject) -> List<Text> {
+// The rights, open or lapsed, and the pending appeals over one subject of one agency.
+fn Story.complaints(self, about: Subject, agency: Str) -> List<Text> {
   item = @item()
-  rights = (item.rights + item.lapsed_rights).filter(right => right.about == about)
-  appeals = item.appeals.filter(appeal => appeal.about == about)
+  rights = (item.rights + item.lapsed_rights).filter(
+    right => right.about == about and right.agency == agency
+  )
+  appeals = item.appeals.filter(appeal => appeal.about == about and appeal.agency == agency)
   stories.described(rights)
     + appeals.map(appeal => "{appeal.body}: {about} of {appeal.agency}, filed {appeal.filed}")
 }
@@ -317,13 +319,48 @@ test "an agency that passed on a missed deadline can't take away a right or an a
   for (gap, step) in steps {
     story.today = after(story.today, gap)
     if story.item().answer?.due != date("2026-03-12") { break }  // Parks has a day of its own.
-    before = story.complaints(:silence)
+    before = story.complaints(:silence, "Police")
     if step.is_on_appeal() {
       story.take_step(0, step)
     } else {
       story.take_step(0, step, sender: :police)
-      expect story.complaints(:silence) == before
+      expect story.complaints(:silence, "Police") == before
     }
+  }
+}
+
+test "nothing short of its full release ends a right or an appeal over what an agency withheld" (
+  first: List<(Gap, Step)>,
+  is_granted: Bool,
+  withholder: Agency,
+  rest: List<(Gap, Step, Agency?)>,
+) {
+  var story = Story.new()
+  for (gap, step) in first { story.take_step(gap, step) }
+  story.take_step(
+    0,
+    if is_granted { :grant(true, none) } else { :decide(:partly_released) },
+    withholder,
+  )
+
+  // Whatever else happens, the item comes back to that agency, which sends all that it grants.
+  name = capitalized(withholder.name)
+  ending: List<(Gap, Step, Agency?)> = [
+    (0, :transfer(withholder), none),
+    (0, :grant(false, none), none),
+    (0, :produce, none),
+  ]
+  for (gap, step, sender) in rest + ending {
+    story.today = after(story.today, gap)
+    is_own = if sender is none { story.item().agency == name } else { sender == withholder }
+    before = story.complaints(:decision, name)
+    story.take_step(0, step, sender)
+    if step.is_on_appeal() or step == :withdraw or (is_own and step == :decide(:released)) {
+      continue
+    }
+
+    now = story.complaints(:decision, name)
+    expect before.all(complaint => now.has(complaint))
   }
 }
 
