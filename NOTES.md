@@ -17,6 +17,8 @@
 12. No extension, agreed or not, makes a due date earlier.
 13. While an agency is still on a missed deadline that it took over, no other agency of its
     jurisdiction can take away my right or appeal over that silence.
+14. Nothing that an agency sends, short of `released`, ends my right or appeal over what it withheld
+    in part.
 
 ## Other rules
 Clocks
@@ -104,6 +106,9 @@ Grants
   from its own date.
 - `produced` closes a full grant as `released` would, and a partial one as `partly_released` would,
   but with no new right. So it counts as deciding, in rule 7 and in the rules above.
+- But once an agency has granted the item in part or partly released it, its `produced` never ends a
+  right or an appeal over any of its decisions. That's so even if it didn't have the item then, or
+  has fully released it since. A full grant is still closed as released.
 - With no open grant, `promised` and `produced` are ignored. From an agency that doesn't have the
   item, so is `granted`, except that a partial grant counts for appeals against that agency.
 - A decision or the item's withdrawal ends the grant. A transfer that keeps the clock keeps the

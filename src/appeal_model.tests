@@ -96,6 +96,7 @@ data Model {
   took_over_missed: Bool = false,
   outcome: Outcome? = none,
   grant: Grant? = none,
+  withheld_by: Set<Text> = Set(),
   owed_fee: Int? = none,
   causes: List<Cause> = [],
   appeals: List<Pending> = [],
@@ -222,7 +223,11 @@ fn Model.give_over_decision(edit self, agency: Str) {
 }
 
 fn Model.hear_grant(edit self, agency: Str, in_part: Bool, until: Int?) -> Remark? {
-  if in_part { @give_over_decision(agency) }
+  if in_part {
+    @give_over_decision(agency)
+    @withheld_by.add(agency)
+  }
+
   if agency != @agency {
     return if in_part { :only_for_appeals } else { :other_agency }
   }
@@ -247,11 +252,11 @@ fn Model.produce(edit self, agency: Str) -> Remark? {
   if agency != @agency { return :other_agency }
   grant = @grant else return :no_grant
   @decide(agency, if grant.in_part { :partly_released } else { :released })
+  if @outcome == :released and not @withheld_by.has(agency) { @end_all(agency, :decision) }
   none
 }
 
 fn Model.decide(edit self, agency: Str, outcome: Outcome) {
-  if outcome == :released { @end_all(agency, :decision) }
   is_still_silent = @timer is not none and @took_over_missed
   if is_still_silent and agency != @agency and jurisdiction_of(agency) == jurisdiction_of(@agency) {
     return
@@ -594,7 +599,8 @@ fn Model.take_step(edit self, edit rng: Rng) -> (Event, Remark?) {
     :decide => {
       outcome = Outcome.all[rng.below(Outcome.all.size)]
       @decide(sender, outcome)
-      if outcome != :released { @give_over_decision(sender) }
+      if outcome == :released { @end_all(sender, :decision) } else { @give_over_decision(sender) }
+      if outcome == :partly_released { @withheld_by.add(sender) }
       :decided(Decision { outcome, records: none })
     }
     :file => {

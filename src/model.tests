@@ -70,6 +70,7 @@ data Model {
   missed_on: Int? = none,
   is_decided: Bool = false,
   granted: Share? = none,
+  withheld_by: Set<Text> = Set(),
   question: Effect = :runs_on,
   fee: Effect = :runs_on,
   // Each is what can be appealed, and the day from which the time to appeal runs.
@@ -157,15 +158,20 @@ fn Model.take_step(edit self, step: Step) -> Act {
       is_first = replace(edit @granted, share) is none
       if replace(edit @question, :runs_on) != :runs_on { @release(:pauses) }
       if @is_decided or (is_first and @law.days_to_produce is not none) { @wind() }
-      if share == :part { @rights.push(("decision of {@agency}", @today)) }
+      if share == :part {
+        @rights.push(("decision of {@agency}", @today))
+        @withheld_by.add(@agency)
+      }
+
       :granted(Granted { in_part: share == :part, until: none })
     }
     :promise(days) => :promised(Promise { until: date_of(@today + days) })
     :produce => {
       if @granted == :all {
-        @rights.retain(
-          right => not right.0.starts_with("silence") and right.0 != "decision of {@agency}"
-        )
+        @rights.retain(right => not right.0.starts_with("silence"))
+        if not @withheld_by.has(@agency) {
+          @rights.retain(right => right.0 != "decision of {@agency}")
+        }
       }
 
       if @granted is not none { @decide() }

@@ -24,6 +24,7 @@ pub type Track {
   kept: List<Grievance> = [],
   // Appeals over silence that a decision has ended. No ruling is awaited, but one would count.
   overtaken: List<Appeal> = [],
+  withholders: List<Text> = [],  // the agencies that have ever granted or released only a part
   // Fees are numbered as they come. A demand for an unpaid one only revises it.
   fee_number: Int = 0,
 }
@@ -161,6 +162,15 @@ pub fn Track.apply(edit self, book: Rulebook, event: Event) -> Remark? {
   claim if succeeds and is_from_peer_of_successor(old self, book, event) {
     keeps_silences(old self, self, event.date)
   }
+
+  // Once an agency has withheld a part, nothing that any agency sends, short of a full release,
+  // takes away a right or an appeal over its decisions.
+  claim if succeeds and (old @stage) is not :withdrawn and withholds_part(event) {
+    @withholders.has(event.agency else old @agency)
+  }
+
+  claim every agency in old @withholders { @withholders.has(agency) }
+  claim if succeeds and is_short_of_release(event) { keeps_withheld(old self, self, event.date) }
 
   // A right is only added for the letter itself, and is dated and addressed as that letter is.
   claim if succeeds {
@@ -305,7 +315,7 @@ fn Track.hear_other_agency(edit self, book: Rulebook, agency: Str, day: Date, ac
   match act {
     :fee_demanded(_) => @open_fee_challenge(agency, day, none)
     :fee_waived => if not @end_fee_challenges(agency) { return :other_agency }
-    :granted(Granted { in_part: true, .. }) => @open_decision_challenge(agency, day)
+    :granted(Granted { in_part: true, .. }) => @note_decision(agency, day, :partly_released)
     :decided(decision) => {
       // It doesn't make up for a silence that's still going on.
       if not @is_late_successor_of(book, agency) {
@@ -454,7 +464,7 @@ fn Track.open_grant(edit self, book: Rulebook, day: Date, granted: Granted) {
   }
 
   @grant = Grant { date: day, in_part: granted.in_part, promised: granted.until }
-  if granted.in_part { @open_decision_challenge(@agency, day) }
+  if granted.in_part { @note_decision(@agency, day, :partly_released) }
 }
 
 fn Track.note_promise(edit self, until: Date) -> Remark? {
@@ -467,7 +477,9 @@ fn Track.note_promise(edit self, until: Date) -> Remark? {
 fn Track.close_grant(edit self) -> Remark? {
   grant = @grant else return :no_grant
   @close(if grant.in_part { :partly_released } else { :released })
-  if not grant.in_part { @end_decision_challenges(@agency) }
+
+  // A history can't show whether these records include what was withheld.
+  if not grant.in_part and not @withholders.has(@agency) { @end_decision_challenges(@agency) }
   none
 }
 
@@ -500,6 +512,7 @@ fn Track.end_silence_challenges(edit self, agency: Str, outcome: Outcome) {
 
 // A full release makes up for the agency's earlier decisions, and any other can be appealed.
 fn Track.note_decision(edit self, agency: Str, day: Date, outcome: Outcome) {
+  if outcome == :partly_released { @withholders.push_unique(agency) }
   if outcome == :released {
     @end_decision_challenges(agency)
   } else {

@@ -179,7 +179,16 @@ spec fn is_from_peer_of_successor(before: Track, book: Rulebook, event: Event) -
     and event.agency is some(sender)
     and sender != before.agency
     and book.are_peers(sender, before.agency)
-    and event.act.value is not :appealed(_) | :appeal_extended(_) | :appeal_withdrawn(_) | :ruled(_)
+    and is_agency_letter(event)
+}
+
+// Whether an event is neither a step in an appeal, nor the item's withdrawal.
+spec fn is_agency_letter(event: Event) -> Bool {
+  event.act.value is not :appealed(_)
+    | :appeal_extended(_)
+    | :appeal_withdrawn(_)
+    | :ruled(_)
+    | :withdrawn
 }
 
 // Each right and appeal over silence is still there, and so is each chance of a ruling on one.
@@ -193,6 +202,31 @@ spec fn keeps_silences(before: Track, after: Track, day: Date) -> Bool {
       if appeal.challenge.about == :silence { after.appeals.has(appeal) }
     })
     and every appeal in before.overtaken { after.overtaken.has(appeal) }
+}
+
+spec fn withholds_part(event: Event) -> Bool {
+  event.act.value is :granted(Granted { in_part: true, .. })
+    | :decided(Decision { outcome: :partly_released, .. })
+}
+
+spec fn is_short_of_release(event: Event) -> Bool {
+  is_agency_letter(event) and event.act.value is not :decided(Decision { outcome: :released, .. })
+}
+
+// Each right and appeal over the decisions of an agency that has withheld a part is still there.
+spec fn keeps_withheld(before: Track, after: Track, day: Date) -> Bool {
+  (every grievance: Grievance {
+    if before.is_over_withheld(grievance.challenge) and before.has_grievance(grievance, day) {
+      after.has_grievance(grievance, day)
+    }
+  })
+    and every appeal in before.appeals {
+      if before.is_over_withheld(appeal.challenge) { after.appeals.has(appeal) }
+    }
+}
+
+spec fn Track.is_over_withheld(self, challenge: Challenge) -> Bool {
+  challenge.about == :decision and @withholders.has(challenge.agency)
 }
 
 // Whether an event has to give a right of appeal. A ruling needn't if it couldn't be placed.
