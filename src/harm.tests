@@ -364,6 +364,35 @@ test "nothing short of its full release ends a right or an appeal over what an a
   }
 }
 
+test "once another fee is demanded, no letter ends a right or an appeal over one that was paid" (
+  unpaid: List<(Gap, Step)>,
+  paid: List<(Gap, Step)>,
+  rest: List<(Gap, Step, Agency?)>,
+) {
+  // The first fee may be revised and appealed before it's paid, and the item may move on after.
+  var story = Story.new()
+  story.take_step(0, :charge)
+  for (gap, step) in unpaid {
+    if step is :rule(:allowed, _) { continue }  // That would cancel the fee.
+    if step == :charge or step.is_on_appeal() { story.take_step(gap, step) }
+  }
+
+  story.take_step(0, :pay)
+  for (gap, step) in paid {
+    if step is not :charge | :waive { story.take_step(gap, step) }
+  }
+
+  before = story.complaints(:fee, "Police")
+  story.take_step(0, :charge, sender: :police)
+  for (gap, step, sender) in rest {
+    if step != :withdraw and not step.is_on_appeal() { story.take_step(gap, step, sender) }
+  }
+
+  story.take_step(0, :waive, sender: :police)
+  now = story.complaints(:fee, "Police")
+  expect before.all(complaint => now.has(complaint))
+}
+
 test "whatever the agencies send short of a full release, a lost appeal can be taken higher" (
   steps: List<(Gap, Step)>,
   is_partly_won: Bool,
