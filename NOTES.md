@@ -56,7 +56,9 @@ Rights
 - Neither a full release nor a batch can be appealed. Record a release that looks incomplete as
   `partly_released`, and make a batch that has its own time to appeal an item of its own.
 - Paying a fee keeps the right to appeal it. A waiver ends the rights and appeals over that agency's
-  fees, even once they're paid.
+  fees, even once they're paid, but leaves any that's over a fee that was paid before that agency's
+  latest demand. An appeal is over each fee whose right it used up, even a lapsed one.
+- A payment that's ignored doesn't make a fee paid. A waiver that ends nothing is ignored.
 - An agency's decision ends the rights and appeals over its own silence. A full release also ends
   those over its earlier decisions and, if it has the item, those over any agency's silence.
 - A decision also ends the right to take an earlier ruling on that agency's silence higher. Rule 8

@@ -24,7 +24,7 @@ pub data Grievance {
   challenge: Challenge,
   ground: Ground,
   date: Date,
-  fee_number: Int? = none,  // the latest of the item's fees that it's over
+  fees: List<Int> = [],  // the numbers of the item's fees that it's over
 }
 
 pub data Right {

@@ -88,6 +88,8 @@ fn Mention.means(self, complaint: Complaint) -> Bool {
     and (@agency else complaint.agency) == complaint.agency
 }
 
+type FeeEntry = demanded_by(Text) | paid(Int)
+
 data Model {
   laws: List<Law>,
   today: Int = 0,
@@ -98,6 +100,7 @@ data Model {
   grant: Grant? = none,
   withheld_by: Set<Text> = Set(),
   owed_fee: Int? = none,
+  fee_log: List<FeeEntry> = [],
   causes: List<Cause> = [],
   appeals: List<Pending> = [],
   ended: List<Pending> = [],  // the appeals over silence that a body may still rule on
@@ -177,6 +180,7 @@ fn Model.end_appeal(edit self, id: Int) {
 fn Model.charge(edit self, agency: Str) {
   var fee = @next_id
   @next_id += 1
+  @fee_log.push(:demanded_by(agency))
   if agency == @agency {
     fee = @owed_fee else fee
     @owed_fee = fee
@@ -192,7 +196,14 @@ fn Model.charge(edit self, agency: Str) {
 
 fn Model.waive(edit self, agency: Str) {
   if agency == @agency { @owed_fee = none }
-  @end_all(agency, :fee)
+  latest = @fee_log.find_last_where(entry => entry == :demanded_by(agency)) else return
+  earlier = @fee_log[..latest]
+  @causes.retain(cause => outlasts_waiver(cause.complaint, cause.fees, agency, earlier))
+  @appeals.retain(appeal => outlasts_waiver(appeal.complaint, appeal.fees, agency, earlier))
+}
+
+fn outlasts_waiver(complaint: Complaint, fees: [Int], agency: Str, earlier: [FeeEntry]) -> Bool {
+  complaint.agency != agency or complaint.about != :fee or fees.any(fee => earlier.has(:paid(fee)))
 }
 
 fn Model.transfer(edit self, to: Str) -> Remark? {
@@ -572,6 +583,7 @@ fn Model.take_step(edit self, edit rng: Rng) -> (Event, Remark?) {
       :fee_demanded(Fee { amount: "$1" })
     }
     :pay => {
+      if @owed_fee is some(fee) { @fee_log.push(:paid(fee)) }
       @owed_fee = none
       :fee_paid
     }

@@ -27,6 +27,8 @@ pub type Track {
   withholders: List<Text> = [],  // the agencies that have ever granted or released only a part
   // Fees are numbered as they come. A demand for an unpaid one only revises it.
   fee_number: Int = 0,
+  last_paid: Map<Text, Int> = Map(),  // the fee that each agency was paid last
+  earlier_fees: Set<Int> = Set(),     // those that were paid before their agency's latest demand
 }
   // While a grant is open, the item has a clock, so it isn't decided.
   claim @grant is none or @stage is :open(_)
@@ -172,6 +174,11 @@ pub fn Track.apply(edit self, book: Rulebook, event: Event) -> Remark? {
   claim every agency in old @withholders { @withholders.has(agency) }
   claim if succeeds and is_short_of_release(event) { keeps_withheld(old self, self, event.date) }
 
+  // No agency's letter ever takes away a right or an appeal over a fee that was paid before another
+  // was demanded.
+  claim every fee in old @earlier_fees { @earlier_fees.has(fee) }
+  claim if succeeds and is_agency_letter(event) { keeps_earlier_fees(old self, self, event.date) }
+
   // A right is only added for the letter itself, and is dated and addressed as that letter is.
   claim if succeeds {
     every grievance in @kept {
@@ -284,7 +291,7 @@ pub fn Track.apply(edit self, book: Rulebook, event: Event) -> Remark? {
     :clarification_asked(asked) => return @ask(book, day, asked.question)
     :clarified => return @settle(book, day, :clarification)
     :fee_demanded(fee) => return @charge(book, day, fee.amount)
-    :fee_paid => return @settle(book, day, :fee)
+    :fee_paid => return @pay(book, day)
     :fee_waived => return @waive(book, day)
     :transferred(transfer) => return @transfer(book, day, transfer.to)
     :delivered(_) => {}
@@ -313,7 +320,7 @@ pub fn Track.apply(edit self, book: Rulebook, event: Event) -> Remark? {
 // A letter from an agency that doesn't have the item only bears on appeals against that agency.
 fn Track.hear_other_agency(edit self, book: Rulebook, agency: Str, day: Date, act: Act) -> Remark {
   match act {
-    :fee_demanded(_) => @open_fee_challenge(agency, day, none)
+    :fee_demanded(_) => @open_fee_challenge(agency, day, [])
     :fee_waived => if not @end_fee_challenges(agency) { return :other_agency }
     :granted(Granted { in_part: true, .. }) => @note_decision(agency, day, :partly_released)
     :decided(decision) => {
@@ -357,13 +364,20 @@ fn Track.ask(edit self, book: Rulebook, day: Date, question: Str) -> Remark? {
 // it.
 fn Track.charge(edit self, book: Rulebook, day: Date, amount: Str) -> Remark? {
   if not @demands.any(demand => demand.kind == :fee) { @fee_number += 1 }
-  @open_fee_challenge(@agency, day, @fee_number)
+  @open_fee_challenge(@agency, day, [@fee_number])
   @demand(book, day, :fee, amount)
 }
 
-fn Track.open_fee_challenge(edit self, agency: Str, day: Date, fee_number: Int?) {
+fn Track.open_fee_challenge(edit self, agency: Str, day: Date, take fees: List<Int>) {
+  if @last_paid.get(agency) is some(paid) { @earlier_fees.add(paid) }
   challenge = Challenge { agency, about: :fee }
-  @kept.push(Grievance { challenge, ground: :fee, date: day, fee_number })
+  @kept.push(Grievance { challenge, ground: :fee, date: day, fees })
+}
+
+fn Track.pay(edit self, book: Rulebook, day: Date) -> Remark? {
+  remark = @settle(book, day, :fee)
+  if remark is none { @last_paid[@agency] = @fee_number }
+  remark
 }
 
 // A waiver counts even if the fee is no longer owed, as long as there's something left to contest.
@@ -373,12 +387,18 @@ fn Track.waive(edit self, book: Rulebook, day: Date) -> Remark? {
   if was_contestable { none } else { remark }
 }
 
-// Ends the rights and appeals over an agency's fees. Returns true if there were any.
+// Ends the rights and appeals over an agency's fees, except any that's over an earlier one that was
+// paid. Returns true if it ended any.
 fn Track.end_fee_challenges(edit self, agency: Str) -> Bool {
-  had_any = @kept.any(kept => kept.challenge.is_over_fee(agency))
-    or @appeals.any(appeal => appeal.challenge.is_over_fee(agency))
-  if had_any { @end_challenges(challenge => challenge.is_over_fee(agency)) }
-  had_any
+  count = @kept.size + @appeals.size
+  @kept.retain(
+    kept => not kept.challenge.is_over_fee(agency) or kept.fees.any(fee => @earlier_fees.has(fee))
+  )
+  @appeals.retain(
+    appeal => not appeal.challenge.is_over_fee(agency)
+      or appeal.fees.any(fee => @earlier_fees.has(fee))
+  )
+  @kept.size + @appeals.size < count
 }
 
 // Records a demand in place of any earlier one of its kind, and stops the clock if it may.
@@ -529,7 +549,7 @@ fn Track.open_decision_challenge(edit self, agency: Str, day: Date) {
   @kept.push(Grievance { challenge, ground: :decision, date: day })
 }
 
-// Ends the rights and appeals that an answer or a waiver has made moot.
+// Ends the rights and appeals that an answer has made moot.
 fn Track.end_challenges(edit self, is_moot: fn(Challenge) -> Bool) {
   @kept.retain(kept => not is_moot(kept.challenge))
   @appeals.retain(appeal => not is_moot(appeal.challenge))

@@ -7,7 +7,7 @@ pub data Appeal {
   body: Text,
   filed: Date,
   deadline: Deadline?,  // none if the body has no time limit
-  fee_number: Int?,     // the latest of the item's fees that it's over
+  fees: List<Int>,      // the numbers of the item's fees that it's over
 } where challenge.level < 1 << 56  // It's an index into a list, so there is room for one more.
 
 pub data Ruling { date: Date, body: Text, agency: Text, about: Subject, outcome: RulingOutcome }
@@ -15,7 +15,7 @@ pub data Ruling { date: Date, body: Text, agency: Text, about: Subject, outcome:
 // Returns the grievance that the body's silence gives by `day`.
 fn Appeal.silence(self, day: Date) -> Grievance? {
   grievance = try (try @deadline).silence(@challenge.next_level(), day)
-  Grievance { ..grievance, fee_number: @fee_number }
+  Grievance { ..grievance, fees: @fees }
 }
 
 // How an event picks out a right or an appeal. What it leaves out may be anything.
@@ -65,7 +65,7 @@ fn Track.file(edit self, book: Rulebook, day: Date, which: Which) -> Remark? {
   [challenge] = challenges else return if challenges.is_empty() { :no_right } else { :ambiguous }
 
   used = @grievances(day).filter(grievance => grievance.challenge == challenge)
-  fee_number = used.filter_map(grievance => grievance.fee_number).max()
+  fees = used.flat_map(grievance => grievance.fees)
 
   // This uses up the right. An appeal that's taken higher for silence leaves the lower body.
   @keep_silence(day)
@@ -75,7 +75,7 @@ fn Track.file(edit self, book: Rulebook, day: Date, which: Which) -> Remark? {
   rules = book.of(challenge.agency)
   deadline =
     rules.appeals[challenge.level].answer.map(terms => Deadline.new(rules.calendar, terms, day))
-  @appeals.push(Appeal { challenge, body: which.body, filed: day, deadline, fee_number })
+  @appeals.push(Appeal { challenge, body: which.body, filed: day, deadline, fees })
   if is_late { :late_appeal } else { none }
 }
 
@@ -186,7 +186,7 @@ fn Track.rule(edit self, book: Rulebook, day: Date, which: Which, ruled: Ruled) 
     :unclear(remark) => return remark
   }
 
-  Appeal { challenge, fee_number, .. } = appeals.remove(index)
+  Appeal { challenge, fees, .. } = appeals.remove(index)
   @rulings.push(Ruling {
     date: day,
     body: ruled.body,
@@ -196,12 +196,7 @@ fn Track.rule(edit self, book: Rulebook, day: Date, which: Which, ruled: Ruled) 
   })
 
   if ruled.outcome != :allowed {
-    @kept.push(Grievance {
-      challenge: challenge.next_level(),
-      ground: :ruling,
-      date: day,
-      fee_number,
-    })
+    @kept.push(Grievance { challenge: challenge.next_level(), ground: :ruling, date: day, fees })
   }
 
   is_order = ruled.until is not none
@@ -212,7 +207,7 @@ fn Track.rule(edit self, book: Rulebook, day: Date, which: Which, ruled: Ruled) 
 
     // A fee that's only reduced is still owed. One that's struck out may have been paid already,
     // and another demanded since.
-    if ruled.outcome == :allowed and fee_number == @fee_number { _ = @settle(book, day, :fee) }
+    if ruled.outcome == :allowed and fees.has(@fee_number) { _ = @settle(book, day, :fee) }
   }
 
   // If a decision overtook the appeal, the agency has answered, so only an order asks for more.

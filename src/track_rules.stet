@@ -229,6 +229,23 @@ spec fn Track.is_over_withheld(self, challenge: Challenge) -> Bool {
   challenge.about == :decision and @withholders.has(challenge.agency)
 }
 
+// Each right and appeal over a fee that was paid before its agency's latest demand is still there.
+spec fn keeps_earlier_fees(before: Track, after: Track, day: Date) -> Bool {
+  (every grievance: Grievance {
+    if before.is_over_earlier_fee(grievance.challenge, grievance.fees)
+        and before.has_grievance(grievance, day) {
+      after.has_grievance(grievance, day)
+    }
+  })
+    and every appeal in before.appeals {
+      if before.is_over_earlier_fee(appeal.challenge, appeal.fees) { after.appeals.has(appeal) }
+    }
+}
+
+spec fn Track.is_over_earlier_fee(self, challenge: Challenge, fees: [Int]) -> Bool {
+  challenge.about == :fee and any fee in fees { @earlier_fees.has(fee) }
+}
+
 // Whether an event has to give a right of appeal. A ruling needn't if it couldn't be placed.
 spec fn is_appealable(before: Track, event: Event, remark: Remark?) -> Bool {
   before.stage is not :withdrawn and match event.act.value {
