@@ -320,3 +320,39 @@ test "of two alike appeals, a letter means the older" {
   expect item.appeals.map(appeal => appeal.filed) == [date("2026-03-09")]
     and item.remarks.is_empty()
 }
+
+// Adds events to a fee that was paid, and could be appealed through April 2.
+fn after_paid_fee(events: [Text]) -> List<Text> {
+  var story: List<Text> = [fee("03-03"), event("03-04", "fee_paid")]
+  story.extend(events)
+  story
+}
+
+test "a right that has lapsed doesn't make an appeal ambiguous, so the ruling counts" {
+  story = after_paid_fee([
+    decided("05-04", "refused"),
+    appealed("05-05", "City Clerk"),
+    ruled("05-12", "City Clerk", "dismissed"),
+  ])
+  result = stories.standing_on("07-01", story, "Alder Police", rules_where(:keep_clock))
+  expect report.write(result).lines()[3]
+    == "  R/a: 12 days left. Appeal to Ombudsman by 2026-07-13 against the ruling of 2026-05-12 on the decision of Alder Police."
+
+  item = result.requests[0].items[0]
+  expect item.remarks.is_empty()
+  expect described(item.lapsed_rights) == ["City Clerk: fee of Alder Police, by 2026-04-02"]
+}
+
+test "an appeal that fits two rights is clear only while just one of them is open" {
+  story = after_paid_fee([decided("03-12", "refused")])
+  for day in ["04-02", "04-14"] {
+    unclear = item_on(day, story + [appealed(day, "City Clerk")])
+    expect unclear.appeals.is_empty() and remarks(unclear) == [:ambiguous]
+  }
+
+  item = item_on("04-06", story + [appealed("04-06", "City Clerk")])
+  expect item.appeals is [appeal]
+    and appeal.about == :decision
+    and appeal.answer?.due == date("2026-04-20")
+  expect item.remarks.is_empty()
+}
