@@ -95,4 +95,9 @@ pub fn Grievance.right(self, book: Rulebook) -> Right? {
   }
 }
 
+// `Grievance.right` in a form that a claim can call. It's none if that fails.
+internal fn right_of(grievance: Grievance, book: Rulebook) -> Right? {
+  grievance.right(book) catch _ { none }
+}
+
 pub fn Right.has_lapsed(self, day: Date) -> Bool { @last_day is some(last) and day > last }

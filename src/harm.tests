@@ -393,6 +393,37 @@ test "once another fee is demanded, no letter ends a right or an appeal over one
   expect before.all(complaint => now.has(complaint))
 }
 
+test "an appeal that fits just one of the rights shown as open is followed, with no remark" (
+  steps: List<(LongGap, Step, Agency?)>,
+) {
+  var story = Story.new()
+  for (gap, step, sender) in steps {
+    story.today = after(story.today, gap)
+    story.take_step(0, step, sender)
+    before = story.item()
+    for right in before.rights {
+      for about in [none, some(right.about)] {
+        fitting = before.rights.filter(
+          other => other.body == right.body and (about else other.about) == other.about
+        )
+        if fitting.any(other => other.agency != right.agency or other.about != right.about) {
+          continue
+        }
+
+        var filed = copy story
+        filed.record(:appealed(AppealName { body: right.body, about }))
+        item = filed.item()
+        expect item.remarks == before.remarks
+        expect item.appeals.last() is some(appeal)
+          and appeal.filed == story.today
+          and appeal.body == right.body
+          and appeal.agency == right.agency
+          and appeal.about == right.about
+      }
+    }
+  }
+}
+
 test "whatever the agencies send short of a full release, a lost appeal can be taken higher" (
   steps: List<(Gap, Step)>,
   is_partly_won: Bool,

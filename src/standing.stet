@@ -3,7 +3,7 @@ part standing_rules, proofs/standing
 
 import json { Json }
 import time { Date }
-import ./appeal { Grievance, Right, Subject }
+import ./appeal { Grievance, Right, Subject, right_of }
 import ./calendar { PastCalendar }
 import ./deadline { ClockState, Deadline }
 import ./history { Event, Item, Mistake, Request }
@@ -444,11 +444,6 @@ spec fn shows_rights(item: ItemStanding, book: Rulebook, track: Track, on: Date)
 
 spec fn lists(item: ItemStanding, right: Right) -> Bool {
   item.rights.has(right) or item.lapsed_rights.has(right)
-}
-
-// `Grievance.right` in a form that a claim can call. It's none if that fails.
-fn right_of(grievance: Grievance, book: Rulebook) -> Right? {
-  grievance.right(book) catch _ { none }
 }
 
 // Returns the rights that are open, and those that have lapsed.

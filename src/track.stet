@@ -2,7 +2,7 @@
 part track_appeals, track_replay, track_rules, proofs/track
 
 import time { Date }
-import ./appeal { Challenge, Grievance, Ground, Subject }
+import ./appeal { Challenge, Grievance, Ground, Subject, right_of }
 import ./deadline { Deadline }
 import ./history {
   Act, AppealExtension, AppealName, Decision, Event, Extension, Granted, Outcome, Ruled,

@@ -52,6 +52,17 @@ fn Track.file(edit self, book: Rulebook, day: Date, which: Which) -> Remark? {
     }
   }
 
+  // An appeal that fits an open right is followed, unless it fits another that's open too.
+  claim if succeeds {
+    every grievance in (old self).grievances(day) {
+      if which.fits_open_right(book, grievance, day) and (every other in (old self).grievances(day) {
+        if which.fits_open_right(book, other, day) { other.challenge == grievance.challenge }
+      }) {
+        result is none and @appeals.last()?.challenge == grievance.challenge
+      }
+    }
+  }
+
   var challenges = List<Challenge>(), is_late = true
   for grievance in @grievances(day) {
     invariant every challenge in challenges { which.fits(challenge, which.body) }
@@ -77,6 +88,10 @@ fn Track.file(edit self, book: Rulebook, day: Date, which: Which) -> Remark? {
     rules.appeals[challenge.level].answer.map(terms => Deadline.new(rules.calendar, terms, day))
   @appeals.push(Appeal { challenge, body: which.body, filed: day, deadline, fees })
   if is_late { :late_appeal } else { none }
+}
+
+spec fn Which.fits_open_right(self, book: Rulebook, grievance: Grievance, day: Date) -> Bool {
+  right_of(grievance, book) is some(right) and @fits(grievance.challenge, right.body) and day <= (right.last_day else day)
 }
 
 // No right is added. The only rights and silent appeals that are gone are those of `challenge`.
