@@ -77,6 +77,7 @@ Rights
 - An appeal uses up every right against the same agency, over the same subject and at the same
   level, such as those against two of its refusals, and no other.
 - An appeal that's filed late is followed, with a remark. One with no right behind it is ignored.
+- An appeal that fits a right that's open on its date is never made ambiguous by lapsed rights.
 - An appeal that's taken higher because of silence is no longer pending at the lower level, and the
   lower body's ruling on it is ignored, with a remark.
 - Of two appeals with the same body, agency and subject, a letter means the older.

@@ -295,10 +295,12 @@ fn Model.decide(edit self, agency: Str, outcome: Outcome) {
 }
 
 fn Model.file(edit self, mention: Mention) -> Remark? {
-  used = @causes.filter(cause => mention.means(cause.complaint))
-  complaint = used.first()?.complaint else return :no_right
-  if used.any(cause => cause.complaint != complaint) { return :ambiguous }
+  var meant = @causes.filter(cause => mention.means(cause.complaint))
+  if meant.any(cause => @is_open(cause)) { meant.retain(cause => @is_open(cause)) }
+  complaint = meant.first()?.complaint else return :no_right
+  if meant.any(cause => cause.complaint != complaint) { return :ambiguous }
 
+  used = @causes.filter(cause => cause.complaint == complaint)
   @causes.retain(cause => cause.complaint != complaint)
   for id in used.filter_map(cause => cause.silent_on) { @end_appeal(id) }
 

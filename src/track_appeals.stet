@@ -32,6 +32,7 @@ fn Which.fits(self, challenge: Challenge, body: Str) -> Bool {
 }
 
 // If several rights fit, none is used, since a wrong guess would hide one that's about to lapse.
+// Lapsed rights are only looked at if no open one fits.
 fn Track.file(edit self, book: Rulebook, day: Date, which: Which) -> Remark? {
   claim if succeeds { keeps_order(old self, self) }
   claim if succeeds and (old self).follows_calendars(book) { @follows_calendars(book) }
@@ -55,27 +56,45 @@ fn Track.file(edit self, book: Rulebook, day: Date, which: Which) -> Remark? {
   // An appeal that fits an open right is followed, unless it fits another that's open too.
   claim if succeeds {
     every grievance in (old self).grievances(day) {
-      if which.fits_open_right(book, grievance, day) and (every other in (old self).grievances(day) {
-        if which.fits_open_right(book, other, day) { other.challenge == grievance.challenge }
-      }) {
+      if which.fits_open_right(book, grievance, day)
+          and (every other in (old self).grievances(day) {
+            if which.fits_open_right(book, other, day) { other.challenge == grievance.challenge }
+          }) {
         result is none and @appeals.last()?.challenge == grievance.challenge
       }
     }
   }
 
-  var challenges = List<Challenge>(), is_late = true
-  for grievance in @grievances(day) {
-    invariant every challenge in challenges { which.fits(challenge, which.body) }
+  var open = List<Challenge>(), lapsed = List<Challenge>()
+  grievances = @grievances(day)
+  for at, grievance in grievances {
+    invariant every challenge in lapsed { which.fits(challenge, which.body) }
+    invariant every challenge in open {
+      which.fits(challenge, which.body) and any seen in grievances {
+        seen.challenge == challenge and which.fits_open_right(book, seen, day)
+      }
+    }
+
+    invariant every seen in grievances[..at] {
+      if which.fits_open_right(book, seen, day) { open.has(seen.challenge) }
+    }
+
+    invariant open.size < 2 or open[0] != open[1]
 
     if grievance.right(book) is some(right) and which.fits(grievance.challenge, right.body) {
-      challenges.push_unique(grievance.challenge)
-      if not right.has_lapsed(day) { is_late = false }
+      if right.has_lapsed(day) {
+        lapsed.push_unique(grievance.challenge)
+      } else {
+        open.push_unique(grievance.challenge)
+      }
     }
   }
 
+  is_late = open.is_empty()
+  challenges = if is_late { lapsed } else { open }
   [challenge] = challenges else return if challenges.is_empty() { :no_right } else { :ambiguous }
 
-  used = @grievances(day).filter(grievance => grievance.challenge == challenge)
+  used = grievances.filter(grievance => grievance.challenge == challenge)
   fees = used.flat_map(grievance => grievance.fees)
 
   // This uses up the right. An appeal that's taken higher for silence leaves the lower body.
@@ -91,7 +110,9 @@ fn Track.file(edit self, book: Rulebook, day: Date, which: Which) -> Remark? {
 }
 
 spec fn Which.fits_open_right(self, book: Rulebook, grievance: Grievance, day: Date) -> Bool {
-  right_of(grievance, book) is some(right) and @fits(grievance.challenge, right.body) and day <= (right.last_day else day)
+  right_of(grievance, book) is some(right)
+    and @fits(grievance.challenge, right.body)
+    and day <= (right.last_day else day)
 }
 
 // No right is added. The only rights and silent appeals that are gone are those of `challenge`.
