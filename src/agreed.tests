@@ -4,7 +4,7 @@ import ./helpers { date }
 import ./history { Mistake }
 import ./standing { ItemStanding }
 import ./stories {
-  appealed, decided, described, due, event, extended, fee, question, remarks, transferred,
+  appealed, decided, described, due, event, extended, fee, question, remarks, ruled, transferred,
 }
 
 const sample_rules: [u8] = embed "../sample/rules.json"
@@ -24,6 +24,11 @@ fn plain_item_on(day: Str, events: [Text], agency: Str = "Alder Police") -> Item
 
 fn agreed(day: Str, until: Str) -> Text {
   event(day, "extended", "\"agreed\": true, \"until\": \"2026-{until}\"")
+}
+
+// Whether the only remark is on that kind of event, and says that an agreed day was dropped.
+fn is_dropped_by(item: ItemStanding, kind: Str) -> Bool {
+  item.remarks is [said] and said.event == kind and said.remark.name == "agreed_day_dropped"
 }
 
 test "an agreed day is the due date, however far past the limit" {
@@ -62,8 +67,9 @@ test "an agreed day counts where the rules allow no extension" {
 test "a pause moves an agreed day, and a restart drops it" {
   first = agreed("03-10", "04-30")
   expect due(plain_item_on("04-09", [first, fee("04-01"), event("04-08", "fee_paid")])) == "05-06"
-  expect due(plain_item_on("03-16", [first, question("03-12"), event("03-13", "clarified")]))
-    == "03-27"
+
+  item = item_on("03-16", [first, question("03-12"), event("03-13", "clarified")])
+  expect due(item) == "03-27" and is_dropped_by(item, "clarified")
 }
 
 test "a day that's agreed during a pause is moved by just the rest of it" {
@@ -97,12 +103,91 @@ test "an agreed day puts off granted records, so there's nothing to chase" {
 test "a transfer keeps an agreed day just if it keeps the clock" {
   first = agreed("03-10", "04-30")
   expect due(plain_item_on("03-13", [first, transferred("03-12", "Alder Parks")])) == "04-30"
-  expect due(plain_item_on("03-13", [first, transferred("03-12", "State Roads")])) == "04-11"
+
+  item = item_on("03-13", [first, transferred("03-12", "State Roads")])
+  expect due(item) == "04-11" and is_dropped_by(item, "transferred")
 }
 
 test "the clock to produce drops a day that was agreed for the answer" {
-  expect due(plain_item_on("03-13", [agreed("03-10", "04-30"), event("03-12", "granted")]))
+  story: List<Text> = [agreed("03-10", each("04-30", "06-30")), event("03-12", "granted")]
+  item = item_on("03-13", story)
+  expect due(item) == "04-01" and is_dropped_by(item, "granted")
+
+  again = item_on("03-13", story + [agreed("03-12", "06-30")])
+  expect due(again) == "06-30" and again.remarks == item.remarks
+}
+
+test "there's no remark if the new due date is no earlier than the agreed day" {
+  expect due(plain_item_on("03-13", [agreed("03-10", "04-01"), event("03-12", "granted")]))
     == "04-01"
+
+  // Only time that wasn't agreed is lost here.
+  story = [
+    agreed("03-03", "03-17"),
+    extended("03-03", "03-23"),
+    question("03-04"),
+    event("03-04", "clarified"),
+  ]
+  expect due(plain_item_on("03-05", story)) == "03-18"
+}
+
+test "a restart drops a day that was agreed while the clock was stopped" {
+  item =
+    item_on("03-11", [question("03-05"), agreed("03-10", "04-30"), event("03-10", "clarified")])
+  expect due(item) == "03-24" and is_dropped_by(item, "clarified")
+}
+
+test "stopped clocks are compared as if they ran on from the day of the event" {
+  // The fee has put the agreed day off by two working days, and stops the new clock too.
+  granted = event("03-12", "granted")
+  expect due(plain_item_on("03-13", [agreed("03-09", "03-30"), fee("03-10"), granted])) == "stopped"
+
+  item = item_on("03-13", [agreed("03-09", "03-31"), fee("03-10"), granted])
+  expect due(item) == "stopped" and is_dropped_by(item, "granted")
+}
+
+test "an agreed day is compared once it has been rolled off closed days" {
+  item = item_on("03-06", [agreed("03-04", "04-04"), transferred("03-06", "State Roads")])
+  expect due(item) == "04-05" and is_dropped_by(item, "transferred")
+}
+
+test "a win or an order that drops an agreed day says so" {
+  story: List<Text> = [
+    appealed("03-17", "City Clerk"),
+    event("03-18", "granted"),
+    agreed("03-20", "06-30"),
+  ]
+  won = item_on("03-25", story + [ruled("03-25", "City Clerk", "allowed")])
+  expect due(won) == "04-14" and is_dropped_by(won, "ruled")
+
+  order =
+    event("03-25", "ruled", `"body": "City Clerk", "outcome": "allowed", "until": "2026-06-29"`)
+  item = item_on("03-25", story + [order])
+  expect due(item) == "06-29" and is_dropped_by(item, "ruled")
+  expect due(plain_item_on("03-25", story + [order.replace("06-29", "06-30")])) == "06-30"
+}
+
+test "so does whatever ends a fee that restarts the clock" {
+  rules = alder().replace(`"pauses"`, `"restarts"`)
+  story: List<Text> = [agreed("03-03", "04-30"), fee("03-04"), appealed("03-05", "City Clerk")]
+  (kind, last) = each(
+    ("fee_paid", event("03-10", "fee_paid")),
+    ("fee_waived", event("03-10", "fee_waived")),
+    ("ruled", ruled("03-10", "City Clerk", "allowed")),
+  )
+  item = stories.item_on("03-11", story + [last], "Alder Police", rules)
+  expect due(item) == "03-24" and is_dropped_by(item, kind)
+}
+
+test "a decision drops no agreed day, and leaves none for a later clock to drop" {
+  story = [agreed("03-10", "06-30"), decided("03-11", "refused"), event("03-12", "granted")]
+  expect due(plain_item_on("03-13", story)) == "04-01"
+}
+
+test "a restart can drop an agreed day that a pause would have moved past the calendar" {
+  first = event("03-10", "extended", `"agreed": true, "until": "9999-12-31"`)
+  item = item_on("03-13", [first, question("03-11"), event("03-13", "clarified")])
+  expect due(item) == "03-27" and is_dropped_by(item, "clarified")
 }
 
 test "an agreed extension after the deadline leaves the right of appeal" {

@@ -62,6 +62,21 @@ test "JSON gives a grant, the records to chase and what's owed" with scenarios {
   })
 }
 
+test "an agreed day that's dropped is in the report and in the JSON" with scenarios {
+  with_tool(() => {
+    agreed = stories.event("03-10", "extended", `"agreed": true, "until": "2026-06-30"`)
+    events = "\"events\": [{agreed}, {stories.event("03-12", "granted")}], \"items\""
+    write_file("history", requests.replace(`"items"`, events))
+    expect run_command("rules history --on 2026-03-13").stdout.contains(
+      `R/a: "granted" of 2026-03-12: followed, but the agreed day was dropped: record the agreement again if it still holds.`
+    )
+
+    printed = json.parse(run_command("rules history --json --on 2026-03-13").stdout)
+    said = printed.at("requests").item(0).at("items").item(0).at("remarks").item(0)
+    expect said.at("remark").text() == "agreed_day_dropped"
+  })
+}
+
 test "--within sets how early a right is warned of" with scenarios {
   with_tool(() => {
     expect run_command("rules history --json --on 2026-03-13 --within 29").stdout
