@@ -70,6 +70,11 @@ pub spec fn Deadline.can_be_put_off(self, day: Date, until: Date) -> Bool {
   @stopped_since is none and not @is_ordered() and day <= @due < until
 }
 
+// The day that was agreed, unless it has been missed by `day`.
+pub spec fn Deadline.agreed_ahead(self, day: Date) -> Date? {
+  if @is_missed(day) { none } else { @agreed_end }
+}
+
 pub spec fn Deadline.runs_to(self, calendar: Calendar, end: Date) -> Bool {
   @stopped_since is none and calendar.rolls_to(end, @due)
 }

@@ -516,3 +516,32 @@ test "no extension makes a due date earlier, even one that a pause is hiding" (
     }
   }
 }
+
+test "no due date is earlier than the day that was agreed, until there has been a remark" (
+  first: List<(Gap, Step)>,
+  days: LongGap,
+  rest: List<(Gap, Step)>,
+) {
+  var story = Story.new()
+  for (gap, step) in first { story.take_step(gap, step) }
+  remarks = story.item().remarks
+  story.take_step(0, :agree(days))
+  if story.item().remarks != remarks { return }
+
+  agreed = after(story.today, days)
+  for (gap, step) in rest {
+    before = story.item()
+    story.take_step(gap, step)
+    item = story.item()
+    if item.answer is none
+        or item.remarks.get(before.remarks.size)?.remark.name == "agreed_day_dropped" {
+      return
+    }
+
+    expect (item.answer?.due else agreed) >= agreed
+
+    // These may have started a clock that ends no earlier, but on which nothing is agreed.
+    is_abroad = (before.agency == "Roads") != (item.agency == "Roads")
+    if is_abroad or step is :grant(_, _) | :clarify | :rule(_, _) { return }
+  }
+}

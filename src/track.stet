@@ -141,6 +141,9 @@ pub fn Track.apply(edit self, book: Rulebook, event: Event) -> Remark? {
     honors_agreement(old self, book, event, self, result)
   }
 
+  // An agreed day never gives way to an earlier due date without a remark.
+  claim if succeeds and result is none { keeps_agreed_day(old self, self, event.date) }
+
   // Nothing short of an answer, a waiver or the requester's own choice ends a right of appeal.
   claim if succeeds and is_stalling(event) { keeps_grievances(old self, self, event.date) }
 

@@ -96,6 +96,16 @@ spec fn honors_agreement(
   }
 }
 
+// If the agency had agreed on a day and is still on a clock, that's due no earlier.
+spec fn keeps_agreed_day(before: Track, after: Track, day: Date) -> Bool {
+  if before.stage is :open(was)
+      and was.agreed_ahead(day) is some(agreed)
+      and (was.stopped_since else day) <= day
+      and after.stage is :open(now) {
+    now.due >= agreed
+  }
+}
+
 // Whether an event is neither an answer, nor a waiver, nor the requester's own choice to move on.
 pub spec fn is_stalling(event: Event) -> Bool {
   event.act.value is :extended(_)
