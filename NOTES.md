@@ -19,6 +19,7 @@
     jurisdiction can take away my right or appeal over that silence.
 14. Nothing that an agency sends, short of `released`, ends my right or appeal over what it withheld
     in part.
+15. An agreed day never gives way to an earlier due date without a remark.
 
 ## Other rules
 Clocks
@@ -30,6 +31,11 @@ Clocks
 - An agreed day rolls off a closed day, and a pause moves it, as with any due date. It's never cut
   back to the limit. It stays through a transfer that keeps the clock, and a new or restarted clock
   drops it.
+- The event that drops an agreed day gets a remark if it leaves an earlier due date, even an ordered
+  one. It's compared with the agreed day as rolled and moved, and not with any time that a later
+  extension added without agreement. A stopped clock is compared as if it ran on from that event.
+- A decision ends an agreed day with no remark. Once it's ended or dropped, no later clock is
+  compared with it.
 - An extension, agreed or not, is ignored if it adds no time, or if the body has no deadline.
 - An agreed extension doesn't move an ordered day. It's ignored as adding no time that the rules
   allow.

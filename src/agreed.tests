@@ -28,7 +28,7 @@ fn agreed(day: Str, until: Str) -> Text {
 
 // Whether the only remark is on that kind of event, and says that an agreed day was dropped.
 fn is_dropped_by(item: ItemStanding, kind: Str) -> Bool {
-  item.remarks is [said] and said.event == kind and said.remark.name == "agreed_day_dropped"
+  item.remarks is [said] and said.event == kind and said.remark == :agreed_day_dropped
 }
 
 test "an agreed day is the due date, however far past the limit" {

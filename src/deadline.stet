@@ -1,7 +1,7 @@
 // The clock on one decision that an agency or an appeal body owes.
 import time { Date }
 import ./appeal { Challenge, Grievance }
-import ./calendar { Calendar }
+import ./calendar { Calendar, PastCalendar }
 import ./remark { Remark }
 import ./rulebook { Terms }
 
@@ -13,11 +13,15 @@ pub type Deadline {
   is_silence_taken: Bool = false,  // Missing a deadline gives just one right of appeal.
   // These three aren't rolled off closed days, or a pause would count the roll as time that's owed.
   end: Date,
-  unextended_end: Date?,     // The limit on extensions runs from here. An ordered day has none.
-  agreed_end: Date? = none,  // The requester agreed to wait this long, whatever the limit.
+  unextended_end: Date?,  // The limit on extensions runs from here. An ordered day has none.
+  // The requester agreed to wait this long, whatever the limit.
+  pub readonly agreed_end: Date? = none,
 }
   // The clock on an ordered day is never stopped.
   claim @unextended_end is not none or @stopped_since is none
+
+  // A clock that has an agreed day is never due before it.
+  claim if @agreed_end is some(agreed) { agreed <= @end <= @due }
 
 pub type ClockState = running | stopped | overdue | refused_by_silence
 
@@ -61,7 +65,7 @@ pub spec fn Deadline.is_within_limit(self, before: Deadline, calendar: Calendar)
     before.unextended_end is some(end)
       and before.terms.extend_by is some(period)
       and @is_rolled_on(calendar)
-      and any limit: Date { calendar.runs_out(end, period, limit) and @end <= limit }
+      and any last: Date { calendar.runs_out(end, period, last) and @end <= last }
   }
 }
 
@@ -161,7 +165,7 @@ pub fn Deadline.extend(
     _ = current.stop(day)
   }
 
-  latest = current.latest(calendar)
+  latest = limit(calendar, @terms, current.unextended_end) else current.end
   wanted = until else latest
   agreed_end = if is_agreed and not @is_ordered() { until } else { none }
   var end = agreed_end else min(wanted, latest)
@@ -183,13 +187,9 @@ pub fn Deadline.extend(
   if wanted > @due { :extension_cut } else { none }
 }
 
-// Returns how far extensions can go without agreement.
-fn Deadline.latest(self, calendar: Calendar) -> Date {
-  if @unextended_end is some(end) and @terms.extend_by is some(period) {
-    calendar.add(end, period)
-  } else {
-    @end
-  }
+// Returns how far extensions can go without agreement, or none if they aren't allowed.
+fn limit(calendar: Calendar, terms: Terms, unextended_end: Date?) -> Date? {
+  calendar.add(try unextended_end, try terms.extend_by)
 }
 
 // Stops the clock, or else returns why it can't be stopped.
@@ -204,15 +204,37 @@ pub fn Deadline.stop(edit self, day: Date) -> Remark? {
 pub fn Deadline.resume(edit self, calendar: Calendar, day: Date) {
   since = @stopped_since else return
   unit = @terms.within.unit
-  @end = calendar.postpone(@end, unit, since, day)
-  @unextended_end = @unextended_end.map(end => calendar.postpone(end, unit, since, day))
-  @agreed_end = @agreed_end.map(end => calendar.postpone(end, unit, since, day))
+  var end = calendar.postpone(@end, unit, since, day)
+  unextended_end = @unextended_end.map(was => calendar.postpone(was, unit, since, day))
+  agreed_end = @agreed_end.map(was => calendar.postpone(was, unit, since, day))
 
   // If the limit on extensions is in another unit, the pause may have moved `end` past it.
-  @end = max(day, min(@end, @latest(calendar)))
-  if @agreed_end is some(agreed) { @end = max(@end, agreed) }
-  @due = calendar.roll(@end)
-  @stopped_since = none
+  end = max(day, min(end, limit(calendar, @terms, unextended_end) else end))
+  if agreed_end is some(agreed) { end = max(end, agreed) }
+  self = Deadline {
+    ..self,
+    due: calendar.roll(end),
+    stopped_since: none,
+    end,
+    unextended_end,
+    agreed_end,
+  }
+}
+
+// Whether this clock is a new one since `day`, and is due before the day that was agreed on the
+// clock `before`, whose calendar is given. One that's stopped counts as running on from `day`.
+pub fn Deadline.drops_agreed_day(self, before: Deadline, calendar: Calendar, day: Date) -> Bool {
+  agreed = before.agreed_end else return false
+  if @agreed_end is not none or before.is_missed(day) { return false }
+
+  since = before.stopped_since else day
+  agreed_due = calendar.roll(
+    calendar.postpone(agreed, before.terms.within.unit, since, day)
+  ) catch PastCalendar(_) {
+    return true
+  }
+
+  @due < agreed_due
 }
 
 // Passes the clock to an agency that the item is sent to on `day`.

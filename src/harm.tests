@@ -533,8 +533,7 @@ test "no due date is earlier than the day that was agreed, until there has been 
     before = story.item()
     story.take_step(gap, step)
     item = story.item()
-    if item.answer is none
-        or item.remarks.get(before.remarks.size)?.remark.name == "agreed_day_dropped" {
+    if item.answer is none or item.remarks.get(before.remarks.size)?.remark == :agreed_day_dropped {
       return
     }
 

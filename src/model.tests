@@ -67,7 +67,9 @@ data Model {
   agency: Text = "A",
   left: Int = 0,
   left_if_extended: Int = 0,
+  left_as_agreed: Int? = none,
   missed_on: Int? = none,
+  dropped_on: List<Int> = [],  // the days on which an agreed day gave way to an earlier one
   is_decided: Bool = false,
   granted: Share? = none,
   withheld_by: Set<Text> = Set(),
@@ -88,6 +90,7 @@ fn Model.wind(edit self) {
     @left_if_extended = days + (@law.days_to_extend_producing else 0)
   }
 
+  @left_as_agreed = none
   @missed_on = none
   @is_decided = false
 }
@@ -103,6 +106,7 @@ fn Model.next_day(edit self) {
   if is_running and @law.counts(@today) {
     @left -= 1
     @left_if_extended -= 1
+    @left_as_agreed = @left_as_agreed.map(left => left - 1)
   }
 }
 
@@ -117,7 +121,11 @@ fn Model.take_step(edit self, step: Step) -> Act {
       :extended(Extension { until: days.map(count => date_of(@law.count_from(@today, count))) })
     }
     :agree(days) => {
-      if @is_in_time() { @left = max(@left, days) }
+      if @is_in_time() and days > @left {
+        @left = days
+        @left_as_agreed = days
+      }
+
       :extended(Extension { until: date_of(@law.count_from(@today, days)), agreed: true })
     }
     :ask => {
@@ -204,6 +212,16 @@ fn Model.due(self) -> Date? {
   later.missed_on.map(date_of)
 }
 
+// The day on which a clock with so much time left would run out, if nothing stopped it.
+fn Model.due_with(self, left: Int) -> Date {
+  Model { ..self, left, question: :runs_on, fee: :runs_on }.due() else panic("it's running")
+}
+
+fn Model.has_dropped_agreed_day(self, before: Model) -> Bool {
+  agreed = before.left_as_agreed else return false
+  before.is_in_time() and @is_in_time() and @due_with(@left) < before.due_with(agreed)
+}
+
 fn Model.open_rights(self) -> List<Text> {
   var open = List<Text>()
   for (what, since) in @rights {
@@ -251,6 +269,8 @@ fn Law.rulebook(self) -> Rulebook {
 fn expect_agreement(book: Rulebook, request: Request, model: Model) {
   item = standing.assess(book, [request], date_of(model.today)).requests[0].items[0]
   expect item.agency == model.agency
+  expect item.remarks.filter(said => said.remark == :agreed_day_dropped).map(said => said.date)
+    == model.dropped_on.map(date_of)
   expect item.answer?.due == model.due()
   expect item.grant?.in_part == model.granted.map(share => share == :part)
   expect (item.status == :refused_by_silence)
@@ -272,7 +292,9 @@ test "deadlines and rights agree with a daily countdown" (law: Law, steps: List<
       expect_agreement(book, request, model)
     }
 
+    before = model
     act = format.Flat(model.take_step(step))
+    if model.has_dropped_agreed_day(before) { model.dropped_on.push(model.today) }
     request.events.push(Event {
       date: date_of(model.today),
       items: Set.of(["a"]),

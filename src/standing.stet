@@ -369,7 +369,7 @@ fn follow(
   for at, event in sorted {
     invariant start.replayed(book, sorted[..at], on) is some(so_far) and identical(so_far, track)
 
-    outcome: Remark? = if event.date > on { :not_yet } else { track.apply(book, event) }
+    outcome: Remark? = if event.date > on { :not_yet } else { track.record(book, event) }
     if outcome is some(remark) {
       remarks.push(EventRemark { date: event.date, event: event.act.value.kind(), remark })
     }

@@ -100,8 +100,35 @@ fn Track.keep_silence(edit self, day: Date) {
   }
 }
 
-// Applies an event. Returns a remark if it didn't have its usual effect.
-pub fn Track.apply(edit self, book: Rulebook, event: Event) -> Remark? {
+// Applies an event. Returns a remark if it didn't have its usual effect, or if it dropped an agreed
+// day for an earlier one.
+pub fn Track.record(edit self, book: Rulebook, event: Event) -> Remark? {
+  // An agreed day never gives way to an earlier due date without a remark.
+  claim if succeeds and result is none { keeps_agreed_day(old self, self, event.date) }
+
+  // So where `apply` is said to give no remark, this is the only exception.
+  claim if succeeds and result == :agreed_day_dropped {
+    may_start_clock(event)
+      and (old @stage) is :open(deadline)
+      and deadline.agreed_ahead(event.date) is not none
+  }
+
+  before = @stage
+  calendar = book.of(@agency).calendar
+  if @apply(book, event) is some(remark) { return remark }
+
+  // Many events can start a clock, and a ruling can start two, so only the outcome is compared.
+  if before is :open(was)
+      and @stage is :open(now)
+      and now.drops_agreed_day(was, calendar, event.date) {
+    :agreed_day_dropped
+  } else {
+    none
+  }
+}
+
+// Makes an event's changes. Returns a remark if it didn't have its usual effect.
+fn Track.apply(edit self, book: Rulebook, event: Event) -> Remark? {
   // An extension after the deadline changes nothing at all.
   claim if event.act.value is :extended(_)
       and (old @stage) is :open(deadline)
@@ -141,8 +168,12 @@ pub fn Track.apply(edit self, book: Rulebook, event: Event) -> Remark? {
     honors_agreement(old self, book, event, self, result)
   }
 
-  // An agreed day never gives way to an earlier due date without a remark.
-  claim if succeeds and result is none { keeps_agreed_day(old self, self, event.date) }
+  // An agreed day gets no earlier, and only a new clock drops it, which is for `record` to say.
+  claim if succeeds {
+    carries_agreed_day(old self, self, event.date, may_start_clock(event))
+  }
+
+  claim if succeeds { result != :agreed_day_dropped }
 
   // Nothing short of an answer, a waiver or the requester's own choice ends a right of appeal.
   claim if succeeds and is_stalling(event) { keeps_grievances(old self, self, event.date) }
@@ -350,6 +381,10 @@ fn Track.is_late_successor_of(self, book: Rulebook, agency: Str) -> Bool {
 fn Track.extend(edit self, book: Rulebook, day: Date, until: Date?, is_agreed: Bool) -> Remark? {
   claim if succeeds { keeps_order(old self, self) }
   claim if succeeds and (old self).follows_calendars(book) { @follows_calendars(book) }
+  claim if succeeds { carries_agreed_day(old self, self, day, may_drop: false) }
+  claim if succeeds { keeps_grievances(old self, self, day) }
+  claim if succeeds and (old self).follows_calendars(book) { keeps_time(old self, self) }
+  claim if succeeds and not is_agreed { keeps_limits(old self, book, self) }
 
   if edit @stage is :open(deadline) {
     return deadline.extend(book.of(@agency).calendar, day, until, is_agreed)
@@ -408,6 +443,8 @@ fn Track.end_fee_challenges(edit self, agency: Str) -> Bool {
 fn Track.demand(edit self, book: Rulebook, day: Date, kind: DemandKind, detail: Str) -> Remark? {
   claim if succeeds { keeps_order(old self, self) }
   claim if succeeds and (old self).follows_calendars(book) { @follows_calendars(book) }
+  claim if succeeds { carries_agreed_day(old self, self, day, may_drop: false) }
+  claim if succeeds { keeps_grievances(old self, self, day) }
 
   rules = book.of(@agency)
   rule = if kind == :fee { rules.fee } else { rules.clarification }
@@ -427,6 +464,8 @@ fn Track.demand(edit self, book: Rulebook, day: Date, kind: DemandKind, detail: 
 fn Track.settle(edit self, book: Rulebook, day: Date, kind: DemandKind) -> Remark? {
   claim if succeeds { keeps_order(old self, self) }
   claim if succeeds and (old self).follows_calendars(book) { @follows_calendars(book) }
+  claim if succeeds { carries_agreed_day(old self, self, day, may_drop: true) }
+  claim if succeeds { keeps_grievances(old self, self, day) }
 
   index = @demands.find_where(demand => demand.kind == kind) else return :not_demanded
   settled = @demands.remove(index)
@@ -447,6 +486,8 @@ fn Track.transfer(edit self, book: Rulebook, day: Date, to: Str) -> Remark? {
   // Another agency of the jurisdiction takes over an ordered day that's still ahead.
   claim if succeeds and is_timely_handover(old self, book, day, to) { keeps_order(old self, self) }
   claim if succeeds and (old self).follows_calendars(book) { @follows_calendars(book) }
+  claim if succeeds { carries_agreed_day(old self, self, day, may_drop: true) }
+  claim if succeeds { keeps_grievances(old self, self, day) }
 
   if to == @agency { return :already_there }
 
@@ -471,6 +512,8 @@ fn Track.transfer(edit self, book: Rulebook, day: Date, to: Str) -> Remark? {
 fn Track.open_grant(edit self, book: Rulebook, day: Date, granted: Granted) {
   claim if succeeds { keeps_order(old self, self) }
   claim if succeeds and (old self).follows_calendars(book) { @follows_calendars(book) }
+  claim if succeeds { carries_agreed_day(old self, self, day, may_drop: true) }
+  claim if succeeds { keeps_grievances(old self, self, day) }
 
   rules = book.of(@agency)
   @demands.retain(demand => demand.kind != :clarification)

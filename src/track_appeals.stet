@@ -36,6 +36,7 @@ fn Which.fits(self, challenge: Challenge, body: Str) -> Bool {
 fn Track.file(edit self, book: Rulebook, day: Date, which: Which) -> Remark? {
   claim if succeeds { keeps_order(old self, self) }
   claim if succeeds and (old self).follows_calendars(book) { @follows_calendars(book) }
+  claim if succeeds { carries_agreed_day(old self, self, day, may_drop: false) }
 
   // The body has the time that's set for it by the jurisdiction of the agency that it's against.
   claim if succeeds and result is not some(:no_right | :ambiguous) {
@@ -178,6 +179,9 @@ fn Track.extend_appeal(
 ) -> Remark? {
   claim if succeeds and result == :no_more_time { identical(self, old self) }
   claim if succeeds and (old self).follows_calendars(book) { @follows_calendars(book) }
+  claim if succeeds { keeps_grievances(old self, self, day) }
+  claim if succeeds and (old self).follows_calendars(book) { keeps_time(old self, self) }
+  claim if succeeds and not is_agreed { keeps_limits(old self, book, self) }
 
   // A new day to rule by is on the calendar of the agency that the appeal is against.
   claim if succeeds {
@@ -214,6 +218,7 @@ fn Track.drop_appeal(edit self, which: Which) -> Remark? {
 
 fn Track.rule(edit self, book: Rulebook, day: Date, which: Which, ruled: Ruled) -> Remark? {
   claim if succeeds and (old self).follows_calendars(book) { @follows_calendars(book) }
+  claim if succeeds { carries_agreed_day(old self, self, day, may_drop: true) }
 
   is_pending = @appeals.any(appeal => which.fits(appeal.challenge, appeal.body))
   edit appeals = if is_pending { @appeals } else { @overtaken }
@@ -270,6 +275,7 @@ fn Track.send_back(
   claim if succeeds and result is none and until is some(ordered) { @is_ordered_by(ordered) }
   claim if succeeds and result is none { @has_new_deadline(book, day, until) }
   claim if succeeds and (old self).follows_calendars(book) { @follows_calendars(book) }
+  claim if succeeds { carries_agreed_day(old self, self, day, may_drop: true) }
 
   // An agency that's working on the item keeps it, and keeps any clock of its own.
   claim if (old @stage) is :open(deadline) {

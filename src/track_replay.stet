@@ -8,14 +8,14 @@ pub spec fn Track.replayed(self, book: Rulebook, events: [Event], on: Date) -> T
   if last.date > on { before } else { before.stepped(book, last) }
 }
 
-// These two are `new` and `apply` in a form that a claim can call. They're none if the call fails.
+// These two are `new` and `record` in a form that a claim can call. They're none if the call fails.
 pub fn Track.started(book: Rulebook, agency: Str, sent: Date) -> Track? {
   Track.new(book, agency, sent) catch _ { return none }
 }
 
 pub fn Track.stepped(self, book: Rulebook, event: Event) -> Track? {
   var next = copy self
-  _ = next.apply(book, event) catch _ { return none }
+  _ = next.record(book, event) catch _ { return none }
   next
 }
 

@@ -106,6 +106,23 @@ spec fn keeps_agreed_day(before: Track, after: Track, day: Date) -> Bool {
   }
 }
 
+// If the agency is still on a clock, its agreed day is no earlier, or else was dropped.
+spec fn carries_agreed_day(before: Track, after: Track, day: Date, may_drop: Bool) -> Bool {
+  if before.stage is :open(was) and was.agreed_end is some(agreed) and after.stage is :open(now) {
+    still = now.agreed_end else return may_drop
+    if (was.stopped_since else day) <= day { still >= agreed }
+  }
+}
+
+spec fn may_start_clock(event: Event) -> Bool {
+  event.act.value is :clarified
+    | :fee_paid
+    | :fee_waived
+    | :transferred(_)
+    | :granted(_)
+    | :ruled(_)
+}
+
 // Whether an event is neither an answer, nor a waiver, nor the requester's own choice to move on.
 pub spec fn is_stalling(event: Event) -> Bool {
   event.act.value is :extended(_)
