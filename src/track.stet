@@ -488,6 +488,7 @@ fn Track.transfer(edit self, book: Rulebook, day: Date, to: Str) -> Remark? {
   claim if succeeds and (old self).follows_calendars(book) { @follows_calendars(book) }
   claim if succeeds { carries_agreed_day(old self, self, day, may_drop: true) }
   claim if succeeds { keeps_grievances(old self, self, day) }
+  claim every grievance in @kept { (old self).has_grievance(grievance, day) }
 
   if to == @agency { return :already_there }
 
@@ -555,6 +556,8 @@ fn Track.decide(edit self, day: Date, outcome: Outcome) {
 }
 
 fn Track.close(edit self, outcome: Outcome) {
+  claim every grievance in @kept { (old @kept).has(grievance) }
+
   @grant = none
   @stage = :decided(outcome)
   @demands.clear()

@@ -103,6 +103,8 @@ fn Track.file(edit self, book: Rulebook, day: Date, which: Which) -> Remark? {
   @kept.retain(kept => kept.challenge != challenge)
   @appeals.retain(appeal => appeal.silence(day)?.challenge != challenge)
 
+  prove if (old self).follows_calendars(book) { @follows_calendars(book) }
+
   rules = book.of(challenge.agency)
   deadline =
     rules.appeals[challenge.level].answer.map(terms => Deadline.new(rules.calendar, terms, day))
