@@ -107,8 +107,9 @@ pub fn Track.record(edit self, book: Rulebook, event: Event) -> Remark? {
   claim if succeeds and result is none { keeps_agreed_day(old self, self, event.date) }
 
   // So where `apply` is said to give no remark, this is the only exception.
-  claim if succeeds and result == :agreed_day_dropped {
-    may_start_clock(event)
+  claim if succeeds and Track.apply returned none and result is not none {
+    result == :agreed_day_dropped
+      and may_start_clock(event)
       and (old @stage) is :open(deadline)
       and deadline.agreed_ahead(event.date) is not none
   }
@@ -172,8 +173,6 @@ fn Track.apply(edit self, book: Rulebook, event: Event) -> Remark? {
   claim if succeeds {
     carries_agreed_day(old self, self, event.date, may_start_clock(event))
   }
-
-  claim if succeeds { result != :agreed_day_dropped }
 
   // Nothing short of an answer, a waiver or the requester's own choice ends a right of appeal.
   claim if succeeds and is_stalling(event) { keeps_grievances(old self, self, event.date) }
@@ -344,7 +343,7 @@ fn Track.apply(edit self, book: Rulebook, event: Event) -> Remark? {
       )
     }
     :appeal_withdrawn(name) => return @drop_appeal(which_of(event, name.body, name.about))
-    :ruled(ruled) => return @rule(book, day, which_of(event, ruled.body, ruled.about), ruled)
+    :ruled(ruled) => return @rule(book, event, ruled)
     :withdrawn => @withdraw()
   }
 
@@ -353,6 +352,8 @@ fn Track.apply(edit self, book: Rulebook, event: Event) -> Remark? {
 
 // A letter from an agency that doesn't have the item only bears on appeals against that agency.
 fn Track.hear_other_agency(edit self, book: Rulebook, agency: Str, day: Date, act: Act) -> Remark {
+  claim if succeeds and (old self).follows_calendars(book) { @follows_calendars(book) }
+
   match act {
     :fee_demanded(_) => @open_fee_challenge(agency, day, [])
     :fee_waived => if not @end_fee_challenges(agency) { return :other_agency }
@@ -401,6 +402,8 @@ fn Track.ask(edit self, book: Rulebook, day: Date, question: Str) -> Remark? {
 // A fee can be demanded even after a decision, and paying it doesn't give up the right to appeal
 // it.
 fn Track.charge(edit self, book: Rulebook, day: Date, amount: Str) -> Remark? {
+  claim if succeeds and (old self).follows_calendars(book) { @follows_calendars(book) }
+
   if not @demands.any(demand => demand.kind == :fee) { @fee_number += 1 }
   @open_fee_challenge(@agency, day, [@fee_number])
   @demand(book, day, :fee, amount)
@@ -413,6 +416,8 @@ fn Track.open_fee_challenge(edit self, agency: Str, day: Date, take fees: List<I
 }
 
 fn Track.pay(edit self, book: Rulebook, day: Date) -> Remark? {
+  claim if succeeds and (old self).follows_calendars(book) { @follows_calendars(book) }
+
   remark = @settle(book, day, :fee)
   if remark is none { @last_paid[@agency] = @fee_number }
   remark
@@ -420,6 +425,8 @@ fn Track.pay(edit self, book: Rulebook, day: Date) -> Remark? {
 
 // A waiver counts even if the fee is no longer owed, as long as there's something left to contest.
 fn Track.waive(edit self, book: Rulebook, day: Date) -> Remark? {
+  claim if succeeds and (old self).follows_calendars(book) { @follows_calendars(book) }
+
   was_contestable = @end_fee_challenges(@agency)
   remark = @settle(book, day, :fee)
   if was_contestable { none } else { remark }
@@ -542,6 +549,9 @@ fn Track.note_promise(edit self, until: Date) -> Remark? {
 
 // This gives no new right, since a partial grant gave one from its own date.
 fn Track.close_grant(edit self) -> Remark? {
+  claim every appeal in @appeals { (old @appeals).has(appeal) }
+  claim every grievance in @kept { (old @kept).has(grievance) }
+
   grant = @grant else return :no_grant
   @close(if grant.in_part { :partly_released } else { :released })
 
@@ -551,13 +561,21 @@ fn Track.close_grant(edit self) -> Remark? {
 }
 
 fn Track.decide(edit self, day: Date, outcome: Outcome) {
+  claim every appeal in @appeals { (old @appeals).has(appeal) }
+  claim every grievance in @kept {
+    (old @kept).has(grievance)
+      or (outcome != :released and grievance.is_over_decision(old @agency, day))
+  }
+
+  claim if outcome != :released {
+    any grievance in @kept { grievance.is_over_decision(old @agency, day) }
+  }
+
   @close(outcome)
   @note_decision(@agency, day, outcome)
 }
 
 fn Track.close(edit self, outcome: Outcome) {
-  claim every grievance in @kept { (old @kept).has(grievance) }
-
   @grant = none
   @stage = :decided(outcome)
   @demands.clear()

@@ -104,6 +104,7 @@ fn Track.file(edit self, book: Rulebook, day: Date, which: Which) -> Remark? {
   @appeals.retain(appeal => appeal.silence(day)?.challenge != challenge)
 
   prove if (old self).follows_calendars(book) { @follows_calendars(book) }
+  prove uses_only(old self, self, challenge, day)
 
   rules = book.of(challenge.agency)
   deadline =
@@ -209,6 +210,8 @@ fn Track.extend_appeal(
 }
 
 fn Track.drop_appeal(edit self, which: Which) -> Remark? {
+  claim every appeal in @appeals { (old @appeals).has(appeal) }
+
   index = match find_appeal(@appeals, which) {
     :at(index) => index
     :unclear(remark) => return remark
@@ -218,10 +221,34 @@ fn Track.drop_appeal(edit self, which: Which) -> Remark? {
   none
 }
 
-fn Track.rule(edit self, book: Rulebook, day: Date, which: Which, ruled: Ruled) -> Remark? {
-  claim if succeeds and (old self).follows_calendars(book) { @follows_calendars(book) }
-  claim if succeeds { carries_agreed_day(old self, self, day, may_drop: true) }
+fn Track.rule(edit self, book: Rulebook, event: Event, ruled: Ruled) -> Remark? {
+  proved require event.act.value == :ruled(ruled) and @stage is not :withdrawn
 
+  // These are the claims of `apply` that are hardest to prove of a ruling.
+  claim if succeeds and (old self).follows_calendars(book) { @follows_calendars(book) }
+  claim if succeeds {
+    carries_agreed_day(old self, self, event.date, may_drop: true)
+  }
+
+  claim if succeeds { has_true_remark(old self, event, ruled, result) }
+  claim if succeeds {
+    every grievance in @kept {
+      (old self).has_grievance(grievance, event.date) or opens_right(old self, event, grievance)
+    }
+  }
+
+  claim if succeeds and is_appealable(old self, event, result) {
+    any grievance in @kept { opens_right(old self, event, grievance) }
+  }
+
+  claim if succeeds
+      and binds_successor(old self, book, event, ruled)
+      and result is not some(:no_appeal | :ambiguous) {
+    result is none and @agency == old @agency and @has_new_deadline(book, event.date, ruled.until)
+  }
+
+  day = event.date
+  which = which_of(event, ruled.body, ruled.about)
   is_pending = @appeals.any(appeal => which.fits(appeal.challenge, appeal.body))
   edit appeals = if is_pending { @appeals } else { @overtaken }
   index = match find_appeal(appeals, which) {
