@@ -1,4 +1,6 @@
 # Reviews
+The owner has since decided cases 2, 3 and 11 to 14, and NOTES.md has their rules. The other cases
+stay as they are, except that the agreed day in 15 is now dropped with a remark.
 
 ## 2027-01-09, after agreed extensions
 **No bug found.**
