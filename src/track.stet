@@ -106,7 +106,7 @@ pub fn Track.record(edit self, book: Rulebook, event: Event) -> Remark? {
   // An agreed day never gives way to an earlier due date without a remark.
   claim if succeeds and result is none { keeps_agreed_day(old self, self, event.date) }
 
-  // So where `apply` is said to give no remark, this is the only exception.
+  // It's the only remark that's added to those of `apply`, and only such a day gets it.
   claim if succeeds and Track.apply returned none and result is not none {
     result == :agreed_day_dropped
       and may_start_clock(event)
