@@ -4,22 +4,8 @@ import ./helpers { date }
 import ./history { Mistake }
 import ./standing { ItemStanding }
 import ./stories {
-  appealed, decided, described, due, event, extended, fee, question, remarks, ruled, transferred,
-}
-
-const sample_rules: [u8] = embed "../sample/rules.json"
-
-fn alder() -> Text { sample_rules.utf8_lossy() }
-
-fn item_on(day: Str, events: [Text], agency: Str = "Alder Police") -> ItemStanding {
-  stories.item_on(day, events, agency, alder())
-}
-
-// Returns the item from a report that has just the events up to its day, and no remark.
-fn plain_item_on(day: Str, events: [Text], agency: Str = "Alder Police") -> ItemStanding {
-  item = item_on(day, events, agency)
-  expect item.remarks.is_empty()
-  item
+  alder, appealed, city, decided, described, due, event, extended, fee, question, remarks, ruled,
+  transferred,
 }
 
 fn agreed(day: Str, until: Str) -> Text {
@@ -33,92 +19,93 @@ fn is_dropped_by(item: ItemStanding, kind: Str) -> Bool {
 
 test "an agreed day is the due date, however far past the limit" {
   story = [agreed("03-10", "04-30")]
-  item = plain_item_on("04-30", story)
+  item = alder.plain_item_on("04-30", story)
   expect item.status == :awaiting_answer and due(item) == "04-30"
   expect item.rights.is_empty() and item.lapsed_rights.is_empty()
 
-  late = plain_item_on("05-01", story)
+  late = alder.plain_item_on("05-01", story)
   expect late.status == :refused_by_silence
   expect described(late.rights) == ["City Clerk: silence of Alder Police, by 2026-06-01"]
 }
 
 test "without agreement, the same day is cut back" {
-  item = item_on("03-11", [agreed("03-10", "04-30").replace("true", "false")])
+  item = alder.item_on("03-11", [agreed("03-10", "04-30").replace("true", "false")])
   expect due(item) == "03-23" and remarks(item) == [:extension_cut]
 }
 
 test "an agreed extension has to give its day, even if it's after the report's" {
-  expect item_on(each("03-09", "03-11"), [
+  expect alder.item_on(each("03-09", "03-11"), [
     event("03-10", "extended", `"agreed": true`),
   ]) fails Mistake { request: "R", kind: :agreement_without_day(date("2026-03-10")) }
 }
 
 test "an agreed day rolls off a closed day" {
-  expect due(plain_item_on("03-11", [agreed("03-10", "04-04")])) == "04-06"
+  expect due(alder.plain_item_on("03-11", [agreed("03-10", "04-04")])) == "04-06"
 }
 
 test "an agreed day counts where the rules allow no extension" {
   story = [agreed("03-20", "05-02")]
-  item = plain_item_on("05-02", story, "State Roads")
+  item = alder.sent_to("State Roads").plain_item_on("05-02", story)
   expect item.status == :awaiting_answer and due(item) == "05-02"
-  expect plain_item_on("05-03", story, "State Roads").status == :overdue
+  expect alder.sent_to("State Roads").plain_item_on("05-03", story).status == :overdue
 }
 
 test "a pause moves an agreed day, and a restart drops it" {
   first = agreed("03-10", "04-30")
-  expect due(plain_item_on("04-09", [first, fee("04-01"), event("04-08", "fee_paid")])) == "05-06"
+  expect due(alder.plain_item_on("04-09", [first, fee("04-01"), event("04-08", "fee_paid")]))
+    == "05-06"
 
-  item = item_on("03-16", [first, question("03-12"), event("03-13", "clarified")])
+  item = alder.item_on("03-16", [first, question("03-12"), event("03-13", "clarified")])
   expect due(item) == "03-27" and is_dropped_by(item, "clarified")
 }
 
 test "a day that's agreed during a pause is moved by just the rest of it" {
   story = [fee("03-04"), agreed("03-10", "04-27"), event("03-12", "fee_paid")]
-  expect due(plain_item_on("03-11", story[..2])) == "stopped"
-  expect due(plain_item_on("03-12", story)) == "04-29"
+  expect due(alder.plain_item_on("03-11", story[..2])) == "stopped"
+  expect due(alder.plain_item_on("03-12", story)) == "04-29"
 }
 
 test "an extension that adds nothing to an agreed day is ignored" {
   story: List<Text> = [agreed("03-10", "04-30"), extended("04-20", "05-15")]
-  first = item_on("04-21", story)
+  first = alder.item_on("04-21", story)
   expect due(first) == "04-30" and remarks(first) == [:no_more_time]
 
-  item = item_on("04-29", story + [agreed("04-27", "05-15"), agreed("04-28", "05-08")])
+  item = alder.item_on("04-29", story + [agreed("04-27", "05-15"), agreed("04-28", "05-08")])
   expect due(item) == "05-15" and remarks(item) == [:no_more_time, :no_more_time]
   expect item.remarks.map(said => said.date) == [date("2026-04-20"), date("2026-04-28")]
 }
 
 test "an agreed day leaves the limit where it was" {
-  expect due(plain_item_on("03-18", [agreed("03-10", "03-18"), event("03-17", "extended")]))
+  expect due(alder.plain_item_on("03-18", [agreed("03-10", "03-18"), event("03-17", "extended")]))
     == "03-23"
 }
 
 test "an agreed day puts off granted records, so there's nothing to chase" {
   story = [event("03-10", "granted"), agreed("03-25", "05-15")]
-  item = plain_item_on("05-01", story)
+  item = alder.plain_item_on("05-01", story)
   expect item.status == :granted and due(item) == "05-15"
-  expect stories.standing_on("05-01", story, "Alder Police", alder()).to_chase.is_empty()
+  expect alder.standing_on("05-01", story).to_chase.is_empty()
 }
 
 test "a transfer keeps an agreed day just if it keeps the clock" {
   first = agreed("03-10", "04-30")
-  expect due(plain_item_on("03-13", [first, transferred("03-12", "Alder Parks")])) == "04-30"
+  expect due(alder.plain_item_on("03-13", [first, transferred("03-12", "Alder Parks")])) == "04-30"
 
-  item = item_on("03-13", [first, transferred("03-12", "State Roads")])
+  item = alder.item_on("03-13", [first, transferred("03-12", "State Roads")])
   expect due(item) == "04-11" and is_dropped_by(item, "transferred")
 }
 
 test "the clock to produce drops a day that was agreed for the answer" {
   story: List<Text> = [agreed("03-10", each("04-30", "06-30")), event("03-12", "granted")]
-  item = item_on("03-13", story)
+  item = alder.item_on("03-13", story)
   expect due(item) == "04-01" and is_dropped_by(item, "granted")
 
-  again = item_on("03-13", story + [agreed("03-12", "06-30")])
+  again = alder.item_on("03-13", story + [agreed("03-12", "06-30")])
   expect due(again) == "06-30" and again.remarks == item.remarks
 }
 
 test "there's no remark if the new due date is no earlier than the agreed day" {
-  expect due(plain_item_on("03-13", [agreed("03-10", "04-01"), event("03-12", "granted")]))
+  expect due(alder.plain_item_on("03-13", [agreed("03-10", "04-01"), event("03-12", "granted")]))
     == "04-01"
 
   // Only time that wasn't agreed is lost here.
@@ -128,26 +115,30 @@ test "there's no remark if the new due date is no earlier than the agreed day" {
     question("03-04"),
     event("03-04", "clarified"),
   ]
-  expect due(plain_item_on("03-05", story)) == "03-18"
+  expect due(alder.plain_item_on("03-05", story)) == "03-18"
 }
 
 test "a restart drops a day that was agreed while the clock was stopped" {
-  item =
-    item_on("03-11", [question("03-05"), agreed("03-10", "04-30"), event("03-10", "clarified")])
+  item = alder.item_on("03-11", [
+    question("03-05"),
+    agreed("03-10", "04-30"),
+    event("03-10", "clarified"),
+  ])
   expect due(item) == "03-24" and is_dropped_by(item, "clarified")
 }
 
 test "stopped clocks are compared as if they ran on from the day of the event" {
   // The fee has put the agreed day off by two working days, and stops the new clock too.
   granted = event("03-12", "granted")
-  expect due(plain_item_on("03-13", [agreed("03-09", "03-30"), fee("03-10"), granted])) == "stopped"
+  expect due(alder.plain_item_on("03-13", [agreed("03-09", "03-30"), fee("03-10"), granted]))
+    == "stopped"
 
-  item = item_on("03-13", [agreed("03-09", "03-31"), fee("03-10"), granted])
+  item = alder.item_on("03-13", [agreed("03-09", "03-31"), fee("03-10"), granted])
   expect due(item) == "stopped" and is_dropped_by(item, "granted")
 }
 
 test "an agreed day is compared once it has been rolled off closed days" {
-  item = item_on("03-06", [agreed("03-04", "04-04"), transferred("03-06", "State Roads")])
+  item = alder.item_on("03-06", [agreed("03-04", "04-04"), transferred("03-06", "State Roads")])
   expect due(item) == "04-05" and is_dropped_by(item, "transferred")
 }
 
@@ -157,41 +148,41 @@ test "a win or an order that drops an agreed day says so" {
     event("03-18", "granted"),
     agreed("03-20", "06-30"),
   ]
-  won = item_on("03-25", story + [ruled("03-25", "City Clerk", "allowed")])
+  won = alder.item_on("03-25", story + [ruled("03-25", "City Clerk", "allowed")])
   expect due(won) == "04-14" and is_dropped_by(won, "ruled")
 
   order =
     event("03-25", "ruled", `"body": "City Clerk", "outcome": "allowed", "until": "2026-06-29"`)
-  item = item_on("03-25", story + [order])
+  item = alder.item_on("03-25", story + [order])
   expect due(item) == "06-29" and is_dropped_by(item, "ruled")
-  expect due(plain_item_on("03-25", story + [order.replace("06-29", "06-30")])) == "06-30"
+  expect due(alder.plain_item_on("03-25", story + [order.replace("06-29", "06-30")])) == "06-30"
 }
 
 test "so does whatever ends a fee that restarts the clock" {
-  rules = alder().replace(`"pauses"`, `"restarts"`)
+  place = alder.changed(`"pauses"`, `"restarts"`)
   story: List<Text> = [agreed("03-03", "04-30"), fee("03-04"), appealed("03-05", "City Clerk")]
   (kind, last) = each(
     ("fee_paid", event("03-10", "fee_paid")),
     ("fee_waived", event("03-10", "fee_waived")),
     ("ruled", ruled("03-10", "City Clerk", "allowed")),
   )
-  item = stories.item_on("03-11", story + [last], "Alder Police", rules)
+  item = place.item_on("03-11", story + [last])
   expect due(item) == "03-24" and is_dropped_by(item, kind)
 }
 
 test "a decision drops no agreed day, and leaves none for a later clock to drop" {
   story = [agreed("03-10", "06-30"), decided("03-11", "refused"), event("03-12", "granted")]
-  expect due(plain_item_on("03-13", story)) == "04-01"
+  expect due(alder.plain_item_on("03-13", story)) == "04-01"
 }
 
 test "a restart can drop an agreed day that a pause would have moved past the calendar" {
   first = event("03-10", "extended", `"agreed": true, "until": "9999-12-31"`)
-  item = item_on("03-13", [first, question("03-11"), event("03-13", "clarified")])
+  item = alder.item_on("03-13", [first, question("03-11"), event("03-13", "clarified")])
   expect due(item) == "03-27" and is_dropped_by(item, "clarified")
 }
 
 test "an agreed extension after the deadline leaves the right of appeal" {
-  item = item_on("03-18", [agreed("03-17", "04-30")])
+  item = alder.item_on("03-18", [agreed("03-17", "04-30")])
   expect item.status == :refused_by_silence and due(item) == "03-16"
   expect described(item.rights) == ["City Clerk: silence of Alder Police, by 2026-04-15"]
   expect remarks(item) == [:late_extension]
@@ -199,7 +190,7 @@ test "an agreed extension after the deadline leaves the right of appeal" {
 
 test "an agreed extension doesn't move an ordered day" {
   order = `"body": "City Clerk", "outcome": "allowed", "until": "2026-03-20"`
-  item = item_on("03-13", [
+  item = alder.item_on("03-13", [
     decided("03-04", "refused"),
     appealed("03-05", "City Clerk"),
     event("03-10", "ruled", order),
@@ -211,8 +202,8 @@ test "an agreed extension doesn't move an ordered day" {
 
 test "a pause that moves an agreed day past the calendar has the file refused" {
   first = event("03-10", "extended", `"agreed": true, "until": "9999-12-31"`)
-  expect item_on("03-11", [first]).answer?.due == date("9999-12-31")
-  expect item_on("03-13", [first, fee("03-11"), event("03-12", "fee_paid")]) fails Mistake {
+  expect alder.item_on("03-11", [first]).answer?.due == date("9999-12-31")
+  expect alder.item_on("03-13", [first, fee("03-11"), event("03-12", "fee_paid")]) fails Mistake {
     request: "R",
     kind: :past_calendar,
   }
@@ -232,35 +223,35 @@ fn agreed_with(body: Str, day: Str, until: Str) -> Text {
 
 test "a day that's agreed with an appeal body is when its ruling is due" {
   story = on_appeal() + [agreed_with("City Clerk", "03-10", "04-20")]
-  item = plain_item_on("04-20", story)
+  item = alder.plain_item_on("04-20", story)
   expect item.status == :on_appeal and item.appeals[0].answer?.due == date("2026-04-20")
   expect item.rights.is_empty()
 
-  late = plain_item_on("04-21", story)
+  late = alder.plain_item_on("04-21", story)
   expect late.status == :appeal_refused_by_silence
   expect described(late.rights) == ["Ombudsman: decision of Alder Police, at any time"]
 }
 
 test "an appeal body's agreed extension has to give its day too" {
   letter = event("03-10", "appeal_extended", `"body": "City Clerk", "agreed": true`)
-  expect item_on("03-11", on_appeal() + [letter]) fails Mistake {
+  expect alder.item_on("03-11", on_appeal() + [letter]) fails Mistake {
     request: "R",
     kind: :agreement_without_day(date("2026-03-10")),
   }
 }
 
 test "an appeal body's agreed extension is ignored if it's late or adds no time" {
-  late = item_on("03-21", on_appeal() + [agreed_with("City Clerk", "03-20", "04-20")])
+  late = alder.item_on("03-21", on_appeal() + [agreed_with("City Clerk", "03-20", "04-20")])
   expect late.status == :appeal_refused_by_silence and remarks(late) == [:late_extension]
   expect described(late.rights) == ["Ombudsman: decision of Alder Police, at any time"]
 
-  item = item_on("03-11", on_appeal() + [agreed_with("City Clerk", "03-10", "03-18")])
+  item = alder.item_on("03-11", on_appeal() + [agreed_with("City Clerk", "03-10", "03-18")])
   expect item.appeals[0].answer?.due == date("2026-03-19") and remarks(item) == [:no_more_time]
 }
 
 test "an agreed day puts no deadline on a body that has none" {
   higher: List<Text> = [appealed("03-20", "Ombudsman"), agreed_with("Ombudsman", "03-23", "04-20")]
-  item = item_on("04-21", on_appeal() + higher)
+  item = alder.item_on("04-21", on_appeal() + higher)
   expect item.status == :on_appeal and item.appeals[0].answer is none
   expect remarks(item) == [:no_clock]
 }
@@ -268,8 +259,8 @@ test "an agreed day puts no deadline on a body that has none" {
 // The time to answer ends on Thursday, March 12, and the limit is a week later. A pause that moves
 // the first to a weekend leaves the limit on Friday, March 20.
 fn in_mixed_units(day: Str, events: [Text]) -> ItemStanding {
-  rules = stories.rules.replace(`"extend_by": "5 days"`, `"extend_by": "5 working days"`)
-  stories.item_on(day, events, "Police", rules)
+  place = city.changed(`"extend_by": "5 days"`, `"extend_by": "5 working days"`)
+  place.item_on(day, events)
 }
 
 test "a pause cuts back only the time that wasn't agreed" {

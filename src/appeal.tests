@@ -1,57 +1,56 @@
-import ./stories { appealed, decided, described, event, fee, item_on, ruled }
+import ./stories { appealed, city, decided, described, event, fee, ruled, state }
 
 test "silence can be appealed from the day after the deadline, through the last day to file" {
   right: List<Text> = ["Clerk: silence of Police, by 2026-04-11"]
-  expect item_on("03-12", []).rights.is_empty()
-  expect described(item_on(each("03-13", "04-11"), []).rights) == right
+  expect city.item_on("03-12", []).rights.is_empty()
+  expect described(city.item_on(each("03-13", "04-11"), []).rights) == right
 
-  too_late = item_on("04-12", [])
+  too_late = city.item_on("04-12", [])
   expect too_late.status == :refused_by_silence
   expect too_late.rights.is_empty()
   expect described(too_late.lapsed_rights) == right
 }
 
 test "silence that isn't a refusal can't be appealed" {
-  expect item_on("03-20", [], "Roads").rights.is_empty()
+  expect state.item_on("03-20", []).rights.is_empty()
 }
 
 test "silence may have its own time limit" {
-  rules = stories.rules.replace(`"Clerk",`, `"Clerk", "file_after_silence": "no limit",`)
-  expect described(item_on("12-31", [], "Police", rules).rights)
-    == ["Clerk: silence of Police, at any time"]
-  expect described(item_on("03-20", [decided("03-20", "refused")], "Police", rules).rights)
+  place = city.changed(`"Clerk",`, `"Clerk", "file_after_silence": "no limit",`)
+  expect described(place.item_on("12-31", []).rights) == ["Clerk: silence of Police, at any time"]
+  expect described(place.item_on("03-20", [decided("03-20", "refused")]).rights)
     == ["Clerk: decision of Police, by 2026-04-19"]
 }
 
 test "any decision short of a full release can be appealed, from its own date" {
   decision = decided("03-05", each("partly_released", "refused", "not_held", "closed"))
-  expect described(item_on("03-05", [decision]).rights)
+  expect described(city.item_on("03-05", [decision]).rights)
     == ["Clerk: decision of Police, by 2026-04-04"]
 }
 
 test "the last day to file is on the jurisdiction's calendar" {
   // Twenty days after March 2 is a Sunday.
-  expect described(item_on("03-05", [decided("03-02", "refused")], "Roads").rights)
+  expect described(state.item_on("03-05", [decided("03-02", "refused")]).rights)
     == ["Court: decision of Roads, by 2026-03-23"]
 }
 
 test "a second refusal doesn't hide the time limit on the first" {
-  item = item_on("03-20", [decided("03-05", "refused"), decided("03-20", "partly_released")])
+  item = city.item_on("03-20", [decided("03-05", "refused"), decided("03-20", "partly_released")])
   expect described(item.rights)
     == ["Clerk: decision of Police, by 2026-04-04", "Clerk: decision of Police, by 2026-04-19"]
 }
 
 test "a full release or a withdrawal leaves nothing to appeal" {
   ending = each(decided("03-20", "released"), event("03-20", "withdrawn"))
-  item = item_on("03-20", [decided("03-05", "refused"), ending])
+  item = city.item_on("03-20", [decided("03-05", "refused"), ending])
   expect item.rights.is_empty() and item.lapsed_rights.is_empty()
 }
 
 test "the time limit for silence isn't given to a fee, or to a ruling on silence" {
-  rules = stories.rules.replace(`"Clerk",`, `"Clerk", "file_after_silence": "no limit",`)
-  expect described(item_on("03-05", [fee("03-05")], "Police", rules).rights)
+  place = city.changed(`"Clerk",`, `"Clerk", "file_after_silence": "no limit",`)
+  expect described(place.item_on("03-05", [fee("03-05")]).rights)
     == ["Clerk: fee of Police, by 2026-04-04"]
   expect described(
-    item_on("03-20", [appealed("03-13", "Clerk"), ruled("03-15", "Clerk", "dismissed")]).rights
+    city.item_on("03-20", [appealed("03-13", "Clerk"), ruled("03-15", "Clerk", "dismissed")]).rights
   ) == ["Ombudsman: silence of Police, by 2026-05-15"]
 }

@@ -1,19 +1,19 @@
 import ./calendar { Period, Unit }
 import ./helpers { date }
-import ./stories { decided, described, due, event, extended, fee, item_on, items_on, remarks }
+import ./stories { city, decided, described, due, event, extended, fee, remarks, state }
 
 test "an extension moves the deadline, even if it comes on the last day" {
-  item = item_on("03-14", [extended(each("03-02", "03-12"), "03-14")])
+  item = city.item_on("03-14", [extended(each("03-02", "03-12"), "03-14")])
   expect due(item) == "03-14" and item.status == :awaiting_answer
   expect item.rights.is_empty() and item.remarks.is_empty()
 }
 
 test "an extension of one item doesn't extend another" {
-  expect items_on("03-14", [extended("03-05", "03-14")]).map(due) == ["03-14", "03-12"]
+  expect city.items_on("03-14", [extended("03-05", "03-14")]).map(due) == ["03-14", "03-12"]
 }
 
 test "an extension after the deadline leaves the right of appeal" {
-  item = item_on("03-14", [extended("03-13", "03-17")])
+  item = city.item_on("03-14", [extended("03-13", "03-17")])
   expect due(item) == "03-12" and item.status == :refused_by_silence
   expect described(item.rights) == ["Clerk: silence of Police, by 2026-04-11"]
   expect remarks(item) == [:late_extension]
@@ -21,39 +21,36 @@ test "an extension after the deadline leaves the right of appeal" {
 
 test "a second extension is late once the first has run out" {
   first = extended("03-05", "03-14")
-  expect due(item_on("03-16", [first, extended("03-14", "03-16")])) == "03-16"
-  expect due(item_on("03-16", [first, extended("03-15", "03-16")])) == "03-14"
+  expect due(city.item_on("03-16", [first, extended("03-14", "03-16")])) == "03-16"
+  expect due(city.item_on("03-16", [first, extended("03-15", "03-16")])) == "03-14"
 }
 
 test "extensions stop at the jurisdiction's limit" {
-  expect due(item_on("03-10", [event("03-05", "extended")])) == "03-17"
+  expect due(city.item_on("03-10", [event("03-05", "extended")])) == "03-17"
 
-  item = item_on("03-10", [extended("03-05", "06-01"), extended("03-06", "07-01")])
+  item = city.item_on("03-10", [extended("03-05", "06-01"), extended("03-06", "07-01")])
   expect due(item) == "03-17"
   expect remarks(item) == [:extension_cut, :no_more_time]
 }
 
 test "an extension can't shorten the time, or add any where none is allowed" {
-  item = item_on("03-10", [extended("03-05", "03-08")])
+  item = city.item_on("03-10", [extended("03-05", "03-08")])
   expect due(item) == "03-12" and remarks(item) == [:no_more_time]
-  expect remarks(item_on("03-10", [extended("03-05", "03-11")], "Roads")) == [:no_more_time]
+  expect remarks(state.item_on("03-10", [extended("03-05", "03-11")])) == [:no_more_time]
 }
 
 test "an extension doesn't reopen a decision" {
-  item = item_on("03-10", [decided("03-04", "refused"), extended("03-05", "03-15")])
+  item = city.item_on("03-10", [decided("03-04", "refused"), extended("03-05", "03-15")])
   expect item.status == :refused and remarks(item) == [:no_clock]
 }
 
 test "with a pause, an extension still adds no more than the rules allow" {
-  rules = stories.rules.replace(
-    `"10 days", "extend_by": "5 days"`,
-    `"10 working days", "extend_by": "3 days"`,
-  )
+  place =
+    city.changed(`"10 days", "extend_by": "5 days"`, `"10 working days", "extend_by": "3 days"`)
   paused: List<Text> = [fee("03-03"), event("03-05", "fee_paid")]
-  expect due(item_on("03-06", paused, "Police", rules)) == "03-18"
+  expect due(place.item_on("03-06", paused)) == "03-18"
 
-  item =
-    item_on("03-22", paused + [event(each("03-02", "03-04", "03-06"), "extended")], "Police", rules)
+  item = place.item_on("03-22", paused + [event(each("03-02", "03-04", "03-06"), "extended")])
   expect due(item) == "03-21"
   expect described(item.rights).has("Clerk: silence of Police, by 2026-04-20")
 }
@@ -145,10 +142,10 @@ test "past the limit, a clock has just the time that was agreed, however it was 
 }
 
 test "an extension that's ignored during a pause doesn't move the deadline" {
-  rules = stories.rules.replace(`"extend_by": "5 days"`, `"extend_by": "5 working days"`)
+  place = city.changed(`"extend_by": "5 days"`, `"extend_by": "5 working days"`)
   story: List<Text> = [event("03-02", "extended"), fee("03-03"), event("03-07", "fee_paid")]
-  expect due(item_on("03-07", story, "Police", rules)) == "03-23"
+  expect due(place.item_on("03-07", story)) == "03-23"
 
-  item = item_on("03-07", story + [event("03-05", "extended")], "Police", rules)
+  item = place.item_on("03-07", story + [event("03-05", "extended")])
   expect remarks(item) == [:no_more_time] and due(item) == "03-23"
 }

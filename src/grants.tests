@@ -4,29 +4,13 @@ import ./helpers { date }
 import ./report
 import ./standing { Chase, ItemStanding, Standing }
 import ./stories {
-  appealed, decided, described, due, event, fee, question, remarks, ruled, transferred,
+  Place, alder, appealed, decided, described, due, event, extended, fee, question, remarks, ruled,
+  transferred,
 }
 import ./track { Arrival, Grant }
 
-const sample_rules: [u8] = embed "../sample/rules.json"
-const produce = `"produce": {"within": "20 days", "extend_by": "10 days"},`
-
-fn alder() -> Text { sample_rules.utf8_lossy() }
-fn without_produce() -> Text { alder().replace(produce, "") }
-
-fn standing_on(day: Str, events: [Text]) -> Standing {
-  stories.standing_on(day, events, "Alder Police", alder())
-}
-
-fn item_on(day: Str, events: [Text], rules: Str = alder()) -> ItemStanding {
-  stories.item_on(day, events, "Alder Police", rules)
-}
-
-// Returns the item from a report that has just the events up to its day, and no remark.
-fn plain_item_on(day: Str, events: [Text], rules: Str = alder()) -> ItemStanding {
-  item = item_on(day, events, rules)
-  expect item.remarks.is_empty()
-  item
+fn without_produce() -> Place {
+  alder.changed(`"produce": {"within": "20 days", "extend_by": "10 days"},`, "")
 }
 
 fn granted(day: Str) -> Text { event(day, "granted") }
@@ -50,65 +34,65 @@ fn ordered(day: Str, until: Str, outcome: Str = "allowed") -> Text {
 
 test "a grant starts the clock to produce, and missing it is silence" {
   story = [granted_until("03-10", "03-20")]
-  item = plain_item_on("03-20", story)
+  item = alder.plain_item_on("03-20", story)
   expect item.status == :granted and due(item) == "03-30"
   expect item.grant
     == Grant { date: date("2026-03-10"), in_part: false, promised: date("2026-03-20") }
   expect item.arrivals.is_empty() and item.rights.is_empty()
 
-  late = plain_item_on("03-31", story)
+  late = alder.plain_item_on("03-31", story)
   expect late.status == :refused_by_silence and late.grant == item.grant
   expect described(late.rights) == ["City Clerk: silence of Alder Police, by 2026-04-29"]
 }
 
 test "missing that clock is only overdue where `produce` says so" {
-  rules = alder().replace(`"20 days",`, `"20 days", "silence_is_refusal": false,`)
-  item = plain_item_on("03-31", [granted("03-10")], rules)
+  place = alder.changed(`"20 days",`, `"20 days", "silence_is_refusal": false,`)
+  item = place.plain_item_on("03-31", [granted("03-10")])
   expect item.status == :overdue and item.rights.is_empty()
 }
 
 test "a late grant leaves the right over silence, and only an extension buys more time" {
   story: List<Text> = [granted("03-20")]
-  first = plain_item_on("03-25", story)
+  first = alder.plain_item_on("03-25", story)
   expect first.status == :granted and due(first) == "04-09"
   expect described(first.rights) == ["City Clerk: silence of Alder Police, by 2026-04-15"]
 
-  expect due(plain_item_on("03-30", story + [granted("03-27")])) == "04-09"
+  expect due(alder.plain_item_on("03-30", story + [granted("03-27")])) == "04-09"
 
-  extended = plain_item_on("04-02", story + [granted("03-27"), event("04-01", "extended")])
+  extended = alder.plain_item_on("04-02", story + [granted("03-27"), event("04-01", "extended")])
   expect due(extended) == "04-20" and extended.rights == first.rights
 }
 
 test "a grant leaves an appeal over silence pending" {
-  item = plain_item_on("03-23", [appealed("03-18", "City Clerk"), granted_in_part("03-20")])
+  item = alder.plain_item_on("03-23", [appealed("03-18", "City Clerk"), granted_in_part("03-20")])
   expect item.status == :on_appeal and due(item) == "04-09"
 }
 
 test "a second grant replaces the first, and its promised day" {
-  item = plain_item_on("03-13", [granted_until("03-10", "03-20"), granted_in_part("03-12")])
+  item = alder.plain_item_on("03-13", [granted_until("03-10", "03-20"), granted_in_part("03-12")])
   expect item.grant == Grant { date: date("2026-03-12"), in_part: true, promised: none }
 }
 
 test "a fee that had stopped the old clock stops the new one" {
   story: List<Text> = [fee("03-09"), granted_until("03-10", "03-20")]
-  item = plain_item_on("04-01", story)
+  item = alder.plain_item_on("04-01", story)
   expect item.status == :fee_due and due(item) == "stopped"
 
-  paid = plain_item_on("03-20", story + [event("03-20", "fee_paid")])
+  paid = alder.plain_item_on("03-20", story + [event("03-20", "fee_paid")])
   expect paid.status == :granted and due(paid) == "04-09"
 }
 
 test "that fee is listed as owed until it's paid" {
   story: List<Text> = [fee("03-09"), granted_until("03-10", "03-20")]
-  expect standing_on("04-01", story).owed is [owed]
+  expect alder.standing_on("04-01", story).owed is [owed]
     and owed.days_left == 7
     and owed.demand.reply_by == date("2026-04-08")
-  expect standing_on("04-10", story).owed.map(each => each.days_left) == [-2]
-  expect standing_on("03-20", story + [event("03-20", "fee_paid")]).owed.is_empty()
+  expect alder.standing_on("04-10", story).owed.map(each => each.days_left) == [-2]
+  expect alder.standing_on("03-20", story + [event("03-20", "fee_paid")]).owed.is_empty()
 }
 
 test "a fee that hadn't is still owed, but doesn't" {
-  item = item_on("03-23", [
+  item = alder.item_on("03-23", [
     each(decided("03-04", "refused"), question("03-17")),
     fee("03-18"),
     granted("03-20"),
@@ -119,15 +103,15 @@ test "a fee that hadn't is still owed, but doesn't" {
 
 test "a later question restarts the time to produce, and a batch leaves it running" {
   story: List<Text> = [granted("03-10"), event("03-11", "delivered", `"records": "a page"`)]
-  expect due(plain_item_on("03-11", story)) == "03-30"
-  expect plain_item_on("03-12", story + [question("03-12")]).status == :clarification_due
+  expect due(alder.plain_item_on("03-11", story)) == "03-30"
+  expect alder.plain_item_on("03-12", story + [question("03-12")]).status == :clarification_due
 
-  item = plain_item_on("03-17", story + [question("03-12"), event("03-17", "clarified")])
+  item = alder.plain_item_on("03-17", story + [question("03-12"), event("03-17", "clarified")])
   expect item.status == :granted and due(item) == "04-06"
 }
 
 test "a partial grant can be appealed as a decision" {
-  item = plain_item_on("03-20", [granted_in_part("03-10")])
+  item = alder.plain_item_on("03-20", [granted_in_part("03-10")])
   expect item.status == :partly_granted and due(item) == "03-30"
   expect described(item.rights) == ["City Clerk: decision of Alder Police, by 2026-04-09"]
 }
@@ -139,36 +123,36 @@ test "a grant doesn't move an ordered day" {
     ordered("03-10", "03-18"),
     granted_until("03-16", "04-30"),
   ]
-  item = plain_item_on("03-17", story)
+  item = alder.plain_item_on("03-17", story)
   expect item.status == :granted and due(item) == "03-18"
 
-  late = plain_item_on("04-08", story)
+  late = alder.plain_item_on("04-08", story)
   expect late.status == :refused_by_silence
   expect described(late.rights) == ["City Clerk: silence of Alder Police, by 2026-04-17"]
 }
 
 test "with no time to produce, a grant ends a question and the clock has the time that it had left" {
-  item = plain_item_on("03-11", [question("03-04"), granted("03-10")], without_produce())
+  item = without_produce().plain_item_on("03-11", [question("03-04"), granted("03-10")])
   expect item.status == :granted and due(item) == "03-20" and item.demands.is_empty()
 
   story: List<Text> = [question("03-04"), fee("03-05"), granted("03-10")]
-  expect due(plain_item_on("03-11", story, without_produce())) == "stopped"
-  expect due(plain_item_on("03-12", story + [event("03-12", "fee_paid")], without_produce()))
+  expect due(without_produce().plain_item_on("03-11", story)) == "stopped"
+  expect due(without_produce().plain_item_on("03-12", story + [event("03-12", "fee_paid")]))
     == "03-24"
 }
 
 test "a grant reopens a decided item, with the time to produce or else to answer" {
   story = [decided("03-04", "refused"), granted("03-23")]
-  item = plain_item_on("03-25", story, without_produce())
+  item = without_produce().plain_item_on("03-25", story)
   expect item.status == :granted and due(item) == "04-07"
   expect described(item.rights) == ["City Clerk: decision of Alder Police, by 2026-04-06"]
 
-  released = plain_item_on("03-25", [decided("03-04", "released"), granted("03-23")])
+  released = alder.plain_item_on("03-25", [decided("03-04", "released"), granted("03-23")])
   expect released.status == :granted and due(released) == "04-13"
 }
 
 test "a decision or a withdrawal ends a grant" {
-  item = plain_item_on("03-12", [
+  item = alder.plain_item_on("03-12", [
     granted("03-10"),
     each(decided("03-12", "refused"), event("03-12", "withdrawn")),
   ])
@@ -177,17 +161,17 @@ test "a decision or a withdrawal ends a grant" {
 
 test "a transfer keeps the grant just if it keeps the clock" {
   story = [granted("03-10"), transferred("03-12", "Alder Parks")]
-  item = plain_item_on("03-13", story)
+  item = alder.plain_item_on("03-13", story)
   expect item.agency == "Alder Parks" and item.status == :granted and due(item) == "03-30"
 
-  rules = alder().replace(produce, produce + `"transfer_restarts_clock": true,`)
-  restarted = plain_item_on("03-13", story, rules)
+  place = alder.where_transfers_restart()
+  restarted = place.plain_item_on("03-13", story)
   expect restarted.status == :awaiting_answer and due(restarted) == "03-26"
 }
 
 test "a grant from an agency that has passed the item on counts only for appeals, if it's partial" {
   story: List<Text> = [granted("03-10"), transferred("03-12", "State Roads")]
-  item = item_on(
+  item = alder.item_on(
     "03-16",
     story + [event("03-13", "granted", `"in_part": true, "agency": "Alder Police"`)],
   )
@@ -195,44 +179,46 @@ test "a grant from an agency that has passed the item on counts only for appeals
   expect due(item) == "04-11" and item.grant is none and remarks(item) == [:only_for_appeals]
   expect described(item.rights) == ["City Clerk: decision of Alder Police, by 2026-04-13"]
 
-  full = item_on("03-16", story + [event("03-13", "granted", `"agency": "Alder Police"`)])
+  full = alder.item_on("03-16", story + [event("03-13", "granted", `"agency": "Alder Police"`)])
   expect remarks(full) == [:other_agency]
-  expect ItemStanding { ..full, remarks: [] } == item_on("03-16", story)
+  expect ItemStanding { ..full, remarks: [] } == alder.item_on("03-16", story)
 }
 
 test "a promise moves no deadline, and the records close a full grant as a release" {
   story: List<Text> = [granted_until("03-10", "03-20"), promised("03-24", "04-30")]
-  item = plain_item_on("03-25", story)
+  item = alder.plain_item_on("03-25", story)
   expect item.status == :granted and due(item) == "03-30"
   expect item.grant
     == Grant { date: date("2026-03-10"), in_part: false, promised: date("2026-04-30") }
 
-  late = plain_item_on("04-08", story)
+  late = alder.plain_item_on("04-08", story)
   expect late.status == :refused_by_silence
   expect described(late.rights) == ["City Clerk: silence of Alder Police, by 2026-04-29"]
 
-  closed = plain_item_on("04-09", story + [produced("04-09")])
+  closed = alder.plain_item_on("04-09", story + [produced("04-09")])
   expect closed.status == :released and closed.arrivals == [pages_on("04-09")]
   expect closed.answer is none and closed.grant is none and closed.rights.is_empty()
 }
 
 test "the records close a partial grant as a partial release, with no new right" {
-  item = plain_item_on("04-01", [granted_in_part("03-10"), produced("03-27")])
+  item = alder.plain_item_on("04-01", [granted_in_part("03-10"), produced("03-27")])
   expect item.status == :partly_released and item.grant is none
   expect described(item.rights) == ["City Clerk: decision of Alder Police, by 2026-04-09"]
 }
 
 test "that ends an appeal over silence, though a ruling on it still counts" {
   story: List<Text> = [appealed("03-18", "City Clerk"), granted_in_part("03-20"), produced("03-23")]
-  expect plain_item_on("03-23", story).status == :partly_released
-  expect plain_item_on("03-27", story + [ruled("03-27", "City Clerk", "dismissed")]).rulings.size
-    == 1
+  expect alder.plain_item_on("03-23", story).status == :partly_released
+  expect alder.plain_item_on(
+    "03-27",
+    story + [ruled("03-27", "City Clerk", "dismissed")],
+  ).rulings.size == 1
 }
 
 test "the right against a partial grant outlasts a full one, and its records" {
   story: List<Text> = [granted_in_part("03-10"), granted("03-12")]
-  expect plain_item_on("03-12", story).rights.size == 1
-  expect plain_item_on("03-13", story + [produced("03-13")]).rights.size == 1
+  expect alder.plain_item_on("03-12", story).rights.size == 1
+  expect alder.plain_item_on("03-13", story + [produced("03-13")]).rights.size == 1
 }
 
 // Adds events to a full grant on March 9, whose records came the next day.
@@ -244,10 +230,10 @@ fn with_full_grant(events: [Text]) -> List<Text> {
 
 test "those records leave the right or the appeal over what was withheld in part" {
   first = each(granted_in_part("03-04"), decided("03-04", "partly_released"))
-  item = plain_item_on("03-11", with_full_grant([first, appealed("03-05", "City Clerk")]))
+  item = alder.plain_item_on("03-11", with_full_grant([first, appealed("03-05", "City Clerk")]))
   expect item.status == :on_appeal and item.appeals[0].answer?.due == date("2026-03-19")
 
-  unused = plain_item_on("03-11", with_full_grant([first]))
+  unused = alder.plain_item_on("03-11", with_full_grant([first]))
   expect unused.status == :released and unused.rights[0].date == date("2026-03-04")
   expect described(unused.rights) == ["City Clerk: decision of Alder Police, by 2026-04-06"]
 }
@@ -255,8 +241,9 @@ test "those records leave the right or the appeal over what was withheld in part
 test "a full release ends that appeal, and the records alone end one over a refusal" {
   appeal = appealed("03-05", "City Clerk")
   story = with_full_grant([granted_in_part("03-04"), appeal, decided("03-11", "released")])
-  relented = plain_item_on("03-12", story)
-  once_refused = plain_item_on("03-11", with_full_grant([decided("03-04", "refused"), appeal]))
+  relented = alder.plain_item_on("03-12", story)
+  once_refused =
+    alder.plain_item_on("03-11", with_full_grant([decided("03-04", "refused"), appeal]))
   for item in [relented, once_refused] {
     expect item.status == :released and item.appeals.is_empty() and item.rights.is_empty()
   }
@@ -266,21 +253,22 @@ test "what counts is whether that same agency withheld a part, even while anothe
   away = transferred("03-03", "Alder Parks")
   partial = event("03-04", "granted", `"in_part": true, "agency": "Alder Police"`)
   right: Text = "City Clerk: decision of Alder Police, by 2026-04-06"
-  back = item_on("03-11", with_full_grant([away, partial, transferred("03-05", "Alder Police")]))
+  back =
+    alder.item_on("03-11", with_full_grant([away, partial, transferred("03-05", "Alder Police")]))
   expect back.status == :released and described(back.rights) == [right]
 
-  by_parks = item_on("03-11", with_full_grant([away, partial, decided("03-05", "refused")]))
+  by_parks = alder.item_on("03-11", with_full_grant([away, partial, decided("03-05", "refused")]))
   expect by_parks.status == :released and described(by_parks.rights) == [right]
 }
 
 test "with no open grant, a promise and the last records are ignored, but the records are listed" {
-  item = item_on("03-12", [promised("03-10", "03-20"), produced("03-11")])
+  item = alder.item_on("03-12", [promised("03-10", "03-20"), produced("03-11")])
   expect item.status == :awaiting_answer and due(item) == "03-16" and item.grant is none
   expect remarks(item) == [:no_grant, :no_grant] and item.arrivals == [pages_on("03-11")]
 }
 
 test "so are they from an agency that has passed the grant on" {
-  item = item_on("03-16", [
+  item = alder.item_on("03-16", [
     granted("03-10"),
     transferred("03-12", "Alder Parks"),
     event("03-13", "promised", `"until": "2026-03-20", "agency": "Alder Police"`),
@@ -291,7 +279,7 @@ test "so are they from an agency that has passed the grant on" {
 }
 
 test "a win over a partial grant ends it, since a new answer is owed" {
-  item = item_on("03-25", [
+  item = alder.item_on("03-25", [
     granted_in_part("03-10"),
     appealed("03-12", "City Clerk"),
     ruled("03-20", "City Clerk", "allowed"),
@@ -303,13 +291,13 @@ test "a win over a partial grant ends it, since a new answer is owed" {
 
 test "so does an order, but not a ruling that sets no deadline" {
   story: List<Text> = [granted_in_part("03-10"), appealed("03-12", "City Clerk")]
-  item = plain_item_on("03-20", story + [ordered("03-20", "03-25", "dismissed")])
+  item = alder.plain_item_on("03-20", story + [ordered("03-20", "03-25", "dismissed")])
   expect item.status == :awaiting_answer and due(item) == "03-25"
 
-  lost = plain_item_on("03-20", story + [ruled("03-20", "City Clerk", "dismissed")])
+  lost = alder.plain_item_on("03-20", story + [ruled("03-20", "City Clerk", "dismissed")])
   expect lost.status == :partly_granted and due(lost) == "03-30"
 
-  moved = item_on(
+  moved = alder.item_on(
     "03-20",
     story + [transferred("03-13", "Alder Parks"), ruled("03-20", "City Clerk", "allowed")],
   )
@@ -322,11 +310,11 @@ test "a win over silence leaves the grant open, and gives the time to produce ag
     appealed("04-01", "City Clerk"),
     ruled("04-08", "City Clerk", "allowed"),
   ]
-  item = plain_item_on("04-09", story)
+  item = alder.plain_item_on("04-09", story)
   expect item.status == :granted and due(item) == "04-28"
-  expect due(plain_item_on("04-09", story, without_produce())) == "04-22"
+  expect due(without_produce().plain_item_on("04-09", story)) == "04-22"
 
-  partial = plain_item_on("04-09", [
+  partial = alder.plain_item_on("04-09", [
     granted_in_part("03-10"),
     event("04-01", "appealed", `"body": "City Clerk", "about": "silence"`),
     ruled("04-08", "City Clerk", "allowed"),
@@ -335,7 +323,7 @@ test "a win over silence leaves the grant open, and gives the time to produce ag
 }
 
 test "a win over an earlier refusal leaves a full grant open" {
-  item = plain_item_on("03-20", [
+  item = alder.plain_item_on("03-20", [
     decided("03-04", "refused"),
     appealed("03-05", "City Clerk"),
     granted("03-10"),
@@ -345,14 +333,14 @@ test "a win over an earlier refusal leaves a full grant open" {
 }
 
 test "missing an ordered day is a refusal as `produce` says, if the grant came before the order" {
-  rules = alder().replace(`"20 days",`, `"20 days", "silence_is_refusal": false,`)
+  place = alder.changed(`"20 days",`, `"20 days", "silence_is_refusal": false,`)
   story: List<Text> = [appealed("03-17", "City Clerk"), ordered("03-20", "03-25")]
-  expect plain_item_on("03-26", story + [granted("03-19")], rules).status == :overdue
-  expect plain_item_on("03-26", story + [granted("03-21")], rules).status == :refused_by_silence
+  expect place.plain_item_on("03-26", story + [granted("03-19")]).status == :overdue
+  expect place.plain_item_on("03-26", story + [granted("03-21")]).status == :refused_by_silence
 }
 
 fn is_chased(day: Str, events: [Text]) -> Bool {
-  to_chase = standing_on(day, events).to_chase
+  to_chase = alder.standing_on(day, events).to_chase
   expect to_chase.is_empty() or to_chase == [Chase { request: "R", item: "a" }]
   not to_chase.is_empty()
 }
@@ -380,7 +368,7 @@ test "they're chased after an ordered day, and during an appeal, but not on a st
 
 test "the report shows each grant, and the records to chase in the items' order" {
   story = [event("03-09", "granted", `"in_part": true`, `"b"`), granted_until("03-20", "03-27")]
-  expect report.write(standing_on("03-31", story)) == """
+  expect report.write(alder.standing_on("03-31", story)) == """
     Standing on 2026-03-31
 
     Rights of appeal that lapse within 14 days
@@ -406,5 +394,5 @@ test "the report shows each grant, and the records to chase in the items' order"
           Appeal to City Clerk by 2026-04-29 against the silence of Alder Police since 2026-03-30.
 
     """
-  expect standing_on("03-31", story).to_chase.map(chase => chase.item) == ["a", "b"]
+  expect alder.standing_on("03-31", story).to_chase.map(chase => chase.item) == ["a", "b"]
 }

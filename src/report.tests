@@ -1,11 +1,11 @@
-import ./stories { appealed, decided, event, fee, question, ruled, standing_on, transferred }
+import ./stories { appealed, city, decided, event, fee, question, ruled, transferred }
 
 fn has_line(day: Str, events: [Text], line: Str) -> Bool {
-  write(standing_on(day, events)).lines().any(each => each.trim() == line)
+  write(city.standing_on(day, events)).lines().any(each => each.trim() == line)
 }
 
 test "a quiet report says that nothing is urgent" {
-  expect write(standing_on("03-05", [question("03-04")])) == """
+  expect write(city.standing_on("03-05", [question("03-04")])) == """
     Standing on 2026-03-05
 
     Rights of appeal that lapse within 14 days

@@ -1,47 +1,45 @@
 import ./helpers { date }
-import ./stories {
-  appealed, decided, event, fee, item_on, items_on, question, standing_on, transferred,
-}
+import ./stories { appealed, city, decided, event, fee, question, state, transferred }
 
 test "silence counts as refusal from the day after the deadline" {
-  expect item_on("03-01", []).status == :not_yet_sent
-  expect item_on("03-02", []).status == :awaiting_answer
-  expect item_on("03-12", []).answer == Wait { due: date("2026-03-12"), state: :running }
-  expect item_on("03-12", []).status == :awaiting_answer
-  expect item_on("03-13", []).status == :refused_by_silence
+  expect city.item_on("03-01", []).status == :not_yet_sent
+  expect city.item_on("03-02", []).status == :awaiting_answer
+  expect city.item_on("03-12", []).answer == Wait { due: date("2026-03-12"), state: :running }
+  expect city.item_on("03-12", []).status == :awaiting_answer
+  expect city.item_on("03-13", []).status == :refused_by_silence
 }
 
 test "where silence isn't a refusal, a late item is only overdue" {
-  expect item_on("03-09", [], "Roads").status == :awaiting_answer
-  expect item_on("03-10", [], "Roads").status == :overdue
+  expect state.item_on("03-09", []).status == :awaiting_answer
+  expect state.item_on("03-10", []).status == :overdue
 }
 
 test "an answer to one item leaves the clock running on the other" {
   outcome = each(history.Outcome.all)
-  items = items_on("03-13", [decided("03-05", outcome.name)])
+  items = city.items_on("03-13", [decided("03-05", outcome.name)])
   expect items.map(item => item.status.name) == [outcome.name, "refused_by_silence"]
   expect items[0].answer is none
-  expect items[1] == items_on("03-13", [])[1]
+  expect items[1] == city.items_on("03-13", [])[1]
 }
 
 test "a first batch of records is listed, and doesn't stop the clock" {
   batch = event("03-05", "delivered", `"records": "40 pages"`)
-  expect item_on("03-13", [batch]).status == :refused_by_silence
-  expect item_on("03-20", [batch, decided("03-20", "released")]).arrivals == [
+  expect city.item_on("03-13", [batch]).status == :refused_by_silence
+  expect city.item_on("03-20", [batch, decided("03-20", "released")]).arrivals == [
     Arrival { date: date("2026-03-05"), records: "40 pages" },
     Arrival { date: date("2026-03-20"), records: "all of the records" },
   ]
 }
 
 test "events count by date, and then in the order that they're listed" {
-  expect item_on("04-01", [decided("03-09", "released"), decided("03-05", "refused")]).status
+  expect city.item_on("04-01", [decided("03-09", "released"), decided("03-05", "refused")]).status
     == :released
-  expect item_on("04-01", [decided("03-05", "released"), decided("03-05", "refused")]).status
+  expect city.item_on("04-01", [decided("03-05", "released"), decided("03-05", "refused")]).status
     == :refused
 }
 
 test "an event after the day of the report is pointed out, and not counted" {
-  item = item_on("03-13", [decided("03-14", "released")])
+  item = city.item_on("03-13", [decided("03-14", "released")])
   expect item.status == :refused_by_silence
   expect item.arrivals.is_empty()
   expect item.remarks
@@ -49,7 +47,7 @@ test "an event after the day of the report is pointed out, and not counted" {
 }
 
 test "a withdrawn item stays withdrawn, though what comes is still listed" {
-  item = item_on("04-01", [event("03-04", "withdrawn"), decided("03-05", "partly_released")])
+  item = city.item_on("04-01", [event("03-04", "withdrawn"), decided("03-05", "partly_released")])
   expect item.status == :withdrawn
   expect item.arrivals.size == 1
   expect item.remarks.map(each => each.remark) == [:after_withdrawal]
@@ -58,7 +56,7 @@ test "a withdrawn item stays withdrawn, though what comes is still listed" {
 fn warnings_on(day: Str) -> List<Text> {
   // The refusal of b can be appealed until April 4, and the silence on a until April 11.
   refusal = event("03-05", "decided", `"outcome": "refused"`, `"b"`)
-  standing_on(day, [refusal]).lapsing.map(warning => "{warning.item} {warning.days_left}")
+  city.standing_on(day, [refusal]).lapsing.map(warning => "{warning.item} {warning.days_left}")
 }
 
 test "a right is warned of from 14 days before its last day, soonest first" {
@@ -70,21 +68,22 @@ test "a right is warned of from 14 days before its last day, soonest first" {
 
 test "a batch needs no remark, even from an earlier agency or after a withdrawal" {
   batch = event("03-05", "delivered", `"records": "40 pages", "agency": "Police"`)
-  item = item_on("03-05", [each(event("03-04", "withdrawn"), transferred("03-04", "Roads")), batch])
+  item =
+    city.item_on("03-05", [each(event("03-04", "withdrawn"), transferred("03-04", "Roads")), batch])
   expect item.arrivals.size == 1 and item.remarks.is_empty()
 }
 
 test "a withdrawal ends an item's demands and appeals" {
-  item = item_on("04-01", [fee("03-03"), appealed("03-04", "Clerk"), event("03-05", "withdrawn")])
+  item =
+    city.item_on("04-01", [fee("03-03"), appealed("03-04", "Clerk"), event("03-05", "withdrawn")])
   expect item.status == :withdrawn
   expect item.demands.is_empty() and item.appeals.is_empty() and item.rights.is_empty()
 }
 
 // There are 2 weeks to pay a fee, and here 20 days to reply to a question.
 fn owed_on(day: Str, events: [Text]) -> List<Text> {
-  rules = stories.rules.replace(`"restarts"`, `"restarts", "reply_within": "20 days"`)
-  standing_on(day, events, "Police", rules).owed
-    .map(owed => "{owed.item} {owed.demand.kind} {owed.days_left}")
+  place = city.changed(`"restarts"`, `"restarts", "reply_within": "20 days"`)
+  place.standing_on(day, events).owed.map(owed => "{owed.item} {owed.demand.kind} {owed.days_left}")
 }
 
 test "a reply is listed as owed from 14 days before its day, for as long as it's owed" {
@@ -106,5 +105,5 @@ test "what's owed is listed earliest first, and then in the items' order" {
 
 test "a fee on a decided item is listed as owed, and a demand with no day isn't" {
   expect owed_on("03-06", [decided("03-04", "released"), fee("03-05")]) == ["a fee 13"]
-  expect standing_on("12-31", [question("03-03")]).owed.is_empty()
+  expect city.standing_on("12-31", [question("03-03")]).owed.is_empty()
 }

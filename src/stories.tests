@@ -1,5 +1,6 @@
-// Lets a test tell the story of one request in a few lines. Police and Parks are in the City, Roads
-// is in the State, and nothing falls on a holiday unless a test says so.
+// Lets a test tell the story of one request in a few lines, as in
+// `city.item_on("03-20", [fee("03-05"), paid("03-15")])`. The request is for the items a and b, and
+// is sent on Monday, 2026-03-02. Every day is in that year, and an event is about a by default.
 import ./appeal { Right }
 import ./helpers { date }
 import ./history
@@ -7,6 +8,7 @@ import ./remark { Remark }
 import ./rulebook
 import ./standing { ItemStanding, Standing }
 
+// Police and Parks are in the City, and Roads is in the State. There are no holidays.
 pub const rules = `
   {"jurisdictions": [
     {
@@ -33,6 +35,56 @@ pub const rules = `
   ]}
   `
 
+const sample_rules: [u8] = embed "../sample/rules.json"
+
+// The rules that a story is told under, and the agency that its request is sent to.
+pub data Place { rules: Text, agency: Text }
+
+// The answer is due by March 12, and can be put off to March 17.
+pub const city = Place { rules, agency: "Police" }
+
+// The answer is due by March 9, and silence isn't a refusal.
+pub const state = Place { rules, agency: "Roads" }
+
+// The answer is due by March 16, and can be put off to March 23. Granted records are due in 20
+// days.
+pub const alder = Place { rules: sample_rules.utf8_lossy(), agency: "Alder Police" }
+
+pub fn Place.sent_to(self, agency: Str) -> Place { Place { ..self, agency } }
+
+// Returns the place with some text of its rules replaced.
+pub fn Place.changed(self, from: Str, to: Str) -> Place {
+  expect @rules.contains(from)
+  Place { ..self, rules: @rules.replace(from, to) }
+}
+
+pub fn Place.where_transfers_restart(self) -> Place {
+  @changed(`"agencies"`, `"transfer_restarts_clock": true, "agencies"`)
+}
+
+pub fn Place.standing_on(self, day: Str, events: [Text]) -> Standing {
+  source = `
+    {"requests": [{"id": "R", "agency": "AGENCY", "sent": "2026-03-02",
+      "items": [{"id": "a"}, {"id": "b"}], "events": [EVENTS]}]}
+    `
+  requests = history.read(source.replace("AGENCY", @agency).replace("EVENTS", events.join(", ")))
+  standing.assess(rulebook.read(@rules), requests, date("2026-{day}"))
+}
+
+pub fn Place.items_on(self, day: Str, events: [Text]) -> List<ItemStanding> {
+  @standing_on(day, events).requests[0].items
+}
+
+// Returns the standing of the item a.
+pub fn Place.item_on(self, day: Str, events: [Text]) -> ItemStanding { @items_on(day, events)[0] }
+
+// The same, but it also expects that no event got a remark.
+pub fn Place.plain_item_on(self, day: Str, events: [Text]) -> ItemStanding {
+  item = @item_on(day, events)
+  expect item.remarks.is_empty()
+  item
+}
+
 // Returns an event in 2026, as in `event("03-04", "decided", `"outcome": "refused"`)`.
 pub fn event(day: Str, kind: Str, fields: Str = "", items: Str = `"a"`) -> Text {
   rest = if fields.is_empty() { "" } else { ", {fields}" }
@@ -56,40 +108,6 @@ pub fn appealed(day: Str, body: Str) -> Text { event(day, "appealed", "\"body\":
 
 pub fn ruled(day: Str, body: Str, outcome: Str) -> Text {
   event(day, "ruled", "\"body\": \"{body}\", \"outcome\": \"{outcome}\"")
-}
-
-// Returns the standing of a request for the items a and b, which was sent on Monday, 2026-03-02.
-pub fn standing_on(
-  day: Str,
-  events: [Text],
-  agency: Str = "Police",
-  rules_json: Str = rules,
-) -> Standing {
-  source = `
-    {"requests": [{"id": "R", "agency": "AGENCY", "sent": "2026-03-02",
-      "items": [{"id": "a"}, {"id": "b"}], "events": [EVENTS]}]}
-    `
-  requests = history.read(source.replace("AGENCY", agency).replace("EVENTS", events.join(", ")))
-  standing.assess(rulebook.read(rules_json), requests, date("2026-{day}"))
-}
-
-pub fn items_on(
-  day: Str,
-  events: [Text],
-  agency: Str = "Police",
-  rules_json: Str = rules,
-) -> List<ItemStanding> {
-  standing_on(day, events, agency, rules_json).requests[0].items
-}
-
-// Returns the standing of the item a.
-pub fn item_on(
-  day: Str,
-  events: [Text],
-  agency: Str = "Police",
-  rules_json: Str = rules,
-) -> ItemStanding {
-  items_on(day, events, agency, rules_json)[0]
 }
 
 // Describes each right, as in "Clerk: silence of Police, by 2026-04-11".

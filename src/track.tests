@@ -1,57 +1,58 @@
 import ./helpers { date }
 import ./stories {
-  appealed, decided, described, due, event, extended, fee, item_on, items_on, question, remarks,
+  appealed, city, decided, described, due, event, extended, fee, question, remarks, state,
   transferred,
 }
 
 test "a fee stops the clock on its own item until it's paid" {
-  items = items_on("03-20", [fee("03-05")])
+  items = city.items_on("03-20", [fee("03-05")])
   expect items.map(item => item.status) == [:fee_due, :refused_by_silence]
   expect items.map(due) == ["stopped", "03-12"]
   expect items[0].demands.map(demand => demand.reply_by) == [date("2026-03-19")]
 
-  paid = item_on("03-20", [fee("03-05"), event("03-15", each("fee_paid", "fee_waived"))])
+  paid = city.item_on("03-20", [fee("03-05"), event("03-15", each("fee_paid", "fee_waived"))])
   expect due(paid) == "03-22" and paid.status == :awaiting_answer and paid.demands.is_empty()
 }
 
 test "a pause in working days gives back only working days" {
-  expect due(item_on("03-10", [question("03-06"), event("03-10", "clarified")], "Roads")) == "03-11"
+  expect due(state.item_on("03-10", [question("03-06"), event("03-10", "clarified")])) == "03-11"
 }
 
 test "a pause doesn't count a roll off the weekend as time owed" {
-  rules = stories.rules.replace("5 working days", "5 days")
-  expect due(item_on("03-06", [], "Roads", rules)) == "03-09"
-  expect due(item_on("03-06", [question("03-03"), event("03-06", "clarified")], "Roads", rules))
-    == "03-10"
-  expect due(item_on("03-12", [question("03-09"), event("03-12", "clarified")], "Roads", rules))
-    == "03-12"
+  place = state.changed("5 working days", "5 days")
+  expect due(place.item_on("03-06", [])) == "03-09"
+  expect due(place.item_on("03-06", [question("03-03"), event("03-06", "clarified")])) == "03-10"
+  expect due(place.item_on("03-12", [question("03-09"), event("03-12", "clarified")])) == "03-12"
 }
 
 test "a clarification restarts the clock where the rules say so" {
-  expect item_on("03-20", [question("03-05")]).status == :clarification_due
-  expect due(item_on("03-20", [question("03-05"), event("03-15", "clarified")])) == "03-25"
+  expect city.item_on("03-20", [question("03-05")]).status == :clarification_due
+  expect due(city.item_on("03-20", [question("03-05"), event("03-15", "clarified")])) == "03-25"
 }
 
 test "where a fee doesn't stop the clock, the item goes overdue while it's owed" {
-  expect item_on("03-09", [fee("03-05")], "Roads").status == :fee_due
-  item = item_on("03-10", [fee("03-05")], "Roads")
+  expect state.item_on("03-09", [fee("03-05")]).status == :fee_due
+  item = state.item_on("03-10", [fee("03-05")])
   expect item.status == :overdue and item.demands.size == 1
 }
 
 test "with a question and a fee, the clock waits for both" {
   both: List<Text> = [fee("03-04"), question("03-05")]
-  expect due(item_on("04-30", both + [event("03-10", each("fee_paid", "clarified"))])) == "stopped"
-  expect due(item_on("03-20", both + [event("03-10", "clarified"), event("03-15", "fee_paid")]))
-    == "03-25"
+  expect due(city.item_on("04-30", both + [event("03-10", each("fee_paid", "clarified"))]))
+    == "stopped"
+  expect due(
+    city.item_on("03-20", both + [event("03-10", "clarified"), event("03-15", "fee_paid")])
+  ) == "03-25"
 }
 
 test "a revised fee replaces the first, and the pause runs from the first" {
-  expect item_on("03-09", [fee("03-04"), fee("03-08")]).demands.size == 1
-  expect due(item_on("03-10", [fee("03-04"), fee("03-08"), event("03-10", "fee_paid")])) == "03-18"
+  expect city.item_on("03-09", [fee("03-04"), fee("03-08")]).demands.size == 1
+  expect due(city.item_on("03-10", [fee("03-04"), fee("03-08"), event("03-10", "fee_paid")]))
+    == "03-18"
 }
 
 test "a pause isn't counted twice by an extension that comes during it" {
-  expect due(item_on("03-10", [
+  expect due(city.item_on("03-10", [
     fee("03-04"),
     extended("03-08", "03-20"),
     event("03-10", "fee_paid"),
@@ -59,31 +60,32 @@ test "a pause isn't counted twice by an extension that comes during it" {
 }
 
 test "a question after the deadline leaves the right of appeal, even once it's answered" {
-  item = item_on(each("03-13", "03-15"), [question("03-13"), event("03-13", "clarified")])
+  item = city.item_on(each("03-13", "03-15"), [question("03-13"), event("03-13", "clarified")])
   expect item.status == :refused_by_silence and remarks(item) == [:late_demand]
   expect described(item.rights) == ["Clerk: silence of Police, by 2026-04-11"]
 }
 
 test "a fee can be appealed after it's paid, but not after it's waived" {
-  paid = item_on("03-20", [fee("03-05"), event("03-06", "fee_paid"), decided("03-10", "released")])
+  paid =
+    city.item_on("03-20", [fee("03-05"), event("03-06", "fee_paid"), decided("03-10", "released")])
   expect described(paid.rights) == ["Clerk: fee of Police, by 2026-04-04"]
-  expect item_on("03-07", [fee("03-05"), event("03-06", "fee_waived")]).rights.is_empty()
+  expect city.item_on("03-07", [fee("03-05"), event("03-06", "fee_waived")]).rights.is_empty()
 }
 
 test "a waiver of a fee that's no longer owed ends the right, and isn't called ignored" {
   settled = each(event("03-06", "fee_paid"), decided("03-06", "released"))
   story: List<Text> = [fee("03-05"), settled, event("03-08", "fee_waived")]
-  item = item_on("03-08", each(story, story + [appealed("03-07", "Clerk")]))
+  item = city.item_on("03-08", each(story, story + [appealed("03-07", "Clerk")]))
   expect item.rights.is_empty() and item.appeals.is_empty() and item.remarks.is_empty()
 }
 
 test "a reply that nobody asked for doesn't move the clock" {
-  item = item_on("03-13", [event("03-10", each("clarified", "fee_paid", "fee_waived"))])
+  item = city.item_on("03-13", [event("03-10", each("clarified", "fee_paid", "fee_waived"))])
   expect due(item) == "03-12" and remarks(item) == [:not_demanded]
 }
 
 test "a decision ends earlier demands, and only a fee can follow it" {
-  item = item_on("03-20", [
+  item = city.item_on("03-20", [
     question("03-03"),
     decided("03-05", "released"),
     question("03-06"),
@@ -94,78 +96,80 @@ test "a decision ends earlier demands, and only a fee can follow it" {
 }
 
 test "a transfer moves only its own item, and starts the other jurisdiction's clock" {
-  items = items_on("03-13", [transferred("03-09", "Roads")])
+  items = city.items_on("03-13", [transferred("03-09", "Roads")])
   expect items.map(item => item.agency) == ["Roads", "Police"]
   expect items.map(due) == ["03-16", "03-12"]
 }
 
 test "within a jurisdiction, a transfer restarts the clock only if the rules say so" {
-  item = item_on("03-13", [transferred("03-09", "Parks")])
+  item = city.item_on("03-13", [transferred("03-09", "Parks")])
   expect described(item.rights) == ["Clerk: silence of Parks, by 2026-04-11"]
 
-  rules = stories.rules.replace(`"City",`, `"City", "transfer_restarts_clock": true,`)
-  expect due(item_on("03-13", [transferred("03-09", "Parks")], "Police", rules)) == "03-19"
+  place = city.where_transfers_restart()
+  expect due(place.item_on("03-13", [transferred("03-09", "Parks")])) == "03-19"
 
-  to_itself = item_on("03-13", [transferred("03-09", "Police")], "Police", rules)
+  to_itself = place.item_on("03-13", [transferred("03-09", "Police")])
   expect due(to_itself) == "03-12" and remarks(to_itself) == [:already_there]
 }
 
 test "a late transfer leaves the right to appeal the first agency's silence" {
-  item = item_on("03-16", [transferred("03-13", each("Parks", "Roads"))])
+  item = city.item_on("03-16", [transferred("03-13", each("Parks", "Roads"))])
   expect described(item.rights) == ["Clerk: silence of Police, by 2026-04-11"]
 }
 
 test "a transfer ends the first agency's demands" {
-  item = item_on("03-10", [fee("03-04"), transferred("03-06", "Parks")])
+  item = city.item_on("03-10", [fee("03-04"), transferred("03-06", "Parks")])
   expect due(item) == "03-14" and item.demands.is_empty()
 }
 
 test "a referral after a decision starts a new clock, and the decision can still be appealed" {
   story: List<Text> = [decided("03-05", "partly_released"), transferred("03-06", "Parks")]
-  expect due(item_on("03-10", story)) == "03-16"
-  expect described(item_on("03-10", story + [decided("03-09", "released")]).rights)
+  expect due(city.item_on("03-10", story)) == "03-16"
+  expect described(city.item_on("03-10", story + [decided("03-09", "released")]).rights)
     == ["Clerk: decision of Police, by 2026-04-04"]
 }
 
 test "an agency can't answer for an item that it has passed on" {
   letter = event("03-06", "decided", `"outcome": "released", "agency": "Police"`, `"a", "b"`)
-  items = items_on("03-10", [transferred("03-05", "Roads"), letter])
+  items = city.items_on("03-10", [transferred("03-05", "Roads"), letter])
   expect items.map(item => item.status) == [:awaiting_answer, :released]
   expect remarks(items[0]) == [:only_for_appeals] and items[0].arrivals.size == 1
 }
 
 test "its other letters are ignored, as is a waiver that leaves nothing to end" {
   kind = each("extended", "clarification_asked", "fee_paid", "fee_waived", "withdrawn")
-  item =
-    item_on("03-10", [transferred("03-05", "Parks"), event("03-06", kind, `"agency": "Police"`)])
+  item = city.item_on("03-10", [
+    transferred("03-05", "Parks"),
+    event("03-06", kind, `"agency": "Police"`),
+  ])
   expect item.status == :awaiting_answer and due(item) == "03-12"
   expect remarks(item) == [:other_agency]
 }
 
 test "an extension that ends on the same weekend still counts after a pause" {
-  rules = stories.rules.replace(`"5 working days"`, `"5 days", "extend_by": "1 day"`)
+  place = state.changed(`"5 working days"`, `"5 days", "extend_by": "1 day"`)
   story: List<Text> = [event("03-03", "extended"), question("03-03"), event("03-06", "clarified")]
-  expect due(item_on("03-06", story, "Roads", rules)) == "03-11"
+  expect due(place.item_on("03-06", story)) == "03-11"
 }
 
 test "the first agency's silence can be appealed until the second releases everything" {
   late = transferred("03-13", "Roads")
-  expect described(item_on("03-17", [late, decided("03-17", "not_held")]).rights)
+  expect described(city.item_on("03-17", [late, decided("03-17", "not_held")]).rights)
     == ["Clerk: silence of Police, by 2026-04-11", "Court: decision of Roads, by 2026-04-06"]
-  expect item_on("03-17", [late, decided("03-17", "released")]).rights.is_empty()
+  expect city.item_on("03-17", [late, decided("03-17", "released")]).rights.is_empty()
 }
 
 test "one agency's waiver leaves the right and the appeal over another's fee" {
   second: List<Text> = [transferred("03-05", "Parks"), fee("03-06"), event("03-07", "fee_waived")]
-  expect described(item_on("03-07", second + [fee("03-03")]).rights)
+  expect described(city.item_on("03-07", second + [fee("03-03")]).rights)
     == ["Clerk: fee of Police, by 2026-04-02"]
-  expect item_on("03-07", second + [fee("03-03"), appealed("03-04", "Clerk")]).appeals
+  expect city.item_on("03-07", second + [fee("03-03"), appealed("03-04", "Clerk")]).appeals
       .map(appeal => appeal.agency)
     == ["Police"]
 }
 
 test "a fee or a refusal can be appealed even if its agency has passed the item on" {
-  item = item_on("03-09", [
+  item = city.item_on("03-09", [
     transferred("03-05", "Roads"),
     event("03-05", "decided", `"outcome": "partly_released", "agency": "Police"`),
     event("03-06", "fee_demanded", `"amount": "$45", "agency": "Police"`),
@@ -176,7 +180,7 @@ test "a fee or a refusal can be appealed even if its agency has passed the item 
 }
 
 test "a waiver from an agency that has passed the item on ends the appeal over its fee alone" {
-  item = item_on("03-20", [
+  item = city.item_on("03-20", [
     fee("03-03"),
     appealed("03-04", "Clerk"),
     transferred("03-05", "Parks"),

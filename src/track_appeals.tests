@@ -1,7 +1,6 @@
 import ./helpers { date }
 import ./stories {
-  appealed, decided, described, due, event, fee, item_on, items_on, question, remarks, ruled,
-  transferred,
+  appealed, city, decided, described, due, event, fee, question, remarks, ruled, transferred,
 }
 
 // Adds events to a refusal that was appealed to the Clerk, whose ruling is due on March 20.
@@ -12,56 +11,58 @@ fn after_appeal(events: [Text]) -> List<Text> {
 }
 
 test "an appeal uses the right on its own item alone" {
-  items = items_on("03-15", [appealed("03-13", "Clerk")])
+  items = city.items_on("03-15", [appealed("03-13", "Clerk")])
   expect items.map(item => item.status) == [:on_appeal, :refused_by_silence]
   expect items.map(item => item.rights.size) == [0, 1]
 }
 
 test "an appeal body's silence can be taken to the next level" {
-  expect item_on("03-20", after_appeal([])).status == :on_appeal
+  expect city.item_on("03-20", after_appeal([])).status == :on_appeal
 
-  silent = item_on("03-21", after_appeal([]))
+  silent = city.item_on("03-21", after_appeal([]))
   expect silent.status == :appeal_refused_by_silence
   expect described(silent.rights) == ["Ombudsman: decision of Police, at any time"]
 
-  higher = item_on("04-23", after_appeal([appealed("03-22", "Ombudsman")]))
+  higher = city.item_on("04-23", after_appeal([appealed("03-22", "Ombudsman")]))
   expect higher.status == :appeal_overdue and higher.rights.is_empty()
   expect higher.appeals.map(appeal => appeal.body) == ["Ombudsman"]
 }
 
 test "an appeal body's extension only counts if it's in time" {
-  expect item_on("03-30", after_appeal([
+  expect city.item_on("03-30", after_appeal([
     event("03-20", "appeal_extended", `"body": "Clerk"`),
   ])).status == :on_appeal
 
-  late = item_on("03-22", after_appeal([event("03-21", "appeal_extended", `"body": "Clerk"`)]))
+  late = city.item_on("03-22", after_appeal([event("03-21", "appeal_extended", `"body": "Clerk"`)]))
   expect described(late.rights) == ["Ombudsman: decision of Police, at any time"]
   expect remarks(late) == [:late_extension]
 }
 
 test "an appeal that's early or skips a level isn't followed" {
-  item = item_on("03-13", [each(appealed("03-12", "Clerk"), appealed("03-13", "Ombudsman"))])
+  item = city.item_on("03-13", [each(appealed("03-12", "Clerk"), appealed("03-13", "Ombudsman"))])
   expect item.status == :refused_by_silence and item.rights.size == 1
   expect remarks(item) == [:no_right]
 }
 
 test "a late appeal is followed, with a remark" {
-  expect item_on("04-12", [appealed("04-11", "Clerk")]).remarks.is_empty()
-  item = item_on("04-12", [appealed("04-12", "Clerk")])
+  expect city.item_on("04-12", [appealed("04-11", "Clerk")]).remarks.is_empty()
+  item = city.item_on("04-12", [appealed("04-12", "Clerk")])
   expect item.status == :on_appeal and remarks(item) == [:late_appeal]
 }
 
 test "an appeal has to say which of two rights it uses" {
-  unclear = item_on("03-15", [fee("03-13"), appealed("03-14", "Clerk")])
+  unclear = city.item_on("03-15", [fee("03-13"), appealed("03-14", "Clerk")])
   expect remarks(unclear) == [:late_demand, :ambiguous] and unclear.rights.size == 2
 
-  clear =
-    item_on("03-15", [fee("03-13"), event("03-14", "appealed", `"body": "Clerk", "about": "fee"`)])
+  clear = city.item_on("03-15", [
+    fee("03-13"),
+    event("03-14", "appealed", `"body": "Clerk", "about": "fee"`),
+  ])
   expect described(clear.rights) == ["Clerk: silence of Police, by 2026-04-11"]
 }
 
 test "an appeal against the first agency leaves the second one's clock running" {
-  item = item_on("03-16", [
+  item = city.item_on("03-16", [
     transferred("03-13", "Roads"),
     event("03-14", "appealed", `"body": "Clerk", "agency": "Police"`),
   ])
@@ -69,29 +70,30 @@ test "an appeal against the first agency leaves the second one's clock running" 
 }
 
 test "a late decision ends an appeal against silence, and can itself be appealed" {
-  item = item_on("03-16", [appealed("03-13", "Clerk"), decided("03-15", "refused")])
+  item = city.item_on("03-16", [appealed("03-13", "Clerk"), decided("03-15", "refused")])
   expect item.status == :refused
   expect described(item.rights) == ["Clerk: decision of Police, by 2026-04-14"]
 }
 
 test "an appeal against a refusal lasts until a full release, or until it's withdrawn" {
-  expect item_on("03-15", after_appeal([decided("03-12", "partly_released")])).status == :on_appeal
-  expect item_on("03-15", after_appeal([decided("03-12", "released")])).status == :released
-  expect item_on("03-15", after_appeal([
+  expect city.item_on("03-15", after_appeal([decided("03-12", "partly_released")])).status
+    == :on_appeal
+  expect city.item_on("03-15", after_appeal([decided("03-12", "released")])).status == :released
+  expect city.item_on("03-15", after_appeal([
     event("03-12", "appeal_withdrawn", `"body": "Clerk"`),
   ])).status == :refused
-  expect remarks(item_on("03-15", after_appeal([
+  expect remarks(city.item_on("03-15", after_appeal([
     event("03-12", "appeal_withdrawn", `"body": "Court"`),
   ]))) == [:no_appeal]
 }
 
 test "a dismissal can be appealed until the levels run out" {
   dismissal = ruled("03-15", "Clerk", "dismissed")
-  item = item_on("03-16", after_appeal([dismissal]))
+  item = city.item_on("03-16", after_appeal([dismissal]))
   expect item.status == :refused
   expect described(item.rights) == ["Ombudsman: decision of Police, by 2026-05-15"]
 
-  ended = item_on("04-02", after_appeal([
+  ended = city.item_on("04-02", after_appeal([
     dismissal,
     appealed("03-20", "Ombudsman"),
     ruled("04-01", "Ombudsman", "dismissed"),
@@ -100,40 +102,42 @@ test "a dismissal can be appealed until the levels run out" {
 }
 
 test "a late ruling replaces the right against the body's silence" {
-  item = item_on("03-26", after_appeal([ruled("03-25", "Clerk", "dismissed")]))
+  item = city.item_on("03-26", after_appeal([ruled("03-25", "Clerk", "dismissed")]))
   expect described(item.rights) == ["Ombudsman: decision of Police, by 2026-05-25"]
 }
 
 test "a won appeal puts the agency back on the clock" {
   story = after_appeal([ruled("03-15", "Clerk", "allowed")])
-  expect item_on("03-25", story).status == :awaiting_answer
-  expect described(item_on("03-26", story).rights) == ["Clerk: silence of Police, by 2026-04-24"]
+  expect city.item_on("03-25", story).status == :awaiting_answer
+  expect described(city.item_on("03-26", story).rights)
+    == ["Clerk: silence of Police, by 2026-04-24"]
 }
 
 test "a partly won appeal does both" {
-  item = item_on("03-16", after_appeal([ruled("03-15", "Clerk", "partly_allowed")]))
+  item = city.item_on("03-16", after_appeal([ruled("03-15", "Clerk", "partly_allowed")]))
   expect due(item) == "03-25"
   expect described(item.rights) == ["Ombudsman: decision of Police, by 2026-05-15"]
 }
 
 test "the agency can't extend a date that was ordered" {
   order = event("03-15", "ruled", `"body": "Clerk", "outcome": "allowed", "until": "2026-03-18"`)
-  item = item_on("03-17", after_appeal([order, event("03-16", "extended")]))
+  item = city.item_on("03-17", after_appeal([order, event("03-16", "extended")]))
   expect due(item) == "03-18" and remarks(item) == [:no_more_time]
 }
 
 test "a fee that's struck out lets the clock run, and one that's reduced doesn't" {
   story: List<Text> = [fee("03-04"), appealed("03-05", "Clerk")]
-  expect due(item_on("03-10", story + [ruled("03-10", "Clerk", "allowed")])) == "03-18"
-  expect item_on("03-10", story + [ruled("03-10", "Clerk", "partly_allowed")]).status == :fee_due
+  expect due(city.item_on("03-10", story + [ruled("03-10", "Clerk", "allowed")])) == "03-18"
+  expect city.item_on("03-10", story + [ruled("03-10", "Clerk", "partly_allowed")]).status
+    == :fee_due
 }
 
 test "a won appeal brings an item back from another agency only once that one has decided" {
   win = ruled("03-15", "Clerk", "allowed")
-  busy = item_on("03-16", after_appeal([transferred("03-11", "Roads"), win]))
+  busy = city.item_on("03-16", after_appeal([transferred("03-11", "Roads"), win]))
   expect busy.agency == "Roads" and due(busy) == "03-18" and remarks(busy) == [:moved_on]
 
-  done = item_on("03-16", after_appeal([
+  done = city.item_on("03-16", after_appeal([
     transferred("03-11", "Roads"),
     decided("03-12", "not_held"),
     win,
@@ -142,7 +146,7 @@ test "a won appeal brings an item back from another agency only once that one ha
 }
 
 test "an appeal against one agency leaves the same right against another" {
-  item = item_on("03-10", [
+  item = city.item_on("03-10", [
     decided("03-04", "refused"),
     transferred("03-05", "Parks"),
     decided("03-06", "refused"),
@@ -153,19 +157,19 @@ test "an appeal against one agency leaves the same right against another" {
 
 test "an appeal at one level leaves the same right at another" {
   story = after_appeal([ruled("03-15", "Clerk", "partly_allowed"), decided("03-16", "refused")])
-  expect described(item_on("03-17", story + [appealed("03-17", "Clerk")]).rights)
+  expect described(city.item_on("03-17", story + [appealed("03-17", "Clerk")]).rights)
     == ["Ombudsman: decision of Police, by 2026-05-15"]
-  expect described(item_on("03-17", story + [appealed("03-17", "Ombudsman")]).rights)
+  expect described(city.item_on("03-17", story + [appealed("03-17", "Ombudsman")]).rights)
     == ["Clerk: decision of Police, by 2026-04-15"]
 }
 
 test "one appeal covers both of an agency's refusals" {
-  item = item_on("03-10", after_appeal([decided("03-06", "partly_released")]))
+  item = city.item_on("03-10", after_appeal([decided("03-06", "partly_released")]))
   expect item.rights.is_empty() and item.appeals.size == 1
 }
 
 test "taking one appeal higher leaves another that the body is silent on" {
-  item = item_on("03-25", after_appeal([
+  item = city.item_on("03-25", after_appeal([
     fee("03-11"),
     appealed("03-12", "Clerk"),
     event("03-25", "appealed", `"body": "Ombudsman", "about": "fee"`),
@@ -177,7 +181,7 @@ test "taking one appeal higher leaves another that the body is silent on" {
 
 test "a won appeal leaves the right against a deadline that was missed meanwhile" {
   // The item comes back to Police on March 12, whose answer is then due on March 22.
-  item = item_on("03-25", after_appeal([
+  item = city.item_on("03-25", after_appeal([
     transferred("03-11", "Roads"),
     transferred("03-12", "Police"),
     ruled("03-25", "Clerk", "allowed"),
@@ -193,14 +197,14 @@ test "after a transfer, an appeal stays on the calendar of the agency that it's 
     transferred("03-06", "Roads"),
     appealed("03-11", "Clerk"),
   ]
-  expect item_on("03-22", story).appeals[0].answer?.due == date("2026-03-21")
+  expect city.item_on("03-22", story).appeals[0].answer?.due == date("2026-03-21")
 
   extension = event("03-20", "appeal_extended", `"body": "Clerk", "until": "2026-03-28"`)
-  expect item_on("03-22", story + [extension]).appeals[0].answer?.due == date("2026-03-28")
+  expect city.item_on("03-22", story + [extension]).appeals[0].answer?.due == date("2026-03-28")
 }
 
 test "a win over one agency's fee leaves another's owed" {
-  item = item_on("03-10", [
+  item = city.item_on("03-10", [
     fee("03-03"),
     appealed("03-04", "Clerk"),
     transferred("03-05", "Parks"),
@@ -212,7 +216,7 @@ test "a win over one agency's fee leaves another's owed" {
 }
 
 test "a demand from before a won appeal doesn't stop the new clock" {
-  item = item_on("03-26", [
+  item = city.item_on("03-26", [
     decided("03-03", "refused"),
     appealed("03-04", "Clerk"),
     transferred("03-05", "Parks"),
@@ -228,7 +232,7 @@ test "a demand from before a won appeal doesn't stop the new clock" {
 
 test "a question that would restart the clock leaves a date that was ordered" {
   order = event("03-15", "ruled", `"body": "Clerk", "outcome": "allowed", "until": "2026-03-18"`)
-  expect due(item_on("03-17", after_appeal([
+  expect due(city.item_on("03-17", after_appeal([
     order,
     question("03-16"),
     event("03-17", "clarified"),
@@ -242,7 +246,7 @@ test "a ruling on a fee, or a dismissal, can order an answer by a day" {
     "ruled",
     "\"body\": \"Clerk\", \"outcome\": \"{outcome.name}\", \"until\": \"2026-03-12\"",
   )
-  item = item_on("03-13", [fee("03-03"), appealed("03-04", "Clerk"), order])
+  item = city.item_on("03-13", [fee("03-03"), appealed("03-04", "Clerk"), order])
   expect due(item) == "03-12" and item.remarks.is_empty()
   expect described(item.rights).has("Clerk: silence of Police, by 2026-04-11")
   expect item.demands.is_empty() == (outcome == :allowed)
@@ -250,7 +254,7 @@ test "a ruling on a fee, or a dismissal, can order an answer by a day" {
 
 test "an order with a ruling on one agency's fee doesn't move another's clock, and says so" {
   order = event("03-10", "ruled", `"body": "Clerk", "outcome": "allowed", "until": "2026-03-11"`)
-  item = item_on("03-10", [
+  item = city.item_on("03-10", [
     fee("03-03"),
     appealed("03-04", "Clerk"),
     transferred("03-05", "Roads"),
@@ -269,12 +273,12 @@ test "a win over a fee that was paid leaves a later fee owed" {
       ruled("03-10", "Ombudsman", "allowed"),
     ],
   )
-  item = item_on("03-25", story + [fee(each("03-04", "03-06"))] + win)
+  item = city.item_on("03-25", story + [fee(each("03-04", "03-06"))] + win)
   expect item.status == :fee_due and due(item) == "stopped"
 }
 
 test "a win over a fee cancels a demand that only revised it" {
-  item = item_on("03-10", [
+  item = city.item_on("03-10", [
     fee("03-03"),
     appealed("03-04", "Clerk"),
     fee("03-06"),
