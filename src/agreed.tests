@@ -4,12 +4,8 @@ import ./helpers { date }
 import ./history { Mistake }
 import ./standing { ItemStanding }
 import ./stories {
-  alder, appealed, city, decided, described, due, event, extended, fee, question, remarks, ruled,
-  transferred,
-}
-
-fn agreed(day: Str, until: Str) -> Text {
-  event(day, "extended", "\"agreed\": true, \"until\": \"2026-{until}\"")
+  agreed, agreed_with, alder, alder_appeal, appealed, city, clarified, decided, described, due,
+  event, extended, fee, granted, ordered, paid, question, remarks, ruled, transferred, waived,
 }
 
 // Whether the only remark is on that kind of event, and says that an agreed day was dropped.
@@ -52,15 +48,14 @@ test "an agreed day counts where the rules allow no extension" {
 
 test "a pause moves an agreed day, and a restart drops it" {
   first = agreed("03-10", "04-30")
-  expect due(alder.plain_item_on("04-09", [first, fee("04-01"), event("04-08", "fee_paid")]))
-    == "05-06"
+  expect due(alder.plain_item_on("04-09", [first, fee("04-01"), paid("04-08")])) == "05-06"
 
-  item = alder.item_on("03-16", [first, question("03-12"), event("03-13", "clarified")])
+  item = alder.item_on("03-16", [first, question("03-12"), clarified("03-13")])
   expect due(item) == "03-27" and is_dropped_by(item, "clarified")
 }
 
 test "a day that's agreed during a pause is moved by just the rest of it" {
-  story = [fee("03-04"), agreed("03-10", "04-27"), event("03-12", "fee_paid")]
+  story = [fee("03-04"), agreed("03-10", "04-27"), paid("03-12")]
   expect due(alder.plain_item_on("03-11", story[..2])) == "stopped"
   expect due(alder.plain_item_on("03-12", story)) == "04-29"
 }
@@ -81,7 +76,7 @@ test "an agreed day leaves the limit where it was" {
 }
 
 test "an agreed day puts off granted records, so there's nothing to chase" {
-  story = [event("03-10", "granted"), agreed("03-25", "05-15")]
+  story = [granted("03-10"), agreed("03-25", "05-15")]
   item = alder.plain_item_on("05-01", story)
   expect item.status == :granted and due(item) == "05-15"
   expect alder.standing_on("05-01", story).to_chase.is_empty()
@@ -96,7 +91,7 @@ test "a transfer keeps an agreed day just if it keeps the clock" {
 }
 
 test "the clock to produce drops a day that was agreed for the answer" {
-  story: List<Text> = [agreed("03-10", each("04-30", "06-30")), event("03-12", "granted")]
+  story: List<Text> = [agreed("03-10", each("04-30", "06-30")), granted("03-12")]
   item = alder.item_on("03-13", story)
   expect due(item) == "04-01" and is_dropped_by(item, "granted")
 
@@ -105,35 +100,32 @@ test "the clock to produce drops a day that was agreed for the answer" {
 }
 
 test "there's no remark if the new due date is no earlier than the agreed day" {
-  expect due(alder.plain_item_on("03-13", [agreed("03-10", "04-01"), event("03-12", "granted")]))
-    == "04-01"
+  expect due(alder.plain_item_on("03-13", [agreed("03-10", "04-01"), granted("03-12")])) == "04-01"
 
   // Only time that wasn't agreed is lost here.
   story = [
     agreed("03-03", "03-17"),
     extended("03-03", "03-23"),
     question("03-04"),
-    event("03-04", "clarified"),
+    clarified("03-04"),
   ]
   expect due(alder.plain_item_on("03-05", story)) == "03-18"
 }
 
 test "a restart drops a day that was agreed while the clock was stopped" {
-  item = alder.item_on("03-11", [
-    question("03-05"),
-    agreed("03-10", "04-30"),
-    event("03-10", "clarified"),
-  ])
+  item = alder.item_on("03-11", [question("03-05"), agreed("03-10", "04-30"), clarified("03-10")])
   expect due(item) == "03-24" and is_dropped_by(item, "clarified")
 }
 
 test "stopped clocks are compared as if they ran on from the day of the event" {
   // The fee has put the agreed day off by two working days, and stops the new clock too.
-  granted = event("03-12", "granted")
-  expect due(alder.plain_item_on("03-13", [agreed("03-09", "03-30"), fee("03-10"), granted]))
-    == "stopped"
+  expect due(alder.plain_item_on("03-13", [
+    agreed("03-09", "03-30"),
+    fee("03-10"),
+    granted("03-12"),
+  ])) == "stopped"
 
-  item = alder.item_on("03-13", [agreed("03-09", "03-31"), fee("03-10"), granted])
+  item = alder.item_on("03-13", [agreed("03-09", "03-31"), fee("03-10"), granted("03-12")])
   expect due(item) == "stopped" and is_dropped_by(item, "granted")
 }
 
@@ -143,16 +135,11 @@ test "an agreed day is compared once it has been rolled off closed days" {
 }
 
 test "a win or an order that drops an agreed day says so" {
-  story: List<Text> = [
-    appealed("03-17", "City Clerk"),
-    event("03-18", "granted"),
-    agreed("03-20", "06-30"),
-  ]
+  story: List<Text> = [appealed("03-17", "City Clerk"), granted("03-18"), agreed("03-20", "06-30")]
   won = alder.item_on("03-25", story + [ruled("03-25", "City Clerk", "allowed")])
   expect due(won) == "04-14" and is_dropped_by(won, "ruled")
 
-  order =
-    event("03-25", "ruled", `"body": "City Clerk", "outcome": "allowed", "until": "2026-06-29"`)
+  order = ordered("03-25", "City Clerk", "06-29")
   item = alder.item_on("03-25", story + [order])
   expect due(item) == "06-29" and is_dropped_by(item, "ruled")
   expect due(alder.plain_item_on("03-25", story + [order.replace("06-29", "06-30")])) == "06-30"
@@ -162,8 +149,8 @@ test "so does whatever ends a fee that restarts the clock" {
   place = alder.changed(`"pauses"`, `"restarts"`)
   story: List<Text> = [agreed("03-03", "04-30"), fee("03-04"), appealed("03-05", "City Clerk")]
   (kind, last) = each(
-    ("fee_paid", event("03-10", "fee_paid")),
-    ("fee_waived", event("03-10", "fee_waived")),
+    ("fee_paid", paid("03-10")),
+    ("fee_waived", waived("03-10")),
     ("ruled", ruled("03-10", "City Clerk", "allowed")),
   )
   item = place.item_on("03-11", story + [last])
@@ -171,13 +158,13 @@ test "so does whatever ends a fee that restarts the clock" {
 }
 
 test "a decision drops no agreed day, and leaves none for a later clock to drop" {
-  story = [agreed("03-10", "06-30"), decided("03-11", "refused"), event("03-12", "granted")]
+  story = [agreed("03-10", "06-30"), decided("03-11", "refused"), granted("03-12")]
   expect due(alder.plain_item_on("03-13", story)) == "04-01"
 }
 
 test "a restart can drop an agreed day that a pause would have moved past the calendar" {
   first = event("03-10", "extended", `"agreed": true, "until": "9999-12-31"`)
-  item = alder.item_on("03-13", [first, question("03-11"), event("03-13", "clarified")])
+  item = alder.item_on("03-13", [first, question("03-11"), clarified("03-13")])
   expect due(item) == "03-27" and is_dropped_by(item, "clarified")
 }
 
@@ -189,40 +176,24 @@ test "an agreed extension after the deadline leaves the right of appeal" {
 }
 
 test "an agreed extension doesn't move an ordered day" {
-  order = `"body": "City Clerk", "outcome": "allowed", "until": "2026-03-20"`
-  item = alder.item_on("03-13", [
-    decided("03-04", "refused"),
-    appealed("03-05", "City Clerk"),
-    event("03-10", "ruled", order),
-    agreed("03-12", "04-30"),
-  ])
-
+  item = alder.item_on(
+    "03-13",
+    alder_appeal + [ordered("03-10", "City Clerk", "03-20"), agreed("03-12", "04-30")],
+  )
   expect due(item) == "03-20" and remarks(item) == [:no_more_time]
 }
 
 test "a pause that moves an agreed day past the calendar has the file refused" {
   first = event("03-10", "extended", `"agreed": true, "until": "9999-12-31"`)
   expect alder.item_on("03-11", [first]).answer?.due == date("9999-12-31")
-  expect alder.item_on("03-13", [first, fee("03-11"), event("03-12", "fee_paid")]) fails Mistake {
+  expect alder.item_on("03-13", [first, fee("03-11"), paid("03-12")]) fails Mistake {
     request: "R",
     kind: :past_calendar,
   }
 }
 
-fn on_appeal() -> List<Text> {
-  [decided("03-04", "refused"), appealed("03-05", "City Clerk")]
-}
-
-fn agreed_with(body: Str, day: Str, until: Str) -> Text {
-  event(
-    day,
-    "appeal_extended",
-    "\"body\": \"{body}\", \"agreed\": true, \"until\": \"2026-{until}\"",
-  )
-}
-
 test "a day that's agreed with an appeal body is when its ruling is due" {
-  story = on_appeal() + [agreed_with("City Clerk", "03-10", "04-20")]
+  story = alder_appeal + [agreed_with("03-10", "City Clerk", "04-20")]
   item = alder.plain_item_on("04-20", story)
   expect item.status == :on_appeal and item.appeals[0].answer?.due == date("2026-04-20")
   expect item.rights.is_empty()
@@ -234,24 +205,24 @@ test "a day that's agreed with an appeal body is when its ruling is due" {
 
 test "an appeal body's agreed extension has to give its day too" {
   letter = event("03-10", "appeal_extended", `"body": "City Clerk", "agreed": true`)
-  expect alder.item_on("03-11", on_appeal() + [letter]) fails Mistake {
+  expect alder.item_on("03-11", alder_appeal + [letter]) fails Mistake {
     request: "R",
     kind: :agreement_without_day(date("2026-03-10")),
   }
 }
 
 test "an appeal body's agreed extension is ignored if it's late or adds no time" {
-  late = alder.item_on("03-21", on_appeal() + [agreed_with("City Clerk", "03-20", "04-20")])
+  late = alder.item_on("03-21", alder_appeal + [agreed_with("03-20", "City Clerk", "04-20")])
   expect late.status == :appeal_refused_by_silence and remarks(late) == [:late_extension]
   expect described(late.rights) == ["Ombudsman: decision of Alder Police, at any time"]
 
-  item = alder.item_on("03-11", on_appeal() + [agreed_with("City Clerk", "03-10", "03-18")])
+  item = alder.item_on("03-11", alder_appeal + [agreed_with("03-10", "City Clerk", "03-18")])
   expect item.appeals[0].answer?.due == date("2026-03-19") and remarks(item) == [:no_more_time]
 }
 
 test "an agreed day puts no deadline on a body that has none" {
-  higher: List<Text> = [appealed("03-20", "Ombudsman"), agreed_with("Ombudsman", "03-23", "04-20")]
-  item = alder.item_on("04-21", on_appeal() + higher)
+  higher: List<Text> = [appealed("03-20", "Ombudsman"), agreed_with("03-23", "Ombudsman", "04-20")]
+  item = alder.item_on("04-21", alder_appeal + higher)
   expect item.status == :on_appeal and item.appeals[0].answer is none
   expect remarks(item) == [:no_clock]
 }
@@ -264,14 +235,14 @@ fn in_mixed_units(day: Str, events: [Text]) -> ItemStanding {
 }
 
 test "a pause cuts back only the time that wasn't agreed" {
-  rest: List<Text> = [event("03-03", "extended"), fee("03-04"), event("03-07", "fee_paid")]
+  rest: List<Text> = [event("03-03", "extended"), fee("03-04"), paid("03-07")]
   expect due(in_mixed_units("03-07", rest)) == "03-20"
   expect due(in_mixed_units("03-07", rest + [agreed("03-02", "03-14")])) == "03-20"
   expect due(in_mixed_units("03-07", rest + [agreed("03-02", "03-18")])) == "03-21"
 }
 
 test "a day that's agreed during a pause takes none of the time that the pause gives" {
-  story: List<Text> = [event("03-02", "extended"), fee("03-03"), event("03-07", "fee_paid")]
+  story: List<Text> = [event("03-02", "extended"), fee("03-03"), paid("03-07")]
   expect due(in_mixed_units("03-07", story)) == "03-23"
   expect due(in_mixed_units("03-07", story + [agreed("03-06", "03-21")])) == "03-23"
 }

@@ -1,6 +1,6 @@
 import ./calendar { Period, Unit }
-import ./helpers { date }
-import ./stories { city, decided, described, due, event, extended, fee, remarks, state }
+import ./helpers { after, date }
+import ./stories { city, decided, described, due, event, extended, fee, paid, remarks, state }
 
 test "an extension moves the deadline, even if it comes on the last day" {
   item = city.item_on("03-14", [extended(each("03-02", "03-12"), "03-14")])
@@ -47,7 +47,7 @@ test "an extension doesn't reopen a decision" {
 test "with a pause, an extension still adds no more than the rules allow" {
   place =
     city.changed(`"10 days", "extend_by": "5 days"`, `"10 working days", "extend_by": "3 days"`)
-  paused: List<Text> = [fee("03-03"), event("03-05", "fee_paid")]
+  paused: List<Text> = [fee("03-03"), paid("03-05")]
   expect due(place.item_on("03-06", paused)) == "03-18"
 
   item = place.item_on("03-22", paused + [event(each("03-02", "03-04", "03-06"), "extended")])
@@ -56,8 +56,6 @@ test "with a pause, an extension still adds no more than the rules allow" {
 }
 
 type Few = Int where 1 <= it <= 12
-
-fn after(day: Date, days: Int) -> Date { day.plus_days(days) else panic("it's near 2026") }
 
 // The clock runs for some days, and is then stopped for some. An extension may come before that.
 data Pause { is_after_extension: Bool, asks_for: Few?, running: Few, stopped: Few }
@@ -143,7 +141,7 @@ test "past the limit, a clock has just the time that was agreed, however it was 
 
 test "an extension that's ignored during a pause doesn't move the deadline" {
   place = city.changed(`"extend_by": "5 days"`, `"extend_by": "5 working days"`)
-  story: List<Text> = [event("03-02", "extended"), fee("03-03"), event("03-07", "fee_paid")]
+  story: List<Text> = [event("03-02", "extended"), fee("03-03"), paid("03-07")]
   expect due(place.item_on("03-07", story)) == "03-23"
 
   item = place.item_on("03-07", story + [event("03-05", "extended")])

@@ -4,8 +4,9 @@ import ./helpers { date }
 import ./report
 import ./standing { Chase, ItemStanding, Standing }
 import ./stories {
-  Place, alder, appealed, decided, described, due, event, extended, fee, question, remarks, ruled,
-  transferred,
+  Place, alder, alder_order, appealed, appealed_over, clarified, decided, described, due, event,
+  fee, granted, granted_in_part, granted_until, naming, ordered, paid, produced, promised, question,
+  remarks, ruled, transferred,
 }
 import ./track { Arrival, Grant }
 
@@ -13,24 +14,7 @@ fn without_produce() -> Place {
   alder.changed(`"produce": {"within": "20 days", "extend_by": "10 days"},`, "")
 }
 
-fn granted(day: Str) -> Text { event(day, "granted") }
-
-fn granted_until(day: Str, until: Str) -> Text {
-  event(day, "granted", "\"until\": \"2026-{until}\"")
-}
-
-fn granted_in_part(day: Str) -> Text { event(day, "granted", `"in_part": true`) }
-fn promised(day: Str, until: Str) -> Text { event(day, "promised", "\"until\": \"2026-{until}\"") }
-fn produced(day: Str) -> Text { event(day, "produced", `"records": "80 pages"`) }
 fn pages_on(day: Str) -> Arrival { Arrival { date: date("2026-{day}"), records: "80 pages" } }
-
-fn ordered(day: Str, until: Str, outcome: Str = "allowed") -> Text {
-  event(
-    day,
-    "ruled",
-    "\"body\": \"City Clerk\", \"outcome\": \"{outcome}\", \"until\": \"2026-{until}\"",
-  )
-}
 
 test "a grant starts the clock to produce, and missing it is silence" {
   story = [granted_until("03-10", "03-20")]
@@ -59,8 +43,8 @@ test "a late grant leaves the right over silence, and only an extension buys mor
 
   expect due(alder.plain_item_on("03-30", story + [granted("03-27")])) == "04-09"
 
-  extended = alder.plain_item_on("04-02", story + [granted("03-27"), event("04-01", "extended")])
-  expect due(extended) == "04-20" and extended.rights == first.rights
+  longer = alder.plain_item_on("04-02", story + [granted("03-27"), event("04-01", "extended")])
+  expect due(longer) == "04-20" and longer.rights == first.rights
 }
 
 test "a grant leaves an appeal over silence pending" {
@@ -78,8 +62,8 @@ test "a fee that had stopped the old clock stops the new one" {
   item = alder.plain_item_on("04-01", story)
   expect item.status == :fee_due and due(item) == "stopped"
 
-  paid = alder.plain_item_on("03-20", story + [event("03-20", "fee_paid")])
-  expect paid.status == :granted and due(paid) == "04-09"
+  settled = alder.plain_item_on("03-20", story + [paid("03-20")])
+  expect settled.status == :granted and due(settled) == "04-09"
 }
 
 test "that fee is listed as owed until it's paid" {
@@ -88,7 +72,7 @@ test "that fee is listed as owed until it's paid" {
     and owed.days_left == 7
     and owed.demand.reply_by == date("2026-04-08")
   expect alder.standing_on("04-10", story).owed.map(each => each.days_left) == [-2]
-  expect alder.standing_on("03-20", story + [event("03-20", "fee_paid")]).owed.is_empty()
+  expect alder.standing_on("03-20", story + [paid("03-20")]).owed.is_empty()
 }
 
 test "a fee that hadn't is still owed, but doesn't" {
@@ -106,7 +90,7 @@ test "a later question restarts the time to produce, and a batch leaves it runni
   expect due(alder.plain_item_on("03-11", story)) == "03-30"
   expect alder.plain_item_on("03-12", story + [question("03-12")]).status == :clarification_due
 
-  item = alder.plain_item_on("03-17", story + [question("03-12"), event("03-17", "clarified")])
+  item = alder.plain_item_on("03-17", story + [question("03-12"), clarified("03-17")])
   expect item.status == :granted and due(item) == "04-06"
 }
 
@@ -117,12 +101,7 @@ test "a partial grant can be appealed as a decision" {
 }
 
 test "a grant doesn't move an ordered day" {
-  story = [
-    decided("03-04", "refused"),
-    appealed("03-05", "City Clerk"),
-    ordered("03-10", "03-18"),
-    granted_until("03-16", "04-30"),
-  ]
+  story = alder_order + [granted_until("03-16", "04-30")]
   item = alder.plain_item_on("03-17", story)
   expect item.status == :granted and due(item) == "03-18"
 
@@ -137,8 +116,7 @@ test "with no time to produce, a grant ends a question and the clock has the tim
 
   story: List<Text> = [question("03-04"), fee("03-05"), granted("03-10")]
   expect due(without_produce().plain_item_on("03-11", story)) == "stopped"
-  expect due(without_produce().plain_item_on("03-12", story + [event("03-12", "fee_paid")]))
-    == "03-24"
+  expect due(without_produce().plain_item_on("03-12", story + [paid("03-12")])) == "03-24"
 }
 
 test "a grant reopens a decided item, with the time to produce or else to answer" {
@@ -171,15 +149,12 @@ test "a transfer keeps the grant just if it keeps the clock" {
 
 test "a grant from an agency that has passed the item on counts only for appeals, if it's partial" {
   story: List<Text> = [granted("03-10"), transferred("03-12", "State Roads")]
-  item = alder.item_on(
-    "03-16",
-    story + [event("03-13", "granted", `"in_part": true, "agency": "Alder Police"`)],
-  )
+  item = alder.item_on("03-16", story + [naming("Alder Police", granted_in_part("03-13"))])
   expect item.agency == "State Roads" and item.status == :awaiting_answer
   expect due(item) == "04-11" and item.grant is none and remarks(item) == [:only_for_appeals]
   expect described(item.rights) == ["City Clerk: decision of Alder Police, by 2026-04-13"]
 
-  full = alder.item_on("03-16", story + [event("03-13", "granted", `"agency": "Alder Police"`)])
+  full = alder.item_on("03-16", story + [naming("Alder Police", granted("03-13"))])
   expect remarks(full) == [:other_agency]
   expect ItemStanding { ..full, remarks: [] } == alder.item_on("03-16", story)
 }
@@ -221,29 +196,24 @@ test "the right against a partial grant outlasts a full one, and its records" {
   expect alder.plain_item_on("03-13", story + [produced("03-13")]).rights.size == 1
 }
 
-// Adds events to a full grant on March 9, whose records came the next day.
-fn with_full_grant(events: [Text]) -> List<Text> {
-  var story: List<Text> = [granted("03-09"), produced("03-10")]
-  story.extend(events)
-  story
-}
+// A full grant, whose records come the next day.
+const full_grant: List<Text> = [granted("03-09"), produced("03-10")]
 
 test "those records leave the right or the appeal over what was withheld in part" {
   first = each(granted_in_part("03-04"), decided("03-04", "partly_released"))
-  item = alder.plain_item_on("03-11", with_full_grant([first, appealed("03-05", "City Clerk")]))
+  item = alder.plain_item_on("03-11", full_grant + [first, appealed("03-05", "City Clerk")])
   expect item.status == :on_appeal and item.appeals[0].answer?.due == date("2026-03-19")
 
-  unused = alder.plain_item_on("03-11", with_full_grant([first]))
+  unused = alder.plain_item_on("03-11", full_grant + [first])
   expect unused.status == :released and unused.rights[0].date == date("2026-03-04")
   expect described(unused.rights) == ["City Clerk: decision of Alder Police, by 2026-04-06"]
 }
 
 test "a full release ends that appeal, and the records alone end one over a refusal" {
   appeal = appealed("03-05", "City Clerk")
-  story = with_full_grant([granted_in_part("03-04"), appeal, decided("03-11", "released")])
+  story = full_grant + [granted_in_part("03-04"), appeal, decided("03-11", "released")]
   relented = alder.plain_item_on("03-12", story)
-  once_refused =
-    alder.plain_item_on("03-11", with_full_grant([decided("03-04", "refused"), appeal]))
+  once_refused = alder.plain_item_on("03-11", full_grant + [decided("03-04", "refused"), appeal])
   for item in [relented, once_refused] {
     expect item.status == :released and item.appeals.is_empty() and item.rights.is_empty()
   }
@@ -251,13 +221,12 @@ test "a full release ends that appeal, and the records alone end one over a refu
 
 test "what counts is whether that same agency withheld a part, even while another had the item" {
   away = transferred("03-03", "Alder Parks")
-  partial = event("03-04", "granted", `"in_part": true, "agency": "Alder Police"`)
+  partial = naming("Alder Police", granted_in_part("03-04"))
   right: Text = "City Clerk: decision of Alder Police, by 2026-04-06"
-  back =
-    alder.item_on("03-11", with_full_grant([away, partial, transferred("03-05", "Alder Police")]))
+  back = alder.item_on("03-11", full_grant + [away, partial, transferred("03-05", "Alder Police")])
   expect back.status == :released and described(back.rights) == [right]
 
-  by_parks = alder.item_on("03-11", with_full_grant([away, partial, decided("03-05", "refused")]))
+  by_parks = alder.item_on("03-11", full_grant + [away, partial, decided("03-05", "refused")])
   expect by_parks.status == :released and described(by_parks.rights) == [right]
 }
 
@@ -271,8 +240,8 @@ test "so are they from an agency that has passed the grant on" {
   item = alder.item_on("03-16", [
     granted("03-10"),
     transferred("03-12", "Alder Parks"),
-    event("03-13", "promised", `"until": "2026-03-20", "agency": "Alder Police"`),
-    event("03-14", "produced", `"records": "80 pages", "agency": "Alder Police"`),
+    naming("Alder Police", promised("03-13", "03-20")),
+    naming("Alder Police", produced("03-14")),
   ])
   expect item.status == :granted and item.grant?.promised is none
   expect remarks(item) == [:other_agency, :other_agency] and item.arrivals == [pages_on("03-14")]
@@ -291,7 +260,8 @@ test "a win over a partial grant ends it, since a new answer is owed" {
 
 test "so does an order, but not a ruling that sets no deadline" {
   story: List<Text> = [granted_in_part("03-10"), appealed("03-12", "City Clerk")]
-  item = alder.plain_item_on("03-20", story + [ordered("03-20", "03-25", "dismissed")])
+  item =
+    alder.plain_item_on("03-20", story + [ordered("03-20", "City Clerk", "03-25", "dismissed")])
   expect item.status == :awaiting_answer and due(item) == "03-25"
 
   lost = alder.plain_item_on("03-20", story + [ruled("03-20", "City Clerk", "dismissed")])
@@ -316,7 +286,7 @@ test "a win over silence leaves the grant open, and gives the time to produce ag
 
   partial = alder.plain_item_on("04-09", [
     granted_in_part("03-10"),
-    event("04-01", "appealed", `"body": "City Clerk", "about": "silence"`),
+    appealed_over("04-01", "City Clerk", "silence"),
     ruled("04-08", "City Clerk", "allowed"),
   ])
   expect partial.status == :partly_granted and due(partial) == "04-28"
@@ -334,7 +304,7 @@ test "a win over an earlier refusal leaves a full grant open" {
 
 test "missing an ordered day is a refusal as `produce` says, if the grant came before the order" {
   place = alder.changed(`"20 days",`, `"20 days", "silence_is_refusal": false,`)
-  story: List<Text> = [appealed("03-17", "City Clerk"), ordered("03-20", "03-25")]
+  story: List<Text> = [appealed("03-17", "City Clerk"), ordered("03-20", "City Clerk", "03-25")]
   expect place.plain_item_on("03-26", story + [granted("03-19")]).status == :overdue
   expect place.plain_item_on("03-26", story + [granted("03-21")]).status == :refused_by_silence
 }
@@ -356,12 +326,7 @@ test "records are to be chased once the promised day or the due day has passed" 
 }
 
 test "they're chased after an ordered day, and during an appeal, but not on a stopped clock" {
-  expect is_chased("04-08", [
-    decided("03-04", "refused"),
-    appealed("03-05", "City Clerk"),
-    ordered("03-10", "03-18"),
-    granted_until("03-16", "04-30"),
-  ])
+  expect is_chased("04-08", alder_order + [granted_until("03-16", "04-30")])
   expect is_chased("04-02", [granted("03-10"), appealed("04-01", "City Clerk")])
   expect not is_chased("04-01", [fee("03-09"), granted_until("03-10", "03-20")])
 }

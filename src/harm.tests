@@ -2,7 +2,7 @@
 import format
 import time { Date }
 import ./appeal { Subject }
-import ./helpers { date }
+import ./helpers { after, date }
 import ./history {
   Act, AppealExtension, AppealName, Decision, Delivery, Event, Extension, Fee, Granted, Item,
   Outcome, Promise, Question, Request, Ruled, RulingOutcome, Transfer,
@@ -40,7 +40,6 @@ type Step =
   | withdraw
 
 fn capitalized(name: Str) -> Text { name[..1].upper_ascii() + name[1..] }
-fn after(day: Date, gap: Int) -> Date { day.plus_days(gap) else panic("it's near 2026") }
 
 fn act_for(step: Step, day: Date, item: ItemStanding) -> Act {
   match step {

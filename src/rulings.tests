@@ -5,26 +5,8 @@ import ./helpers { date }
 import ./report
 import ./standing { ItemStanding }
 import ./stories {
-  alder, appealed, decided, described, due, event, fee, question, remarks, ruled, transferred,
-}
-
-fn ordered(day: Str, until: Str, outcome: Str = "allowed") -> Text {
-  event(
-    day,
-    "ruled",
-    "\"body\": \"City Clerk\", \"outcome\": \"{outcome}\", \"until\": \"2026-{until}\"",
-  )
-}
-
-// Adds events to a won appeal, which ordered an answer by March 18.
-fn after_order(events: [Text]) -> List<Text> {
-  var story: List<Text> = [
-    decided("03-04", "refused"),
-    appealed("03-05", "City Clerk"),
-    ordered("03-10", "03-18"),
-  ]
-  story.extend(events)
-  story
+  alder, alder_order, appealed, appealed_over, clarified, decided, described, due, event, fee,
+  naming, ordered, paid, question, remarks, ruled, transferred,
 }
 
 // Whether the only remark is on the letter of that day, and says that the day had been ordered.
@@ -35,21 +17,21 @@ fn is_held_to_order(item: ItemStanding, day: Str) -> Bool {
 }
 
 test "a question doesn't move an ordered day" {
-  item = alder.item_on("04-08", after_order([question("03-16"), event("03-17", "clarified")]))
+  item = alder.item_on("04-08", alder_order + [question("03-16"), clarified("03-17")])
   expect item.status == :refused_by_silence and due(item) == "03-18"
   expect described(item.rights) == ["City Clerk: silence of Alder Police, by 2026-04-17"]
   expect is_held_to_order(item, "03-16")
 }
 
 test "a question on the ordered day itself is still owed, and one after it is just late" {
-  item = alder.item_on("03-18", after_order([question("03-18")]))
+  item = alder.item_on("03-18", alder_order + [question("03-18")])
   expect item.status == :clarification_due and due(item) == "03-18"
   expect is_held_to_order(item, "03-18")
-  expect remarks(alder.item_on("03-19", after_order([question("03-19")]))) == [:late_demand]
+  expect remarks(alder.item_on("03-19", alder_order + [question("03-19")])) == [:late_demand]
 }
 
 test "a fee doesn't stop an ordered clock, though it's owed and can be appealed" {
-  story = after_order([fee("03-16")])
+  story = alder_order + [fee("03-16")]
   early = alder.item_on("03-17", story)
   expect early.status == :fee_due and early.answer?.state == :running and due(early) == "03-18"
 
@@ -64,7 +46,7 @@ test "a fee doesn't stop an ordered clock, though it's owed and can be appealed"
 
 test "another agency of the jurisdiction takes over an ordered day, on the same terms" {
   day = each("03-17", "03-18")
-  story = after_order([transferred(day, "Alder Parks")])
+  story = alder_order + [transferred(day, "Alder Parks")]
   item = alder.where_transfers_restart().item_on("04-08", story)
   expect item.agency == "Alder Parks" and due(item) == "03-18" and is_held_to_order(item, day)
   expect described(item.rights) == ["City Clerk: silence of Alder Parks, by 2026-04-17"]
@@ -74,20 +56,20 @@ test "another agency of the jurisdiction takes over an ordered day, on the same 
 }
 
 test "a letter that wouldn't have touched the clock gets no remark about an order" {
-  expect alder.item_on("04-08", after_order([transferred("03-17", "Alder Parks")])).remarks
+  expect alder.item_on("04-08", alder_order + [transferred("03-17", "Alder Parks")]).remarks
     .is_empty()
 
   place = alder.changed(`"pauses"`, `"runs_on"`)
-  expect place.item_on("04-08", after_order([fee("03-16")])).remarks.is_empty()
+  expect place.item_on("04-08", alder_order + [fee("03-16")]).remarks.is_empty()
 }
 
 test "an order doesn't follow the item to another jurisdiction, or once it has been missed" {
   abroad = alder.where_transfers_restart()
-    .item_on("04-08", after_order([transferred("03-17", "State Roads")]))
+    .item_on("04-08", alder_order + [transferred("03-17", "State Roads")])
   expect due(abroad) == "04-16" and abroad.remarks.is_empty()
 
   late = alder.where_transfers_restart()
-    .item_on("04-08", after_order([transferred("03-19", "Alder Parks")]))
+    .item_on("04-08", alder_order + [transferred("03-19", "Alder Parks")])
   expect due(late) == "04-02" and late.remarks.is_empty()
   expect described(late.rights) == [
     "City Clerk: silence of Alder Police, by 2026-04-17",
@@ -95,81 +77,77 @@ test "an order doesn't follow the item to another jurisdiction, or once it has b
   ]
 }
 
-// Adds events to an appeal over the silence of the police, who had passed the item on too late.
-fn after_late_transfer(events: [Text]) -> List<Text> {
-  var story: List<Text> = [transferred("03-20", "Alder Parks"), appealed("03-23", "City Clerk")]
-  story.extend(events)
-  story
-}
+// The police pass the item on too late, and their silence is appealed.
+const late_transfer: List<Text> = [
+  transferred("03-20", "Alder Parks"),
+  appealed("03-23", "City Clerk"),
+]
 
 test "an order binds the agency that took over a missed deadline" {
-  item = alder.item_on("04-13", after_late_transfer([ordered("03-30", "04-10")]))
+  item = alder.item_on("04-13", late_transfer + [ordered("03-30", "City Clerk", "04-10")])
   expect item.agency == "Alder Parks" and item.status == :refused_by_silence
   expect due(item) == "04-10" and item.remarks.is_empty()
   expect described(item.rights) == ["City Clerk: silence of Alder Parks, by 2026-05-11"]
 }
 
 test "a win with no order gives that agency its usual time, and a dismissal gives it none" {
-  item = alder.item_on("04-13", after_late_transfer([ruled("03-30", "City Clerk", "allowed")]))
+  item = alder.item_on("04-13", late_transfer + [ruled("03-30", "City Clerk", "allowed")])
   expect item.agency == "Alder Parks" and item.status == :awaiting_answer
   expect due(item) == "04-14" and item.remarks.is_empty()
 
-  lost = alder.item_on("04-13", after_late_transfer([ruled("03-30", "City Clerk", "dismissed")]))
+  lost = alder.item_on("04-13", late_transfer + [ruled("03-30", "City Clerk", "dismissed")])
   expect due(lost) == "03-16" and lost.remarks.is_empty()
 }
 
 test "that agency's fee is still owed, but doesn't stop its new clock" {
-  item = alder.item_on("04-01", after_late_transfer([fee("03-25"), ordered("03-30", "04-10")]))
+  item =
+    alder.item_on("04-01", late_transfer + [fee("03-25"), ordered("03-30", "City Clerk", "04-10")])
   expect item.status == :fee_due and due(item) == "04-10"
 }
 
 test "a win over a decision binds that agency too, but a ruling on a fee doesn't" {
-  story: List<Text> = [transferred("03-20", "Alder Parks"), ordered("03-30", "04-10")]
-  refusal = event("03-21", "decided", `"outcome": "refused", "agency": "Alder Police"`)
-  over_refusal = event("03-23", "appealed", `"body": "City Clerk", "about": "decision"`)
+  story: List<Text> = [transferred("03-20", "Alder Parks"), ordered("03-30", "City Clerk", "04-10")]
+  refusal = naming("Alder Police", decided("03-21", "refused"))
+  over_refusal = appealed_over("03-23", "City Clerk", "decision")
   item = alder.item_on("04-01", story + [refusal, over_refusal])
   expect item.agency == "Alder Parks" and due(item) == "04-10"
 
-  appeal = event("03-23", "appealed", `"body": "City Clerk", "about": "fee"`)
+  appeal = appealed_over("03-23", "City Clerk", "fee")
   over_fee = alder.item_on("04-01", story + [fee("03-18"), appeal])
   expect due(over_fee) == "03-16" and remarks(over_fee) == [:late_demand, :moved_on]
 }
 
 test "an agency that has had a deadline of its own keeps it" {
-  order = ordered("03-30", "04-10")
-  item = alder.where_transfers_restart().item_on("04-01", after_late_transfer([order]))
+  order = ordered("03-30", "City Clerk", "04-10")
+  item = alder.where_transfers_restart().item_on("04-01", late_transfer + [order])
   expect item.agency == "Alder Parks" and due(item) == "04-06" and remarks(item) == [:moved_on]
 
   // Parks takes over in time here, and misses the deadline itself.
   missed = alder.item_on("04-01", [
     transferred("03-05", "Alder Parks"),
-    event("03-06", "decided", `"outcome": "refused", "agency": "Alder Police"`),
-    event("03-23", "appealed", `"body": "City Clerk", "about": "decision"`),
+    naming("Alder Police", decided("03-06", "refused")),
+    appealed_over("03-23", "City Clerk", "decision"),
     order,
   ])
   expect due(missed) == "03-16" and remarks(missed) == [:only_for_appeals, :moved_on]
 }
 
 test "once the agency that took over has decided, a win brings the item back" {
-  item = alder.item_on("04-01", after_late_transfer([
-    decided("03-25", "not_held"),
-    ordered("03-30", "04-10"),
-  ]))
+  item = alder.item_on(
+    "04-01",
+    late_transfer + [decided("03-25", "not_held"), ordered("03-30", "City Clerk", "04-10")],
+  )
   expect item.agency == "Alder Police" and due(item) == "04-10" and item.remarks.is_empty()
-}
-
-fn police_decided(day: Str, outcome: Str) -> Text {
-  event(day, "decided", "\"outcome\": \"{outcome}\", \"agency\": \"Alder Police\"")
 }
 
 test "a decision on the first agency's own part leaves the right over the silence that it handed on" {
   late = transferred("03-18", "Alder Parks")
   silence: Text = "City Clerk: silence of Alder Police, by 2026-04-15"
-  item = alder.item_on("03-21", [late, police_decided("03-20", "released")])
+  item = alder.item_on("03-21", [late, naming("Alder Police", decided("03-20", "released"))])
   expect item.status == :refused_by_silence and remarks(item) == [:only_for_appeals]
   expect described(item.rights) == [silence] and item.rights[0].date == date("2026-03-16")
 
-  refused = alder.item_on("03-21", [late, police_decided("03-20", "refused")])
+  refused = alder.item_on("03-21", [late, naming("Alder Police", decided("03-20", "refused"))])
   expect refused.status == :refused_by_silence and remarks(refused) == [:only_for_appeals]
   expect described(refused.rights)
     == [silence, "City Clerk: decision of Alder Police, by 2026-04-20"]
@@ -179,19 +157,19 @@ test "it leaves the appeal over that silence too, so an order binds the agency t
   story: List<Text> = [
     transferred("03-18", "Alder Parks"),
     appealed("03-19", "City Clerk"),
-    police_decided("03-20", "released"),
+    naming("Alder Police", decided("03-20", "released")),
   ]
   pending = alder.item_on("03-21", story)
   expect pending.status == :on_appeal and pending.appeals[0].answer?.due == date("2026-04-02")
   expect remarks(pending) == [:only_for_appeals]
 
-  item = alder.item_on("03-26", story + [ordered("03-25", "04-10")])
+  item = alder.item_on("03-26", story + [ordered("03-25", "City Clerk", "04-10")])
   expect item.agency == "Alder Parks" and item.status == :awaiting_answer
   expect due(item) == "04-10" and remarks(item) == [:only_for_appeals]
 }
 
 test "it ends that right if the item has a new deadline" {
-  release = police_decided("03-20", "released")
+  release = naming("Alder Police", decided("03-20", "released"))
   item = alder.item_on("03-21", [transferred("03-18", "State Roads"), release])
   expect item.rights.is_empty() and item.status == :awaiting_answer and due(item) == "04-17"
   expect remarks(item) == [:only_for_appeals]
@@ -200,17 +178,13 @@ test "it ends that right if the item has a new deadline" {
   expect alder.where_transfers_restart().item_on("03-21", story).rights.is_empty()
 }
 
-// Adds events to an appeal over the silence of the police, who then refused.
-fn after_late_refusal(events: [Text]) -> List<Text> {
-  var story: List<Text> = [appealed("03-18", "City Clerk"), decided("03-20", "refused")]
-  story.extend(events)
-  story
-}
+// The silence of the police is appealed, and they then refuse.
+const late_refusal: List<Text> = [appealed("03-18", "City Clerk"), decided("03-20", "refused")]
 
 fn subjects_ruled_on(item: ItemStanding) -> List<Subject> { item.rulings.map(each => each.about) }
 
 test "a ruling still counts after a late refusal, but only once" {
-  story = after_late_refusal([ruled("03-27", "City Clerk", "dismissed")])
+  story = late_refusal + [ruled("03-27", "City Clerk", "dismissed")]
   result = alder.standing_on("05-20", story)
   item = result.requests[0].items[0]
   expect item.status == :refused and item.rulings.size == 1 and item.remarks.is_empty()
@@ -223,10 +197,10 @@ test "a ruling still counts after a late refusal, but only once" {
 }
 
 test "such a ruling sets a deadline only if it orders a day" {
-  with_order = alder.item_on("04-08", after_late_refusal([ordered("03-27", "04-10")]))
+  with_order = alder.item_on("04-08", late_refusal + [ordered("03-27", "City Clerk", "04-10")])
   expect with_order.status == :awaiting_answer and due(with_order) == "04-10"
 
-  without = alder.item_on("04-08", after_late_refusal([ruled("03-27", "City Clerk", "allowed")]))
+  without = alder.item_on("04-08", late_refusal + [ruled("03-27", "City Clerk", "allowed")])
   expect without.status == :refused and due(without) == "no clock"
 
   for item in [with_order, without] {
@@ -237,33 +211,33 @@ test "such a ruling sets a deadline only if it orders a day" {
 
 test "a full release, or withdrawing the item, leaves nothing to rule on" {
   dismissal = ruled("03-27", "City Clerk", "dismissed")
-  item = alder.item_on("04-08", after_late_refusal([decided("03-24", "released"), dismissal]))
+  item = alder.item_on("04-08", late_refusal + [decided("03-24", "released"), dismissal])
   expect item.status == :released and item.rights.is_empty() and item.rulings.is_empty()
   expect remarks(item) == [:no_appeal]
 
-  withdrawn = alder.item_on("04-08", after_late_refusal([event("03-24", "withdrawn"), dismissal]))
+  withdrawn = alder.item_on("04-08", late_refusal + [event("03-24", "withdrawn"), dismissal])
   expect withdrawn.rulings.is_empty() and remarks(withdrawn) == [:after_withdrawal]
 }
 
 test "another agency's full release ends that chance only if it has the item" {
-  release = event("03-24", "decided", `"outcome": "released", "agency": "Alder Parks"`)
-  story = after_late_refusal([release, ruled("03-27", "City Clerk", "dismissed")])
+  release = naming("Alder Parks", decided("03-24", "released"))
+  story = late_refusal + [release, ruled("03-27", "City Clerk", "dismissed")]
   expect alder.item_on("04-08", story).rulings.size == 1
   expect alder.item_on("04-08", story + [transferred("03-23", "Alder Parks")]).rulings.is_empty()
 }
 
 test "no ruling is awaited after a late refusal, and other letters about the appeal are ignored" {
   letter = event("03-24", each("appeal_extended", "appeal_withdrawn"), `"body": "City Clerk"`)
-  item = alder.item_on("04-08", after_late_refusal([letter]))
+  item = alder.item_on("04-08", late_refusal + [letter])
   expect item.status == :refused and item.appeals.is_empty() and remarks(item) == [:no_appeal]
   expect described(item.rights) == ["City Clerk: decision of Alder Police, by 2026-04-20"]
 
   ruling = ruled("04-07", "City Clerk", "dismissed")
-  expect alder.item_on("04-08", after_late_refusal([letter, ruling])).rulings.size == 1
+  expect alder.item_on("04-08", late_refusal + [letter, ruling]).rulings.size == 1
 }
 
 test "a ruling means a pending appeal if one fits, and otherwise an ended one" {
-  story = after_late_refusal([appealed("03-23", "City Clerk")])
+  story = late_refusal + [appealed("03-23", "City Clerk")]
   dismissal = ruled("03-27", "City Clerk", "dismissed")
   expect subjects_ruled_on(alder.item_on("03-27", story + [dismissal, dismissal]))
     == [:decision, :silence]
@@ -275,19 +249,15 @@ test "a ruling means a pending appeal if one fits, and otherwise an ended one" {
 }
 
 test "a ruling has to say which of two ended appeals it means" {
-  story = after_late_refusal([
+  story = late_refusal + [
     transferred("03-23", "Alder Parks"),
-    event("04-08", "appealed", `"body": "City Clerk", "agency": "Alder Parks"`),
+    naming("Alder Parks", appealed("04-08", "City Clerk")),
     decided("04-09", "refused"),
-  ])
+  ]
   unclear = alder.item_on("04-10", story + [ruled("04-10", "City Clerk", "dismissed")])
   expect unclear.rulings.is_empty() and remarks(unclear) == [:ambiguous]
 
-  named = event(
-    "04-10",
-    "ruled",
-    `"body": "City Clerk", "outcome": "dismissed", "agency": "Alder Police"`,
-  )
+  named = naming("Alder Police", ruled("04-10", "City Clerk", "dismissed"))
   expect described(alder.item_on("04-10", story + [named]).rights)
     .has("Ombudsman: silence of Alder Police, by 2026-06-10")
 }
@@ -311,19 +281,15 @@ test "of two alike appeals, a letter means the older" {
     and item.remarks.is_empty()
 }
 
-// Adds events to a fee that was paid, and could be appealed through April 2.
-fn after_paid_fee(events: [Text]) -> List<Text> {
-  var story: List<Text> = [fee("03-03"), event("03-04", "fee_paid")]
-  story.extend(events)
-  story
-}
+// This fee can be appealed through April 2.
+const paid_fee: List<Text> = [fee("03-03"), paid("03-04")]
 
 test "a right that has lapsed doesn't make an appeal ambiguous, so the ruling counts" {
-  story = after_paid_fee([
+  story = paid_fee + [
     decided("05-04", "refused"),
     appealed("05-05", "City Clerk"),
     ruled("05-12", "City Clerk", "dismissed"),
-  ])
+  ]
   result = alder.standing_on("07-01", story)
   expect report.write(result).lines()[3]
     == "  R/a: 12 days left. Appeal to Ombudsman by 2026-07-13 against the ruling of 2026-05-12 on the decision of Alder Police."
@@ -334,7 +300,7 @@ test "a right that has lapsed doesn't make an appeal ambiguous, so the ruling co
 }
 
 test "an appeal that fits two rights is clear only while just one of them is open" {
-  story = after_paid_fee([decided("03-12", "refused")])
+  story = paid_fee + [decided("03-12", "refused")]
   for day in ["04-02", "04-14"] {
     unclear = alder.item_on(day, story + [appealed(day, "City Clerk")])
     expect unclear.appeals.is_empty() and remarks(unclear) == [:ambiguous]

@@ -91,24 +91,63 @@ pub fn event(day: Str, kind: Str, fields: Str = "", items: Str = `"a"`) -> Text 
   "\{\"date\": \"2026-{day}\", \"items\": [{items}], \"event\": \"{kind}\"{rest}}"
 }
 
-pub fn decided(day: Str, outcome: Str) -> Text {
-  event(day, "decided", "\"outcome\": \"{outcome}\"")
+// Adds the agency that an event is from, or that its appeal is against.
+pub fn naming(agency: Str, letter: Str) -> Text {
+  "{letter.trim_suffix("}")}, \"agency\": \"{agency}\"}"
 }
 
-pub fn extended(day: Str, until: Str) -> Text {
-  event(day, "extended", "\"until\": \"2026-{until}\"")
+fn field(name: Str, value: Str) -> Text { "\"{name}\": \"{value}\"" }
+fn until_field(day: Str) -> Text { field("until", "2026-{day}") }
+
+pub fn extended(day: Str, until: Str) -> Text { event(day, "extended", until_field(until)) }
+
+pub fn agreed(day: Str, until: Str) -> Text {
+  event(day, "extended", "\"agreed\": true, {until_field(until)}")
 }
 
-pub fn fee(day: Str) -> Text { event(day, "fee_demanded", `"amount": "$45"`) }
 pub fn question(day: Str) -> Text { event(day, "clarification_asked") }
+pub fn clarified(day: Str) -> Text { event(day, "clarified") }
 
-pub fn transferred(day: Str, to: Str) -> Text { event(day, "transferred", "\"to\": \"{to}\"") }
+pub fn fee(day: Str, amount: Str = "$45") -> Text {
+  event(day, "fee_demanded", field("amount", amount))
+}
 
-pub fn appealed(day: Str, body: Str) -> Text { event(day, "appealed", "\"body\": \"{body}\"") }
+pub fn paid(day: Str) -> Text { event(day, "fee_paid") }
+pub fn waived(day: Str) -> Text { event(day, "fee_waived") }
+pub fn transferred(day: Str, to: Str) -> Text { event(day, "transferred", field("to", to)) }
+pub fn granted(day: Str) -> Text { event(day, "granted") }
+pub fn granted_until(day: Str, until: Str) -> Text { event(day, "granted", until_field(until)) }
+pub fn granted_in_part(day: Str) -> Text { event(day, "granted", `"in_part": true`) }
+pub fn promised(day: Str, until: Str) -> Text { event(day, "promised", until_field(until)) }
+pub fn produced(day: Str) -> Text { event(day, "produced", field("records", "80 pages")) }
+pub fn decided(day: Str, outcome: Str) -> Text { event(day, "decided", field("outcome", outcome)) }
+pub fn appealed(day: Str, body: Str) -> Text { event(day, "appealed", field("body", body)) }
+
+pub fn appealed_over(day: Str, body: Str, about: Str) -> Text {
+  event(day, "appealed", "{field("body", body)}, {field("about", about)}")
+}
+
+pub fn agreed_with(day: Str, body: Str, until: Str) -> Text {
+  event(day, "appeal_extended", "{field("body", body)}, \"agreed\": true, {until_field(until)}")
+}
 
 pub fn ruled(day: Str, body: Str, outcome: Str) -> Text {
-  event(day, "ruled", "\"body\": \"{body}\", \"outcome\": \"{outcome}\"")
+  event(day, "ruled", "{field("body", body)}, {field("outcome", outcome)}")
 }
+
+// Returns a ruling that orders an answer by a day.
+pub fn ordered(day: Str, body: Str, until: Str, outcome: Str = "allowed") -> Text {
+  event(day, "ruled", "{field("body", body)}, {field("outcome", outcome)}, {until_field(until)}")
+}
+
+// A refusal that's appealed in the city, where the ruling is then due by March 20.
+pub const city_appeal: List<Text> = [decided("03-05", "refused"), appealed("03-10", "Clerk")]
+
+// A refusal that's appealed in Alder, where the ruling is then due by March 19.
+pub const alder_appeal: List<Text> = [decided("03-04", "refused"), appealed("03-05", "City Clerk")]
+
+// That appeal is won, with an order to answer by March 18.
+pub const alder_order: List<Text> = alder_appeal + [ordered("03-10", "City Clerk", "03-18")]
 
 // Describes each right, as in "Clerk: silence of Police, by 2026-04-11".
 pub fn described(rights: [Right]) -> List<Text> {

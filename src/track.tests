@@ -1,7 +1,7 @@
 import ./helpers { date }
 import ./stories {
-  appealed, city, decided, described, due, event, extended, fee, question, remarks, state,
-  transferred,
+  appealed, city, clarified, decided, described, due, event, extended, fee, naming, paid, question,
+  remarks, state, transferred, waived,
 }
 
 test "a fee stops the clock on its own item until it's paid" {
@@ -10,24 +10,26 @@ test "a fee stops the clock on its own item until it's paid" {
   expect items.map(due) == ["stopped", "03-12"]
   expect items[0].demands.map(demand => demand.reply_by) == [date("2026-03-19")]
 
-  paid = city.item_on("03-20", [fee("03-05"), event("03-15", each("fee_paid", "fee_waived"))])
-  expect due(paid) == "03-22" and paid.status == :awaiting_answer and paid.demands.is_empty()
+  settled = city.item_on("03-20", [fee("03-05"), event("03-15", each("fee_paid", "fee_waived"))])
+  expect due(settled) == "03-22"
+    and settled.status == :awaiting_answer
+    and settled.demands.is_empty()
 }
 
 test "a pause in working days gives back only working days" {
-  expect due(state.item_on("03-10", [question("03-06"), event("03-10", "clarified")])) == "03-11"
+  expect due(state.item_on("03-10", [question("03-06"), clarified("03-10")])) == "03-11"
 }
 
 test "a pause doesn't count a roll off the weekend as time owed" {
   place = state.changed("5 working days", "5 days")
   expect due(place.item_on("03-06", [])) == "03-09"
-  expect due(place.item_on("03-06", [question("03-03"), event("03-06", "clarified")])) == "03-10"
-  expect due(place.item_on("03-12", [question("03-09"), event("03-12", "clarified")])) == "03-12"
+  expect due(place.item_on("03-06", [question("03-03"), clarified("03-06")])) == "03-10"
+  expect due(place.item_on("03-12", [question("03-09"), clarified("03-12")])) == "03-12"
 }
 
 test "a clarification restarts the clock where the rules say so" {
   expect city.item_on("03-20", [question("03-05")]).status == :clarification_due
-  expect due(city.item_on("03-20", [question("03-05"), event("03-15", "clarified")])) == "03-25"
+  expect due(city.item_on("03-20", [question("03-05"), clarified("03-15")])) == "03-25"
 }
 
 test "where a fee doesn't stop the clock, the item goes overdue while it's owed" {
@@ -40,41 +42,34 @@ test "with a question and a fee, the clock waits for both" {
   both: List<Text> = [fee("03-04"), question("03-05")]
   expect due(city.item_on("04-30", both + [event("03-10", each("fee_paid", "clarified"))]))
     == "stopped"
-  expect due(
-    city.item_on("03-20", both + [event("03-10", "clarified"), event("03-15", "fee_paid")])
-  ) == "03-25"
+  expect due(city.item_on("03-20", both + [clarified("03-10"), paid("03-15")])) == "03-25"
 }
 
 test "a revised fee replaces the first, and the pause runs from the first" {
   expect city.item_on("03-09", [fee("03-04"), fee("03-08")]).demands.size == 1
-  expect due(city.item_on("03-10", [fee("03-04"), fee("03-08"), event("03-10", "fee_paid")]))
-    == "03-18"
+  expect due(city.item_on("03-10", [fee("03-04"), fee("03-08"), paid("03-10")])) == "03-18"
 }
 
 test "a pause isn't counted twice by an extension that comes during it" {
-  expect due(city.item_on("03-10", [
-    fee("03-04"),
-    extended("03-08", "03-20"),
-    event("03-10", "fee_paid"),
-  ])) == "03-22"
+  expect due(city.item_on("03-10", [fee("03-04"), extended("03-08", "03-20"), paid("03-10")]))
+    == "03-22"
 }
 
 test "a question after the deadline leaves the right of appeal, even once it's answered" {
-  item = city.item_on(each("03-13", "03-15"), [question("03-13"), event("03-13", "clarified")])
+  item = city.item_on(each("03-13", "03-15"), [question("03-13"), clarified("03-13")])
   expect item.status == :refused_by_silence and remarks(item) == [:late_demand]
   expect described(item.rights) == ["Clerk: silence of Police, by 2026-04-11"]
 }
 
 test "a fee can be appealed after it's paid, but not after it's waived" {
-  paid =
-    city.item_on("03-20", [fee("03-05"), event("03-06", "fee_paid"), decided("03-10", "released")])
-  expect described(paid.rights) == ["Clerk: fee of Police, by 2026-04-04"]
-  expect city.item_on("03-07", [fee("03-05"), event("03-06", "fee_waived")]).rights.is_empty()
+  settled = city.item_on("03-20", [fee("03-05"), paid("03-06"), decided("03-10", "released")])
+  expect described(settled.rights) == ["Clerk: fee of Police, by 2026-04-04"]
+  expect city.item_on("03-07", [fee("03-05"), waived("03-06")]).rights.is_empty()
 }
 
 test "a waiver of a fee that's no longer owed ends the right, and isn't called ignored" {
-  settled = each(event("03-06", "fee_paid"), decided("03-06", "released"))
-  story: List<Text> = [fee("03-05"), settled, event("03-08", "fee_waived")]
+  settled = each(paid("03-06"), decided("03-06", "released"))
+  story: List<Text> = [fee("03-05"), settled, waived("03-08")]
   item = city.item_on("03-08", each(story, story + [appealed("03-07", "Clerk")]))
   expect item.rights.is_empty() and item.appeals.is_empty() and item.remarks.is_empty()
 }
@@ -148,7 +143,7 @@ test "its other letters are ignored, as is a waiver that leaves nothing to end" 
 
 test "an extension that ends on the same weekend still counts after a pause" {
   place = state.changed(`"5 working days"`, `"5 days", "extend_by": "1 day"`)
-  story: List<Text> = [event("03-03", "extended"), question("03-03"), event("03-06", "clarified")]
+  story: List<Text> = [event("03-03", "extended"), question("03-03"), clarified("03-06")]
   expect due(place.item_on("03-06", story)) == "03-11"
 }
 
@@ -160,7 +155,7 @@ test "the first agency's silence can be appealed until the second releases every
 }
 
 test "one agency's waiver leaves the right and the appeal over another's fee" {
-  second: List<Text> = [transferred("03-05", "Parks"), fee("03-06"), event("03-07", "fee_waived")]
+  second: List<Text> = [transferred("03-05", "Parks"), fee("03-06"), waived("03-07")]
   expect described(city.item_on("03-07", second + [fee("03-03")]).rights)
     == ["Clerk: fee of Police, by 2026-04-02"]
   expect city.item_on("03-07", second + [fee("03-03"), appealed("03-04", "Clerk")]).appeals
@@ -171,8 +166,8 @@ test "one agency's waiver leaves the right and the appeal over another's fee" {
 test "a fee or a refusal can be appealed even if its agency has passed the item on" {
   item = city.item_on("03-09", [
     transferred("03-05", "Roads"),
-    event("03-05", "decided", `"outcome": "partly_released", "agency": "Police"`),
-    event("03-06", "fee_demanded", `"amount": "$45", "agency": "Police"`),
+    naming("Police", decided("03-05", "partly_released")),
+    naming("Police", fee("03-06")),
   ])
   expect described(item.rights)
     == ["Clerk: decision of Police, by 2026-04-04", "Clerk: fee of Police, by 2026-04-05"]
@@ -185,7 +180,7 @@ test "a waiver from an agency that has passed the item on ends the appeal over i
     appealed("03-04", "Clerk"),
     transferred("03-05", "Parks"),
     fee("03-06"),
-    event("03-07", "fee_waived", `"agency": "Police"`),
+    naming("Police", waived("03-07")),
   ])
   expect item.status == :fee_due and due(item) == "stopped"
   expect described(item.rights) == ["Clerk: fee of Parks, by 2026-04-05"]

@@ -1,13 +1,7 @@
 import ./helpers { date }
 import ./stories {
-  appealed, city, decided, described, due, event, fee, question, remarks, ruled, transferred,
-}
-
-// Adds events to a refusal that was appealed to the Clerk, whose ruling is due on March 20.
-fn after_appeal(events: [Text]) -> List<Text> {
-  var story: List<Text> = [decided("03-05", "refused"), appealed("03-10", "Clerk")]
-  story.extend(events)
-  story
+  appealed, appealed_over, city, city_appeal, clarified, decided, described, due, event, fee,
+  naming, ordered, paid, question, remarks, ruled, transferred,
 }
 
 test "an appeal uses the right on its own item alone" {
@@ -17,23 +11,24 @@ test "an appeal uses the right on its own item alone" {
 }
 
 test "an appeal body's silence can be taken to the next level" {
-  expect city.item_on("03-20", after_appeal([])).status == :on_appeal
+  expect city.item_on("03-20", city_appeal).status == :on_appeal
 
-  silent = city.item_on("03-21", after_appeal([]))
+  silent = city.item_on("03-21", city_appeal)
   expect silent.status == :appeal_refused_by_silence
   expect described(silent.rights) == ["Ombudsman: decision of Police, at any time"]
 
-  higher = city.item_on("04-23", after_appeal([appealed("03-22", "Ombudsman")]))
+  higher = city.item_on("04-23", city_appeal + [appealed("03-22", "Ombudsman")])
   expect higher.status == :appeal_overdue and higher.rights.is_empty()
   expect higher.appeals.map(appeal => appeal.body) == ["Ombudsman"]
 }
 
 test "an appeal body's extension only counts if it's in time" {
-  expect city.item_on("03-30", after_appeal([
-    event("03-20", "appeal_extended", `"body": "Clerk"`),
-  ])).status == :on_appeal
+  expect city.item_on(
+    "03-30",
+    city_appeal + [event("03-20", "appeal_extended", `"body": "Clerk"`)],
+  ).status == :on_appeal
 
-  late = city.item_on("03-22", after_appeal([event("03-21", "appeal_extended", `"body": "Clerk"`)]))
+  late = city.item_on("03-22", city_appeal + [event("03-21", "appeal_extended", `"body": "Clerk"`)])
   expect described(late.rights) == ["Ombudsman: decision of Police, at any time"]
   expect remarks(late) == [:late_extension]
 }
@@ -54,17 +49,14 @@ test "an appeal has to say which of two rights it uses" {
   unclear = city.item_on("03-15", [fee("03-13"), appealed("03-14", "Clerk")])
   expect remarks(unclear) == [:late_demand, :ambiguous] and unclear.rights.size == 2
 
-  clear = city.item_on("03-15", [
-    fee("03-13"),
-    event("03-14", "appealed", `"body": "Clerk", "about": "fee"`),
-  ])
+  clear = city.item_on("03-15", [fee("03-13"), appealed_over("03-14", "Clerk", "fee")])
   expect described(clear.rights) == ["Clerk: silence of Police, by 2026-04-11"]
 }
 
 test "an appeal against the first agency leaves the second one's clock running" {
   item = city.item_on("03-16", [
     transferred("03-13", "Roads"),
-    event("03-14", "appealed", `"body": "Clerk", "agency": "Police"`),
+    naming("Police", appealed("03-14", "Clerk")),
   ])
   expect item.status == :on_appeal and due(item) == "03-20"
 }
@@ -76,52 +68,53 @@ test "a late decision ends an appeal against silence, and can itself be appealed
 }
 
 test "an appeal against a refusal lasts until a full release, or until it's withdrawn" {
-  expect city.item_on("03-15", after_appeal([decided("03-12", "partly_released")])).status
+  expect city.item_on("03-15", city_appeal + [decided("03-12", "partly_released")]).status
     == :on_appeal
-  expect city.item_on("03-15", after_appeal([decided("03-12", "released")])).status == :released
-  expect city.item_on("03-15", after_appeal([
-    event("03-12", "appeal_withdrawn", `"body": "Clerk"`),
-  ])).status == :refused
-  expect remarks(city.item_on("03-15", after_appeal([
-    event("03-12", "appeal_withdrawn", `"body": "Court"`),
-  ]))) == [:no_appeal]
+  expect city.item_on("03-15", city_appeal + [decided("03-12", "released")]).status == :released
+  expect city.item_on(
+    "03-15",
+    city_appeal + [event("03-12", "appeal_withdrawn", `"body": "Clerk"`)],
+  ).status == :refused
+  expect remarks(
+    city.item_on("03-15", city_appeal + [event("03-12", "appeal_withdrawn", `"body": "Court"`)])
+  ) == [:no_appeal]
 }
 
 test "a dismissal can be appealed until the levels run out" {
   dismissal = ruled("03-15", "Clerk", "dismissed")
-  item = city.item_on("03-16", after_appeal([dismissal]))
+  item = city.item_on("03-16", city_appeal + [dismissal])
   expect item.status == :refused
   expect described(item.rights) == ["Ombudsman: decision of Police, by 2026-05-15"]
 
-  ended = city.item_on("04-02", after_appeal([
-    dismissal,
-    appealed("03-20", "Ombudsman"),
-    ruled("04-01", "Ombudsman", "dismissed"),
-  ]))
+  ended = city.item_on(
+    "04-02",
+    city_appeal
+      + [dismissal, appealed("03-20", "Ombudsman"), ruled("04-01", "Ombudsman", "dismissed")],
+  )
   expect ended.status == :refused and ended.rights.is_empty() and ended.rulings.size == 2
 }
 
 test "a late ruling replaces the right against the body's silence" {
-  item = city.item_on("03-26", after_appeal([ruled("03-25", "Clerk", "dismissed")]))
+  item = city.item_on("03-26", city_appeal + [ruled("03-25", "Clerk", "dismissed")])
   expect described(item.rights) == ["Ombudsman: decision of Police, by 2026-05-25"]
 }
 
 test "a won appeal puts the agency back on the clock" {
-  story = after_appeal([ruled("03-15", "Clerk", "allowed")])
+  story = city_appeal + [ruled("03-15", "Clerk", "allowed")]
   expect city.item_on("03-25", story).status == :awaiting_answer
   expect described(city.item_on("03-26", story).rights)
     == ["Clerk: silence of Police, by 2026-04-24"]
 }
 
 test "a partly won appeal does both" {
-  item = city.item_on("03-16", after_appeal([ruled("03-15", "Clerk", "partly_allowed")]))
+  item = city.item_on("03-16", city_appeal + [ruled("03-15", "Clerk", "partly_allowed")])
   expect due(item) == "03-25"
   expect described(item.rights) == ["Ombudsman: decision of Police, by 2026-05-15"]
 }
 
 test "the agency can't extend a date that was ordered" {
-  order = event("03-15", "ruled", `"body": "Clerk", "outcome": "allowed", "until": "2026-03-18"`)
-  item = city.item_on("03-17", after_appeal([order, event("03-16", "extended")]))
+  order = ordered("03-15", "Clerk", "03-18")
+  item = city.item_on("03-17", city_appeal + [order, event("03-16", "extended")])
   expect due(item) == "03-18" and remarks(item) == [:no_more_time]
 }
 
@@ -134,14 +127,13 @@ test "a fee that's struck out lets the clock run, and one that's reduced doesn't
 
 test "a won appeal brings an item back from another agency only once that one has decided" {
   win = ruled("03-15", "Clerk", "allowed")
-  busy = city.item_on("03-16", after_appeal([transferred("03-11", "Roads"), win]))
+  busy = city.item_on("03-16", city_appeal + [transferred("03-11", "Roads"), win])
   expect busy.agency == "Roads" and due(busy) == "03-18" and remarks(busy) == [:moved_on]
 
-  done = city.item_on("03-16", after_appeal([
-    transferred("03-11", "Roads"),
-    decided("03-12", "not_held"),
-    win,
-  ]))
+  done = city.item_on(
+    "03-16",
+    city_appeal + [transferred("03-11", "Roads"), decided("03-12", "not_held"), win],
+  )
   expect done.agency == "Police" and due(done) == "03-25"
 }
 
@@ -150,13 +142,13 @@ test "an appeal against one agency leaves the same right against another" {
     decided("03-04", "refused"),
     transferred("03-05", "Parks"),
     decided("03-06", "refused"),
-    event("03-10", "appealed", `"body": "Clerk", "agency": "Parks"`),
+    naming("Parks", appealed("03-10", "Clerk")),
   ])
   expect described(item.rights) == ["Clerk: decision of Police, by 2026-04-03"]
 }
 
 test "an appeal at one level leaves the same right at another" {
-  story = after_appeal([ruled("03-15", "Clerk", "partly_allowed"), decided("03-16", "refused")])
+  story = city_appeal + [ruled("03-15", "Clerk", "partly_allowed"), decided("03-16", "refused")]
   expect described(city.item_on("03-17", story + [appealed("03-17", "Clerk")]).rights)
     == ["Ombudsman: decision of Police, by 2026-05-15"]
   expect described(city.item_on("03-17", story + [appealed("03-17", "Ombudsman")]).rights)
@@ -164,16 +156,16 @@ test "an appeal at one level leaves the same right at another" {
 }
 
 test "one appeal covers both of an agency's refusals" {
-  item = city.item_on("03-10", after_appeal([decided("03-06", "partly_released")]))
+  item = city.item_on("03-10", city_appeal + [decided("03-06", "partly_released")])
   expect item.rights.is_empty() and item.appeals.size == 1
 }
 
 test "taking one appeal higher leaves another that the body is silent on" {
-  item = city.item_on("03-25", after_appeal([
-    fee("03-11"),
-    appealed("03-12", "Clerk"),
-    event("03-25", "appealed", `"body": "Ombudsman", "about": "fee"`),
-  ]))
+  item = city.item_on(
+    "03-25",
+    city_appeal
+      + [fee("03-11"), appealed("03-12", "Clerk"), appealed_over("03-25", "Ombudsman", "fee")],
+  )
   expect item.appeals.map(appeal => "{appeal.body}: {appeal.about}")
     == ["Clerk: decision", "Ombudsman: fee"]
   expect described(item.rights) == ["Ombudsman: decision of Police, at any time"]
@@ -181,11 +173,14 @@ test "taking one appeal higher leaves another that the body is silent on" {
 
 test "a won appeal leaves the right against a deadline that was missed meanwhile" {
   // The item comes back to Police on March 12, whose answer is then due on March 22.
-  item = city.item_on("03-25", after_appeal([
-    transferred("03-11", "Roads"),
-    transferred("03-12", "Police"),
-    ruled("03-25", "Clerk", "allowed"),
-  ]))
+  item = city.item_on(
+    "03-25",
+    city_appeal + [
+      transferred("03-11", "Roads"),
+      transferred("03-12", "Police"),
+      ruled("03-25", "Clerk", "allowed"),
+    ],
+  )
   expect due(item) == "04-04"
   expect described(item.rights) == ["Clerk: silence of Police, by 2026-04-21"]
 }
@@ -224,28 +219,21 @@ test "a demand from before a won appeal doesn't stop the new clock" {
     fee("03-07"),
     question("03-08"),
     ruled("03-15", "Clerk", "allowed"),
-    event("03-16", "clarified"),
+    clarified("03-16"),
   ])
   expect due(item) == "03-25" and item.status == :refused_by_silence
   expect item.demands.map(demand => demand.kind) == [:fee]
 }
 
 test "a question that would restart the clock leaves a date that was ordered" {
-  order = event("03-15", "ruled", `"body": "Clerk", "outcome": "allowed", "until": "2026-03-18"`)
-  expect due(city.item_on("03-17", after_appeal([
-    order,
-    question("03-16"),
-    event("03-17", "clarified"),
-  ]))) == "03-18"
+  order = ordered("03-15", "Clerk", "03-18")
+  expect due(city.item_on("03-17", city_appeal + [order, question("03-16"), clarified("03-17")]))
+    == "03-18"
 }
 
 test "a ruling on a fee, or a dismissal, can order an answer by a day" {
   outcome = each(history.RulingOutcome.all)
-  order = event(
-    "03-10",
-    "ruled",
-    "\"body\": \"Clerk\", \"outcome\": \"{outcome.name}\", \"until\": \"2026-03-12\"",
-  )
+  order = ordered("03-10", "Clerk", "03-12", outcome.name)
   item = city.item_on("03-13", [fee("03-03"), appealed("03-04", "Clerk"), order])
   expect due(item) == "03-12" and item.remarks.is_empty()
   expect described(item.rights).has("Clerk: silence of Police, by 2026-04-11")
@@ -253,7 +241,7 @@ test "a ruling on a fee, or a dismissal, can order an answer by a day" {
 }
 
 test "an order with a ruling on one agency's fee doesn't move another's clock, and says so" {
-  order = event("03-10", "ruled", `"body": "Clerk", "outcome": "allowed", "until": "2026-03-11"`)
+  order = ordered("03-10", "Clerk", "03-11")
   item = city.item_on("03-10", [
     fee("03-03"),
     appealed("03-04", "Clerk"),
@@ -264,7 +252,7 @@ test "an order with a ruling on one agency's fee doesn't move another's clock, a
 }
 
 test "a win over a fee that was paid leaves a later fee owed" {
-  story: List<Text> = [fee("03-03"), appealed("03-04", "Clerk"), event("03-04", "fee_paid")]
+  story: List<Text> = [fee("03-03"), appealed("03-04", "Clerk"), paid("03-04")]
   win: List<Text> = each(
     [ruled("03-10", "Clerk", "allowed")],
     [
