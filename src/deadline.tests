@@ -1,59 +1,6 @@
+// Tries one clock with generated periods, pauses and extensions. The examples are in examples/.
 import ./calendar { Period, Unit }
 import ./helpers { after, date }
-import ./stories { city, decided, described, due, event, extended, fee, paid, remarks, state }
-
-test "an extension moves the deadline, even if it comes on the last day" {
-  item = city.item_on("03-14", [extended(each("03-02", "03-12"), "03-14")])
-  expect due(item) == "03-14" and item.status == :awaiting_answer
-  expect item.rights.is_empty() and item.remarks.is_empty()
-}
-
-test "an extension of one item doesn't extend another" {
-  expect city.items_on("03-14", [extended("03-05", "03-14")]).map(due) == ["03-14", "03-12"]
-}
-
-test "an extension after the deadline leaves the right of appeal" {
-  item = city.item_on("03-14", [extended("03-13", "03-17")])
-  expect due(item) == "03-12" and item.status == :refused_by_silence
-  expect described(item.rights) == ["Clerk: silence of Police, by 2026-04-11"]
-  expect remarks(item) == [:late_extension]
-}
-
-test "a second extension is late once the first has run out" {
-  first = extended("03-05", "03-14")
-  expect due(city.item_on("03-16", [first, extended("03-14", "03-16")])) == "03-16"
-  expect due(city.item_on("03-16", [first, extended("03-15", "03-16")])) == "03-14"
-}
-
-test "extensions stop at the jurisdiction's limit" {
-  expect due(city.item_on("03-10", [event("03-05", "extended")])) == "03-17"
-
-  item = city.item_on("03-10", [extended("03-05", "06-01"), extended("03-06", "07-01")])
-  expect due(item) == "03-17"
-  expect remarks(item) == [:extension_cut, :no_more_time]
-}
-
-test "an extension can't shorten the time, or add any where none is allowed" {
-  item = city.item_on("03-10", [extended("03-05", "03-08")])
-  expect due(item) == "03-12" and remarks(item) == [:no_more_time]
-  expect remarks(state.item_on("03-10", [extended("03-05", "03-11")])) == [:no_more_time]
-}
-
-test "an extension doesn't reopen a decision" {
-  item = city.item_on("03-10", [decided("03-04", "refused"), extended("03-05", "03-15")])
-  expect item.status == :refused and remarks(item) == [:no_clock]
-}
-
-test "with a pause, an extension still adds no more than the rules allow" {
-  place =
-    city.changed(`"10 days", "extend_by": "5 days"`, `"10 working days", "extend_by": "3 days"`)
-  paused: List<Text> = [fee("03-03"), paid("03-05")]
-  expect due(place.item_on("03-06", paused)) == "03-18"
-
-  item = place.item_on("03-22", paused + [event(each("03-02", "03-04", "03-06"), "extended")])
-  expect due(item) == "03-21"
-  expect described(item.rights).has("Clerk: silence of Police, by 2026-04-20")
-}
 
 type Few = Int where 1 <= it <= 12
 
@@ -137,13 +84,4 @@ test "past the limit, a clock has just the time that was agreed, however it was 
       if letter == :asks_for(none) { expect clock.due == latest }
     }
   }
-}
-
-test "an extension that's ignored during a pause doesn't move the deadline" {
-  place = city.changed(`"extend_by": "5 days"`, `"extend_by": "5 working days"`)
-  story: List<Text> = [event("03-02", "extended"), fee("03-03"), paid("03-07")]
-  expect due(place.item_on("03-07", story)) == "03-23"
-
-  item = place.item_on("03-07", story + [event("03-05", "extended")])
-  expect remarks(item) == [:no_more_time] and due(item) == "03-23"
 }

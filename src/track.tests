@@ -1,7 +1,7 @@
 import ./helpers { date }
 import ./stories {
-  appealed, city, clarified, decided, described, due, event, extended, fee, naming, paid, question,
-  remarks, state, transferred, waived,
+  appealed, city, clarified, decided, described, due, event, fee, naming, paid, question, remarks,
+  state, transferred, waived,
 }
 
 test "a fee stops the clock on its own item until it's paid" {
@@ -48,11 +48,6 @@ test "with a question and a fee, the clock waits for both" {
 test "a revised fee replaces the first, and the pause runs from the first" {
   expect city.item_on("03-09", [fee("03-04"), fee("03-08")]).demands.size == 1
   expect due(city.item_on("03-10", [fee("03-04"), fee("03-08"), paid("03-10")])) == "03-18"
-}
-
-test "a pause isn't counted twice by an extension that comes during it" {
-  expect due(city.item_on("03-10", [fee("03-04"), extended("03-08", "03-20"), paid("03-10")]))
-    == "03-22"
 }
 
 test "a question after the deadline leaves the right of appeal, even once it's answered" {
@@ -139,12 +134,6 @@ test "its other letters are ignored, as is a waiver that leaves nothing to end" 
   ])
   expect item.status == :awaiting_answer and due(item) == "03-12"
   expect remarks(item) == [:other_agency]
-}
-
-test "an extension that ends on the same weekend still counts after a pause" {
-  place = state.changed(`"5 working days"`, `"5 days", "extend_by": "1 day"`)
-  story: List<Text> = [event("03-03", "extended"), question("03-03"), clarified("03-06")]
-  expect due(place.item_on("03-06", story)) == "03-11"
 }
 
 test "the first agency's silence can be appealed until the second releases everything" {

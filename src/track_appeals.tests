@@ -22,17 +22,6 @@ test "an appeal body's silence can be taken to the next level" {
   expect higher.appeals.map(appeal => appeal.body) == ["Ombudsman"]
 }
 
-test "an appeal body's extension only counts if it's in time" {
-  expect city.item_on(
-    "03-30",
-    city_appeal + [event("03-20", "appeal_extended", `"body": "Clerk"`)],
-  ).status == :on_appeal
-
-  late = city.item_on("03-22", city_appeal + [event("03-21", "appeal_extended", `"body": "Clerk"`)])
-  expect described(late.rights) == ["Ombudsman: decision of Police, at any time"]
-  expect remarks(late) == [:late_extension]
-}
-
 test "an appeal that's early or skips a level isn't followed" {
   item = city.item_on("03-13", [each(appealed("03-12", "Clerk"), appealed("03-13", "Ombudsman"))])
   expect item.status == :refused_by_silence and item.rights.size == 1
