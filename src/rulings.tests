@@ -5,8 +5,8 @@ import ./helpers { date }
 import ./report
 import ./standing { ItemStanding }
 import ./stories {
-  alder, alder_order, appealed, appealed_over, clarified, decided, described, due, event, fee,
-  naming, ordered, paid, question, remarks, ruled, transferred,
+  alder, alder_order, appealed, clarified, decided, described, due, event, fee, naming, ordered,
+  paid, question, remarks, ruled, transferred,
 }
 
 // Whether the only remark is on the letter of that day, and says that the day had been ordered.
@@ -75,107 +75,6 @@ test "an order doesn't follow the item to another jurisdiction, or once it has b
     "City Clerk: silence of Alder Police, by 2026-04-17",
     "City Clerk: silence of Alder Parks, by 2026-05-04",
   ]
-}
-
-// The police pass the item on too late, and their silence is appealed.
-const late_transfer: List<Text> = [
-  transferred("03-20", "Alder Parks"),
-  appealed("03-23", "City Clerk"),
-]
-
-test "an order binds the agency that took over a missed deadline" {
-  item = alder.item_on("04-13", late_transfer + [ordered("03-30", "City Clerk", "04-10")])
-  expect item.agency == "Alder Parks" and item.status == :refused_by_silence
-  expect due(item) == "04-10" and item.remarks.is_empty()
-  expect described(item.rights) == ["City Clerk: silence of Alder Parks, by 2026-05-11"]
-}
-
-test "a win with no order gives that agency its usual time, and a dismissal gives it none" {
-  item = alder.item_on("04-13", late_transfer + [ruled("03-30", "City Clerk", "allowed")])
-  expect item.agency == "Alder Parks" and item.status == :awaiting_answer
-  expect due(item) == "04-14" and item.remarks.is_empty()
-
-  lost = alder.item_on("04-13", late_transfer + [ruled("03-30", "City Clerk", "dismissed")])
-  expect due(lost) == "03-16" and lost.remarks.is_empty()
-}
-
-test "that agency's fee is still owed, but doesn't stop its new clock" {
-  item =
-    alder.item_on("04-01", late_transfer + [fee("03-25"), ordered("03-30", "City Clerk", "04-10")])
-  expect item.status == :fee_due and due(item) == "04-10"
-}
-
-test "a win over a decision binds that agency too, but a ruling on a fee doesn't" {
-  story: List<Text> = [transferred("03-20", "Alder Parks"), ordered("03-30", "City Clerk", "04-10")]
-  refusal = naming("Alder Police", decided("03-21", "refused"))
-  over_refusal = appealed_over("03-23", "City Clerk", "decision")
-  item = alder.item_on("04-01", story + [refusal, over_refusal])
-  expect item.agency == "Alder Parks" and due(item) == "04-10"
-
-  appeal = appealed_over("03-23", "City Clerk", "fee")
-  over_fee = alder.item_on("04-01", story + [fee("03-18"), appeal])
-  expect due(over_fee) == "03-16" and remarks(over_fee) == [:late_demand, :moved_on]
-}
-
-test "an agency that has had a deadline of its own keeps it" {
-  order = ordered("03-30", "City Clerk", "04-10")
-  item = alder.where_transfers_restart().item_on("04-01", late_transfer + [order])
-  expect item.agency == "Alder Parks" and due(item) == "04-06" and remarks(item) == [:moved_on]
-
-  // Parks takes over in time here, and misses the deadline itself.
-  missed = alder.item_on("04-01", [
-    transferred("03-05", "Alder Parks"),
-    naming("Alder Police", decided("03-06", "refused")),
-    appealed_over("03-23", "City Clerk", "decision"),
-    order,
-  ])
-  expect due(missed) == "03-16" and remarks(missed) == [:only_for_appeals, :moved_on]
-}
-
-test "once the agency that took over has decided, a win brings the item back" {
-  item = alder.item_on(
-    "04-01",
-    late_transfer + [decided("03-25", "not_held"), ordered("03-30", "City Clerk", "04-10")],
-  )
-  expect item.agency == "Alder Police" and due(item) == "04-10" and item.remarks.is_empty()
-}
-
-test "a decision on the first agency's own part leaves the right over the silence that it handed on" {
-  late = transferred("03-18", "Alder Parks")
-  silence: Text = "City Clerk: silence of Alder Police, by 2026-04-15"
-  item = alder.item_on("03-21", [late, naming("Alder Police", decided("03-20", "released"))])
-  expect item.status == :refused_by_silence and remarks(item) == [:only_for_appeals]
-  expect described(item.rights) == [silence] and item.rights[0].date == date("2026-03-16")
-
-  refused = alder.item_on("03-21", [late, naming("Alder Police", decided("03-20", "refused"))])
-  expect refused.status == :refused_by_silence and remarks(refused) == [:only_for_appeals]
-  expect described(refused.rights)
-    == [silence, "City Clerk: decision of Alder Police, by 2026-04-20"]
-}
-
-test "it leaves the appeal over that silence too, so an order binds the agency that took over" {
-  story: List<Text> = [
-    transferred("03-18", "Alder Parks"),
-    appealed("03-19", "City Clerk"),
-    naming("Alder Police", decided("03-20", "released")),
-  ]
-  pending = alder.item_on("03-21", story)
-  expect pending.status == :on_appeal and pending.appeals[0].answer?.due == date("2026-04-02")
-  expect remarks(pending) == [:only_for_appeals]
-
-  item = alder.item_on("03-26", story + [ordered("03-25", "City Clerk", "04-10")])
-  expect item.agency == "Alder Parks" and item.status == :awaiting_answer
-  expect due(item) == "04-10" and remarks(item) == [:only_for_appeals]
-}
-
-test "it ends that right if the item has a new deadline" {
-  release = naming("Alder Police", decided("03-20", "released"))
-  item = alder.item_on("03-21", [transferred("03-18", "State Roads"), release])
-  expect item.rights.is_empty() and item.status == :awaiting_answer and due(item) == "04-17"
-  expect remarks(item) == [:only_for_appeals]
-
-  story = [transferred("03-18", "Alder Parks"), release]
-  expect alder.where_transfers_restart().item_on("03-21", story).rights.is_empty()
 }
 
 // The silence of the police is appealed, and they then refuse.

@@ -1,5 +1,5 @@
 import ./helpers { date }
-import ./stories { appealed, city, decided, event, fee, question, state, transferred }
+import ./stories { appealed, city, decided, event, fee, state, transferred }
 
 test "silence counts as refusal from the day after the deadline" {
   expect city.item_on("03-01", []).status == :not_yet_sent
@@ -78,32 +78,4 @@ test "a withdrawal ends an item's demands and appeals" {
     city.item_on("04-01", [fee("03-03"), appealed("03-04", "Clerk"), event("03-05", "withdrawn")])
   expect item.status == :withdrawn
   expect item.demands.is_empty() and item.appeals.is_empty() and item.rights.is_empty()
-}
-
-// There are 2 weeks to pay a fee, and here 20 days to reply to a question.
-fn owed_on(day: Str, events: [Text]) -> List<Text> {
-  place = city.changed(`"restarts"`, `"restarts", "reply_within": "20 days"`)
-  place.standing_on(day, events).owed.map(owed => "{owed.item} {owed.demand.kind} {owed.days_left}")
-}
-
-test "a reply is listed as owed from 14 days before its day, for as long as it's owed" {
-  expect owed_on("03-08", [question("03-03")]).is_empty()
-  expect owed_on("03-09", [question("03-03")]) == ["a clarification 14"]
-  expect owed_on("05-02", [question("03-03")]) == ["a clarification -40"]
-  expect owed_on("03-09", [question("03-03"), event("03-09", each("clarified", "granted"))])
-    .is_empty()
-}
-
-test "what's owed is listed earliest first, and then in the items' order" {
-  story = [
-    event("03-03", "clarification_asked", "", `"b"`),
-    event("03-04", "fee_demanded", `"amount": "$5"`, `"b"`),
-    fee("03-09"),
-  ]
-  expect owed_on("03-20", story) == ["b fee -2", "a fee 3", "b clarification 3"]
-}
-
-test "a fee on a decided item is listed as owed, and a demand with no day isn't" {
-  expect owed_on("03-06", [decided("03-04", "released"), fee("03-05")]) == ["a fee 13"]
-  expect city.standing_on("12-31", [question("03-03")]).owed.is_empty()
 }

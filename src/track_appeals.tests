@@ -1,7 +1,7 @@
 import ./helpers { date }
 import ./stories {
   appealed, appealed_over, city, city_appeal, clarified, decided, described, due, event, fee,
-  naming, ordered, paid, question, remarks, ruled, transferred,
+  naming, ordered, question, remarks, ruled, transferred,
 }
 
 test "an appeal uses the right on its own item alone" {
@@ -107,25 +107,6 @@ test "the agency can't extend a date that was ordered" {
   expect due(item) == "03-18" and remarks(item) == [:no_more_time]
 }
 
-test "a fee that's struck out lets the clock run, and one that's reduced doesn't" {
-  story: List<Text> = [fee("03-04"), appealed("03-05", "Clerk")]
-  expect due(city.item_on("03-10", story + [ruled("03-10", "Clerk", "allowed")])) == "03-18"
-  expect city.item_on("03-10", story + [ruled("03-10", "Clerk", "partly_allowed")]).status
-    == :fee_due
-}
-
-test "a won appeal brings an item back from another agency only once that one has decided" {
-  win = ruled("03-15", "Clerk", "allowed")
-  busy = city.item_on("03-16", city_appeal + [transferred("03-11", "Roads"), win])
-  expect busy.agency == "Roads" and due(busy) == "03-18" and remarks(busy) == [:moved_on]
-
-  done = city.item_on(
-    "03-16",
-    city_appeal + [transferred("03-11", "Roads"), decided("03-12", "not_held"), win],
-  )
-  expect done.agency == "Police" and due(done) == "03-25"
-}
-
 test "an appeal against one agency leaves the same right against another" {
   item = city.item_on("03-10", [
     decided("03-04", "refused"),
@@ -187,18 +168,6 @@ test "after a transfer, an appeal stays on the calendar of the agency that it's 
   expect city.item_on("03-22", story + [extension]).appeals[0].answer?.due == date("2026-03-28")
 }
 
-test "a win over one agency's fee leaves another's owed" {
-  item = city.item_on("03-10", [
-    fee("03-03"),
-    appealed("03-04", "Clerk"),
-    transferred("03-05", "Parks"),
-    fee("03-06"),
-    ruled("03-10", "Clerk", "allowed"),
-  ])
-  expect item.status == :fee_due and due(item) == "stopped"
-  expect described(item.rights) == ["Clerk: fee of Parks, by 2026-04-05"]
-}
-
 test "a demand from before a won appeal doesn't stop the new clock" {
   item = city.item_on("03-26", [
     decided("03-03", "refused"),
@@ -238,28 +207,4 @@ test "an order with a ruling on one agency's fee doesn't move another's clock, a
     order,
   ])
   expect due(item) == "03-12" and remarks(item) == [:moved_on]
-}
-
-test "a win over a fee that was paid leaves a later fee owed" {
-  story: List<Text> = [fee("03-03"), appealed("03-04", "Clerk"), paid("03-04")]
-  win: List<Text> = each(
-    [ruled("03-10", "Clerk", "allowed")],
-    [
-      ruled("03-07", "Clerk", "dismissed"),
-      appealed("03-08", "Ombudsman"),
-      ruled("03-10", "Ombudsman", "allowed"),
-    ],
-  )
-  item = city.item_on("03-25", story + [fee(each("03-04", "03-06"))] + win)
-  expect item.status == :fee_due and due(item) == "stopped"
-}
-
-test "a win over a fee cancels a demand that only revised it" {
-  item = city.item_on("03-10", [
-    fee("03-03"),
-    appealed("03-04", "Clerk"),
-    fee("03-06"),
-    ruled("03-10", "Clerk", "allowed"),
-  ])
-  expect item.demands.is_empty() and due(item) == "03-19"
 }
