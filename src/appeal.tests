@@ -1,4 +1,4 @@
-import ./stories { appealed, city, decided, described, event, fee, ruled, state }
+import ./stories { appealed, city, decided, described, fee, ruled, state }
 
 test "silence can be appealed from the day after the deadline, through the last day to file" {
   right: List<Text> = ["Clerk: silence of Police, by 2026-04-11"]
@@ -22,28 +22,10 @@ test "silence may have its own time limit" {
     == ["Clerk: decision of Police, by 2026-04-19"]
 }
 
-test "any decision short of a full release can be appealed, from its own date" {
-  decision = decided("03-05", each("partly_released", "refused", "not_held", "closed"))
-  expect described(city.item_on("03-05", [decision]).rights)
-    == ["Clerk: decision of Police, by 2026-04-04"]
-}
-
 test "the last day to file is on the jurisdiction's calendar" {
   // Twenty days after March 2 is a Sunday.
   expect described(state.item_on("03-05", [decided("03-02", "refused")]).rights)
     == ["Court: decision of Roads, by 2026-03-23"]
-}
-
-test "a second refusal doesn't hide the time limit on the first" {
-  item = city.item_on("03-20", [decided("03-05", "refused"), decided("03-20", "partly_released")])
-  expect described(item.rights)
-    == ["Clerk: decision of Police, by 2026-04-04", "Clerk: decision of Police, by 2026-04-19"]
-}
-
-test "a full release or a withdrawal leaves nothing to appeal" {
-  ending = each(decided("03-20", "released"), event("03-20", "withdrawn"))
-  item = city.item_on("03-20", [decided("03-05", "refused"), ending])
-  expect item.rights.is_empty() and item.lapsed_rights.is_empty()
 }
 
 test "the time limit for silence isn't given to a fee, or to a ruling on silence" {

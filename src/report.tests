@@ -1,4 +1,6 @@
-import ./stories { appealed, city, decided, event, fee, question, ruled, transferred }
+import ./stories {
+  alder, appealed, city, decided, event, fee, granted_until, question, ruled, transferred,
+}
 
 fn has_line(day: Str, events: [Text], line: Str) -> Bool {
   write(city.standing_on(day, events)).lines().any(each => each.trim() == line)
@@ -64,4 +66,35 @@ test "what's owed is shown with the days left or late" {
   expect has_line("03-18", [fee("03-05")], "R/a: 1 day left. {task}")
   expect has_line("03-19", [fee("03-05")], "R/a: LAST DAY. {task}")
   expect has_line("03-21", [fee("03-05")], "R/a: 2 days late. {task}")
+}
+
+test "the report shows each grant, and the records to chase in the items' order" {
+  story = [event("03-09", "granted", `"in_part": true`, `"b"`), granted_until("03-20", "03-27")]
+  expect write(alder.standing_on("03-31", story)) == """
+    Standing on 2026-03-31
+
+    Rights of appeal that lapse within 14 days
+      R/b: 8 days left. Appeal to City Clerk by 2026-04-08 against the decision of Alder Police on 2026-03-09.
+
+    Silence that counts as refusal
+      R/a: Alder Police had to answer by 2026-03-16.
+      R/b: Alder Police had to send the records by 2026-03-30.
+
+    Records to chase
+      R/a: With Alder Police. Records are due by 2026-04-09. Granted on 2026-03-20, and promised by 2026-03-27.
+      R/b: With Alder Police. Records were due by 2026-03-30. Granted in part on 2026-03-09.
+
+    R, sent 2026-03-02
+      a [granted]
+          With Alder Police. Records are due by 2026-04-09.
+          Granted on 2026-03-20, and promised by 2026-03-27.
+          Appeal to City Clerk by 2026-04-15 against the silence of Alder Police since 2026-03-16.
+      b [refused by silence]
+          With Alder Police. Records were due by 2026-03-30.
+          Granted in part on 2026-03-09.
+          Appeal to City Clerk by 2026-04-08 against the decision of Alder Police on 2026-03-09.
+          Appeal to City Clerk by 2026-04-29 against the silence of Alder Police since 2026-03-30.
+
+    """
+  expect alder.standing_on("03-31", story).to_chase.map(chase => chase.item) == ["a", "b"]
 }

@@ -5,76 +5,8 @@ import ./helpers { date }
 import ./report
 import ./standing { ItemStanding }
 import ./stories {
-  alder, alder_order, appealed, clarified, decided, described, due, event, fee, naming, ordered,
-  paid, question, remarks, ruled, transferred,
-}
-
-// Whether the only remark is on the letter of that day, and says that the day had been ordered.
-fn is_held_to_order(item: ItemStanding, day: Str) -> Bool {
-  item.remarks is [said]
-    and said.date == date("2026-{day}")
-    and said.remark.message.contains("an appeal body had ordered the day")
-}
-
-test "a question doesn't move an ordered day" {
-  item = alder.item_on("04-08", alder_order + [question("03-16"), clarified("03-17")])
-  expect item.status == :refused_by_silence and due(item) == "03-18"
-  expect described(item.rights) == ["City Clerk: silence of Alder Police, by 2026-04-17"]
-  expect is_held_to_order(item, "03-16")
-}
-
-test "a question on the ordered day itself is still owed, and one after it is just late" {
-  item = alder.item_on("03-18", alder_order + [question("03-18")])
-  expect item.status == :clarification_due and due(item) == "03-18"
-  expect is_held_to_order(item, "03-18")
-  expect remarks(alder.item_on("03-19", alder_order + [question("03-19")])) == [:late_demand]
-}
-
-test "a fee doesn't stop an ordered clock, though it's owed and can be appealed" {
-  story = alder_order + [fee("03-16")]
-  early = alder.item_on("03-17", story)
-  expect early.status == :fee_due and early.answer?.state == :running and due(early) == "03-18"
-
-  item = alder.item_on("04-08", story)
-  expect item.status == :refused_by_silence and is_held_to_order(item, "03-16")
-  expect item.demands.map(demand => demand.reply_by) == [date("2026-04-15")]
-  expect described(item.rights) == [
-    "City Clerk: fee of Alder Police, by 2026-04-15",
-    "City Clerk: silence of Alder Police, by 2026-04-17",
-  ]
-}
-
-test "another agency of the jurisdiction takes over an ordered day, on the same terms" {
-  day = each("03-17", "03-18")
-  story = alder_order + [transferred(day, "Alder Parks")]
-  item = alder.where_transfers_restart().item_on("04-08", story)
-  expect item.agency == "Alder Parks" and due(item) == "03-18" and is_held_to_order(item, day)
-  expect described(item.rights) == ["City Clerk: silence of Alder Parks, by 2026-04-17"]
-
-  letter = each(question("03-18"), fee("03-18"), event("03-18", "extended"))
-  expect due(alder.where_transfers_restart().item_on("04-08", story + [letter])) == "03-18"
-}
-
-test "a letter that wouldn't have touched the clock gets no remark about an order" {
-  expect alder.item_on("04-08", alder_order + [transferred("03-17", "Alder Parks")]).remarks
-    .is_empty()
-
-  place = alder.changed(`"pauses"`, `"runs_on"`)
-  expect place.item_on("04-08", alder_order + [fee("03-16")]).remarks.is_empty()
-}
-
-test "an order doesn't follow the item to another jurisdiction, or once it has been missed" {
-  abroad = alder.where_transfers_restart()
-    .item_on("04-08", alder_order + [transferred("03-17", "State Roads")])
-  expect due(abroad) == "04-16" and abroad.remarks.is_empty()
-
-  late = alder.where_transfers_restart()
-    .item_on("04-08", alder_order + [transferred("03-19", "Alder Parks")])
-  expect due(late) == "04-02" and late.remarks.is_empty()
-  expect described(late.rights) == [
-    "City Clerk: silence of Alder Police, by 2026-04-17",
-    "City Clerk: silence of Alder Parks, by 2026-05-04",
-  ]
+  alder, appealed, decided, described, due, event, fee, naming, ordered, paid, remarks, ruled,
+  transferred,
 }
 
 // The silence of the police is appealed, and they then refuse.

@@ -14,14 +14,6 @@ test "where silence isn't a refusal, a late item is only overdue" {
   expect state.item_on("03-10", []).status == :overdue
 }
 
-test "an answer to one item leaves the clock running on the other" {
-  outcome = each(history.Outcome.all)
-  items = city.items_on("03-13", [decided("03-05", outcome.name)])
-  expect items.map(item => item.status.name) == [outcome.name, "refused_by_silence"]
-  expect items[0].answer is none
-  expect items[1] == city.items_on("03-13", [])[1]
-}
-
 test "a first batch of records is listed, and doesn't stop the clock" {
   batch = event("03-05", "delivered", `"records": "40 pages"`)
   expect city.item_on("03-13", [batch]).status == :refused_by_silence

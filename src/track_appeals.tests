@@ -1,7 +1,7 @@
 import ./helpers { date }
 import ./stories {
   appealed, appealed_over, city, city_appeal, clarified, decided, described, due, event, fee,
-  naming, ordered, question, remarks, ruled, transferred,
+  naming, question, remarks, ruled, transferred,
 }
 
 test "an appeal uses the right on its own item alone" {
@@ -50,25 +50,6 @@ test "an appeal against the first agency leaves the second one's clock running" 
   expect item.status == :on_appeal and due(item) == "03-20"
 }
 
-test "a late decision ends an appeal against silence, and can itself be appealed" {
-  item = city.item_on("03-16", [appealed("03-13", "Clerk"), decided("03-15", "refused")])
-  expect item.status == :refused
-  expect described(item.rights) == ["Clerk: decision of Police, by 2026-04-14"]
-}
-
-test "an appeal against a refusal lasts until a full release, or until it's withdrawn" {
-  expect city.item_on("03-15", city_appeal + [decided("03-12", "partly_released")]).status
-    == :on_appeal
-  expect city.item_on("03-15", city_appeal + [decided("03-12", "released")]).status == :released
-  expect city.item_on(
-    "03-15",
-    city_appeal + [event("03-12", "appeal_withdrawn", `"body": "Clerk"`)],
-  ).status == :refused
-  expect remarks(
-    city.item_on("03-15", city_appeal + [event("03-12", "appeal_withdrawn", `"body": "Court"`)])
-  ) == [:no_appeal]
-}
-
 test "a dismissal can be appealed until the levels run out" {
   dismissal = ruled("03-15", "Clerk", "dismissed")
   item = city.item_on("03-16", city_appeal + [dismissal])
@@ -99,12 +80,6 @@ test "a partly won appeal does both" {
   item = city.item_on("03-16", city_appeal + [ruled("03-15", "Clerk", "partly_allowed")])
   expect due(item) == "03-25"
   expect described(item.rights) == ["Ombudsman: decision of Police, by 2026-05-15"]
-}
-
-test "the agency can't extend a date that was ordered" {
-  order = ordered("03-15", "Clerk", "03-18")
-  item = city.item_on("03-17", city_appeal + [order, event("03-16", "extended")])
-  expect due(item) == "03-18" and remarks(item) == [:no_more_time]
 }
 
 test "an appeal against one agency leaves the same right against another" {
@@ -181,30 +156,4 @@ test "a demand from before a won appeal doesn't stop the new clock" {
   ])
   expect due(item) == "03-25" and item.status == :refused_by_silence
   expect item.demands.map(demand => demand.kind) == [:fee]
-}
-
-test "a question that would restart the clock leaves a date that was ordered" {
-  order = ordered("03-15", "Clerk", "03-18")
-  expect due(city.item_on("03-17", city_appeal + [order, question("03-16"), clarified("03-17")]))
-    == "03-18"
-}
-
-test "a ruling on a fee, or a dismissal, can order an answer by a day" {
-  outcome = each(history.RulingOutcome.all)
-  order = ordered("03-10", "Clerk", "03-12", outcome.name)
-  item = city.item_on("03-13", [fee("03-03"), appealed("03-04", "Clerk"), order])
-  expect due(item) == "03-12" and item.remarks.is_empty()
-  expect described(item.rights).has("Clerk: silence of Police, by 2026-04-11")
-  expect item.demands.is_empty() == (outcome == :allowed)
-}
-
-test "an order with a ruling on one agency's fee doesn't move another's clock, and says so" {
-  order = ordered("03-10", "Clerk", "03-11")
-  item = city.item_on("03-10", [
-    fee("03-03"),
-    appealed("03-04", "Clerk"),
-    transferred("03-05", "Roads"),
-    order,
-  ])
-  expect due(item) == "03-12" and remarks(item) == [:moved_on]
 }

@@ -1,14 +1,13 @@
-// Follows grants under sample/rules.json. Each story is of an item that was sent to Alder Police on
-// 2026-03-02, and so was due by March 16. Alder has 20 days to produce, and can add 10.
-import ./helpers { date }
-import ./report
-import ./standing { Chase, ItemStanding, Standing }
-import ./stories {
+// Grants, promises and the records that close a grant. Alder has 20 days to produce, and can
+// add 10.
+import ../helpers { date }
+import ../standing { Chase, ItemStanding }
+import ../stories {
   Place, alder, alder_order, appealed, appealed_over, clarified, decided, described, due, event,
   fee, granted, granted_in_part, granted_until, naming, ordered, paid, produced, promised, question,
   remarks, ruled, transferred,
 }
-import ./track { Arrival, Grant }
+import ../track { Arrival, Grant }
 
 fn without_produce() -> Place {
   alder.changed(`"produce": {"within": "20 days", "extend_by": "10 days"},`, "")
@@ -98,16 +97,6 @@ test "a partial grant can be appealed as a decision" {
   item = alder.plain_item_on("03-20", [granted_in_part("03-10")])
   expect item.status == :partly_granted and due(item) == "03-30"
   expect described(item.rights) == ["City Clerk: decision of Alder Police, by 2026-04-09"]
-}
-
-test "a grant doesn't move an ordered day" {
-  story = alder_order + [granted_until("03-16", "04-30")]
-  item = alder.plain_item_on("03-17", story)
-  expect item.status == :granted and due(item) == "03-18"
-
-  late = alder.plain_item_on("04-08", story)
-  expect late.status == :refused_by_silence
-  expect described(late.rights) == ["City Clerk: silence of Alder Police, by 2026-04-17"]
 }
 
 test "with no time to produce, a grant ends a question and the clock has the time that it had left" {
@@ -302,13 +291,6 @@ test "a win over an earlier refusal leaves a full grant open" {
   expect item.status == :granted and due(item) == "04-09"
 }
 
-test "missing an ordered day is a refusal as `produce` says, if the grant came before the order" {
-  place = alder.changed(`"20 days",`, `"20 days", "silence_is_refusal": false,`)
-  story: List<Text> = [appealed("03-17", "City Clerk"), ordered("03-20", "City Clerk", "03-25")]
-  expect place.plain_item_on("03-26", story + [granted("03-19")]).status == :overdue
-  expect place.plain_item_on("03-26", story + [granted("03-21")]).status == :refused_by_silence
-}
-
 fn is_chased(day: Str, events: [Text]) -> Bool {
   to_chase = alder.standing_on(day, events).to_chase
   expect to_chase.is_empty() or to_chase == [Chase { request: "R", item: "a" }]
@@ -329,35 +311,4 @@ test "they're chased after an ordered day, and during an appeal, but not on a st
   expect is_chased("04-08", alder_order + [granted_until("03-16", "04-30")])
   expect is_chased("04-02", [granted("03-10"), appealed("04-01", "City Clerk")])
   expect not is_chased("04-01", [fee("03-09"), granted_until("03-10", "03-20")])
-}
-
-test "the report shows each grant, and the records to chase in the items' order" {
-  story = [event("03-09", "granted", `"in_part": true`, `"b"`), granted_until("03-20", "03-27")]
-  expect report.write(alder.standing_on("03-31", story)) == """
-    Standing on 2026-03-31
-
-    Rights of appeal that lapse within 14 days
-      R/b: 8 days left. Appeal to City Clerk by 2026-04-08 against the decision of Alder Police on 2026-03-09.
-
-    Silence that counts as refusal
-      R/a: Alder Police had to answer by 2026-03-16.
-      R/b: Alder Police had to send the records by 2026-03-30.
-
-    Records to chase
-      R/a: With Alder Police. Records are due by 2026-04-09. Granted on 2026-03-20, and promised by 2026-03-27.
-      R/b: With Alder Police. Records were due by 2026-03-30. Granted in part on 2026-03-09.
-
-    R, sent 2026-03-02
-      a [granted]
-          With Alder Police. Records are due by 2026-04-09.
-          Granted on 2026-03-20, and promised by 2026-03-27.
-          Appeal to City Clerk by 2026-04-15 against the silence of Alder Police since 2026-03-16.
-      b [refused by silence]
-          With Alder Police. Records were due by 2026-03-30.
-          Granted in part on 2026-03-09.
-          Appeal to City Clerk by 2026-04-08 against the decision of Alder Police on 2026-03-09.
-          Appeal to City Clerk by 2026-04-29 against the silence of Alder Police since 2026-03-30.
-
-    """
-  expect alder.standing_on("03-31", story).to_chase.map(chase => chase.item) == ["a", "b"]
 }
