@@ -1,3 +1,5 @@
+// An item's status, the order of its events, its batches and its withdrawal. The examples of the
+// other rules are in examples/.
 import ./helpers { date }
 import ./stories { appealed, city, decided, event, fee, state, transferred }
 
@@ -43,19 +45,6 @@ test "a withdrawn item stays withdrawn, though what comes is still listed" {
   expect item.status == :withdrawn
   expect item.arrivals.size == 1
   expect item.remarks.map(each => each.remark) == [:after_withdrawal]
-}
-
-fn warnings_on(day: Str) -> List<Text> {
-  // The refusal of b can be appealed until April 4, and the silence on a until April 11.
-  refusal = event("03-05", "decided", `"outcome": "refused"`, `"b"`)
-  city.standing_on(day, [refusal]).lapsing.map(warning => "{warning.item} {warning.days_left}")
-}
-
-test "a right is warned of from 14 days before its last day, soonest first" {
-  expect warnings_on("03-20").is_empty()
-  expect warnings_on("03-21") == ["b 14"]
-  expect warnings_on("04-04") == ["b 0", "a 7"]
-  expect warnings_on("04-05") == ["a 6"]
 }
 
 test "a batch needs no remark, even from an earlier agency or after a withdrawal" {

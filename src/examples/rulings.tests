@@ -1,12 +1,92 @@
-// Tries what an appeal body's ruling does, under sample/rules.json. Each story is of an item that
-// was sent to Alder Police on 2026-03-02, and so was due by March 16.
-import ./appeal { Subject }
-import ./helpers { date }
-import ./report
-import ./standing { ItemStanding }
-import ./stories {
-  alder, appealed, decided, described, due, event, fee, naming, ordered, paid, remarks, ruled,
-  transferred,
+// Which appeal a ruling means, and what it does. See also ordered_days.tests, and for what a win
+// does to a fee, a grant or an item that has moved on, the file on that subject.
+import ../appeal { Subject }
+import ../helpers { date }
+import ../report
+import ../standing { ItemStanding }
+import ../stories {
+  alder, appealed, city, city_appeal, clarified, decided, described, due, event, fee, naming,
+  ordered, question, remarks, ruled, transferred,
+}
+
+test "a dismissal can be appealed until the levels run out" {
+  dismissal = ruled("03-15", "Clerk", "dismissed")
+  item = city.item_on("03-16", city_appeal + [dismissal])
+  expect item.status == :refused
+  expect described(item.rights) == ["Ombudsman: decision of Police, by 2026-05-15"]
+
+  ended = city.item_on(
+    "04-02",
+    city_appeal
+      + [dismissal, appealed("03-20", "Ombudsman"), ruled("04-01", "Ombudsman", "dismissed")],
+  )
+  expect ended.status == :refused and ended.rights.is_empty() and ended.rulings.size == 2
+}
+
+test "a late ruling replaces the right against the body's silence" {
+  item = city.item_on("03-26", city_appeal + [ruled("03-25", "Clerk", "dismissed")])
+  expect described(item.rights) == ["Ombudsman: decision of Police, by 2026-05-25"]
+}
+
+test "a won appeal puts the agency back on the clock" {
+  story = city_appeal + [ruled("03-15", "Clerk", "allowed")]
+  expect city.item_on("03-25", story).status == :awaiting_answer
+  expect described(city.item_on("03-26", story).rights)
+    == ["Clerk: silence of Police, by 2026-04-24"]
+}
+
+test "a partly won appeal does both" {
+  item = city.item_on("03-16", city_appeal + [ruled("03-15", "Clerk", "partly_allowed")])
+  expect due(item) == "03-25"
+  expect described(item.rights) == ["Ombudsman: decision of Police, by 2026-05-15"]
+}
+
+test "a won appeal leaves the right against a deadline that was missed meanwhile" {
+  // The item comes back to Police on March 12, whose answer is then due on March 22.
+  item = city.item_on(
+    "03-25",
+    city_appeal + [
+      transferred("03-11", "Roads"),
+      transferred("03-12", "Police"),
+      ruled("03-25", "Clerk", "allowed"),
+    ],
+  )
+  expect due(item) == "04-04"
+  expect described(item.rights) == ["Clerk: silence of Police, by 2026-04-21"]
+}
+
+test "a demand from before a won appeal doesn't stop the new clock" {
+  item = city.item_on("03-26", [
+    decided("03-03", "refused"),
+    appealed("03-04", "Clerk"),
+    transferred("03-05", "Parks"),
+    transferred("03-06", "Police"),
+    fee("03-07"),
+    question("03-08"),
+    ruled("03-15", "Clerk", "allowed"),
+    clarified("03-16"),
+  ])
+  expect due(item) == "03-25" and item.status == :refused_by_silence
+  expect item.demands.map(demand => demand.kind) == [:fee]
+}
+
+test "a lower body's ruling is ignored once that appeal has been taken higher" {
+  story: List<Text> = [appealed("03-18", "City Clerk"), appealed("04-02", "Ombudsman")]
+  late = ruled("04-08", "City Clerk", "dismissed")
+  item = alder.item_on("04-08", each(story, story + [decided("04-06", "refused")]) + [late])
+  expect item.rulings.is_empty() and remarks(item) == [:no_appeal]
+}
+
+test "of two alike appeals, a letter means the older" {
+  item = alder.item_on("03-10", [
+    decided("03-04", "refused"),
+    appealed("03-05", "City Clerk"),
+    decided("03-06", "partly_released"),
+    appealed("03-09", "City Clerk"),
+    ruled("03-10", "City Clerk", "dismissed"),
+  ])
+  expect item.appeals.map(appeal => appeal.filed) == [date("2026-03-09")]
+    and item.remarks.is_empty()
 }
 
 // The silence of the police is appealed, and they then refuse.
@@ -91,55 +171,4 @@ test "a ruling has to say which of two ended appeals it means" {
   named = naming("Alder Police", ruled("04-10", "City Clerk", "dismissed"))
   expect described(alder.item_on("04-10", story + [named]).rights)
     .has("Ombudsman: silence of Alder Police, by 2026-06-10")
-}
-
-test "a lower body's ruling is ignored once that appeal has been taken higher" {
-  story: List<Text> = [appealed("03-18", "City Clerk"), appealed("04-02", "Ombudsman")]
-  late = ruled("04-08", "City Clerk", "dismissed")
-  item = alder.item_on("04-08", each(story, story + [decided("04-06", "refused")]) + [late])
-  expect item.rulings.is_empty() and remarks(item) == [:no_appeal]
-}
-
-test "of two alike appeals, a letter means the older" {
-  item = alder.item_on("03-10", [
-    decided("03-04", "refused"),
-    appealed("03-05", "City Clerk"),
-    decided("03-06", "partly_released"),
-    appealed("03-09", "City Clerk"),
-    ruled("03-10", "City Clerk", "dismissed"),
-  ])
-  expect item.appeals.map(appeal => appeal.filed) == [date("2026-03-09")]
-    and item.remarks.is_empty()
-}
-
-// This fee can be appealed through April 2.
-const paid_fee: List<Text> = [fee("03-03"), paid("03-04")]
-
-test "a right that has lapsed doesn't make an appeal ambiguous, so the ruling counts" {
-  story = paid_fee + [
-    decided("05-04", "refused"),
-    appealed("05-05", "City Clerk"),
-    ruled("05-12", "City Clerk", "dismissed"),
-  ]
-  result = alder.standing_on("07-01", story)
-  expect report.write(result).lines()[3]
-    == "  R/a: 12 days left. Appeal to Ombudsman by 2026-07-13 against the ruling of 2026-05-12 on the decision of Alder Police."
-
-  item = result.requests[0].items[0]
-  expect item.remarks.is_empty()
-  expect described(item.lapsed_rights) == ["City Clerk: fee of Alder Police, by 2026-04-02"]
-}
-
-test "an appeal that fits two rights is clear only while just one of them is open" {
-  story = paid_fee + [decided("03-12", "refused")]
-  for day in ["04-02", "04-14"] {
-    unclear = alder.item_on(day, story + [appealed(day, "City Clerk")])
-    expect unclear.appeals.is_empty() and remarks(unclear) == [:ambiguous]
-  }
-
-  item = alder.item_on("04-06", story + [appealed("04-06", "City Clerk")])
-  expect item.appeals is [appeal]
-    and appeal.about == :decision
-    and appeal.answer?.due == date("2026-04-20")
-  expect item.remarks.is_empty()
 }

@@ -1,4 +1,5 @@
-import ./stories { appealed, city, decided, described, fee, ruled, state }
+// When a right of appeal opens and lapses, and when it's warned of.
+import ../stories { appealed, city, decided, described, event, fee, ruled, state }
 
 test "silence can be appealed from the day after the deadline, through the last day to file" {
   right: List<Text> = ["Clerk: silence of Police, by 2026-04-11"]
@@ -35,4 +36,17 @@ test "the time limit for silence isn't given to a fee, or to a ruling on silence
   expect described(
     city.item_on("03-20", [appealed("03-13", "Clerk"), ruled("03-15", "Clerk", "dismissed")]).rights
   ) == ["Ombudsman: silence of Police, by 2026-05-15"]
+}
+
+fn warnings_on(day: Str) -> List<Text> {
+  // The refusal of b can be appealed until April 4, and the silence on a until April 11.
+  refusal = event("03-05", "decided", `"outcome": "refused"`, `"b"`)
+  city.standing_on(day, [refusal]).lapsing.map(warning => "{warning.item} {warning.days_left}")
+}
+
+test "a right is warned of from 14 days before its last day, soonest first" {
+  expect warnings_on("03-20").is_empty()
+  expect warnings_on("03-21") == ["b 14"]
+  expect warnings_on("04-04") == ["b 0", "a 7"]
+  expect warnings_on("04-05") == ["a 6"]
 }

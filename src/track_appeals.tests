@@ -1,159 +1,0 @@
-import ./helpers { date }
-import ./stories {
-  appealed, appealed_over, city, city_appeal, clarified, decided, described, due, event, fee,
-  naming, question, remarks, ruled, transferred,
-}
-
-test "an appeal uses the right on its own item alone" {
-  items = city.items_on("03-15", [appealed("03-13", "Clerk")])
-  expect items.map(item => item.status) == [:on_appeal, :refused_by_silence]
-  expect items.map(item => item.rights.size) == [0, 1]
-}
-
-test "an appeal body's silence can be taken to the next level" {
-  expect city.item_on("03-20", city_appeal).status == :on_appeal
-
-  silent = city.item_on("03-21", city_appeal)
-  expect silent.status == :appeal_refused_by_silence
-  expect described(silent.rights) == ["Ombudsman: decision of Police, at any time"]
-
-  higher = city.item_on("04-23", city_appeal + [appealed("03-22", "Ombudsman")])
-  expect higher.status == :appeal_overdue and higher.rights.is_empty()
-  expect higher.appeals.map(appeal => appeal.body) == ["Ombudsman"]
-}
-
-test "an appeal that's early or skips a level isn't followed" {
-  item = city.item_on("03-13", [each(appealed("03-12", "Clerk"), appealed("03-13", "Ombudsman"))])
-  expect item.status == :refused_by_silence and item.rights.size == 1
-  expect remarks(item) == [:no_right]
-}
-
-test "a late appeal is followed, with a remark" {
-  expect city.item_on("04-12", [appealed("04-11", "Clerk")]).remarks.is_empty()
-  item = city.item_on("04-12", [appealed("04-12", "Clerk")])
-  expect item.status == :on_appeal and remarks(item) == [:late_appeal]
-}
-
-test "an appeal has to say which of two rights it uses" {
-  unclear = city.item_on("03-15", [fee("03-13"), appealed("03-14", "Clerk")])
-  expect remarks(unclear) == [:late_demand, :ambiguous] and unclear.rights.size == 2
-
-  clear = city.item_on("03-15", [fee("03-13"), appealed_over("03-14", "Clerk", "fee")])
-  expect described(clear.rights) == ["Clerk: silence of Police, by 2026-04-11"]
-}
-
-test "an appeal against the first agency leaves the second one's clock running" {
-  item = city.item_on("03-16", [
-    transferred("03-13", "Roads"),
-    naming("Police", appealed("03-14", "Clerk")),
-  ])
-  expect item.status == :on_appeal and due(item) == "03-20"
-}
-
-test "a dismissal can be appealed until the levels run out" {
-  dismissal = ruled("03-15", "Clerk", "dismissed")
-  item = city.item_on("03-16", city_appeal + [dismissal])
-  expect item.status == :refused
-  expect described(item.rights) == ["Ombudsman: decision of Police, by 2026-05-15"]
-
-  ended = city.item_on(
-    "04-02",
-    city_appeal
-      + [dismissal, appealed("03-20", "Ombudsman"), ruled("04-01", "Ombudsman", "dismissed")],
-  )
-  expect ended.status == :refused and ended.rights.is_empty() and ended.rulings.size == 2
-}
-
-test "a late ruling replaces the right against the body's silence" {
-  item = city.item_on("03-26", city_appeal + [ruled("03-25", "Clerk", "dismissed")])
-  expect described(item.rights) == ["Ombudsman: decision of Police, by 2026-05-25"]
-}
-
-test "a won appeal puts the agency back on the clock" {
-  story = city_appeal + [ruled("03-15", "Clerk", "allowed")]
-  expect city.item_on("03-25", story).status == :awaiting_answer
-  expect described(city.item_on("03-26", story).rights)
-    == ["Clerk: silence of Police, by 2026-04-24"]
-}
-
-test "a partly won appeal does both" {
-  item = city.item_on("03-16", city_appeal + [ruled("03-15", "Clerk", "partly_allowed")])
-  expect due(item) == "03-25"
-  expect described(item.rights) == ["Ombudsman: decision of Police, by 2026-05-15"]
-}
-
-test "an appeal against one agency leaves the same right against another" {
-  item = city.item_on("03-10", [
-    decided("03-04", "refused"),
-    transferred("03-05", "Parks"),
-    decided("03-06", "refused"),
-    naming("Parks", appealed("03-10", "Clerk")),
-  ])
-  expect described(item.rights) == ["Clerk: decision of Police, by 2026-04-03"]
-}
-
-test "an appeal at one level leaves the same right at another" {
-  story = city_appeal + [ruled("03-15", "Clerk", "partly_allowed"), decided("03-16", "refused")]
-  expect described(city.item_on("03-17", story + [appealed("03-17", "Clerk")]).rights)
-    == ["Ombudsman: decision of Police, by 2026-05-15"]
-  expect described(city.item_on("03-17", story + [appealed("03-17", "Ombudsman")]).rights)
-    == ["Clerk: decision of Police, by 2026-04-15"]
-}
-
-test "one appeal covers both of an agency's refusals" {
-  item = city.item_on("03-10", city_appeal + [decided("03-06", "partly_released")])
-  expect item.rights.is_empty() and item.appeals.size == 1
-}
-
-test "taking one appeal higher leaves another that the body is silent on" {
-  item = city.item_on(
-    "03-25",
-    city_appeal
-      + [fee("03-11"), appealed("03-12", "Clerk"), appealed_over("03-25", "Ombudsman", "fee")],
-  )
-  expect item.appeals.map(appeal => "{appeal.body}: {appeal.about}")
-    == ["Clerk: decision", "Ombudsman: fee"]
-  expect described(item.rights) == ["Ombudsman: decision of Police, at any time"]
-}
-
-test "a won appeal leaves the right against a deadline that was missed meanwhile" {
-  // The item comes back to Police on March 12, whose answer is then due on March 22.
-  item = city.item_on(
-    "03-25",
-    city_appeal + [
-      transferred("03-11", "Roads"),
-      transferred("03-12", "Police"),
-      ruled("03-25", "Clerk", "allowed"),
-    ],
-  )
-  expect due(item) == "04-04"
-  expect described(item.rights) == ["Clerk: silence of Police, by 2026-04-21"]
-}
-
-test "after a transfer, an appeal stays on the calendar of the agency that it's against" {
-  // March 21 and 28 are Saturdays, and only the State would roll them forward.
-  story: List<Text> = [
-    decided("03-05", "refused"),
-    transferred("03-06", "Roads"),
-    appealed("03-11", "Clerk"),
-  ]
-  expect city.item_on("03-22", story).appeals[0].answer?.due == date("2026-03-21")
-
-  extension = event("03-20", "appeal_extended", `"body": "Clerk", "until": "2026-03-28"`)
-  expect city.item_on("03-22", story + [extension]).appeals[0].answer?.due == date("2026-03-28")
-}
-
-test "a demand from before a won appeal doesn't stop the new clock" {
-  item = city.item_on("03-26", [
-    decided("03-03", "refused"),
-    appealed("03-04", "Clerk"),
-    transferred("03-05", "Parks"),
-    transferred("03-06", "Police"),
-    fee("03-07"),
-    question("03-08"),
-    ruled("03-15", "Clerk", "allowed"),
-    clarified("03-16"),
-  ])
-  expect due(item) == "03-25" and item.status == :refused_by_silence
-  expect item.demands.map(demand => demand.kind) == [:fee]
-}
