@@ -184,6 +184,20 @@ test "a pause that moves an agreed day past the calendar has the file refused" {
   }
 }
 
+test "so does one that has rolled it past the calendar by the day of another extension" {
+  // The pause moves the agreed day to 9999-12-31, which is closed here.
+  place = alder
+    .changed(`"2026-05-25"`, `"9999-12-31"`)
+    .changed(`"10 working days", "ex`, `"14 days", "ex`)
+  first = event("03-10", "extended", `"agreed": true, "until": "9999-12-30"`)
+  story: List<Text> = [first, fee("03-11")]
+  expect due(place.plain_item_on("03-12", story)) == "stopped"
+  expect place.item_on("03-12", story + [event("03-12", "extended")]) fails Mistake {
+    request: "R",
+    kind: :past_calendar,
+  }
+}
+
 test "a day that's agreed with an appeal body is when its ruling is due" {
   story = alder_appeal + [agreed_with("03-10", "City Clerk", "04-20")]
   item = alder.plain_item_on("04-20", story)

@@ -2,8 +2,8 @@
 import ../helpers { date }
 import ../report
 import ../stories {
-  alder, appealed, appealed_over, city, city_appeal, decided, described, due, event, fee, naming,
-  paid, remarks, ruled, transferred,
+  alder, alder_appeal, appealed, appealed_over, city, city_appeal, decided, described, due, event,
+  fee, naming, paid, remarks, ruled, transferred,
 }
 
 test "an appeal uses the right on its own item alone" {
@@ -85,6 +85,14 @@ test "an appeal at one level leaves the same right at another" {
 test "one appeal covers both of an agency's refusals" {
   item = city.item_on("03-10", city_appeal + [decided("03-06", "partly_released")])
   expect item.rights.is_empty() and item.appeals.size == 1
+}
+
+test "withdrawing an appeal doesn't bring back the right that it used" {
+  withdrawal = event("03-09", "appeal_withdrawn", `"body": "City Clerk"`)
+  item = alder.item_on("03-11", alder_appeal + [withdrawal, appealed("03-10", "City Clerk")])
+  expect item.status == :refused and item.appeals.is_empty()
+  expect item.rights.is_empty() and item.lapsed_rights.is_empty()
+  expect remarks(item) == [:no_right] and item.remarks[0].date == date("2026-03-10")
 }
 
 test "an appeal body's silence can be taken to the next level" {

@@ -85,6 +85,27 @@ test "a second waiver doesn't reach the earlier fee, and is ignored" {
   expect item.rights.size == 1 and remarks(item) == [:not_demanded]
 }
 
+test "a payment that's ignored doesn't keep a fee from a later waiver" {
+  item = alder.item_on("03-12", two_fees + [decided("03-04", "released"), paid("03-05")])
+  expect item.status == :released and item.rights.is_empty() and item.lapsed_rights.is_empty()
+  expect remarks(item) == [:not_demanded] and item.remarks[0].event == "fee_paid"
+}
+
+test "an appeal is over a paid fee whose lapsed right it used up, so a waiver leaves it" {
+  item = alder.plain_item_on("04-09", [
+    fee("03-03", "$500"),
+    paid("03-04"),
+    decided("03-05", "released"),
+    fee("04-06", "$5"),
+    appealed("04-07", "City Clerk"),
+    waived("04-08"),
+  ])
+  expect item.status == :on_appeal and item.rights.is_empty() and item.lapsed_rights.is_empty()
+  expect item.appeals is [appeal]
+    and appeal.about == :fee
+    and appeal.answer?.due == date("2026-04-21")
+}
+
 test "it's that agency's latest demand that counts, even once it has passed the item on" {
   story: List<Text> = [
     fee("03-03", "$500"),

@@ -208,6 +208,14 @@ test "a full release ends that appeal, and the records alone end one over a refu
   }
 }
 
+test "once a full release has ended the right over a part, the records still leave a later one" {
+  story = [granted_in_part("03-04"), decided("03-05", "released"), decided("03-06", "refused")]
+  item = alder.plain_item_on("03-11", full_grant + story)
+  expect item.status == :released and item.lapsed_rights.is_empty()
+  expect described(item.rights) == ["City Clerk: decision of Alder Police, by 2026-04-06"]
+  expect item.rights[0].date == date("2026-03-06")
+}
+
 test "what counts is whether that same agency withheld a part, even while another had the item" {
   away = transferred("03-03", "Alder Parks")
   partial = naming("Alder Police", granted_in_part("03-04"))

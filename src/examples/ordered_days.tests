@@ -5,7 +5,7 @@ import ../history
 import ../standing { ItemStanding }
 import ../stories {
   agreed, alder, alder_appeal, alder_order, appealed, city, city_appeal, clarified, described, due,
-  event, fee, granted, granted_until, ordered, question, remarks, transferred,
+  event, fee, granted, granted_until, ordered, question, remarks, ruled, transferred,
 }
 
 test "a ruling on a fee, or a dismissal, can order an answer by a day" {
@@ -124,6 +124,19 @@ test "a grant doesn't move an ordered day" {
   late = alder.plain_item_on("04-08", story)
   expect late.status == :refused_by_silence
   expect described(late.rights) == ["City Clerk: silence of Alder Police, by 2026-04-17"]
+}
+
+test "a second win with no order gives the usual time, in place of an ordered day" {
+  item = alder.plain_item_on(
+    "03-26",
+    alder_appeal + [
+      ordered("03-06", "City Clerk", "03-25", "partly_allowed"),
+      appealed("03-09", "Ombudsman"),
+      ruled("03-24", "Ombudsman", "allowed"),
+    ],
+  )
+  expect item.status == :awaiting_answer and due(item) == "04-08"
+  expect item.rights.is_empty() and item.lapsed_rights.is_empty()
 }
 
 test "missing an ordered day is a refusal as `produce` says, if the grant came before the order" {

@@ -120,6 +120,29 @@ test "such a ruling sets a deadline only if it orders a day" {
   }
 }
 
+test "if such a ruling is taken higher and won, the agency gets its usual time with no order" {
+  item = alder.plain_item_on(
+    "04-22",
+    late_refusal + [
+      ruled("03-27", "City Clerk", "dismissed"),
+      appealed("03-30", "Ombudsman"),
+      ruled("04-20", "Ombudsman", "allowed"),
+    ],
+  )
+  expect item.status == :awaiting_answer and due(item) == "05-04" and item.rights.is_empty()
+  expect described(item.lapsed_rights) == ["City Clerk: decision of Alder Police, by 2026-04-20"]
+}
+
+test "another decision ends the right to take such a ruling higher" {
+  story = late_refusal + [ruled("03-27", "City Clerk", "dismissed"), decided("03-30", "not_held")]
+  item = alder.plain_item_on("03-31", story)
+  expect item.status == :not_held and item.lapsed_rights.is_empty()
+  expect described(item.rights) == [
+    "City Clerk: decision of Alder Police, by 2026-04-20",
+    "City Clerk: decision of Alder Police, by 2026-04-29",
+  ]
+}
+
 test "a full release, or withdrawing the item, leaves nothing to rule on" {
   dismissal = ruled("03-27", "City Clerk", "dismissed")
   item = alder.item_on("04-08", late_refusal + [decided("03-24", "released"), dismissal])
