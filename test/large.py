@@ -1,13 +1,13 @@
 #!/usr/bin/env python3
-# Runs far more than a group of volunteers would record through the built program, $PROGRAM: many
-# requests, a request with many items, and an item with a very long history.
+# Runs far more than a group of volunteers would record through the built program, $PROGRAM. Each
+# function marked @history builds one kind of large history, and says what's expected of it.
 import collections
 import datetime
 import json
 import os
 import subprocess
 
-rules = {"jurisdictions": [{
+RULES = {"jurisdictions": [{
     "name": "City",
     "agencies": ["Police"],
     "answer": {"within": "10 working days"},
@@ -15,94 +15,157 @@ rules = {"jurisdictions": [{
     "fee": {"clock": "pauses", "reply_within": "30 days"},
     "appeals": [{"body": "Clerk", "file_within": "30 days"}],
 }]}
+REPORT_DAY = "2026-04-10"
+LONG_AGO = datetime.date(2000, 1, 3)
+
+histories = []
 
 
-def request(name, item_count, events, sent="2026-03-02"):
+def history(function):
+    histories.append(function)
+    return function
+
+
+def request(name, sent, item_count, events):
     items = [{"id": str(n)} for n in range(item_count)]
-    return {"id": name, "agency": "Police", "sent": sent, "items": items, "events": events}
+    return {"id": name, "agency": "Police", "sent": str(sent), "items": items, "events": events}
 
 
-def release_even_items(item_count):
-    return [{"date": "2026-03-05", "items": [str(n)], "event": "decided", "outcome": "released"}
-            for n in range(0, item_count, 2)]
+def event(day, kind, items=("0",), **fields):
+    return {"date": str(day), "items": list(items), "event": kind, **fields}
+
+
+def days(count):
+    return [LONG_AGO + datetime.timedelta(n) for n in range(count)]
+
+
+# Expects that many items with each status, and that many entries in each of the standing's lists.
+# Returns the first item's standing.
+def check(requests, statuses, lapsing=0, to_chase=0, owed=0):
+    for name, contents in [("rules.json", RULES), ("history.json", {"requests": requests})]:
+        with open(name, "w") as file:
+            json.dump(contents, file)
+
+    command = [os.environ["PROGRAM"], "rules.json", "history.json", "--on", REPORT_DAY]
+    standing = json.loads(subprocess.check_output(command + ["--json"]))
+    items = [item for each in standing["requests"] for item in each["items"]]
+    found = collections.Counter(item["status"] for item in items)
+    assert found == statuses, found
+    sizes = [len(standing[name]) for name in ["lapsing", "to_chase", "owed"]]
+    assert sizes == [lapsing, to_chase, owed], sizes
+
+    # The only rights that are about to lapse are those of `half_released`.
+    assert subprocess.check_output(command).count(b": 5 days left.") == lapsing
+    return items[0]
+
+
+# The same, for one item that was requested long ago.
+def check_item(events, status, **list_sizes):
+    return check([request("R", LONG_AGO, 1, events)], {status: 1}, **list_sizes)
+
+
+# Every other item is released. The rest were due on March 16, and can be appealed through April 15.
+def half_released(name, item_count):
+    releases = [event("2026-03-05", "decided", [str(n)], outcome="released")
+                for n in range(0, item_count, 2)]
+    return request(name, "2026-03-02", item_count, releases)
+
+
+@history
+def many_requests():
+    request_count, item_count = 5000, 10
+    requests = [half_released(f"R{n}", item_count) for n in range(request_count)]
+    half = request_count * item_count // 2
+    check(requests, {"released": half, "refused_by_silence": half}, lapsing=half)
+
+
+@history
+def one_request_with_many_items():
+    item_count = 4000
+    half = item_count // 2
+    check([half_released("R", item_count)], {"released": half, "refused_by_silence": half},
+          lapsing=half)
+
+
+# Each item is granted and late, and has a late fee, which didn't stop its clock.
+@history
+def many_late_grants():
+    count = 4000
+    every_item = [str(n) for n in range(count)]
+    events = [event("2026-02-03", "granted", every_item),
+              event("2026-03-02", "fee_demanded", every_item, amount="$1")]
+    check([request("R", "2026-02-02", count, events)], {"refused_by_silence": count},
+          to_chase=count, owed=count)
 
 
 # Each day's fee is paid the next day, when another is demanded, so the clock never runs.
-fees = []
-for n in range(9000):
-    day = str(datetime.date(2000, 1, 3) + datetime.timedelta(n))
-    fees.append({"date": day, "items": ["0"], "event": "fee_paid"})
-    fees.append({"date": day, "items": ["0"], "event": "fee_demanded", "amount": "$1"})
+@history
+def endless_fees():
+    events = []
+    for day in days(9000):
+        events += [event(day, "fee_paid"), event(day, "fee_demanded", amount="$1")]
+
+    check_item(events, "fee_due", owed=1)
+
 
 # A grant is made again and put off each day, which never moves its deadline.
-grants = []
-for n in range(9000):
-    day = str(datetime.date(2000, 1, 3) + datetime.timedelta(n))
-    grants.append({"date": day, "items": ["0"], "event": "granted", "in_part": True})
-    grants.append({"date": day, "items": ["0"], "event": "promised", "until": "2030-01-01"})
+@history
+def endless_grants():
+    events = []
+    for day in days(9000):
+        events += [event(day, "granted", in_part=True), event(day, "promised", until="2030-01-01")]
+
+    check_item(events, "refused_by_silence", to_chase=1)
+
 
 # Another week is agreed each day, while that day's fee has the clock stopped.
-agreements = []
-for n in range(9000):
-    day = str(datetime.date(2000, 1, 3) + datetime.timedelta(n))
-    until = str(datetime.date(2000, 2, 1) + datetime.timedelta(7 * n))
-    if n > 0:
-        agreements.append({"date": day, "items": ["0"], "event": "fee_paid"})
-    agreements.append({"date": day, "items": ["0"], "event": "fee_demanded", "amount": "$1"})
-    agreements.append(
-        {"date": day, "items": ["0"], "event": "extended", "agreed": True, "until": until})
-agreements.append({"date": day, "items": ["0"], "event": "fee_paid"})
+@history
+def endless_agreements():
+    count = 9000
+    agreed_days = [str(datetime.date(2000, 2, 1) + datetime.timedelta(weeks=n))
+                   for n in range(count)]
+    events = []
+    for day, until in zip(days(count), agreed_days):
+        if day != LONG_AGO:
+            events.append(event(day, "fee_paid"))
+        events += [event(day, "fee_demanded", amount="$1"),
+                   event(day, "extended", agreed=True, until=until)]
+    events.append(event(max(days(count)), "fee_paid"))
+
+    item = check_item(events, "awaiting_answer")
+    assert item["answer"]["due"] == max(agreed_days), item["answer"]
+    assert item["remarks"] == [], item["remarks"][:3]
+
 
 # Each day a fee is paid, and a second is waived, which leaves the right against the first.
-waivers = []
-for n in range(4500):
-    day = str(datetime.date(2000, 1, 3) + datetime.timedelta(n))
-    for last in ["fee_paid", "fee_waived"]:
-        waivers.append({"date": day, "items": ["0"], "event": "fee_demanded", "amount": "$1"})
-        waivers.append({"date": day, "items": ["0"], "event": last})
+@history
+def endless_waivers():
+    count = 4500
+    events = []
+    for day in days(count):
+        events += [event(day, "fee_demanded", amount="$1"), event(day, "fee_paid"),
+                   event(day, "fee_demanded", amount="$1"), event(day, "fee_waived")]
+
+    item = check_item(events, "refused_by_silence")
+    assert sum(right["about"] == "fee" for right in item["lapsed_rights"]) == count
+
 
 # Each day an appeal reopens the item, and a grant then drops the day that's agreed for the answer.
-drops = []
-for n in range(3000):
-    day = str(datetime.date(2000, 1, 3) + datetime.timedelta(n))
-    for fields in [{"event": "decided", "outcome": "partly_released"},
-                   {"event": "appealed", "body": "Clerk"},
-                   {"event": "ruled", "body": "Clerk", "outcome": "partly_allowed"},
-                   {"event": "extended", "agreed": True, "until": "2030-01-01"},
-                   {"event": "granted"},
-                   {"event": "produced", "records": "the rest"}]:
-        drops.append({"date": day, "items": ["0"], **fields})
+@history
+def endless_dropped_agreements():
+    count = 3000
+    events = []
+    for day in days(count):
+        events += [event(day, "decided", outcome="partly_released"),
+                   event(day, "appealed", body="Clerk"),
+                   event(day, "ruled", body="Clerk", outcome="partly_allowed"),
+                   event(day, "extended", agreed=True, until="2030-01-01"),
+                   event(day, "granted"),
+                   event(day, "produced", records="the rest")]
 
-# Each item is granted and late, and has a late fee, which didn't stop its clock.
-every_item = [str(n) for n in range(4000)]
-late = [{"date": "2026-02-03", "items": every_item, "event": "granted"},
-        {"date": "2026-03-02", "items": every_item, "event": "fee_demanded", "amount": "$1"}]
+    item = check_item(events, "released")
+    assert [said["remark"] for said in item["remarks"]] == ["agreed_day_dropped"] * count
 
-requests = [request(f"R{n}", 10, release_even_items(10)) for n in range(5000)]
-requests.append(request("wide", 4000, release_even_items(4000)))
-requests.append(request("long", 1, fees, sent="2000-01-03"))
-requests.append(request("put off", 1, grants, sent="2000-01-03"))
-requests.append(request("waived", 1, waivers, sent="2000-01-03"))
-requests.append(request("dropped", 1, drops, sent="2000-01-03"))
-requests.append(request("agreed", 1, agreements, sent="2000-01-03"))
-requests.append(request("late", 4000, late, sent="2026-02-02"))
 
-for name, contents in [("rules.json", rules), ("history.json", {"requests": requests})]:
-    with open(name, "w") as file:
-        json.dump(contents, file)
-
-command = [os.environ["PROGRAM"], "rules.json", "history.json", "--on", "2026-04-10"]
-standing = json.loads(subprocess.check_output(command + ["--json"]))
-statuses = collections.Counter(
-    item["status"] for each in standing["requests"] for item in each["items"])
-assert statuses == {
-    "released": 27001, "refused_by_silence": 31002, "fee_due": 1, "awaiting_answer": 1}, statuses
-[agreed] = standing["requests"][-2]["items"]
-assert agreed["answer"]["due"] == until and agreed["remarks"] == [], agreed["remarks"][:3]
-[waived] = standing["requests"][-4]["items"]
-assert sum(right["about"] == "fee" for right in waived["lapsed_rights"]) == 4500
-[dropped] = standing["requests"][-3]["items"]
-assert [said["remark"] for said in dropped["remarks"]] == ["agreed_day_dropped"] * 3000
-assert len(standing["lapsing"]) == 27000
-assert len(standing["to_chase"]) == 4001 and len(standing["owed"]) == 4001
-assert subprocess.check_output(command).count(b": 5 days left.") == 27000
+for run in histories:
+    run()
