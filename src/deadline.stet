@@ -11,17 +11,27 @@ pub type Deadline {
   pub readonly stopped_since: Date? = none,  // `due` isn't moved until the clock runs again.
   pub readonly is_taken_over_late: Bool = false,  // It was missed before the item was passed on.
   is_silence_taken: Bool = false,  // Missing a deadline gives just one right of appeal.
-  // These three aren't rolled off closed days, or a pause would count the roll as time that's owed.
-  end: Date,
-  unextended_end: Date?,  // The limit on extensions runs from here. An ordered day has none.
-  // The requester agreed to wait this long, whatever the limit.
-  pub readonly agreed_end: Date? = none,
+  basis: Basis,
 }
   // The clock on an ordered day is never stopped.
-  claim @unextended_end is not none or @stopped_since is none
+  claim @basis is :counted(_) or @stopped_since is none
 
   // A clock that has an agreed day is never due before it.
-  claim if @agreed_end is some(agreed) { agreed <= @end <= @due }
+  claim if @basis is :counted(ends) and ends.agreed is some(agreed) {
+    agreed <= ends.current <= @due
+  }
+
+// Where a due date comes from. An appeal body's order can't be extended or paused, so it needs no
+// other date.
+type Basis = counted(Ends) | ordered
+
+// The days on which the time runs out. They aren't rolled off closed days, or a pause would count
+// the roll as time that's owed.
+data Ends {
+  current: Date,         // The due date is this one, rolled.
+  unextended: Date,      // The limit on extensions runs from here.
+  agreed: Date? = none,  // The requester agreed to wait this long, whatever the limit.
+}
 
 pub type ClockState = running | stopped | overdue | refused_by_silence
 
@@ -34,18 +44,30 @@ pub fn Deadline.new(calendar: Calendar, terms: Terms, start: Date) -> Deadline {
   }
 
   end = calendar.add(start, terms.within)
-  Deadline { due: calendar.roll(end), terms, end, unextended_end: end }
+  Deadline {
+    due: calendar.roll(end),
+    terms,
+    basis: :counted(Ends { current: end, unextended: end }),
+  }
 }
 
 // Returns a deadline that an appeal body has ordered, which the agency can't extend or stop.
 pub fn Deadline.ordered(terms: Terms, due: Date) -> Deadline {
-  Deadline { due, terms, end: due, unextended_end: none }
+  Deadline { due, terms, basis: :ordered }
 }
 
-pub fn Deadline.is_ordered(self) -> Bool { @unextended_end is none }
+pub fn Deadline.is_ordered(self) -> Bool { @basis is :ordered }
+
+pub fn Deadline.agreed_end(self) -> Date? {
+  if @basis is :counted(ends) { ends.agreed } else { none }
+}
+
+spec fn Deadline.unextended_end(self) -> Date? {
+  if @basis is :counted(ends) { ends.unextended } else { none }
+}
 
 pub spec fn Deadline.is_rolled_on(self, calendar: Calendar) -> Bool {
-  calendar.rolls_to(@end, @due)
+  @basis is :counted(ends) and calendar.rolls_to(ends.current, @due)
 }
 
 // The due date is rolled off closed days as this calendar says, unless it was ordered.
@@ -62,10 +84,13 @@ pub spec fn Deadline.is_no_earlier(self, before: Deadline) -> Bool {
 // be rolled off a closed day, as the limit itself would be.
 pub spec fn Deadline.is_within_limit(self, before: Deadline, calendar: Calendar) -> Bool {
   if before.stopped_since is none and self != before {
-    before.unextended_end is some(end)
+    before.unextended_end() is some(end)
       and before.terms.extend_by is some(period)
       and @is_rolled_on(calendar)
-      and any last: Date { calendar.runs_out(end, period, last) and @end <= last }
+      and @basis is :counted(ends)
+      and any last: Date {
+        calendar.runs_out(end, period, last) and ends.current <= last
+      }
   }
 }
 
@@ -76,7 +101,7 @@ pub spec fn Deadline.can_be_put_off(self, day: Date, until: Date) -> Bool {
 
 // The day that was agreed, unless it has been missed by `day`.
 pub spec fn Deadline.agreed_ahead(self, day: Date) -> Date? {
-  if @is_missed(day) { none } else { @agreed_end }
+  if @is_missed(day) { none } else { @agreed_end() }
 }
 
 pub spec fn Deadline.runs_to(self, calendar: Calendar, end: Date) -> Bool {
@@ -153,43 +178,36 @@ pub fn Deadline.extend(
   }
 
   claim if (old @stopped_since) is none {
-    @unextended_end == old @unextended_end and @terms == old @terms
+    @unextended_end() == (old self).unextended_end() and @terms == old @terms
   }
 
   if @is_missed(day) { return :late_extension }
+  :counted(before) = @basis else return :no_more_time
 
-  // The new date already allows for a pause so far, so only the rest of it may be added later.
-  var current = copy self
-  if @stopped_since is not none {
-    current.resume(calendar, day)
-    _ = current.stop(day)
-  }
+  // The letter's day allows for any pause so far, so it's compared with what that pause has given.
+  ends = @ends_on(before, calendar, day)
+  limit = ends.limit(calendar, @terms)
+  so_far = if @stopped_since is none { ends.current } else { ends.on_resuming(limit, day) }
+  _ = calendar.roll(so_far)  // Like `resume`, this fails if the pause has run past the calendar.
 
-  latest = limit(calendar, @terms, current.unextended_end) else current.end
+  latest = limit else so_far
   wanted = until else latest
-  agreed_end = if is_agreed and not @is_ordered() { until } else { none }
-  var end = agreed_end else min(wanted, latest)
-  if end <= current.end { return :no_more_time }
+  agreed = if is_agreed { until } else { none }
+  allowed = agreed else min(wanted, latest)
+  if allowed <= so_far { return :no_more_time }
 
-  // What the limit cuts from the pause so far, it may allow again by the time that the pause ends.
-  if @stopped_since is some(since) {
-    end = max(end, calendar.postpone(@end, @terms.within.unit, since, day))
-  }
-
+  // A pause may have moved the old end past the limit, which only cuts it when the clock resumes.
+  current = max(allowed, ends.current)
   self = Deadline {
-    ..current,
-    due: calendar.roll(end),
-    end,
-    agreed_end: agreed_end else current.agreed_end,
+    ..self,
+    due: calendar.roll(current),
+    // Only the rest of the pause is still to be added.
+    stopped_since: @stopped_since.map(_ => day),
+    basis: :counted(Ends { ..ends, current, agreed: agreed else ends.agreed }),
   }
 
-  proof calendar.rolls_in_order(current.end, current.due, @end, @due)
+  proof calendar.rolls_in_order(before.current, old @due, current, @due)
   if wanted > @due { :extension_cut } else { none }
-}
-
-// Returns how far extensions can go without agreement, or none if they aren't allowed.
-fn limit(calendar: Calendar, terms: Terms, unextended_end: Date?) -> Date? {
-  calendar.add(try unextended_end, try terms.extend_by)
 }
 
 // Stops the clock, or else returns why it can't be stopped.
@@ -200,37 +218,56 @@ pub fn Deadline.stop(edit self, day: Date) -> Remark? {
   none
 }
 
-// Runs a stopped clock again with the time that it had left. It's never due before that day.
+// Runs a stopped clock again with the time that it had left.
 pub fn Deadline.resume(edit self, calendar: Calendar, day: Date) {
-  since = @stopped_since else return
-  unit = @terms.within.unit
-  var end = calendar.postpone(@end, unit, since, day)
-  unextended_end = @unextended_end.map(was => calendar.postpone(was, unit, since, day))
-  agreed_end = @agreed_end.map(was => calendar.postpone(was, unit, since, day))
-
-  // If the limit on extensions is in another unit, the pause may have moved `end` past it.
-  end = max(day, min(end, limit(calendar, @terms, unextended_end) else end))
-  if agreed_end is some(agreed) { end = max(end, agreed) }
+  if @stopped_since is none { return }
+  :counted(before) = @basis else return
+  ends = @ends_on(before, calendar, day)
+  current = ends.on_resuming(ends.limit(calendar, @terms), day)
   self = Deadline {
     ..self,
-    due: calendar.roll(end),
+    due: calendar.roll(current),
     stopped_since: none,
-    end,
-    unextended_end,
-    agreed_end,
+    basis: :counted(Ends { ..ends, current }),
   }
+}
+
+// Moves one of the clock's days by as long as the clock has been stopped on `day`, if it is.
+fn Deadline.add_pause(self, end: Date, calendar: Calendar, day: Date) -> Date {
+  since = @stopped_since else return end
+  calendar.postpone(end, @terms.within.unit, since, day)
+}
+
+// The same, for all of them.
+fn Deadline.ends_on(self, ends: Ends, calendar: Calendar, day: Date) -> Ends {
+  Ends {
+    current: @add_pause(ends.current, calendar, day),
+    unextended: @add_pause(ends.unextended, calendar, day),
+    agreed: ends.agreed.map(agreed => @add_pause(agreed, calendar, day)),
+  }
+}
+
+// Returns how far extensions can go without agreement, or none if they aren't allowed.
+fn Ends.limit(self, calendar: Calendar, terms: Terms) -> Date? {
+  calendar.add(@unextended, try terms.extend_by)
+}
+
+// Returns the end of a clock that runs again on `day`. If the limit is in another unit, the pause
+// may have moved the end past it, so it's cut back, though never to before `day` or an agreed day.
+fn Ends.on_resuming(self, limit: Date?, day: Date) -> Date {
+  earliest = max(day, @agreed else day)
+  max(earliest, min(@current, limit else @current))
 }
 
 // Whether this clock is a new one since `day`, and is due before the day that was agreed on the
 // clock `before`, whose calendar is given. One that's stopped counts as running on from `day`.
 pub fn Deadline.drops_agreed_day(self, before: Deadline, calendar: Calendar, day: Date) -> Bool {
-  agreed = before.agreed_end else return false
-  if @agreed_end is not none or before.is_missed(day) { return false }
+  agreed = before.agreed_end() else return false
+  if @agreed_end() is not none or before.is_missed(day) { return false }
 
-  since = before.stopped_since else day
-  agreed_due = calendar.roll(
-    calendar.postpone(agreed, before.terms.within.unit, since, day)
-  ) catch PastCalendar(_) {
+  // An agreed day that's moved past the end of the calendar is later than any due date. It has been
+  // dropped, so it's no reason to refuse the history.
+  agreed_due = calendar.roll(before.add_pause(agreed, calendar, day)) catch PastCalendar(_) {
     return true
   }
 

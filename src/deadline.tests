@@ -63,8 +63,7 @@ test "past the limit, a clock has just the time that was agreed, however it was 
           agreed = Deadline {
             due: until,
             terms: Terms { ..terms, extend_by: none },
-            end: until,
-            unextended_end: until,
+            basis: :counted(Ends { current: until, unextended: until }),
             stopped_since: plain.stopped_since.map(_ => day),
           }
         }

@@ -108,8 +108,8 @@ spec fn keeps_agreed_day(before: Track, after: Track, day: Date) -> Bool {
 
 // If the agency is still on a clock, its agreed day is no earlier, or else was dropped.
 spec fn carries_agreed_day(before: Track, after: Track, day: Date, may_drop: Bool) -> Bool {
-  if before.stage is :open(was) and was.agreed_end is some(agreed) and after.stage is :open(now) {
-    still = now.agreed_end else return may_drop
+  if before.stage is :open(was) and was.agreed_end() is some(agreed) and after.stage is :open(now) {
+    still = now.agreed_end() else return may_drop
     if (was.stopped_since else day) <= day { still >= agreed }
   }
 }
