@@ -1,5 +1,6 @@
 // What can be appealed, to whom, and until when.
 import time { Date }
+import ./fee_ledger { FeeNumber }
 import ./rulebook { Level, Rulebook, Window }
 
 // What the agency did that an appeal is about. That stays the same from one level to the next.
@@ -10,11 +11,10 @@ pub data Challenge { agency: Text, about: Subject, level: Size = 0 }
 
 pub fn Challenge.next_level(self) -> Challenge { Challenge { ..self, level: @level + 1 } }
 
-pub fn Challenge.is_over_silence(self, agency: Str) -> Bool {
-  @about == :silence and @agency == agency
+// Whether it's over a subject, and against that agency if one is given.
+pub fn Challenge.is_over(self, about: Subject, agency: Str?) -> Bool {
+  @about == about and (agency is none or agency == @agency)
 }
-
-pub fn Challenge.is_over_fee(self, agency: Str) -> Bool { @about == :fee and @agency == agency }
 
 // What opened a right of appeal. `silence` is the agency's, and `no_ruling` is an appeal body's.
 pub type Ground = silence | fee | decision | ruling | no_ruling
@@ -24,7 +24,7 @@ pub data Grievance {
   challenge: Challenge,
   ground: Ground,
   date: Date,
-  fees: List<Int> = [],  // the numbers of the item's fees that it's over
+  fees: List<FeeNumber> = [],  // the item's fees that it's over
 }
 
 pub spec fn Grievance.is_over_decision(self, agency: Str, day: Date) -> Bool {

@@ -1,9 +1,10 @@
 // Follows one item through its events. A Track knows nothing of the request's other items.
-part track_appeals, track_replay, track_rules, proofs/track
+part track_appeals, track_demands, track_replay, track_rules, proofs/track
 
 import time { Date }
 import ./appeal { Challenge, Grievance, Ground, Subject, right_of }
 import ./deadline { Deadline }
+import ./fee_ledger { Charge, FeeLedger, FeeNumber }
 import ./history {
   Act, AppealExtension, AppealName, Decision, Event, Extension, Granted, Outcome, Ruled,
   RulingOutcome,
@@ -25,10 +26,7 @@ pub type Track {
   // Appeals over silence that a decision has ended. No ruling is awaited, but one would count.
   overtaken: List<Appeal> = [],
   withholders: List<Text> = [],  // the agencies that have ever granted or released only a part
-  // Fees are numbered as they come. A demand for an unpaid one only revises it.
-  fee_number: Int = 0,
-  last_paid: Map<Text, Int> = Map(),  // the fee that each agency was paid last
-  earlier_fees: Set<Int> = Set(),     // those that were paid before their agency's latest demand
+  fees: FeeLedger = FeeLedger(),
 }
   // While a grant is open, the item has a clock, so it isn't decided.
   claim @grant is none or @stage is :open(_)
@@ -38,17 +36,6 @@ pub type Stage = open(Deadline) | decided(Outcome) | withdrawn
 
 // Records that have been granted, and haven't all come.
 pub data Grant { date: Date, in_part: Bool, promised: Date? }
-
-// Something that the agency is waiting for the requester to do.
-pub data Demand {
-  kind: DemandKind,
-  date: Date,
-  detail: Text,  // the question or the amount
-  reply_by: Date?,
-  effect: Effect,  // what this one did to the clock, which is nothing if it couldn't stop it
-}
-
-pub type DemandKind = clarification | fee
 
 pub data Arrival { date: Date, records: Text }
 
@@ -209,7 +196,7 @@ fn Track.apply(edit self, book: Rulebook, event: Event) -> Remark? {
 
   // No agency's letter ever takes away a right or an appeal over a fee that was paid before another
   // was demanded.
-  claim every fee in old @earlier_fees { @earlier_fees.has(fee) }
+  claim every fee in old @fees.spared { @fees.spared.has(fee) }
   claim if succeeds and is_agency_letter(event) { keeps_earlier_fees(old self, self, event.date) }
 
   // A right is only added for the letter itself, and is dated and addressed as that letter is.
@@ -355,8 +342,8 @@ fn Track.hear_other_agency(edit self, book: Rulebook, agency: Str, day: Date, ac
   claim if succeeds and (old self).follows_calendars(book) { @follows_calendars(book) }
 
   match act {
-    :fee_demanded(_) => @open_fee_challenge(agency, day, [])
-    :fee_waived => if not @end_fee_challenges(agency) { return :other_agency }
+    :fee_demanded(_) => @note_fee(agency, day, :former_agency)
+    :fee_waived => if not @end_challenges(:fee, agency) { return :other_agency }
     :granted(Granted { in_part: true, .. }) => @note_decision(agency, day, :partly_released)
     :decided(decision) => {
       // It doesn't make up for a silence that's still going on.
@@ -392,101 +379,6 @@ fn Track.extend(edit self, book: Rulebook, day: Date, until: Date?, is_agreed: B
   }
 
   :no_clock
-}
-
-fn Track.ask(edit self, book: Rulebook, day: Date, question: Str) -> Remark? {
-  if @stage is not :open(_) { return :no_clock }
-  @demand(book, day, :clarification, question)
-}
-
-// A fee can be demanded even after a decision, and paying it doesn't give up the right to appeal
-// it.
-fn Track.charge(edit self, book: Rulebook, day: Date, amount: Str) -> Remark? {
-  claim if succeeds and (old self).follows_calendars(book) { @follows_calendars(book) }
-
-  if not @demands.any(demand => demand.kind == :fee) { @fee_number += 1 }
-  @open_fee_challenge(@agency, day, [@fee_number])
-  @demand(book, day, :fee, amount)
-}
-
-fn Track.open_fee_challenge(edit self, agency: Str, day: Date, take fees: List<Int>) {
-  if @last_paid.get(agency) is some(paid) { @earlier_fees.add(paid) }
-  challenge = Challenge { agency, about: :fee }
-  @kept.push(Grievance { challenge, ground: :fee, date: day, fees })
-}
-
-fn Track.pay(edit self, book: Rulebook, day: Date) -> Remark? {
-  claim if succeeds and (old self).follows_calendars(book) { @follows_calendars(book) }
-
-  remark = @settle(book, day, :fee)
-  if remark is none { @last_paid[@agency] = @fee_number }
-  remark
-}
-
-// A waiver counts even if the fee is no longer owed, as long as there's something left to contest.
-fn Track.waive(edit self, book: Rulebook, day: Date) -> Remark? {
-  claim if succeeds and (old self).follows_calendars(book) { @follows_calendars(book) }
-
-  was_contestable = @end_fee_challenges(@agency)
-  remark = @settle(book, day, :fee)
-  if was_contestable { none } else { remark }
-}
-
-// Ends the rights and appeals over an agency's fees, except any that's over an earlier one that was
-// paid. Returns true if it ended any.
-fn Track.end_fee_challenges(edit self, agency: Str) -> Bool {
-  count = @kept.size + @appeals.size
-  @kept.retain(
-    kept => not kept.challenge.is_over_fee(agency) or kept.fees.any(fee => @earlier_fees.has(fee))
-  )
-  @appeals.retain(
-    appeal => not appeal.challenge.is_over_fee(agency)
-      or appeal.fees.any(fee => @earlier_fees.has(fee))
-  )
-  @kept.size + @appeals.size < count
-}
-
-// Records a demand in place of any earlier one of its kind, and stops the clock if it may.
-fn Track.demand(edit self, book: Rulebook, day: Date, kind: DemandKind, detail: Str) -> Remark? {
-  claim if succeeds { keeps_order(old self, self) }
-  claim if succeeds and (old self).follows_calendars(book) { @follows_calendars(book) }
-  claim if succeeds { carries_agreed_day(old self, self, day, may_drop: false) }
-  claim if succeeds { keeps_grievances(old self, self, day) }
-
-  rules = book.of(@agency)
-  rule = if kind == :fee { rules.fee } else { rules.clarification }
-  var effect: Effect = :runs_on, remark: Remark? = none
-  if rule.clock != :runs_on and edit @stage is :open(deadline) {
-    remark = deadline.stop(day)
-    if remark is none { effect = rule.clock }
-  }
-
-  reply_by = rule.reply_within.map(period => rules.calendar.last_day(day, period))
-  @demands.retain(demand => demand.kind != kind)
-  @demands.push(Demand { kind, date: day, detail, reply_by, effect })
-  remark
-}
-
-// Ends a demand. The clock runs again only if no other demand is stopping it.
-fn Track.settle(edit self, book: Rulebook, day: Date, kind: DemandKind) -> Remark? {
-  claim if succeeds { keeps_order(old self, self) }
-  claim if succeeds and (old self).follows_calendars(book) { @follows_calendars(book) }
-  claim if succeeds { carries_agreed_day(old self, self, day, may_drop: true) }
-  claim if succeeds { keeps_grievances(old self, self, day) }
-
-  index = @demands.find_where(demand => demand.kind == kind) else return :not_demanded
-  settled = @demands.remove(index)
-  if edit @stage is :open(deadline) {
-    match settled.effect {
-      :runs_on => {}
-      :pauses => deadline.resume(book.of(@agency).calendar, day)
-      :restarts => deadline.restart(book.of(@agency).calendar, day)
-    }
-
-    if @demands.any(demand => demand.effect != :runs_on) { _ = deadline.stop(day) }
-  }
-
-  none
 }
 
 fn Track.transfer(edit self, book: Rulebook, day: Date, to: Str) -> Remark? {
@@ -589,12 +481,10 @@ fn Track.end_silence_challenges(edit self, agency: Str, outcome: Outcome) {
   if outcome == :released {
     @overtaken.retain(appeal => appeal.challenge.agency != agency and not is_item_released)
   } else {
-    @overtaken.append(@appeals.filter(appeal => appeal.challenge.is_over_silence(agency)))
+    @overtaken.append(@appeals.filter(appeal => appeal.challenge.is_over(:silence, agency)))
   }
 
-  @end_challenges(
-    challenge => challenge.about == :silence and (challenge.agency == agency or is_item_released)
-  )
+  _ = @end_challenges(:silence, if is_item_released { none } else { agency })
 }
 
 // A full release makes up for the agency's earlier decisions, and any other can be appealed.
@@ -607,19 +497,22 @@ fn Track.note_decision(edit self, agency: Str, day: Date, outcome: Outcome) {
   }
 }
 
-fn Track.end_decision_challenges(edit self, agency: Str) {
-  @end_challenges(challenge => challenge.about == :decision and challenge.agency == agency)
-}
+fn Track.end_decision_challenges(edit self, agency: Str) { _ = @end_challenges(:decision, agency) }
 
 fn Track.open_decision_challenge(edit self, agency: Str, day: Date) {
   challenge = Challenge { agency, about: :decision }
   @kept.push(Grievance { challenge, ground: :decision, date: day })
 }
 
-// Ends the rights and appeals that an answer has made moot.
-fn Track.end_challenges(edit self, is_moot: fn(Challenge) -> Bool) {
-  @kept.retain(kept => not is_moot(kept.challenge))
-  @appeals.retain(appeal => not is_moot(appeal.challenge))
+// Ends the rights and appeals over a subject, against one agency or else against any. It leaves
+// those over a fee that the ledger spares. Returns true if it ended any.
+fn Track.end_challenges(edit self, about: Subject, agency: Str?) -> Bool {
+  count = @kept.size + @appeals.size
+  @kept.retain(kept => not kept.challenge.is_over(about, agency) or @fees.spares(kept.fees))
+  @appeals.retain(
+    appeal => not appeal.challenge.is_over(about, agency) or @fees.spares(appeal.fees)
+  )
+  @kept.size + @appeals.size < count
 }
 
 fn Track.withdraw(edit self) {

@@ -6,8 +6,8 @@ pub data Appeal {
   challenge: Challenge,
   body: Text,
   filed: Date,
-  deadline: Deadline?,  // none if the body has no time limit
-  fees: List<Int>,      // the numbers of the item's fees that it's over
+  deadline: Deadline?,    // none if the body has no time limit
+  fees: List<FeeNumber>,  // the item's fees that it's over
 } where challenge.level < 1 << 56  // It's an index into a list, so there is room for one more.
 
 pub data Ruling { date: Date, body: Text, agency: Text, about: Subject, outcome: RulingOutcome }
@@ -277,7 +277,7 @@ fn Track.rule(edit self, book: Rulebook, event: Event, ruled: Ruled) -> Remark? 
 
     // A fee that's only reduced is still owed. One that's struck out may have been paid already,
     // and another demanded since.
-    if ruled.outcome == :allowed and fees.has(@fee_number) { _ = @settle(book, day, :fee) }
+    if ruled.outcome == :allowed and fees.has(@fees.latest) { _ = @settle(book, day, :fee) }
   }
 
   // If a decision overtook the appeal, the agency has answered, so only an order asks for more.

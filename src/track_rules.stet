@@ -270,7 +270,7 @@ spec fn keeps_earlier_fees(before: Track, after: Track, day: Date) -> Bool {
 }
 
 spec fn Track.is_over_earlier_fee(self, challenge: Challenge, fees: [Int]) -> Bool {
-  challenge.about == :fee and any fee in fees { @earlier_fees.has(fee) }
+  challenge.about == :fee and any fee in fees { @fees.spared.has(fee) }
 }
 
 // Whether an event has to give a right of appeal. A ruling needn't if it couldn't be placed.
