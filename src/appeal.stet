@@ -11,9 +11,11 @@ pub data Challenge { agency: Text, about: Subject, level: Size = 0 }
 
 pub fn Challenge.next_level(self) -> Challenge { Challenge { ..self, level: @level + 1 } }
 
-// Whether it's over a subject, and against that agency if one is given.
+// With no agency, these two mean any.
+pub fn Challenge.is_against(self, agency: Str?) -> Bool { agency is none or agency == @agency }
+
 pub fn Challenge.is_over(self, about: Subject, agency: Str?) -> Bool {
-  @about == about and (agency is none or agency == @agency)
+  @about == about and @is_against(agency)
 }
 
 // What opened a right of appeal. `silence` is the agency's, and `no_ruling` is an appeal body's.

@@ -1,5 +1,5 @@
 // Follows one item through its events. A Track knows nothing of the request's other items.
-part track_appeals, track_demands, track_replay, track_rules, proofs/track
+part track_appeals, track_decisions, track_demands, track_replay, track_rules, proofs/track
 
 import time { Date }
 import ./appeal { Challenge, Grievance, Ground, Subject, right_of }
@@ -33,9 +33,6 @@ pub type Track {
 
 // How far the agency has got with the item.
 pub type Stage = open(Deadline) | decided(Outcome) | withdrawn
-
-// Records that have been granted, and haven't all come.
-pub data Grant { date: Date, in_part: Bool, promised: Date? }
 
 pub data Arrival { date: Date, records: Text }
 
@@ -317,8 +314,8 @@ fn Track.apply(edit self, book: Rulebook, event: Event) -> Remark? {
     :delivered(_) => {}
     :granted(granted) => @open_grant(book, day, granted)
     :promised(promise) => return @note_promise(promise.until)
-    :produced(_) => return @close_grant()
-    :decided(decision) => @decide(day, decision.outcome)
+    :produced(_) => return @close_grant(book)
+    :decided(decision) => @decide(book, @agency, day, decision.outcome)
     :appealed(name) => return @file(book, day, which_of(event, name.body, name.about))
     :appeal_extended(extension) => {
       return @extend_appeal(
@@ -344,15 +341,8 @@ fn Track.hear_other_agency(edit self, book: Rulebook, agency: Str, day: Date, ac
   match act {
     :fee_demanded(_) => @note_fee(agency, day, :former_agency)
     :fee_waived => if not @end_challenges(:fee, agency) { return :other_agency }
-    :granted(Granted { in_part: true, .. }) => @note_decision(agency, day, :partly_released)
-    :decided(decision) => {
-      // It doesn't make up for a silence that's still going on.
-      if not @is_late_successor_of(book, agency) {
-        @end_silence_challenges(agency, decision.outcome)
-      }
-
-      @note_decision(agency, day, decision.outcome)
-    }
+    :granted(Granted { in_part: true, .. }) => @withhold_part(agency, day)
+    :decided(decision) => @decide(book, agency, day, decision.outcome)
     else => return :other_agency
   }
 
@@ -406,102 +396,6 @@ fn Track.transfer(edit self, book: Rulebook, day: Date, to: Str) -> Remark? {
   @agency = to
   @demands.clear()
   if keeps_clock and rules.transfer_restarts_clock { :day_was_ordered } else { none }
-}
-
-// A grant isn't a decision: the agency stays on a clock, and no right or appeal ends.
-fn Track.open_grant(edit self, book: Rulebook, day: Date, granted: Granted) {
-  claim if succeeds { keeps_order(old self, self) }
-  claim if succeeds and (old self).follows_calendars(book) { @follows_calendars(book) }
-  claim if succeeds { carries_agreed_day(old self, self, day, may_drop: true) }
-  claim if succeeds { keeps_grievances(old self, self, day) }
-
-  rules = book.of(@agency)
-  @demands.retain(demand => demand.kind != :clarification)
-  is_stopped_by_fee = @demands.any(demand => demand.effect != :runs_on)
-  keeps_clock =
-    @stage is :open(clock) and (rules.produce is none or clock.is_ordered() or @grant is not none)
-  if not keeps_clock {
-    @keep_silence(day)
-    @stage = :open(Deadline.new(rules.calendar, rules.time_to_produce(), day))
-  }
-
-  if edit @stage is :open(deadline) {
-    if is_stopped_by_fee { _ = deadline.stop(day) } else { deadline.resume(rules.calendar, day) }
-  }
-
-  @grant = Grant { date: day, in_part: granted.in_part, promised: granted.until }
-  if granted.in_part { @note_decision(@agency, day, :partly_released) }
-}
-
-fn Track.note_promise(edit self, until: Date) -> Remark? {
-  grant = @grant else return :no_grant
-  @grant = Grant { ..grant, promised: until }
-  none
-}
-
-// This gives no new right, since a partial grant gave one from its own date.
-fn Track.close_grant(edit self) -> Remark? {
-  claim every appeal in @appeals { (old @appeals).has(appeal) }
-  claim every grievance in @kept { (old @kept).has(grievance) }
-
-  grant = @grant else return :no_grant
-  @close(if grant.in_part { :partly_released } else { :released })
-
-  // A history can't show whether these records include what was withheld.
-  if not grant.in_part and not @withholders.has(@agency) { @end_decision_challenges(@agency) }
-  none
-}
-
-fn Track.decide(edit self, day: Date, outcome: Outcome) {
-  claim every appeal in @appeals { (old @appeals).has(appeal) }
-  claim every grievance in @kept {
-    (old @kept).has(grievance)
-      or (outcome != :released and grievance.is_over_decision(old @agency, day))
-  }
-
-  claim if outcome != :released {
-    any grievance in @kept { grievance.is_over_decision(old @agency, day) }
-  }
-
-  @close(outcome)
-  @note_decision(@agency, day, outcome)
-}
-
-fn Track.close(edit self, outcome: Outcome) {
-  @grant = none
-  @stage = :decided(outcome)
-  @demands.clear()
-  @end_silence_challenges(@agency, outcome)
-}
-
-// Ends the rights and appeals over silence that an agency's decision makes moot.
-fn Track.end_silence_challenges(edit self, agency: Str, outcome: Outcome) {
-  // Only the item's full release makes up for another agency's silence.
-  is_item_released = outcome == :released and agency == @agency
-  if outcome == :released {
-    @overtaken.retain(appeal => appeal.challenge.agency != agency and not is_item_released)
-  } else {
-    @overtaken.append(@appeals.filter(appeal => appeal.challenge.is_over(:silence, agency)))
-  }
-
-  _ = @end_challenges(:silence, if is_item_released { none } else { agency })
-}
-
-// A full release makes up for the agency's earlier decisions, and any other can be appealed.
-fn Track.note_decision(edit self, agency: Str, day: Date, outcome: Outcome) {
-  if outcome == :partly_released { @withholders.push_unique(agency) }
-  if outcome == :released {
-    @end_decision_challenges(agency)
-  } else {
-    @open_decision_challenge(agency, day)
-  }
-}
-
-fn Track.end_decision_challenges(edit self, agency: Str) { _ = @end_challenges(:decision, agency) }
-
-fn Track.open_decision_challenge(edit self, agency: Str, day: Date) {
-  challenge = Challenge { agency, about: :decision }
-  @kept.push(Grievance { challenge, ground: :decision, date: day })
 }
 
 // Ends the rights and appeals over a subject, against one agency or else against any. It leaves
