@@ -21,8 +21,9 @@ pub type Track {
   pub readonly appeals: List<Appeal> = [],
   pub readonly rulings: List<Ruling> = [],
   pub readonly arrivals: List<Arrival> = [],
-  // These outlast the clocks. Silence on a clock that's still here is added by `grievances`.
-  kept: List<Grievance> = [],
+  // What could be appealed, apart from silence on a clock that's still here, which `grievances`
+  // adds.
+  saved_grievances: List<Grievance> = [],
   // Appeals over silence that a decision has ended. No ruling is awaited, but one would count.
   overtaken: List<Appeal> = [],
   withholders: List<Text> = [],  // the agencies that have ever granted or released only a part
@@ -47,7 +48,7 @@ pub fn Track.new(book: Rulebook, agency: Str, sent: Date) -> Track {
 pub fn Track.grievances(self, day: Date) -> List<Grievance> {
   claim every grievance: Grievance { result.has(grievance) == @has_grievance(grievance, day) }
 
-  var all = copy @kept
+  var all = copy @saved_grievances
   if @stage is :open(deadline) and deadline.silence(about_silence(@agency), day) is some(silence) {
     all.push(silence)
   }
@@ -56,7 +57,7 @@ pub fn Track.grievances(self, day: Date) -> List<Grievance> {
 }
 
 pub spec fn Track.has_grievance(self, grievance: Grievance, day: Date) -> Bool {
-  @kept.has(grievance)
+  @saved_grievances.has(grievance)
     or (@stage is :open(deadline) and deadline.silence(about_silence(@agency), day) == grievance)
     or any appeal in @appeals { appeal.silence(day) == grievance }
 }
@@ -77,10 +78,10 @@ pub proof fn grievances_last(track: Track, grievance: Grievance, day: Date, late
 fn about_silence(agency: Str) -> Challenge { Challenge { agency, about: :silence } }
 
 // Moves any grievance about the agency's silence off its clock, before the clock changes.
-fn Track.keep_silence(edit self, day: Date) {
+fn Track.save_silence(edit self, day: Date) {
   if edit @stage is :open(deadline)
       and deadline.take_silence(about_silence(@agency), day) is some(silence) {
-    @kept.push(silence)
+    @saved_grievances.push(silence)
   }
 }
 
@@ -198,7 +199,7 @@ fn Track.apply(edit self, book: Rulebook, event: Event) -> Remark? {
 
   // A right is only added for the letter itself, and is dated and addressed as that letter is.
   claim if succeeds {
-    every grievance in @kept {
+    every grievance in @saved_grievances {
       (old self).has_grievance(grievance, event.date) or opens_right(old self, event, grievance)
     }
   }
@@ -206,7 +207,7 @@ fn Track.apply(edit self, book: Rulebook, event: Event) -> Remark? {
   // Each fee demand or partial grant, and each decision or ruling short of a full win, does give
   // its right.
   claim if succeeds and is_appealable(old self, event, result) {
-    any grievance in @kept { opens_right(old self, event, grievance) }
+    any grievance in @saved_grievances { opens_right(old self, event, grievance) }
   }
 
   // A ruling counts unless it names no appeal or several, and then it's listed.
@@ -377,11 +378,11 @@ fn Track.transfer(edit self, book: Rulebook, day: Date, to: Str) -> Remark? {
   claim if succeeds and (old self).follows_calendars(book) { @follows_calendars(book) }
   claim if succeeds { carries_agreed_day(old self, self, day, may_drop: true) }
   claim if succeeds { keeps_grievances(old self, self, day) }
-  claim every grievance in @kept { (old self).has_grievance(grievance, day) }
+  claim every grievance in @saved_grievances { (old self).has_grievance(grievance, day) }
 
   if to == @agency { return :already_there }
 
-  @keep_silence(day)
+  @save_silence(day)
   rules = book.of(to)
   is_local = book.share_jurisdiction(@agency, to)
   is_under_order = @stage is :open(clock) and clock.is_ordered() and not clock.is_missed(day)
@@ -401,19 +402,21 @@ fn Track.transfer(edit self, book: Rulebook, day: Date, to: Str) -> Remark? {
 // Ends the rights and appeals over a subject, against one agency or else against any. It leaves
 // those over a fee that the ledger spares. Returns true if it ended any.
 fn Track.end_challenges(edit self, about: Subject, agency: Str?) -> Bool {
-  count = @kept.size + @appeals.size
-  @kept.retain(kept => not kept.challenge.is_over(about, agency) or @fees.spares(kept.fees))
+  count = @saved_grievances.size + @appeals.size
+  @saved_grievances.retain(
+    saved => not saved.challenge.is_over(about, agency) or @fees.spares(saved.fees)
+  )
   @appeals.retain(
     appeal => not appeal.challenge.is_over(about, agency) or @fees.spares(appeal.fees)
   )
-  @kept.size + @appeals.size < count
+  @saved_grievances.size + @appeals.size < count
 }
 
 fn Track.withdraw(edit self) {
   @grant = none
   @stage = :withdrawn
   @demands.clear()
-  @kept.clear()
+  @saved_grievances.clear()
   @appeals.clear()
   @overtaken.clear()
 }

@@ -99,8 +99,8 @@ fn Track.file(edit self, book: Rulebook, day: Date, which: Which) -> Remark? {
   fees = used.flat_map(grievance => grievance.fees)
 
   // This uses up the right. An appeal that's taken higher for silence leaves the lower body.
-  @keep_silence(day)
-  @kept.retain(kept => kept.challenge != challenge)
+  @save_silence(day)
+  @saved_grievances.retain(saved => saved.challenge != challenge)
   @appeals.retain(appeal => appeal.silence(day)?.challenge != challenge)
 
   prove if (old self).follows_calendars(book) { @follows_calendars(book) }
@@ -121,7 +121,7 @@ spec fn Which.fits_open_right(self, book: Rulebook, grievance: Grievance, day: D
 
 // No right is added. The only rights and silent appeals that are gone are those of `challenge`.
 spec fn uses_only(before: Track, after: Track, challenge: Challenge, day: Date) -> Bool {
-  (every grievance in after.kept { before.has_grievance(grievance, day) })
+  (every grievance in after.saved_grievances { before.has_grievance(grievance, day) })
     and (every grievance: Grievance {
       if before.has_grievance(grievance, day) {
         after.has_grievance(grievance, day) or grievance.challenge == challenge
@@ -232,13 +232,13 @@ fn Track.rule(edit self, book: Rulebook, event: Event, ruled: Ruled) -> Remark? 
 
   claim if succeeds { has_true_remark(old self, event, ruled, result) }
   claim if succeeds {
-    every grievance in @kept {
+    every grievance in @saved_grievances {
       (old self).has_grievance(grievance, event.date) or opens_right(old self, event, grievance)
     }
   }
 
   claim if succeeds and is_appealable(old self, event, result) {
-    any grievance in @kept { opens_right(old self, event, grievance) }
+    any grievance in @saved_grievances { opens_right(old self, event, grievance) }
   }
 
   claim if succeeds
@@ -266,7 +266,12 @@ fn Track.rule(edit self, book: Rulebook, event: Event, ruled: Ruled) -> Remark? 
   })
 
   if ruled.outcome != :allowed {
-    @kept.push(Grievance { challenge: challenge.next_level(), ground: :ruling, date: day, fees })
+    @saved_grievances.push(Grievance {
+      challenge: challenge.next_level(),
+      ground: :ruling,
+      date: day,
+      fees,
+    })
   }
 
   is_order = ruled.until is not none
@@ -297,8 +302,8 @@ fn Track.send_back(
 ) -> Remark? {
   // A deadline that was missed meanwhile can still be appealed.
   claim if succeeds { keeps_grievances(old self, self, day) }
-  claim every grievance in @kept { (old self).has_grievance(grievance, day) }
-  claim every grievance in old @kept { @kept.has(grievance) }
+  claim every grievance in @saved_grievances { (old self).has_grievance(grievance, day) }
+  claim every grievance in old @saved_grievances { @saved_grievances.has(grievance) }
   claim @appeals == old @appeals and @overtaken == old @overtaken
   claim if succeeds and result is some(remark) { remark == :moved_on }
   claim if succeeds and result is none and until is some(ordered) { @is_ordered_by(ordered) }
@@ -327,7 +332,7 @@ fn Track.send_back(
     }
   }
 
-  @keep_silence(day)
+  @save_silence(day)
   for edit demand in @demands { demand.effect = :runs_on }
 
   // What a partial grant withheld has to be decided again.

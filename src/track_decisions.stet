@@ -65,7 +65,7 @@ fn Track.withhold_part(edit self, agency: Str, day: Date) {
 
 fn Track.open_decision_right(edit self, agency: Str, day: Date) {
   challenge = Challenge { agency, about: :decision }
-  @kept.push(Grievance { challenge, ground: :decision, date: day })
+  @saved_grievances.push(Grievance { challenge, ground: :decision, date: day })
 }
 
 // A grant isn't a decision: the agency stays on a clock, and no right or appeal ends.
@@ -81,7 +81,7 @@ fn Track.open_grant(edit self, book: Rulebook, day: Date, granted: Granted) {
   keeps_clock =
     @stage is :open(clock) and (rules.produce is none or clock.is_ordered() or @grant is not none)
   if not keeps_clock {
-    @keep_silence(day)
+    @save_silence(day)
     @stage = :open(Deadline.new(rules.calendar, rules.time_to_produce(), day))
   }
 

@@ -31,7 +31,7 @@ fn Track.charge(edit self, book: Rulebook, day: Date, amount: Str) -> Remark? {
 fn Track.note_fee(edit self, agency: Str, day: Date, charge: Charge) {
   fees = @fees.note_demand(agency, charge)
   challenge = Challenge { agency, about: :fee }
-  @kept.push(Grievance { challenge, ground: :fee, date: day, fees })
+  @saved_grievances.push(Grievance { challenge, ground: :fee, date: day, fees })
 }
 
 fn Track.pay(edit self, book: Rulebook, day: Date) -> Remark? {

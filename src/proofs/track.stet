@@ -122,25 +122,27 @@ pub proof fn replay_dates_grievances(
     }
   }
 
-  if Track.started(book, agency, sent) is some(start) { start.replay_dates_kept(book, events, on) }
+  if Track.started(book, agency, sent) is some(start) { start.replay_dates_saved(book, events, on) }
 }
 
-proof fn Track.replay_dates_kept(self, book: Rulebook, events: [Event], on: Date) {
-  claim if @kept.is_empty() and @replayed(book, events, on) is some(now) {
-    every grievance in now.kept { is_dated_by(grievance.ground, grievance.date, events, on) }
+proof fn Track.replay_dates_saved(self, book: Rulebook, events: [Event], on: Date) {
+  claim if @saved_grievances.is_empty() and @replayed(book, events, on) is some(now) {
+    every grievance in now.saved_grievances {
+      is_dated_by(grievance.ground, grievance.date, events, on)
+    }
   }
 
   if events.last() is some(last) {
     fewer = events[..events.size - 1]
-    @replay_dates_kept(book, fewer, on)
-    if @replayed(book, fewer, on) is some(before) { before.step_dates_kept(book, last) }
+    @replay_dates_saved(book, fewer, on)
+    if @replayed(book, fewer, on) is some(before) { before.step_dates_saved(book, last) }
   }
 }
 
-proof fn Track.step_dates_kept(self, book: Rulebook, event: Event) {
+proof fn Track.step_dates_saved(self, book: Rulebook, event: Event) {
   claim if @stepped(book, event) is some(next) {
-    every grievance in next.kept {
-      @kept.has(grievance)
+    every grievance in next.saved_grievances {
+      @saved_grievances.has(grievance)
         or grievance.ground is :silence | :no_ruling
         or (grievance.date == event.date and ground_of(event) == grievance.ground)
     }
