@@ -1,5 +1,5 @@
 // Works out where each requested item stands on a given day.
-part standing_rules, proofs/standing
+part standing_rules, standing_types, proofs/standing
 
 import json { Json }
 import time { Date }
@@ -16,63 +16,6 @@ import ./track {
 }
 
 pub const default_warning_days = 14
-
-pub data Standing {
-  on: Date,
-  warning_days: Size,
-  lapsing: List<Warning>,  // the rights that lapse within that many days, soonest first
-  to_chase: List<Chase> = [],  // the grants whose records are late, in the items' order
-  owed: List<Owed> = [],  // the demands that are late or due within that many days, earliest first
-  requests: List<RequestStanding>,
-}
-
-pub data Warning { request: Text, item: Text, days_left: Int, right: Right }
-pub data Chase { request: Text, item: Text }
-pub data Owed { request: Text, item: Text, days_left: Int, demand: Demand }  // negative if late
-pub data RequestStanding { id: Text, title: Text, sent: Date, items: List<ItemStanding> }
-
-pub data ItemStanding {
-  id: Text,
-  description: Text,
-  status: Status,
-  agency: Text,           // the agency that has the item now
-  answer: Wait?,          // the clock on that agency, until it has decided
-  grant: Grant?,          // if there is one, that clock is on the records
-  demands: List<Demand>,  // what that agency is waiting for
-  arrivals: List<Arrival>,
-  appeals: List<PendingAppeal>,
-  rulings: List<Ruling>,
-  rights: List<Right>,  // what can be appealed now
-  lapsed_rights: List<Right>,
-  remarks: List<EventRemark>,
-}
-
-// A stopped clock has no due date.
-pub data Wait { due: Date?, state: ClockState }
-pub data PendingAppeal { body: Text, agency: Text, about: Subject, filed: Date, answer: Wait? }
-pub data EventRemark { date: Date, event: Text, remark: Remark }
-
-pub table Status            | label: Str {
-  not_yet_sent              | "not yet sent"
-  awaiting_answer           | "awaiting an answer"
-  granted                   | "granted"
-  partly_granted            | "partly granted"
-  clarification_due         | "awaiting your clarification"
-  fee_due                   | "awaiting your fee"
-  overdue                   | "overdue"
-  refused_by_silence        | "refused by silence"
-  released                  | "released"
-  partly_released           | "partly released"
-  refused                   | "refused"
-  not_held                  | "not held"
-  closed                    | "closed by the agency"
-  on_appeal                 | "on appeal"
-  appeal_overdue            | "on appeal, and the ruling is overdue"
-  appeal_refused_by_silence | "appeal refused by silence"
-  withdrawn                 | "withdrawn"
-}
-
-pub Standing is Json
 
 // Returns where every item stands at the end of the day `on`, in the order of the requests and
 // their items. Fails with a Mistake.
@@ -134,60 +77,6 @@ pub fn assess(
   }
 }
 
-spec fn lists_items(standing: RequestStanding, request: Request) -> Bool {
-  standing.id == request.id
-    and standing.items.size == request.items.size
-    and every index, item in request.items { standing.items[index].id == item.id }
-}
-
-// Each right has the jurisdiction's last day, and is open through that day and no later.
-spec fn has_legal_limits(item: ItemStanding, book: Rulebook, on: Date) -> Bool {
-  (every right in item.rights {
-    right.has_legal_limit(book) and on <= (right.last_day else on)
-  })
-    and every right in item.lapsed_rights {
-      right.has_legal_limit(book) and right.last_day is some(last) and last < on
-    }
-}
-
-spec fn follows_grant(item: ItemStanding) -> Bool {
-  if item.grant is not none {
-    item.answer is not none and item.status is not :released | :partly_released
-  }
-}
-
-// The warnings are of just the open rights that lapse in time, each with the days that it has left.
-spec fn warns_of_urgent(
-  warnings: [Warning],
-  requests: [RequestStanding],
-  on: Date,
-  warning_days: Size,
-) -> Bool {
-  (every request in requests {
-    every item in request.items {
-      every right in item.rights {
-        if right.last_day is some(last) and last.day_number() - on.day_number() <= warning_days {
-          any warning in warnings { warning.is_of(request, item) and warning.right == right }
-        }
-      }
-    }
-  })
-    and every warning in warnings {
-      warning.right.last_day is some(last)
-        and warning.days_left == last.day_number() - on.day_number()
-        and warning.days_left <= warning_days
-        and any request in requests {
-          any item in request.items {
-            warning.is_of(request, item) and item.rights.has(warning.right)
-          }
-        }
-    }
-}
-
-spec fn Warning.is_of(self, request: RequestStanding, item: ItemStanding) -> Bool {
-  @request == request.id and @item == item.id
-}
-
 fn lapsing(requests: [RequestStanding], on: Date, warning_days: Size) -> List<Warning> {
   claim warns_of_urgent(result, requests, on, warning_days)
 
@@ -204,23 +93,6 @@ fn lapsing(requests: [RequestStanding], on: Date, warning_days: Size) -> List<Wa
   }
 
   warnings.sorted_by(warning => warning.days_left)
-}
-
-// The list has just the items whose granted records are late.
-spec fn chases_late(chases: [Chase], requests: [RequestStanding], on: Date) -> Bool {
-  every chase: Chase {
-    chases.has(chase) == any request in requests {
-      any item in request.items {
-        chase == Chase { request: request.id, item: item.id } and has_late_records(item, on)
-      }
-    }
-  }
-}
-
-spec fn has_late_records(item: ItemStanding, on: Date) -> Bool {
-  item.grant is some(grant)
-    and item.answer is some(Wait { due: some(due), .. })
-    and min(due, grant.promised else due) < on
 }
 
 fn to_chase(requests: [RequestStanding], on: Date) -> List<Chase> {
@@ -241,31 +113,6 @@ internal fn ItemStanding.needs_chasing(self, on: Date) -> Bool {
   grant = @grant else return false
   due = @answer?.due else return false
   due < on or (grant.promised is some(promised) and promised < on)
-}
-
-// The list has just the demands whose day is near or past, each with the days that it has left.
-spec fn lists_owed(all: [Owed], requests: [RequestStanding], on: Date, warning_days: Size) -> Bool {
-  (every request in requests {
-    every item in request.items {
-      every demand in item.demands {
-        if demand.reply_by is some(day) and day.day_number() - on.day_number() <= warning_days {
-          any one in all { one.is_of(request, item) and one.demand == demand }
-        }
-      }
-    }
-  })
-    and every one in all {
-      one.demand.reply_by is some(day)
-        and one.days_left == day.day_number() - on.day_number()
-        and one.days_left <= warning_days
-        and any request in requests {
-          any item in request.items { one.is_of(request, item) and item.demands.has(one.demand) }
-        }
-    }
-}
-
-spec fn Owed.is_of(self, request: RequestStanding, item: ItemStanding) -> Bool {
-  @request == request.id and @item == item.id
 }
 
 fn owed(requests: [RequestStanding], on: Date, warning_days: Size) -> List<Owed> {
@@ -311,36 +158,6 @@ fn assess_item(book: Rulebook, request: Request, item: Item, on: Date) -> ItemSt
 
   own_events = request.events.filter(event => event.items.has(item.id))
   follow(book, request.agency, request.sent, item, own_events, on)
-}
-
-// The track that an item's own events have left by a day.
-spec fn track_on(book: Rulebook, request: Request, item: Item, on: Date) -> Track? {
-  start = try Track.started(book, request.agency, request.sent)
-  start.replayed(book, order.in_order(naming(request.events, item)), on)
-}
-
-spec fn naming(events: [Event], item: Item) -> [Event] {
-  events.filter(event => event.items.has(item.id))
-}
-
-// An event that doesn't name an item changes nothing about it, wherever it's put in the history.
-pub proof fn items_are_independent(
-  book: Rulebook,
-  before: Request,
-  after: Request,
-  at: Size,
-  event: Event,
-  item: Item,
-  on: Date,
-) {
-  require after.agency == before.agency and after.sent == before.sent
-  require at <= before.events.size
-  require identical(after.events, before.events[..at] + [event] + before.events[at..])
-  require not event.items.has(item.id)
-
-  claim if assess_item(book, before, item, on) returns was {
-    if assess_item(book, after, item, on) returns now { now == was }
-  }
 }
 
 // Replays one item's events by date. Those of one day keep the order in which they were listed.
@@ -412,38 +229,6 @@ fn describe(book: Rulebook, track: Track, sent: Date, item: Item, on: Date) -> I
     lapsed_rights,
     remarks: [],
   }
-}
-
-// The standing has the track's pending appeals, and the due date of each clock that isn't stopped.
-spec fn shows_clocks(item: ItemStanding, track: Track) -> Bool {
-  shows_clock(item.answer, if track.stage is :open(deadline) { deadline } else { none })
-    and item.appeals.size == track.appeals.size
-    and every index, appeal in track.appeals {
-      shown = item.appeals[index]
-      shown.body == appeal.body
-        and shown.agency == appeal.challenge.agency
-        and shown.about == appeal.challenge.about
-        and shows_clock(shown.answer, appeal.deadline)
-    }
-}
-
-spec fn shows_clock(answer: Wait?, clock: Deadline?) -> Bool {
-  deadline = clock else return answer is none
-  answer is some(wait)
-    and if deadline.stopped_since is none { wait.due == deadline.due } else { wait.due is none }
-}
-
-// The standing lists the right that each of the track's grievances gives, and no other.
-spec fn shows_rights(item: ItemStanding, book: Rulebook, track: Track, on: Date) -> Bool {
-  every right: Right {
-    lists(item, right) == any grievance: Grievance {
-      track.has_grievance(grievance, on) and right_of(grievance, book) == right
-    }
-  }
-}
-
-spec fn lists(item: ItemStanding, right: Right) -> Bool {
-  item.rights.has(right) or item.lapsed_rights.has(right)
 }
 
 // Returns the rights that are open, and those that have lapsed.

@@ -1,5 +1,26 @@
-// Rules that compare the standings that `assess` returns for whole histories.
+// The rules for a whole history. First come those that compare standings, each as a proof. Then
+// come the terms in which they and the claims of `assess` are stated. None of this runs.
 part of standing
+
+// An event that doesn't name an item changes nothing about it, wherever it's put in the history.
+pub proof fn items_are_independent(
+  book: Rulebook,
+  before: Request,
+  after: Request,
+  at: Size,
+  event: Event,
+  item: Item,
+  on: Date,
+) {
+  require after.agency == before.agency and after.sent == before.sent
+  require at <= before.events.size
+  require identical(after.events, before.events[..at] + [event] + before.events[at..])
+  require not event.items.has(item.id)
+
+  claim if assess_item(book, before, item, on) returns was {
+    if assess_item(book, after, item, on) returns now { now == was }
+  }
+}
 
 // An extension that comes after its deadline changes nothing in an item's standing but the remarks.
 // That holds for a report on any day, wherever it's listed, and whatever happens after it.
@@ -150,4 +171,142 @@ spec fn is_edited(request: Request, other: Request, events: [Event]) -> Bool {
     and request.sent == other.sent
     and identical(request.items, other.items)
     and identical(request.events, events)
+}
+
+spec fn lists_items(standing: RequestStanding, request: Request) -> Bool {
+  standing.id == request.id
+    and standing.items.size == request.items.size
+    and every index, item in request.items { standing.items[index].id == item.id }
+}
+
+// Each right has the jurisdiction's last day, and is open through that day and no later.
+spec fn has_legal_limits(item: ItemStanding, book: Rulebook, on: Date) -> Bool {
+  (every right in item.rights {
+    right.has_legal_limit(book) and on <= (right.last_day else on)
+  })
+    and every right in item.lapsed_rights {
+      right.has_legal_limit(book) and right.last_day is some(last) and last < on
+    }
+}
+
+spec fn follows_grant(item: ItemStanding) -> Bool {
+  if item.grant is not none {
+    item.answer is not none and item.status is not :released | :partly_released
+  }
+}
+
+// The warnings are of just the open rights that lapse in time, each with the days that it has left.
+spec fn warns_of_urgent(
+  warnings: [Warning],
+  requests: [RequestStanding],
+  on: Date,
+  warning_days: Size,
+) -> Bool {
+  (every request in requests {
+    every item in request.items {
+      every right in item.rights {
+        if right.last_day is some(last) and last.day_number() - on.day_number() <= warning_days {
+          any warning in warnings { warning.is_of(request, item) and warning.right == right }
+        }
+      }
+    }
+  })
+    and every warning in warnings {
+      warning.right.last_day is some(last)
+        and warning.days_left == last.day_number() - on.day_number()
+        and warning.days_left <= warning_days
+        and any request in requests {
+          any item in request.items {
+            warning.is_of(request, item) and item.rights.has(warning.right)
+          }
+        }
+    }
+}
+
+spec fn Warning.is_of(self, request: RequestStanding, item: ItemStanding) -> Bool {
+  @request == request.id and @item == item.id
+}
+
+// The list has just the items whose granted records are late.
+spec fn chases_late(chases: [Chase], requests: [RequestStanding], on: Date) -> Bool {
+  every chase: Chase {
+    chases.has(chase) == any request in requests {
+      any item in request.items {
+        chase == Chase { request: request.id, item: item.id } and has_late_records(item, on)
+      }
+    }
+  }
+}
+
+spec fn has_late_records(item: ItemStanding, on: Date) -> Bool {
+  item.grant is some(grant)
+    and item.answer is some(Wait { due: some(due), .. })
+    and min(due, grant.promised else due) < on
+}
+
+// The list has just the demands whose day is near or past, each with the days that it has left.
+spec fn lists_owed(all: [Owed], requests: [RequestStanding], on: Date, warning_days: Size) -> Bool {
+  (every request in requests {
+    every item in request.items {
+      every demand in item.demands {
+        if demand.reply_by is some(day) and day.day_number() - on.day_number() <= warning_days {
+          any one in all { one.is_of(request, item) and one.demand == demand }
+        }
+      }
+    }
+  })
+    and every one in all {
+      one.demand.reply_by is some(day)
+        and one.days_left == day.day_number() - on.day_number()
+        and one.days_left <= warning_days
+        and any request in requests {
+          any item in request.items { one.is_of(request, item) and item.demands.has(one.demand) }
+        }
+    }
+}
+
+spec fn Owed.is_of(self, request: RequestStanding, item: ItemStanding) -> Bool {
+  @request == request.id and @item == item.id
+}
+
+// The track that an item's own events have left by a day.
+spec fn track_on(book: Rulebook, request: Request, item: Item, on: Date) -> Track? {
+  start = try Track.started(book, request.agency, request.sent)
+  start.replayed(book, order.in_order(naming(request.events, item)), on)
+}
+
+spec fn naming(events: [Event], item: Item) -> [Event] {
+  events.filter(event => event.items.has(item.id))
+}
+
+// The standing has the track's pending appeals, and the due date of each clock that isn't stopped.
+spec fn shows_clocks(item: ItemStanding, track: Track) -> Bool {
+  shows_clock(item.answer, if track.stage is :open(deadline) { deadline } else { none })
+    and item.appeals.size == track.appeals.size
+    and every index, appeal in track.appeals {
+      shown = item.appeals[index]
+      shown.body == appeal.body
+        and shown.agency == appeal.challenge.agency
+        and shown.about == appeal.challenge.about
+        and shows_clock(shown.answer, appeal.deadline)
+    }
+}
+
+spec fn shows_clock(answer: Wait?, clock: Deadline?) -> Bool {
+  deadline = clock else return answer is none
+  answer is some(wait)
+    and if deadline.stopped_since is none { wait.due == deadline.due } else { wait.due is none }
+}
+
+// The standing lists the right that each of the track's grievances gives, and no other.
+spec fn shows_rights(item: ItemStanding, book: Rulebook, track: Track, on: Date) -> Bool {
+  every right: Right {
+    lists(item, right) == any grievance: Grievance {
+      track.has_grievance(grievance, on) and right_of(grievance, book) == right
+    }
+  }
+}
+
+spec fn lists(item: ItemStanding, right: Right) -> Bool {
+  item.rights.has(right) or item.lapsed_rights.has(right)
 }
