@@ -1,5 +1,7 @@
-// Why an event didn't have its usual effect on an item. Such an event isn't an error, since
-// agencies do send letters that don't fit, and one of those mustn't hide every other deadline.
+// What the report says of an event that a volunteer should check: that it was ignored, that it had
+// only part of its usual effect, or that it was followed, but came late or dropped an agreed day.
+// Such an event isn't an error, since agencies do send letters that don't fit, and one of those
+// mustn't hide every other deadline.
 
 pub table Remark     | message: Str {
   not_yet            | "not counted, since it's after the day of this report"

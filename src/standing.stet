@@ -146,14 +146,8 @@ fn assess_request(book: Rulebook, request: Request, on: Date) -> RequestStanding
 }
 
 fn assess_item(book: Rulebook, request: Request, item: Item, on: Date) -> ItemStanding {
-  claim if succeeds { result.id == item.id and has_legal_limits(result, book, on) }
-  claim if succeeds { follows_grant(result) }
   claim if succeeds {
-    track_on(book, request, item, on) is some(last)
-      and shows_clocks(result, last)
-      and shows_rights(result, book, last, on)
-      and result.arrivals == last.arrivals
-      and differs_only_in_remarks(describe(book, last, request.sent, item, on), result)
+    is_standing_of(result, book, request.sent, item, track_on(book, request, item, on), on)
   }
 
   own_events = request.events.filter(event => event.items.has(item.id))
@@ -169,15 +163,8 @@ fn follow(
   events: [Event],
   on: Date,
 ) -> ItemStanding {
-  claim if succeeds { result.id == item.id and has_legal_limits(result, book, on) }
-  claim if succeeds { follows_grant(result) }
   claim if succeeds {
-    Track.started(book, agency, sent) is some(first)
-      and first.replayed(book, order.in_order(events), on) is some(last)
-      and shows_clocks(result, last)
-      and shows_rights(result, book, last, on)
-      and result.arrivals == last.arrivals
-      and differs_only_in_remarks(describe(book, last, sent, item, on), result)
+    is_standing_of(result, book, sent, item, track_after(book, agency, sent, events, on), on)
   }
 
   var track = Track.new(book, agency, sent), remarks = List<EventRemark>()
@@ -197,15 +184,7 @@ fn follow(
 
 // Returns the standing that a track gives, without any remarks.
 fn describe(book: Rulebook, track: Track, sent: Date, item: Item, on: Date) -> ItemStanding {
-  claim if succeeds { result.id == item.id and has_legal_limits(result, book, on) }
-  claim if succeeds { follows_grant(result) }
-  claim if succeeds {
-    shows_clocks(result, track)
-      and result.arrivals == track.arrivals
-      and result.grant == track.grant
-  }
-
-  claim if succeeds { shows_rights(result, book, track, on) }
+  claim if succeeds { shows_track(result, book, item, track, on) }
 
   (rights, lapsed_rights) = rights_on(book, track, on)
   ItemStanding {

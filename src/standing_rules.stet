@@ -271,12 +271,48 @@ spec fn Owed.is_of(self, request: RequestStanding, item: ItemStanding) -> Bool {
 
 // The track that an item's own events have left by a day.
 spec fn track_on(book: Rulebook, request: Request, item: Item, on: Date) -> Track? {
-  start = try Track.started(book, request.agency, request.sent)
-  start.replayed(book, order.in_order(naming(request.events, item)), on)
+  track_after(book, request.agency, request.sent, naming(request.events, item), on)
+}
+
+spec fn track_after(book: Rulebook, agency: Str, sent: Date, events: [Event], on: Date) -> Track? {
+  start = try Track.started(book, agency, sent)
+  start.replayed(book, order.in_order(events), on)
 }
 
 spec fn naming(events: [Event], item: Item) -> [Event] {
   events.filter(event => event.items.has(item.id))
+}
+
+// There is such a track, and apart from its remarks, the standing comes from nothing else.
+spec fn is_standing_of(
+  shown: ItemStanding,
+  book: Rulebook,
+  sent: Date,
+  item: Item,
+  track: Track?,
+  on: Date,
+) -> Bool fails PastCalendar {
+  track is some(last)
+    and shows_track(shown, book, item, last, on)
+    and differs_only_in_remarks(describe(book, last, sent, item, on), shown)
+}
+
+// What's proved of an item's standing, given its track. This carries the rules of track_rules.stet
+// over to what a user sees.
+spec fn shows_track(
+  shown: ItemStanding,
+  book: Rulebook,
+  item: Item,
+  track: Track,
+  on: Date,
+) -> Bool {
+  shown.id == item.id
+    and has_legal_limits(shown, book, on)
+    and follows_grant(shown)
+    and shows_clocks(shown, track)
+    and shows_rights(shown, book, track, on)
+    and shown.arrivals == track.arrivals
+    and shown.grant == track.grant
 }
 
 // The standing has the track's pending appeals, and the due date of each clock that isn't stopped.
