@@ -1,5 +1,16 @@
 // Follows one item through its events. A Track knows nothing of the request's other items.
-part track_appeals, track_decisions, track_demands, track_replay, track_rules, proofs/track
+//
+// What users rely on is claimed on `Track.record`. The claims on its helpers, here and in the
+// parts, are only steps toward those. The prover can't search every kind of event at once, so a
+// helper repeats a rule where that search would be too long. Add such a claim only if a proof needs
+// it.
+part track_appeals
+part track_decisions
+part track_demands
+part track_replay
+part track_rules
+part track_terms
+part proofs/track
 
 import time { Date }
 import ./appeal { Challenge, Grievance, Ground, Subject, right_of }
@@ -56,25 +67,6 @@ pub fn Track.grievances(self, day: Date) -> List<Grievance> {
   all + @appeals.filter_map(appeal => appeal.silence(day))
 }
 
-pub spec fn Track.has_grievance(self, grievance: Grievance, day: Date) -> Bool {
-  @saved_grievances.has(grievance)
-    or (@stage is :open(deadline) and deadline.silence(about_silence(@agency), day) == grievance)
-    or any appeal in @appeals { appeal.silence(day) == grievance }
-}
-
-// All that could be appealed on `day` in `before` can still be, on the same terms, in `after`.
-spec fn keeps_grievances(before: Track, after: Track, day: Date) -> Bool {
-  every grievance: Grievance {
-    if before.has_grievance(grievance, day) { after.has_grievance(grievance, day) }
-  }
-}
-
-// Only a time limit ends a right of appeal when nothing happens.
-pub proof fn grievances_last(track: Track, grievance: Grievance, day: Date, later: Date) {
-  require day <= later
-  claim if track.has_grievance(grievance, day) { track.has_grievance(grievance, later) }
-}
-
 fn about_silence(agency: Str) -> Challenge { Challenge { agency, about: :silence } }
 
 // Moves any grievance about the agency's silence off its clock, before the clock changes.
@@ -87,17 +79,54 @@ fn Track.save_silence(edit self, day: Date) {
 
 // Applies an event. Returns a remark if it didn't have its usual effect, or if it dropped an agreed
 // day for an earlier one.
+//
+// This is the only way to change a track, so the rules for one event are claimed here. Each is
+// stated in track_rules.stet, under the same heading.
 pub fn Track.record(edit self, book: Rulebook, event: Event) -> Remark? {
-  // An agreed day never gives way to an earlier due date without a remark.
-  claim if succeeds and result is none { keeps_agreed_day(old self, self, event.date) }
-
-  // It's the only remark that's added to those of `apply`, and only such a day gets it.
-  claim if succeeds and Track.apply returned none and result is not none {
-    result == :agreed_day_dropped
-      and may_start_clock(event)
-      and (old @stage) is :open(deadline)
-      and deadline.agreed_ahead(event.date) is not none
+  // Extensions
+  claim if is_late_agency_extension(old self, event) {
+    succeeds and result is not none and identical(self, old self)
   }
+
+  claim ignores_late_extension(old self, event, self)
+  claim if succeeds { ignores_empty_extension(old self, event, self, result) }
+  claim if succeeds { extends_within_bounds(old self, book, event, self) }
+  claim if succeeds { stays_on_calendars(old self, book, self) }
+
+  // Agreed days
+  claim if succeeds { honors_agreement(old self, book, event, self, result) }
+  claim if succeeds { remembers_agreement(old self, event, self) }
+  claim if succeeds { reports_dropped_agreement(old self, event, self, result) }
+
+  // Rights of appeal, and what ends them
+  claim if succeeds { gives_just_its_right(old self, event, self, result) }
+  claim if succeeds { stalling_ends_no_right(old self, event, self) }
+  claim if succeeds { ends_only_what_it_is_about(old self, event, self) }
+  claim if succeeds { spares_handed_on_silence(old self, book, event, self) }
+  claim if succeeds { spares_what_was_withheld(old self, event, self) }
+  claim if succeeds { spares_earlier_fees(old self, event, self) }
+  claim remembers_what_is_spared(old self, self)
+
+  // Appeals
+  claim if succeeds { follows_clear_appeal(old self, book, event, self, result) }
+  claim if succeeds {
+    times_appeal_by_its_agency(old self, book, event, self, result)
+  }
+
+  // Rulings and ordered days
+  claim if succeeds { lists_ruling(old self, event, self, result) }
+  claim if succeeds { keeps_chance_of_ruling(old self, event, self) }
+  claim if succeeds { sets_ordered_day(event, self, result) }
+  claim if succeeds { holds_to_ordered_day(old self, book, event, self) }
+
+  // Other agencies
+  claim if succeeds { binds_late_successor(old self, book, event, self, result) }
+  claim leaves_holder_alone(old self, event, self)
+
+  // Grants and records
+  claim if succeeds { opens_grant(old self, event, self) }
+  claim takes_no_promise_for_records(old self, event, self)
+  claim keeps_arrivals(old self, event, self)
 
   before = @stage
   calendar = book.of(@agency).calendar
@@ -115,183 +144,17 @@ pub fn Track.record(edit self, book: Rulebook, event: Event) -> Remark? {
 
 // Makes an event's changes. Returns a remark if it didn't have its usual effect.
 fn Track.apply(edit self, book: Rulebook, event: Event) -> Remark? {
-  // An extension after the deadline changes nothing at all.
-  claim if event.act.value is :extended(_)
-      and (old @stage) is :open(deadline)
-      and deadline.stopped_since is none
-      and event.date > deadline.due {
-    succeeds and result is not none and identical(self, old self)
-  }
-
-  // Nor does an appeal body's, or one where there's no deadline to extend.
-  claim if is_too_late(old self, event) { identical(self, old self) }
-
-  // Nor does one that's said to add no time.
-  claim if succeeds
-      and event.act.value is :extended(_) | :appeal_extended(_)
-      and result == :no_more_time {
-    identical(self, old self)
-  }
-
-  // No extension makes a due date earlier. That rests on the next claim, and on that of `new`.
-  claim if succeeds
-      and event.act.value is :extended(_) | :appeal_extended(_)
-      and (old self).follows_calendars(book) {
-    keeps_time(old self, self)
-  }
-
-  claim if succeeds and (old self).follows_calendars(book) { @follows_calendars(book) }
-
-  // One that wasn't agreed takes no due date past the limit.
-  claim if succeeds
-      and event.act.value is :extended(Extension { agreed: false, .. })
-        | :appeal_extended(AppealExtension { agreed: false, .. }) {
-    keeps_limits(old self, book, self)
-  }
-
-  // One that was agreed sets its day, if it's in time and the due date wasn't ordered.
-  claim if succeeds and (old self).follows_calendars(book) {
-    honors_agreement(old self, book, event, self, result)
-  }
-
-  // An agreed day gets no earlier, and only a new clock drops it, which is for `record` to say.
-  claim if succeeds {
-    carries_agreed_day(old self, self, event.date, may_start_clock(event))
-  }
-
-  // Nothing short of an answer, a waiver or the requester's own choice ends a right of appeal.
-  claim if succeeds and is_stalling(event) { keeps_grievances(old self, self, event.date) }
-
-  // Any other event ends only the rights and the appeals that it's about.
-  claim if succeeds {
-    every grievance: Grievance {
-      if (old self).has_grievance(grievance, event.date) {
-        @has_grievance(grievance, event.date) or ends_right(old self, event, self, grievance)
-      }
-    }
-  }
-
-  claim if succeeds {
-    every appeal in old @appeals {
-      @appeals.has(appeal) or changes_appeal(old self, event, self, appeal)
-    }
-  }
-
-  // While an agency is on a missed deadline that it took over, nothing that another of its
-  // jurisdiction sends takes away a right or an appeal over silence.
-  claim if succeeds and is_from_peer_of_successor(old self, book, event) {
-    keeps_silences(old self, self, event.date)
-  }
-
-  // Once an agency has withheld a part, nothing that any agency sends, short of a full release,
-  // takes away a right or an appeal over its decisions.
-  claim if succeeds and (old @stage) is not :withdrawn and withholds_part(event) {
-    @withholders.has(event.agency else old @agency)
-  }
-
-  claim every agency in old @withholders { @withholders.has(agency) }
-  claim if succeeds and is_short_of_release(event) { keeps_withheld(old self, self, event.date) }
-
-  // No agency's letter ever takes away a right or an appeal over a fee that was paid before another
-  // was demanded.
-  claim every fee in old @fees.spared { @fees.spared.has(fee) }
-  claim if succeeds and is_agency_letter(event) { keeps_earlier_fees(old self, self, event.date) }
-
-  // A right is only added for the letter itself, and is dated and addressed as that letter is.
-  claim if succeeds {
-    every grievance in @saved_grievances {
-      (old self).has_grievance(grievance, event.date) or opens_right(old self, event, grievance)
-    }
-  }
-
-  // Each fee demand or partial grant, and each decision or ruling short of a full win, does give
-  // its right.
-  claim if succeeds and is_appealable(old self, event, result) {
-    any grievance in @saved_grievances { opens_right(old self, event, grievance) }
-  }
-
-  // A ruling counts unless it names no appeal or several, and then it's listed.
-  claim if succeeds and event.act.value is :ruled(ruled) {
-    has_true_remark(old self, event, ruled, result)
-  }
-
-  claim if succeeds
-      and event.act.value is :ruled(ruled)
-      and (old @stage) is not :withdrawn
-      and result is not some(:no_appeal | :ambiguous) {
-    @rulings.size == (old @rulings).size + 1
-      and @rulings.last() is some(ruling)
-      and ruling.date == event.date
-      and ruling.outcome == ruled.outcome
-  }
-
-  // An appeal that a decision short of a full release ends can still be ruled on, until there's a
-  // ruling, a full release or a withdrawal of the item.
-  claim if succeeds and outcome_of(old self, event) is some(outcome) and outcome != :released {
-    every appeal in old @appeals { @appeals.has(appeal) or @overtaken.has(appeal) }
-  }
-
-  claim if succeeds {
-    every appeal in old @overtaken {
-      @overtaken.has(appeal) or ends_chance(old self, event, appeal)
-    }
-  }
-
-  // A ruling on one agency's fee does nothing to what another agency is owed, or to its clock.
-  claim if event.act.value is :ruled(ruled)
-      and (every appeal: Appeal {
-        if (old self).could_mean(event, ruled, appeal) {
-          appeal.challenge.about == :fee and appeal.challenge.agency != old @agency
-        }
-      }) {
-    keeps_holder(old self, self)
-  }
-
-  // A letter from an agency that doesn't have the item does nothing to the one that has.
-  claim if event.agency is some(sender)
-      and sender != old @agency
-      and event.act.value is not :appealed(_) | :ruled(_) {
-    keeps_holder(old self, self)
-  }
-
-  // A day that a ruling orders is the agency's due date, or else there's a remark to say why not.
-  claim if succeeds and event.act.value is :ruled(Ruled { until: some(ordered), .. }) {
-    result is not none or @is_ordered_by(ordered)
-  }
-
-  // It stays the due date, and its clock keeps running, whatever the agency does to put it off.
-  claim if succeeds and not may_end_order(old self, book, event) { keeps_order(old self, self) }
-
-  // A win or an order sets the clock of an agency that took over a missed deadline, and keeps the
-  // item with it. It does nothing to any other agency that's working on the item.
-  claim if succeeds
-      and event.act.value is :ruled(ruled)
-      and binds_successor(old self, book, event, ruled)
-      and result is not some(:no_appeal | :ambiguous) {
-    result is none and @agency == old @agency and @has_new_deadline(book, event.date, ruled.until)
-  }
-
-  claim if event.act.value is :ruled(ruled) and is_bystander(old self, event, ruled) {
-    keeps_holder(old self, self)
-  }
-
-  // A grant from the agency that has the item is opened, so the item has a clock.
-  claim if succeeds
-      and event.act.value is :granted(granted)
-      and (old @stage) is not :withdrawn
-      and (event.agency is none or event.agency == old @agency) {
-    @grant == Grant { date: event.date, in_part: granted.in_part, promised: granted.until }
-  }
-
-  // A promise moves no deadline, and neither it nor a grant makes anything arrive.
-  claim if event.act.value is :promised(_) { @stage == old @stage }
-  claim if event.act.value is :granted(_) | :promised(_) { @arrivals == old @arrivals }
-
-  // What has arrived stays on the list, and each delivery joins it.
-  claim @arrivals.first_items((old @arrivals).size) == old @arrivals
-  claim if event.act.value is :delivered(delivery) | :produced(delivery) {
-    @arrivals == old @arrivals + [Arrival { date: event.date, records: delivery.records }]
-  }
+  // These are the rules of `record` that are too hard to prove there.
+  claim if succeeds { result != :agreed_day_dropped }
+  claim if succeeds { stays_on_calendars(old self, book, self) }
+  claim if succeeds { honors_agreement(old self, book, event, self, result) }
+  claim if succeeds { remembers_agreement(old self, event, self) }
+  claim if succeeds { gives_just_its_right(old self, event, self, result) }
+  claim if succeeds { ends_only_what_it_is_about(old self, event, self) }
+  claim if succeeds { spares_what_was_withheld(old self, event, self) }
+  claim if succeeds { spares_earlier_fees(old self, event, self) }
+  claim if succeeds { keeps_chance_of_ruling(old self, event, self) }
+  claim leaves_holder_alone(old self, event, self)
 
   day = event.date
   act = event.act.value
@@ -337,8 +200,6 @@ fn Track.apply(edit self, book: Rulebook, event: Event) -> Remark? {
 
 // A letter from an agency that doesn't have the item only bears on appeals against that agency.
 fn Track.hear_other_agency(edit self, book: Rulebook, agency: Str, day: Date, act: Act) -> Remark {
-  claim if succeeds and (old self).follows_calendars(book) { @follows_calendars(book) }
-
   match act {
     :fee_demanded(_) => @note_fee(agency, day, :former_agency)
     :fee_waived => if not @end_challenges(:fee, agency) { return :other_agency }
@@ -358,10 +219,7 @@ fn Track.is_late_successor_of(self, book: Rulebook, agency: Str) -> Bool {
 }
 
 fn Track.extend(edit self, book: Rulebook, day: Date, until: Date?, is_agreed: Bool) -> Remark? {
-  claim if succeeds { keeps_order(old self, self) }
-  claim if succeeds and (old self).follows_calendars(book) { @follows_calendars(book) }
-  claim if succeeds { carries_agreed_day(old self, self, day, may_drop: false) }
-  claim if succeeds { keeps_grievances(old self, self, day) }
+  claim if succeeds { only_stalls(old self, book, self, day, may_drop: false) }
   claim if succeeds and (old self).follows_calendars(book) { keeps_time(old self, self) }
   claim if succeeds and not is_agreed { keeps_limits(old self, book, self) }
 
@@ -375,8 +233,7 @@ fn Track.extend(edit self, book: Rulebook, day: Date, until: Date?, is_agreed: B
 fn Track.transfer(edit self, book: Rulebook, day: Date, to: Str) -> Remark? {
   // Another agency of the jurisdiction takes over an ordered day that's still ahead.
   claim if succeeds and is_timely_handover(old self, book, day, to) { keeps_order(old self, self) }
-  claim if succeeds and (old self).follows_calendars(book) { @follows_calendars(book) }
-  claim if succeeds { carries_agreed_day(old self, self, day, may_drop: true) }
+  claim if succeeds { keeps_clocks(old self, book, self, day, may_drop: true) }
   claim if succeeds { keeps_grievances(old self, self, day) }
   claim every grievance in @saved_grievances { (old self).has_grievance(grievance, day) }
 

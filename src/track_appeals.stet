@@ -35,10 +35,8 @@ fn Which.fits(self, challenge: Challenge, body: Str) -> Bool {
 // Lapsed rights are only looked at if no open one fits.
 fn Track.file(edit self, book: Rulebook, day: Date, which: Which) -> Remark? {
   claim if succeeds { keeps_order(old self, self) }
-  claim if succeeds and (old self).follows_calendars(book) { @follows_calendars(book) }
-  claim if succeeds { carries_agreed_day(old self, self, day, may_drop: false) }
+  claim if succeeds { keeps_clocks(old self, book, self, day, may_drop: false) }
 
-  // The body has the time that's set for it by the jurisdiction of the agency that it's against.
   claim if succeeds and result is not some(:no_right | :ambiguous) {
     @appeals.last() is some(appeal) and appeal.has_usual_deadline(book)
   }
@@ -54,13 +52,9 @@ fn Track.file(edit self, book: Rulebook, day: Date, which: Which) -> Remark? {
     }
   }
 
-  // An appeal that fits an open right is followed, unless it fits another that's open too.
   claim if succeeds {
-    every grievance in (old self).grievances(day) {
-      if which.fits_open_right(book, grievance, day)
-          and (every other in (old self).grievances(day) {
-            if which.fits_open_right(book, other, day) { other.challenge == grievance.challenge }
-          }) {
+    every grievance: Grievance {
+      if (old self).is_only_open_fit(book, which, grievance, day) {
         result is none and @appeals.last()?.challenge == grievance.challenge
       }
     }
@@ -103,7 +97,7 @@ fn Track.file(edit self, book: Rulebook, day: Date, which: Which) -> Remark? {
   @saved_grievances.retain(saved => saved.challenge != challenge)
   @appeals.retain(appeal => appeal.silence(day)?.challenge != challenge)
 
-  prove if (old self).follows_calendars(book) { @follows_calendars(book) }
+  prove stays_on_calendars(old self, book, self)
   prove uses_only(old self, self, challenge, day)
 
   rules = book.of(challenge.agency)
@@ -111,37 +105,6 @@ fn Track.file(edit self, book: Rulebook, day: Date, which: Which) -> Remark? {
     rules.appeals[challenge.level].answer.map(terms => Deadline.new(rules.calendar, terms, day))
   @appeals.push(Appeal { challenge, body: which.body, filed: day, deadline, fees })
   if is_late { :late_appeal } else { none }
-}
-
-spec fn Which.fits_open_right(self, book: Rulebook, grievance: Grievance, day: Date) -> Bool {
-  right_of(grievance, book) is some(right)
-    and @fits(grievance.challenge, right.body)
-    and day <= (right.last_day else day)
-}
-
-// No right is added. The only rights and silent appeals that are gone are those of `challenge`.
-spec fn uses_only(before: Track, after: Track, challenge: Challenge, day: Date) -> Bool {
-  (every grievance in after.saved_grievances { before.has_grievance(grievance, day) })
-    and (every grievance: Grievance {
-      if before.has_grievance(grievance, day) {
-        after.has_grievance(grievance, day) or grievance.challenge == challenge
-      }
-    })
-    and every appeal in before.appeals {
-      after.appeals.has(appeal)
-        or (appeal.silence(day) is some(silence) and silence.challenge == challenge)
-    }
-}
-
-spec fn Appeal.has_usual_deadline(self, book: Rulebook) -> Bool {
-  any rules in book.jurisdictions {
-    rules.binds(@challenge.agency)
-      and rules.appeals.get(@challenge.level) is some(level)
-      and @deadline?.terms == level.answer
-      and if @deadline is some(deadline) {
-        rules.calendar.is_last_day(@filed, deadline.terms.within, deadline.due)
-      }
-  }
 }
 
 type Found = at(Size) | unclear(Remark)
@@ -181,19 +144,10 @@ fn Track.extend_appeal(
   is_agreed: Bool,
 ) -> Remark? {
   claim if succeeds and result == :no_more_time { identical(self, old self) }
-  claim if succeeds and (old self).follows_calendars(book) { @follows_calendars(book) }
-  claim if succeeds { keeps_grievances(old self, self, day) }
+  claim if succeeds { only_stalls(old self, book, self, day, may_drop: false) }
   claim if succeeds and (old self).follows_calendars(book) { keeps_time(old self, self) }
   claim if succeeds and not is_agreed { keeps_limits(old self, book, self) }
-
-  // A new day to rule by is on the calendar of the agency that the appeal is against.
-  claim if succeeds {
-    every appeal in @appeals {
-      (old @appeals).has(appeal)
-        or (appeal.deadline is some(deadline)
-          and deadline.is_rolled_on(book.of(appeal.challenge.agency).calendar))
-    }
-  }
+  claim if succeeds { extends_on_own_calendar(old self, book, self) }
 
   index = match find_appeal(@appeals, which) {
     :at(index) => index
@@ -224,28 +178,13 @@ fn Track.drop_appeal(edit self, which: Which) -> Remark? {
 fn Track.rule(edit self, book: Rulebook, event: Event, ruled: Ruled) -> Remark? {
   proved require event.act.value == :ruled(ruled) and @stage is not :withdrawn
 
-  // These are the claims of `apply` that are hardest to prove of a ruling.
-  claim if succeeds and (old self).follows_calendars(book) { @follows_calendars(book) }
   claim if succeeds {
-    carries_agreed_day(old self, self, event.date, may_drop: true)
+    keeps_clocks(old self, book, self, event.date, may_drop: true)
   }
 
   claim if succeeds { has_true_remark(old self, event, ruled, result) }
-  claim if succeeds {
-    every grievance in @saved_grievances {
-      (old self).has_grievance(grievance, event.date) or opens_right(old self, event, grievance)
-    }
-  }
-
-  claim if succeeds and is_appealable(old self, event, result) {
-    any grievance in @saved_grievances { opens_right(old self, event, grievance) }
-  }
-
-  claim if succeeds
-      and binds_successor(old self, book, event, ruled)
-      and result is not some(:no_appeal | :ambiguous) {
-    result is none and @agency == old @agency and @has_new_deadline(book, event.date, ruled.until)
-  }
+  claim if succeeds { gives_just_its_right(old self, event, self, result) }
+  claim if succeeds { binds_late_successor(old self, book, event, self, result) }
 
   day = event.date
   which = which_of(event, ruled.body, ruled.about)
@@ -308,8 +247,7 @@ fn Track.send_back(
   claim if succeeds and result is some(remark) { remark == :moved_on }
   claim if succeeds and result is none and until is some(ordered) { @is_ordered_by(ordered) }
   claim if succeeds and result is none { @has_new_deadline(book, day, until) }
-  claim if succeeds and (old self).follows_calendars(book) { @follows_calendars(book) }
-  claim if succeeds { carries_agreed_day(old self, self, day, may_drop: true) }
+  claim if succeeds { keeps_clocks(old self, book, self, day, may_drop: true) }
 
   // An agency that's working on the item keeps it, and keeps any clock of its own.
   claim if (old @stage) is :open(deadline) {

@@ -70,10 +70,7 @@ fn Track.open_decision_right(edit self, agency: Str, day: Date) {
 
 // A grant isn't a decision: the agency stays on a clock, and no right or appeal ends.
 fn Track.open_grant(edit self, book: Rulebook, day: Date, granted: Granted) {
-  claim if succeeds { keeps_order(old self, self) }
-  claim if succeeds and (old self).follows_calendars(book) { @follows_calendars(book) }
-  claim if succeeds { carries_agreed_day(old self, self, day, may_drop: true) }
-  claim if succeeds { keeps_grievances(old self, self, day) }
+  claim if succeeds { only_stalls(old self, book, self, day, may_drop: true) }
 
   rules = book.of(@agency)
   @demands.retain(demand => demand.kind != :clarification)

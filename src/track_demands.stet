@@ -20,8 +20,6 @@ fn Track.ask(edit self, book: Rulebook, day: Date, question: Str) -> Remark? {
 // A fee can be demanded even after a decision, and paying it doesn't give up the right to appeal
 // it.
 fn Track.charge(edit self, book: Rulebook, day: Date, amount: Str) -> Remark? {
-  claim if succeeds and (old self).follows_calendars(book) { @follows_calendars(book) }
-
   is_owed = @demands.any(demand => demand.kind == :fee)
   @note_fee(@agency, day, if is_owed { :revision } else { :new_fee })
   @demand(book, day, :fee, amount)
@@ -35,8 +33,6 @@ fn Track.note_fee(edit self, agency: Str, day: Date, charge: Charge) {
 }
 
 fn Track.pay(edit self, book: Rulebook, day: Date) -> Remark? {
-  claim if succeeds and (old self).follows_calendars(book) { @follows_calendars(book) }
-
   remark = @settle(book, day, :fee)
   if remark is none { @fees.note_payment(@agency) }
   remark
@@ -44,7 +40,7 @@ fn Track.pay(edit self, book: Rulebook, day: Date) -> Remark? {
 
 // A waiver counts even if the fee is no longer owed, as long as there's something left to contest.
 fn Track.waive(edit self, book: Rulebook, day: Date) -> Remark? {
-  claim if succeeds and (old self).follows_calendars(book) { @follows_calendars(book) }
+  claim if succeeds { keeps_clocks(old self, book, self, day, may_drop: true) }
 
   was_contestable = @end_challenges(:fee, copy @agency)
   remark = @settle(book, day, :fee)
@@ -53,10 +49,7 @@ fn Track.waive(edit self, book: Rulebook, day: Date) -> Remark? {
 
 // Records a demand in place of any earlier one of its kind, and stops the clock if it may.
 fn Track.demand(edit self, book: Rulebook, day: Date, kind: DemandKind, detail: Str) -> Remark? {
-  claim if succeeds { keeps_order(old self, self) }
-  claim if succeeds and (old self).follows_calendars(book) { @follows_calendars(book) }
-  claim if succeeds { carries_agreed_day(old self, self, day, may_drop: false) }
-  claim if succeeds { keeps_grievances(old self, self, day) }
+  claim if succeeds { only_stalls(old self, book, self, day, may_drop: false) }
 
   rules = book.of(@agency)
   rule = if kind == :fee { rules.fee } else { rules.clarification }
@@ -74,10 +67,7 @@ fn Track.demand(edit self, book: Rulebook, day: Date, kind: DemandKind, detail: 
 
 // Ends a demand. The clock runs again only if no other demand is stopping it.
 fn Track.settle(edit self, book: Rulebook, day: Date, kind: DemandKind) -> Remark? {
-  claim if succeeds { keeps_order(old self, self) }
-  claim if succeeds and (old self).follows_calendars(book) { @follows_calendars(book) }
-  claim if succeeds { carries_agreed_day(old self, self, day, may_drop: true) }
-  claim if succeeds { keeps_grievances(old self, self, day) }
+  claim if succeeds { only_stalls(old self, book, self, day, may_drop: true) }
 
   index = @demands.find_where(demand => demand.kind == kind) else return :not_demanded
   settled = @demands.remove(index)

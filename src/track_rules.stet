@@ -1,60 +1,57 @@
-// Says what each event may do to an item's rights and appeals, for the claims of `Track.apply`.
-// These are written from NOTES.md, and share no helper with the code that picks what to end.
+// The rules for one event, which `Track.record` claims. Each compares the track `before` the event
+// with the one `after` it, and some look at the `remark` that the event got. Their terms are in
+// track_terms.stet.
+//
+// They're written from NOTES.md and README.md. They look like the code, but don't share its helpers
+// for picking what to end, or one slip would change both.
 part of track
 
-// Whether an event is an extension that has no deadline ahead of it.
-spec fn is_too_late(before: Track, event: Event) -> Bool {
-  match event.act.value {
-    :extended(_) => if before.stage is :open(deadline) {
-      deadline.is_missed(event.date)
-    } else {
-      true
-    }
-    :appeal_extended(AppealExtension { body, about, .. }) => every appeal in before.appeals {
-      if appeal.is_named(event, body, about) and appeal.deadline is some(deadline) {
-        deadline.is_missed(event.date)
-      }
-    }
-    else => false
+// Extensions
+
+// Such an extension can't fail, gets a remark and changes nothing, as `record` says itself.
+spec fn is_late_agency_extension(before: Track, event: Event) -> Bool {
+  event.act.value is :extended(_)
+    and before.stage is :open(deadline)
+    and deadline.stopped_since is none
+    and event.date > deadline.due
+}
+
+// An appeal body's late extension changes nothing either, and nor does one with no deadline to
+// extend.
+spec fn ignores_late_extension(before: Track, event: Event, after: Track) -> Bool {
+  if is_too_late(before, event) { identical(after, before) }
+}
+
+// Nor does one that's said to add no time.
+spec fn ignores_empty_extension(
+  before: Track,
+  event: Event,
+  after: Track,
+  remark: Remark?,
+) -> Bool {
+  if event.act.value is :extended(_) | :appeal_extended(_) and remark == :no_more_time {
+    identical(after, before)
   }
 }
 
-// Each clock is on the calendar of the agency that has the item, or that its appeal is against.
-spec fn Track.follows_calendars(self, book: Rulebook) -> Bool {
-  every rules in book.jurisdictions {
-    (if rules.binds(@agency) and @stage is :open(deadline) { deadline.follows(rules.calendar) })
-      and every appeal in @appeals {
-        if rules.binds(appeal.challenge.agency) and appeal.deadline is some(deadline) {
-          deadline.follows(rules.calendar)
+// No extension makes a due date earlier, and one that wasn't agreed takes none past the limit.
+spec fn extends_within_bounds(before: Track, book: Rulebook, event: Event, after: Track) -> Bool {
+  (if event.act.value is :extended(_) | :appeal_extended(_) and before.follows_calendars(book) {
+    keeps_time(before, after)
+  })
+    and if event.act.value is :extended(Extension { agreed: false, .. })
+        | :appeal_extended(AppealExtension { agreed: false, .. }) {
+          keeps_limits(before, book, after)
         }
-      }
-  }
 }
 
-// Each clock that was running, the agency's or an appeal body's, is due no earlier than it was.
-spec fn keeps_time(before: Track, after: Track) -> Bool {
-  (if before.stage is :open(was) { after.stage is :open(now) and now.is_no_earlier(was) })
-    and after.appeals.size == before.appeals.size
-    and every index, appeal in before.appeals {
-      if appeal.deadline is some(was) {
-        after.appeals[index].deadline is some(now) and now.is_no_earlier(was)
-      }
-    }
+// Two of these rules suppose that each clock is on its own calendar. That's so of a new track, and
+// this keeps it so.
+spec fn stays_on_calendars(before: Track, book: Rulebook, after: Track) -> Bool {
+  if before.follows_calendars(book) { after.follows_calendars(book) }
 }
 
-// Each of those is as it was, or is within its limit on its own jurisdiction's calendar.
-spec fn keeps_limits(before: Track, book: Rulebook, after: Track) -> Bool {
-  after.appeals.size == before.appeals.size and every rules in book.jurisdictions {
-    (if rules.binds(before.agency) and before.stage is :open(was) {
-      after.stage is :open(now) and now.is_within_limit(was, rules.calendar)
-    })
-      and every index, appeal in before.appeals {
-        if rules.binds(appeal.challenge.agency) and appeal.deadline is some(was) {
-          after.appeals[index].deadline is some(now) and now.is_within_limit(was, rules.calendar)
-        }
-      }
-  }
-}
+// Agreed days
 
 // An agreed day is the new due date of the agency that has the item, or of the one appeal that's
 // named, if that clock could be put off to it.
@@ -65,7 +62,7 @@ spec fn honors_agreement(
   after: Track,
   remark: Remark?,
 ) -> Bool {
-  every rules in book.jurisdictions {
+  not before.follows_calendars(book) or every rules in book.jurisdictions {
     match event.act.value {
       :extended(Extension { agreed: true, until: some(until) }) => if rules.binds(before.agency)
           and (event.agency is none or event.agency == before.agency)
@@ -96,336 +93,219 @@ spec fn honors_agreement(
   }
 }
 
-// If the agency had agreed on a day and is still on a clock, that's due no earlier.
-spec fn keeps_agreed_day(before: Track, after: Track, day: Date) -> Bool {
-  if before.stage is :open(was)
-      and was.agreed_ahead(day) is some(agreed)
-      and (was.stopped_since else day) <= day
-      and after.stage is :open(now) {
-    now.due >= agreed
-  }
+// An agreed day gets no earlier, and only an event that can start a clock drops it.
+spec fn remembers_agreement(before: Track, event: Event, after: Track) -> Bool {
+  carries_agreed_day(before, after, event.date, may_start_clock(event))
 }
 
-// If the agency is still on a clock, its agreed day is no earlier, or else was dropped.
-spec fn carries_agreed_day(before: Track, after: Track, day: Date, may_drop: Bool) -> Bool {
-  if before.stage is :open(was) and was.agreed_end() is some(agreed) and after.stage is :open(now) {
-    still = now.agreed_end() else return may_drop
-    if (was.stopped_since else day) <= day { still >= agreed }
-  }
-}
-
-spec fn may_start_clock(event: Event) -> Bool {
-  event.act.value is :clarified
-    | :fee_paid
-    | :fee_waived
-    | :transferred(_)
-    | :granted(_)
-    | :ruled(_)
-}
-
-// Whether an event is neither an answer, nor a waiver, nor the requester's own choice to move on.
-pub spec fn is_stalling(event: Event) -> Bool {
-  event.act.value is :extended(_)
-    | :appeal_extended(_)
-    | :clarification_asked(_)
-    | :clarified
-    | :fee_demanded(_)
-    | :fee_paid
-    | :transferred(_)
-    | :delivered(_)
-    | :granted(_)
-    | :promised(_)
-}
-
-// Whether an event, which turned `before` into `after`, may end a right of appeal.
-spec fn ends_right(before: Track, event: Event, after: Track, grievance: Grievance) -> Bool {
-  match event.act.value {
-    // The right was used, and the appeal that used it is now pending.
-    :appealed(_) => after.has_just_filed(event, grievance.challenge)
-
-    // The right was against the body's silence on the appeal that has now ended.
-    :appeal_withdrawn(AppealName { body, about })
-      | :ruled(Ruled { body, about, .. }) => any appeal in before.appeals {
-        appeal.is_named(event, body, about) and appeal.silence(event.date) == grievance
-      }
-    else => makes_moot(before, event, grievance.challenge)
-  }
-}
-
-// Whether such an event may end a pending appeal, or move its deadline.
-spec fn changes_appeal(before: Track, event: Event, after: Track, appeal: Appeal) -> Bool {
-  match event.act.value {
-    // This very appeal was taken higher, because of the body's silence.
-    :appealed(_) =>
-      appeal.silence(event.date) is some(silence) and after.has_just_filed(event, silence.challenge)
-    :appeal_extended(AppealExtension { body, about, .. }) => appeal.is_named(event, body, about)
-      and any still in after.appeals {
-        still.challenge == appeal.challenge and still.filed == appeal.filed
-      }
-    :appeal_withdrawn(AppealName { body, about }) | :ruled(Ruled { body, about, .. }) =>
-      appeal.is_named(event, body, about)
-    else => makes_moot(before, event, appeal.challenge)
-  }
-}
-
-// The decision that an event is, or counts as by closing a grant.
-spec fn outcome_of(before: Track, event: Event) -> Outcome? {
-  match event.act.value {
-    :decided(decision) => decision.outcome
-    :produced(_)
-      if event.agency is none or event.agency == before.agency => if (try before.grant).in_part {
-        :partly_released
-      } else {
-        :released
-      }
-    else => none
-  }
-}
-
-// Whether an event leaves nothing to complain of.
-spec fn makes_moot(before: Track, event: Event, challenge: Challenge) -> Bool {
-  is_from_holder = event.agency is none or event.agency == before.agency
-  is_against_sender = challenge.agency == (event.agency else before.agency)
-  match event.act.value {
-    :withdrawn => is_from_holder
-    :fee_waived => is_against_sender and challenge.about == :fee
-    else => match outcome_of(before, event) {
-      some(:released) => (is_against_sender and challenge.about != :fee)
-        or (is_from_holder and challenge.about == :silence)
-      some(_) => is_against_sender and challenge.about == :silence
-      none => false
-    }
-  }
-}
-
-// Whether the agency that has the item is on a missed deadline that it took over, and an event is a
-// letter from another of its jurisdiction.
-spec fn is_from_peer_of_successor(before: Track, book: Rulebook, event: Event) -> Bool {
-  before.stage is :open(deadline)
-    and deadline.is_taken_over_late
-    and event.agency is some(sender)
-    and sender != before.agency
-    and book.are_peers(sender, before.agency)
-    and is_agency_letter(event)
-}
-
-// Whether an event is neither a step in an appeal, nor the item's withdrawal.
-spec fn is_agency_letter(event: Event) -> Bool {
-  event.act.value is not :appealed(_)
-    | :appeal_extended(_)
-    | :appeal_withdrawn(_)
-    | :ruled(_)
-    | :withdrawn
-}
-
-// Each right and appeal over silence is still there, and so is each chance of a ruling on one.
-spec fn keeps_silences(before: Track, after: Track, day: Date) -> Bool {
-  (every grievance: Grievance {
-    if grievance.challenge.about == :silence and before.has_grievance(grievance, day) {
-      after.has_grievance(grievance, day)
-    }
-  })
-    and (every appeal in before.appeals {
-      if appeal.challenge.about == :silence { after.appeals.has(appeal) }
-    })
-    and every appeal in before.overtaken { after.overtaken.has(appeal) }
-}
-
-spec fn withholds_part(event: Event) -> Bool {
-  event.act.value is :granted(Granted { in_part: true, .. })
-    | :decided(Decision { outcome: :partly_released, .. })
-}
-
-spec fn is_short_of_release(event: Event) -> Bool {
-  is_agency_letter(event) and event.act.value is not :decided(Decision { outcome: :released, .. })
-}
-
-// Each right and appeal over the decisions of an agency that has withheld a part is still there.
-spec fn keeps_withheld(before: Track, after: Track, day: Date) -> Bool {
-  (every grievance: Grievance {
-    if before.is_over_withheld(grievance.challenge) and before.has_grievance(grievance, day) {
-      after.has_grievance(grievance, day)
-    }
-  })
-    and every appeal in before.appeals {
-      if before.is_over_withheld(appeal.challenge) { after.appeals.has(appeal) }
-    }
-}
-
-spec fn Track.is_over_withheld(self, challenge: Challenge) -> Bool {
-  challenge.about == :decision and @withholders.has(challenge.agency)
-}
-
-// Each right and appeal over a fee that was paid before its agency's latest demand is still there.
-spec fn keeps_earlier_fees(before: Track, after: Track, day: Date) -> Bool {
-  (every grievance: Grievance {
-    if before.is_over_earlier_fee(grievance.challenge, grievance.fees)
-        and before.has_grievance(grievance, day) {
-      after.has_grievance(grievance, day)
-    }
-  })
-    and every appeal in before.appeals {
-      if before.is_over_earlier_fee(appeal.challenge, appeal.fees) { after.appeals.has(appeal) }
-    }
-}
-
-spec fn Track.is_over_earlier_fee(self, challenge: Challenge, fees: [Int]) -> Bool {
-  challenge.about == :fee and any fee in fees { @fees.spared.has(fee) }
-}
-
-// Whether an event has to give a right of appeal. A ruling needn't if it couldn't be placed.
-spec fn is_appealable(before: Track, event: Event, remark: Remark?) -> Bool {
-  before.stage is not :withdrawn and match event.act.value {
-    :fee_demanded(_) => true
-    :granted(granted) => granted.in_part
-    :decided(decision) => decision.outcome != :released
-    :ruled(ruled) => ruled.outcome != :allowed and remark is not some(:no_appeal | :ambiguous)
-    else => false
-  }
-}
-
-// Whether a grievance is the one that an event gives.
-spec fn opens_right(before: Track, event: Event, grievance: Grievance) -> Bool {
-  challenge = grievance.challenge
-  grievance.date == event.date and match event.act.value {
-    :fee_demanded(_) => grievance.ground == :fee
-      and challenge == Challenge { agency: event.agency else before.agency, about: :fee }
-    :granted(granted) => granted.in_part
-      and grievance.ground == :decision
-      and challenge == Challenge { agency: event.agency else before.agency, about: :decision }
-    :decided(decision) => decision.outcome != :released
-      and grievance.ground == :decision
-      and challenge == Challenge { agency: event.agency else before.agency, about: :decision }
-    :ruled(ruled) => ruled.outcome != :allowed
-      and grievance.ground == :ruling
-      and any appeal: Appeal {
-        before.could_mean(event, ruled, appeal)
-          and challenge.agency == appeal.challenge.agency
-          and challenge.about == appeal.challenge.about
-          and challenge.level == appeal.challenge.level + 1
-      }
-    else => false
-  }
-}
-
-spec fn Track.awaits(self, event: Event, ruled: Ruled) -> Bool {
-  any appeal in @appeals { appeal.is_named(event, ruled.body, ruled.about) }
-}
-
-// Whether a ruling could mean an appeal. It means an ended one only if no pending one fits.
-spec fn Track.could_mean(self, event: Event, ruled: Ruled, appeal: Appeal) -> Bool {
-  appeal.is_named(event, ruled.body, ruled.about)
-    and (@appeals.has(appeal) or (@overtaken.has(appeal) and not @awaits(event, ruled)))
-}
-
-// A ruling that's said to fit no appeal, or several, really does.
-spec fn has_true_remark(before: Track, event: Event, ruled: Ruled, remark: Remark?) -> Bool {
+// An agreed day never gives way to an earlier due date without a remark. Only an event on a clock
+// that has such a day ahead is said to drop it.
+spec fn reports_dropped_agreement(
+  before: Track,
+  event: Event,
+  after: Track,
+  remark: Remark?,
+) -> Bool {
   match remark {
-    some(:no_appeal) => every appeal: Appeal { not before.could_mean(event, ruled, appeal) }
-    some(:ambiguous) => any one: Appeal {
-      before.could_mean(event, ruled, one) and any other: Appeal {
-        before.could_mean(event, ruled, other) and one.challenge != other.challenge
-      }
-    }
+    none => keeps_agreed_day(before, after, event.date)
+    some(:agreed_day_dropped) => may_start_clock(event)
+      and before.stage is :open(deadline)
+      and deadline.agreed_ahead(event.date) is not none
     else => true
   }
 }
 
-// Whether an event may end the chance of a ruling on an appeal that a decision has ended.
-spec fn ends_chance(before: Track, event: Event, appeal: Appeal) -> Bool {
-  is_from_holder = event.agency is none or event.agency == before.agency
-  match event.act.value {
-    :ruled(ruled) => before.could_mean(event, ruled, appeal)
-    :withdrawn => is_from_holder
-    else => outcome_of(before, event) == :released
-      and (is_from_holder or event.agency == appeal.challenge.agency)
-  }
-}
+// Rights of appeal, and what ends them
 
-spec fn Track.is_ordered_by(self, day: Date) -> Bool {
-  @stage is :open(deadline)
-    and deadline.is_ordered()
-    and deadline.due == day
-    and deadline.stopped_since is none
-}
-
-// If an appeal body had ordered a day, that's still the due date, and its clock is running.
-spec fn keeps_order(before: Track, after: Track) -> Bool {
-  if before.stage is :open(deadline) and deadline.is_ordered() { after.is_ordered_by(deadline.due) }
-}
-
-// Whether an event may take the item off a day that an appeal body has ordered.
-spec fn may_end_order(before: Track, book: Rulebook, event: Event) -> Bool {
-  match event.act.value {
-    :ruled(_) | :withdrawn => true
-    :transferred(transfer) => not is_timely_handover(before, book, event.date, transfer.to)
-    else => outcome_of(before, event) is not none
-  }
-}
-
-// Whether a transfer is within the jurisdiction, and no later than the due date.
-spec fn is_timely_handover(before: Track, book: Rulebook, day: Date, to: Str) -> Bool {
-  before.stage is :open(deadline) and day <= deadline.due and book.are_peers(before.agency, to)
-}
-
-// Whether a ruling calls for an answer from an agency that took over a missed deadline.
-spec fn binds_successor(before: Track, book: Rulebook, event: Event, ruled: Ruled) -> Bool {
-  before.stage is :open(deadline)
-    and deadline.is_taken_over_late
-    and (ruled.until is not none or (ruled.outcome != :dismissed and before.awaits(event, ruled)))
-    and every appeal: Appeal {
-      if before.could_mean(event, ruled, appeal) {
-        appeal.challenge.about != :fee and book.are_peers(appeal.challenge.agency, before.agency)
-      }
+// Each fee demand or partial grant, and each decision or ruling short of a full win, gives its
+// right. No other right is added, and each is dated and addressed as its letter is.
+spec fn gives_just_its_right(before: Track, event: Event, after: Track, remark: Remark?) -> Bool {
+  (if is_appealable(before, event, remark) {
+    any grievance in after.saved_grievances { opens_right(before, event, grievance) }
+  })
+    and every grievance in after.saved_grievances {
+      before.has_grievance(grievance, event.date) or opens_right(before, event, grievance)
     }
 }
 
-// Whether the agency that has the item is on a clock of its own, and a ruling is about another.
-spec fn is_bystander(before: Track, event: Event, ruled: Ruled) -> Bool {
-  before.stage is :open(deadline) and not deadline.is_taken_over_late and every appeal: Appeal {
-    if before.could_mean(event, ruled, appeal) { appeal.challenge.agency != before.agency }
-  }
+// Nothing short of an answer, a waiver or the requester's own choice ends a right of appeal.
+spec fn stalling_ends_no_right(before: Track, event: Event, after: Track) -> Bool {
+  if is_stalling(event) { keeps_grievances(before, after, event.date) }
 }
 
-// The agency has a running clock of its own, to the ordered day or else for its usual time. While a
-// grant is open, that's its time to produce, if it has one.
-spec fn Track.has_new_deadline(self, book: Rulebook, day: Date, ordered: Date?) -> Bool {
-  @stage is :open(deadline)
-    and deadline.stopped_since is none
-    and not deadline.is_taken_over_late
-    and if ordered is some(due) {
-      deadline.due == due
-    } else {
-      any rules in book.jurisdictions {
-        terms = if @grant is not none and rules.produce is some(produce) {
-          produce
-        } else {
-          rules.answer
-        }
-
-        rules.binds(@agency) and rules.calendar.is_last_day(day, terms.within, deadline.due)
-      }
+// Any other event ends only the rights and the appeals that it's about.
+spec fn ends_only_what_it_is_about(before: Track, event: Event, after: Track) -> Bool {
+  (every grievance: Grievance {
+    if before.has_grievance(grievance, event.date) {
+      after.has_grievance(grievance, event.date) or ends_right(before, event, after, grievance)
+    }
+  })
+    and every appeal in before.appeals {
+      after.appeals.has(appeal) or changes_appeal(before, event, after, appeal)
     }
 }
 
-// The same agency has the item, with the same clock or decision, grant and demands.
-spec fn keeps_holder(before: Track, after: Track) -> Bool {
-  after.agency == before.agency
-    and after.stage == before.stage
-    and after.grant == before.grant
-    and after.demands == before.demands
+// While an agency is on a missed deadline that it took over, nothing that another of its
+// jurisdiction sends takes away a right or an appeal over silence.
+spec fn spares_handed_on_silence(
+  before: Track,
+  book: Rulebook,
+  event: Event,
+  after: Track,
+) -> Bool {
+  if is_from_peer_of_successor(before, book, event) { keeps_silences(before, after, event.date) }
 }
 
-spec fn Track.has_just_filed(self, event: Event, challenge: Challenge) -> Bool {
-  event.act.value is :appealed(name)
-    and @appeals.last() is some(appeal)
-    and appeal.is_named(event, name.body, name.about)
-    and appeal.challenge == challenge
-    and appeal.filed == event.date
+// Once an agency has withheld a part, nothing that any agency sends, short of a full release, takes
+// away a right or an appeal over its decisions.
+spec fn spares_what_was_withheld(before: Track, event: Event, after: Track) -> Bool {
+  (if before.stage is not :withdrawn and withholds_part(event) {
+    after.withholders.has(event.agency else before.agency)
+  }) and if is_short_of_release(event) { keeps_withheld(before, after, event.date) }
 }
 
-spec fn Appeal.is_named(self, event: Event, body: Str, about: Subject?) -> Bool {
-  @body == body
-    and (about else @challenge.about) == @challenge.about
-    and (event.agency is none or event.agency == @challenge.agency)
+// No agency's letter takes away a right or an appeal over a fee that was paid before another was
+// demanded.
+spec fn spares_earlier_fees(before: Track, event: Event, after: Track) -> Bool {
+  if is_agency_letter(event) { keeps_earlier_fees(before, after, event.date) }
+}
+
+// So those two rules go on holding, whatever comes between.
+spec fn remembers_what_is_spared(before: Track, after: Track) -> Bool {
+  (every agency in before.withholders { after.withholders.has(agency) })
+    and every fee in before.fees.spared { after.fees.spared.has(fee) }
+}
+
+// Appeals
+
+// An appeal that fits an open right is followed with no remark, unless it fits another that's open.
+spec fn follows_clear_appeal(
+  before: Track,
+  book: Rulebook,
+  event: Event,
+  after: Track,
+  remark: Remark?,
+) -> Bool {
+  if event.act.value is :appealed(name) and before.stage is not :withdrawn {
+    which = Which { body: name.body, about: name.about, agency: event.agency }
+    every grievance: Grievance {
+      if before.is_only_open_fit(book, which, grievance, event.date) {
+        remark is none and after.appeals.last()?.challenge == grievance.challenge
+      }
+    }
+  }
+}
+
+// A body has the time that's set by the jurisdiction of the agency that the appeal is against, and
+// its extensions are on that calendar.
+spec fn times_appeal_by_its_agency(
+  before: Track,
+  book: Rulebook,
+  event: Event,
+  after: Track,
+  remark: Remark?,
+) -> Bool {
+  match event.act.value {
+    :appealed(_) => if before.stage is not :withdrawn
+        and remark is not some(:no_right | :ambiguous) {
+      after.appeals.last() is some(appeal) and appeal.has_usual_deadline(book)
+    }
+    :appeal_extended(_) => extends_on_own_calendar(before, book, after)
+    else => true
+  }
+}
+
+// Rulings and ordered days
+
+// A ruling counts unless it names no appeal or several, and then it's listed.
+spec fn lists_ruling(before: Track, event: Event, after: Track, remark: Remark?) -> Bool {
+  if event.act.value is :ruled(ruled) {
+    has_true_remark(before, event, ruled, remark)
+      and if before.stage is not :withdrawn and remark is not some(:no_appeal | :ambiguous) {
+        after.rulings.size == before.rulings.size + 1
+          and after.rulings.last() is some(ruling)
+          and ruling.date == event.date
+          and ruling.outcome == ruled.outcome
+      }
+  }
+}
+
+// An appeal that a decision short of a full release ends can still be ruled on, until there's a
+// ruling, a full release or a withdrawal of the item.
+spec fn keeps_chance_of_ruling(before: Track, event: Event, after: Track) -> Bool {
+  (if outcome_of(before, event) is some(outcome) and outcome != :released {
+    every appeal in before.appeals { after.appeals.has(appeal) or after.overtaken.has(appeal) }
+  })
+    and every appeal in before.overtaken {
+      after.overtaken.has(appeal) or ends_chance(before, event, appeal)
+    }
+}
+
+// A day that a ruling orders is the agency's due date, or else there's a remark to say why not.
+spec fn sets_ordered_day(event: Event, after: Track, remark: Remark?) -> Bool {
+  if event.act.value is :ruled(Ruled { until: some(ordered), .. }) and is_followed(remark) {
+    after.is_ordered_by(ordered)
+  }
+}
+
+// It stays the due date, and its clock keeps running, whatever the agency does to put it off.
+spec fn holds_to_ordered_day(before: Track, book: Rulebook, event: Event, after: Track) -> Bool {
+  if not may_end_order(before, book, event) { keeps_order(before, after) }
+}
+
+// Other agencies
+
+// A win or an order sets the clock of an agency that took over a missed deadline, and keeps the
+// item with it. It gets no remark, since a missed deadline has no agreed day ahead to drop.
+spec fn binds_late_successor(
+  before: Track,
+  book: Rulebook,
+  event: Event,
+  after: Track,
+  remark: Remark?,
+) -> Bool {
+  if event.act.value is :ruled(ruled)
+      and binds_successor(before, book, event, ruled)
+      and remark is not some(:no_appeal | :ambiguous) {
+    is_followed(remark)
+      and after.agency == before.agency
+      and after.has_new_deadline(book, event.date, ruled.until)
+  }
+}
+
+// Nothing happens to the agency that has the item from a ruling on another's fee, from any ruling
+// against another while it has a clock of its own, or from another's letter.
+spec fn leaves_holder_alone(before: Track, event: Event, after: Track) -> Bool {
+  is_about_another = match event.act.value {
+    :ruled(ruled) => is_over_others_fee(before, event, ruled) or is_bystander(before, event, ruled)
+    :appealed(_) => false
+    else => event.agency is some(sender) and sender != before.agency
+  }
+
+  if is_about_another { keeps_holder(before, after) }
+}
+
+// Grants and records
+
+// A grant from the agency that has the item is opened, so the item has a clock.
+spec fn opens_grant(before: Track, event: Event, after: Track) -> Bool {
+  if event.act.value is :granted(granted)
+      and before.stage is not :withdrawn
+      and (event.agency is none or event.agency == before.agency) {
+    after.grant == Grant { date: event.date, in_part: granted.in_part, promised: granted.until }
+  }
+}
+
+// A promise moves no deadline, and neither it nor a grant makes anything arrive.
+spec fn takes_no_promise_for_records(before: Track, event: Event, after: Track) -> Bool {
+  (if event.act.value is :promised(_) { after.stage == before.stage })
+    and if event.act.value is :granted(_) | :promised(_) { after.arrivals == before.arrivals }
+}
+
+// What has arrived stays on the list, and each delivery joins it.
+spec fn keeps_arrivals(before: Track, event: Event, after: Track) -> Bool {
+  after.arrivals.first_items(before.arrivals.size) == before.arrivals
+    and if event.act.value is :delivered(delivery) | :produced(delivery) {
+      after.arrivals == before.arrivals + [Arrival { date: event.date, records: delivery.records }]
+    }
 }

@@ -1,5 +1,44 @@
-// Lemmas about replaying an item's events.
+// Steps toward the claims of `Track.record`, and then lemmas about replaying an item's events.
 part of track
+
+// Each clock stays on its calendar, and an agreed day gets no earlier. With `may_drop`, a new clock
+// may have dropped that day.
+spec fn keeps_clocks(
+  before: Track,
+  book: Rulebook,
+  after: Track,
+  day: Date,
+  may_drop: Bool,
+) -> Bool {
+  stays_on_calendars(before, book, after) and carries_agreed_day(before, after, day, may_drop)
+}
+
+// No order and no right is lost either.
+spec fn only_stalls(
+  before: Track,
+  book: Rulebook,
+  after: Track,
+  day: Date,
+  may_drop: Bool,
+) -> Bool {
+  keeps_clocks(before, book, after, day, may_drop)
+    and keeps_order(before, after)
+    and keeps_grievances(before, after, day)
+}
+
+// No right is added. The only rights and silent appeals that are gone are those of `challenge`.
+spec fn uses_only(before: Track, after: Track, challenge: Challenge, day: Date) -> Bool {
+  (every grievance in after.saved_grievances { before.has_grievance(grievance, day) })
+    and (every grievance: Grievance {
+      if before.has_grievance(grievance, day) {
+        after.has_grievance(grievance, day) or grievance.challenge == challenge
+      }
+    })
+    and every appeal in before.appeals {
+      after.appeals.has(appeal)
+        or (appeal.silence(day) is some(silence) and silence.challenge == challenge)
+    }
+}
 
 pub proof fn Track.replay_joins(self, book: Rulebook, first: [Event], rest: [Event], on: Date) {
   claim identical(
@@ -16,7 +55,7 @@ pub proof fn Track.replay_waits(self, book: Rulebook, events: [Event], day: Date
   claim identical(@replayed(book, events, later), @replayed(book, events, day))
 }
 
-// So the claims of `Track.apply` that rest on this hold at every step of any history.
+// So the claims of `Track.record` that rest on this hold at every step of any history.
 pub proof fn Track.replay_follows_calendars(self, book: Rulebook, events: [Event], on: Date) {
   claim if @follows_calendars(book) and @replayed(book, events, on) is some(now) {
     now.follows_calendars(book)
@@ -93,6 +132,7 @@ proof fn Track.replay_keeps_from(self, book: Rulebook, events: [Event], day: Dat
   }
 }
 
+// Only a time limit ends a right of appeal when nothing happens.
 proof fn Track.all_grievances_last(self, day: Date, later: Date) {
   require day <= later
   claim every grievance: Grievance {
