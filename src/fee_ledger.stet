@@ -18,16 +18,15 @@ pub type Charge =
 
 pub fn FeeLedger.new() -> FeeLedger { FeeLedger {} }
 
-// Notes a demand, from which on the fee that the agency was paid last is spared. Returns the fees
-// that a right against the demand is over.
+// Notes a demand. From now on, a waiver spares the fee that this agency was paid last. Returns the
+// fees that a right against the demand is over.
 pub fn FeeLedger.note_demand(edit self, agency: Str, charge: Charge) -> List<FeeNumber> {
   if @last_paid.get(agency) is some(paid) { @spared.add(paid) }
 
   match charge {
     :new_fee => @latest += 1
     :revision => {}
-    // Such a fee is never owed, so no payment can spare it and no win cancel it. It needs no
-    // number.
+    // Such a fee is never owed, so it can't be paid or canceled, and needs no number.
     :former_agency => return []
   }
 

@@ -31,8 +31,7 @@ pub fn assess(
     every index, request in requests { lists_items(result.requests[index], request) }
   }
 
-  // Each is worked out by itself, so that `items_are_independent` and the rules in
-  // standing_rules.stet apply to it.
+  // Each is worked out by itself, so that the rules in standing_rules.stet apply to it.
   claim if succeeds {
     every index, request in requests {
       every place, item in request.items {

@@ -32,8 +32,7 @@ pub type Track {
   pub readonly appeals: List<Appeal> = [],
   pub readonly rulings: List<Ruling> = [],
   pub readonly arrivals: List<Arrival> = [],
-  // What could be appealed, apart from silence on a clock that's still here, which `grievances`
-  // adds.
+  // What could be appealed. `grievances` adds any silence on a clock that's still here.
   saved_grievances: List<Grievance> = [],
   // Appeals over silence that a decision has ended. No ruling is awaited, but one would count.
   overtaken: List<Appeal> = [],

@@ -36,7 +36,6 @@ fn Which.fits(self, challenge: Challenge, body: Str) -> Bool {
 fn Track.file(edit self, book: Rulebook, day: Date, which: Which) -> Remark? {
   claim if succeeds { keeps_order(old self, self) }
   claim if succeeds { keeps_clocks(old self, book, self, day, may_drop: false) }
-
   claim if succeeds and result is not some(:no_right | :ambiguous) {
     @appeals.last() is some(appeal) and appeal.has_usual_deadline(book)
   }

@@ -8,7 +8,8 @@ part of track
 
 // Extensions
 
-// Such an extension can't fail, gets a remark and changes nothing, as `record` says itself.
+// An agency's extension after the deadline can't fail, gets a remark and changes nothing. This is
+// just the condition, since only `record`'s own claim can say that the call succeeds.
 spec fn is_late_agency_extension(before: Track, event: Event) -> Bool {
   event.act.value is :extended(_)
     and before.stage is :open(deadline)
@@ -45,8 +46,8 @@ spec fn extends_within_bounds(before: Track, book: Rulebook, event: Event, after
         }
 }
 
-// Two of these rules suppose that each clock is on its own calendar. That's so of a new track, and
-// this keeps it so.
+// `extends_within_bounds` and `honors_agreement` suppose that each clock is on its own
+// jurisdiction's calendar. That's so of a new track, and every event keeps it so.
 spec fn stays_on_calendars(before: Track, book: Rulebook, after: Track) -> Bool {
   if before.follows_calendars(book) { after.follows_calendars(book) }
 }
