@@ -28,11 +28,11 @@ Periods and extensions
 - An extension without agreement is cut back to the limit. That's counted from the day on which the
   time would end with its pauses, but with no extension and no roll off a closed day. So such an
   extension adds nothing to an agreed day that's past the limit.
-- An extension is ignored if it adds no time, if it's late, even where silence isn't refusal, or if
-  the body has no deadline. One of an ordered day is said to add no time that the rules allow.
+- An extension is ignored if the body has no deadline, and a late one is ignored even where silence
+  isn't refusal. One of an ordered day is said to add no time that the rules allow.
 - The day in an extension that comes during a pause allows for the pause so far. Only the rest of
   the pause is added to it, unless the pause alone would have given a later day.
-- An agreed day is rolled off a closed day, is never cut back to the limit, and stays through a
+- An agreed day is never cut back to the limit, even after a pause, and stays through a
   transfer that keeps the clock. A decision ends it with no remark.
 - An event that drops an agreed day gets its remark if the new due date, even an ordered one, is
   before that day as rolled and moved. Time that was added later without agreement doesn't count,
@@ -47,11 +47,10 @@ Questions and fees
   stop the clock. It gets a remark if it otherwise would have.
 - A second question or fee demand replaces the first. A decision or a transfer ends both.
 - Missing your own day to reply or pay changes nothing. Record `closed` if the agency closes it.
-- Each fee demand can be appealed from its own date, even once it's paid.
-- A waiver ends the rights and appeals over that agency's fees, even paid ones, except any that's
-  over a fee that was paid before its latest demand. An appeal is over each fee whose right it used
-  up, even a lapsed one. A payment that's ignored doesn't make a fee paid, and a waiver that ends
-  nothing is ignored.
+- A waiver ends the rights and appeals over that agency's fees, even paid ones, apart from the
+  earlier fees that README.md describes. An appeal is over each fee whose right it used up, even a
+  lapsed one. A payment that's ignored doesn't make a fee paid, and a waiver that ends nothing is
+  ignored.
 - A full win over a fee cancels it, and any demand that only replaced it while it was unpaid. Any
   other fee that was demanded after the appeal was first filed stays owed. After a partial win, the
   fee is still owed.
@@ -66,9 +65,8 @@ Transfers
   other letters are ignored, apart from the records that they bring.
 
 Decisions
-- Each decision but a full release can be appealed from its own date, and so can a partial grant. A
-  batch can't. Record a release that looks incomplete as `partly_released`, and make a batch that
-  has its own time to appeal an item of its own.
+- Neither a full release nor a batch can be appealed. Record a release that looks incomplete as
+  `partly_released`, and make a batch that has its own time to appeal an item of its own.
 - An agency's decision ends the rights and appeals over its own silence, at every level, unless
   another agency of its jurisdiction has the item and is on a missed deadline that it took over.
   Then it ends none over any silence, and no chance of a ruling on one. So a former agency's refusal
@@ -124,10 +122,8 @@ The report
 - A pending appeal decides the status. Otherwise a missed deadline comes first, then a fee, then a
   question, and then an open grant. A fee that follows a decision leaves the status as decided.
   Every clock, demand and right is listed whatever the status is.
-- "Records to chase" has each open grant whose due or promised day has passed, unless its clock is
-  stopped, in the items' order.
-- "Replies and fees that you owe" is listed earliest first, and then in the items' order. A question
-  or a fee with no day to reply by isn't in it.
+- "Records to chase" is in the items' order. "Replies and fees that you owe" is listed earliest
+  first, and then in the items' order, and leaves out any that has no day to reply by.
 - The list of silences has each clock that's now refused by silence, and each earlier silence that
   can still be appealed. It says that records were due only of an open grant's clock, and otherwise
   that an answer was.
