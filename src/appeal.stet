@@ -29,10 +29,6 @@ pub data Grievance {
   fees: List<FeeNumber> = [],  // the item's fees that it's over
 }
 
-pub spec fn Grievance.is_over_decision(self, agency: Str, day: Date) -> Bool {
-  @challenge == Challenge { agency, about: :decision } and @ground == :decision and @date == day
-}
-
 pub data Right {
   body: Text,  // who hears the appeal
   agency: Text,
